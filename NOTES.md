@@ -1,0 +1,55 @@
+# Notes
+
+## Open questions
+The brief doesn't settle these. Each line says what the app does today.
+
+1. **Is "heavy users are seated more often" a rule, or advice to the manager?** It's taken as a rule. A seat plan is refused unless a heavy lab sits for a larger share of the months than a light one.
+2. **What if the labs or the seats change in the middle of a rotation?** The change starts on the first of next month, and the queue carries on. The rotation that was cut short isn't made up, but the labs that have waited longest still go first.
+3. **When does voting end?** After the facility's voting period, which is 14 days unless the manager changes it. A motion that has no majority by then has lapsed.
+4. **Who speaks for a lab?** Anyone whom the manager has put in it. They share the lab's one vote.
+5. **Are votes secret?** No. Everyone at the facility sees how each lab voted, and who cast its vote.
+
+## Rules that always hold
+
+### Who may see and do what
+| | Visitor | Newcomer, in no lab | Someone in a lab | Manager or admin |
+|-|-|-|-|-|
+| See labs, seats, motions, votes and comments | no | no | yes | yes |
+| Comment | no | no | yes | yes |
+| Propose a motion | no | no | yes | only if they're in a lab |
+| Vote | no | no | if the lab holds one of the motion's seats | the same |
+| Withdraw a motion | no | no | their own lab's | the same |
+| Add labs, place people, plan seats, change settings | no | no | no | yes |
+| See email addresses | no | no | no | yes |
+
+Only an admin gives out roles.
+
+### Seats
+- Within a group, every lab is seated equally often over a full rotation.
+- Every month, each of a group's seats is filled, and no lab holds two.
+- A heavy user is seated more often than a light one.
+- Nobody jumps the queue. When the plan changes, the labs that stay in a group keep their order, and a lab that's new to it joins the back.
+- The seats of a month that has begun never change. The one exception is setting up: in the month of the first plan, until the first motion is opened, a new plan replaces it at once.
+- A lab is never deleted, so the record can always name it.
+
+### Motions
+- A motion belongs to the labs seated on the day it opened, even if the month or the plan changes.
+- A motion passes only with a yes from more than half of all its seats. A tie fails, and abstaining or staying silent doesn't help it.
+- Only someone in a lab can cast that lab's vote, and nobody votes for two labs on one motion.
+- Nobody votes after the deadline, or on a withdrawn motion.
+- Once a motion has a result, that result never changes.
+- A motion's wording, proposer and deadline never change, and it's never deleted.
+- Nobody proposes or comments in another's name, and only its author can delete a comment.
+
+## Other rules that a user would notice
+- Each group is a queue. On the first of the month, the labs at the front take the seats, and then go to the back. A first queue is in the order that the labs were added.
+- A lab that's in neither group holds no seat, but can still propose and comment.
+- A group that has labs has at least one seat, and no more seats than labs.
+- Days and months are those of the facility's time zone, which is UTC until the manager sets it. A change of zone is refused during the hours when it would change the month.
+- Voting closes at the end of the last day, which is the opening day plus the voting period.
+- A motion passes as soon as it has its majority, and is rejected as soon as too few seats are left to give it one.
+- A lab can change its vote until there's a result. After that, a seated lab that hasn't voted can still put its vote on the record, until the deadline.
+- A motion can be withdrawn until it has a result. To reword one, withdraw it and propose it again.
+- No motion can be opened before there's a seat plan.
+- Comments stay open after a motion closes.
+- No two labs have the same name, whatever its case.
