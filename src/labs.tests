@@ -1,0 +1,42 @@
+import test_tabs { css }
+import server/scenarios { TestClient, anonymous }
+import ./account { joined, signed_in }
+import ./main { play }
+
+// Returns the new lab's id.
+pub fn add_lab(manager: TestClient, name: Str, research: Str = "") -> Text {
+  manager.send(Server.labs.add(LabDetails { name, research }))
+}
+
+test "a manager adds labs one after another, and renames one" with scenarios, test_tabs {
+  play(() => {
+    tab = signed_in("admin").open_tab("/")
+    expect tab.is_visible("No labs have been added yet.")
+    tab.click("Add labs")
+    for name in ["Zhou", " Ames "] {
+      tab.type("Name", name)
+      tab.click("Add lab")
+    }
+
+    tab.type("Name", "AMES")
+    tab.click("Add lab")
+    expect tab.is_visible("There's already a lab called AMES.")
+    tab.click("Done")
+    expect tab.texts(css("tbody strong")) == ["Ames", "Zhou"]
+
+    tab.click("Edit Ames")
+    tab.type("Name", "Zubiri")
+    tab.click("Save")
+    expect tab.texts(css("tbody strong")) == ["Zhou", "Zubiri"]
+  })
+}
+
+test "a stranger can't see or add a lab" with scenarios {
+  play(() => {
+    _ = add_lab(signed_in("admin"), "Ames")
+    stranger = joined("mal")
+    expect anonymous().send(Server.labs.list()) fails e and e.kind is :signed_out
+    expect stranger.send(Server.labs.list()) fails e and e.kind is :forbidden
+    expect add_lab(stranger, "Mal's") fails e and e.kind is :forbidden
+  })
+}

@@ -1,0 +1,21 @@
+// The rows that the server saves. A form shows the message that follows each `where`.
+import unicode
+import server/store
+
+pub type UserName = Text
+  where not it.is_blank() and it.char_count() <= 100, "Enter a name of up to 100 characters."
+
+// ## Labs
+
+pub type LabName = Text
+  where not it.is_blank() and it.char_count() <= 60, "Enter a name of up to 60 characters."
+
+pub type Research = Text where it.char_count() <= 120, "Keep this to 120 characters."
+
+pub data Lab { name: LabName, research: Research }
+
+pub data LabIndexes { name: store.Index<Text> }
+
+pub LabIndexes is store.Indexes<Text, Lab> {
+  fn add_keys(edit self, _id: Text, lab: Lab) { @name.add_unique(unicode.name_key(lab.name)) }
+}

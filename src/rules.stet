@@ -1,0 +1,22 @@
+// The rules that every change has to follow, whichever mutation, job or sign-up made it. If one is
+// broken, nothing is saved. Each `proved require` has `stet prove` show that no change breaks it.
+part of state
+
+pub State is saved_state.Stored {
+  keeps_members = true
+  keeps_jobs = true
+  staff_role = Role.manager.rank()  // The lowest rank for an export that takes `Staff`.
+
+  fn rules(before: State, after: State, edit tx: saved_state.Tx) {
+    // A new table won't compile until it's listed here.
+    State { names, labs } = after
+    is_manager = roles.is_manager(tx.role)
+
+    only_own_name = names.all_changes(before.names, (user_id, _, _) => user_id == tx.user_id)
+    tx.guard_rule("only a manager can set someone else's name", only_own_name or is_manager)
+
+    labs_are_managed = labs.all_changes(before.labs, (_, _, lab) => is_manager and lab is not none)
+    kept_labs = tx.keeps_rule("only a manager changes a lab, and none is deleted", labs_are_managed)
+    proved require kept_labs
+  }
+}
