@@ -17,3 +17,7 @@ fieldset[name=code] { display: contents }
 .two-lines { display: grid; min-width: 0; line-height: 1.3 }
 .two-lines strong { font-weight: 600 }
 .two-lines small { color: var(--muted-foreground) }
+
+.me { flex-wrap: nowrap }
+.me a { color: inherit; text-decoration: none }
+.me .two-lines > * { overflow: hidden; text-overflow: ellipsis; white-space: nowrap }

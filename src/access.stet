@@ -4,24 +4,40 @@ part of state
 
 // Someone who belongs to the facility. Only this module can make one, and reading anything about
 // the facility takes one, so no query can skip the check.
-pub check Viewer { pub readonly id: Text, pub readonly is_manager: Bool }
+pub check Viewer { pub readonly id: Text, pub readonly lab_id: Text? }
 
 pub fn State.viewer(self, user: User) -> Viewer {
-  if not roles.is_manager(user.role) {
-    fail calls.forbidden("The facility manager hasn't put you in a lab yet.")
+  claim succeeds == (@lab_ids.row(user.id) is not none or user.role >= Role.manager.rank())
+  claim if succeeds {
+    result.id == user.id and result.lab_id == @lab_ids.row(user.id)
   }
 
-  Viewer { id: user.id, is_manager: true }
+  lab_id = @lab_ids.get(user.id)
+  if lab_id is none and not roles.is_manager(user.role) {
+    fail calls.forbidden("The facility manager hasn't put you in a lab yet.").with_code("waiting")
+  }
+
+  Viewer { id: user.id, lab_id }
 }
 
-pub fn State.manager(self, staff: Staff) -> Viewer { Viewer { id: staff.id, is_manager: true } }
+pub fn State.manager(self, staff: Staff) -> Viewer {
+  Viewer { id: staff.id, lab_id: @lab_ids.get(staff.id) }
+}
 
 // ## People
 
-// This is all that someone may see while they wait to be put in a lab.
+// These two are all that someone may see while they wait to be put in a lab.
 pub fn State.own_name(self, user: User) -> Text { @names.get(user.id) else "" }
+pub fn State.own_lab(self, user: User) -> Lab? { @labs.get(try @lab_ids.get(user.id)) }
 
 pub fn State.name_of(self, _viewer: Viewer, user_id: Str) -> Text { @names.get(user_id) else "" }
+
+pub fn State.lab_id_of(self, _viewer: Viewer, user_id: Str) -> Text? { @lab_ids.get(user_id) }
+
+// Returns the ids of the people in a lab.
+pub fn State.people_in(self, _viewer: Viewer, lab_id: Str) -> List<Text> {
+  @lab_ids.all().to_list().filter(((_, id)) => id == lab_id).map(((user_id, _)) => user_id)
+}
 
 // ## Labs
 

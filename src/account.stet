@@ -10,11 +10,12 @@ import ./state { database, State }
 pub type UserName = records.UserName
 
 // The person who is signed in.
-pub data Me { name: Text, is_manager: Bool, is_admin: Bool }
+pub data Me { name: Text, lab: Text?, is_manager: Bool, is_admin: Bool }
 
 export query me(user: User, db: State) -> Me {
   Me {
     name: db.own_name(user),
+    lab: db.own_lab(user)?.name,
     is_manager: roles.is_manager(user.role),
     is_admin: roles.with_rank(user.role) is :admin,
   }

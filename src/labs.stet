@@ -8,13 +8,19 @@ import ./state { State, Viewer }
 
 pub data LabDetails { name: LabName, research: Research }
 
-pub data LabRow { key id: Text, details: LabDetails }
+pub data LabRow { key id: Text, details: LabDetails, people: Text, is_mine: Bool }
 pub LabRow is fields.Fields
 
 fn LabDetails.new(lab: Lab) -> LabDetails { LabDetails { name: lab.name, research: lab.research } }
 
 export query list(user: User, db: State) -> List<LabRow> {
-  db.all_labs(db.viewer(user)).map((id, lab) => LabRow { id, details: LabDetails(lab) })
+  viewer = db.viewer(user)
+  db.all_labs(viewer).map((id, lab) => LabRow {
+    id,
+    details: LabDetails(lab),
+    people: db.people_in(viewer, id).map(person => db.name_of(viewer, person)).sorted().join(", "),
+    is_mine: viewer.lab_id == id,
+  })
 }
 
 export mutation add(staff: Staff, edit db: State, edit tx: Tx, details: LabDetails) -> Text {

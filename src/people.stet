@@ -4,6 +4,8 @@
 //
 // Nothing here sets a password or an address, since whoever can do that can sign in as anyone, and
 // read what's private to them. People choose their own passwords, by a link that's mailed to them.
+import calls { Edit }
+import fields
 import server/backend { After, Staff, Tx }
 import server/members
 import server/password_reset
@@ -25,39 +27,83 @@ pub fn add_first_admin() {
   )
 }
 
+// Someone who has joined by themselves is `waiting` until they're put in a lab.
+pub type Standing = waiting | invited | active | disabled
+
 pub data Person {
   key id: Text,
   name: Text,
   email: Text,
+  lab_id: Text?,
+  lab: Text,
   role: Role,
+  standing: Standing,
   is_invited: Bool,
-  is_disabled: Bool,
   may_change: Bool,
 }
 
+pub Person is fields.Fields
+
 export query list(staff: Staff) -> List<Person> {
   db = database.state()
-  database.members().list().items.map(member => Person {
-    id: member.id,
-    name: db.name_of(db.manager(staff), member.id),
-    email: member.name,
-    role: roles.with_rank(member.role),
-    is_invited: member.invited,
-    is_disabled: member.disabled,
-    may_change: member.role < staff.role
-      or (member.role == staff.role and staff.role >= Role.admin.rank() and member.id != staff.id),
+  manager = db.manager(staff)
+  database.members().list().items.map(member => {
+    lab_id = db.lab_id_of(manager, member.id)
+    Person {
+      id: member.id,
+      name: db.name_of(manager, member.id),
+      email: member.name,
+      lab_id,
+      lab: if lab_id is some(id) { db.lab(manager, id).name } else { "" },
+      role: roles.with_rank(member.role),
+      standing: standing_of(member, lab_id),
+      is_invited: member.invited,
+      may_change: member.role < staff.role
+        or (member.role == staff.role
+          and staff.role >= Role.admin.rank()
+          and member.id != staff.id),
+    }
   })
+}
+
+fn standing_of(member: members.Member, lab_id: Text?) -> Standing {
+  if member.disabled { return :disabled }
+  if member.invited { return :invited }
+  if lab_id is none and not roles.is_manager(member.role) { :waiting } else { :active }
+}
+
+// A manager may place anyone, including themselves, since they may also work in a lab.
+export mutation set_lab(
+  staff: Staff,
+  edit db: State,
+  edit tx: Tx,
+  id: Text,
+  lab_id: Edit<Text?>,
+) -> Text? {
+  if tx.members.get(id) is none {
+    fail calls.not_found("That person no longer has an account.")
+  }
+
+  chosen = lab_id.over(db.lab_id_of(db.manager(staff), id))
+  db.place_person(id, chosen)
+  chosen
 }
 
 // Adds a member, and mails them a link. Until they've used it, inviting them again sends a new one.
 // Checking the mail settings needs a port, which a transaction can't use. So this returns `After`,
 // and Invitation's `save` is the transaction.
-export mutation invite(_: Staff, name: UserName, email: Text, role: Role) -> After<Invitation, ()> {
+export mutation invite(
+  _: Staff,
+  name: UserName,
+  email: Text,
+  lab_id: Text?,
+  role: Role,
+) -> After<Invitation, ()> {
   account_mail.check_can_send()
-  After(Invitation { name, email, role })
+  After(Invitation { name, email, lab_id, role })
 }
 
-data Invitation { name: UserName, email: Text, role: Role }
+data Invitation { name: UserName, email: Text, lab_id: Text?, role: Role }
 
 Invitation is backend.Change {
   fn save(self, staff: Staff, edit db: State, edit tx: Tx) {
@@ -65,6 +111,7 @@ Invitation is backend.Change {
     member = password_reset.invite(edit tx, @email, members.as_staff(staff), database)
     members.set_role(edit tx, member.id, @role.rank(), members.as_staff(staff), database)
     db.put_name(member.id, @name)
+    db.place_person(member.id, @lab_id)
   }
 }
 

@@ -9,7 +9,7 @@ pub State is saved_state.Stored {
 
   fn rules(before: State, after: State, edit tx: saved_state.Tx) {
     // A new table won't compile until it's listed here.
-    State { names, labs } = after
+    State { names, labs, lab_ids } = after
     is_manager = roles.is_manager(tx.role)
 
     only_own_name = names.all_changes(before.names, (user_id, _, _) => user_id == tx.user_id)
@@ -18,5 +18,12 @@ pub State is saved_state.Stored {
     labs_are_managed = labs.all_changes(before.labs, (_, _, lab) => is_manager and lab is not none)
     kept_labs = tx.keeps_rule("only a manager changes a lab, and none is deleted", labs_are_managed)
     proved require kept_labs
+
+    places_are_managed = lab_ids.all_changes(before.lab_ids, (_, _, lab_id) => {
+      is_manager and (lab_id is none or lab_id is some(id) and labs.has(id))
+    })
+
+    kept_places = tx.keeps_rule("only a manager puts someone in a lab", places_are_managed)
+    proved require kept_places
   }
 }

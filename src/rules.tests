@@ -1,10 +1,11 @@
 // These tests break each rule on purpose. The mutations never do, so nothing else would notice if a
 // rule were weakened or removed.
 
-// Ames is the only lab.
+// Ames is the only lab, and Ann is in it.
 fn sample_state() -> State {
   var sample = State {}
   sample.labs.insert("ames", lab_called("Ames"))
+  sample.lab_ids.insert("ann", "ames")
   sample
 }
 
@@ -30,4 +31,11 @@ test "only a manager changes a lab, and none is deleted" {
   expect is_allowed("mo", db => db.labs.put(id, lab_called("Zhou")))
   expect not is_allowed("ann", db => db.labs.put(id, lab_called("Zhou")))
   expect not is_allowed("mo", db => db.labs.remove("ames"))
+}
+
+test "only a manager puts someone in a lab" {
+  expect is_allowed("mo", db => db.lab_ids.put("bo", "ames"))
+  expect not is_allowed("mo", db => db.lab_ids.put("bo", "no such lab"))
+  expect not is_allowed(each("ann", "bo"), db => db.lab_ids.put("bo", "ames"))
+  expect not is_allowed("bo", db => db.lab_ids.remove("ann"))
 }

@@ -19,6 +19,7 @@ pub type State {
   // By user id. Show these to others, and not email addresses.
   names: store.Table<Text, UserName> = store.Table(),
   labs: store.Table<Text, Lab, store.InMemory, LabIndexes> = store.Table(),
+  lab_ids: store.Table<Text, Text> = store.Table(),  // each person's lab, by user id
 }
 
 pub State is store.Tables
@@ -37,5 +38,19 @@ pub const store_options: saved_state.Options = saved_state.Options {
 // ## Writing rows
 
 pub fn State.put_name(edit self, user_id: Str, name: UserName) { @names.put(user_id, name) }
-pub fn State.forget_person(edit self, user_id: Str) { @names.remove(user_id) }
 pub fn State.put_lab(edit self, id: Str, take lab: Lab) { @labs.put(id, lab) }
+
+// Puts someone in a lab, or in none.
+pub fn State.place_person(edit self, user_id: Str, lab_id: Text?) {
+  if lab_id is some(id) {
+    if not @labs.has(id) { fail calls.not_found("There's no such lab.") }
+    @lab_ids.put(user_id, id)
+  } else {
+    @lab_ids.remove(user_id)
+  }
+}
+
+pub fn State.forget_person(edit self, user_id: Str) {
+  @names.remove(user_id)
+  @lab_ids.remove(user_id)
+}

@@ -15,13 +15,25 @@ const config = site.Config {}
 // This takes a screen's place if there's no such address, or if a query that the screen awaits is
 // refused.
 view ErrorPage(error: CallError) at else in Layout {
-  // If a session has just ended, the layout is already offering a sign-in.
-  if error.kind is :signed_out and not Server.session_ended {
-    <main class="flow narrow"><SignInForm/></main>
-  } else {
-    <main class="flow narrow">
+  <main class="flow narrow">
+    // If a session has just ended, the layout is already offering a sign-in.
+    if error.kind is :signed_out and not Server.session_ended {
+      <SignInForm/>
+    } else if error.code == "waiting" {
+      <Waiting/>
+    } else {
       <h1>{error.message}</h1>
       <a href="/">"Go to the overview"</a>
-    </main>
-  }
+    }
+  </main>
+}
+
+view Waiting() {
+  task live { await Server.follow_changes() }
+
+  <div class="card stack sign-in">
+    <h1>"You're nearly in"</h1>
+    <p>"Ask the facility manager to put you in your lab. This page opens as soon as they have."</p>
+    <button on.click={Server.sign_out("/")}>"Sign out"</button>
+  </div>
 }

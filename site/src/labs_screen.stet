@@ -34,6 +34,11 @@ view LabsScreen() at "/" in Shell {
           <strong>{lab.details.name}</strong>
           <small>{lab.details.research}</small>
         </div>
+        "people" => if lab.people.is_empty() {
+          <span class="muted">"Nobody yet"</span>
+        } else {
+          {lab.people}
+        }
         else => <button
           class="ghost icon"
           aria-label="Edit {lab.details.name}"
@@ -53,6 +58,7 @@ view LabsScreen() at "/" in Shell {
 fn lab_columns(is_manager: Bool) -> List<data_table.Column> {
   var columns: List<data_table.Column> = [
     data_table.column("details.name", "Lab", also_shows: ["details.research"]),
+    data_table.column("people", "People", sortable: false, cell_class: "wrap"),
   ]
 
   if is_manager { columns.push(data_table.actions_column("Edit")) }

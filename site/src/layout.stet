@@ -42,9 +42,14 @@ pub view Shell(children: view()) in Layout {
           </a>
         }
       </nav>
-      <div class="row">
+      <div class="row me">
         <Avatar name={@me.name}/>
-        <a href="/account">{@me.name}</a>
+        <a class="two-lines" href="/account" aria-label="Your account">
+          <strong>{@me.name}</strong>
+          <small>
+            {@me.lab else if @me.is_manager { "Facility manager" } else { "No lab yet" }}
+          </small>
+        </a>
         <button class="ghost icon end" aria-label="Sign out" on.click={Server.sign_out("/")}>
           <Icon name={icons.log_out}/>
         </button>
