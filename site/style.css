@@ -3,6 +3,7 @@
 /* The build works out the page's colors from this one. */
 @palette { color: #3b4cca; gray: cool }
 
+.short-form { max-width: 34rem }
 .dialog-form { width: min(30rem, 100%) }
 
 .sign-in { width: 100%; max-width: 24rem; margin-inline: auto }

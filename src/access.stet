@@ -24,6 +24,8 @@ pub fn State.manager(self, staff: Staff) -> Viewer {
   Viewer { id: staff.id, lab_id: @lab_ids.get(staff.id) }
 }
 
+pub fn State.settings(self, _viewer: Viewer) -> Facility { @facility }
+
 // ## People
 
 // These two are all that someone may see while they wait to be put in a lab.

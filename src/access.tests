@@ -14,6 +14,7 @@ test "each route keeps users apart" with scenarios {
     :shared("/_calls/account/join"),
     :shared("/_calls/reset/*"),
     :shared("/_calls/labs/list"),
+    :shared("/_calls/setup/settings"),
   ])
 }
 
@@ -33,6 +34,10 @@ test "only a manager can tell what a member's email address is" with scenarios {
 }
 
 // List what a lower role may use after `except`, so that a route that's added later is refused too.
+const only_for_managers = """
+  /_calls/people/* /_calls/labs/* /_calls/setup/* except /_calls/labs/list /_calls/setup/settings
+  """
+
 const only_for_admins = """
   /_calls/people/* except /_calls/people/list /_calls/people/invite /_calls/people/withdraw
   /_calls/people/set_disabled /_calls/people/set_lab
@@ -54,7 +59,7 @@ fn set_up_users(name: Str) -> Customer {
   Customer {
     people: [user],
     staff: [copy admin, copy clerk],  // They may see every user's data.
-    staff_only: ["/_calls/people/* /_calls/labs/* except /_calls/labs/list"],
+    staff_only: [only_for_managers],
     refused: [
       (signed_out, "/_calls/account/me"),
       (newcomer, not_for_newcomers),

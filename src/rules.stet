@@ -9,8 +9,16 @@ pub State is saved_state.Stored {
 
   fn rules(before: State, after: State, edit tx: saved_state.Tx) {
     // A new table won't compile until it's listed here.
-    State { names, labs, lab_ids } = after
+    State { facility: settings, names, labs, lab_ids } = after
     is_manager = roles.is_manager(tx.role)
+
+    settings_are_managed = settings == before.facility
+      or (is_manager and settings.this_month(tx.now) == before.facility.this_month(tx.now))
+    kept_settings = tx.keeps_rule(
+      "only a manager changes the settings, and never so that the month changes",
+      settings_are_managed,
+    )
+    proved require kept_settings
 
     only_own_name = names.all_changes(before.names, (user_id, _, _) => user_id == tx.user_id)
     tx.guard_rule("only a manager can set someone else's name", only_own_name or is_manager)

@@ -12,10 +12,12 @@ import server/backend { Staff, User }
 import server/members
 import server/saved_state
 import server/store
+import ./facility { Facility }
 import ./records { Lab, LabIndexes, UserName }
 import ./roles { Role }
 
 pub type State {
+  facility: Facility = facility.defaults,
   // By user id. Show these to others, and not email addresses.
   names: store.Table<Text, UserName> = store.Table(),
   labs: store.Table<Text, Lab, store.InMemory, LabIndexes> = store.Table(),
@@ -37,6 +39,7 @@ pub const store_options: saved_state.Options = saved_state.Options {
 
 // ## Writing rows
 
+pub fn State.put_settings(edit self, take settings: Facility) { @facility = settings }
 pub fn State.put_name(edit self, user_id: Str, name: UserName) { @names.put(user_id, name) }
 pub fn State.put_lab(edit self, id: Str, take lab: Lab) { @labs.put(id, lab) }
 

@@ -40,6 +40,9 @@ pub view Shell(children: view()) in Layout {
           <a href="/people" aria-current={current_if("people")}>
             <Icon name={icons.users}/>"People"
           </a>
+          <a href="/settings" aria-current={current_if("settings")}>
+            <Icon name={icons.settings}/>"Settings"
+          </a>
         }
       </nav>
       <div class="row me">

@@ -1,0 +1,55 @@
+// The facility's name, time zone and voting period.
+import editing { Draft }
+import text_search
+import widgets/combobox
+import widgets/toasts
+import ../../src/setup
+import ./layout { Field, Shell }
+
+view SettingsScreen() at "/settings" in Shell {
+  live zones = await Server.setup.time_zones()
+  live settings = await Server.setup.settings()
+  var draft = Draft.of(@settings)
+
+  <title>"Settings"</title>
+  <h1>"Settings"</h1>
+  <form
+    class="card short-form"
+    edits={edit @draft}
+    key={1}
+    on.submit={
+      await Server.setup.save(form)
+      toasts.show("The settings have been saved.", kind: :success)
+    }
+  >
+    <Field label="Facility name" value={edit @draft.name} required/>
+    <div>
+      <ZonePicker zone={edit @draft.time_zone} zones={@zones}/>
+      <small class="muted">"Seats change hands, and voting closes, at midnight here."</small>
+    </div>
+    <div>
+      <Field label="Days to vote" type="number" value={edit @draft.voting_days} required/>
+      <small class="muted">"Motions that are already open keep their deadlines."</small>
+    </div>
+    <footer><button class="primary">"Save"</button></footer>
+  </form>
+}
+
+view ZonePicker(edit zone: Draft<Text>, zones: [Text]) {
+  live typed = @zone.text().replace(" ", "_")
+  live matches = zones.filter(name => text_search.contains(name, @typed)).first_items(50).list()
+
+  <label>
+    "Time zone"
+    <combobox.Combobox
+      text={@zone.text()}
+      options={@matches}
+      placeholder="Type a city"
+      form-part={edit @zone}
+      on.input={@zone.set(value)}
+      on.pick={@zone.set(value)}
+    >
+      view row(name) { {name} }
+    </combobox.Combobox>
+  </label>
+}
