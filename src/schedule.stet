@@ -1,0 +1,82 @@
+// Who is seated in each month. A plan has a rota for each group, and holds from the month that it
+// starts until another takes over.
+import time { YearMonth }
+import ./rota
+import ./rota { Rota }
+
+pub type Group = heavy | light
+
+pub data Plan { starts: YearMonth, heavy: Rota, light: Rota }
+  where favors_heavy(heavy.seats, heavy.queue.size, light.seats, light.queue.size)
+    and heavy.queue.all(id => not light.queue.has(id))
+    and heavy.seats + light.seats > 0
+
+// Whether a heavy lab sits for a larger share of the months than a light one. There's nothing to
+// compare if either group has no labs.
+pub fn favors_heavy(
+  heavy_seats: Size,
+  heavy_labs: Size,
+  light_seats: Size,
+  light_labs: Size,
+) -> Bool {
+  heavy_labs == 0
+    or light_labs == 0
+    or i128(heavy_seats) * i128(light_labs) > i128(light_seats) * i128(heavy_labs)
+}
+
+pub fn Plan.rota(self, group: Group) -> read Rota {
+  if group is :heavy { @heavy } else { @light }
+}
+
+pub fn Plan.group_of(self, lab_id: Str) -> Group? {
+  Group.all.first_where(group => @rota(group).queue.has(lab_id))
+}
+
+// Counts months as the plan's rotas do.
+fn Plan.age(self, month: YearMonth) -> Size { max(0, @starts.months_until(month)) }
+
+pub fn Plan.queue_in(self, group: Group, month: YearMonth) -> List<Text> {
+  @rota(group).queue_in(@age(month))
+}
+
+pub fn Plan.seated(self, group: Group, month: YearMonth) -> List<Text> {
+  @rota(group).seated(@age(month))
+}
+
+// The plans are in the order that they start.
+pub data Schedule { plans: List<Plan> }
+
+// Returns none for a month before the first plan.
+pub fn Schedule.plan_in(self, month: YearMonth) -> read Plan? {
+  @plans.last_where(plan => plan.starts <= month)
+}
+
+// Returns the ids of all the labs that are seated in a month, with the heavy users first.
+pub fn Schedule.seated(self, month: YearMonth) -> List<Text> {
+  plan = @plan_in(month) else return []
+  plan.seated(:heavy, month) + plan.seated(:light, month)
+}
+
+// Returns the queue that these labs get in a plan that starts in that month. A plan that was
+// already due to start then is being replaced, so it has no say.
+pub fn Schedule.queue_for(self, group: Group, labs: [Text], starts: YearMonth) -> List<Text> {
+  previous = @plans.last_where(plan => plan.starts < starts) else return labs.list()
+  rota.carried_on(previous.queue_in(group, starts), labs)
+}
+
+// Returns the schedule as it would be if this plan were published.
+pub fn Schedule.followed_by(self, plan: Plan) -> Schedule {
+  var plans = @plans.filter(earlier => earlier.starts < plan.starts)
+  plans.push(plan)
+  Schedule { plans }
+}
+
+// Returns the first month, from this one on, in which a lab is seated. That's none if it has no
+// turn to come.
+pub fn Schedule.next_turn(self, lab_id: Str, from: YearMonth) -> YearMonth? {
+  last = try @plans.last()
+
+  // Every lab in the last plan has had a turn once as many months have passed as there are labs.
+  horizon = try max(from, last.starts).plus_months(last.heavy.queue.size + last.light.queue.size)
+  from.through(horizon).first_where(month => @seated(month).has(lab_id))
+}
