@@ -55,3 +55,7 @@ pub fn State.lab_named(self, _viewer: Viewer, name: Str) -> Text? {
   (id, _) = try @labs.find(it => it.name, unicode.name_key(name))
   id
 }
+
+// ## Seats
+
+pub fn State.schedule(self, _viewer: Viewer) -> Schedule { @all_plans() }

@@ -35,7 +35,8 @@ test "only a manager can tell what a member's email address is" with scenarios {
 
 // List what a lower role may use after `except`, so that a route that's added later is refused too.
 const only_for_managers = """
-  /_calls/people/* /_calls/labs/* /_calls/setup/* except /_calls/labs/list /_calls/setup/settings
+  /_calls/people/* /_calls/labs/* /_calls/plans/* /_calls/setup/*
+  except /_calls/labs/list /_calls/setup/settings
   """
 
 const only_for_admins = """

@@ -9,7 +9,7 @@ pub State is saved_state.Stored {
 
   fn rules(before: State, after: State, edit tx: saved_state.Tx) {
     // A new table won't compile until it's listed here.
-    State { facility: settings, names, labs, lab_ids } = after
+    State { facility: settings, names, labs, lab_ids, plans } = after
     is_manager = roles.is_manager(tx.role)
 
     settings_are_managed = settings == before.facility
@@ -33,5 +33,28 @@ pub State is saved_state.Stored {
 
     kept_places = tx.keeps_rule("only a manager puts someone in a lab", places_are_managed)
     proved require kept_places
+
+    only_next_plan = plans.all_changes(before.plans, (day, _, plan) => {
+      starts = before.next_plan_starts(tx.now)
+      is_manager and day == starts.first_day() and (plan?.starts else starts) == starts
+    })
+
+    kept_months = tx.keeps_rule(
+      "only a manager plans seats, and not for a month that has begun",
+      only_next_plan,
+    )
+    proved require kept_months
+
+    queues_carry_on =
+      plans.all_new_values(before.plans, plan => plan, plan => before.is_in_order(plan))
+    tx.guard_rule("a plan has only real labs, and none of them jumps the queue", queues_carry_on)
   }
+}
+
+fn State.is_in_order(self, plan: Plan) -> Bool {
+  Group.all.all(group => {
+    queue = plan.rota(group).queue
+    labs = @labs.all().keys().filter(id => queue.has(id))
+    queue == @all_plans().queue_for(group, labs, plan.starts)
+  })
 }

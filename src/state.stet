@@ -7,6 +7,8 @@ part access
 part rules
 
 import calls
+import time
+import time { YearMonth }
 import unicode
 import server/backend { Staff, User }
 import server/members
@@ -15,13 +17,15 @@ import server/store
 import ./facility { Facility }
 import ./records { Lab, LabIndexes, UserName }
 import ./roles { Role }
+import ./schedule { Group, Plan, Schedule }
 
 pub type State {
   facility: Facility = facility.defaults,
   // By user id. Show these to others, and not email addresses.
   names: store.Table<Text, UserName> = store.Table(),
   labs: store.Table<Text, Lab, store.InMemory, LabIndexes> = store.Table(),
-  lab_ids: store.Table<Text, Text> = store.Table(),  // each person's lab, by user id
+  lab_ids: store.Table<Text, Text> = store.Table(),     // each person's lab, by user id
+  plans: store.Table<time.Date, Plan> = store.Table(),  // by the day that each starts
 }
 
 pub State is store.Tables
@@ -37,11 +41,31 @@ pub const store_options: saved_state.Options = saved_state.Options {
   },
 }
 
+// ## The calendar
+
+fn State.all_plans(self) -> Schedule { Schedule { plans: @plans.all().values() } }
+
+// While the facility is being set up, a mistake in its plan can be put right at once.
+fn State.is_being_set_up(self, now: Moment) -> Bool {
+  @all_plans().plans.all(plan => plan.starts == @facility.this_month(now))
+}
+
+// Returns the month in which a plan would start, if it were published now.
+pub fn State.next_plan_starts(self, now: Moment) -> YearMonth {
+  claim result > @facility.this_month(now) or @is_being_set_up(now)
+
+  this_month = @facility.this_month(now)
+  if @is_being_set_up(now) { return this_month }
+  this_month.plus_months(1) else panic("the calendar has run out")
+}
+
 // ## Writing rows
 
 pub fn State.put_settings(edit self, take settings: Facility) { @facility = settings }
 pub fn State.put_name(edit self, user_id: Str, name: UserName) { @names.put(user_id, name) }
 pub fn State.put_lab(edit self, id: Str, take lab: Lab) { @labs.put(id, lab) }
+pub fn State.put_plan(edit self, plan: Plan) { @plans.put(plan.starts.first_day(), plan) }
+pub fn State.remove_plan(edit self, starts: YearMonth) { @plans.remove(starts.first_day()) }
 
 // Puts someone in a lab, or in none.
 pub fn State.place_person(edit self, user_id: Str, lab_id: Text?) {

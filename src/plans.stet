@@ -1,0 +1,126 @@
+// How a manager puts the labs in groups, and gives each group its seats.
+import calls { Edit, Seen }
+import time { YearMonth }
+import server/backend { Now, Staff, Tx }
+import ./rota
+import ./rota { Rota }
+import ./schedule
+import ./schedule { Group, Plan, Schedule }
+import ./state { State, Viewer }
+
+pub type Usage = heavy | light | neither
+pub type SeatCount = Int where 0 <= it <= 1_000_000, "Enter a number of seats."
+
+pub data Placement { key lab_id: Text, usage: Usage }
+
+// All that a manager chooses. The order of the queues isn't up to them.
+pub data Allocation { heavy_seats: SeatCount, light_seats: SeatCount, labs: List<Placement> }
+
+// `allocation` is that of the newest plan. A plan that's published now starts in the month
+// `starts`.
+pub data Planning {
+  allocation: Allocation,
+  starts: YearMonth,
+  starts_at_once: Bool,
+  has_change_waiting: Bool,
+}
+
+export query planning(staff: Staff, db: State, now: Now) -> Planning {
+  manager = db.manager(staff)
+  (starts, this_month) = (db.next_plan_starts(now), db.settings(manager).this_month(now))
+  Planning {
+    allocation: newest_allocation(db, manager),
+    starts,
+    starts_at_once: starts == this_month,
+    has_change_waiting: db.schedule(manager).plans.any(plan => plan.starts > this_month),
+  }
+}
+
+// `starts` is the month that the manager was shown, since a plan is chosen with that in mind.
+export mutation publish(
+  staff: Staff,
+  edit db: State,
+  edit tx: Tx,
+  starts: Seen<YearMonth>,
+  change: Edit<Allocation>,
+) -> Allocation {
+  manager = db.manager(staff)
+  month = db.next_plan_starts(tx.now)
+  starts.check_unchanged(
+    month,
+    message: "This plan would now start in a later month. Check it, and publish it again.",
+  )
+  chosen = change.over(newest_allocation(db, manager))
+  if chosen != newest_allocation(db, manager) { db.put_plan(plan_for(db, manager, chosen, month)) }
+  newest_allocation(db, manager)
+}
+
+// Drops the plan that's due to start next month, so that the present one goes on.
+export mutation cancel_change(staff: Staff, edit db: State, edit tx: Tx, seen: Seen<Allocation>) {
+  manager = db.manager(staff)
+  starts = db.next_plan_starts(tx.now)
+  is_waiting = starts > db.settings(manager).this_month(tx.now)
+    and db.schedule(manager).plans.any(plan => plan.starts == starts)
+  if not is_waiting {
+    fail calls.invalid("There's no change to cancel. It has already started, or been canceled.")
+  }
+
+  seen.check_unchanged(newest_allocation(db, manager))
+  db.remove_plan(starts)
+}
+
+fn newest_allocation(db: State, manager: Viewer) -> Allocation {
+  newest = copy db.schedule(manager).plans.last()
+  Allocation {
+    heavy_seats: newest?.heavy.seats else 0,
+    light_seats: newest?.light.seats else 0,
+    labs: db.all_labs(manager)
+      .map((lab_id, _) => Placement { lab_id, usage: usage_of(newest?.group_of(lab_id)) }),
+  }
+}
+
+table usage_of(group: Group?) -> Usage {
+  some(:heavy) => :heavy
+  some(:light) => :light
+  none         => :neither
+}
+
+// Fails with the reason if that allocation can't be a plan.
+fn plan_for(db: State, manager: Viewer, chosen: Allocation, starts: YearMonth) -> Plan {
+  heavy = rota_for(db, manager, chosen, :heavy, starts)
+  light = rota_for(db, manager, chosen, :light, starts)
+  if heavy.seats + light.seats == 0 { fail calls.invalid("Put at least one lab in a group.") }
+  if not schedule.favors_heavy(heavy.seats, heavy.queue.size, light.seats, light.queue.size) {
+    fail calls.invalid(
+      "Heavy users have to be seated more often than light users. Give them more seats, or give light users fewer."
+    )
+  }
+
+  Plan { starts, heavy, light }
+}
+
+fn rota_for(
+  db: State,
+  manager: Viewer,
+  chosen: Allocation,
+  group: Group,
+  starts: YearMonth,
+) -> Rota {
+  // This goes by the saved labs, so that a caller can't add one, repeat one or choose their order.
+  labs = db.all_labs(manager).keys().filter(id => {
+    chosen.labs.first_where(lab => lab.lab_id == id)?.usage == usage_of(group)
+  })
+
+  seats = if group is :heavy { chosen.heavy_seats } else { chosen.light_seats }
+  if seats > labs.size {
+    fail calls.invalid(
+      "The {group.name} users have {seats.with_noun("seat", "seats")}, but {labs.size.with_noun("lab", "labs")} to fill them."
+    )
+  }
+
+  if not rota.can_share(seats, labs.size) {
+    fail calls.invalid("Give the {group.name} users at least one seat.")
+  }
+
+  Rota { queue: db.schedule(manager).queue_for(group, labs, starts), seats }
+}

@@ -1,0 +1,99 @@
+import server/scenarios { TestClient, day, wait }
+import ./account { signed_in }
+import ./labs { add_lab }
+import ./main { play }
+import ./schedule { month }
+
+// Publishes a plan, given the names of the labs in each group.
+pub fn publish_plan(
+  manager: TestClient,
+  heavy: Str,
+  heavy_seats: Int,
+  light: Str,
+  light_seats: Int,
+) {
+  shown = manager.send(Server.plans.planning())
+  placements = manager.send(Server.labs.list()).map(lab => {
+    is_among =
+      (heavy.words().list().has(lab.details.name), light.words().list().has(lab.details.name))
+    Placement {
+      lab_id: lab.id,
+      usage: if is_among.0 { :heavy } else if is_among.1 { :light } else { :neither },
+    }
+  })
+
+  change = Edit.of(shown.allocation, Allocation { heavy_seats, light_seats, labs: placements })
+  _ = manager.send(Server.plans.publish(Seen.of(shown.starts), change))
+}
+
+// Signs in the admin, who adds eight labs.
+pub fn manager_of_eight_labs() -> TestClient {
+  manager = signed_in("admin")
+  for name in "Ames Bell Cruz Diaz Eng Fox Gray Hale".words() { _ = add_lab(manager, name) }
+  manager
+}
+
+// The seats are then these. A scene starts on March 1.
+//   March: Ames, Bell and Diaz, Eng
+//   April: Cruz, Ames and Fox, Gray
+//   May:   Bell, Cruz and Hale, Diaz
+pub fn manager_with_plan() -> TestClient {
+  manager = manager_of_eight_labs()
+  publish_plan(manager, "Ames Bell Cruz", 2, "Diaz Eng Fox Gray Hale", 2)
+  manager
+}
+
+test "a plan that can't work is refused, with the reason" with scenarios {
+  play(() => {
+    manager = manager_of_eight_labs()
+    expect publish_plan(manager, "Ames", 2, "Diaz Eng", 1) fails e
+      and e.message == "The heavy users have 2 seats, but 1 lab to fill them."
+    expect publish_plan(manager, "Ames", 1, "Diaz Eng", 0) fails e
+      and e.message == "Give the light users at least one seat."
+    expect publish_plan(manager, "Ames Bell", 1, "Diaz Eng Fox Gray", 2) fails e
+      and e.message.starts_with("Heavy users have to be seated more often")
+    publish_plan(manager, "Ames Bell", 1, "", 0)
+    expect publish_plan(manager, "", 0, "", 0) fails e
+      and e.message == "Put at least one lab in a group."
+  })
+}
+
+test "after the first month a change waits, and can be canceled until it starts" with scenarios {
+  play(() => {
+    expect manager_with_plan().send(Server.plans.planning()).starts_at_once
+    wait(day * 31)
+    manager = signed_in("admin")
+    publish_plan(manager, "Ames", 1, "Diaz Eng", 1)
+    waiting = manager.send(Server.plans.planning())
+    expect waiting.starts == month("2027-05") and waiting.has_change_waiting
+    manager.send(Server.plans.cancel_change(Seen.of(waiting.allocation)))
+    expect manager.send(Server.plans.planning()).allocation.heavy_seats == 2
+
+    publish_plan(manager, "Ames", 1, "Diaz Eng", 1)
+    wait(day * 30)
+    expect signed_in("admin").send(Server.plans.cancel_change(Seen.of(waiting.allocation))) fails e
+      and e.message.contains("already started")
+  })
+}
+
+test "a plan isn't published for a later month than the manager was shown" with scenarios {
+  play(() => {
+    shown = manager_with_plan().send(Server.plans.planning())
+    wait(day * 31)
+    change = Edit.of(shown.allocation, Allocation { ..shown.allocation, light_seats: 1 })
+    expect signed_in("admin").send(Server.plans.publish(Seen.of(shown.starts), change)) fails e
+      and e.message.contains("a later month")
+  })
+}
+
+test "a caller can't choose the labs' order, or seat one that doesn't exist" with scenarios {
+  play(() => {
+    manager = manager_with_plan()
+    shown = manager.send(Server.plans.planning())
+    var forged = copy shown.allocation
+    forged.labs.reverse()
+    forged.labs.push(Placement { lab_id: "no such lab", usage: :heavy })
+    change = Edit.of(shown.allocation, forged)
+    expect manager.send(Server.plans.publish(Seen.of(shown.starts), change)) == shown.allocation
+  })
+}
