@@ -22,3 +22,12 @@ fieldset[name=code] { display: contents }
 .me { flex-wrap: nowrap }
 .me a { color: inherit; text-decoration: none }
 .me .two-lines > * { overflow: hidden; text-overflow: ellipsis; white-space: nowrap }
+
+/* Each group keeps its color on every screen. */
+.heavy-users { --group: light-dark(#3b4cca, #93a1ff) }
+.light-users { --group: light-dark(#0b7f78, #45cfc2) }
+
+.group-name { display: flex; align-items: center; gap: .5em }
+.group-name::before { content: ""; width: .65em; height: .65em; border-radius: 50%; background: var(--group) }
+.mine { font-weight: 650 }
+.mine::after { content: "You"; margin-inline-start: .5em; padding: .1em .5em; border-radius: 1em; font-size: .75em; background: var(--warning-soft); color: var(--warning) }

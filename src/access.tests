@@ -1,3 +1,4 @@
+import calls { Seen }
 import server/access_test { Customer }
 import server/scenarios { anonymous }
 import server/two_worlds
@@ -5,6 +6,9 @@ import ./account { joined, signed_in }
 import ./labs { add_lab }
 import ./main { play }
 import ./people { invited }
+import ./plans { Allocation }
+import ./schedule { month }
+import ./calendar
 
 // This fails if a user can see or change what's another's, or use what's only for managers. It
 // finds each export by itself.
@@ -13,6 +17,7 @@ test "each route keeps users apart" with scenarios {
   access_test.run(play, set_up_users, [
     :shared("/_calls/account/join"),
     :shared("/_calls/reset/*"),
+    :shared("/_calls/calendar/*"),
     :shared("/_calls/labs/list"),
     :shared("/_calls/setup/settings"),
   ])
@@ -30,6 +35,12 @@ test "only a manager can tell what a member's email address is" with scenarios {
       () => admin.post_call(Server.people.invite("Ann", "ann@example.com", none, :member)),
       () => admin.post_call(Server.people.invite("Ann", "amy@example.com", none, :member)),
     )
+
+    // The test can't make up this call's argument by itself.
+    nothing = Seen.of(Allocation { heavy_seats: 0, light_seats: 0, labs: [] })
+    for outsider in [bo, anonymous()] {
+      _ = outsider.post_call(Server.plans.cancel_change(nothing))
+    }
   })
 }
 
@@ -54,6 +65,7 @@ const not_for_newcomers = """
 fn set_up_users(name: Str) -> Customer {
   (signed_out, newcomer, admin) = (joined("old-{name}"), joined("new-{name}"), signed_in("admin"))
   (user, _) = invited(name, lab_id: add_lab(admin, "{name} lab"))
+  _ = user.send(Server.calendar.year(month("2027-06")))
   expect signed_out.post("/_calls/sign_out", "").status() == 204
   ((clerk, _), (leaver, leaver_id)) =
     (invited("clerk-{name}", :manager), invited("left-{name}", :manager))

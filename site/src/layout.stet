@@ -35,6 +35,9 @@ pub view Shell(children: view()) in Layout {
     <header>
       <a class="brand" href="/"><Icon name={icons.magnet}/>"Magnet Seats"</a>
       <nav>
+        <a href="/calendar" aria-current={current_if("calendar")}>
+          <Icon name={icons.calendar_days}/>"Calendar"
+        </a>
         <a href="/" aria-current={current_if("")}><Icon name={icons.flask_conical}/>"Labs"</a>
         if @me.is_manager {
           <a href="/people" aria-current={current_if("people")}>
@@ -65,6 +68,15 @@ pub view Shell(children: view()) in Layout {
 // A link's `aria-current`, given the first part of its address.
 fn current_if(section: Str) -> Literal? {
   if (router.segments().first() else "") == section { "page" } else { none }
+}
+
+// Stands in for whatever needs seats, until there are some.
+pub view NoPlanYet() {
+  <div class="empty">
+    <Icon name={icons.armchair}/>
+    <h2>"There's no seat plan yet"</h2>
+    <p>"The seats start to rotate once the facility manager has put the labs in groups."</p>
+  </div>
 }
 
 // An input and its label. If what's typed is refused, Stet puts the reason after the label, inside

@@ -1,0 +1,115 @@
+// The calendar of who holds the seats.
+import fields
+import time { YearMonth }
+import server/backend { Now, User }
+import ./schedule { Group, Plan, Schedule }
+import ./state { State, Viewer }
+
+pub type Place = seated | waiting | not_in_group
+
+// `places` has an item for each of the calendar's months.
+pub data LabMonths { key id: Text, name: Text, is_mine: Bool, places: List<Place>, turns: Int }
+pub LabMonths is fields.Fields
+
+// What a plan gives a group. A full rotation takes `months`, and seats each lab for `turns` of
+// them.
+pub data Terms { since: YearMonth, labs: Int, seats: Int, months: Int, turns: Int }
+
+// `terms` has those in force in the calendar's first month, and then each change to them.
+pub data GroupCalendar { key group: Group, terms: List<Terms>, labs: List<LabMonths> }
+
+// `earlier` and `later` are the first months of the pages on either side.
+pub data Calendar {
+  this_month: YearMonth,
+  months: List<YearMonth>,
+  groups: List<GroupCalendar>,
+  earlier: YearMonth?,
+  later: YearMonth?,
+}
+
+const months_shown = 12
+
+// Gives a year of seats from that month, or from this one. It's none until there's a plan.
+export query year(user: User, db: State, now: Now, from: YearMonth?) -> Calendar? {
+  viewer = db.viewer(user)
+  calendar_of(db, viewer, db.schedule(viewer), now, from)
+}
+
+pub fn calendar_of(
+  db: State,
+  viewer: Viewer,
+  schedule: Schedule,
+  now: Moment,
+  from: YearMonth?,
+) -> Calendar? {
+  began = (try schedule.plans.first()).starts
+  this_month = db.settings(viewer).this_month(now)
+  first = max(began, from else this_month)
+  months = List.filled_by(months_shown, offset => first.plus_months(offset)).filter_map(it => it)
+  Calendar {
+    this_month,
+    months,
+    groups: Group.all
+      .map(group => group_calendar(db, viewer, schedule, group, months))
+      .filter(group => not group.labs.is_empty()),
+    earlier: if first > began {
+      max(began, first.plus_months(-months_shown) else began)
+    } else {
+      none
+    },
+    later: first.plus_months(months_shown),
+  }
+}
+
+// The labs come in the order of their queue, so that the seats make a staircase.
+fn group_calendar(
+  db: State,
+  viewer: Viewer,
+  schedule: Schedule,
+  group: Group,
+  months: [YearMonth],
+) -> GroupCalendar {
+  var lab_ids = Set<Text>(), terms = List<Terms>()
+  for month in months {
+    plan = schedule.plan_in(month) else continue
+    for id in plan.queue_in(group, month) { lab_ids.add(id) }
+    if terms.last() is some(latest) and has_terms(plan, group, latest) { continue }
+    terms.push(terms_of(plan, group))
+  }
+
+  var labs = List<LabMonths>()
+  for id in lab_ids {
+    places = months.map(month => place_of(schedule, group, id, month))
+    labs.push(LabMonths {
+      id,
+      name: db.lab(viewer, id).name,
+      is_mine: viewer.lab_id == id,
+      places,
+      turns: places.count(place => place is :seated),
+    })
+  }
+
+  GroupCalendar { group, terms, labs }
+}
+
+fn has_terms(plan: Plan, group: Group, terms: Terms) -> Bool {
+  (plan.rota(group).queue.size, plan.rota(group).seats) == (terms.labs, terms.seats)
+}
+
+pub fn terms_of(plan: Plan, group: Group) -> Terms {
+  rota = plan.rota(group)
+  rotation = rota.full_rotation()
+  Terms {
+    since: plan.starts,
+    labs: rota.queue.size,
+    seats: rota.seats,
+    months: rotation.months,
+    turns: rotation.turns,
+  }
+}
+
+fn place_of(schedule: Schedule, group: Group, lab_id: Str, month: YearMonth) -> Place {
+  plan = schedule.plan_in(month) else return :not_in_group
+  if not plan.rota(group).queue.has(lab_id) { return :not_in_group }
+  if plan.seated(group, month).has(lab_id) { :seated } else { :waiting }
+}
