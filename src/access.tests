@@ -1,4 +1,4 @@
-import calls { Seen }
+import calls { Edit, Seen }
 import server/access_test { Customer }
 import server/scenarios { anonymous }
 import server/two_worlds
@@ -64,7 +64,8 @@ const not_for_newcomers = """
 // prints a line to add here, and a release waits for that.
 fn set_up_users(name: Str) -> Customer {
   (signed_out, newcomer, admin) = (joined("old-{name}"), joined("new-{name}"), signed_in("admin"))
-  (user, _) = invited(name, lab_id: add_lab(admin, "{name} lab"))
+  ((user, user_id), lab_id) = (invited(name), add_lab(admin, "{name} lab"))
+  _ = admin.send(Server.people.set_lab(user_id, Edit.of(none, some(lab_id))))
   _ = user.send(Server.calendar.year(month("2027-06")))
   expect signed_out.post("/_calls/sign_out", "").status() == 204
   ((clerk, _), (leaver, leaver_id)) =

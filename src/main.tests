@@ -1,6 +1,8 @@
 // Scenes run the real main on a simulated network, disk and clock.
 import server/scenarios
-import ./account { joined }  // so that stet eval has it
+// These two are here so that `stet eval src/main.stet` has them.
+import ./account { joined }
+import ./plans { manager_with_plan }
 
 // Starts the server and runs a scene.
 pub fn play(scene: fn()) {

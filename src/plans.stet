@@ -2,6 +2,8 @@
 import calls { Edit, Seen }
 import time { YearMonth }
 import server/backend { Now, Staff, Tx }
+import ./calendar
+import ./calendar { Calendar }
 import ./rota
 import ./rota { Rota }
 import ./schedule
@@ -34,6 +36,19 @@ export query planning(staff: Staff, db: State, now: Now) -> Planning {
     starts_at_once: starts == this_month,
     has_change_waiting: db.schedule(manager).plans.any(plan => plan.starts > this_month),
   }
+}
+
+pub type Preview = problem(Text) | works(seats: Int, needed: Int, calendar: Calendar)
+
+// Gives the year that this allocation would lead to, without saving it.
+export query preview(staff: Staff, db: State, now: Now, chosen: Allocation) -> Preview {
+  manager = db.manager(staff)
+  starts = db.next_plan_starts(now)
+  plan = plan_for(db, manager, chosen, starts) catch refusal { return :problem(refusal.message) }
+  year = calendar.calendar_of(db, manager, db.schedule(manager).followed_by(plan), now, starts)
+    else panic("that schedule has a plan")
+  seats = plan.heavy.seats + plan.light.seats
+  :works(seats, seats / 2 + 1, year)
 }
 
 // `starts` is the month that the manager was shown, since a plan is chosen with that in mind.

@@ -1,5 +1,7 @@
+import test_tabs { css }
 import server/scenarios { TestClient, day, wait }
 import ./account { signed_in }
+import ./calendar { rows_of }
 import ./labs { add_lab }
 import ./main { play }
 import ./schedule { month }
@@ -95,5 +97,51 @@ test "a caller can't choose the labs' order, or seat one that doesn't exist" wit
     forged.labs.push(Placement { lab_id: "no such lab", usage: :heavy })
     change = Edit.of(shown.allocation, forged)
     expect manager.send(Server.plans.publish(Seen.of(shown.starts), change)) == shown.allocation
+  })
+}
+
+// ## Through the page
+
+test "a manager tries out a plan, sees what's wrong with it, and publishes"
+    with scenarios, test_tabs {
+  play(() => {
+    manager = manager_of_eight_labs()
+    tab = manager.open_tab("/plan")
+    for lab in ["Ames", "Bell", "Cruz"] { tab.click("{lab}: Heavy") }
+    for lab in ["Diaz", "Eng"] { tab.click("{lab}: Light") }
+    tab.type("Seats for heavy users", "1")
+    tab.type("Seats for light users", "1")
+    expect tab.has_text(css(".seats [role=status]"), "Heavy users have to be seated more often")
+
+    tab.type("Seats for heavy users", "2")
+    expect tab.texts(css(".group p"))
+      == ["3 labs, each seated 67% of the time", "2 labs, each seated 50% of the time"]
+    expect tab.is_visible("With 3 seats in all, a motion needs 2 to vote yes.")
+    expect rows_of(tab, "light") == ["Diaz #.#.#.#.#.#. 6", "Eng .#.#.#.#.#.# 6"]
+    expect manager.send(Server.calendar.year(none)) is none
+
+    tab.click("Publish now")
+    expect tab.is_disabled("Publish now")
+    tab.visit("/calendar")
+    expect rows_of(tab, "light") == ["Diaz #.#.#.#.#.#. 6", "Eng .#.#.#.#.#.# 6"]
+  })
+}
+
+test "a manager publishes a change for next month, and cancels it" with scenarios, test_tabs {
+  play(() => {
+    _ = manager_with_plan()
+    wait(day * 31)
+    tab = signed_in("admin").open_tab("/plan")
+    tab.click("Hale: No seat")
+    tab.click("Undo my changes")
+    expect tab.is_checked("Hale: Light")
+
+    tab.click("Hale: No seat")
+    expect tab.is_visible("With 4 seats in all, a motion needs 3 to vote yes.")
+    tab.click("Publish for May")
+    expect tab.is_visible("The plan below has been published, and starts on May 1.")
+    tab.click("Cancel the change")
+    tab.click("Cancel it")
+    expect tab.is_checked("Hale: Light") and not tab.is_visible("Cancel the change")
   })
 }

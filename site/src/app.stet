@@ -7,6 +7,7 @@ import ./account_screen
 import ./calendar_screen
 import ./labs_screen
 import ./people_screen
+import ./plan_screen
 import ./reset_screens
 import ./settings_screen
 import ./sign_in { SignInForm }

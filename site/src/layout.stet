@@ -40,6 +40,9 @@ pub view Shell(children: view()) in Layout {
         </a>
         <a href="/" aria-current={current_if("")}><Icon name={icons.flask_conical}/>"Labs"</a>
         if @me.is_manager {
+          <a href="/plan" aria-current={current_if("plan")}>
+            <Icon name={icons.armchair}/>"Seat plan"
+          </a>
           <a href="/people" aria-current={current_if("people")}>
             <Icon name={icons.users}/>"People"
           </a>

@@ -8,6 +8,11 @@ pub fn month_name(month: YearMonth) -> Text { locale.date(month.first_day(), :mo
 
 pub fn month_and_year(month: YearMonth) -> Text { locale.date(month.first_day(), :month_and_year) }
 
+// Gives "April 1".
+pub fn first_of(month: YearMonth) -> Text { "{month_name(month)} 1" }
+
+pub fn percent(part: Int, whole: Int) -> Text { locale.percent(F64(part) / F64(whole)) }
+
 pub table group_name(group: Group) -> Str {
   :heavy => "Heavy users"
   :light => "Light users"
