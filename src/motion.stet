@@ -1,0 +1,114 @@
+// A motion, its votes and its result. The result is worked out from the votes and the time, so
+// nothing has to run when a deadline passes.
+import time
+
+pub type Title = Text
+  where not it.is_blank() and it.char_count() <= 120, "Enter a title of up to 120 characters."
+
+pub type Wording = Text
+  where not it.is_blank() and it.char_count() <= 10_000,
+    "Write the motion in up to 10,000 characters."
+
+// What's settled when a motion opens. The days are the facility's, and `closes_at` is the end of
+// the last one.
+pub data Proposal {
+  title: Title,
+  wording: Wording,
+  lab_id: Text,
+  author_id: Text,
+  opened_on: time.Date,
+  last_day: time.Date,
+  closes_at: Moment,
+}
+
+pub type Choice = yes | no | abstain
+pub data Ballot { choice: Choice, voter_id: Text, cast_at: Moment }
+pub data Seat { lab_id: Text, ballot: Ballot? = none }
+
+// `seats` has the labs that were seated on the day that it opened.
+pub data Motion { proposal: Proposal, seats: List<Seat>, is_withdrawn: Bool = false }
+
+// A motion is rejected once too few seats are left to pass it, and lapses if time runs out first.
+pub type Outcome = open | passed | rejected | lapsed | withdrawn
+
+// Returns how many of that many seats have to vote yes.
+pub fn majority_of(seats: Size) -> Int {
+  claim 2 * result > seats and 2 * (result - 1) <= seats
+
+  seats / 2 + 1
+}
+
+// Counts the seats that have made this choice, or that haven't voted if it's none.
+pub fn Motion.count(self, choice: Choice?) -> Int {
+  @seats.count(seat => seat.ballot?.choice == choice)
+}
+
+pub fn Motion.outcome(self, now: Moment) -> Outcome {
+  // It passes with a majority of all its seats, and in no other way.
+  spec in_favor = @seats.count(seat => seat.ballot is some(ballot) and ballot.choice is :yes)
+  claim (result is :passed) == (2 * in_favor > @seats.size)
+
+  // It isn't called rejected while the seats that haven't voted could still pass it.
+  spec silent = @seats.count(seat => seat.ballot is none)
+  claim if result is :rejected { 2 * (in_favor + silent) <= @seats.size }
+  claim if result is :open { now < @proposal.closes_at }
+
+  needed = majority_of(@seats.size)
+  if @count(:yes) >= needed { return :passed }
+  if @is_withdrawn { return :withdrawn }
+  if @count(:yes) + @count(none) < needed { return :rejected }
+  if now < @proposal.closes_at { :open } else { :lapsed }
+}
+
+pub fn Motion.seat_of(self, lab_id: Str) -> read Seat? {
+  @seats.first_where(seat => seat.lab_id == lab_id)
+}
+
+pub table Refusal | message: Str {
+  not_seated      | "Your lab wasn't seated on the day this motion opened, so it has no vote on it."
+  withdrawn       | "This motion has been withdrawn."
+  too_late        | "Voting on this motion has closed."
+  decided         | "This motion has been decided, so your lab's vote can no longer be changed."
+  voted_elsewhere | "You've already voted on this motion for another lab, so a colleague will have to cast this vote."
+}
+
+// Returns why this person can't cast that lab's vote now, or none if they can.
+pub fn Motion.vote_refusal(self, lab_id: Str, voter_id: Str, now: Moment) -> Refusal? {
+  // A seated lab is never kept from voting on an open motion, whatever the month is by then.
+  claim if @outcome(now) is :open
+      and @seats.any(seat => seat.lab_id == lab_id)
+      and @seats.all(seat => seat.lab_id == lab_id or seat.ballot?.voter_id != voter_id) {
+    result is none
+  }
+
+  seat = @seat_of(lab_id) else return :not_seated
+  if @is_withdrawn { return :withdrawn }
+  if now >= @proposal.closes_at { return :too_late }
+  if seat.ballot is not none and @outcome(now) is not :open { return :decided }
+  if @seats.any(other => other.lab_id != lab_id and other.ballot?.voter_id == voter_id) {
+    return :voted_elsewhere
+  }
+
+  none
+}
+
+pub fn Motion.cast(edit self, lab_id: Str, ballot: Ballot) {
+  claim succeeds == ((old self).vote_refusal(lab_id, ballot.voter_id, ballot.cast_at) is none)
+  claim if succeeds {
+    @seats.any(seat => seat.lab_id == lab_id and seat.ballot == ballot)
+  }
+
+  // A late vote never overturns a result.
+  spec was = (old self).outcome(ballot.cast_at)
+  claim was is :open or @outcome(ballot.cast_at) == was
+
+  if @vote_refusal(lab_id, ballot.voter_id, ballot.cast_at) is some(refusal) { fail refusal }
+  at = @seats.find_where(seat => seat.lab_id == lab_id) else panic("the lab has a seat")
+  @seats[at].ballot = ballot
+}
+
+// The passing of time only turns an open motion into a lapsed one.
+pub proof fn a_result_lasts(motion: Motion, now: Moment, later: Moment) {
+  require now <= later and motion.outcome(now) is not :open
+  claim motion.outcome(later) == motion.outcome(now)
+}
