@@ -24,6 +24,11 @@ pub fn State.manager(self, staff: Staff) -> Viewer {
   Viewer { id: staff.id, lab_id: @lab_ids.get(staff.id) }
 }
 
+// A manager who isn't in a lab may read and comment, but has no lab to propose or vote for.
+pub fn Viewer.lab_to_act_for(self) -> Text {
+  @lab_id else fail calls.forbidden("Only a lab can do that, and you aren't in one.")
+}
+
 pub fn State.settings(self, _viewer: Viewer) -> Facility { @facility }
 
 // ## People
@@ -59,3 +64,14 @@ pub fn State.lab_named(self, _viewer: Viewer, name: Str) -> Text? {
 // ## Seats
 
 pub fn State.schedule(self, _viewer: Viewer) -> Schedule { @all_plans() }
+
+// ## Motions
+
+// With their numbers, and the newest first.
+pub fn State.all_motions(self, _viewer: Viewer) -> List<(Int, Motion)> {
+  @motions.all().reversed().to_list()
+}
+
+pub fn State.motion(self, _viewer: Viewer, number: Int) -> Motion {
+  @motions.get(number) else fail calls.not_found("There's no motion with that number.")
+}

@@ -3,10 +3,11 @@ import server/access_test { Customer }
 import server/scenarios { anonymous }
 import server/two_worlds
 import ./account { joined, signed_in }
-import ./labs { add_lab }
+import ./labs { lab_id_of }
 import ./main { play }
 import ./people { invited }
-import ./plans { Allocation }
+import ./plans { Allocation, manager_with_plan }
+import ./proposing { propose }
 import ./schedule { month }
 import ./calendar
 
@@ -14,11 +15,13 @@ import ./calendar
 // finds each export by itself.
 test "each route keeps users apart" with scenarios {
   set_time_limit(5m)
-  access_test.run(play, set_up_users, [
+  access_test.run(play_with_plan, set_up_users, [
     :shared("/_calls/account/join"),
     :shared("/_calls/reset/*"),
     :shared("/_calls/calendar/*"),
     :shared("/_calls/labs/list"),
+    :shared("/_calls/motions/*"),
+    :shared("/_calls/proposing/*"),
     :shared("/_calls/setup/settings"),
   ])
 }
@@ -60,16 +63,25 @@ const not_for_newcomers = """
   /_calls/* except /_calls/account/* /_calls/reset/* /_calls/session /_calls/sign_out
   """
 
+fn play_with_plan(scene: fn()) {
+  play(() => {
+    _ = manager_with_plan()
+    scene()
+  })
+}
+
 // This is called for each of two users, on one server. If the test can't make an export work, it
 // prints a line to add here, and a release waits for that.
 fn set_up_users(name: Str) -> Customer {
   (signed_out, newcomer, admin) = (joined("old-{name}"), joined("new-{name}"), signed_in("admin"))
-  ((user, user_id), lab_id) = (invited(name), add_lab(admin, "{name} lab"))
-  _ = admin.send(Server.people.set_lab(user_id, Edit.of(none, some(lab_id))))
+  lab_id = lab_id_of(if name == access_test.names[0] { "Ames" } else { "Bell" })
+  (user, _) = invited(name, lab_id: lab_id)
+  _ = propose(user, "{name}'s motion")
   _ = user.send(Server.calendar.year(month("2027-06")))
   expect signed_out.post("/_calls/sign_out", "").status() == 204
   ((clerk, _), (leaver, leaver_id)) =
     (invited("clerk-{name}", :manager), invited("left-{name}", :manager))
+  _ = admin.send(Server.people.set_lab(leaver_id, Edit.of(none, some(lab_id))))
   Customer {
     people: [user],
     staff: [copy admin, copy clerk],  // They may see every user's data.

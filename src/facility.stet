@@ -19,3 +19,12 @@ fn Facility.zone(self) -> zone.Zone {
 pub fn Facility.today(self, now: Moment) -> time.Date { @zone().to_local(now).date }
 
 pub fn Facility.this_month(self, now: Moment) -> time.YearMonth { @today(now).year_month() }
+
+// Returns the last day to vote on a motion that opens now.
+pub fn Facility.last_day_to_vote(self, now: Moment) -> time.Date {
+  @today(now).plus_days(@voting_days) else panic("the calendar has run out")
+}
+
+pub fn Facility.end_of(self, day: time.Date) -> Moment {
+  @zone().start_of_day(day.plus_days(1) else panic("the calendar has run out"))
+}

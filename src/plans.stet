@@ -4,6 +4,7 @@ import time { YearMonth }
 import server/backend { Now, Staff, Tx }
 import ./calendar
 import ./calendar { Calendar }
+import ./motion
 import ./rota
 import ./rota { Rota }
 import ./schedule
@@ -48,7 +49,7 @@ export query preview(staff: Staff, db: State, now: Now, chosen: Allocation) -> P
   year = calendar.calendar_of(db, manager, db.schedule(manager).followed_by(plan), now, starts)
     else panic("that schedule has a plan")
   seats = plan.heavy.seats + plan.light.seats
-  :works(seats, seats / 2 + 1, year)
+  :works(seats, motion.majority_of(seats), year)
 }
 
 // `starts` is the month that the manager was shown, since a plan is chosen with that in mind.

@@ -5,8 +5,10 @@ import ./account
 import ./account_mail
 import ./calendar
 import ./labs
+import ./motions
 import ./people
 import ./plans
+import ./proposing
 import ./reset
 import ./setup
 import ./state { database }
@@ -23,8 +25,10 @@ pub fn add(edit router: backend.Router) {
   account.add_routes(edit router)
   calendar.add_routes(edit router)
   labs.add_routes(edit router)
+  motions.add_routes(edit router)
   people.add_routes(edit router)
   plans.add_routes(edit router)
+  proposing.add_routes(edit router)
   reset.add_routes(edit router)
   setup.add_routes(edit router)
   backend.add_sign_out(edit router, database)

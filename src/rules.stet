@@ -9,7 +9,7 @@ pub State is saved_state.Stored {
 
   fn rules(before: State, after: State, edit tx: saved_state.Tx) {
     // A new table won't compile until it's listed here.
-    State { facility: settings, names, labs, lab_ids, plans } = after
+    State { facility: settings, names, labs, lab_ids, plans, motions } = after
     is_manager = roles.is_manager(tx.role)
 
     settings_are_managed = settings == before.facility
@@ -48,6 +48,28 @@ pub State is saved_state.Stored {
     queues_carry_on =
       plans.all_new_values(before.plans, plan => plan, plan => before.is_in_order(plan))
     tx.guard_rule("a plan has only real labs, and none of them jumps the queue", queues_carry_on)
+
+    opens_fairly = motions.all_changes(before.motions, (_, old_motion, new_motion) => {
+      if old_motion is none and new_motion is some(opened) {
+        before.may_open(opened, tx)
+      } else {
+        true
+      }
+    })
+
+    kept_opening = tx.keeps_rule(
+      "a motion opens in its proposer's name, with that day's seats and no votes",
+      opens_fairly,
+    )
+    proved require kept_opening
+
+    stays_as_opened = motions.all_changes(before.motions, (_, old_motion, new_motion) => {
+      was = old_motion else return true
+      new_motion is some(motion) and motion.proposal == was.proposal and has_same_seats(motion, was)
+    })
+
+    kept_motions = tx.keeps_rule("a motion keeps its wording, deadline and seats", stays_as_opened)
+    proved require kept_motions
   }
 }
 
@@ -57,4 +79,17 @@ fn State.is_in_order(self, plan: Plan) -> Bool {
     labs = @labs.all().keys().filter(id => queue.has(id))
     queue == @all_plans().queue_for(group, labs, plan.starts)
   })
+}
+
+fn State.may_open(self, motion: Motion, tx: saved_state.Tx) -> Bool {
+  proposal = motion.proposal
+  seated = @all_plans().seated(proposal.opened_on.year_month())
+  proposal.author_id == tx.user_id
+    and @lab_ids.get(tx.user_id) == proposal.lab_id
+    and proposal.opened_on == @facility.today(tx.now)
+    and motion.seats == seated.map(lab_id => Seat { lab_id })
+}
+
+fn has_same_seats(motion: Motion, was: Motion) -> Bool {
+  motion.seats.map(seat => seat.lab_id) == was.seats.map(seat => seat.lab_id)
 }

@@ -1,15 +1,21 @@
 // These tests break each rule on purpose. The mutations never do, so nothing else would notice if a
 // rule were weakened or removed.
 
+import ./motion { Ballot, Proposal }
 import ./rota
 import ./schedule { month }
 
 // It's 01:00 UTC on March 1. Four labs have shared three seats since February, so Diaz, Ames and
-// Bell hold them now. Ann is in Ames.
+// Bell hold them now. Ann is in Ames, Bo in Bell, Cy in Cruz and Di in Diaz. Ann opened motion 1
+// yesterday, when Ames, Bell and Cruz were seated.
 fn sample_state() -> State {
   var sample = State {}
   for id in ["ames", "bell", "cruz", "diaz"] { sample.labs.insert(id, lab_called(id)) }
-  sample.lab_ids.insert("ann", "ames")
+  for (user_id, lab_id) in [("ann", "ames"), ("bo", "bell"), ("cy", "cruz"), ("di", "diaz")] {
+    sample.lab_ids.insert(user_id, lab_id)
+  }
+
+  sample.motions.insert(1, anns_motion(now() - 24h, ["ames", "bell", "cruz"]))
   sample.put_plan(plan_of("2027-02", ["ames", "bell", "cruz", "diaz"]))
   sample
 }
@@ -18,6 +24,20 @@ fn now() -> Moment { month("2027-03").first_day().start_of_day() + 1h }
 
 fn plan_of(starts: Str, queue: List<Text>) -> Plan {
   Plan { starts: month(starts), heavy: rota.Rota { queue, seats: 3 }, light: rota.empty }
+}
+
+fn anns_motion(opened_at: Moment, seated: [Text]) -> Motion {
+  proposal = Proposal {
+    title: "Quiet hours",
+    wording: "No scans after ten.",
+    lab_id: "ames",
+    author_id: "ann",
+    opened_on: time.date(opened_at),
+    last_day: time.date(now()),
+    closes_at: now() + 23h,
+  }
+
+  Motion { proposal, seats: seated.map(lab_id => Seat { lab_id }) }
 }
 
 fn lab_called(name: records.LabName) -> Lab { Lab { name, research: "" } }
@@ -69,4 +89,33 @@ test "only a manager plans seats, and not for a month that has begun" {
 test "a plan has only real labs, and none of them jumps the queue" {
   expect not is_allowed("mo", db => db.put_plan(plan_of("2027-04", ["ames", "cruz", "diaz"])))
   expect not is_allowed("mo", db => db.put_plan(plan_of("2027-04", ["cruz", "diaz", "ghost"])))
+}
+
+test "a motion opens in its proposer's name, with that day's seats and no votes" {
+  todays = anns_motion(now(), ["diaz", "ames", "bell"])
+  expect is_allowed("ann", db => db.motions.put(2, todays))
+  expect not is_allowed(each("bo", "mo"), db => db.motions.put(2, todays))
+
+  var for_another_lab = copy todays, with_a_vote = copy todays
+  for_another_lab.proposal.lab_id = "bell"
+  with_a_vote.seats[0].ballot = Ballot { choice: :yes, voter_id: "ann", cast_at: now() }
+  wrong_seats = anns_motion(now(), ["ames", "bell", "cruz"])
+  backdated = anns_motion(now() - 24h, ["ames", "bell", "cruz"])
+  for wrong in [for_another_lab, with_a_vote, wrong_seats, backdated] {
+    expect not is_allowed("ann", db => db.motions.put(2, wrong))
+  }
+}
+
+// Returns whether the rules let `user_id` make this edit to motion 1.
+fn may_edit_motion(user_id: Str, make_edit: fn(edit Motion)) -> Bool {
+  is_allowed(user_id, db => _ = db.motions.update(1, motion => make_edit(edit motion)))
+}
+
+test "a motion keeps its wording, deadline and seats" {
+  user_id = each("ann", "mo")
+  expect not may_edit_motion(user_id, motion => motion.proposal.wording = "Scan all night.")
+  expect not may_edit_motion(user_id, motion => motion.proposal.closes_at += 1h)
+  expect not may_edit_motion(user_id, motion => motion.seats[2].lab_id = "diaz")
+  expect not may_edit_motion(user_id, motion => motion.seats.truncate(2))
+  expect not is_allowed(user_id, db => db.motions.remove(1))
 }

@@ -15,6 +15,7 @@ import server/members
 import server/saved_state
 import server/store
 import ./facility { Facility }
+import ./motion { Motion, Seat }
 import ./records { Lab, LabIndexes, UserName }
 import ./roles { Role }
 import ./schedule { Group, Plan, Schedule }
@@ -26,6 +27,7 @@ pub type State {
   labs: store.Table<Text, Lab, store.InMemory, LabIndexes> = store.Table(),
   lab_ids: store.Table<Text, Text> = store.Table(),     // each person's lab, by user id
   plans: store.Table<time.Date, Plan> = store.Table(),  // by the day that each starts
+  motions: store.Table<Int, Motion> = store.Table(),    // numbered from 1
 }
 
 pub State is store.Tables
@@ -47,12 +49,13 @@ fn State.all_plans(self) -> Schedule { Schedule { plans: @plans.all().values() }
 
 // While the facility is being set up, a mistake in its plan can be put right at once.
 fn State.is_being_set_up(self, now: Moment) -> Bool {
-  @all_plans().plans.all(plan => plan.starts == @facility.this_month(now))
+  @motions.size() == 0 and @all_plans().plans.all(plan => plan.starts == @facility.this_month(now))
 }
 
 // Returns the month in which a plan would start, if it were published now.
 pub fn State.next_plan_starts(self, now: Moment) -> YearMonth {
   claim result > @facility.this_month(now) or @is_being_set_up(now)
+  claim if @motions.size() > 0 { result > @facility.this_month(now) }
 
   this_month = @facility.this_month(now)
   if @is_being_set_up(now) { return this_month }
@@ -66,6 +69,13 @@ pub fn State.put_name(edit self, user_id: Str, name: UserName) { @names.put(user
 pub fn State.put_lab(edit self, id: Str, take lab: Lab) { @labs.put(id, lab) }
 pub fn State.put_plan(edit self, plan: Plan) { @plans.put(plan.starts.first_day(), plan) }
 pub fn State.remove_plan(edit self, starts: YearMonth) { @plans.remove(starts.first_day()) }
+
+// Returns its number.
+pub fn State.add_motion(edit self, take motion: Motion) -> Int {
+  number = @motions.size() + 1
+  @motions.insert(number, motion)
+  number
+}
 
 // Puts someone in a lab, or in none.
 pub fn State.place_person(edit self, user_id: Str, lab_id: Text?) {

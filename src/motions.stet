@@ -1,0 +1,74 @@
+// Reading motions, which everyone at the facility may do.
+import fields
+import time
+import server/backend { Now, User }
+import ./motion { Choice, Motion, Outcome, Seat }
+import ./state { State, Viewer }
+
+// `silent` counts the seats that haven't voted, and `needed` is a majority of them all.
+pub data Tally { yes: Int, no: Int, abstain: Int, silent: Int, needed: Int }
+
+pub data Summary {
+  key number: Int,
+  title: Text,
+  lab: Text,
+  opened_on: time.Date,
+  last_day: time.Date,
+  outcome: Outcome,
+  tally: Tally,
+}
+
+pub Summary is fields.Fields
+
+pub data Vote { choice: Choice, voter: Text, cast_at: Moment }
+pub data SeatRow { key lab_id: Text, lab: Text, is_mine: Bool, vote: Vote? }
+
+pub data Details { summary: Summary, wording: Text, author: Text, seats: List<SeatRow> }
+
+// Gives the newest first.
+export query list(user: User, db: State, now: Now) -> List<Summary> {
+  viewer = db.viewer(user)
+  db.all_motions(viewer).map(((number, saved)) => summary_of(db, viewer, number, saved, now))
+}
+
+export query one(user: User, db: State, now: Now, number: Int) -> Details {
+  viewer = db.viewer(user)
+  saved = db.motion(viewer, number)
+  Details {
+    summary: summary_of(db, viewer, number, saved, now),
+    wording: saved.proposal.wording,
+    author: db.name_of(viewer, saved.proposal.author_id),
+    seats: saved.seats.map(seat => seat_row(db, viewer, seat)),
+  }
+}
+
+fn summary_of(db: State, viewer: Viewer, number: Int, saved: Motion, now: Moment) -> Summary {
+  Summary {
+    number,
+    title: saved.proposal.title,
+    lab: db.lab(viewer, saved.proposal.lab_id).name,
+    opened_on: saved.proposal.opened_on,
+    last_day: saved.proposal.last_day,
+    outcome: saved.outcome(now),
+    tally: Tally {
+      yes: saved.count(:yes),
+      no: saved.count(:no),
+      abstain: saved.count(:abstain),
+      silent: saved.count(none),
+      needed: motion.majority_of(saved.seats.size),
+    },
+  }
+}
+
+fn seat_row(db: State, viewer: Viewer, seat: Seat) -> SeatRow {
+  SeatRow {
+    lab_id: seat.lab_id,
+    lab: db.lab(viewer, seat.lab_id).name,
+    is_mine: viewer.lab_id == seat.lab_id,
+    vote: seat.ballot.map(ballot => Vote {
+      choice: ballot.choice,
+      voter: db.name_of(viewer, ballot.voter_id),
+      cast_at: ballot.cast_at,
+    }),
+  }
+}

@@ -1,0 +1,71 @@
+// Opening a motion.
+import calls { Seen }
+import time
+import server/backend { Now, Tx, User }
+import ./motion { Motion, Proposal, Seat, Title, Wording }
+import ./state { State, Viewer }
+
+// Who would propose a motion that's opened now, and who would vote on it.
+pub data Parties { proposer: Text, seated: List<Text> }
+
+pub data Prospect { parties: Parties, needed: Int, last_day: time.Date }
+
+export query prospect(user: User, db: State, now: Now) -> Prospect {
+  viewer = db.viewer(user)
+  parties = parties_at(db, viewer, now)
+  Prospect {
+    parties,
+    needed: motion.majority_of(parties.seated.size),
+    last_day: db.settings(viewer).last_day_to_vote(now),
+  }
+}
+
+// Returns the new motion's number. The form may have been open since last month, so this refuses if
+// the seats aren't those that its writer saw.
+export mutation open(
+  user: User,
+  edit db: State,
+  edit tx: Tx,
+  seen: Seen<Parties>,
+  title: Title,
+  wording: Wording,
+) -> Int {
+  viewer = db.viewer(user)
+  seen.check_unchanged(
+    parties_at(db, viewer, tx.now),
+    message: "The seats have changed since you began. Check who would vote, and open it again.",
+  )
+
+  settings = db.settings(viewer)
+  last_day = settings.last_day_to_vote(tx.now)
+  proposal = Proposal {
+    title,
+    wording,
+    lab_id: viewer.lab_to_act_for(),
+    author_id: viewer.id,
+    opened_on: settings.today(tx.now),
+    last_day,
+    closes_at: settings.end_of(last_day),
+  }
+
+  db.add_motion(Motion {
+    proposal,
+    seats: seated_at(db, viewer, tx.now).map(lab_id => Seat { lab_id }),
+  })
+}
+
+fn seated_at(db: State, viewer: Viewer, now: Moment) -> List<Text> {
+  seated = db.schedule(viewer).seated(db.settings(viewer).this_month(now))
+  if seated.is_empty() {
+    fail calls.forbidden("No motion can be opened until the manager has published a seat plan.")
+  }
+
+  seated
+}
+
+fn parties_at(db: State, viewer: Viewer, now: Moment) -> Parties {
+  Parties {
+    proposer: db.lab(viewer, viewer.lab_to_act_for()).name,
+    seated: seated_at(db, viewer, now).map(id => db.lab(viewer, id).name),
+  }
+}

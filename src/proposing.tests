@@ -1,0 +1,78 @@
+import server/scenarios { TestClient, day, hour, kill, minute, start, wait }
+import ./account { signed_in }
+import ./labs { person_in }
+import ./main { play }
+import ./motions
+import ./plans { manager_of_eight_labs, manager_with_plan, publish_plan }
+import ./setup { set_time_zone }
+
+// Returns the new motion's number.
+pub fn propose(person: TestClient, title: Title, wording: Wording = "As the title says.") -> Int {
+  seen = Seen.of(person.send(Server.proposing.prospect()).parties)
+  person.send(Server.proposing.open(seen, title, wording))
+}
+
+fn seats_of(reader: TestClient, number: Int) -> Text {
+  reader.send(Server.motions.one(number)).seats.map(seat => seat.lab).join(" ")
+}
+
+test "a lab with no seat can propose, and the first motion settles the month's seats"
+    with scenarios {
+  play(() => {
+    manager = manager_with_plan()
+    hale = person_in("Hale")
+    first = propose(hale, "Quiet hours")
+    publish_plan(manager, "Hale", 1, "", 0)
+    second = propose(hale, "Longer slots")
+    expect (first, second) == (1, 2)
+    expect seats_of(hale, each(first, second)) == "Ames Bell Diaz Eng"
+  })
+}
+
+// Tokyo is nine hours ahead, so April begins there at 15:00 UTC on March 31.
+test "a motion gets the seats of the day it opens, in the facility's time zone" with scenarios {
+  play(() => {
+    set_time_zone(manager_with_plan(), "Asia/Tokyo")
+    _ = person_in("Hale")
+    wait(day * 30 + hour * 5 + minute * 58)
+    hale = signed_in("hale")
+    seen_in_march = Seen.of(hale.send(Server.proposing.prospect()).parties)
+    in_march = propose(hale, "Just before midnight")
+    wait(minute * 4)
+    expect hale.send(Server.proposing.open(seen_in_march, "Stale", "Written in March.")) fails e
+      and e.message.starts_with("The seats have changed")
+    in_april = propose(hale, "Just after")
+
+    expect seats_of(hale, in_march) == "Ames Bell Diaz Eng"
+    expect seats_of(hale, in_april) == "Cruz Ames Fox Gray"
+    expect hale.send(Server.motions.list()).map(it => "{it.opened_on} to {it.last_day}")
+      == ["2027-04-01 to 2027-04-15", "2027-03-31 to 2027-04-14"]
+  })
+}
+
+test "a motion needs a seat plan, and a lab to propose it" with scenarios {
+  play(() => {
+    manager = manager_of_eight_labs()
+    ames = person_in("Ames")
+    seen = Seen.of(Parties { proposer: "Ames", seated: [] })
+    opening = Server.proposing.open(seen, "Too soon", "Nobody is seated.")
+    expect ames.send(opening) fails e and e.message.contains("published a seat plan")
+    publish_plan(manager, "Ames", 1, "", 0)
+    expect manager.send(opening) fails e and e.message.contains("you aren't in one")
+  })
+}
+
+test "a motion is opened once, even if it's sent again after the server is killed" with scenarios {
+  play(() => {
+    _ = manager_with_plan()
+    ames = person_in("Ames")
+    seen = Seen.of(ames.send(Server.proposing.prospect()).parties)
+    (same_call, opening) =
+      (ames.with_header("idempotency-key", "k1"), Server.proposing.open(seen, "Once", "Only."))
+    expect same_call.send(opening) == 1
+    kill()
+    start([])
+    expect same_call.send(opening) == 1
+    expect ames.send(Server.motions.list()).size == 1
+  })
+}
