@@ -31,3 +31,12 @@ fieldset[name=code] { display: contents }
 .group-name::before { content: ""; width: .65em; height: .65em; border-radius: 50%; background: var(--group) }
 .mine { font-weight: 650 }
 .mine::after { content: "You"; margin-inline-start: .5em; padding: .1em .5em; border-radius: 1em; font-size: .75em; background: var(--warning-soft); color: var(--warning) }
+
+/* A main column with a narrow one beside it, which goes underneath when there's no room. */
+.with-aside { display: grid; grid-template-columns: minmax(0, 1fr) 21rem; gap: 1.5rem; align-items: start }
+.with-aside > form { max-width: none }
+@media (width < 64rem) { .with-aside { grid-template-columns: minmax(0, 1fr) } }
+
+/* Text that someone has typed keeps its line breaks. */
+.written { white-space: pre-wrap; overflow-wrap: anywhere; max-width: none }
+textarea.tall { min-height: 12rem }

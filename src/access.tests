@@ -3,13 +3,13 @@ import server/access_test { Customer }
 import server/scenarios { anonymous }
 import server/two_worlds
 import ./account { joined, signed_in }
+import ./calendar
 import ./labs { lab_id_of }
 import ./main { play }
 import ./people { invited }
 import ./plans { Allocation, manager_with_plan }
 import ./proposing { propose }
 import ./schedule { month }
-import ./calendar
 
 // This fails if a user can see or change what's another's, or use what's only for managers. It
 // finds each export by itself.
@@ -79,9 +79,12 @@ fn set_up_users(name: Str) -> Customer {
   _ = propose(user, "{name}'s motion")
   _ = user.send(Server.calendar.year(month("2027-06")))
   expect signed_out.post("/_calls/sign_out", "").status() == 204
-  ((clerk, _), (leaver, leaver_id)) =
-    (invited("clerk-{name}", :manager), invited("left-{name}", :manager))
-  _ = admin.send(Server.people.set_lab(leaver_id, Edit.of(none, some(lab_id))))
+  (clerk, clerk_id) = invited("clerk-{name}", :manager)
+  (leaver, leaver_id) = invited("left-{name}", :manager, lab_id)
+  admin.send(Server.people.set_disabled(leaver_id, true))
+
+  // What only works once comes last, since the others try it first with the access they have then.
+  _ = admin.send(Server.people.set_lab(clerk_id, Edit.of(none, some(lab_id))))
   Customer {
     people: [user],
     staff: [copy admin, copy clerk],  // They may see every user's data.
@@ -89,8 +92,8 @@ fn set_up_users(name: Str) -> Customer {
     refused: [
       (signed_out, "/_calls/account/me"),
       (newcomer, not_for_newcomers),
+      (leaver, not_for_newcomers),
       (clerk, only_for_admins),
     ],
-    leavers: [(leaver, admin.new_call(Server.people.set_disabled(leaver_id, true)))],
   }
 }

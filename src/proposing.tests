@@ -1,4 +1,5 @@
-import server/scenarios { TestClient, day, hour, kill, minute, start, wait }
+import test_tabs { css }
+import server/scenarios { TestClient, becomes_true, day, hour, kill, minute, start, wait }
 import ./account { signed_in }
 import ./labs { person_in }
 import ./main { play }
@@ -74,5 +75,49 @@ test "a motion is opened once, even if it's sent again after the server is kille
     start([])
     expect same_call.send(opening) == 1
     expect ames.send(Server.motions.list()).size == 1
+  })
+}
+
+// ## Through the page
+
+test "someone proposes a motion, and everyone finds it in the record" with scenarios, test_tabs {
+  play(() => {
+    office = manager_with_plan().open_tab("/motions")
+    expect office.is_visible("No motions have been proposed yet.")
+    expect not office.is_visible("Propose a motion")
+
+    tab = person_in("Hale").open_tab("/motions")
+    tab.click("Propose a motion")
+    expect tab.texts(css("aside li")) == ["Ames", "Bell", "Diaz", "Eng"]
+    expect tab.has_text(css("aside"), "a yes from 3 of them by the end of Mar 15")
+    tab.type("Title", " ")
+    tab.type("Wording", "No scans after ten.")
+    tab.click("Open for voting")
+    expect tab.is_visible("Enter a title of up to 120 characters.")
+    tab.type("Title", "Quiet hours")
+    tab.click("Open for voting")
+
+    expect tab.address() == "/motions/1"
+    expect tab.is_visible("Motion 1, proposed by Hale (hale) on March 1, 2027")
+    expect tab.texts(css(".verdict")) == [
+      "It needs a yes from 3 of its 4 seats, and has 0 so far. Voting closes at the end of Mar 15.",
+    ]
+    expect becomes_true(15s, () => office.texts(css("tbody strong")) == ["Quiet hours"])
+    tab.visit("/motions/2")
+    expect tab.is_visible("There's no motion with that number.")
+  })
+}
+
+test "a motion is opened once, whatever the network does" with scenarios, test_tabs {
+  play(() => {
+    _ = manager_with_plan()
+    ames = person_in("Ames")
+    tab = ames.open_tab("/propose")
+    tab.type("Title", "Quiet hours")
+    tab.type("Wording", "No scans after ten.")
+    tab.set_network(each(:lost_request(1), :lost_reply(1), :repeat(5s)))
+    tab.click("Open for voting")
+    wait(45s)
+    expect ames.send(Server.motions.list()).size == 1 and tab.address() == "/motions/1"
   })
 }

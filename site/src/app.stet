@@ -6,8 +6,11 @@ import ./layout { Layout }
 import ./account_screen
 import ./calendar_screen
 import ./labs_screen
+import ./motion_screen
+import ./motions_screen
 import ./people_screen
 import ./plan_screen
+import ./propose_screen
 import ./reset_screens
 import ./settings_screen
 import ./sign_in { SignInForm }

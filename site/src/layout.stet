@@ -35,6 +35,9 @@ pub view Shell(children: view()) in Layout {
     <header>
       <a class="brand" href="/"><Icon name={icons.magnet}/>"Magnet Seats"</a>
       <nav>
+        <a href="/motions" aria-current={current_if("motions")}>
+          <Icon name={icons.vote}/>"Motions"
+        </a>
         <a href="/calendar" aria-current={current_if("calendar")}>
           <Icon name={icons.calendar_days}/>"Calendar"
         </a>

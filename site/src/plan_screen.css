@@ -1,4 +1,4 @@
-.plan { display: grid; grid-template-columns: minmax(0, 1fr) 20rem; gap: 1.5rem; align-items: start; max-width: none }
+.plan { max-width: none }
 .plan > .list { padding-block: .25rem }
 .preview { --gap: 1.5rem }
 .seats { position: sticky; top: 1rem }
@@ -9,7 +9,3 @@
 .usage input { position: absolute; inset: 0; width: 100%; height: 100%; margin: 0; opacity: 0; cursor: inherit }
 .usage label:has(:checked) { background: var(--group, var(--muted-foreground)); color: var(--background) }
 .usage label:has(:focus-visible) { outline: 2px solid var(--ring); outline-offset: 2px }
-
-@media (width < 60rem) {
-  .plan { grid-template-columns: minmax(0, 1fr) }
-}

@@ -70,7 +70,7 @@ view PlanEditor(planning: Planning, all_labs: [LabRow]) {
   live preview = calls.keep_previous(@latest)
 
   <form
-    class="plan"
+    class="plan with-aside"
     edits={edit @draft}
     key={1}
     on.submit={

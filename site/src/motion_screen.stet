@@ -1,0 +1,68 @@
+// One motion, with its roll call.
+import icons { Icon }
+import locale
+import ../../src/motions { Details, SeatRow }
+import ./layout { Shell }
+import ./motion_parts
+import ./motion_parts { OutcomeBadge, TallyBar }
+import ./words
+
+view MotionScreen(number: Int) at "/motions/{number}" in Shell {
+  live motion = await Server.motions.one(number)
+  live summary = @motion.summary
+
+  <title>{@summary.title}</title>
+  <header>
+    <hgroup>
+      <h1>{@summary.title}</h1>
+      <p>
+        "Motion {number}, proposed by {@summary.lab} ({@motion.author}) on {locale.date(@summary.opened_on, :long)}"
+      </p>
+    </hgroup>
+  </header>
+  <div class="with-aside">
+    <div class="stack">
+      <p class="card written wording">{@motion.wording}</p>
+    </div>
+    <aside class="stack"><Standing motion={@motion}/></aside>
+  </div>
+}
+
+view Standing(motion: Details) {
+  live summary = motion.summary
+
+  <div class="card stack standing">
+    <div class="row">
+      <h2>"The vote"</h2>
+      <span class="end"><OutcomeBadge outcome={@summary.outcome}/></span>
+    </div>
+    <TallyBar tally={@summary.tally} is_large={true}/>
+    <p class="verdict">
+      {motion_parts.verdict(@summary)}
+      if @summary.outcome is :open { " {motion_parts.deadline_of(@summary)}." }
+    </p>
+    <ul class="list roll-call" aria-label="Roll call">
+      for seat in motion.seats { <SeatVote seat={seat}/> }
+    </ul>
+    <small class="muted">
+      "These labs were seated in {words.month_and_year(@summary.opened_on.year_month())}, when the motion opened."
+    </small>
+  </div>
+}
+
+view SeatVote(seat: SeatRow) {
+  <li>
+    <div>
+      <span class.mine={seat.is_mine}>{seat.lab}</span>
+      if seat.vote is some(vote) {
+        <small>"{vote.voter}, {locale.moment_date(vote.cast_at, :month_and_day)}"</small>
+      }
+    </div>
+    match seat.vote?.choice {
+      some(:yes) => <span class="choice success"><Icon name={icons.check}/>"Yes"</span>
+      some(:no) => <span class="choice danger"><Icon name={icons.x}/>"No"</span>
+      some(:abstain) => <span class="choice"><Icon name={icons.minus}/>"Abstained"</span>
+      none => <span class="choice muted">"Not voted"</span>
+    }
+  </li>
+}

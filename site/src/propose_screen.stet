@@ -1,0 +1,66 @@
+// The form for a new motion, beside the labs that would vote on it.
+import calls
+import icons { Icon }
+import locale
+import router
+import ../../src/proposing
+import ./layout { Field, Shell }
+
+view ProposeScreen() at "/propose" in Shell {
+  live prospect = await Server.proposing.prospect()
+  live parties = calls.deciding_on(@prospect.parties)
+
+  <title>"Propose a motion"</title>
+  <header>
+    <hgroup>
+      <h1>"Propose a motion"</h1>
+      <p>"On behalf of {@prospect.parties.proposer}"</p>
+    </hgroup>
+  </header>
+  <div class="with-aside">
+    <form
+      class="card"
+      on.submit={
+        number = await Server.proposing.open(@parties.seen, form)
+        router.push("/motions/{number}")
+      }
+    >
+      <Field
+        label="Title"
+        name="title"
+        placeholder="Cap weekday bookings at four hours"
+        required
+        autofocus
+      />
+      <div>
+        <label>
+          "Wording"
+          <textarea
+            class="tall"
+            name="wording"
+            placeholder="What should change, from when, and why?"
+            required
+          ></textarea>
+        </label>
+      </div>
+      <p class="muted">
+        "The wording can't be changed once it's open, so that everyone votes on the same text."
+      </p>
+      <footer>
+        <button class="primary">"Open for voting"</button>
+        <button type="button" on.click={router.push("/motions")}>"Cancel"</button>
+      </footer>
+    </form>
+    <aside class="card stack">
+      <h2>"Who would vote"</h2>
+      <ul class="list">
+        for lab in @prospect.parties.seated {
+          <li><Icon name={icons.armchair}/><div>{lab}</div></li>
+        }
+      </ul>
+      <p class="muted">
+        "It would need a yes from {@prospect.needed} of them by the end of {locale.date(@prospect.last_day, :month_and_day)}. They keep their votes even if the month changes."
+      </p>
+    </aside>
+  </div>
+}
