@@ -75,3 +75,9 @@ pub fn State.all_motions(self, _viewer: Viewer) -> List<(Int, Motion)> {
 pub fn State.motion(self, _viewer: Viewer, number: Int) -> Motion {
   @motions.get(number) else fail calls.not_found("There's no motion with that number.")
 }
+
+pub fn Viewer.check_may_vote(self, motion: Motion, now: Moment) {
+  if motion.vote_refusal(@lab_to_act_for(), @id, now) is some(refusal) {
+    fail calls.forbidden(refusal.message)
+  }
+}

@@ -23,6 +23,7 @@ test "each route keeps users apart" with scenarios {
     :shared("/_calls/motions/*"),
     :shared("/_calls/proposing/*"),
     :shared("/_calls/setup/settings"),
+    :shared("/_calls/voting/*"),
   ])
 }
 

@@ -70,6 +70,21 @@ pub State is saved_state.Stored {
 
     kept_motions = tx.keeps_rule("a motion keeps its wording, deadline and seats", stays_as_opened)
     proved require kept_motions
+
+    votes_are_own =
+      every_edit(before, after, (was, motion) => before.are_own_votes(was, motion, tx))
+    kept_votes = tx.keeps_rule(
+      "a vote is cast by someone in that lab and no other, while voting is open",
+      votes_are_own,
+    )
+    proved require kept_votes
+
+    results_last = every_edit(before, after, (was, motion) => {
+      was.outcome(tx.now) is :open or motion.outcome(tx.now) == was.outcome(tx.now)
+    })
+
+    kept_results = tx.keeps_rule("a motion's result never changes", results_last)
+    proved require kept_results
   }
 }
 
@@ -92,4 +107,25 @@ fn State.may_open(self, motion: Motion, tx: saved_state.Tx) -> Bool {
 
 fn has_same_seats(motion: Motion, was: Motion) -> Bool {
   motion.seats.map(seat => seat.lab_id) == was.seats.map(seat => seat.lab_id)
+}
+
+// Whether `rule` is true of each motion that has been edited, given it as it was and as it is.
+inline fn every_edit(before: State, after: State, rule: fn(Motion, Motion) -> Bool) -> Bool {
+  after.motions.all_changes(before.motions, (_, old_motion, new_motion) => {
+    if old_motion is some(was) and new_motion is some(motion) { rule(was, motion) } else { true }
+  })
+}
+
+fn State.are_own_votes(self, was: Motion, motion: Motion, tx: saved_state.Tx) -> Bool {
+  own_lab = @lab_ids.get(tx.user_id)
+  is_voting_open = tx.now < was.proposal.closes_at and not was.is_withdrawn
+  has_other_vote =
+    was.seats.any(seat => seat.lab_id != own_lab and seat.ballot?.voter_id == tx.user_id)
+  motion.seats.all(seat => {
+    was.seats.has(seat)
+      or (seat.lab_id == own_lab
+        and seat.ballot?.voter_id == tx.user_id
+        and is_voting_open
+        and not has_other_vote)
+  })
 }

@@ -1,7 +1,7 @@
 // These tests break each rule on purpose. The mutations never do, so nothing else would notice if a
 // rule were weakened or removed.
 
-import ./motion { Ballot, Proposal }
+import ./motion { Ballot, Choice, Proposal }
 import ./rota
 import ./schedule { month }
 
@@ -15,7 +15,7 @@ fn sample_state() -> State {
     sample.lab_ids.insert(user_id, lab_id)
   }
 
-  sample.motions.insert(1, anns_motion(now() - 24h, ["ames", "bell", "cruz"]))
+  sample.motions.insert(1, first_motion())
   sample.put_plan(plan_of("2027-02", ["ames", "bell", "cruz", "diaz"]))
   sample
 }
@@ -40,11 +40,12 @@ fn anns_motion(opened_at: Moment, seated: [Text]) -> Motion {
   Motion { proposal, seats: seated.map(lab_id => Seat { lab_id }) }
 }
 
+fn first_motion() -> Motion { anns_motion(now() - 24h, ["ames", "bell", "cruz"]) }
+
 fn lab_called(name: records.LabName) -> Lab { Lab { name, research: "" } }
 
 // Returns whether the rules let `user_id` make this edit. Mo is the manager.
-fn is_allowed(user_id: Str, make_edit: fn(edit State)) -> Bool {
-  before = sample_state()
+fn is_allowed(user_id: Str, before: State = sample_state(), make_edit: fn(edit State)) -> Bool {
   role = if user_id == "mo" { Role.manager } else { Role.member }
   var after = copy before, tx = saved_state.fake_tx(user_id, now(), role.rank())
   make_edit(edit after)
@@ -106,9 +107,11 @@ test "a motion opens in its proposer's name, with that day's seats and no votes"
   }
 }
 
-// Returns whether the rules let `user_id` make this edit to motion 1.
-fn may_edit_motion(user_id: Str, make_edit: fn(edit Motion)) -> Bool {
-  is_allowed(user_id, db => _ = db.motions.update(1, motion => make_edit(edit motion)))
+// Returns whether the rules let `user_id` make this edit to motion 1, if it stood as `was`.
+fn may_edit_motion(user_id: Str, was: Motion = first_motion(), make_edit: fn(edit Motion)) -> Bool {
+  var before = sample_state()
+  before.motions.put(1, was)
+  is_allowed(user_id, before, db => _ = db.motions.update(1, motion => make_edit(edit motion)))
 }
 
 test "a motion keeps its wording, deadline and seats" {
@@ -118,4 +121,45 @@ test "a motion keeps its wording, deadline and seats" {
   expect not may_edit_motion(user_id, motion => motion.seats[2].lab_id = "diaz")
   expect not may_edit_motion(user_id, motion => motion.seats.truncate(2))
   expect not is_allowed(user_id, db => db.motions.remove(1))
+}
+
+fn ballot_by(voter_id: Str, choice: Choice = :yes) -> Ballot {
+  Ballot { choice, voter_id, cast_at: now() }
+}
+
+test "a vote is cast by someone in that lab and no other, while voting is open" {
+  expect may_edit_motion("bo", motion => motion.seats[1].ballot = ballot_by("bo"))
+  expect not may_edit_motion("bo", motion => motion.seats[1].ballot = ballot_by("ann"))
+  outsider = each("ann", "di", "mo")
+  expect not may_edit_motion(outsider, motion => motion.seats[1].ballot = ballot_by(outsider))
+
+  var closed = first_motion(), withdrawn = first_motion(), voted_on = first_motion()
+  closed.proposal.closes_at = now()
+  withdrawn.is_withdrawn = true
+  voted_on.seats[0].ballot = ballot_by("bo", :no)
+  for was in [closed, withdrawn, voted_on] {
+    expect not may_edit_motion("bo", was, motion => motion.seats[1].ballot = ballot_by("bo"))
+  }
+
+  expect not may_edit_motion("cy", voted_on, motion => motion.seats[0].ballot = none)
+}
+
+fn passed_motion() -> Motion {
+  var passed = first_motion()
+  passed.seats[0].ballot = ballot_by("ann")
+  passed.seats[1].ballot = ballot_by("bo")
+  passed
+}
+
+test "a motion's result never changes" {
+  expect may_edit_motion(
+    "cy",
+    passed_motion(),
+    motion => motion.seats[2].ballot = ballot_by("cy", :no),
+  )
+  expect not may_edit_motion(
+    "bo",
+    passed_motion(),
+    motion => motion.seats[1].ballot = ballot_by("bo", :no),
+  )
 }

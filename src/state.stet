@@ -67,6 +67,11 @@ pub fn State.next_plan_starts(self, now: Moment) -> YearMonth {
 pub fn State.put_settings(edit self, take settings: Facility) { @facility = settings }
 pub fn State.put_name(edit self, user_id: Str, name: UserName) { @names.put(user_id, name) }
 pub fn State.put_lab(edit self, id: Str, take lab: Lab) { @labs.put(id, lab) }
+
+pub fn State.put_motion(edit self, number: Int, take motion: Motion) {
+  @motions.put(number, motion)
+}
+
 pub fn State.put_plan(edit self, plan: Plan) { @plans.put(plan.starts.first_day(), plan) }
 pub fn State.remove_plan(edit self, starts: YearMonth) { @plans.remove(starts.first_day()) }
 

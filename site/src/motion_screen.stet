@@ -2,6 +2,8 @@
 import icons { Icon }
 import locale
 import ../../src/motions { Details, SeatRow }
+import ../../src/voting
+import ./ballot_box { BallotBox }
 import ./layout { Shell }
 import ./motion_parts
 import ./motion_parts { OutcomeBadge, TallyBar }
@@ -9,6 +11,7 @@ import ./words
 
 view MotionScreen(number: Int) at "/motions/{number}" in Shell {
   live motion = await Server.motions.one(number)
+  live offer = await Server.voting.offer(number)
   live summary = @motion.summary
 
   <title>{@summary.title}</title>
@@ -23,6 +26,7 @@ view MotionScreen(number: Int) at "/motions/{number}" in Shell {
   <div class="with-aside">
     <div class="stack">
       <p class="card written wording">{@motion.wording}</p>
+      <BallotBox motion={@summary} offer={@offer}/>
     </div>
     <aside class="stack"><Standing motion={@motion}/></aside>
   </div>

@@ -1,0 +1,70 @@
+// Where someone casts their lab's vote, or reads why they can't.
+import calls
+import icons { Icon }
+import widgets/dialog
+import ../../src/motion { Choice }
+import ../../src/motions { Summary }
+import ../../src/voting { LabVote, Offer }
+
+pub view BallotBox(motion: Summary, offer: Offer) {
+  match offer {
+    :may_vote(vote) => <Choices motion={motion} vote={vote}/>
+    :no_vote(reason) => if motion.outcome is :open { <p class="alert">{reason}</p> }
+  }
+}
+
+view Choices(motion: Summary, vote: LabVote) {
+  live decision = calls.deciding_on(vote)
+
+  <div class="card stack ballot" class.due={vote.choice is none and motion.outcome is :open}>
+    <hgroup>
+      <h2>
+        if vote.choice is none { "How does {vote.lab} vote?" } else { "{vote.lab} has voted" }
+      </h2>
+      <p>"{terms_of_voting(motion)}"</p>
+    </hgroup>
+    <div class="choices">
+      for choice in Choice.all key choice {
+        <button
+          class={choice.name}
+          aria-pressed={vote.choice == choice}
+          on.click={
+            if vote.choice == choice { return }
+            question = "{verb_for(choice)} for {vote.lab}?"
+            if await dialog.confirm(
+              question,
+              detail: terms_of_voting(motion),
+              accept: "Cast the vote",
+            ) {
+              await Server.voting.cast(motion.number, @decision.seen, choice)
+            }
+          }
+        >
+          <ChoiceIcon choice={choice}/>"{verb_for(choice)}"
+        </button>
+      }
+    </div>
+  </div>
+}
+
+fn terms_of_voting(motion: Summary) -> Text {
+  if motion.outcome is :open {
+    "Anyone in your lab can change its vote, until the motion is decided."
+  } else {
+    "The motion is decided, but you can still put your lab's vote on the record."
+  }
+}
+
+table verb_for(choice: Choice) -> Str {
+  :yes     => "Vote yes"
+  :no      => "Vote no"
+  :abstain => "Abstain"
+}
+
+view ChoiceIcon(choice: Choice) {
+  match choice {
+    :yes => <Icon name={icons.check}/>
+    :no => <Icon name={icons.x}/>
+    :abstain => <Icon name={icons.minus}/>
+  }
+}

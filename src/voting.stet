@@ -1,0 +1,56 @@
+// Casting a lab's vote.
+import calls { Seen }
+import server/backend { Now, Tx, User }
+import ./motion { Ballot, Choice, Motion }
+import ./state { State, Viewer }
+
+// The vote that a person's lab has on a motion, which may not have been cast yet.
+pub data LabVote { lab_id: Text, lab: Text, choice: Choice? }
+
+// What someone is offered on a motion. `no_vote` has the reason.
+pub type Offer = may_vote(LabVote) | no_vote(Text)
+
+export query offer(user: User, db: State, now: Now, number: Int) -> Offer {
+  viewer = db.viewer(user)
+  saved = db.motion(viewer, number)
+  viewer.check_may_vote(saved, now) catch refusal { return :no_vote(refusal.message) }
+  :may_vote(lab_vote(db, viewer, saved))
+}
+
+// `seen` keeps someone from replacing a colleague's vote unawares, or from voting for a lab that
+// they've only just been moved to.
+export mutation cast(
+  user: User,
+  edit db: State,
+  edit tx: Tx,
+  number: Int,
+  seen: Seen<LabVote>,
+  choice: Choice,
+) {
+  viewer = db.viewer(user)
+  var saved = db.motion(viewer, number)
+  viewer.check_may_vote(saved, tx.now)
+  seen.check_unchanged(
+    lab_vote(db, viewer, saved),
+    message: "Your lab's vote has changed since you saw it. Check it, and vote again if you need to.",
+  )
+
+  saved.cast(viewer.lab_to_act_for(), Ballot {
+    choice,
+    voter_id: viewer.id,
+    cast_at: tx.now,
+  }) catch _ {
+    panic("that has just been checked")
+  }
+
+  db.put_motion(number, saved)
+}
+
+fn lab_vote(db: State, viewer: Viewer, saved: Motion) -> LabVote {
+  lab_id = viewer.lab_to_act_for()
+  LabVote {
+    lab_id,
+    lab: db.lab(viewer, lab_id).name,
+    choice: saved.seat_of(lab_id)?.ballot?.choice,
+  }
+}

@@ -1,0 +1,180 @@
+import calls { Edit, ExportCall }
+import tasks
+import test_tabs { BrowserTab, css }
+import server/scenarios { TestClient, becomes_true, day, hour, minute, wait }
+import ./account { signed_in }
+import ./labs { lab_id_of, named_person_in, person_in }
+import ./main { play }
+import ./motions { Summary, Tally }
+import ./people
+import ./people { id_of }
+import ./plans { manager_with_plan, publish_plan }
+import ./proposing { propose }
+
+// Votes on what the person is shown now.
+pub fn vote(person: TestClient, number: Int, choice: Choice) {
+  match person.send(Server.voting.offer(number)) {
+    :may_vote(seen) => person.send(Server.voting.cast(number, Seen.of(seen), choice))
+    :no_vote(reason) => panic("no vote was offered: {reason}")
+  }
+}
+
+// The call that casts a lab's first vote on motion 1, whatever the page would offer.
+fn first_vote(lab: Str, choice: Choice) -> ExportCall<()> {
+  Server.voting.cast(1, Seen.of(LabVote { lab_id: lab_id_of(lab), lab, choice: none }), choice)
+}
+
+fn first_motion() -> Summary { signed_in("admin").send(Server.motions.one(1)).summary }
+
+// Hale, which has no seat, opens motion 1. Ames, Bell, Diaz and Eng vote on it.
+pub fn play_with_motion(scene: fn()) {
+  play(() => {
+    _ = manager_with_plan()
+    _ = propose(person_in("Hale"), "Quiet hours")
+    scene()
+  })
+}
+
+test "a motion stays with March's labs in April, even under a new plan" with scenarios {
+  play(() => {
+    manager = manager_with_plan()
+    for lab in ["Bell", "Cruz", "Diaz", "Eng"] { _ = person_in(lab) }
+    wait(day * 25)
+    _ = propose(signed_in("cruz"), "Quiet hours")
+    publish_plan(manager, "Cruz", 1, "Fox Gray", 1)
+    wait(day * 10)
+
+    expect signed_in("cruz").send(first_vote("Cruz", :yes)) fails e
+      and e.message.starts_with("Your lab wasn't seated on the day")
+    for name in ["bell", "diaz"] { vote(signed_in(name), 1, :yes) }
+    expect first_motion().outcome is :open
+    vote(signed_in("eng"), 1, :yes)
+    expect first_motion().outcome is :passed
+  })
+}
+
+test "voting runs to the end of the last day, and then an unopposed motion can lapse"
+    with scenarios {
+  play_with_motion(() => {
+    (ames, bell, diaz) = (person_in("Ames"), person_in("Bell"), person_in("Diaz"))
+    vote(ames, 1, :yes)
+    wait(day * 14 + hour * 14 + minute * 58)
+    vote(bell, 1, :yes)
+    wait(minute * 3)
+    expect diaz.send(first_vote("Diaz", :yes)) fails e
+      and e.message == "Voting on this motion has closed."
+    expect first_motion().outcome is :lapsed
+  })
+}
+
+test "nobody votes for a lab that they aren't in, or for two labs" with scenarios {
+  play_with_motion(() => {
+    (admin, ames) = (signed_in("admin"), person_in("Ames"))
+    expect admin.send(first_vote("Bell", :yes)) fails e and e.kind is :forbidden
+    expect ames.send(first_vote("Bell", :yes)) fails e and e.code == "changed_elsewhere"
+
+    vote(ames, 1, :yes)
+    moving = Edit.of(some(lab_id_of("Ames")), some(lab_id_of("Bell")))
+    _ = admin.send(Server.people.set_lab(id_of(admin, "ames"), moving))
+    expect ames.send(first_vote("Bell", :yes)) fails e and e.message.contains("for another lab")
+    expect first_motion().tally == Tally { yes: 1, no: 0, abstain: 0, silent: 3, needed: 3 }
+  })
+}
+
+test "when everyone votes at once, each lab's vote counts once" with scenarios {
+  play_with_motion(() => {
+    voters = [("al", "Ames"), ("amy", "Ames"), ("abe", "Ames"), ("bo", "Bell"), ("di", "Diaz")].map(
+      ((name, lab)) => (named_person_in(name, lab), first_vote(lab, :yes))
+    )
+    simulate(only: [], () => {
+      replies = tasks.map_index(voters.size, i => voters[i].0.post_call(voters[i].1))
+      expect replies.count(reply => reply.status() == 200) == 3
+      expect first_motion().tally == Tally { yes: 3, no: 0, abstain: 0, silent: 1, needed: 3 }
+    })
+  })
+}
+
+test "a vote is saved once, even if the server crashes or its disk fails" with scenarios {
+  play_with_motion(() => {
+    (same_call, voting) =
+      (person_in("Ames").with_header("idempotency-key", "k1"), first_vote("Ames", :no))
+    _ = simulate(() => same_call.post_call(voting))
+    same_call.send(voting)
+    expect first_motion().tally == Tally { yes: 0, no: 1, abstain: 0, silent: 3, needed: 3 }
+  })
+}
+
+// ## Through the page
+
+fn vote_in(tab: BrowserTab, button: Str) {
+  tab.click(button)
+  tab.click("Cast the vote")
+}
+
+// Reads the drawing of the votes: a letter for each seat's block, and a bar for the line to cross.
+fn tally_bar(tab: BrowserTab) -> Text {
+  List
+    .filled_by(tab.count(css(".tally > span")), at => {
+      classes = tab.attribute(css(".tally > :nth-child({at + 1})"), "class") else ""
+      marks = [("line", "|"), ("yes", "y"), ("no", "n"), ("abstain", "a"), ("silent", ".")]
+      Text(marks.first_where(mark => classes.words().list().has(mark.0))?.1 else "?")
+    })
+    .join("")
+}
+
+test "labs vote, one changes its mind, and everyone sees the motion pass"
+    with scenarios, test_tabs {
+  play_with_motion(() => {
+    onlooker = signed_in("hale").open_tab("/motions/1")
+    expect onlooker.has_text(css(".alert"), "Your lab wasn't seated")
+    expect not onlooker.is_visible("Vote yes")
+
+    (ames, eng) =
+      (person_in("Ames").open_tab("/motions/1"), person_in("Eng").open_tab("/motions/1"))
+    vote(person_in("Bell"), 1, :yes)
+    vote_in(ames, "Vote no")
+    expect tally_bar(ames) == "y..|n" and ames.attribute("Vote no", "aria-pressed") == "true"
+    vote_in(ames, "Vote yes")
+    expect tally_bar(ames) == "yy.|."
+
+    vote(person_in("Diaz"), 1, :yes)
+    expect becomes_true(15s, () => onlooker.is_visible("Passed") and not ames.is_visible("Vote no"))
+    expect ames.is_visible("It needed a yes from 3 of its 4 seats, and got 3.")
+    wait(5s)
+    vote_in(eng, "Abstain")
+    expect eng.texts(css(".roll-call .choice")) == ["Yes", "Yes", "Yes", "Abstained"]
+    expect eng.texts(css(".roll-call small"))
+      == ["ames, Mar 1", "bell, Mar 1", "diaz, Mar 1", "eng, Mar 1"]
+    expect tally_bar(eng) == "yyy|a" and eng.is_visible("Passed")
+  })
+}
+
+test "a tie is rejected, and then no vote can be changed" with scenarios, test_tabs {
+  play_with_motion(() => {
+    for lab in ["Ames", "Bell"] { vote(person_in(lab), 1, :yes) }
+    for lab in ["Diaz", "Eng"] { vote(person_in(lab), 1, :no) }
+    tab = signed_in("eng").open_tab("/motions/1")
+    expect tab.is_visible("Rejected")
+      and tally_bar(tab) == "yyn|n"
+      and not tab.is_visible("Vote yes")
+
+    seen = Seen.of(LabVote { lab_id: lab_id_of("Eng"), lab: "Eng", choice: :no })
+    expect signed_in("eng").send(Server.voting.cast(1, seen, :yes)) fails e
+      and e.message.starts_with("This motion has been decided")
+  })
+}
+
+test "someone whose screen is behind doesn't replace a colleague's vote" with scenarios, test_tabs {
+  play_with_motion(() => {
+    (al, tab) =
+      (named_person_in("al", "Ames"), named_person_in("amy", "Ames").open_tab("/motions/1"))
+    tab.set_network(:late_request(2s))
+    vote_in(tab, "Vote no")
+    vote(al, 1, :yes)
+    expect becomes_true(
+      10s,
+      () => tab.screen().contains("Your lab's vote has changed since you saw it"),
+    )
+    expect first_motion().tally == Tally { yes: 1, no: 0, abstain: 0, silent: 3, needed: 3 }
+  })
+}
