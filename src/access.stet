@@ -81,3 +81,12 @@ pub fn Viewer.check_may_vote(self, motion: Motion, now: Moment) {
     fail calls.forbidden(refusal.message)
   }
 }
+
+// Returns why this person may not withdraw a motion, or none if they may.
+pub fn Viewer.withdrawal_refusal(self, motion: Motion, now: Moment) -> Str? {
+  if @lab_id != motion.proposal.lab_id {
+    return "Only the lab that proposed a motion can withdraw it."
+  }
+
+  if motion.outcome(now) is :open { none } else { "This motion is no longer open." }
+}

@@ -23,7 +23,14 @@ pub Summary is fields.Fields
 pub data Vote { choice: Choice, voter: Text, cast_at: Moment }
 pub data SeatRow { key lab_id: Text, lab: Text, is_mine: Bool, vote: Vote? }
 
-pub data Details { summary: Summary, wording: Text, author: Text, seats: List<SeatRow> }
+pub data Details {
+  summary: Summary,
+  wording: Text,
+  author: Text,
+  seats: List<SeatRow>,
+  may_withdraw: Bool,
+  may_propose_again: Bool,
+}
 
 // Gives the newest first.
 export query list(user: User, db: State, now: Now) -> List<Summary> {
@@ -39,6 +46,9 @@ export query one(user: User, db: State, now: Now, number: Int) -> Details {
     wording: saved.proposal.wording,
     author: db.name_of(viewer, saved.proposal.author_id),
     seats: saved.seats.map(seat => seat_row(db, viewer, seat)),
+    may_withdraw: viewer.withdrawal_refusal(saved, now) is none,
+    may_propose_again: viewer.lab_id is not none
+      and saved.outcome(now) is :rejected | :lapsed | :withdrawn,
   }
 }
 

@@ -1,4 +1,4 @@
-// Opening a motion.
+// Opening a motion, and taking one back.
 import calls { Seen }
 import time
 import server/backend { Now, Tx, User }
@@ -8,15 +8,20 @@ import ./state { State, Viewer }
 // Who would propose a motion that's opened now, and who would vote on it.
 pub data Parties { proposer: Text, seated: List<Text> }
 
-pub data Prospect { parties: Parties, needed: Int, last_day: time.Date }
+// `title` and `wording` are what the form starts with.
+pub data Prospect { parties: Parties, needed: Int, last_day: time.Date, title: Text, wording: Text }
 
-export query prospect(user: User, db: State, now: Now) -> Prospect {
+// `again` is the number of an earlier motion to start from.
+export query prospect(user: User, db: State, now: Now, again: Int? = none) -> Prospect {
   viewer = db.viewer(user)
   parties = parties_at(db, viewer, now)
+  earlier = again.map(number => db.motion(viewer, number).proposal)
   Prospect {
     parties,
     needed: motion.majority_of(parties.seated.size),
     last_day: db.settings(viewer).last_day_to_vote(now),
+    title: earlier?.title else "",
+    wording: earlier?.wording else "",
   }
 }
 
@@ -52,6 +57,13 @@ export mutation open(
     proposal,
     seats: seated_at(db, viewer, tx.now).map(lab_id => Seat { lab_id }),
   })
+}
+
+export mutation withdraw(user: User, edit db: State, edit tx: Tx, number: Int) {
+  viewer = db.viewer(user)
+  saved = db.motion(viewer, number)
+  if viewer.withdrawal_refusal(saved, tx.now) is some(reason) { fail calls.forbidden(reason) }
+  db.put_motion(number, Motion { ..saved, is_withdrawn: true })
 }
 
 fn seated_at(db: State, viewer: Viewer, now: Moment) -> List<Text> {

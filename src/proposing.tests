@@ -1,11 +1,12 @@
 import test_tabs { css }
 import server/scenarios { TestClient, becomes_true, day, hour, kill, minute, start, wait }
 import ./account { signed_in }
-import ./labs { person_in }
+import ./labs { named_person_in, person_in }
 import ./main { play }
 import ./motions
 import ./plans { manager_of_eight_labs, manager_with_plan, publish_plan }
 import ./setup { set_time_zone }
+import ./voting { play_with_motion, vote }
 
 // Returns the new motion's number.
 pub fn propose(person: TestClient, title: Title, wording: Wording = "As the title says.") -> Int {
@@ -78,7 +79,47 @@ test "a motion is opened once, even if it's sent again after the server is kille
   })
 }
 
+test "only its own lab withdraws a motion, and not once it's decided" with scenarios {
+  play_with_motion(() => {
+    (ames, hale) = (person_in("Ames"), signed_in("hale"))
+    for other in [copy ames, signed_in("admin")] {
+      expect not other.send(Server.motions.one(1)).may_withdraw
+      expect other.send(Server.proposing.withdraw(1)) fails e
+        and e.message == "Only the lab that proposed a motion can withdraw it."
+    }
+
+    for voter in [ames, person_in("Bell")] { vote(voter, 1, :no) }
+    expect hale.send(Server.proposing.withdraw(1)) fails e
+      and e.message == "This motion is no longer open."
+  })
+}
+
 // ## Through the page
+
+test "a colleague withdraws a motion, which stops a vote, and rewords it"
+    with scenarios, test_tabs {
+  play_with_motion(() => {
+    voter = person_in("Ames").open_tab("/motions/1")
+    tab = named_person_in("hal", "Hale").open_tab("/motions/1")
+    voter.set_network(:late_request(5s))
+    voter.click("Vote yes")
+    voter.click("Cast the vote")
+    tab.click("Withdraw")
+    tab.click("Withdraw it")
+    expect tab.is_visible("Hale withdrew it before it was decided.")
+    wait(15s)
+    expect voter.screen().contains("This motion has been withdrawn.")
+    expect voter.texts(css(".roll-call .choice")).all(choice => choice == "Not voted")
+
+    tab.click("Propose again")
+    expect (tab.value("Title"), tab.value("Wording")) == ("Quiet hours", "As the title says.")
+    tab.type("Title", "Quieter hours")
+    tab.click("Open for voting")
+    tab.visit("/motions")
+    expect tab.texts(css("tbody strong")) == ["Quieter hours", "Quiet hours"]
+    expect tab.texts(css("tbody .badge")) == ["Open", "Withdrawn"]
+  })
+}
 
 test "someone proposes a motion, and everyone finds it in the record" with scenarios, test_tabs {
   play(() => {

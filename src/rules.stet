@@ -85,6 +85,15 @@ pub State is saved_state.Stored {
 
     kept_results = tx.keeps_rule("a motion's result never changes", results_last)
     proved require kept_results
+
+    withdrawals_are_own = every_edit(before, after, (was, motion) => {
+      motion.is_withdrawn == was.is_withdrawn
+        or (was.outcome(tx.now) is :open and before.lab_ids.get(tx.user_id) == was.proposal.lab_id)
+    })
+
+    kept_withdrawals =
+      tx.keeps_rule("only its own lab withdraws a motion, while it's open", withdrawals_are_own)
+    proved require kept_withdrawals
   }
 }
 

@@ -163,3 +163,9 @@ test "a motion's result never changes" {
     motion => motion.seats[1].ballot = ballot_by("bo", :no),
   )
 }
+
+test "only its own lab withdraws a motion, while it's open" {
+  expect may_edit_motion("ann", motion => motion.is_withdrawn = true)
+  expect not may_edit_motion(each("bo", "mo"), motion => motion.is_withdrawn = true)
+  expect not may_edit_motion("ann", passed_motion(), motion => motion.is_withdrawn = true)
+}

@@ -178,3 +178,17 @@ test "someone whose screen is behind doesn't replace a colleague's vote" with sc
     expect first_motion().tally == Tally { yes: 1, no: 0, abstain: 0, silent: 3, needed: 3 }
   })
 }
+
+test "nor does someone who is confirming as the colleague's vote comes in"
+    with scenarios, test_tabs {
+  play_with_motion(() => {
+    al = named_person_in("al", "Ames")
+    tab = named_person_in("amy", "Ames").open_tab("/motions/1")
+    tab.click("Vote no")
+    vote(al, 1, :yes)
+    wait(5s)
+    tab.click("Cast the vote")
+    expect first_motion().tally == Tally { yes: 1, no: 0, abstain: 0, silent: 3, needed: 3 }
+    expect tab.screen().contains("That wasn't saved, because this has changed")
+  })
+}

@@ -1,7 +1,9 @@
 // One motion, with its roll call.
 import icons { Icon }
 import locale
+import widgets/dialog
 import ../../src/motions { Details, SeatRow }
+import ../../src/proposing
 import ../../src/voting
 import ./ballot_box { BallotBox }
 import ./layout { Shell }
@@ -22,6 +24,12 @@ view MotionScreen(number: Int) at "/motions/{number}" in Shell {
         "Motion {number}, proposed by {@summary.lab} ({@motion.author}) on {locale.date(@summary.opened_on, :long)}"
       </p>
     </hgroup>
+    if @motion.may_withdraw {
+      <button on.click={await withdraw(number)}>"Withdraw"</button>
+    }
+    if @motion.may_propose_again {
+      <a class="button" href="/propose?again={number}">"Propose again"</a>
+    }
   </header>
   <div class="with-aside">
     <div class="stack">
@@ -30,6 +38,17 @@ view MotionScreen(number: Int) at "/motions/{number}" in Shell {
     </div>
     <aside class="stack"><Standing motion={@motion}/></aside>
   </div>
+}
+
+fn withdraw(number: Int) {
+  is_sure = await dialog.confirm(
+    "Withdraw this motion?",
+    detail: "Voting stops for good. It stays in the record, with its votes and comments.",
+    accept: "Withdraw it",
+    is_destructive: true,
+  )
+
+  if is_sure { await Server.proposing.withdraw(number) }
 }
 
 view Standing(motion: Details) {

@@ -6,8 +6,8 @@ import router
 import ../../src/proposing
 import ./layout { Field, Shell }
 
-view ProposeScreen() at "/propose" in Shell {
-  live prospect = await Server.proposing.prospect()
+view ProposeScreen(again: Int? = none) at "/propose" in Shell {
+  live prospect = await Server.proposing.prospect(again)
   live parties = calls.deciding_on(@prospect.parties)
 
   <title>"Propose a motion"</title>
@@ -28,6 +28,7 @@ view ProposeScreen() at "/propose" in Shell {
       <Field
         label="Title"
         name="title"
+        value={@prospect.title}
         placeholder="Cap weekday bookings at four hours"
         required
         autofocus
@@ -38,6 +39,7 @@ view ProposeScreen() at "/propose" in Shell {
           <textarea
             class="tall"
             name="wording"
+            value={@prospect.wording}
             placeholder="What should change, from when, and why?"
             required
           ></textarea>
