@@ -90,3 +90,24 @@ pub fn Viewer.withdrawal_refusal(self, motion: Motion, now: Moment) -> Str? {
 
   if motion.outcome(now) is :open { none } else { "This motion is no longer open." }
 }
+
+// ## Comments
+
+// With their ids, and the oldest first.
+pub fn State.comments_on(self, _viewer: Viewer, number: Int) -> List<(Text, Comment)> {
+  @comments.all().under(number).map(row => (row.key().1, row.value()))
+}
+
+pub fn State.comment_count(self, _viewer: Viewer, number: Int) -> Int {
+  @comments.count_under(number)
+}
+
+pub fn Viewer.may_delete(self, comment: Comment) -> Bool { comment.author_id == @id }
+
+pub fn State.check_may_delete_comment(self, viewer: Viewer, number: Int, id: Str) {
+  comment =
+    @comments.get((number, id)) else fail calls.not_found("That comment has already been deleted.")
+  if not viewer.may_delete(comment) {
+    fail calls.forbidden("Only its author can delete a comment.")
+  }
+}

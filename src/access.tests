@@ -4,6 +4,7 @@ import server/scenarios { anonymous }
 import server/two_worlds
 import ./account { joined, signed_in }
 import ./calendar
+import ./comments
 import ./labs { lab_id_of }
 import ./main { play }
 import ./people { invited }
@@ -19,6 +20,8 @@ test "each route keeps users apart" with scenarios {
     :shared("/_calls/account/join"),
     :shared("/_calls/reset/*"),
     :shared("/_calls/calendar/*"),
+    :shared("/_calls/comments/* except /_calls/comments/delete"),
+    :shared_input("/_calls/comments/delete", "number"),
     :shared("/_calls/labs/list"),
     :shared("/_calls/motions/*"),
     :shared("/_calls/proposing/*"),
@@ -77,7 +80,8 @@ fn set_up_users(name: Str) -> Customer {
   (signed_out, newcomer, admin) = (joined("old-{name}"), joined("new-{name}"), signed_in("admin"))
   lab_id = lab_id_of(if name == access_test.names[0] { "Ames" } else { "Bell" })
   (user, _) = invited(name, lab_id: lab_id)
-  _ = propose(user, "{name}'s motion")
+  number = propose(user, "{name}'s motion")
+  for text in ["{name}'s slip", "{name}'s comment"] { user.send(Server.comments.add(number, text)) }
   _ = user.send(Server.calendar.year(month("2027-06")))
   expect signed_out.post("/_calls/sign_out", "").status() == 204
   (clerk, clerk_id) = invited("clerk-{name}", :manager)
@@ -86,6 +90,7 @@ fn set_up_users(name: Str) -> Customer {
 
   // What only works once comes last, since the others try it first with the access they have then.
   _ = admin.send(Server.people.set_lab(clerk_id, Edit.of(none, some(lab_id))))
+  user.send(Server.comments.delete(number, user.send(Server.comments.on_motion(number))[0].id))
   Customer {
     people: [user],
     staff: [copy admin, copy clerk],  // They may see every user's data.

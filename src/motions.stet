@@ -16,6 +16,7 @@ pub data Summary {
   last_day: time.Date,
   outcome: Outcome,
   tally: Tally,
+  comments: Int,
 }
 
 pub Summary is fields.Fields
@@ -67,6 +68,7 @@ fn summary_of(db: State, viewer: Viewer, number: Int, saved: Motion, now: Moment
       silent: saved.count(none),
       needed: motion.majority_of(saved.seats.size),
     },
+    comments: db.comment_count(viewer, number),
   }
 }
 

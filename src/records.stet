@@ -19,3 +19,11 @@ pub data LabIndexes { name: store.Index<Text> }
 pub LabIndexes is store.Indexes<Text, Lab> {
   fn add_keys(edit self, _id: Text, lab: Lab) { @name.add_unique(unicode.name_key(lab.name)) }
 }
+
+// ## Comments
+
+pub type CommentText = Text
+  where not it.is_blank() and it.char_count() <= 5_000, "Write a comment of up to 5,000 characters."
+
+// `lab_id` is none for a manager who isn't in a lab.
+pub data Comment { text: CommentText, author_id: Text, lab_id: Text?, written_at: Moment }

@@ -9,7 +9,7 @@ pub State is saved_state.Stored {
 
   fn rules(before: State, after: State, edit tx: saved_state.Tx) {
     // A new table won't compile until it's listed here.
-    State { facility: settings, names, labs, lab_ids, plans, motions } = after
+    State { facility: settings, names, labs, lab_ids, plans, motions, comments } = after
     is_manager = roles.is_manager(tx.role)
 
     settings_are_managed = settings == before.facility
@@ -94,6 +94,19 @@ pub State is saved_state.Stored {
     kept_withdrawals =
       tx.keeps_rule("only its own lab withdraws a motion, while it's open", withdrawals_are_own)
     proved require kept_withdrawals
+
+    own_lab = before.lab_ids.get(tx.user_id)
+    comments_are_own = comments.all_old_rows(before.comments, it => it.author_id == tx.user_id)
+      and comments.all_new_values(
+        before.comments,
+        it => (it.author_id, it.lab_id),
+        signature => signature == (tx.user_id, own_lab),
+      )
+    kept_comments = tx.keeps_rule(
+      "a comment is in its author's name, and only they can change it",
+      comments_are_own,
+    )
+    proved require kept_comments
   }
 }
 

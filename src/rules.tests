@@ -16,6 +16,7 @@ fn sample_state() -> State {
   }
 
   sample.motions.insert(1, first_motion())
+  sample.comments.insert((1, "first"), comment_by("ann", "ames"))
   sample.put_plan(plan_of("2027-02", ["ames", "bell", "cruz", "diaz"]))
   sample
 }
@@ -41,6 +42,10 @@ fn anns_motion(opened_at: Moment, seated: [Text]) -> Motion {
 }
 
 fn first_motion() -> Motion { anns_motion(now() - 24h, ["ames", "bell", "cruz"]) }
+
+fn comment_by(author_id: Str, lab_id: Text?) -> Comment {
+  Comment { text: "I agree.", author_id, lab_id, written_at: now() }
+}
 
 fn lab_called(name: records.LabName) -> Lab { Lab { name, research: "" } }
 
@@ -168,4 +173,13 @@ test "only its own lab withdraws a motion, while it's open" {
   expect may_edit_motion("ann", motion => motion.is_withdrawn = true)
   expect not may_edit_motion(each("bo", "mo"), motion => motion.is_withdrawn = true)
   expect not may_edit_motion("ann", passed_motion(), motion => motion.is_withdrawn = true)
+}
+
+test "a comment is in its author's name, and only they can change it" {
+  expect is_allowed("bo", db => db.comments.put((1, "next"), comment_by("bo", "bell")))
+  expect not is_allowed("bo", db => db.comments.put((1, "next"), comment_by("ann", "bell")))
+  expect not is_allowed("bo", db => db.comments.put((1, "next"), comment_by("bo", "ames")))
+  expect not is_allowed("bo", db => db.comments.put((1, "first"), comment_by("bo", "bell")))
+  expect is_allowed("ann", db => db.comments.remove((1, "first")))
+  expect not is_allowed(each("bo", "mo"), db => db.comments.remove((1, "first")))
 }

@@ -16,7 +16,7 @@ import server/saved_state
 import server/store
 import ./facility { Facility }
 import ./motion { Motion, Seat }
-import ./records { Lab, LabIndexes, UserName }
+import ./records { Comment, Lab, LabIndexes, UserName }
 import ./roles { Role }
 import ./schedule { Group, Plan, Schedule }
 
@@ -25,9 +25,10 @@ pub type State {
   // By user id. Show these to others, and not email addresses.
   names: store.Table<Text, UserName> = store.Table(),
   labs: store.Table<Text, Lab, store.InMemory, LabIndexes> = store.Table(),
-  lab_ids: store.Table<Text, Text> = store.Table(),     // each person's lab, by user id
-  plans: store.Table<time.Date, Plan> = store.Table(),  // by the day that each starts
-  motions: store.Table<Int, Motion> = store.Table(),    // numbered from 1
+  lab_ids: store.Table<Text, Text> = store.Table(),             // each person's lab, by user id
+  plans: store.Table<time.Date, Plan> = store.Table(),          // by the day that each starts
+  motions: store.Table<Int, Motion> = store.Table(),            // numbered from 1
+  comments: store.Table<(Int, Text), Comment> = store.Table(),  // by motion, and then by id
 }
 
 pub State is store.Tables
@@ -81,6 +82,12 @@ pub fn State.add_motion(edit self, take motion: Motion) -> Int {
   @motions.insert(number, motion)
   number
 }
+
+pub fn State.add_comment(edit self, number: Int, id: Str, take comment: Comment) {
+  @comments.insert((number, id), comment)
+}
+
+pub fn State.remove_comment(edit self, number: Int, id: Str) { @comments.remove((number, id)) }
 
 // Puts someone in a lab, or in none.
 pub fn State.place_person(edit self, user_id: Str, lab_id: Text?) {

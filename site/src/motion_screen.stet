@@ -2,10 +2,12 @@
 import icons { Icon }
 import locale
 import widgets/dialog
+import ../../src/comments
 import ../../src/motions { Details, SeatRow }
 import ../../src/proposing
 import ../../src/voting
 import ./ballot_box { BallotBox }
+import ./discussion { Discussion }
 import ./layout { Shell }
 import ./motion_parts
 import ./motion_parts { OutcomeBadge, TallyBar }
@@ -14,6 +16,7 @@ import ./words
 view MotionScreen(number: Int) at "/motions/{number}" in Shell {
   live motion = await Server.motions.one(number)
   live offer = await Server.voting.offer(number)
+  live remarks = await Server.comments.on_motion(number)
   live summary = @motion.summary
 
   <title>{@summary.title}</title>
@@ -31,12 +34,13 @@ view MotionScreen(number: Int) at "/motions/{number}" in Shell {
       <a class="button" href="/propose?again={number}">"Propose again"</a>
     }
   </header>
-  <div class="with-aside">
+  <div class="with-aside motion">
     <div class="stack">
       <p class="card written wording">{@motion.wording}</p>
       <BallotBox motion={@summary} offer={@offer}/>
     </div>
     <aside class="stack"><Standing motion={@motion}/></aside>
+    <Discussion number={number} remarks={@remarks}/>
   </div>
 }
 

@@ -47,7 +47,9 @@ view MotionsScreen(
       match field {
         "title" => <a class="row-link two-lines" href="/motions/{motion.number}">
           <strong>{motion.title}</strong>
-          <small>"Motion {motion.number}"</small>
+          <small>
+            "Motion {motion.number} · {motion.comments.with_noun("comment", "comments")}"
+          </small>
         </a>
         "lab" => "{motion.lab}"
         "opened_on" => "{locale.date(motion.opened_on)}"

@@ -1,0 +1,66 @@
+// A motion's comments, and the form to add one.
+import avatar { Avatar }
+import icons { Icon }
+import widgets/dialog
+import widgets/relative_time { RelativeTime }
+import ../../src/comments { Remark }
+
+pub view Discussion(number: Int, remarks: [Remark]) {
+  <div class="stack discussion">
+    <h2>
+      if remarks.is_empty() {
+        "No comments yet"
+      } else {
+        "{remarks.size.with_noun("comment", "comments")}"
+      }
+    </h2>
+    if not remarks.is_empty() {
+      <ol tabindex="-1">
+        for remark in remarks { <RemarkRow number={number} remark={remark}/> }
+      </ol>
+    }
+    <form
+      on.submit={
+        await Server.comments.add(number, form)
+        form.reset()
+      }
+    >
+      <div>
+        <textarea
+          name="text"
+          aria-label="Your comment"
+          placeholder="Every lab can comment, seated or not."
+          required
+        ></textarea>
+      </div>
+      <footer><button>"Comment"</button></footer>
+    </form>
+  </div>
+}
+
+view RemarkRow(number: Int, remark: Remark) {
+  <li>
+    <Avatar name={remark.author}/>
+    <div>
+      <p class="byline">
+        <strong>{remark.author}</strong>
+        <span class="muted lab">{remark.lab else "Facility manager"}</span>
+        <RelativeTime class="muted" at={remark.written_at} is_past={true}/>
+      </p>
+      <p class="written">{remark.text}</p>
+    </div>
+    if remark.may_delete {
+      <button
+        class="ghost icon small"
+        aria-label="Delete your comment"
+        on.click={
+          if await dialog.confirm("Delete your comment?", accept: "Delete", is_destructive: true) {
+            await Server.comments.delete(number, remark.id)
+          }
+        }
+      >
+        <Icon name={icons.trash_2}/>
+      </button>
+    }
+  </li>
+}

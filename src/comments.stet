@@ -1,0 +1,40 @@
+// The discussion under a motion. Everyone at the facility may join it, seated or not.
+import server/backend { Tx, User }
+import ./records { Comment, CommentText }
+import ./state { State }
+
+// `lab` is the one that its author was in when they wrote it.
+pub data Remark {
+  key id: Text,
+  text: Text,
+  author: Text,
+  lab: Text?,
+  written_at: Moment,
+  may_delete: Bool,
+}
+
+// Gives the oldest first.
+export query on_motion(user: User, db: State, number: Int) -> List<Remark> {
+  viewer = db.viewer(user)
+  db.comments_on(viewer, number).map(((id, comment)) => Remark {
+    id,
+    text: comment.text,
+    author: db.name_of(viewer, comment.author_id),
+    lab: comment.lab_id.map(lab_id => db.lab(viewer, lab_id).name),
+    written_at: comment.written_at,
+    may_delete: viewer.may_delete(comment),
+  })
+}
+
+export mutation add(user: User, edit db: State, edit tx: Tx, number: Int, text: CommentText) {
+  viewer = db.viewer(user)
+  _ = db.motion(viewer, number)  // This refuses a motion that doesn't exist.
+  comment = Comment { text, author_id: viewer.id, lab_id: viewer.lab_id, written_at: tx.now }
+  db.add_comment(number, tx.new_id(), comment)
+}
+
+// A comment is never edited, so its id says exactly what's being deleted.
+export mutation delete(user: User, edit db: State, number: Int, id: Text) {
+  db.check_may_delete_comment(db.viewer(user), number, id)
+  db.remove_comment(number, id)
+}

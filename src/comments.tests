@@ -1,0 +1,45 @@
+import test_tabs { css }
+import server/scenarios { becomes_true }
+import ./account { signed_in }
+import ./labs { named_person_in, person_in }
+import ./motions
+import ./proposing { propose }
+import ./voting { play_with_motion }
+
+test "a lab with no seat and the manager discuss a motion" with scenarios, test_tabs {
+  play_with_motion(() => {
+    (fox, admin) = (person_in("Fox"), signed_in("admin"))
+    admin.send(Server.comments.add(propose(fox, "Another motion"), "About something else."))
+    tab = fox.open_tab("/motions/1")
+    expect tab.is_visible("No comments yet")
+    tab.type("Your comment", "We scan at night.")
+    tab.click("Comment")
+    expect tab.value("Your comment") == ""
+
+    admin.send(Server.comments.add(1, "<b>Nobody</b> is on call then."))
+    expect becomes_true(15s, () => tab.is_visible("2 comments"))
+    expect tab.texts(css(".discussion .written"))
+      == ["We scan at night.", "<b>Nobody</b> is on call then."]
+    expect tab.texts(css(".discussion .lab")) == ["Fox", "Facility manager"]
+    expect fox.send(Server.motions.list()).map(motion => motion.comments) == [1, 2]
+
+    tab.click("Delete your comment")
+    tab.click("Delete")
+    expect tab.texts(css(".discussion .written")) == ["<b>Nobody</b> is on call then."]
+  })
+}
+
+test "only its author deletes a comment, and one needs a motion" with scenarios {
+  play_with_motion(() => {
+    hale = signed_in("hale")
+    expect hale.send(Server.comments.add(2, "Hello?")) fails e and e.kind is :not_found
+    hale.send(Server.comments.add(1, "Please vote."))
+    deleting = Server.comments.delete(1, hale.send(Server.comments.on_motion(1))[0].id)
+    for other in [named_person_in("hal", "Hale"), signed_in("admin")] {
+      expect other.send(deleting) fails e and e.message == "Only its author can delete a comment."
+    }
+
+    hale.send(deleting)
+    expect hale.send(deleting) fails e and e.message == "That comment has already been deleted."
+  })
+}
