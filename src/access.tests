@@ -7,6 +7,7 @@ import ./calendar
 import ./comments
 import ./labs { lab_id_of }
 import ./main { play }
+import ./overview
 import ./people { invited }
 import ./plans { Allocation, manager_with_plan }
 import ./proposing { propose }
@@ -24,6 +25,7 @@ test "each route keeps users apart" with scenarios {
     :shared_input("/_calls/comments/delete", "number"),
     :shared("/_calls/labs/list"),
     :shared("/_calls/motions/*"),
+    :shared("/_calls/overview/*"),
     :shared("/_calls/proposing/*"),
     :shared("/_calls/setup/settings"),
     :shared("/_calls/voting/*"),
@@ -83,6 +85,7 @@ fn set_up_users(name: Str) -> Customer {
   number = propose(user, "{name}'s motion")
   for text in ["{name}'s slip", "{name}'s comment"] { user.send(Server.comments.add(number, text)) }
   _ = user.send(Server.calendar.year(month("2027-06")))
+  _ = user.send(Server.overview.board(month("2027-06")))
   expect signed_out.post("/_calls/sign_out", "").status() == 204
   (clerk, clerk_id) = invited("clerk-{name}", :manager)
   (leaver, leaver_id) = invited("left-{name}", :manager, lab_id)

@@ -1,25 +1,42 @@
 // The labs that share the scanner.
 import calls { Edit }
 import fields
+import time
 import unicode
-import server/backend { Staff, Tx, User }
+import server/backend { Now, Staff, Tx, User }
 import ./records { Lab, LabName, Research }
+import ./schedule { Group }
 import ./state { State, Viewer }
 
 pub data LabDetails { name: LabName, research: Research }
 
-pub data LabRow { key id: Text, details: LabDetails, people: Text, is_mine: Bool }
+// `group` is the one that it's in this month. `next_turn` is the day that its next seat
+// starts, or that its present one did.
+pub data LabRow {
+  key id: Text,
+  details: LabDetails,
+  people: Text,
+  is_mine: Bool,
+  group: Group?,
+  is_seated: Bool,
+  next_turn: time.Date?,
+}
+
 pub LabRow is fields.Fields
 
 fn LabDetails.new(lab: Lab) -> LabDetails { LabDetails { name: lab.name, research: lab.research } }
 
-export query list(user: User, db: State) -> List<LabRow> {
+export query list(user: User, db: State, now: Now) -> List<LabRow> {
   viewer = db.viewer(user)
+  (schedule, this_month) = (db.schedule(viewer), db.settings(viewer).this_month(now))
   db.all_labs(viewer).map((id, lab) => LabRow {
     id,
     details: LabDetails(lab),
     people: db.people_in(viewer, id).map(person => db.name_of(viewer, person)).sorted().join(", "),
     is_mine: viewer.lab_id == id,
+    group: schedule.plan_in(this_month)?.group_of(id),
+    is_seated: schedule.seated(this_month).has(id),
+    next_turn: schedule.next_turn(id, this_month)?.first_day(),
   })
 }
 

@@ -3,6 +3,7 @@ import server/scenarios { TestClient, anonymous }
 import ./account { joined, signed_in }
 import ./main { play }
 import ./people { invited }
+import ./plans { manager_with_plan }
 
 // Returns the new lab's id.
 pub fn add_lab(manager: TestClient, name: Str, research: Str = "") -> Text {
@@ -23,7 +24,7 @@ pub fn lab_id_of(name: Str) -> Text {
 
 test "a manager adds labs one after another, and renames one" with scenarios, test_tabs {
   play(() => {
-    tab = signed_in("admin").open_tab("/")
+    tab = signed_in("admin").open_tab("/labs")
     expect tab.is_visible("No labs have been added yet.")
     tab.click("Add labs")
     for name in ["Zhou", " Ames "] {
@@ -51,5 +52,20 @@ test "a stranger can't see or add a lab" with scenarios {
     expect anonymous().send(Server.labs.list()) fails e and e.kind is :signed_out
     expect stranger.send(Server.labs.list()) fails e and e.kind is :forbidden
     expect add_lab(stranger, "Mal's") fails e and e.kind is :forbidden
+  })
+}
+
+test "a member sees each lab's group, next seat and people, and can't edit"
+    with scenarios, test_tabs {
+  play(() => {
+    _ = add_lab(manager_with_plan(), "Ito")
+    _ = named_person_in("zed", "Cruz")
+    tab = person_in("Cruz").open_tab("/labs")
+    expect tab.texts(css("tbody tr > :nth-child(3)")).join(", ")
+      == "Seated now, Seated now, April 2027, Seated now, Seated now, April 2027, April 2027, May 2027, None planned"
+    expect tab.texts(css("tbody tr > :nth-child(2)")).map(text => text.first_bytes(1)).join("")
+      == "HHHLLLLLN"
+    expect tab.texts(css("tbody .mine")) == ["Cruz"] and tab.is_visible("cruz, zed")
+    expect not tab.is_visible("Add labs") and not tab.is_visible("Edit Cruz")
   })
 }

@@ -7,6 +7,7 @@ import ./calendar
 import ./comments
 import ./labs
 import ./motions
+import ./overview
 import ./people
 import ./plans
 import ./proposing
@@ -29,6 +30,7 @@ pub fn add(edit router: backend.Router) {
   comments.add_routes(edit router)
   labs.add_routes(edit router)
   motions.add_routes(edit router)
+  overview.add_routes(edit router)
   people.add_routes(edit router)
   plans.add_routes(edit router)
   proposing.add_routes(edit router)

@@ -8,6 +8,7 @@ import ./calendar_screen
 import ./labs_screen
 import ./motion_screen
 import ./motions_screen
+import ./overview_screen
 import ./people_screen
 import ./plan_screen
 import ./propose_screen

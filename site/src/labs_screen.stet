@@ -5,9 +5,10 @@ import extra/data_table
 import widgets/dialog
 import ../../src/labs { LabDetails, LabRow }
 import ./layout { Field, Shell }
+import ./words
 import ../../src/account
 
-view LabsScreen() at "/" in Shell {
+view LabsScreen() at "/labs" in Shell {
   live me = await Server.account.me()
   live rows = await Server.labs.list()
   live columns = lab_columns(@me.is_manager)
@@ -31,7 +32,7 @@ view LabsScreen() at "/" in Shell {
     view cell(lab, field) {
       match field {
         "details.name" => <div class="two-lines">
-          <strong>{lab.details.name}</strong>
+          <strong class.mine={lab.is_mine}>{lab.details.name}</strong>
           <small>{lab.details.research}</small>
         </div>
         "people" => if lab.people.is_empty() {
@@ -39,6 +40,12 @@ view LabsScreen() at "/" in Shell {
         } else {
           {lab.people}
         }
+        "group" => if lab.group is some(group) {
+          <span class="group-name {group.name}-users">"{words.group_name(group)}"</span>
+        } else {
+          <span class="muted">"No group"</span>
+        }
+        "next_turn" => <NextTurn lab={lab}/>
         else => <button
           class="ghost icon"
           aria-label="Edit {lab.details.name}"
@@ -55,9 +62,21 @@ view LabsScreen() at "/" in Shell {
   }
 }
 
+view NextTurn(lab: LabRow) {
+  if lab.is_seated {
+    <span class="badge success">"Seated now"</span>
+  } else if lab.next_turn is some(day) {
+    {words.month_and_year(day.year_month())}
+  } else {
+    <span class="muted">"None planned"</span>
+  }
+}
+
 fn lab_columns(is_manager: Bool) -> List<data_table.Column> {
   var columns: List<data_table.Column> = [
     data_table.column("details.name", "Lab", also_shows: ["details.research"]),
+    data_table.column("group", "Group"),
+    data_table.column("next_turn", "Next seat"),
     data_table.column("people", "People", sortable: false, cell_class: "wrap"),
   ]
 

@@ -35,13 +35,16 @@ pub view Shell(children: view()) in Layout {
     <header>
       <a class="brand" href="/"><Icon name={icons.magnet}/>"Magnet Seats"</a>
       <nav>
+        <a href="/" aria-current={current_if("")}><Icon name={icons.circle_dot}/>"Overview"</a>
         <a href="/motions" aria-current={current_if("motions")}>
           <Icon name={icons.vote}/>"Motions"
         </a>
         <a href="/calendar" aria-current={current_if("calendar")}>
           <Icon name={icons.calendar_days}/>"Calendar"
         </a>
-        <a href="/" aria-current={current_if("")}><Icon name={icons.flask_conical}/>"Labs"</a>
+        <a href="/labs" aria-current={current_if("labs")}>
+          <Icon name={icons.flask_conical}/>"Labs"
+        </a>
         if @me.is_manager {
           <a href="/plan" aria-current={current_if("plan")}>
             <Icon name={icons.armchair}/>"Seat plan"

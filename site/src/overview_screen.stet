@@ -1,0 +1,24 @@
+// The first screen.
+import time { YearMonth }
+import ../../src/account
+import ../../src/overview
+import ../../src/setup
+import ./layout { NoPlanYet, Shell }
+import ./motions_screen { ProposeLink }
+import ./seat_board { SeatBoard }
+
+view OverviewScreen(month: YearMonth? = none) at "/" in Shell {
+  live board = await Server.overview.board(month)
+  live settings = await Server.setup.settings()
+  live me = await Server.account.me()
+
+  <title>{@settings.name}</title>
+  <header>
+    <hgroup>
+      <h1>{@settings.name}</h1>
+      <p>"Every lab can propose and comment. The votes rotate each month."</p>
+    </hgroup>
+    if @me.lab is not none and @board is not none { <ProposeLink/> }
+  </header>
+  if @board is some(board) { <SeatBoard board={board}/> } else { <NoPlanYet/> }
+}
