@@ -17,6 +17,7 @@ pub data Summary {
   outcome: Outcome,
   tally: Tally,
   comments: Int,
+  awaits_my_lab: Bool,
 }
 
 pub Summary is fields.Fields
@@ -69,6 +70,8 @@ fn summary_of(db: State, viewer: Viewer, number: Int, saved: Motion, now: Moment
       needed: motion.majority_of(saved.seats.size),
     },
     comments: db.comment_count(viewer, number),
+    awaits_my_lab: saved.outcome(now) is :open
+      and saved.seats.any(seat => seat.lab_id == viewer.lab_id and seat.ballot is none),
   }
 }
 

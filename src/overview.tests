@@ -1,8 +1,11 @@
 import test_tabs { css }
-import server/scenarios
+import server/scenarios { day, wait }
+import ./account { joined, signed_in }
 import ./labs { add_lab, person_in }
 import ./main { play }
-import ./plans { manager_with_plan }
+import ./plans { manager_with_plan, publish_plan }
+import ./proposing { propose }
+import ./voting { play_with_motion, vote }
 
 test "the drawing and the list show each month's seats" with scenarios, test_tabs {
   play(() => {
@@ -34,5 +37,41 @@ test "a lab is told when it sits again, or that it won't" with scenarios, test_t
     _ = add_lab(manager_with_plan(), "Ito")
     expect person_in("Eng").open_tab("/").is_visible("Eng is seated now, and again in June 2027.")
     expect person_in("Ito").open_tab("/").has_text(css(".own-lab"), "Ito has no seat planned.")
+  })
+}
+
+test "a seated lab is shown just the open motions that it hasn't voted on"
+    with scenarios, test_tabs {
+  play_with_motion(() => {
+    (ames, bell, diaz) = (person_in("Ames"), person_in("Bell"), person_in("Diaz"))
+    wait(day)
+    vote(ames, propose(bell, "Already voted"), :abstain)
+    decided = propose(bell, "Already decided")
+    for voter in [copy bell, diaz] { vote(voter, decided, :no) }
+    _ = propose(bell, "Closes later")
+
+    tab = ames.open_tab("/")
+    expect tab.texts(css(".vote-due strong")) == ["Quiet hours", "Closes later"]
+    expect tab.texts(css(".open-motions li a")) == ["Quiet hours", "Already voted", "Closes later"]
+    expect tab.texts(css(".open-motions li small"))
+      == ["Hale · closes Mar 15", "Bell · closes Mar 16", "Bell · closes Mar 16"]
+    expect tab.texts(css(".results li small")) == ["Bell · 0 yes, 2 no, 2 not voted"]
+    expect signed_in("hale").open_tab("/").count(css(".vote-due")) == 0
+  })
+}
+
+test "a manager is led through setting up" with scenarios, test_tabs {
+  play(() => {
+    manager = signed_in("admin")
+    expect manager.open_tab("/").texts(css(".tasks a"))
+      == ["Open settings", "Add labs", "Plan seats"]
+
+    for name in ["Ames", "Bell", "Cruz", "Diaz"] { _ = add_lab(manager, name) }
+    publish_plan(manager, "Ames Bell Cruz", 1, "", 0)
+    _ = (person_in("Ames"), joined("bo"))
+    expect manager.open_tab("/").texts(css(".tasks span")) == [
+      "There's nobody to vote for 2 labs in the rotation.",
+      "1 person is waiting to be put in a lab.",
+    ]
   })
 }

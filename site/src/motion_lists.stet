@@ -1,0 +1,72 @@
+// The overview's lists of motions.
+import icons { Icon }
+import locale
+import ../../src/motions { Summary }
+import ./motion_parts
+import ./motion_parts { OutcomeBadge, TallyBar }
+
+const results_shown = 5
+
+// The motions that are waiting for the reader's lab, with the first to close at the top.
+pub view VotesDue(motions: [Summary]) {
+  for motion in by_deadline(motions) if motion.awaits_my_lab {
+    <div class="card vote-due">
+      <Icon name={icons.vote}/>
+      <div class="two-lines">
+        <strong>{motion.title}</strong>
+        <small>"Your lab hasn't voted yet. {motion_parts.deadline_of(motion)}."</small>
+      </div>
+      <a class="button end" href="/motions/{motion.number}" aria-label="Vote on {motion.title}">
+        "Read and vote"
+      </a>
+    </div>
+  }
+}
+
+pub view MotionLists(motions: [Summary]) {
+  live open = by_deadline(motions).filter(motion => motion.outcome is :open)
+  live closed = motions.filter(motion => motion.outcome is not :open)
+
+  <div class="columns">
+    <section class="open-motions">
+      <h2>"Open motions"</h2>
+      if @open.is_empty() { <p class="muted">"Nothing is being voted on right now."</p> }
+      <ul class="list">
+        for motion in @open {
+          <MotionItem
+            motion={motion}
+            detail="closes {locale.date(motion.last_day, :month_and_day)}"
+          >
+            <TallyBar tally={motion.tally}/>
+          </MotionItem>
+        }
+      </ul>
+    </section>
+    <section class="results">
+      <h2>"Recent results"</h2>
+      if @closed.is_empty() { <p class="muted">"No motion has been decided yet."</p> }
+      <ul class="list">
+        for motion in @closed.first_items(results_shown) {
+          <MotionItem motion={motion} detail={motion_parts.describe_tally(motion.tally)}>
+            <OutcomeBadge outcome={motion.outcome}/>
+          </MotionItem>
+        }
+      </ul>
+      if @closed.size > results_shown { <a href="/motions">"See all motions"</a> }
+    </section>
+  </div>
+}
+
+fn by_deadline(motions: [Summary]) -> List<Summary> {
+  motions.sorted_by(motion => (motion.last_day, motion.number))
+}
+
+view MotionItem(motion: Summary, detail: Str, children: view()) {
+  <li>
+    <div>
+      <a class="title" href="/motions/{motion.number}">{motion.title}</a>
+      <small>"{motion.lab} · {detail}"</small>
+    </div>
+    children()
+  </li>
+}

@@ -1,0 +1,107 @@
+// A facility with a few months behind it, for trying each screen with realistic data. To look at
+// one:
+//
+//     stet eval src/tour.tests 'play_busy_facility(() => signed_in("nadia").open_tab("/").screenshot("home"))'
+import calls { Edit }
+import test_tabs { css }
+import server/scenarios { TestClient, day, hour, wait }
+import ./account { joined, signed_in }
+import ./comments
+import ./labs { add_lab, named_person_in }
+import ./main { play }
+import ./motion { Choice }
+import ./plans { publish_plan }
+import ./proposing { propose }
+import ./setup { Settings }
+import ./voting { vote }
+
+// Each lab, its research and one of its people.
+const roster: [(Str, Str, Str)] = [
+  ("Okafor", "Memory and aging", "Nadia"),
+  ("Lindqvist", "Visual neuroscience", "Erik"),
+  ("Ramaswamy", "Pulse sequence development", "Priya"),
+  ("Castellanos", "Child development", "Mateo"),
+  ("Brandt", "Cardiac imaging", "Greta"),
+  ("Nakamura", "Speech and language", "Yuki"),
+  ("Haddad", "Chronic pain", "Samir"),
+  ("Whitfield", "Decision making", "Joan"),
+  ("Osei", "Musculoskeletal imaging", "Kwame"),
+  ("Petrova", "Sleep", "Irina"),
+  ("Delacroix", "Spectroscopy", "Luc"),
+]
+
+const wording = """
+  From the first of next month, no lab may book more than four hours between 9:00 and 17:00 on any one weekday. Evenings and weekends stay unlimited.
+
+  Last quarter, three labs held 71% of the daytime slots, and studies with children or patients can't move to the evening. Bookings that have already been made would stand.
+  """
+
+fn votes_on(number: Int, votes: [(Str, Choice)]) {
+  for (name, choice) in votes { vote(signed_in(name), number, choice) }
+}
+
+fn set_up_facility(manager: TestClient) {
+  saved = manager.send(Server.setup.settings())
+  settings = Settings { ..saved, name: "Lakeside 3T Imaging Center", time_zone: "America/Chicago" }
+  _ = manager.send(Server.setup.save(Edit.of(saved, settings)))
+  for (lab, research, person) in roster {
+    _ = add_lab(manager, lab, research)
+    _ = named_person_in(person, lab)
+  }
+
+  light = "Brandt Nakamura Haddad Whitfield Osei Petrova Delacroix"
+  publish_plan(manager, "Okafor Lindqvist Ramaswamy Castellanos", 3, light, 2)
+}
+
+// Ends on April 4. Nadia's lab, Okafor, owes a vote on motion 5.
+fn play_busy_facility(scene: fn()) {
+  play(() => {
+    set_up_facility(signed_in("admin"))
+    votes_on(propose(signed_in("samir"), "Buy a 64-channel head coil"), [
+      ("nadia", :yes), ("erik", :yes), ("greta", :no), ("yuki", :yes),
+    ])
+    votes_on(propose(signed_in("erik"), "Charge for cancellations within 24 hours"), [
+      ("erik", :yes), ("nadia", :no), ("priya", :no), ("yuki", :abstain),
+    ])
+    votes_on(propose(signed_in("luc"), "Move quality checks to Friday mornings"), [("greta", :yes)])
+    wait(day * 26)
+    votes_on(
+      propose(
+        signed_in("irina"),
+        "Allow overnight sleep studies with one trained operator on site",
+      ),
+      [("nadia", :yes), ("priya", :no)],
+    )
+    wait(day * 7)
+    capping = propose(signed_in("joan"), "Cap weekday bookings at four hours for each lab", wording)
+    votes_on(capping, [("joan", :yes), ("mateo", :yes), ("erik", :no)])
+    signed_in("priya").send(
+      Server.comments.add(
+        capping,
+        "Sequence testing needs one long block. Could phantom scans be exempt?",
+      )
+    )
+    wait(hour * 20)
+    signed_in("admin")
+      .send(Server.comments.add(capping, "The booking system can enforce this as it's written."))
+    _ = joined("tomas")
+    scene()
+  })
+}
+
+test "no screen is wider than a phone" with scenarios, test_tabs {
+  set_time_limit(3m)
+  play_busy_facility(() => {
+    (member, manager) = (signed_in("nadia").open_tab("/"), signed_in("admin").open_tab("/"))
+    for (tab, paths) in [
+      (member, "/ /motions /motions/5 /propose /calendar /labs"),
+      (manager, "/ /plan /people /settings"),
+    ] {
+      tab.resize(390, 800)
+      for path in paths.words() {
+        tab.visit(path)
+        expect not tab.overflows_horizontally(css("html"))
+      }
+    }
+  })
+}
