@@ -3,9 +3,13 @@
 /* The build works out the page's colors from this one. */
 @palette { color: #3b4cca; gray: cool }
 
+.hinted { display: grid; gap: .3rem }
+.hinted > * { margin: 0 }
 .short-form { max-width: 34rem }
 .dialog-form { width: min(30rem, 100%) }
 
+.welcome { display: grid; justify-items: center; gap: .5rem; margin-block: 8vh 1rem; text-align: center }
+.welcome > svg { width: 3.5rem; height: 3.5rem; padding: .75rem; border-radius: 50%; background: var(--primary); color: var(--primary-foreground); box-shadow: 0 0 0 .5rem var(--selected); margin-bottom: .75rem }
 .sign-in { width: 100%; max-width: 24rem; margin-inline: auto }
 .signed-out { visibility: hidden }
 .sign-in-again { width: 26rem; border: 0; background: none; box-shadow: none }
@@ -20,6 +24,7 @@ fieldset[name=code] { display: contents }
 .two-lines small { color: var(--muted-foreground) }
 
 .me { flex-wrap: nowrap }
+.me > :first-child { flex: none }
 .me a { color: inherit; text-decoration: none }
 .me .two-lines > * { overflow: hidden; text-overflow: ellipsis; white-space: nowrap }
 

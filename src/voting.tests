@@ -192,3 +192,26 @@ test "nor does someone who is confirming as the colleague's vote comes in"
     expect tab.screen().contains("That wasn't saved, because this has changed")
   })
 }
+
+fn warning_for(tab: BrowserTab, button: Str) -> Text {
+  tab.click(button)
+  warning = tab.texts(css("dialog p")).join("")
+  tab.click("Cancel")
+  warning
+}
+
+test "a vote that would decide the motion comes with a warning" with scenarios, test_tabs {
+  play_with_motion(() => {
+    vote(person_in("Ames"), 1, :yes)
+    vote(person_in("Bell"), 1, :no)
+    diaz = person_in("Diaz").open_tab("/motions/1")
+    expect warning_for(diaz, "Vote yes").starts_with("Anyone in your lab can change")
+    expect warning_for(diaz, "Abstain").starts_with("This vote rejects")
+
+    vote_in(diaz, "Vote yes")
+    expect warning_for(diaz, "Vote no").starts_with("This vote rejects")
+    expect warning_for(signed_in("bell").open_tab("/motions/1"), "Abstain").starts_with("Anyone")
+    expect warning_for(person_in("Eng").open_tab("/motions/1"), "Vote yes")
+      .starts_with("This vote passes")
+  })
+}

@@ -1,6 +1,7 @@
 // The page. Each screen is a view with an address. To add one, write it in a file of its own and
 // import that file here.
 import calls { CallError }
+import icons { Icon }
 import site
 import ./layout { Layout }
 import ./account_screen
@@ -23,14 +24,21 @@ const config = site.Config {}
 // refused.
 view ErrorPage(error: CallError) at else in Layout {
   <main class="flow narrow">
+    <div class="welcome">
+      <Icon name={icons.magnet}/>
+      <h1>"Magnet Seats"</h1>
+      <p class="muted">"Where the labs that share a scanner take turns to vote on its policies."</p>
+    </div>
     // If a session has just ended, the layout is already offering a sign-in.
     if error.kind is :signed_out and not Server.session_ended {
       <SignInForm/>
     } else if error.code == "waiting" {
       <Waiting/>
     } else {
-      <h1>{error.message}</h1>
-      <a href="/">"Go to the overview"</a>
+      <div class="card stack sign-in">
+        <h2>{error.message}</h2>
+        <a href="/">"Go to the overview"</a>
+      </div>
     }
   </main>
 }
@@ -39,7 +47,7 @@ view Waiting() {
   task live { await Server.follow_changes() }
 
   <div class="card stack sign-in">
-    <h1>"You're nearly in"</h1>
+    <h2>"You're nearly in"</h2>
     <p>"Ask the facility manager to put you in your lab. This page opens as soon as they have."</p>
     <button on.click={Server.sign_out("/")}>"Sign out"</button>
   </div>

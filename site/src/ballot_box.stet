@@ -33,7 +33,7 @@ view Choices(motion: Summary, vote: LabVote) {
             question = "{verb_for(choice)} for {vote.lab}?"
             if await dialog.confirm(
               question,
-              detail: terms_of_voting(motion),
+              detail: consequence_of(motion, vote, choice),
               accept: "Cast the vote",
             ) {
               await Server.voting.cast(motion.number, @decision.seen, choice)
@@ -52,6 +52,22 @@ fn terms_of_voting(motion: Summary) -> Text {
     "Anyone in your lab can change its vote, until the motion is decided."
   } else {
     "The motion is decided, but you can still put your lab's vote on the record."
+  }
+}
+
+// Warns of a vote that would decide the motion, since that one can't be taken back.
+fn consequence_of(motion: Summary, vote: LabVote, choice: Choice) -> Text {
+  if motion.outcome is not :open { return "This won't change the result, and can't be undone." }
+
+  // These leave out the reader's own lab.
+  yes = motion.tally.yes - if vote.choice == some(:yes) { 1 } else { 0 }
+  silent = motion.tally.silent - if vote.choice is none { 1 } else { 0 }
+  if choice is :yes and yes + 1 >= motion.tally.needed {
+    "This vote passes the motion, and can't be undone."
+  } else if choice is not :yes and yes + silent < motion.tally.needed {
+    "This vote rejects the motion, and can't be undone."
+  } else {
+    terms_of_voting(motion)
   }
 }
 

@@ -5,3 +5,4 @@ li p { margin: 0 }
 .byline { display: flex; flex-wrap: wrap; gap: 0 .6rem; align-items: baseline }
 .byline > :global(.muted) { font-size: .8125rem }
 form { max-width: none; gap: .5rem }
+form > button { justify-self: end }

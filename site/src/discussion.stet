@@ -33,7 +33,7 @@ pub view Discussion(number: Int, remarks: [Remark]) {
           required
         ></textarea>
       </div>
-      <footer><button>"Comment"</button></footer>
+      <button>"Comment"</button>
     </form>
   </div>
 }

@@ -104,7 +104,9 @@ view AddLabs(on.close) {
     >
       <LabFields lab={edit @draft}/>
       <p role="status" class="success">
-        if not @last_added.is_empty() { "Added {@last_added}." }
+        if not @last_added.is_empty() {
+          "Added {@last_added}. To seat it, give it a group in the seat plan."
+        }
       </p>
       <footer>
         <button class="primary">"Add lab"</button>

@@ -91,3 +91,8 @@ pub view NoPlanYet() {
 // An input and its label. If what's typed is refused, Stet puts the reason after the label, inside
 // the div.
 pub view Field(label: Str, ...input) {<div><label>{label} <input .../></label></div>}
+
+// Puts a hint under a field.
+pub view Hinted(hint: Str, children: view()) {
+  <div class="hinted">children() <small class="muted">{hint}</small></div>
+}

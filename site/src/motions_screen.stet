@@ -48,7 +48,8 @@ view MotionsScreen(
         "title" => <a class="row-link two-lines" href="/motions/{motion.number}">
           <strong>{motion.title}</strong>
           <small>
-            "Motion {motion.number} · {motion.comments.with_noun("comment", "comments")}"
+            "Motion {motion.number}"
+            if motion.comments > 0 { " · {motion.comments.with_noun("comment", "comments")}" }
           </small>
         </a>
         "lab" => "{motion.lab}"

@@ -1,8 +1,8 @@
 .board { display: grid; grid-template-columns: minmax(0, 25rem) minmax(0, 1fr); gap: 1.5rem 2.5rem; align-items: center; padding: 1.5rem }
 .board > .stack { --gap: 1.4rem }
-.heading { align-items: start }
+.heading { flex-wrap: nowrap; align-items: start }
 .heading h2 { font-size: 1.25rem }
-nav { --gap: .4rem }
+nav { --gap: .4rem; flex: none }
 
 .group { display: grid; gap: .5rem }
 .group h3 { margin: 0 }

@@ -1,3 +1,4 @@
+.seat-table + .seat-table { padding-top: 1rem }
 .seat-table :global(table) { table-layout: fixed; min-width: 52rem }
 .seat-table :global(thead th:first-child) { width: 12rem }
 .seat-table :global(thead th:last-child) { width: 4rem }

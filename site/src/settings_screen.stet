@@ -4,7 +4,7 @@ import text_search
 import widgets/combobox
 import widgets/toasts
 import ../../src/setup
-import ./layout { Field, Shell }
+import ./layout { Field, Hinted, Shell }
 
 view SettingsScreen() at "/settings" in Shell {
   live zones = await Server.setup.time_zones()
@@ -23,14 +23,12 @@ view SettingsScreen() at "/settings" in Shell {
     }
   >
     <Field label="Facility name" value={edit @draft.name} required/>
-    <div>
+    <Hinted hint="Seats change hands, and voting closes, at midnight here.">
       <ZonePicker zone={edit @draft.time_zone} zones={@zones}/>
-      <small class="muted">"Seats change hands, and voting closes, at midnight here."</small>
-    </div>
-    <div>
+    </Hinted>
+    <Hinted hint="Motions that are already open keep their deadlines.">
       <Field label="Days to vote" type="number" value={edit @draft.voting_days} required/>
-      <small class="muted">"Motions that are already open keep their deadlines."</small>
-    </div>
+    </Hinted>
     <footer><button class="primary">"Save"</button></footer>
   </form>
 }
