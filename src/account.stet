@@ -1,6 +1,6 @@
 // Joining, signing in, and a user's own account.
 import calls
-import server/backend { Password, Session, User }
+import server/backend { Now, Password, Session, User }
 import ../share/joining { anyone_may_join }
 import ./account_mail
 import ./records
@@ -9,15 +9,16 @@ import ./state { database, State }
 
 pub type UserName = records.UserName
 
-// The person who is signed in.
-pub data Me { name: Text, lab: Text?, is_manager: Bool, is_admin: Bool }
+// The person who is signed in. `day_ends_at` is the facility's next midnight.
+pub data Me { name: Text, lab: Text?, is_manager: Bool, is_admin: Bool, day_ends_at: Moment }
 
-export query me(user: User, db: State) -> Me {
+export query me(user: User, db: State, now: Now) -> Me {
   Me {
     name: db.own_name(user),
     lab: db.own_lab(user)?.name,
     is_manager: roles.is_manager(user.role),
     is_admin: roles.with_rank(user.role) is :admin,
+    day_ends_at: db.end_of_today(now),
   }
 }
 

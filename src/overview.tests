@@ -1,5 +1,5 @@
 import test_tabs { css }
-import server/scenarios { day, wait }
+import server/scenarios { day, hour, minute, wait }
 import ./account { joined, signed_in }
 import ./labs { add_lab, person_in }
 import ./main { play }
@@ -73,5 +73,16 @@ test "a manager is led through setting up" with scenarios, test_tabs {
       "There's nobody to vote for 2 labs in the rotation.",
       "1 person is waiting to be put in a lab.",
     ]
+  })
+}
+
+test "a screen that's left open moves on at midnight" with scenarios, test_tabs {
+  play(() => {
+    _ = manager_with_plan()
+    wait(day * 30 + hour * 14 + minute * 57)
+    tab = signed_in("admin").open_tab("/")
+    expect tab.is_visible("Seated in March 2027")
+    wait(minute * 4)
+    expect tab.is_visible("Seated in April 2027")
   })
 }

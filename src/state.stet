@@ -46,6 +46,8 @@ pub const store_options: saved_state.Options = saved_state.Options {
 
 // ## The calendar
 
+pub fn State.end_of_today(self, now: Moment) -> Moment { @facility.end_of(@facility.today(now)) }
+
 fn State.all_plans(self) -> Schedule { Schedule { plans: @plans.all().values() } }
 
 // While the facility is being set up, a mistake in its plan can be put right at once.

@@ -31,6 +31,17 @@ pub view Shell(children: view()) in Layout {
   // Shows what everyone else has done meanwhile.
   task live { await Server.follow_changes() }
 
+  // Seats rotate and voting closes at midnight with nothing being saved, so that isn't a change
+  // that the server would report. The least wait is for a device whose clock is ahead.
+  task follow_the_date {
+    restart on @me.day_ends_at
+
+    loop {
+      await sleep(max(30s, @me.day_ends_at - Clock.now()))
+      Server.refresh()
+    }
+  }
+
   <div class="shell side">
     <header>
       <a class="brand" href="/"><Icon name={icons.magnet}/>"Magnet Seats"</a>
