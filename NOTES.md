@@ -52,4 +52,5 @@ Only an admin gives out roles.
 - A motion can be withdrawn until it has a result. To reword one, withdraw it and propose it again.
 - No motion can be opened before there's a seat plan.
 - Comments stay open after a motion closes.
+- Disabling someone's account takes them out of their lab. Their votes and comments stay.
 - No two labs have the same name, whatever its case.

@@ -34,7 +34,10 @@ pub fn State.settings(self, _viewer: Viewer) -> Facility { @facility }
 // ## People
 
 // These two are all that someone may see while they wait to be put in a lab.
-pub fn State.own_name(self, user: User) -> Text { @names.get(user.id) else "" }
+pub fn State.own_name(self, user: User) -> UserName {
+  @names.get(user.id) else panic("every account is saved with a name")
+}
+
 pub fn State.own_lab(self, user: User) -> Lab? { @labs.get(try @lab_ids.get(user.id)) }
 
 pub fn State.name_of(self, _viewer: Viewer, user_id: Str) -> Text { @names.get(user_id) else "" }

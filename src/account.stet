@@ -1,5 +1,5 @@
 // Joining, signing in, and a user's own account.
-import calls
+import calls { Edit }
 import server/backend { Now, Password, Session, User }
 import ../share/joining { anyone_may_join }
 import ./account_mail
@@ -10,7 +10,7 @@ import ./state { database, State }
 pub type UserName = records.UserName
 
 // The person who is signed in. `day_ends_at` is the facility's next midnight.
-pub data Me { name: Text, lab: Text?, is_manager: Bool, is_admin: Bool, day_ends_at: Moment }
+pub data Me { name: UserName, lab: Text?, is_manager: Bool, is_admin: Bool, day_ends_at: Moment }
 
 export query me(user: User, db: State, now: Now) -> Me {
   Me {
@@ -20,6 +20,12 @@ export query me(user: User, db: State, now: Now) -> Me {
     is_admin: roles.with_rank(user.role) is :admin,
     day_ends_at: db.end_of_today(now),
   }
+}
+
+export mutation rename(user: User, edit db: State, name: Edit<UserName>) -> UserName {
+  new_name = name.over(db.own_name(user))
+  db.put_name(user.id, new_name)
+  new_name
 }
 
 // The page calls this twice: the first call mails a code, and the second brings it. Without that, a

@@ -96,3 +96,12 @@ test "nobody puts themselves in a lab, and someone who is taken out sees nothing
     expect ann.send(Server.labs.list()) fails e and e.kind is :forbidden
   })
 }
+
+test "someone who is disabled is no longer listed in their lab" with scenarios {
+  play(() => {
+    admin = signed_in("admin")
+    (_, ann_id) = invited("ann", lab_id: add_lab(admin, "Ames"))
+    admin.send(Server.people.set_disabled(ann_id, true))
+    expect admin.send(Server.labs.list())[0].people == ""
+  })
+}
