@@ -33,7 +33,7 @@ pub fn State.settings(self, _viewer: Viewer) -> Facility { @facility }
 
 // ## People
 
-// These two are all that someone may see while they wait to be put in a lab.
+// Someone may see their own details while they wait to be put in a lab.
 pub fn State.own_name(self, user: User) -> UserName {
   @names.get(user.id) else panic("every account is saved with a name")
 }
@@ -114,3 +114,19 @@ pub fn State.check_may_delete_comment(self, viewer: Viewer, number: Int, id: Str
     fail calls.forbidden("Only its author can delete a comment.")
   }
 }
+
+// ## Mail
+
+pub fn State.wants_mail(self, user: User) -> Bool { @mail_choices.get(user.id) else true }
+
+// Returns the ids of everyone who is in a lab.
+pub fn State.mailing_list(self) -> List<Text> { @lab_ids.all().keys() }
+
+// Lets a mail be written from what its reader may see. This is none unless they're in a lab and
+// want mail. No caller is checked, so main.stet limits who may use it.
+pub fn State.recipient(self, user_id: Str) -> Viewer? {
+  if @mail_choices.get(user_id) == false { return none }
+  Viewer { id: user_id, lab_id: try @lab_ids.get(user_id) }
+}
+
+pub fn State.reminder_times(self) -> store.Times<Int> { @reminders.times(it => it.due) }

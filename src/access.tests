@@ -1,56 +1,64 @@
 import calls { Edit, Seen }
 import server/access_test { Customer }
-import server/scenarios { anonymous }
+import server/scenarios { TestClient, anonymous }
 import server/two_worlds
 import ./account { joined, signed_in }
 import ./calendar
 import ./comments
-import ./labs { lab_id_of }
+import ./labs { lab_id_of, person_in }
 import ./main { play }
 import ./overview
 import ./people { invited }
 import ./plans { Allocation, manager_with_plan }
 import ./proposing { propose }
 import ./schedule { month }
+import ./voting { vote }
 
-// This fails if a user can see or change what's another's, or use what's only for managers. It
-// finds each export by itself.
-test "each route keeps users apart" with scenarios {
+// This fails if anyone can use an export that isn't for their role. It finds each export by itself.
+// Everyone in a lab shares the same motions, so it doesn't ask that they're kept apart.
+test "each export refuses those that it isn't for" with scenarios {
   set_time_limit(5m)
-  access_test.run(play_with_plan, set_up_users, [
-    :shared("/_calls/account/join"),
-    :shared("/_calls/reset/*"),
-    :shared("/_calls/calendar/*"),
-    :shared("/_calls/comments/* except /_calls/comments/delete"),
-    :shared_input("/_calls/comments/delete", "number"),
-    :shared("/_calls/labs/list"),
-    :shared("/_calls/motions/*"),
-    :shared("/_calls/overview/*"),
-    :shared("/_calls/proposing/*"),
-    :shared("/_calls/setup/settings"),
-    :shared("/_calls/voting/*"),
-  ])
+  access_test.run(play_with_plan, set_up_users, [:shared("/*")])
 }
 
-// The test above lets a `:shared` route send anything. This one plays a scene twice, changing only
-// a secret, and fails if any route then sends an outsider something different.
+// These two each play a scene twice, changing only a secret, and fail if any export then sends an
+// outsider something different.
 test "only a manager can tell what a member's email address is" with scenarios {
   set_time_limit(5m)
-  two_worlds.run(play, worlds => {
-    (admin, (bo, _)) = (signed_in("admin"), invited("bo"))
+  two_worlds.run(play_with_plan, worlds => {
+    admin = signed_in("admin")
+    outsiders = [person_in("Ames"), joined("bo"), anonymous()]
     _ = worlds.secretly_either(
       owner: admin,
-      outsiders: [bo, anonymous()],
+      outsiders: outsiders,
       () => admin.post_call(Server.people.invite("Ann", "ann@example.com", none, :member)),
       () => admin.post_call(Server.people.invite("Ann", "amy@example.com", none, :member)),
     )
 
-    // The test can't make up this call's argument by itself.
-    nothing = Seen.of(Allocation { heavy_seats: 0, light_seats: 0, labs: [] })
-    for outsider in [bo, anonymous()] {
-      _ = outsider.post_call(Server.plans.cancel_change(nothing))
-    }
+    send_awkward_calls(outsiders)
   })
+}
+
+test "someone who isn't in a lab can't tell what's being discussed" with scenarios {
+  set_time_limit(5m)
+  two_worlds.run(play_with_plan, worlds => {
+    (ames, outsiders) = (person_in("Ames"), [joined("mal"), anonymous()])
+    _ = worlds.secretly(owner: ames, outsiders: outsiders, () => {
+      number = propose(ames, "Quiet hours")
+      vote(ames, number, :yes)
+      ames.post_call(Server.comments.add(number, "Please vote."))
+    })
+
+    send_awkward_calls(outsiders)
+  })
+}
+
+// Those tests can't make up these calls' arguments by themselves.
+fn send_awkward_calls(outsiders: [TestClient]) {
+  allocation = Seen.of(Allocation { heavy_seats: 0, light_seats: 0, labs: [] })
+  for outsider in outsiders {
+    _ = outsider.post_call(Server.plans.cancel_change(allocation))
+  }
 }
 
 // List what a lower role may use after `except`, so that a route that's added later is refused too.
@@ -67,6 +75,7 @@ const only_for_admins = """
 // Someone who isn't in a lab yet may only look after their own account and session.
 const not_for_newcomers = """
   /_calls/* except /_calls/account/* /_calls/reset/* /_calls/session /_calls/sign_out
+  /_calls/notices/wants_mail
   """
 
 fn play_with_plan(scene: fn()) {

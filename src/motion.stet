@@ -64,6 +64,11 @@ pub fn Motion.seat_of(self, lab_id: Str) -> read Seat? {
   @seats.first_where(seat => seat.lab_id == lab_id)
 }
 
+// Whether the motion is open, and this lab has a vote on it that it hasn't cast.
+pub fn Motion.awaits(self, lab_id: Text?, now: Moment) -> Bool {
+  @outcome(now) is :open and @seats.any(seat => seat.lab_id == lab_id and seat.ballot is none)
+}
+
 pub table Refusal | message: Str {
   not_seated      | "Your lab wasn't seated on the day this motion opened, so it has no vote on it."
   withdrawn       | "This motion has been withdrawn."

@@ -70,8 +70,7 @@ fn summary_of(db: State, viewer: Viewer, number: Int, saved: Motion, now: Moment
       needed: motion.majority_of(saved.seats.size),
     },
     comments: db.comment_count(viewer, number),
-    awaits_my_lab: saved.outcome(now) is :open
-      and saved.seats.any(seat => seat.lab_id == viewer.lab_id and seat.ballot is none),
+    awaits_my_lab: saved.awaits(viewer.lab_id, now),
   }
 }
 

@@ -3,6 +3,7 @@ import calls { Seen }
 import time
 import server/backend { Now, Tx, User }
 import ./motion { Motion, Proposal, Seat, Title, Wording }
+import ./notices
 import ./state { State, Viewer }
 
 // Who would propose a motion that's opened now, and who would vote on it.
@@ -53,10 +54,10 @@ export mutation open(
     closes_at: settings.end_of(last_day),
   }
 
-  db.add_motion(Motion {
-    proposal,
-    seats: seated_at(db, viewer, tx.now).map(lab_id => Seat { lab_id }),
-  })
+  seats = seated_at(db, viewer, tx.now).map(lab_id => Seat { lab_id })
+  number = db.add_motion(Motion { proposal, seats })
+  notices.announce(edit db, edit tx, number, proposal.closes_at)
+  number
 }
 
 export mutation withdraw(user: User, edit db: State, edit tx: Tx, number: Int) {

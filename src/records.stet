@@ -27,3 +27,11 @@ pub type CommentText = Text
 
 // `lab_id` is none for a manager who isn't in a lab.
 pub data Comment { text: CommentText, author_id: Text, lab_id: Text?, written_at: Moment }
+
+// ## Reminders
+
+pub data ReminderIndexes { due: store.Due }
+
+pub ReminderIndexes is store.Indexes<Int, Moment> {
+  fn add_keys(edit self, _number: Int, at: Moment) { @due.add(at) }
+}

@@ -7,6 +7,7 @@ import ./calendar
 import ./comments
 import ./labs
 import ./motions
+import ./notices
 import ./overview
 import ./people
 import ./plans
@@ -30,6 +31,7 @@ pub fn add(edit router: backend.Router) {
   comments.add_routes(edit router)
   labs.add_routes(edit router)
   motions.add_routes(edit router)
+  notices.add_routes(edit router)
   overview.add_routes(edit router)
   people.add_routes(edit router)
   plans.add_routes(edit router)
@@ -40,6 +42,8 @@ pub fn add(edit router: backend.Router) {
   backend.add_sign_out(edit router, database)
   router.background(() => account_mail.send_codes(database))
   router.background(() => account_mail.send_links(database))
+  router.background(() => notices.queue_reminders())
+  router.background(() => notices.send_all())
 }
 
 // Says who sent each request.

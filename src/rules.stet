@@ -9,7 +9,18 @@ pub State is saved_state.Stored {
 
   fn rules(before: State, after: State, edit tx: saved_state.Tx) {
     // A new table won't compile until it's listed here.
-    State { facility: settings, names, labs, lab_ids, plans, motions, comments } = after
+    State {
+      facility: settings,
+      names,
+      labs,
+      lab_ids,
+      plans,
+      motions,
+      comments,
+      reminders: _,
+      mail_choices,
+    } = after
+
     is_manager = roles.is_manager(tx.role)
 
     settings_are_managed = settings == before.facility
@@ -22,6 +33,10 @@ pub State is saved_state.Stored {
 
     only_own_name = names.all_changes(before.names, (user_id, _, _) => user_id == tx.user_id)
     tx.guard_rule("only a manager can set someone else's name", only_own_name or is_manager)
+
+    only_own_choice =
+      mail_choices.all_changes(before.mail_choices, (user_id, _, _) => user_id == tx.user_id)
+    tx.guard_rule("nobody turns someone else's mail on or off", only_own_choice)
 
     labs_are_managed = labs.all_changes(before.labs, (_, _, lab) => is_manager and lab is not none)
     kept_labs = tx.keeps_rule("only a manager changes a lab, and none is deleted", labs_are_managed)

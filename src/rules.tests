@@ -183,3 +183,8 @@ test "a comment is in its author's name, and only they can change it" {
   expect is_allowed("ann", db => db.comments.remove((1, "first")))
   expect not is_allowed(each("bo", "mo"), db => db.comments.remove((1, "first")))
 }
+
+test "nobody turns someone else's mail on or off" {
+  expect is_allowed("ann", db => db.mail_choices.put("ann", false))
+  expect not is_allowed(each("bo", "mo"), db => db.mail_choices.put("ann", false))
+}

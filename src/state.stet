@@ -16,7 +16,7 @@ import server/saved_state
 import server/store
 import ./facility { Facility }
 import ./motion { Motion, Seat }
-import ./records { Comment, Lab, LabIndexes, UserName }
+import ./records { Comment, Lab, LabIndexes, ReminderIndexes, UserName }
 import ./roles { Role }
 import ./schedule { Group, Plan, Schedule }
 
@@ -29,6 +29,9 @@ pub type State {
   plans: store.Table<time.Date, Plan> = store.Table(),          // by the day that each starts
   motions: store.Table<Int, Motion> = store.Table(),            // numbered from 1
   comments: store.Table<(Int, Text), Comment> = store.Table(),  // by motion, and then by id
+  // by motion
+  reminders: store.Table<Int, Moment, store.InMemory, ReminderIndexes> = store.Table(),
+  mail_choices: store.Table<Text, Bool> = store.Table(),  // whether each person wants mail
 }
 
 pub State is store.Tables
@@ -90,6 +93,14 @@ pub fn State.add_comment(edit self, number: Int, id: Str, take comment: Comment)
 }
 
 pub fn State.remove_comment(edit self, number: Int, id: Str) { @comments.remove((number, id)) }
+
+pub fn State.set_reminder(edit self, number: Int, at: Moment?) {
+  if at is some(due) { @reminders.put(number, due) } else { @reminders.remove(number) }
+}
+
+pub fn State.set_wants_mail(edit self, viewer: Viewer, is_wanted: Bool) {
+  @mail_choices.put(viewer.id, is_wanted)
+}
 
 // Puts someone in a lab, or in none.
 pub fn State.place_person(edit self, user_id: Str, lab_id: Text?) {

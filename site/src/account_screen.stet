@@ -2,15 +2,36 @@
 import editing { Draft }
 import widgets/toasts
 import ../../src/account
+import ../../src/notices
 import ./layout { Field, Hinted, Shell }
 
 view AccountScreen() at "/account" in Shell {
   live me = await Server.account.me()
+  live wants_mail = await Server.notices.wants_mail()
 
   <title>"Your account"</title>
   <h1>"Your account"</h1>
   <NameForm name={@me.name}/>
+  if @me.lab is not none { <MailSwitch is_saved_on={@wants_mail}/> }
   <PasswordForm/>
+}
+
+view MailSwitch(is_saved_on: Bool) {
+  live is_on = Server.notices.set_wants_mail.pending.last()?.args.is_wanted else is_saved_on
+
+  <div class="card short-form">
+    <Hinted hint="You'll hear when one opens, and two days before it closes if your lab hasn't voted.">
+      <label>
+        <input
+          type="checkbox"
+          role="switch"
+          checked={@is_on}
+          on.change={Server.notices.set_wants_mail(checked)}
+        />
+        "Email me about motions"
+      </label>
+    </Hinted>
+  </div>
 }
 
 view NameForm(name: account.UserName) {

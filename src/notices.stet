@@ -1,0 +1,103 @@
+// Email about motions. Everyone in a lab hears when one opens, and a seated lab that hasn't voted
+// is reminded two days before it closes.
+import error
+import json { Json }
+import smtp
+import server/backend { Now, Tx, User }
+import server/jobs
+import server/mail
+import ./mail_settings
+import ./mail_settings { Mailer }
+import ./motion { Motion }
+import ./state { database, State }
+
+const reminder_lead = 48h
+
+// A job has only ids, so that each try goes by how things stand then.
+data Notice { user_id: Text, number: Int, is_reminder: Bool }
+Notice is Json { is_saved = true }
+
+data Notices {}
+
+Notices is jobs.Queue {
+  name = "notices"
+  Value = Notice
+}
+
+export query wants_mail(user: User, db: State) -> Bool { db.wants_mail(user) }
+
+export mutation set_wants_mail(user: User, edit db: State, is_wanted: Bool) {
+  db.set_wants_mail(db.viewer(user), is_wanted)
+}
+
+// Call this in the change that opens the motion.
+pub fn announce(edit db: State, edit tx: Tx, number: Int, closes_at: Moment) {
+  for user_id in db.mailing_list() {
+    if user_id == tx.user_id { continue }
+    Notices {}.add(edit tx, "motions", Notice { user_id, number, is_reminder: false })
+  }
+
+  if closes_at - reminder_lead > tx.now { db.set_reminder(number, closes_at - reminder_lead) }
+}
+
+// Queues each reminder when it's due, until the server stops.
+pub fn queue_reminders() { jobs.when_due(database, db => db.reminder_times(), remind) }
+
+fn remind(edit db: State, edit tx: Tx, number: Int) {
+  db.set_reminder(number, none)
+  for user_id in db.mailing_list() {
+    Notices {}.add(edit tx, "motions", Notice { user_id, number, is_reminder: true })
+  }
+}
+
+// Sends what's queued, until the server stops. account_mail.stet logs any wrong setting.
+pub fn send_all() {
+  (mailer, site_url) = (mail_settings.mailer(), mail_settings.site_url()) catch _ { return }
+  Notices {}.run_calls(database, :one_peer, job => send(mailer, site_url, job.value))
+}
+
+fn send(mailer: Mailer, site_url: Href, notice: Notice) {
+  letter = letter_for(database.state(), notice, Clock.now(), site_url) else return
+  member = database.members().get(notice.user_id) else return
+  address = smtp.Address.parse_international(member.name)
+    else fail jobs.give_up(error.other("the address can't be mailed"))
+  message = smtp.Mail {
+    sender: smtp.Mailbox { name: "", address: mailer.sender },
+    to: [smtp.Mailbox { name: "", address }],
+    subject: letter.subject,
+    text: letter.text,
+  }
+
+  with mail.Transport = mailer.relay { jobs.require_sent(mail.try_send("", message)) }
+}
+
+data Letter { subject: Text, text: Text }
+
+// Returns none if there's no longer anything to tell that person.
+pub fn letter_for(db: State, notice: Notice, now: Moment, site_url: Href) -> Letter? {
+  reader = try db.recipient(notice.user_id)
+  saved = db.motion(reader, notice.number) catch _ { panic("a motion is never deleted") }
+  owes_vote = saved.awaits(reader.lab_id, now)
+  if saved.outcome(now) is not :open or (notice.is_reminder and not owes_vote) { return none }
+
+  proposal = saved.proposal
+  heading = if notice.is_reminder {
+    "Reminder to vote"
+  } else if owes_vote {
+    "Please vote"
+  } else {
+    "New motion"
+  }
+
+  request = if owes_vote {
+    "Your lab has a vote on this, until the end of {proposal.last_day}."
+  } else {
+    "Voting runs until the end of {proposal.last_day}, and every lab can comment."
+  }
+
+  (link, account): (Href, Href) = ("{site_url}/motions/{notice.number}", "{site_url}/account")
+  Letter {
+    subject: "{heading}: {proposal.title.words().list().map(word => Text(word)).join(" ")}",
+    text: "{request}\n{link}\n\n{proposal.wording}\n\nTo stop these emails, go to {account}\n",
+  }
+}

@@ -1,0 +1,52 @@
+import test_tabs
+import server/scenarios { Checkpoint, checkpoint, day, last_as_reply, minute, wait }
+import ./account { joined, signed_in }
+import ./labs { named_person_in, person_in }
+import ./main { play }
+import ./plans { manager_with_plan }
+import ./proposing { propose }
+import ./voting { vote }
+
+// The first line of each mail that they've been sent.
+fn mail_to(name: Str, since: Checkpoint) -> List<Text> {
+  calls = since.outgoing_calls("MAIL {name}@example.com")
+  List.filled_by(calls.size, at => Text(last_as_reply(calls[..at + 1]).body.lines()[0]))
+}
+
+const vote_request = "Your lab has a vote on this, until the end of 2027-03-15."
+
+test "a new motion is mailed to everyone else in a lab who wants mail" with scenarios, test_tabs {
+  play(() => {
+    _ = manager_with_plan()
+    _ = (person_in("Ames"), person_in("Fox"), joined("mal"))
+    (hale, tab) = (person_in("Hale"), person_in("Bell").open_tab("/account"))
+    tab.click("Email me about motions")
+    since = checkpoint()
+
+    // A line break in a title mustn't get into the mail's headers.
+    _ = propose(hale, "Quiet\r\nBcc: mal@example.com")
+    wait(minute)
+    expect mail_to("ames", since) == [vote_request]
+    expect mail_to("fox", since)
+      == ["Voting runs until the end of 2027-03-15, and every lab can comment."]
+    for name in ["hale", "bell", "mal", "admin"] { expect mail_to(name, since).is_empty() }
+  })
+}
+
+test "only a seated lab that hasn't voted is reminded, and only of an open motion" with scenarios {
+  play(() => {
+    _ = manager_with_plan()
+    (ames, hale) = (person_in("Ames"), person_in("Hale"))
+    _ = (named_person_in("amy", "Ames"), person_in("Bell"))
+    vote(ames, propose(hale, "Quiet hours"), :yes)
+    hale.send(Server.proposing.withdraw(propose(hale, "Never mind")))
+    wait(minute)
+
+    since = checkpoint()
+    wait(day * 12)
+    expect mail_to("bell", since).is_empty()
+    wait(day * 4)
+    expect mail_to("bell", since) == [vote_request]
+    for name in ["ames", "amy", "hale"] { expect mail_to(name, since).is_empty() }
+  })
+}
