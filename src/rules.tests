@@ -77,7 +77,7 @@ test "only a manager puts someone in a lab" {
   expect not is_allowed("bo", db => db.lab_ids.remove("ann"))
 }
 
-test "only a manager changes the settings, and never so that the month changes" {
+test "only a manager changes the settings, but not the month" {
   expect is_allowed("mo", db => db.facility.time_zone = "Asia/Tokyo")
   expect not is_allowed("ann", db => db.facility.time_zone = "Asia/Tokyo")
   expect not is_allowed("mo", db => db.facility.time_zone = "America/Chicago")

@@ -13,6 +13,7 @@ import unicode
 import server/backend { Staff, User }
 import server/members
 import server/saved_state
+import server/saved_state { Tx }
 import server/store
 import ./facility { Facility }
 import ./motion { Motion, Seat }
@@ -22,16 +23,19 @@ import ./schedule { Group, Plan, Schedule }
 
 pub type State {
   facility: Facility = facility.defaults,
-  // By user id. Show these to others, and not email addresses.
+
+  // These are by user id. Others are shown a person's name, and never their email address.
   names: store.Table<Text, UserName> = store.Table(),
-  labs: store.Table<Text, Lab, store.InMemory, LabIndexes> = store.Table(),
-  lab_ids: store.Table<Text, Text> = store.Table(),             // each person's lab, by user id
-  plans: store.Table<time.Date, Plan> = store.Table(),          // by the day that each starts
-  motions: store.Table<Int, Motion> = store.Table(),            // numbered from 1
-  comments: store.Table<(Int, Text), Comment> = store.Table(),  // by motion, and then by id
-  // by motion
+  lab_ids: store.Table<Text, Text> = store.Table(),
+  mail_choices: store.Table<Text, Bool> = store.Table(),
+
+  labs: store.Table<Text, Lab, store.InMemory, LabIndexes> = store.Table(),  // by id
+  plans: store.Table<time.Date, Plan> = store.Table(),  // by the day that each starts
+
+  // These are by the motion's number, which counts from 1. A comment's key also has its id.
+  motions: store.Table<Int, Motion> = store.Table(),
+  comments: store.Table<(Int, Text), Comment> = store.Table(),
   reminders: store.Table<Int, Moment, store.InMemory, ReminderIndexes> = store.Table(),
-  mail_choices: store.Table<Text, Bool> = store.Table(),  // whether each person wants mail
 }
 
 pub State is store.Tables
