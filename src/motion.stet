@@ -48,9 +48,11 @@ pub fn Motion.outcome(self, now: Moment) -> Outcome {
   spec in_favor = @seats.count(seat => seat.ballot is some(ballot) and ballot.choice is :yes)
   claim (result is :passed) == (2 * in_favor > @seats.size)
 
-  // It isn't called rejected while the seats that haven't voted could still pass it.
+  // It's never cut short while it has the time and the seats left to pass, unless it's withdrawn.
   spec silent = @seats.count(seat => seat.ballot is none)
   claim if result is :rejected { 2 * (in_favor + silent) <= @seats.size }
+  claim if result is :lapsed { now >= @proposal.closes_at }
+  claim if result is :withdrawn { @is_withdrawn }
   claim if result is :open { now < @proposal.closes_at }
 
   needed = majority_of(@seats.size)

@@ -24,6 +24,15 @@ pub fn favors_heavy(
     or i128(heavy_seats) * i128(light_labs) > i128(light_seats) * i128(heavy_labs)
 }
 
+// Over their full rotations, a heavy lab sits for a larger share of the months than a light one.
+pub proof fn heavy_users_sit_more(plan: Plan) {
+  require not plan.heavy.queue.is_empty() and not plan.light.queue.is_empty()
+
+  spec heavy = plan.heavy.full_rotation()
+  spec light = plan.light.full_rotation()
+  claim heavy.turns * light.months > light.turns * heavy.months
+}
+
 pub fn Plan.rota(self, group: Group) -> read Rota {
   if group is :heavy { @heavy } else { @light }
 }
@@ -53,6 +62,12 @@ pub fn Schedule.plan_in(self, month: YearMonth) -> read Plan? {
 
 // Returns the ids of all the labs that are seated in a month, with the heavy users first.
 pub fn Schedule.seated(self, month: YearMonth) -> List<Text> {
+  // Every seat is filled, and no lab holds two.
+  claim result.all_distinct(id => id)
+  claim if @plan_in(month) is some(current) {
+    result.size == current.heavy.seats + current.light.seats
+  }
+
   plan = @plan_in(month) else return []
   plan.seated(:heavy, month) + plan.seated(:light, month)
 }

@@ -64,8 +64,12 @@ fn State.is_being_set_up(self, now: Moment) -> Bool {
 
 // Returns the month in which a plan would start, if it were published now.
 pub fn State.next_plan_starts(self, now: Moment) -> YearMonth {
-  claim result > @facility.this_month(now) or @is_being_set_up(now)
-  claim if @motions.size() > 0 { result > @facility.this_month(now) }
+  // Once there's a motion, or a month has gone by, the present seats are out of reach.
+  spec present = @facility.this_month(now)
+  claim result >= present
+  claim if @motions.size() > 0 or @all_plans().plans.any(plan => plan.starts < present) {
+    result > present
+  }
 
   this_month = @facility.this_month(now)
   if @is_being_set_up(now) { return this_month }
