@@ -1,6 +1,7 @@
 import test_tabs { BrowserTab, css }
 import server/scenarios { day, wait }
 import ./account { signed_in }
+import ./labs { person_in }
 import ./main { play }
 import ./plans { manager_of_eight_labs, manager_with_plan, publish_plan }
 
@@ -88,5 +89,19 @@ test "the calendar copes with no plan, and with months long past or far off"
     expect rows_of(tab, "heavy") == ["Ames #.#.#.#.#.#. 6", "Bell .#.#.#.#.#.# 6"]
     tab.visit("/calendar?from=9999-11")
     expect tab.texts(css("thead th")) == ["Lab", "Nov", "Dec", "Turns"]
+  })
+}
+
+test "a member finds their own lab, and pages through the years" with scenarios, test_tabs {
+  play(() => {
+    _ = manager_with_plan()
+    tab = person_in("Gray").open_tab("/calendar")
+    expect tab.texts(css("tbody .mine")) == ["Gray"] and tab.count(css("td.this-month")) == 8
+    tab.click("Later")
+    expect tab.is_visible("Who holds the seats from March 2028 to February 2029")
+    expect rows_of(tab, "light")[0] == "Hale #.#..#.#..#. 5"
+      and tab.count(css("td.this-month")) == 0
+    tab.click("This month")
+    expect tab.is_visible("Who holds the seats from March 2027 to February 2028")
   })
 }

@@ -1,7 +1,11 @@
 import test_tabs
-import server/scenarios { TestClient, day, wait }
+import server/scenarios { TestClient, day, hour, minute, wait }
 import ./account { signed_in }
+import ./labs { person_in }
 import ./main { play }
+import ./motions
+import ./plans { manager_with_plan }
+import ./proposing { propose }
 
 pub fn set_time_zone(manager: TestClient, time_zone: Str) {
   saved = manager.send(Server.setup.settings())
@@ -36,5 +40,26 @@ test "a change of time zone can't change the month" with scenarios {
       and e.message.contains("a different month")
     wait(day)
     set_time_zone(admin, "Pacific/Honolulu")
+  })
+}
+
+// The last day is March 15. Chicago's clocks go forward on the 14th, so it ends at 05:00 UTC.
+test "voting closes at the facility's midnight, and a new period is only for new motions"
+    with scenarios {
+  play(() => {
+    manager = manager_with_plan()
+    set_time_zone(manager, "America/Chicago")
+    ames = person_in("Ames")
+    _ = propose(ames, "Two weeks")
+    saved = manager.send(Server.setup.settings())
+    _ = manager.send(Server.setup.save(Edit.of(saved, Settings { ..saved, voting_days: 3 })))
+    _ = propose(ames, "Three days")
+    expect ames.send(Server.motions.list()).map(it => "{it.last_day}")
+      == ["2027-03-04", "2027-03-15"]
+
+    wait(day * 14 + hour * 19 + minute * 58)
+    expect ames.send(Server.motions.one(1)).summary.outcome is :open
+    wait(minute * 3)
+    expect ames.send(Server.motions.one(1)).summary.outcome is :lapsed
   })
 }
