@@ -1,7 +1,7 @@
 import test_tabs { BrowserTab, css }
 import server/scenarios { day, wait }
 import ./account { signed_in }
-import ./labs { person_in }
+import ./labs { add_lab, person_in }
 import ./main { play }
 import ./plans { manager_of_eight_labs, manager_with_plan, publish_plan }
 
@@ -12,7 +12,7 @@ pub fn rows_of(tab: BrowserTab, group: Str) -> List<Text> {
   turns = tab.texts(css(".{group}-users tbody tr > :last-child"))
   List.filled_by(names.size, row => {
     marks = List.filled_by(12, month => {
-      cell = ".{group}-users tbody tr[aria-rowindex='{row + 2}'] > :nth-child({month + 2})"
+      cell = ".{group}-users tbody tr:nth-child({row + 1}) > :nth-child({month + 2})"
       mark_for(tab.attribute(css("{cell} .mark"), "aria-label") else "")
     })
 
@@ -103,5 +103,14 @@ test "a member finds their own lab, and pages through the years" with scenarios,
       and tab.count(css("td.this-month")) == 0
     tab.click("This month")
     expect tab.is_visible("Who holds the seats from March 2027 to February 2028")
+  })
+}
+
+test "a large group is shown whole" with scenarios, test_tabs {
+  play(() => {
+    (manager, names) = (signed_in("admin"), List.filled_by(60, number => "Lab{number}"))
+    for name in names { _ = add_lab(manager, name) }
+    publish_plan(manager, "", 0, names.join(" "), 7)
+    expect manager.open_tab("/calendar").texts(css("tbody tr > :first-child")) == names
   })
 }

@@ -92,9 +92,10 @@ fn play_busy_facility(scene: fn()) {
 test "no screen is wider than a phone" with scenarios, test_tabs {
   set_time_limit(3m)
   play_busy_facility(() => {
+    _ = propose(signed_in("nadia"), "W".repeat(120))
     (member, manager) = (signed_in("nadia").open_tab("/"), signed_in("admin").open_tab("/"))
     for (tab, paths) in [
-      (member, "/ /motions /motions/5 /propose /calendar /labs"),
+      (member, "/ /motions /motions/5 /motions/6 /propose /calendar /labs"),
       (manager, "/ /plan /people /settings"),
     ] {
       tab.resize(390, 800)

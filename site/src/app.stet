@@ -17,38 +17,39 @@ import ./reset_screens
 import ./settings_screen
 import ./sign_in { SignInForm }
 
-// The page's settings, which an ordinary app leaves as they are.
+// The page's settings.
 const config = site.Config {}
 
 // This takes a screen's place if there's no such address, or if a query that the screen awaits is
 // refused.
 view ErrorPage(error: CallError) at else in Layout {
+  // If a session has just ended, the layout is already offering a sign-in.
+  if error.kind is :signed_out and not Server.session_ended {
+    <Welcome/>
+  } else if error.code == "waiting" {
+    <div class="empty">
+      <Icon name={icons.hourglass}/>
+      <h1>"You're nearly in"</h1>
+      <p>
+        "Ask the facility manager to put you in your lab. This page opens as soon as they have."
+      </p>
+    </div>
+  } else {
+    <div class="empty">
+      <Icon name={icons.circle_alert}/>
+      <h1>{error.message}</h1>
+      <a href="/">"Go to the overview"</a>
+    </div>
+  }
+}
+
+view Welcome() {
   <main class="flow narrow">
     <div class="welcome">
       <Icon name={icons.magnet}/>
       <h1>"Magnet Seats"</h1>
       <p class="muted">"Where the labs that share a scanner take turns to vote on its policies."</p>
     </div>
-    // If a session has just ended, the layout is already offering a sign-in.
-    if error.kind is :signed_out and not Server.session_ended {
-      <SignInForm/>
-    } else if error.code == "waiting" {
-      <Waiting/>
-    } else {
-      <div class="card stack sign-in">
-        <h2>{error.message}</h2>
-        <a href="/">"Go to the overview"</a>
-      </div>
-    }
+    <SignInForm/>
   </main>
-}
-
-view Waiting() {
-  task live { await Server.follow_changes() }
-
-  <div class="card stack sign-in">
-    <h2>"You're nearly in"</h2>
-    <p>"Ask the facility manager to put you in your lab. This page opens as soon as they have."</p>
-    <button on.click={Server.sign_out("/")}>"Sign out"</button>
-  </div>
 }

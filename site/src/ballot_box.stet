@@ -30,7 +30,7 @@ view Choices(motion: Summary, vote: LabVote) {
           aria-pressed={vote.choice == choice}
           on.click={
             if vote.choice == choice { return }
-            question = "{verb_for(choice)} for {vote.lab}?"
+            question = "{verb_for(choice)} on behalf of {vote.lab}?"
             if await dialog.confirm(
               question,
               detail: consequence_of(motion, vote, choice),

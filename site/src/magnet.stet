@@ -8,7 +8,7 @@ const outer_radius = 164.0
 const gap_degrees = 1.5
 
 // About how wide a letter is in a label, in the drawing's units.
-const letter_width = 7.0
+const letter_width = 8.0
 const max_label_letters = 13
 
 pub view Magnet(board: Board) {
@@ -60,5 +60,5 @@ fn label_for(name: Str, arc_length: F64) -> Text {
 }
 
 expect label_for("Okafor Lab", 100.0) == "Okafor"
-expect label_for("Developmental Imaging", 70.0) == "Developm…"
+expect label_for("Developmental Imaging", 80.0) == "Developm…"
 expect label_for("Okafor Lab", 10.0) == ""

@@ -23,7 +23,7 @@ view PlanScreen() at "/plan" in Shell {
       if @planning.starts_at_once {
         "Until the first motion is opened or the month ends, a plan takes effect at once."
       } else {
-        "This month's seats are settled. A new plan starts on {words.first_of(@planning.starts)}."
+        "This month's seats are settled. Any change that you publish starts on {words.first_of(@planning.starts)}."
       }
     </p>
   </hgroup>

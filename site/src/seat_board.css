@@ -1,5 +1,5 @@
-.board { display: grid; grid-template-columns: minmax(0, 25rem) minmax(0, 1fr); gap: 1.5rem 2.5rem; align-items: center; padding: 1.5rem }
-.board > .stack { --gap: 1.4rem }
+.board { display: grid; grid-template-columns: min(25rem, 45%) minmax(0, 1fr); gap: 1.5rem 2.5rem; align-items: center; padding: 1.5rem }
+.board > .stack { --gap: 1.4rem; overflow-wrap: anywhere }
 .heading { flex-wrap: nowrap; align-items: start }
 .heading h2 { font-size: 1.25rem }
 nav { --gap: .4rem; flex: none }

@@ -1,7 +1,7 @@
 .seat-table + .seat-table { padding-top: 1rem }
-.seat-table :global(table) { table-layout: fixed; min-width: 52rem }
-.seat-table :global(thead th:first-child) { width: 12rem }
-.seat-table :global(thead th:last-child) { width: 4rem }
+.seat-table :global(table) { table-layout: fixed; min-width: 47rem }
+.seat-table :global(thead th:first-child) { width: 10.5rem }
+.seat-table :global(thead th:last-child) { width: 3.5rem }
 .seat-table :global(thead th:not(:first-child, :last-child)) { padding-inline: 0; text-align: center }
 .seat-table :global(td.month) { padding: 4px 2px }
 .seat-table :global(td.this-month) { background: color-mix(in srgb, var(--group) 9%, transparent) }
@@ -12,6 +12,5 @@
 .absent { background: repeating-linear-gradient(135deg, var(--border) 0 1px, transparent 1px 6px) }
 
 @media (width < 40rem) {
-  .seat-table :global(table) { min-width: 46rem }
   .seat-table :global(thead th:first-child) { width: 8.5rem }
 }

@@ -6,6 +6,8 @@ import extra/data_table
 import ../../src/calendar { Calendar, GroupCalendar, Place }
 import ./words
 
+const on_one_page = data_table.Query { page_size: 1_000_000 }
+
 pub view SeatTables(calendar: Calendar) {
   for group in calendar.groups {
     <GroupTable group={group} months={calendar.months} this_month={calendar.this_month}/>
@@ -15,7 +17,7 @@ pub view SeatTables(calendar: Calendar) {
 view GroupTable(group: GroupCalendar, months: List<YearMonth>, this_month: YearMonth) {
   live name = words.group_name(group.group)
   live columns = columns_for(months, this_month)
-  live table = data_table.table(group.labs, lab => lab.id, @columns, is_paged: false)
+  live table = data_table.table(group.labs, lab => lab.id, @columns, on_one_page)
 
   <div class="stack seat-table {group.group.name}-users">
     <hgroup>
@@ -44,7 +46,9 @@ view GroupTable(group: GroupCalendar, months: List<YearMonth>, this_month: YearM
 }
 
 fn columns_for(months: [YearMonth], this_month: YearMonth) -> List<data_table.Column> {
-  var columns: List<data_table.Column> = [data_table.column("name", "Lab", sortable: false)]
+  var columns: List<data_table.Column> = [
+    data_table.column("name", "Lab", sortable: false, cell_class: "wrap"),
+  ]
   for month in months {
     name = locale.date(month.first_day(), :short_month)
     label = if month.month == 1 { "{name} ’{(month.year % 100).zero_pad(2)}" } else { name }
