@@ -1,9 +1,11 @@
+import tasks
 import test_tabs { css }
 import server/scenarios { TestClient, day, wait }
 import ./account { signed_in }
 import ./calendar { rows_of }
 import ./labs { add_lab }
 import ./main { play }
+import ./people { invited }
 import ./schedule { month }
 
 // Publishes a plan, given the names of the labs in each group.
@@ -97,6 +99,28 @@ test "a caller can't choose the labs' order, or seat one that doesn't exist" wit
     forged.labs.push(Placement { lab_id: "no such lab", usage: :heavy })
     change = Edit.of(shown.allocation, forged)
     expect manager.send(Server.plans.publish(Seen.of(shown.starts), change)) == shown.allocation
+  })
+}
+
+test "of two managers who publish at once, one is told to look again" with scenarios {
+  play(() => {
+    managers = [manager_with_plan(), invited("mo", :manager).0]
+    shown = managers[0].send(Server.plans.planning())
+    choices = [
+      Allocation { ..shown.allocation, light_seats: 1 },
+      Allocation { ..shown.allocation, heavy_seats: 3 },
+    ]
+
+    simulate(only: [], () => {
+      replies = tasks.map_index(2, at => {
+        change = Edit.of(shown.allocation, choices[at])
+        managers[at].post_call(Server.plans.publish(Seen.of(shown.starts), change))
+      })
+
+      winner = replies.find_where(reply => reply.status() == 200) else panic("neither was saved")
+      expect replies[1 - winner].contains("changed_elsewhere")
+      expect managers[0].send(Server.plans.planning()).allocation == choices[winner]
+    })
   })
 }
 
