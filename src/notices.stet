@@ -97,7 +97,10 @@ pub fn letter_for(db: State, notice: Notice, now: Moment, site_url: Href) -> Let
 
   (link, account): (Href, Href) = ("{site_url}/motions/{notice.number}", "{site_url}/account")
   Letter {
-    subject: "{heading}: {proposal.title.words().list().map(word => Text(word)).join(" ")}",
+    subject: "{heading}: {on_one_line(proposal.title)}",
     text: "{request}\n{link}\n\n{proposal.wording}\n\nTo stop these emails, go to {account}\n",
   }
 }
+
+// A caller can put a line break in a title, and a subject can't have one.
+fn on_one_line(text: Str) -> Text { text.words().list().map(word => Text(word)).join(" ") }
