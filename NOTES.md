@@ -53,5 +53,5 @@ Only an admin gives out roles.
 - No motion can be opened before there's a seat plan.
 - Everyone in a lab but its author is mailed a new motion. Two days before it closes, the people of each seated lab that hasn't voted get a reminder. Nothing is mailed about a motion that has a result, or to someone who has turned mail off.
 - Comments stay open after a motion closes.
-- Disabling someone's account takes them out of their lab. Their votes and comments stay.
+- Disabling someone's account takes them out of their lab, and they can't be put in one until it's enabled. Their votes and comments stay.
 - No two labs have the same name, whatever its case.

@@ -1,8 +1,11 @@
+import calls { Edit }
 import test_tabs
 import server/scenarios { Checkpoint, checkpoint, day, last_as_reply, minute, wait }
 import ./account { joined, signed_in }
-import ./labs { named_person_in, person_in }
+import ./labs { lab_id_of, named_person_in, person_in }
 import ./main { play }
+import ./people
+import ./people { invited }
 import ./plans { manager_with_plan }
 import ./proposing { propose }
 import ./voting { vote }
@@ -48,5 +51,24 @@ test "only a seated lab that hasn't voted is reminded, and only of an open motio
     wait(day * 4)
     expect mail_to("bell", since) == [vote_request]
     for name in ["ames", "amy", "hale"] { expect mail_to(name, since).is_empty() }
+  })
+}
+
+test "someone who is disabled can't be put back in a lab, and is mailed nothing" with scenarios {
+  play(() => {
+    (manager, ames) = (manager_with_plan(), some(lab_id_of("Ames")))
+    (_, ann_id) = invited("ann", lab_id: ames)
+    manager.send(Server.people.set_disabled(ann_id, true))
+    placing = Server.people.set_lab(ann_id, Edit.of(none, ames))
+    refusal = manager.post_call(placing)
+
+    since = checkpoint()
+    _ = propose(person_in("Hale"), "Quiet hours")
+    wait(minute)
+    expect mail_to("ann", since).is_empty()
+    expect refusal.contains("Enable their account")
+
+    manager.send(Server.people.set_disabled(ann_id, false))
+    expect manager.send(placing) == ames
   })
 }

@@ -80,11 +80,14 @@ export mutation set_lab(
   id: Text,
   lab_id: Edit<Text?>,
 ) -> Text? {
-  if tx.members.get(id) is none {
-    fail calls.not_found("That person no longer has an account.")
+  member = tx.members.get(id) else fail calls.not_found("That person no longer has an account.")
+  chosen = lab_id.over(db.lab_id_of(db.manager(staff), id))
+
+  // Everyone in a lab is mailed its motions, whether or not they can sign in.
+  if member.disabled and chosen is not none {
+    fail calls.invalid("Enable their account before you put them in a lab.")
   }
 
-  chosen = lab_id.over(db.lab_id_of(db.manager(staff), id))
   db.place_person(id, chosen)
   chosen
 }
