@@ -35,7 +35,7 @@ Only an admin gives out roles.
 ### Motions
 - A motion belongs to the labs seated on the day it opened, even if the month or the plan changes.
 - A motion passes only with a yes from more than half of all its seats. A tie fails, and abstaining or staying silent doesn't help it.
-- Only someone in a lab can cast that lab's vote, and nobody votes for two labs on one motion.
+- Only someone in a lab can cast that lab's vote, and nobody votes for two labs on one motion, even if a colleague has since replaced their first vote.
 - Nobody votes after the deadline, or on a withdrawn motion.
 - Once a motion has a result, that result never changes.
 - A motion's wording, proposer and deadline never change, and it's never deleted.

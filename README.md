@@ -20,11 +20,11 @@ A manager runs the labs, the seats and the settings. An admin also gives roles, 
 
 **The result** (src/motion.stet):
 - A motion passes exactly when more than half of all its seats vote yes.
-- It isn't rejected while enough seats are left to pass it, and doesn't lapse before its deadline. While it's open, the voting rule refuses nobody in one of its seated labs, unless they hold another lab's vote on it.
+- It isn't rejected while enough seats are left to pass it, and doesn't lapse before its deadline. While it's open, the voting rule refuses nobody in one of its seated labs, unless they've voted on it for another lab.
 
 **Every change that the server can save** (src/rules.stet):
 - A motion opens with the seats that the schedule gives for that day. Its seats, wording and deadline never change.
-- A vote is cast only by someone in that lab, before the deadline, and not by someone who holds another lab's vote on the motion.
+- A vote is cast only by someone in that lab, before the deadline, and not by someone who has voted on the motion for another lab.
 - No vote or withdrawal changes a result. Only its own lab withdraws a motion.
 - Only a manager changes the labs, who is in them, the settings or the plan. Once there's a motion, or a month has gone by, a plan can only start in a later month.
 - Nobody proposes or comments in another's name, or deletes another's comment.

@@ -23,7 +23,14 @@ pub data Proposal {
 
 pub type Choice = yes | no | abstain
 pub data Ballot { choice: Choice, voter_id: Text, cast_at: Moment }
-pub data Seat { lab_id: Text, ballot: Ballot? = none }
+
+// `earlier_voters` are those who cast this seat's vote, and then had it replaced by a colleague.
+pub data Seat { lab_id: Text, ballot: Ballot? = none, earlier_voters: List<Text> = [] }
+
+// Whether this person has ever cast this seat's vote.
+pub fn Seat.has_voter(self, person_id: Str) -> Bool {
+  @ballot?.voter_id == person_id or @earlier_voters.has(person_id)
+}
 
 // `seats` has the labs that were seated on the day that it opened.
 pub data Motion { proposal: Proposal, seats: List<Seat>, is_withdrawn: Bool = false }
@@ -84,7 +91,7 @@ pub fn Motion.vote_refusal(self, lab_id: Str, voter_id: Str, now: Moment) -> Ref
   // A seated lab is never kept from voting on an open motion, whatever the month is by then.
   claim if @outcome(now) is :open
       and @seats.any(seat => seat.lab_id == lab_id)
-      and @seats.all(seat => seat.lab_id == lab_id or seat.ballot?.voter_id != voter_id) {
+      and @seats.all(seat => seat.lab_id == lab_id or not seat.has_voter(voter_id)) {
     result is none
   }
 
@@ -92,7 +99,7 @@ pub fn Motion.vote_refusal(self, lab_id: Str, voter_id: Str, now: Moment) -> Ref
   if @is_withdrawn { return :withdrawn }
   if now >= @proposal.closes_at { return :too_late }
   if seat.ballot is not none and @outcome(now) is not :open { return :decided }
-  if @seats.any(other => other.lab_id != lab_id and other.ballot?.voter_id == voter_id) {
+  if @seats.any(other => other.lab_id != lab_id and other.has_voter(voter_id)) {
     return :voted_elsewhere
   }
 
@@ -111,7 +118,14 @@ pub fn Motion.cast(edit self, lab_id: Str, ballot: Ballot) {
 
   if @vote_refusal(lab_id, ballot.voter_id, ballot.cast_at) is some(refusal) { fail refusal }
   at = @seats.find_where(seat => seat.lab_id == lab_id) else panic("the lab has a seat")
-  @seats[at].ballot = ballot
+  edit seat = @seats[at]
+  if seat.ballot is some(replaced)
+      and replaced.voter_id != ballot.voter_id
+      and not seat.earlier_voters.has(replaced.voter_id) {
+    seat.earlier_voters.push(replaced.voter_id)
+  }
+
+  seat.ballot = ballot
 }
 
 // The passing of time only turns an open motion into a lapsed one.

@@ -61,6 +61,10 @@ pub State is saved_state.Stored {
     )
     proved require kept_votes
 
+    kept_voters =
+      tx.keeps_rule("a seat remembers all who have cast its vote", voters_stay(before, after))
+    proved require kept_voters
+
     kept_results = tx.keeps_rule("a motion's result never changes", results_last(before, after, tx))
     proved require kept_results
 
@@ -189,8 +193,7 @@ fn votes_are_own(before: State, after: State, tx: Tx) -> Bool {
 fn State.are_own_votes(self, was: Motion, motion: Motion, tx: Tx) -> Bool {
   own_lab = @lab_ids.get(tx.user_id)
   is_voting_open = tx.now < was.proposal.closes_at and not was.is_withdrawn
-  has_other_vote =
-    was.seats.any(seat => seat.lab_id != own_lab and seat.ballot?.voter_id == tx.user_id)
+  has_other_vote = was.seats.any(seat => seat.lab_id != own_lab and seat.has_voter(tx.user_id))
   motion.seats.all(seat => {
     was.seats.has(seat)
       or (seat.lab_id == own_lab
@@ -198,6 +201,20 @@ fn State.are_own_votes(self, was: Motion, motion: Motion, tx: Tx) -> Bool {
         and is_voting_open
         and not has_other_vote)
   })
+}
+
+// Otherwise, someone whose vote was replaced could go on to vote for another lab.
+fn voters_stay(before: State, after: State) -> Bool {
+  every_edit(before, after, (was, motion) => {
+    motion.seats.size == was.seats.size
+      and every at, seat in motion.seats { keeps_voters(was.seats[at], seat) }
+  })
+}
+
+fn keeps_voters(was: Seat, seat: Seat) -> Bool {
+  (was.ballot is none or was.ballot is some(ballot) and seat.has_voter(ballot.voter_id))
+    and was.earlier_voters.all(id => seat.has_voter(id))
+    and seat.earlier_voters.all(id => was.has_voter(id))
 }
 
 fn results_last(before: State, after: State, tx: Tx) -> Bool {

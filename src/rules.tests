@@ -142,11 +142,23 @@ test "a vote is cast by someone in that lab and no other, while voting is open" 
   closed.proposal.closes_at = now()
   withdrawn.is_withdrawn = true
   voted_on.seats[0].ballot = ballot_by("bo", :no)
-  for was in [closed, withdrawn, voted_on] {
+  var overruled = first_motion()
+  overruled.seats[0] = Seat { lab_id: "ames", ballot: ballot_by("ann"), earlier_voters: ["bo"] }
+  for was in [closed, withdrawn, voted_on, overruled] {
     expect not may_edit_motion("bo", was, motion => motion.seats[1].ballot = ballot_by("bo"))
   }
 
   expect not may_edit_motion("cy", voted_on, motion => motion.seats[0].ballot = none)
+}
+
+test "a seat remembers all who have cast its vote" {
+  var voted_on = first_motion()
+  voted_on.seats[1].ballot = ballot_by("bea", :no)
+  voted_on.seats[1].earlier_voters = ["ben"]
+  (earlier_voters, is_right): (List<Text>, Bool) =
+    each((["ben", "bea"], true), (["ben"], false), (["bea"], false), (["ben", "bea", "cy"], false))
+  replaced = Seat { lab_id: "bell", ballot: ballot_by("bo"), earlier_voters }
+  expect may_edit_motion("bo", voted_on, motion => motion.seats[1] = replaced) == is_right
 }
 
 fn passed_motion() -> Motion {

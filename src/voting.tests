@@ -81,6 +81,17 @@ test "nobody votes for a lab that they aren't in, or for two labs" with scenario
   })
 }
 
+test "nor for a second lab once a colleague has replaced their vote for the first" with scenarios {
+  play_with_motion(() => {
+    (admin, ames) = (signed_in("admin"), person_in("Ames"))
+    vote(ames, 1, :no)
+    vote(named_person_in("amy", "Ames"), 1, :yes)
+    moving = Edit.of(some(lab_id_of("Ames")), some(lab_id_of("Bell")))
+    _ = admin.send(Server.people.set_lab(id_of(admin, "ames"), moving))
+    expect ames.send(first_vote("Bell", :no)) fails e and e.message.contains("for another lab")
+  })
+}
+
 test "when everyone votes at once, each lab's vote counts once" with scenarios {
   play_with_motion(() => {
     voters = [("al", "Ames"), ("amy", "Ames"), ("abe", "Ames"), ("bo", "Bell"), ("di", "Diaz")].map(
