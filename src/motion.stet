@@ -29,6 +29,11 @@ pub data Seat { lab_id: Text, ballot: Ballot? = none, earlier_voters: List<Text>
 
 // Whether this person has ever cast this seat's vote.
 pub fn Seat.has_voter(self, person_id: Str) -> Bool {
+  // The rules and the code both call this, so only this claim would notice a mistake in it.
+  claim result
+    == (@ballot is some(ballot) and ballot.voter_id == person_id
+      or any id in @earlier_voters { id == person_id })
+
   @ballot?.voter_id == person_id or @earlier_voters.has(person_id)
 }
 
@@ -95,6 +100,18 @@ pub fn Motion.vote_refusal(self, lab_id: Str, voter_id: Str, now: Moment) -> Ref
     result is none
   }
 
+  // Nor is it kept from putting a first vote on the record, until the deadline.
+  claim if now < @proposal.closes_at
+      and not @is_withdrawn
+      and @seats.any(seat => seat.lab_id == lab_id)
+      and @seats.all(seat => if seat.lab_id == lab_id {
+        seat.ballot is none
+      } else {
+        not seat.has_voter(voter_id)
+      }) {
+    result is none
+  }
+
   seat = @seat_of(lab_id) else return :not_seated
   if @is_withdrawn { return :withdrawn }
   if now >= @proposal.closes_at { return :too_late }
@@ -112,6 +129,11 @@ pub fn Motion.cast(edit self, lab_id: Str, ballot: Ballot) {
     @seats.any(seat => seat.lab_id == lab_id and seat.ballot == ballot)
   }
 
+  // A vote touches no other lab's seat, and nobody comes to have voted for two labs.
+  claim @seats.size == (old @seats).size
+  claim every at, seat in old @seats { seat.lab_id == lab_id or @seats[at] == seat }
+  claim if (old self).has_one_lab_for_each_voter() { @has_one_lab_for_each_voter() }
+
   // A late vote never overturns a result.
   spec was = (old self).outcome(ballot.cast_at)
   claim was is :open or @outcome(ballot.cast_at) == was
@@ -126,6 +148,16 @@ pub fn Motion.cast(edit self, lab_id: Str, ballot: Ballot) {
   }
 
   seat.ballot = ballot
+}
+
+spec fn Motion.has_one_lab_for_each_voter(self) -> Bool {
+  every person_id: Text {
+    every a in @seats {
+      every b in @seats {
+        if a.has_voter(person_id) and b.has_voter(person_id) { a.lab_id == b.lab_id }
+      }
+    }
+  }
 }
 
 // The passing of time only turns an open motion into a lapsed one.

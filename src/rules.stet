@@ -56,7 +56,7 @@ pub State is saved_state.Stored {
     proved require kept_motions
 
     kept_votes = tx.keeps_rule(
-      "a vote is cast by someone in that lab and no other, while voting is open",
+      "a vote is cast by someone in that lab and no other, and dated, while voting is open",
       votes_are_own(before, after, tx),
     )
     proved require kept_votes
@@ -67,6 +67,12 @@ pub State is saved_state.Stored {
 
     kept_results = tx.keeps_rule("a motion's result never changes", results_last(before, after, tx))
     proved require kept_results
+
+    kept_record = tx.keeps_rule(
+      "no vote is changed once there's a result",
+      decided_votes_last(before, after, tx),
+    )
+    proved require kept_record
 
     kept_withdrawals = tx.keeps_rule(
       "only its own lab withdraws a motion, while it's open",
@@ -197,7 +203,8 @@ fn State.are_own_votes(self, was: Motion, motion: Motion, tx: Tx) -> Bool {
   motion.seats.all(seat => {
     was.seats.has(seat)
       or (seat.lab_id == own_lab
-        and seat.ballot?.voter_id == tx.user_id
+        and seat.ballot is some(ballot)
+        and (ballot.voter_id, ballot.cast_at) == (tx.user_id, tx.now)
         and is_voting_open
         and not has_other_vote)
   })
@@ -220,6 +227,13 @@ fn keeps_voters(was: Seat, seat: Seat) -> Bool {
 fn results_last(before: State, after: State, tx: Tx) -> Bool {
   every_edit(before, after, (was, motion) => {
     was.outcome(tx.now) is :open or motion.outcome(tx.now) == was.outcome(tx.now)
+  })
+}
+
+fn decided_votes_last(before: State, after: State, tx: Tx) -> Bool {
+  every_edit(before, after, (was, motion) => {
+    was.outcome(tx.now) is :open
+      or was.seats.all(seat => seat.ballot is none or motion.seats.has(seat))
   })
 }
 

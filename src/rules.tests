@@ -132,9 +132,14 @@ fn ballot_by(voter_id: Str, choice: Choice = :yes) -> Ballot {
   Ballot { choice, voter_id, cast_at: now() }
 }
 
-test "a vote is cast by someone in that lab and no other, while voting is open" {
+test "a vote is cast by someone in that lab and no other, and dated, while voting is open" {
   expect may_edit_motion("bo", motion => motion.seats[1].ballot = ballot_by("bo"))
   expect not may_edit_motion("bo", motion => motion.seats[1].ballot = ballot_by("ann"))
+  for cast_at in [now() - 1ms, now() + 1ms] {
+    misdated = Ballot { ..ballot_by("bo"), cast_at }
+    expect not may_edit_motion("bo", motion => motion.seats[1].ballot = misdated)
+  }
+
   outsider = each("ann", "di", "mo")
   expect not may_edit_motion(outsider, motion => motion.seats[1].ballot = ballot_by(outsider))
 
@@ -179,6 +184,17 @@ test "a motion's result never changes" {
     passed_motion(),
     motion => motion.seats[1].ballot = ballot_by("bo", :no),
   )
+}
+
+test "no vote is changed once there's a result, even if the result would stay" {
+  // Cruz has voted no, and Ames and Bell have both voted this way, if at all.
+  others: Choice? = each(none, some(:yes), some(:no))
+  var was = first_motion()
+  was.seats[0].ballot = others.map(choice => ballot_by("ann", choice))
+  was.seats[1].ballot = others.map(choice => ballot_by("bo", choice))
+  was.seats[2].ballot = ballot_by("cy", :no)
+  expect may_edit_motion("cy", was, motion => motion.seats[2].ballot = ballot_by("cy", :abstain))
+    == (others is none)
 }
 
 test "only its own lab withdraws a motion, while it's open" {

@@ -76,6 +76,12 @@ pub fn State.next_plan_starts(self, now: Moment) -> YearMonth {
   this_month.plus_months(1) else panic("the calendar has run out")
 }
 
+// ## For claims in other modules
+// Code can't call these, so they need no Viewer.
+
+pub spec fn State.saved_motion(self, number: Int) -> Motion? { @motions.row(number) }
+pub spec fn State.saved_lab_id(self, user_id: Str) -> Text? { @lab_ids.row(user_id) }
+
 // ## Writing rows
 
 pub fn State.put_settings(edit self, take settings: Facility) { @facility = settings }

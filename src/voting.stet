@@ -27,6 +27,13 @@ export mutation cast(
   seen: Seen<LabVote>,
   choice: Choice,
 ) {
+  // What's saved is the choice that was sent, for the caller's lab, on the motion that they named.
+  claim if succeeds {
+    db.saved_motion(number) is some(voted_on) and voted_on.seats.any(seat => {
+      seat.lab_id == db.saved_lab_id(user.id) and seat.ballot?.choice == choice
+    })
+  }
+
   viewer = db.viewer(user)
   var saved = db.motion(viewer, number)
   viewer.check_may_vote(saved, tx.now)
