@@ -22,9 +22,18 @@ pub fn Facility.this_month(self, now: Moment) -> time.YearMonth { @today(now).ye
 
 // Returns the last day to vote on a motion that opens now.
 pub fn Facility.last_day_to_vote(self, now: Moment) -> time.Date {
+  claim time.days_between(@today(now), result) == @voting_days
+
   @today(now).plus_days(@voting_days) else panic("the calendar has run out")
 }
 
 pub fn Facility.end_of(self, day: time.Date) -> Moment {
+  // It's the first moment at which the facility's date is later than that day.
+  claim if 0 < day.year < 9998 {
+    @today(result) > day and every earlier: Moment {
+      if earlier < result { @today(earlier) <= day }
+    }
+  }
+
   @zone().start_of_day(day.plus_days(1) else panic("the calendar has run out"))
 }

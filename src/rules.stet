@@ -49,6 +49,12 @@ pub State is saved_state.Stored {
     )
     proved require kept_opening
 
+    kept_period = tx.keeps_rule(
+      "a new motion has seats and the whole voting period, and isn't withdrawn",
+      motions_get_their_time(before, after),
+    )
+    proved require kept_period
+
     kept_motions = tx.keeps_rule(
       "a motion keeps its wording, deadline and seats",
       motions_stay_as_opened(before, after),
@@ -86,7 +92,12 @@ pub State is saved_state.Stored {
     )
     proved require kept_comments
 
-    // These are checked at every change, and aren't proved.
+    // These are checked at every change, and aren't proved. For all that a proof knows, a zone's
+    // clocks could go back by days, so facility.tests tries the deadline in every real zone.
+    tx.guard_rule(
+      "a new motion's deadline is still to come",
+      every_opening(before, after, motion => tx.now < motion.proposal.closes_at),
+    )
     tx.guard_rule(
       "a plan has only real labs, and none of them jumps the queue",
       queues_carry_on(before, after),
@@ -146,11 +157,15 @@ fn State.is_in_order(self, plan: Plan) -> Bool {
 
 // ## Motions
 
-fn motions_open_fairly(before: State, after: State, tx: Tx) -> Bool {
+// Whether `rule` is true of each motion that has been added.
+inline fn every_opening(before: State, after: State, rule: fn(Motion) -> Bool) -> Bool {
   after.motions.all_changes(before.motions, (_, old_motion, new_motion) => {
-    opened = new_motion else return true
-    old_motion is not none or before.may_open(opened, tx)
+    if old_motion is none and new_motion is some(motion) { rule(motion) } else { true }
   })
+}
+
+fn motions_open_fairly(before: State, after: State, tx: Tx) -> Bool {
+  every_opening(before, after, motion => before.may_open(motion, tx))
 }
 
 fn State.may_open(self, motion: Motion, tx: Tx) -> Bool {
@@ -160,6 +175,16 @@ fn State.may_open(self, motion: Motion, tx: Tx) -> Bool {
     and @lab_ids.get(tx.user_id) == proposal.lab_id
     and proposal.opened_on == @facility.today(tx.now)
     and motion.seats == seated.map(lab_id => Seat { lab_id })
+}
+
+fn motions_get_their_time(before: State, after: State) -> Bool {
+  every_opening(before, after, motion => {
+    proposal = motion.proposal
+    not motion.is_withdrawn
+      and not motion.seats.is_empty()
+      and time.days_between(proposal.opened_on, proposal.last_day) == before.facility.voting_days
+      and proposal.closes_at == before.facility.end_of(proposal.last_day)
+  })
 }
 
 fn motions_stay_as_opened(before: State, after: State) -> Bool {

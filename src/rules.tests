@@ -34,8 +34,8 @@ fn anns_motion(opened_at: Moment, seated: [Text]) -> Motion {
     lab_id: "ames",
     author_id: "ann",
     opened_on: time.date(opened_at),
-    last_day: time.date(now()),
-    closes_at: now() + 23h,
+    last_day: time.date(opened_at + 24h * 14),
+    closes_at: time.date(opened_at + 24h * 15).start_of_day(),
   }
 
   Motion { proposal, seats: seated.map(lab_id => Seat { lab_id }) }
@@ -110,6 +110,24 @@ test "a motion opens in its proposer's name, with that day's seats and no votes"
   for wrong in [for_another_lab, with_a_vote, wrong_seats, backdated] {
     expect not is_allowed("ann", db => db.motions.put(2, wrong))
   }
+}
+
+test "a new motion has seats and the whole voting period, and isn't withdrawn" {
+  todays = anns_motion(now(), ["diaz", "ames", "bell"])
+  for days in [-15, -1, 1] {
+    var moved = copy todays
+    moved.proposal.last_day = time.date(now() + 24h * (14 + days))
+    expect not is_allowed("ann", db => db.motions.put(2, moved))
+    moved.proposal.closes_at += 24h * days
+    expect not is_allowed("ann", db => db.motions.put(2, moved))
+  }
+
+  var cut_short = copy todays, unplanned = sample_state()
+  cut_short.proposal.closes_at -= 1ms
+  unplanned.remove_plan(month("2027-02"))
+  expect not is_allowed("ann", db => db.motions.put(2, cut_short))
+  expect not is_allowed("ann", db => db.motions.put(2, Motion { ..todays, is_withdrawn: true }))
+  expect not is_allowed("ann", unplanned, db => db.motions.put(2, anns_motion(now(), [])))
 }
 
 // Returns whether the rules let `user_id` make this edit to motion 1, if it stood as `was`.
