@@ -2,10 +2,10 @@
 part of rota
 
 // Months are counted in a Size, which outlasts any scanner.
-spec fn can_count(first: Size, count: Size) -> Bool { first + count <= Size.largest() }
+pub spec fn can_count(first: Size, count: Size) -> Bool { first + count <= Size.largest() }
 
 // In how many of the `count` months from `first` a lab is seated.
-spec fn Rota.times_seated(self, lab: Text, first: Size, count: Size) -> Int {
+pub spec fn Rota.times_seated(self, lab: Text, first: Size, count: Size) -> Int {
   require can_count(first, count)
 
   if count == 0 { return 0 }

@@ -1,5 +1,7 @@
 // Who is seated in each month. A plan has a rota for each group, and holds from the month that it
 // starts until another takes over.
+part turns
+
 import time { YearMonth }
 import ./rota
 import ./rota { Rota }
@@ -52,11 +54,26 @@ pub fn Plan.seated(self, group: Group, month: YearMonth) -> List<Text> {
   @rota(group).seated(@age(month))
 }
 
-// The plans are in the order that they start.
-pub data Schedule { plans: List<Plan> }
+pub data Schedule { plans: List<Plan> } where are_in_order(plans)
+
+fn are_in_order(plans: [Plan]) -> Bool {
+  claim result == every i in 0..plans.size {
+    every j in i + 1..plans.size { plans[i].starts < plans[j].starts }
+  }
+
+  every i in 1..plans.size { plans[i - 1].starts < plans[i].starts }
+}
 
 // Returns none for a month before the first plan.
 pub fn Schedule.plan_in(self, month: YearMonth) -> read Plan? {
+  // The plan in force is the latest of those that have started.
+  claim (result is none) == @plans.all(plan => plan.starts > month)
+  claim if result is some(current) {
+    @plans.has(current)
+      and current.starts <= month
+      and every other in @plans { other.starts <= current.starts or other.starts > month }
+  }
+
   @plans.last_where(plan => plan.starts <= month)
 }
 
@@ -66,6 +83,13 @@ pub fn Schedule.seated(self, month: YearMonth) -> List<Text> {
   claim result.all_distinct(id => id)
   claim if @plan_in(month) is some(current) {
     result.size == current.heavy.seats + current.light.seats
+  }
+
+  // The seats are those of the plan in force, and nobody is seated before there is one.
+  claim if @plan_in(month) is some(current) {
+    result == current.seated(:heavy, month) + current.seated(:light, month)
+  } else {
+    result.is_empty()
   }
 
   plan = @plan_in(month) else return []
