@@ -61,10 +61,27 @@ pub fn Rota.full_rotation(self) -> Rotation {
   Rotation { months: labs, turns: @seats }
 }
 
+// How many labs are ahead of this one. If it isn't in the queue, they all are.
+pub fn place_in(queue: [Text], id: Str) -> Size { queue.find(id) else queue.size }
+
+// Whether no lab in the new queue has got ahead of one that it was behind in the old.
+pub fn keeps_order(old_queue: [Text], new_queue: [Text]) -> Bool {
+  claim result == every i in 0..new_queue.size {
+    every j in i + 1..new_queue.size {
+      place_in(old_queue, new_queue[i]) <= place_in(old_queue, new_queue[j])
+    }
+  }
+
+  every i in 1..new_queue.size {
+    place_in(old_queue, new_queue[i - 1]) <= place_in(old_queue, new_queue[i])
+  }
+}
+
 // Returns the queue that `labs` start a new plan with, given how the old one stood. Those who stay
 // keep their order, and those who are new to the group join the back.
 pub fn carried_on(old_queue: [Text], labs: [Text]) -> List<Text> {
   claim every id: Text { result.has(id) == labs.has(id) }
+  claim if has_no_repeats(old_queue) { keeps_order(old_queue, result) }
 
   old_queue.filter(id => labs.has(id)) + labs.filter(id => not old_queue.has(id))
 }

@@ -43,6 +43,9 @@ pub State is saved_state.Stored {
     )
     proved require kept_months
 
+    kept_queues = tx.keeps_rule("nobody jumps the queue", queues_keep_order(before, after))
+    proved require kept_queues
+
     kept_opening = tx.keeps_rule(
       "a motion opens in its proposer's name, with that day's seats and no votes",
       motions_open_fairly(before, after, tx),
@@ -141,6 +144,14 @@ fn only_next_plan(before: State, after: State, tx: Tx) -> Bool {
     starts = before.next_plan_starts(tx.now)
     roles.is_manager(tx.role) and day == starts.first_day() and (plan?.starts else starts) == starts
   })
+}
+
+fn queues_keep_order(before: State, after: State) -> Bool {
+  after.plans.all_new_values(
+    before.plans,
+    plan => plan,
+    plan => before.all_plans().is_carried_on_by(plan),
+  )
 }
 
 fn queues_carry_on(before: State, after: State) -> Bool {

@@ -49,13 +49,17 @@ fn comment_by(author_id: Str, lab_id: Text?) -> Comment {
 
 fn lab_called(name: records.LabName) -> Lab { Lab { name, research: "" } }
 
-// Returns whether the rules let `user_id` make this edit. Mo is the manager.
-fn is_allowed(user_id: Str, before: State = sample_state(), make_edit: fn(edit State)) -> Bool {
+// Returns the first rule that `user_id` would break by making this edit. Mo is the manager.
+fn broken_rule(user_id: Str, before: State = sample_state(), make_edit: fn(edit State)) -> Text? {
   role = if user_id == "mo" { Role.manager } else { Role.member }
   var after = copy before, tx = saved_state.fake_tx(user_id, now(), role.rank())
   make_edit(edit after)
   saved_state.run_rules(before, after, edit tx)
-  tx.broken_rule is none
+  tx.broken_rule.map(rule => Text(rule.text()))
+}
+
+fn is_allowed(user_id: Str, before: State = sample_state(), make_edit: fn(edit State)) -> Bool {
+  broken_rule(user_id, before, make_edit) is none
 }
 
 test "only a manager can set someone else's name" {
@@ -90,6 +94,17 @@ test "only a manager plans seats, and not for a month that has begun" {
   expect not is_allowed("mo", db => db.put_plan(plan_of("2027-03", ["diaz", "ames", "cruz"])))
   expect not is_allowed("mo", db => db.put_plan(plan_of("2027-02", ["ames", "bell", "cruz"])))
   expect not is_allowed("mo", db => db.remove_plan(month("2027-02")))
+}
+
+// April's queue would have been Cruz, Diaz, Ames and Bell.
+test "nobody jumps the queue, whether they've just sat or are new to the group" {
+  var before = sample_state()
+  before.labs.insert("eng", lab_called("Eng"))
+  expect is_allowed("mo", before, db => db.put_plan(plan_of("2027-04", ["cruz", "bell", "eng"])))
+  queue: List<Text> =
+    each(["bell", "cruz", "diaz"], ["cruz", "bell", "ames"], ["cruz", "eng", "bell"])
+  expect broken_rule("mo", before, db => db.put_plan(plan_of("2027-04", queue)))
+    == "nobody jumps the queue"
 }
 
 test "a plan has only real labs, and none of them jumps the queue" {

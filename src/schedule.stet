@@ -99,8 +99,22 @@ pub fn Schedule.seated(self, month: YearMonth) -> List<Text> {
 // Returns the queue that these labs get in a plan that starts in that month. A plan that was
 // already due to start then is being replaced, so it has no say.
 pub fn Schedule.queue_for(self, group: Group, labs: [Text], starts: YearMonth) -> List<Text> {
+  claim every id: Text { result.has(id) == labs.has(id) }
+  claim if starts.plus_months(-1) is some(last_month) and @plan_in(last_month) is some(current) {
+    rota.keeps_order(current.queue_in(group, starts), result)
+  }
+
   previous = @plans.last_where(plan => plan.starts < starts) else return labs.list()
   rota.carried_on(previous.queue_in(group, starts), labs)
+}
+
+// Whether each of this plan's queues keeps the order in which last month's seats left it.
+pub fn Schedule.is_carried_on_by(self, plan: Plan) -> Bool {
+  last_month = plan.starts.plus_months(-1) else return true
+  previous = @plan_in(last_month) else return true
+  Group.all.all(group => {
+    rota.keeps_order(previous.queue_in(group, plan.starts), plan.rota(group).queue)
+  })
 }
 
 // Returns the schedule as it would be if this plan were published.
