@@ -52,6 +52,20 @@ proof fn turns_add_up(rota: Rota, place: Size, first: Size, count: Size) {
   }
 }
 
+// From one month to the next, a lab moves up by the number of seats, or round to the back.
+pub proof fn a_lab_moves_up(rota: Rota, lab: Text, month: Size) {
+  require rota.queue.has(lab) and can_count(month, 1)
+
+  spec moved = place_in(rota.queue_in(month), lab) - rota.seats
+  claim place_in(rota.queue_in(month + 1), lab)
+    == if moved >= 0 { moved } else { moved + rota.queue.size }
+
+  front_moves_on(rota, month)
+  spec place = place_in(rota.queue, lab)
+  prove rota.queue_in(month)[rota.ahead_of(place, month)] == lab
+  prove rota.queue_in(month + 1)[rota.ahead_of(place, month + 1)] == lab
+}
+
 proof fn seated_at_the_front(rota: Rota, place: Size, month: Size) {
   require place < rota.queue.size
   claim rota.seated(month).has(rota.queue[place]) == (rota.ahead_of(place, month) < rota.seats)

@@ -16,7 +16,9 @@ expect rota_of("a b c d e f", 4).full_rotation() == Rotation { months: 3, turns:
 expect rota_of("a b", 2).full_rotation() == Rotation { months: 1, turns: 1 }
 
 expect carried_on(["c", "a", "b"], ["a", "c", "d"]) == ["c", "a", "d"]
-expect keeps_order(["c", "a", "b"], ["c", "b", "d"]) and not keeps_order(["c", "a"], ["c", "d", "a"])
+
+expect keeps_order(["c", "a", "b"], ["c", "b", "d"])
+  and not keeps_order(["c", "a"], ["c", "d", "a"])
 
 test "the seats go as they would if people really stood in a queue" {
   labs = each(1..=9)

@@ -1,6 +1,7 @@
 // Who is seated in each month. A plan has a rota for each group, and holds from the month that it
 // starts until another takes over.
 part turns
+part waiting
 
 import time { YearMonth }
 import ./rota

@@ -69,5 +69,8 @@ test "however often the plan changes, the labs that stay are never two turns apa
     }
 
     schedule = with_light(schedule, now, labs, if change.has_two_seats { 2 } else { 1 })
+
+    // The proofs in waiting.stet would say nothing if no schedule met this.
+    expect schedule.plans.all(plan => schedule.is_carried_on_by(plan))
   }
 }
