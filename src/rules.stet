@@ -95,6 +95,12 @@ pub State is saved_state.Stored {
     )
     proved require kept_comments
 
+    // history.stet goes on from this to the seats themselves.
+    present = before.facility.this_month(tx.now)
+    if not tx.skips_proof {
+      proved require keeps_settled_plans(before, after, present)
+    }
+
     // These are checked at every change, and aren't proved. For all that a proof knows, a zone's
     // clocks could go back by days, so facility.tests tries the deadline in every real zone.
     tx.guard_rule(
@@ -107,6 +113,19 @@ pub State is saved_state.Stored {
     )
     tx.guard_rule("only a manager can set someone else's name", names_are_own(before, after, tx))
     tx.guard_rule("nobody turns someone else's mail on or off", mail_is_own(before, after, tx))
+  }
+
+  // A start also tests this, on rows that another build may have saved.
+  fn invariants(before: State, after: State, edit checks: saved_state.Checks) {
+    are_filed = after.plans.all_changes(before.plans, (day, _, plan) => {
+      plan is none or plan?.starts.first_day() == day
+    })
+
+    kept_filing = checks.keeps_rule("a plan is saved under the day that it starts", are_filed)
+    proved require kept_filing
+    proved require if before.has_plans_by_start() and checks.have_passed() {
+      after.has_plans_by_start()
+    }
   }
 }
 

@@ -96,6 +96,27 @@ test "only a manager plans seats, and not for a month that has begun" {
   expect not is_allowed("mo", db => db.remove_plan(month("2027-02")))
 }
 
+test "this month's plan can be replaced only in the first plan's month, before any motion" {
+  (first_starts, has_motion) = (each("2027-02", "2027-03"), each(false, true))
+  var before = sample_state()
+  before.remove_plan(month("2027-02"))
+  before.put_plan(plan_of(first_starts, ["ames", "bell", "cruz"]))
+  if not has_motion { before.motions.remove(1) }
+
+  march = plan_of("2027-03", ["ames", "bell", "cruz", "diaz"])
+  expect is_allowed("mo", before, db => db.put_plan(march))
+    == (first_starts == "2027-03" and not has_motion)
+}
+
+test "a plan is saved under the day that it starts" {
+  (april, may) = (month("2027-04").first_day(), month("2027-05").first_day())
+  queue: List<Text> = ["cruz", "diaz", "ames", "bell"]
+  expect not is_allowed("mo", db => db.plans.put(may, plan_of("2027-04", queue)))
+  expect not is_allowed("mo", db => db.plans.put(april, plan_of("2027-03", [
+    "diaz", "ames", "bell",
+  ])))
+}
+
 // April's queue would have been Cruz, Diaz, Ames and Bell.
 test "nobody jumps the queue, whether they've just sat or are new to the group" {
   var before = sample_state()

@@ -4,6 +4,7 @@
 // The tables are private to this module. Other code reads them through access.stet, which asks who
 // is looking, and writes them through the functions below, after which rules.stet has its say.
 part access
+part history
 part rules
 
 import calls

@@ -86,3 +86,10 @@ proof fn seats_follow_the_rota(
 
   claim schedule.seated(month).has(lab_id) == plan.rota(group).seated(age).has(lab_id)
 }
+
+// A month's seats depend only on the plans that have started by then.
+pub proof fn later_plans_have_no_say(a: Schedule, b: Schedule, month: YearMonth) {
+  require every plan in a.plans { plan.starts > month or b.plans.has(plan) }
+  require every plan in b.plans { plan.starts > month or a.plans.has(plan) }
+  claim a.seated(month) == b.seated(month)
+}
