@@ -27,10 +27,29 @@ pub data Calendar {
   later: YearMonth?,
 }
 
+// Whether each month has a mark for every lab that's seated then, and for no other.
+pub spec fn Calendar.shows(self, schedule: Schedule) -> Bool {
+  every at, month in @months {
+    if schedule.seated(month) returns seated {
+      every id: Text { seated.has(id) == @groups.any(group => group.marks(id, at)) }
+    }
+  }
+}
+
+spec fn GroupCalendar.marks(self, id: Text, at: Int) -> Bool {
+  @labs.any(lab => lab.id == id and lab.places.get(at) == some(:seated))
+}
+
 const months_shown = 12
 
 // Gives a year of seats from that month, or from this one. It's none until there's a plan.
 export query year(user: User, db: State, now: Now, from: YearMonth?) -> Calendar? {
+  // It shows the seats that a motion would get in each month, and is there whenever a plan is.
+  claim if succeeds { (result is none) == db.saved_schedule().plans.is_empty() }
+  claim if succeeds and result is some(calendar) {
+    calendar.shows(db.saved_schedule()) and calendar.this_month == db.month_at(now)
+  }
+
   viewer = db.viewer(user)
   calendar_of(db, viewer, db.schedule(viewer), now, from)
 }
@@ -42,6 +61,11 @@ pub fn calendar_of(
   now: Moment,
   from: YearMonth?,
 ) -> Calendar? {
+  claim if succeeds { (result is none) == schedule.plans.is_empty() }
+  claim if succeeds and result is some(calendar) {
+    calendar.shows(schedule) and calendar.this_month == db.month_at(now)
+  }
+
   began = (try schedule.plans.first()).starts
   this_month = db.settings(viewer).this_month(now)
   first = max(began, from else this_month)
@@ -61,7 +85,6 @@ pub fn calendar_of(
   }
 }
 
-// The labs come in the order of their queue, so that the seats make a staircase.
 fn group_calendar(
   db: State,
   viewer: Viewer,
@@ -69,16 +92,30 @@ fn group_calendar(
   group: Group,
   months: [YearMonth],
 ) -> GroupCalendar {
-  var lab_ids = Set<Text>(), terms = List<Terms>()
+  claim if succeeds {
+    every at, month in months {
+      every id: Text {
+        result.marks(id, at) == (place_of(schedule, group, id, month) is :seated)
+      }
+    }
+  }
+
+  var terms = List<Terms>()
   for month in months {
     plan = schedule.plan_in(month) else continue
-    for id in plan.queue_in(group, month) { lab_ids.add(id) }
     if terms.last() is some(latest) and has_terms(plan, group, latest) { continue }
     terms.push(terms_of(plan, group))
   }
 
+  lab_ids = labs_in(schedule, group, months)
   var labs = List<LabMonths>()
   for id in lab_ids {
+    invariant every lab in labs {
+      lab.places == months.map(month => place_of(schedule, group, lab.id, month))
+    }
+
+    invariant every other in lab_ids { _rest.has(other) or labs.any(lab => lab.id == other) }
+
     places = months.map(month => place_of(schedule, group, id, month))
     labs.push(LabMonths {
       id,
@@ -90,6 +127,21 @@ fn group_calendar(
   }
 
   GroupCalendar { group, terms, labs }
+}
+
+// The labs come in the order of their queue, so that the seats make a staircase.
+fn labs_in(schedule: Schedule, group: Group, months: [YearMonth]) -> Set<Text> {
+  claim every month in months {
+    if schedule.plan_in(month) is some(plan) { plan.rota(group).queue.all(id => result.has(id)) }
+  }
+
+  var lab_ids = Set<Text>()
+  for month in months {
+    plan = schedule.plan_in(month) else continue
+    for id in plan.queue_in(group, month) { lab_ids.add(id) }
+  }
+
+  lab_ids
 }
 
 fn has_terms(plan: Plan, group: Group, terms: Terms) -> Bool {

@@ -12,6 +12,8 @@ pub data LabPlace { key id: Text, name: Text, is_mine: Bool, is_seated: Bool }
 // The labs keep their order from month to month, and the seats move along them.
 pub data Ring { key group: Group, terms: Terms, labs: List<LabPlace> }
 
+spec fn Ring.marks(self, id: Text) -> Bool { @labs.any(lab => lab.id == id and lab.is_seated) }
+
 // `next_turn` is the first month after this one in which the lab is seated.
 pub data OwnLab { name: Text, is_seated: Bool, next_turn: YearMonth? }
 
@@ -29,6 +31,16 @@ pub data Board {
 
 // Gives the seats of that month, or of this one. It's none until there's a plan.
 export query board(user: User, db: State, now: Now, wanted: YearMonth?) -> Board? {
+  // It shows the seats that a motion would get in that month, and the majority that it would need.
+  claim if succeeds { (result is none) == db.saved_schedule().plans.is_empty() }
+  claim if succeeds and result is some(shown) {
+    seated = db.saved_schedule().seated(shown.month)
+    shown.month == max(wanted else db.month_at(now), db.saved_schedule().plans[0].starts)
+      and shown.seats == seated.size
+      and shown.needed == motion.majority_of(seated.size)
+      and every id: Text { seated.has(id) == shown.rings.any(ring => ring.marks(id)) }
+  }
+
   viewer = db.viewer(user)
   (schedule, this_month) = (db.schedule(viewer), db.settings(viewer).this_month(now))
   began = (try schedule.plans.first()).starts
@@ -50,6 +62,10 @@ export query board(user: User, db: State, now: Now, wanted: YearMonth?) -> Board
 }
 
 fn ring_of(db: State, viewer: Viewer, plan: Plan, group: Group, month: YearMonth) -> Ring {
+  claim if succeeds {
+    every id: Text { result.marks(id) == plan.seated(group, month).has(id) }
+  }
+
   seated = plan.seated(group, month)
   labs = plan.rota(group).queue.map(id => LabPlace {
     id,

@@ -80,6 +80,8 @@ pub fn State.next_plan_starts(self, now: Moment) -> YearMonth {
 // ## For claims in other modules
 // Code can't call these, so they need no Viewer.
 
+pub spec fn State.saved_schedule(self) -> Schedule { @all_plans() }
+pub spec fn State.month_at(self, now: Moment) -> YearMonth { @facility.this_month(now) }
 pub spec fn State.saved_motion(self, number: Int) -> Motion? { @motions.row(number) }
 pub spec fn State.saved_lab_id(self, user_id: Str) -> Text? { @lab_ids.row(user_id) }
 
