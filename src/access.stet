@@ -72,6 +72,9 @@ pub fn State.schedule(self, _viewer: Viewer) -> Schedule { @all_plans() }
 
 // With their numbers, and the newest first.
 pub fn State.all_motions(self, _viewer: Viewer) -> List<(Int, Motion)> {
+  claim result.size == @motions.size()
+  claim every (number, motion) in result { identical(@motions.row(number), some(motion)) }
+
   @motions.all().reversed().to_list()
 }
 

@@ -27,6 +27,13 @@ pub LabRow is fields.Fields
 fn LabDetails.new(lab: Lab) -> LabDetails { LabDetails { name: lab.name, research: lab.research } }
 
 export query list(user: User, db: State, now: Now) -> List<LabRow> {
+  // A lab is shown as seated if it would have a vote on a motion that opened now.
+  claim if succeeds {
+    every row in result {
+      row.is_seated == db.saved_schedule().seated(db.month_at(now)).has(row.id)
+    }
+  }
+
   viewer = db.viewer(user)
   (schedule, this_month) = (db.schedule(viewer), db.settings(viewer).this_month(now))
   db.all_labs(viewer).map((id, lab) => LabRow {

@@ -22,6 +22,18 @@ pub data Summary {
 
 pub Summary is fields.Fields
 
+// Whether it gives the result and the votes of the motion that it names, whoever is reading.
+spec fn Summary.is_true_to(self, db: State, now: Moment) -> Bool {
+  saved = db.saved_motion(@number) else return false
+  @outcome == saved.outcome(now)
+    and @tally.yes == saved.seats.count(seat => seat.ballot?.choice == some(:yes))
+    and @tally.no == saved.seats.count(seat => seat.ballot?.choice == some(:no))
+    and @tally.abstain == saved.seats.count(seat => seat.ballot?.choice == some(:abstain))
+    and @tally.yes + @tally.no + @tally.abstain + @tally.silent == saved.seats.size
+    and (@outcome is :passed) == (@tally.yes >= @tally.needed)
+    and @tally.needed == saved.seats.size / 2 + 1
+}
+
 pub data Vote { choice: Choice, voter: Text, cast_at: Moment }
 pub data SeatRow { key lab_id: Text, lab: Text, is_mine: Bool, vote: Vote? }
 
@@ -36,11 +48,19 @@ pub data Details {
 
 // Gives the newest first.
 export query list(user: User, db: State, now: Now) -> List<Summary> {
+  claim if succeeds {
+    every summary in result { summary.is_true_to(db, now) }
+  }
+
   viewer = db.viewer(user)
   db.all_motions(viewer).map(((number, saved)) => summary_of(db, viewer, number, saved, now))
 }
 
 export query one(user: User, db: State, now: Now, number: Int) -> Details {
+  claim if succeeds {
+    result.summary.number == number and result.summary.is_true_to(db, now)
+  }
+
   viewer = db.viewer(user)
   saved = db.motion(viewer, number)
   Details {
@@ -55,6 +75,11 @@ export query one(user: User, db: State, now: Now, number: Int) -> Details {
 }
 
 fn summary_of(db: State, viewer: Viewer, number: Int, saved: Motion, now: Moment) -> Summary {
+  claim if succeeds { result.number == number }
+  claim if succeeds and identical(db.saved_motion(number), some(saved)) {
+    result.is_true_to(db, now)
+  }
+
   Summary {
     number,
     title: saved.proposal.title,

@@ -41,6 +41,11 @@ export query board(user: User, db: State, now: Now, wanted: YearMonth?) -> Board
       and every id: Text { seated.has(id) == shown.rings.any(ring => ring.marks(id)) }
   }
 
+  claim if succeeds and result?.own_lab is some(lab) {
+    db.saved_lab_id(user.id) is some(id)
+      and lab.is_seated == db.saved_schedule().seated(db.month_at(now)).has(id)
+  }
+
   viewer = db.viewer(user)
   (schedule, this_month) = (db.schedule(viewer), db.settings(viewer).this_month(now))
   began = (try schedule.plans.first()).starts

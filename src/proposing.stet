@@ -36,6 +36,14 @@ export mutation open(
   title: Title,
   wording: Wording,
 ) -> Int {
+  // What's saved is what was written, with the seats that the calendar and the overview show.
+  claim if succeeds {
+    db.saved_motion(result) is some(opened)
+      and (opened.proposal.title, opened.proposal.wording) == (title, wording)
+      and opened.seats.map(seat => seat.lab_id)
+        == (old db).saved_schedule().seated((old db).month_at(tx.now))
+  }
+
   viewer = db.viewer(user)
   seen.check_unchanged(
     parties_at(db, viewer, tx.now),

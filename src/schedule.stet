@@ -128,9 +128,21 @@ pub fn Schedule.followed_by(self, plan: Plan) -> Schedule {
 // Returns the first month, from this one on, in which a lab is seated. That's none if it has no
 // turn to come.
 pub fn Schedule.next_turn(self, lab_id: Str, from: YearMonth) -> YearMonth? {
+  claim if result is some(turn) {
+    turn >= from and @seated(turn).has(lab_id) and every month: YearMonth {
+      if from <= month and month < turn { not @seated(month).has(lab_id) }
+    }
+  }
+
   last = try @plans.last()
 
   // Every lab in the last plan has had a turn once as many months have passed as there are labs.
   horizon = try max(from, last.starts).plus_months(last.heavy.queue.size + last.light.queue.size)
-  from.through(horizon).first_where(month => @seated(month).has(lab_id))
+  months = from.through(horizon)
+  prove every at, month in months { number_of(month) == number_of(from) + at }
+  prove every month: YearMonth {
+    if from <= month and month <= horizon { months[number_of(month) - number_of(from)] == month }
+  }
+
+  months.first_where(month => @seated(month).has(lab_id))
 }
