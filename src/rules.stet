@@ -95,6 +95,20 @@ pub State is saved_state.Stored {
     )
     proved require kept_comments
 
+    kept_discussion = tx.keeps_rule(
+      "only someone at the facility comments, on a motion that exists, and it's dated",
+      comments_belong(before, after, tx),
+    )
+    proved require kept_discussion
+
+    kept_names =
+      tx.keeps_rule("only a manager can set someone else's name", names_are_own(before, after, tx))
+    proved require kept_names
+
+    kept_mail =
+      tx.keeps_rule("nobody turns someone else's mail on or off", mail_is_own(before, after, tx))
+    proved require kept_mail
+
     // history.stet goes on from this to the seats themselves.
     present = before.facility.this_month(tx.now)
     if not tx.skips_proof {
@@ -111,8 +125,6 @@ pub State is saved_state.Stored {
       "a plan has only real labs, and none of them jumps the queue",
       queues_carry_on(before, after),
     )
-    tx.guard_rule("only a manager can set someone else's name", names_are_own(before, after, tx))
-    tx.guard_rule("nobody turns someone else's mail on or off", mail_is_own(before, after, tx))
   }
 
   // A start also tests this, on rows that another build may have saved.
@@ -236,6 +248,15 @@ fn comments_are_own(before: State, after: State, tx: Tx) -> Bool {
       it => (it.author_id, it.lab_id),
       signature => signature == (tx.user_id, own_lab),
     )
+}
+
+fn comments_belong(before: State, after: State, tx: Tx) -> Bool {
+  after.comments.all_changes(before.comments, (key, _, new_comment) => {
+    comment = new_comment else return true
+    (before.lab_ids.has(tx.user_id) or roles.is_manager(tx.role))
+      and before.motions.has(key.0)
+      and comment.written_at == tx.now
+  })
 }
 
 // ## Votes and results

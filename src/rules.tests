@@ -266,6 +266,14 @@ test "a comment is in its author's name, and only they can change it" {
   expect not is_allowed(each("bo", "mo"), db => db.comments.remove((1, "first")))
 }
 
+test "only someone at the facility comments, on a motion that exists, and it's dated" {
+  backdated = Comment { ..comment_by("bo", "bell"), written_at: now() - 1ms }
+  expect is_allowed("mo", db => db.comments.put((1, "next"), comment_by("mo", none)))
+  expect not is_allowed("mal", db => db.comments.put((1, "next"), comment_by("mal", none)))
+  expect not is_allowed("bo", db => db.comments.put((2, "next"), comment_by("bo", "bell")))
+  expect not is_allowed("bo", db => db.comments.put((1, "next"), backdated))
+}
+
 test "nobody turns someone else's mail on or off" {
   expect is_allowed("ann", db => db.mail_choices.put("ann", false))
   expect not is_allowed(each("bo", "mo"), db => db.mail_choices.put("ann", false))
