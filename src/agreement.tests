@@ -1,0 +1,194 @@
+// The real server and the model in model.tests take the same random steps. They have to accept and
+// refuse the same ones, and then show the same seats and results.
+import calls { CallError, Edit, Seen }
+import random
+import time
+import server/scenarios { TestClient, day, kill, start, wait }
+import ./account { signed_in }
+import ./calendar
+import ./labs { lab_id_of }
+import ./main { play }
+import ./model { Line, Lines, Model }
+import ./motion { Choice }
+import ./motions
+import ./overview
+import ./people { invited }
+import ./plans { manager_of_eight_labs, publish_plan }
+import ./proposing { propose }
+import ./schedule { month }
+import ./voting { LabVote }
+
+// With so few labs, most people's are seated.
+const lab_names: List<Text> = ["Ames", "Bell", "Cruz", "Diaz", "Eng"]
+const names: List<Text> = ["ann", "bo", "cy", "di", "ed", "flo"]
+
+data Person { name: Text, id: Text, lab: Text, client: TestClient }
+data World { rng: random.Rng, model: Model, manager: TestClient, people: List<Person> }
+
+test "the server agrees with a plain model of the rules" (seed: u32) with scenarios {
+  set_time_limit(5m)
+  play(() => {
+    var world = World.set_up(seed)
+    for _ in 0..80 {
+      world.take_step()
+      world.compare_seats()
+      world.compare_motions()
+    }
+  })
+}
+
+fn World.set_up(seed: u32) -> World {
+  manager = manager_of_eight_labs()
+  people = List.filled_by(names.size, at => {
+    lab = lab_names[at % lab_names.size]
+    (client, id) = invited(names[at], lab_id: lab_id_of(lab))
+    Person { name: names[at], id, lab, client }
+  })
+
+  model = Model { today: month("2027-03").first_day() }
+  World { rng: random.new(seed), model, manager, people }
+}
+
+// ## Steps
+
+fn World.take_step(edit self) {
+  who = @rng.below(@people.size)
+  match @rng.below(32) {
+    0..=4 => @publish()
+    5 => @cancel_change()
+    6..=8 => @propose(who)
+    9 => @withdraw(who)
+    10..=12 => @move_to_a_lab(who)
+    13..=15 => @let_days_pass()
+    16 => {
+      kill()
+      start([])
+    }
+    else => @vote(who)
+  }
+}
+
+// A rule that's broken gives a 500, which mustn't pass for a refusal.
+fn is_accepted(call: fn() fails CallError) -> Bool {
+  call() catch refusal {
+    expect refusal.kind is :forbidden | :invalid
+    return false
+  }
+
+  true
+}
+
+fn World.publish(edit self) {
+  var lines = Lines {}
+  for lab in lab_names {
+    match @rng.below(5) {
+      0 | 1 => lines.heavy.labs.push(lab)
+      2 | 3 => lines.light.labs.push(lab)
+      else => {}
+    }
+  }
+
+  lines.heavy.seats = @seats_for(lines.heavy)
+  lines.light.seats = @seats_for(lines.light)
+  Lines { heavy, light } = lines
+  expect @model.publish(lines) == is_accepted(() => {
+    publish_plan(@manager, heavy.labs.join(" "), heavy.seats, light.labs.join(" "), light.seats)
+  })
+}
+
+// It's mostly a number that those labs can fill.
+fn World.seats_for(edit self, line: Line) -> Int {
+  if @rng.below(10) == 0 { return @rng.below(4) }
+  if line.labs.is_empty() { 0 } else { 1 + @rng.below(line.labs.size) }
+}
+
+fn World.cancel_change(edit self) {
+  seen = Seen.of(@manager.send(Server.plans.planning()).allocation)
+  expect @model.cancel_change()
+    == is_accepted(() => @manager.send(Server.plans.cancel_change(seen)))
+}
+
+fn World.propose(edit self, who: Int) {
+  person = @people[who]
+  expect @model.propose(person.lab) == is_accepted(() => _ = propose(person.client, "A motion"))
+}
+
+// It's one of the newest two, which are the likeliest to be open.
+fn World.pick_motion(edit self) -> Int? {
+  if @model.motions.is_empty() { return none }
+  max(1, @model.motions.size - @rng.below(2))
+}
+
+fn World.withdraw(edit self, who: Int) {
+  number = @pick_motion() else return
+  person = @people[who]
+  expect @model.motions[number - 1].withdraw(person.lab)
+    == is_accepted(() => person.client.send(Server.proposing.withdraw(number)))
+}
+
+fn World.vote(edit self, who: Int) {
+  number = @pick_motion() else return
+  choice = [Choice.yes, :yes, :no, :abstain][@rng.below(4)]
+  person = @people[who]
+  edit motion = @model.motions[number - 1]
+  seen = LabVote {
+    lab_id: lab_id_of(person.lab),
+    lab: person.lab,
+    choice: motion.votes.get(person.lab),
+  }
+
+  expect motion.vote(person.name, person.lab, choice)
+    == is_accepted(() => person.client.send(Server.voting.cast(number, Seen.of(seen), choice)))
+}
+
+fn World.move_to_a_lab(edit self, who: Int) {
+  lab = lab_names[@rng.below(lab_names.size)]
+  edit person = @people[who]
+  moving = Edit.of(some(lab_id_of(person.lab)), some(lab_id_of(lab)))
+  _ = @manager.send(Server.people.set_lab(person.id, moving))
+  person.lab = lab
+}
+
+// Fourteen days reach a motion's last day, and one more passes it.
+fn World.let_days_pass(edit self) {
+  days = [1, 14, 15, 31, 61][@rng.below(5)]
+  wait(day * days)
+  for _ in 0..days { @model.begin_day() }
+  @manager = signed_in("admin")
+  for edit person in @people { person.client = signed_in(person.name) }
+}
+
+// ## What they show
+
+fn World.compare_seats(self) {
+  (by_month, this_month) = (@model.seats_by_month(12), @model.today.year_month())
+  from_now = by_month[@model.past_seats.size..]
+  for lab in @manager.send(Server.labs.list()) {
+    expect lab.is_seated == @model.seated().has(lab.details.name)
+    wait_for_turn = from_now.find_where(seated => seated.has(lab.details.name))
+    expect lab.next_turn.map(turn => this_month.months_until(turn.year_month())) == wait_for_turn
+  }
+
+  rings = @manager.send(Server.overview.board(none))?.rings else []
+  on_board = rings.flat_map(ring => ring.labs.filter(lab => lab.is_seated).map(lab => lab.name))
+  expect on_board.sorted() == @model.seated().sorted()
+
+  for from in [month("2027-03"), this_month] {
+    year = @manager.send(Server.calendar.year(from)) else continue
+    rows = year.groups.flat_map(group => group.labs)
+    for at, shown in year.months {
+      marked = rows.filter(row => row.places[at] is :seated).map(row => row.name)
+      expect marked.sorted() == by_month[month("2027-03").months_until(shown)].sorted()
+    }
+  }
+}
+
+fn World.compare_motions(self) {
+  outcomes = @manager.send(Server.motions.list()).map(summary => summary.outcome).reversed()
+  expect outcomes == @model.motions.map(motion => motion.outcome)
+  for at, motion in @model.motions {
+    expect @manager.send(Server.motions.one(at + 1)).seats
+        .map(seat => (seat.lab, seat.vote?.choice))
+      == motion.seated.map(lab => (lab, motion.votes.get(lab)))
+  }
+}

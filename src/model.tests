@@ -1,0 +1,126 @@
+// A slow, plain model of the facility, written from NOTES.md. Its labs really stand in queues, and
+// a result is written down when it happens. It shares no code with the server, so keep it that way.
+import time
+import ./motion { Choice, Outcome }
+
+// Labs go by their names, in the order that they were added.
+pub data Line { labs: List<Text> = [], seats: Int = 0 }
+pub data Lines { heavy: Line = Line {}, light: Line = Line {} }
+
+pub data ModelMotion {
+  proposer: Text,
+  seated: List<Text>,
+  days_left: Int = 14,
+  outcome: Outcome = :open,
+  votes: Map<Text, Choice> = Map(),  // by lab
+  voted_for: Map<Text, Text> = Map(),  // by person
+}
+
+// `standing` has the queues as they are now, and `chosen` what the manager last published.
+pub data Model {
+  today: time.Date,
+  standing: Lines = Lines {},
+  chosen: Lines = Lines {},
+  waiting: Lines? = none,
+  is_setting_up: Bool = true,
+  past_seats: List<List<Text>> = [],
+  motions: List<ModelMotion> = [],
+}
+
+// ## Seats
+
+fn Line.front(self) -> List<Text> { @labs[..@seats].list() }
+
+pub fn Model.seated(self) -> List<Text> { @standing.heavy.front() + @standing.light.front() }
+
+fn Line.move_on(edit self, next: Line) {
+  for _ in 0..@seats {
+    first = @labs.remove(0)
+    @labs.push(first)
+  }
+
+  @labs.retain(lab => next.labs.has(lab))
+  for lab in next.labs {
+    if not @labs.has(lab) { @labs.push(lab) }
+  }
+
+  @seats = next.seats
+}
+
+fn Model.begin_month(edit self) {
+  if not @seated().is_empty() { @is_setting_up = false }
+  @past_seats.push(@seated())
+  if @waiting.take() is some(change) { @chosen = change }
+  @standing.heavy.move_on(@chosen.heavy)
+  @standing.light.move_on(@chosen.light)
+}
+
+// Returns each month's seats from the first, until that many months after this one.
+pub fn Model.seats_by_month(self, months_ahead: Int) -> List<List<Text>> {
+  var future = copy self
+  for _ in 0..=months_ahead { future.begin_month() }
+  future.past_seats
+}
+
+fn Lines.can_work(self) -> Bool {
+  (heavy, light) = (@heavy, @light)
+  for line in [heavy, light] {
+    if line.seats > line.labs.size or (line.seats == 0 and line.labs.size > 0) { return false }
+  }
+
+  if heavy.seats == 0 or light.seats == 0 { return heavy.seats + light.seats > 0 }
+  F64(heavy.seats) / F64(heavy.labs.size) > F64(light.seats) / F64(light.labs.size)
+}
+
+// Each of these returns whether it's allowed.
+pub fn Model.publish(edit self, lines: Lines) -> Bool {
+  if lines == (@waiting else @chosen) { return true }
+  if not lines.can_work() { return false }
+  if @is_setting_up {
+    @chosen = lines
+    @standing = lines
+  } else {
+    @waiting = lines
+  }
+
+  true
+}
+
+pub fn Model.cancel_change(edit self) -> Bool { @waiting.take() is not none }
+
+// ## Motions
+
+pub fn Model.propose(edit self, lab: Str) -> Bool {
+  if @seated().is_empty() { return false }
+  @is_setting_up = false
+  @motions.push(ModelMotion { proposer: lab, seated: @seated() })
+  true
+}
+
+pub fn ModelMotion.vote(edit self, person: Str, lab: Str, choice: Choice) -> Bool {
+  if not @seated.has(lab) or @days_left < 0 or @outcome is :withdrawn { return false }
+  if @voted_for.get(person) is some(other) and other != lab { return false }
+  if @votes.has(lab) and @outcome is not :open { return false }
+  @votes[lab] = choice
+  @voted_for[person] = lab
+
+  yes = @votes.count((_, it) => it is :yes)
+  if @outcome is :open and 2 * yes > @seated.size { @outcome = :passed }
+  if @outcome is :open and 2 * (@votes.size - yes) >= @seated.size { @outcome = :rejected }
+  true
+}
+
+pub fn ModelMotion.withdraw(edit self, lab: Str) -> Bool {
+  if lab != @proposer or @outcome is not :open { return false }
+  @outcome = :withdrawn
+  true
+}
+
+pub fn Model.begin_day(edit self) {
+  @today = @today.plus_days(1) else panic("the calendar has run out")
+  if @today.day == 1 { @begin_month() }
+  for edit motion in @motions {
+    motion.days_left -= 1
+    if motion.days_left < 0 and motion.outcome is :open { motion.outcome = :lapsed }
+  }
+}
