@@ -1,10 +1,14 @@
+import calls { Edit }
+import tasks
 import test_tabs { css }
 import server/scenarios { TestClient, becomes_true, day, hour, kill, minute, start, wait }
 import ./account { signed_in }
-import ./labs { named_person_in, person_in }
+import ./labs { add_lab, named_person_in, person_in }
 import ./main { play }
+import ./motion { Outcome }
 import ./motions
-import ./plans { manager_of_eight_labs, manager_with_plan, publish_plan }
+import ./overview
+import ./plans { Allocation, manager_of_eight_labs, manager_with_plan, publish_plan }
 import ./setup { set_time_zone }
 import ./voting { play_with_motion, vote }
 
@@ -91,6 +95,61 @@ test "only its own lab withdraws a motion, and not once it's decided" with scena
     for voter in [ames, person_in("Bell")] { vote(voter, 1, :no) }
     expect hale.send(Server.proposing.withdraw(1)) fails e
       and e.message == "This motion is no longer open."
+  })
+}
+
+// Ames holds the only seat, and Bell is in no group.
+fn play_with_one_seat(scene: fn(TestClient, TestClient)) {
+  play(() => {
+    manager = signed_in("admin")
+    for name in ["Ames", "Bell"] { _ = add_lab(manager, name) }
+    publish_plan(manager, "Ames", 1, "", 0)
+    scene(manager, person_in("Ames"))
+  })
+}
+
+test "if the first plan is replaced as the first motion opens, only one of them is saved"
+    with scenarios {
+  play_with_one_seat((manager, ames) => {
+    shown = manager.send(Server.plans.planning())
+    var both_seated = Allocation { ..shown.allocation, heavy_seats: 2 }
+    both_seated.labs[1].usage = :heavy
+    publishing = Server.plans.publish(Seen.of(shown.starts), Edit.of(shown.allocation, both_seated))
+    opening = Server.proposing.open(
+      Seen.of(ames.send(Server.proposing.prospect()).parties),
+      "First",
+      "Motion.",
+    )
+
+    simulate(only: [], () => {
+      replies = tasks.map_index(2, at => if at == 0 {
+        manager.post_call(publishing)
+      } else {
+        ames.post_call(opening)
+      })
+
+      is_replaced = replies[0].status() == 200
+      expect replies[if is_replaced { 1 } else { 0 }].contains("changed_elsewhere")
+      expect ames.send(Server.overview.board(none))?.seats == if is_replaced { 2 } else { 1 }
+      expect ames.send(Server.motions.list()).size == if is_replaced { 0 } else { 1 }
+    })
+  })
+}
+
+test "if a motion is withdrawn as the deciding vote is cast, only one of them counts"
+    with scenarios {
+  play_with_one_seat((_, ames) => {
+    number = propose(ames, "Quiet hours")
+    :may_vote(seen) = ames.send(Server.voting.offer(number)) else panic("Ames is seated")
+    rivals = [Server.voting.cast(number, Seen.of(seen), :yes), Server.proposing.withdraw(number)]
+
+    simulate(only: [], () => {
+      statuses = tasks.map_index(2, at => ames.post_call(rivals[at]).status())
+      summary = ames.send(Server.motions.one(number)).summary
+      expect statuses.sorted() == [200, 403]
+      expect (summary.outcome, summary.tally.yes)
+        == if statuses[0] == 200 { (Outcome.passed, 1) } else { (Outcome.withdrawn, 0) }
+    })
   })
 }
 
