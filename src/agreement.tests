@@ -2,7 +2,6 @@
 // refuse the same ones, and then show the same seats and results.
 import calls { CallError, Edit, Seen }
 import random
-import time
 import server/scenarios { TestClient, day, kill, start, wait }
 import ./account { signed_in }
 import ./calendar

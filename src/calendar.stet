@@ -47,7 +47,10 @@ export query year(user: User, db: State, now: Now, from: YearMonth?) -> Calendar
   // It shows the seats that a motion would get in each month, and is there whenever a plan is.
   claim if succeeds { (result is none) == db.saved_schedule().plans.is_empty() }
   claim if succeeds and result is some(calendar) {
-    calendar.shows(db.saved_schedule()) and calendar.this_month == db.month_at(now)
+    calendar.shows(db.saved_schedule())
+      and calendar.this_month == db.month_at(now)
+      and calendar.months.first()
+        == max(from else db.month_at(now), db.saved_schedule().plans[0].starts)
   }
 
   viewer = db.viewer(user)
@@ -63,13 +66,15 @@ pub fn calendar_of(
 ) -> Calendar? {
   claim if succeeds { (result is none) == schedule.plans.is_empty() }
   claim if succeeds and result is some(calendar) {
-    calendar.shows(schedule) and calendar.this_month == db.month_at(now)
+    calendar.shows(schedule)
+      and calendar.this_month == db.month_at(now)
+      and calendar.months.first() == max(from else db.month_at(now), schedule.plans[0].starts)
   }
 
   began = (try schedule.plans.first()).starts
   this_month = db.settings(viewer).this_month(now)
   first = max(began, from else this_month)
-  months = List.filled_by(months_shown, offset => first.plus_months(offset)).filter_map(it => it)
+  months = months_from(first)
   Calendar {
     this_month,
     months,
@@ -83,6 +88,13 @@ pub fn calendar_of(
     },
     later: first.plus_months(months_shown),
   }
+}
+
+// There are fewer than a year's where the calendar runs out.
+fn months_from(first: YearMonth) -> List<YearMonth> {
+  claim result.first() == first
+
+  first.through(first.plus_months(months_shown - 1) else YearMonth { year: 9999, month: 12 })
 }
 
 fn group_calendar(

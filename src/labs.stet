@@ -34,6 +34,12 @@ export query list(user: User, db: State, now: Now) -> List<LabRow> {
     }
   }
 
+  claim if succeeds {
+    every row in result {
+      if row.next_turn is some(day) { db.saved_schedule().seated(day.year_month()).has(row.id) }
+    }
+  }
+
   viewer = db.viewer(user)
   (schedule, this_month) = (db.schedule(viewer), db.settings(viewer).this_month(now))
   db.all_labs(viewer).map((id, lab) => LabRow {

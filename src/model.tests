@@ -12,7 +12,7 @@ pub data ModelMotion {
   seated: List<Text>,
   days_left: Int = 14,
   outcome: Outcome = :open,
-  votes: Map<Text, Choice> = Map(),  // by lab
+  votes: Map<Text, Choice> = Map(),    // by lab
   voted_for: Map<Text, Text> = Map(),  // by person
 }
 

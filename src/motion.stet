@@ -65,7 +65,10 @@ pub fn Motion.outcome(self, now: Moment) -> Outcome {
   claim if result is :rejected { 2 * (in_favor + silent) <= @seats.size }
   claim if result is :lapsed { now >= @proposal.closes_at }
   claim if result is :withdrawn { @is_withdrawn }
+
+  // The rules let an open motion be changed, so one that can no longer pass mustn't count as open.
   claim if result is :open { now < @proposal.closes_at }
+  claim if result is :open { not @is_withdrawn and 2 * (in_favor + silent) > @seats.size }
 
   needed = majority_of(@seats.size)
   if @count(:yes) >= needed { return :passed }
