@@ -8,6 +8,7 @@ The brief doesn't settle these. Each line says what the app does today.
 3. **When does voting end?** After the facility's voting period, which is 14 days unless the manager changes it. A motion that has no majority by then has lapsed.
 4. **Who speaks for a lab?** Anyone whom the manager has put in it. They share the lab's one vote.
 5. **Are votes secret?** No. Everyone at the facility sees how each lab voted, and who cast its vote.
+6. **Should a result survive the server's clock being set back?** A pass, a rejection or a withdrawal does. A lapse and the start of a month are worked out from the time and aren't saved, so they follow the clock.
 
 ## Rules that always hold
 

@@ -11,38 +11,60 @@ Open http://127.0.0.1:8081 and sign in with those. The overview leads you throug
 A manager runs the labs, the seats and the settings. An admin also gives roles, and can demote or disable any other admin. Managers are trusted: they decide who speaks for each lab.
 
 ## What's proved
-`stet prove` shows these for every input.
+`stet prove` shows these for every input. A lab is "seated" in a month if a motion that's opened then gives it a vote.
 
-**The rotation,** under any one plan (src/rota.stet, src/fairness.stet and src/schedule.stet):
-- Within a group, every lab is seated equally often over a full rotation, whichever month it's counted from. Over any run of months, no lab is more than one turn ahead of another.
-- Every seat is filled each month, and no lab holds two.
-- A heavy lab sits for a larger share of the months than a light one. That rests on a check of each plan as it's made.
+**The rotation** (src/rota.stet and src/schedule.stet, with the proofs in fairness, turns and waiting.stet):
+- The plan in force is the latest that has started. Every one of its seats is filled each month, and no lab holds two.
+- While one plan is in force, every lab in a group is seated equally often over a full rotation, whichever calendar month it's counted from.
+- A heavy lab sits for a larger share of those months than a light one. That rests on a check of each plan as it's made.
+- However often the plan changes, no lab is seated while one ahead of it in the queue waits, and two labs that stay in a group are never more than one turn apart. That's for a schedule in which each plan carries on the queues of the one before, which is proved of each plan as it's saved.
 
 **The result** (src/motion.stet):
 - A motion passes exactly when more than half of all its seats vote yes.
-- It isn't rejected while enough seats are left to pass it, and doesn't lapse before its deadline. While it's open, the voting rule refuses nobody in one of its seated labs, unless they've voted on it for another lab.
+- It's open only while it has the time and the seats left to pass. It isn't rejected while enough seats are left, and doesn't lapse before its deadline.
+- While it's open, the voting rule refuses nobody in one of its seated labs, unless they've voted on it for another lab. The same goes for a lab's first vote after a pass or a rejection, until the deadline.
 
-**Every change that the server can save** (src/rules.stet):
-- A motion opens with the seats that the schedule gives for that day. Its seats, wording and deadline never change.
-- A vote is cast only by someone in that lab, before the deadline, and not by someone who has voted on the motion for another lab.
-- No vote or withdrawal changes a result. Only its own lab withdraws a motion.
-- Only a manager changes the labs, who is in them, the settings or the plan. Once there's a motion, or a month has gone by, a plan can only start in a later month.
-- Nobody proposes or comments in another's name, or deletes another's comment.
+**Every change that the server can save** (src/rules.stet and src/history.stet):
+- The seats of a month that has begun never change, except in the first plan's month, before any motion.
+- In a new plan, the labs that stay in a group keep their order, ahead of any that are new to it.
+- A motion opens with that day's seats, of which there's at least one. It has no votes, isn't withdrawn, and closes at the end of the voting period's last day. Its seats, wording and deadline never change, and it's never deleted.
+- A vote is cast only by someone in that lab, before the deadline, and not by someone who has voted on the motion for another lab. It carries the time at which it was cast.
+- No vote or withdrawal changes a result, and no vote is changed once there is one. Only its own lab withdraws a motion.
+- Only a manager changes the labs, who is in them, the settings, the plan or someone else's name. Nobody turns another's mail on or off.
+- Only a manager or someone in a lab comments. Nobody proposes or comments in another's name, or deletes another's comment.
 
-The last group takes the store's own code on trust.
+**What the server is sent, and sends back** (the claims on its exports, and src/privacy.stet):
+- If a motion or a vote is accepted, what's saved is the wording or the choice that was sent.
+- The calendar, the overview and the labs list mark exactly the labs that are seated. If the labs list gives a lab's next turn, the lab is seated then.
+- Everyone is sent a motion's own result and counts of votes.
+- Someone who is neither in a lab nor a manager gets the same refusal, whatever is saved, from each of the nine queries that privacy.stet lists.
+
+### Where the proofs stop
+- They take on trust the store's own code, sign-in and the time zone data, and say nothing of a call that panics.
+- They're about the changes that this build makes, and not rows that another saved.
+- They take the time from the machine. If its clock is set back past a deadline or the first of a month, a lapsed motion is open again, and that month's plan can be changed.
+- They end at the labs' ids in a reply. The names beside those, and all that the page draws, are only tested.
+
+## What's checked as it runs
+A change that fails one of these isn't saved.
+- A new motion's deadline is still to come.
+- A plan has only real labs, and those that are new to a group join it in the order that they were added.
+- No two labs have the same name.
 
 ## What's only tested
-- Finding the facility's date and a motion's deadline, which plan is in force, and how many months it has run.
-- That a new plan carries on each queue. That's also checked at every change.
-- That outsiders can't read anything, and that only managers see email addresses. The tables are private, and reading the facility's rows takes a `Viewer`. `State.viewer`, which gives one to a caller, is proved to refuse anyone who is neither in a lab nor a manager.
-- That an allowed vote or motion is saved, and only once, through races, lost replies and crashes.
-- The mail, and everything on the page.
+- That an allowed plan, motion, vote or withdrawal is accepted, and that a published plan has the groups and seats that were chosen. src/agreement.tests takes random steps over many months, and compares the server with a plain model of NOTES.md.
+- That a vote or a motion is saved only once, through races, lost replies and crashes.
+- That a lab which is told it has no turn to come really has none, and that a plan's preview matches what's published.
+- Finding the facility's date. No zone's clocks turn the date back, or close a new motion, from 2027 to 2056.
+- That visitors are refused, that an outsider learns nothing from any other export, and that only managers see email addresses. The tables are private, and a query gets the facility's rows through a `Viewer`.
+- Roles, invitations, disabled accounts, the mail, and everything on the page.
 
 Run the tests with `stet test --thorough --scripts`. A few need Chromium.
 
 ## Finding your way
 - src/ is the server. Start with rota, schedule and motion.stet, which are plain functions. state.stet has what's saved, rules.stet how that may change, and access.stet who may see and do what. Most other files export what a screen calls.
 - site/ is the page, which starts in site/src/app.stet.
+- src/model.tests is the plain model. Change it when a rule changes, and don't let it call the server's code.
 - src/tour.tests builds a busy facility, for looking at the screens.
 - After changing a saved type, run `stet accept`.
 
