@@ -72,3 +72,19 @@ test "someone who is disabled can't be put back in a lab, and is mailed nothing"
     expect manager.send(placing) == ames
   })
 }
+
+// The address may have been mistyped, and whoever has it can't sign in to turn the mail off.
+test "someone who hasn't accepted their invitation is mailed nothing about motions" with scenarios {
+  play(() => {
+    manager = manager_with_plan()
+    manager.send(Server.people.invite("Ann", "typo@example.com", lab_id_of("Ames"), :member))
+    wait(day * 8)  // The invitation has now expired.
+
+    since = checkpoint()
+    _ = person_in("Bell")
+    _ = propose(person_in("Hale"), "Quiet hours")
+    wait(day * 14)
+    expect mail_to("typo", since).is_empty()
+    expect mail_to("bell", since).count(line => line.starts_with("Your lab has a vote")) == 2
+  })
+}
