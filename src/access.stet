@@ -125,11 +125,19 @@ pub fn State.wants_mail(self, user: User) -> Bool { @mail_choices.get(user.id) e
 // Returns the ids of everyone who is in a lab.
 pub fn State.mailing_list(self) -> List<Text> { @lab_ids.all().keys() }
 
-// Lets a mail be written from what its reader may see. This is none unless they're in a lab and
-// want mail. No caller is checked, so main.stet limits who may use it.
-pub fn State.recipient(self, user_id: Str) -> Viewer? {
-  if @mail_choices.get(user_id) == false { return none }
-  Viewer { id: user_id, lab_id: try @lab_ids.get(user_id) }
+// Lets a mail be written from what its reader may see, or returns none if they aren't to be mailed.
+// No caller is checked, so main.stet limits who may use it.
+pub fn State.recipient(self, member: members.Member) -> Viewer? {
+  // A mail tells nobody what they couldn't sign in and read, and no other lab member is left out
+  // unless they've asked to be.
+  spec can_read = not member.disabled and not member.invited and @lab_ids.row(member.id) is not none
+  claim (result is not none) == (can_read and @mail_choices.row(member.id) != false)
+  claim if result is some(reader) {
+    reader.id == member.id and reader.lab_id == @lab_ids.row(member.id)
+  }
+
+  if @mail_choices.get(member.id) == false { return none }
+  Viewer { id: member.id, lab_id: try @lab_ids.get(member.id) }
 }
 
 pub fn State.reminder_times(self) -> store.Times<Int> { @reminders.times(it => it.due) }

@@ -6,6 +6,7 @@ import smtp
 import server/backend { Now, Tx, User }
 import server/jobs
 import server/mail
+import server/members { Member }
 import ./mail_settings
 import ./mail_settings { Mailer }
 import ./motion { Motion }
@@ -57,8 +58,8 @@ pub fn send_all() {
 }
 
 fn send(mailer: Mailer, site_url: Href, notice: Notice) {
-  letter = letter_for(database.state(), notice, Clock.now(), site_url) else return
   member = database.members().get(notice.user_id) else return
+  letter = letter_for(database.state(), member, notice, Clock.now(), site_url) else return
   address = smtp.Address.parse_international(member.name)
     else fail jobs.give_up(error.other("the address can't be mailed"))
   message = smtp.Mail {
@@ -74,8 +75,14 @@ fn send(mailer: Mailer, site_url: Href, notice: Notice) {
 data Letter { subject: Text, text: Text }
 
 // Returns none if there's no longer anything to tell that person.
-pub fn letter_for(db: State, notice: Notice, now: Moment, site_url: Href) -> Letter? {
-  reader = try db.recipient(notice.user_id)
+pub fn letter_for(
+  db: State,
+  member: Member,
+  notice: Notice,
+  now: Moment,
+  site_url: Href,
+) -> Letter? {
+  reader = try db.recipient(member)
   saved = db.motion(reader, notice.number) catch _ { panic("a motion is never deleted") }
   owes_vote = saved.awaits(reader.lab_id, now)
   if saved.outcome(now) is not :open or (notice.is_reminder and not owes_vote) { return none }
