@@ -52,7 +52,7 @@ Only an admin gives out roles.
 - A lab can change its vote until there's a result. After that, a seated lab that hasn't voted can still put its vote on the record, until the deadline.
 - A motion can be withdrawn until it has a result. To reword one, withdraw it and propose it again.
 - No motion can be opened before there's a seat plan.
-- Everyone in a lab but its author is mailed a new motion. Two days before it closes, the people of each seated lab that hasn't voted get a reminder. Nothing is mailed about a motion that has a result, or to someone who has turned mail off.
+- Everyone in a lab but its author is mailed a new motion. Two days before it closes, the people of each seated lab that hasn't voted get a reminder. Nothing is mailed about a motion that has a result, or to someone who has turned mail off, is disabled or hasn't accepted their invitation.
 - Comments stay open after a motion closes.
 - Disabling someone's account takes them out of their lab, and they can't be put in one until it's enabled. Their votes and comments stay.
 - No two labs have the same name, whatever its case.

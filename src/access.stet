@@ -136,7 +136,7 @@ pub fn State.recipient(self, member: members.Member) -> Viewer? {
     reader.id == member.id and reader.lab_id == @lab_ids.row(member.id)
   }
 
-  if @mail_choices.get(member.id) == false { return none }
+  if member.disabled or member.invited or @mail_choices.get(member.id) == false { return none }
   Viewer { id: member.id, lab_id: try @lab_ids.get(member.id) }
 }
 

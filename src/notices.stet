@@ -1,5 +1,5 @@
-// Email about motions. Everyone in a lab hears when one opens, and a seated lab that hasn't voted
-// is reminded two days before it closes.
+// Email about motions. Everyone in a lab who can sign in hears when one opens, and a seated lab
+// that hasn't voted is reminded two days before it closes.
 import error
 import json { Json }
 import smtp

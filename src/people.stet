@@ -83,7 +83,7 @@ export mutation set_lab(
   member = tx.members.get(id) else fail calls.not_found("That person no longer has an account.")
   chosen = lab_id.over(db.lab_id_of(db.manager(staff), id))
 
-  // Everyone in a lab is mailed its motions, whether or not they can sign in.
+  // They'd be listed as someone who can vote for it.
   if member.disabled and chosen is not none {
     fail calls.invalid("Enable their account before you put them in a lab.")
   }
