@@ -11,7 +11,7 @@ import ./proposing { propose }
 import ./voting { vote }
 
 // The first line of each mail that they've been sent.
-fn mail_to(name: Str, since: Checkpoint) -> List<Text> {
+pub fn mail_to(name: Str, since: Checkpoint) -> List<Text> {
   calls = since.outgoing_calls("MAIL {name}@example.com")
   List.filled_by(calls.size, at => Text(last_as_reply(calls[..at + 1]).body.lines()[0]))
 }

@@ -1,11 +1,13 @@
-import test_tabs
-import server/scenarios { TestClient, day, hour, minute, wait }
+import test_tabs { css }
+import server/scenarios { TestClient, checkpoint, day, hour, minute, wait }
 import ./account { signed_in }
 import ./labs { person_in }
 import ./main { play }
 import ./motions
+import ./notices { mail_to }
 import ./plans { manager_with_plan }
 import ./proposing { propose }
+import ./voting { play_with_motion }
 
 pub fn set_time_zone(manager: TestClient, time_zone: Str) {
   saved = manager.send(Server.setup.settings())
@@ -61,5 +63,28 @@ test "voting closes at the facility's midnight, and a new period is only for new
     expect ames.send(Server.motions.one(1)).summary.outcome is :open
     wait(minute * 3)
     expect ames.send(Server.motions.one(1)).summary.outcome is :lapsed
+  })
+}
+
+// The motion was opened in UTC, so it closes at 00:00 UTC on March 16.
+test "after a change of time zone, labs are told when voting really closes"
+    with scenarios, test_tabs {
+  (time_zone, on_page, in_mail) = each(
+    ("America/Chicago", "7:00 PM on Mar 15", "19:00 on 2027-03-15"),
+    ("Asia/Tokyo", "9:00 AM on Mar 16", "09:00 on 2027-03-16"),
+    ("Europe/London", "the end of Mar 15", "the end of 2027-03-15"),
+  )
+
+  play_with_motion(() => {
+    ames = person_in("Ames")
+    set_time_zone(signed_in("admin"), time_zone)
+    since = checkpoint()
+    wait(day * 13)
+    expect mail_to("ames", since).last() == "Your lab has a vote on this, until {in_mail}."
+
+    tab = ames.open_tab("/")
+    expect tab.has_text(css(".vote-due"), "Voting closes at {on_page}.")
+    tab.click("Vote on Quiet hours")
+    expect tab.has_text(css(".verdict"), "Voting closes at {on_page}.")
   })
 }
