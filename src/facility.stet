@@ -37,3 +37,15 @@ pub fn Facility.end_of(self, day: time.Date) -> Moment {
 
   @zone().start_of_day(day.plus_days(1) else panic("the calendar has run out"))
 }
+
+// When voting closes, as people are told it. `time` is none if that's at the end of the day.
+pub data Deadline { day: time.Date, time: time.TimeOfDay? = none }
+
+// Whether someone who goes by the facility's clocks would take the deadline for that moment.
+pub spec fn Facility.reads_as(self, deadline: Deadline, moment: Moment) -> Bool {
+  if deadline.time is some(on_clock) {
+    @zone().to_local(moment) == zone.LocalTime { date: deadline.day, time: on_clock }
+  } else {
+    @end_of(deadline.day) == moment
+  }
+}

@@ -2,6 +2,7 @@
 import fields
 import time
 import server/backend { Now, User }
+import ./facility { Deadline }
 import ./motion { Choice, Motion, Outcome, Seat }
 import ./state { State, Viewer }
 
@@ -13,7 +14,7 @@ pub data Summary {
   title: Text,
   lab: Text,
   opened_on: time.Date,
-  last_day: time.Date,
+  deadline: Deadline,
   outcome: Outcome,
   tally: Tally,
   comments: Int,
@@ -22,7 +23,7 @@ pub data Summary {
 
 pub Summary is fields.Fields
 
-// Whether it gives the result and the votes of the motion that it names, whoever is reading.
+// Whether it gives the result, votes and deadline of the motion that it names, whoever is reading.
 spec fn Summary.is_true_to(self, db: State, now: Moment) -> Bool {
   saved = db.saved_motion(@number) else return false
   @outcome == saved.outcome(now)
@@ -32,6 +33,7 @@ spec fn Summary.is_true_to(self, db: State, now: Moment) -> Bool {
     and @tally.yes + @tally.no + @tally.abstain + @tally.silent == saved.seats.size
     and (@outcome is :passed) == (@tally.yes >= @tally.needed)
     and @tally.needed == saved.seats.size / 2 + 1
+    and db.saved_settings().reads_as(@deadline, saved.proposal.closes_at)
 }
 
 pub data Vote { choice: Choice, voter: Text, cast_at: Moment }
@@ -85,7 +87,7 @@ fn summary_of(db: State, viewer: Viewer, number: Int, saved: Motion, now: Moment
     title: saved.proposal.title,
     lab: db.lab(viewer, saved.proposal.lab_id).name,
     opened_on: saved.proposal.opened_on,
-    last_day: saved.proposal.last_day,
+    deadline: Deadline { day: saved.proposal.last_day },
     outcome: saved.outcome(now),
     tally: Tally {
       yes: saved.count(:yes),

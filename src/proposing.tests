@@ -51,7 +51,7 @@ test "a motion gets the seats of the day it opens, in the facility's time zone" 
 
     expect seats_of(hale, in_march) == "Ames Bell Diaz Eng"
     expect seats_of(hale, in_april) == "Cruz Ames Fox Gray"
-    expect hale.send(Server.motions.list()).map(it => "{it.opened_on} to {it.last_day}")
+    expect hale.send(Server.motions.list()).map(it => "{it.opened_on} to {it.deadline.day}")
       == ["2027-04-01 to 2027-04-15", "2027-03-31 to 2027-04-14"]
   })
 }

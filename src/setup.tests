@@ -56,7 +56,7 @@ test "voting closes at the facility's midnight, and a new period is only for new
     saved = manager.send(Server.setup.settings())
     _ = manager.send(Server.setup.save(Edit.of(saved, Settings { ..saved, voting_days: 3 })))
     _ = propose(ames, "Three days")
-    expect ames.send(Server.motions.list()).map(it => "{it.last_day}")
+    expect ames.send(Server.motions.list()).map(it => "{it.deadline.day}")
       == ["2027-03-04", "2027-03-15"]
 
     wait(day * 14 + hour * 19 + minute * 58)

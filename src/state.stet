@@ -80,6 +80,7 @@ pub fn State.next_plan_starts(self, now: Moment) -> YearMonth {
 // ## For claims in other modules
 // Code can't call these, so they need no Viewer.
 
+pub spec fn State.saved_settings(self) -> Facility { @facility }
 pub spec fn State.saved_schedule(self) -> Schedule { @all_plans() }
 pub spec fn State.month_at(self, now: Moment) -> YearMonth { @facility.this_month(now) }
 pub spec fn State.saved_motion(self, number: Int) -> Motion? { @motions.row(number) }

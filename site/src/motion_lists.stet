@@ -35,7 +35,7 @@ pub view MotionLists(motions: [Summary]) {
         for motion in @open {
           <MotionItem
             motion={motion}
-            detail="closes {locale.date(motion.last_day, :month_and_day)}"
+            detail="closes {locale.date(motion.deadline.day, :month_and_day)}"
           >
             <TallyBar tally={motion.tally}/>
           </MotionItem>
@@ -58,7 +58,7 @@ pub view MotionLists(motions: [Summary]) {
 }
 
 fn by_deadline(motions: [Summary]) -> List<Summary> {
-  motions.sorted_by(motion => (motion.last_day, motion.number))
+  motions.sorted_by(motion => (motion.deadline.day, motion.number))
 }
 
 view MotionItem(motion: Summary, detail: Str, children: view()) {

@@ -59,5 +59,5 @@ pub fn verdict(motion: Summary) -> Text {
 }
 
 pub fn deadline_of(motion: Summary) -> Text {
-  "Voting closes at the end of {locale.date(motion.last_day, :month_and_day)}"
+  "Voting closes at the end of {locale.date(motion.deadline.day, :month_and_day)}"
 }
