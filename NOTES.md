@@ -47,7 +47,7 @@ Only an admin gives out roles.
 - A lab that's in neither group holds no seat, but can still propose and comment.
 - A group that has labs has at least one seat, and no more seats than labs.
 - Days and months are those of the facility's time zone, which is UTC until the manager sets it. A change of zone is refused during the hours when it would change the month.
-- Voting closes at the end of the last day, which is the opening day plus the voting period.
+- Voting closes at the end of the last day, which is the opening day plus the voting period. If the time zone is changed meanwhile, it closes at the same moment, which is then shown as a time of day.
 - A motion passes as soon as it has its majority, and is rejected as soon as too few seats are left to give it one.
 - A lab can change its vote until there's a result. After that, a seated lab that hasn't voted can still put its vote on the record, until the deadline.
 - A motion can be withdrawn until it has a result. To reword one, withdraw it and propose it again.

@@ -49,3 +49,13 @@ pub spec fn Facility.reads_as(self, deadline: Deadline, moment: Moment) -> Bool 
     @end_of(deadline.day) == moment
   }
 }
+
+// It's the end of a day, unless the time zone has been changed since the motion opened.
+pub fn Facility.deadline(self, closes_at: Moment) -> Deadline {
+  claim @reads_as(result, closes_at)
+
+  last_day = @today(closes_at - 1ms)
+  if @end_of(last_day) == closes_at { return Deadline { day: last_day } }
+  on_clock = @zone().to_local(closes_at)
+  Deadline { day: on_clock.date, time: on_clock.time }
+}

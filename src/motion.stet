@@ -9,8 +9,9 @@ pub type Wording = Text
   where not it.is_blank() and it.char_count() <= 10_000,
     "Write the motion in up to 10,000 characters."
 
-// What's settled when a motion opens. The days are the facility's, and `closes_at` is the end of
-// the last one.
+// What's settled when a motion opens. The days are those of the facility's time zone then, and
+// `closes_at` is the end of the last one. The zone may have changed since, so don't show `last_day`.
+// `Facility.deadline` gives what to show.
 pub data Proposal {
   title: Title,
   wording: Wording,

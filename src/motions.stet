@@ -87,7 +87,7 @@ fn summary_of(db: State, viewer: Viewer, number: Int, saved: Motion, now: Moment
     title: saved.proposal.title,
     lab: db.lab(viewer, saved.proposal.lab_id).name,
     opened_on: saved.proposal.opened_on,
-    deadline: Deadline { day: saved.proposal.last_day },
+    deadline: db.settings(viewer).deadline(saved.proposal.closes_at),
     outcome: saved.outcome(now),
     tally: Tally {
       yes: saved.count(:yes),

@@ -7,6 +7,7 @@ import server/backend { Now, Tx, User }
 import server/jobs
 import server/mail
 import server/members { Member }
+import ./facility { Deadline }
 import ./mail_settings
 import ./mail_settings { Mailer }
 import ./motion { Motion }
@@ -96,10 +97,11 @@ pub fn letter_for(
     "New motion"
   }
 
+  deadline = describe(db.settings(reader).deadline(proposal.closes_at))
   request = if owes_vote {
-    "Your lab has a vote on this, until the end of {proposal.last_day}."
+    "Your lab has a vote on this, until {deadline}."
   } else {
-    "Voting runs until the end of {proposal.last_day}, and every lab can comment."
+    "Voting runs until {deadline}, and every lab can comment."
   }
 
   (link, account): (Href, Href) = ("{site_url}/motions/{notice.number}", "{site_url}/account")
@@ -107,6 +109,11 @@ pub fn letter_for(
     subject: "{heading}: {on_one_line(proposal.title)}",
     text: "{request}\n{link}\n\n{proposal.wording}\n\nTo stop these emails, go to {account}\n",
   }
+}
+
+fn describe(deadline: Deadline) -> Text {
+  on_clock = deadline.time else return "the end of {deadline.day}"
+  "{on_clock.hour.zero_pad(2)}:{on_clock.minute.zero_pad(2)} on {deadline.day}"
 }
 
 // A caller can put a line break in a title, and a subject can't have one.

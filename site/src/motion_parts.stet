@@ -59,5 +59,7 @@ pub fn verdict(motion: Summary) -> Text {
 }
 
 pub fn deadline_of(motion: Summary) -> Text {
-  "Voting closes at the end of {locale.date(motion.deadline.day, :month_and_day)}"
+  day = locale.date(motion.deadline.day, :month_and_day)
+  on_clock = motion.deadline.time else return "Voting closes at the end of {day}"
+  "Voting closes at {locale.time(on_clock)} on {day}"
 }
