@@ -10,6 +10,7 @@ import ./people
 import ./people { id_of }
 import ./plans { manager_with_plan, publish_plan }
 import ./proposing { propose }
+import ./setup { set_time_zone }
 
 // Votes on what the person is shown now.
 pub fn vote(person: TestClient, number: Int, choice: Choice) {
@@ -157,6 +158,19 @@ test "labs vote, one changes its mind, and everyone sees the motion pass"
     expect eng.texts(css(".roll-call small"))
       == ["ames, Mar 1", "bell, Mar 1", "diaz, Mar 1", "eng, Mar 1"]
     expect tally_bar(eng) == "yyy|a" and eng.is_visible("Passed")
+  })
+}
+
+// It's 10 PM on the last day in Chicago, and already March 16 for the browser, which is in UTC.
+test "the roll call dates a vote by the facility's day, wherever it's read"
+    with scenarios, test_tabs {
+  play(() => {
+    set_time_zone(manager_with_plan(), "America/Chicago")
+    ames = person_in("Ames")
+    number = propose(ames, "Quiet hours")
+    wait(day * 14 + hour * 18)
+    vote(ames, number, :yes)
+    expect ames.open_tab("/motions/1").texts(css(".roll-call small")) == ["ames, Mar 15"]
   })
 }
 
