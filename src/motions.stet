@@ -36,7 +36,7 @@ spec fn Summary.is_true_to(self, db: State, now: Moment) -> Bool {
     and db.saved_settings().reads_as(@deadline, saved.proposal.closes_at)
 }
 
-pub data Vote { choice: Choice, voter: Text, cast_at: Moment }
+pub data Vote { choice: Choice, voter: Text, cast_on: time.Date }
 pub data SeatRow { key lab_id: Text, lab: Text, is_mine: Bool, vote: Vote? }
 
 pub data Details {
@@ -109,7 +109,7 @@ fn seat_row(db: State, viewer: Viewer, seat: Seat) -> SeatRow {
     vote: seat.ballot.map(ballot => Vote {
       choice: ballot.choice,
       voter: db.name_of(viewer, ballot.voter_id),
-      cast_at: ballot.cast_at,
+      cast_on: db.settings(viewer).today(ballot.cast_at),
     }),
   }
 }

@@ -82,7 +82,7 @@ view SeatVote(seat: SeatRow) {
     <div>
       <span class.mine={seat.is_mine}>{seat.lab}</span>
       if seat.vote is some(vote) {
-        <small>"{vote.voter}, {locale.moment_date(vote.cast_at, :month_and_day)}"</small>
+        <small>"{vote.voter}, {locale.date(vote.cast_on, :month_and_day)}"</small>
       }
     </div>
     match seat.vote?.choice {
