@@ -240,3 +240,19 @@ test "a vote that would decide the motion comes with a warning" with scenarios, 
       .starts_with("This vote passes")
   })
 }
+
+test "so does one that becomes the deciding vote while it's being confirmed"
+    with scenarios, test_tabs {
+  play_with_motion(() => {
+    vote(person_in("Ames"), 1, :yes)
+    (bell, diaz) = (person_in("Bell"), person_in("Diaz").open_tab("/motions/1"))
+    diaz.click("Vote yes")
+    vote(bell, 1, :yes)
+    wait(5s)
+    diaz.click("Cast the vote")
+    expect first_motion().outcome is :open
+    expect diaz.is_visible("This vote passes the motion, and can't be undone.")
+    diaz.click("Cancel")
+    expect first_motion().outcome is :open
+  })
+}
