@@ -256,3 +256,33 @@ test "so does one that becomes the deciding vote while it's being confirmed"
     expect first_motion().outcome is :open
   })
 }
+
+test "whatever other labs do meanwhile, a vote does what its last warning said"
+    with scenarios, test_tabs {
+  set_time_limit(3m)
+  (earlier, meanwhile) = (each(Choice.yes, :no), each(Choice.yes, :no))
+  (late_voter, button) = (each("Ames", "Bell"), each("Vote yes", "Vote no"))
+  play_with_motion(() => {
+    _ = (person_in("Ames"), person_in("Bell"))
+    vote(signed_in("ames"), 1, earlier)
+    diaz = person_in("Diaz").open_tab("/motions/1")
+    diaz.click(button)
+    vote(signed_in(late_voter.lower_ascii()), 1, meanwhile)
+    wait(5s)
+
+    was = first_motion().outcome
+    var warning = ""
+    while diaz.is_visible("Cast the vote") {
+      warning = diaz.texts(css("dialog p")).join("")
+      diaz.click("Cast the vote")
+    }
+
+    expect first_motion().tally.silent == if late_voter == "Ames" { 2 } else { 1 }
+    expect warning.starts_with(match (was, first_motion().outcome) {
+      (:open, :open) => "Anyone in your lab can change"
+      (:open, :passed) => "This vote passes"
+      (:open, _) => "This vote rejects"
+      else => "This won't change the result"
+    })
+  })
+}
