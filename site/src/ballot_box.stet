@@ -8,13 +8,33 @@ import ../../src/voting { LabVote, Offer }
 
 pub view BallotBox(motion: Summary, offer: Offer) {
   match offer {
-    :may_vote(vote) => <Choices motion={motion} vote={vote}/>
+    :may_vote(vote) => <Choices key={motion.number} motion={motion} vote={vote}/>
     :no_vote(reason) => if motion.outcome is :open { <p class="alert">{reason}</p> }
   }
 }
 
 view Choices(motion: Summary, vote: LabVote) {
   live decision = calls.deciding_on(vote)
+
+  // A handler keeps the parameters that it began with, so it needs a var to see later votes.
+  var latest = motion
+  task follow_the_votes {
+    restart on motion
+
+    @latest = motion
+  }
+
+  // Other labs may vote while the question is open, so it's asked again if the warning has changed.
+  fn confirm_and_cast(choice: Choice) {
+    var warning = ""
+    while warning != consequence_of(@latest, vote, choice) {
+      warning = consequence_of(@latest, vote, choice)
+      question = "{verb_for(choice)} on behalf of {vote.lab}?"
+      if not await dialog.confirm(question, detail: warning, accept: "Cast the vote") { return }
+    }
+
+    await Server.voting.cast(motion.number, @decision.seen, choice)
+  }
 
   <div class="card stack ballot" class.due={vote.choice is none and motion.outcome is :open}>
     <hgroup>
@@ -28,17 +48,7 @@ view Choices(motion: Summary, vote: LabVote) {
         <button
           class={choice.name}
           aria-pressed={vote.choice == choice}
-          on.click={
-            if vote.choice == choice { return }
-            question = "{verb_for(choice)} on behalf of {vote.lab}?"
-            if await dialog.confirm(
-              question,
-              detail: consequence_of(motion, vote, choice),
-              accept: "Cast the vote",
-            ) {
-              await Server.voting.cast(motion.number, @decision.seen, choice)
-            }
-          }
+          on.click={if vote.choice != choice { await confirm_and_cast(choice) }}
         >
           <ChoiceIcon choice={choice}/>"{verb_for(choice)}"
         </button>
