@@ -1,5 +1,5 @@
 import test_tabs { css }
-import server/scenarios { becomes_true }
+import server/scenarios { becomes_true, day, wait }
 import ./account { signed_in }
 import ./labs { named_person_in, person_in }
 import ./motions
@@ -41,5 +41,22 @@ test "only its author deletes a comment, and one needs a motion" with scenarios 
 
     hale.send(deleting)
     expect hale.send(deleting) fails e and e.message == "That comment has already been deleted."
+  })
+}
+
+test "one person can write 100 comments in a day and no more, on any motions" with scenarios {
+  play_with_motion(() => {
+    hale = signed_in("hale")
+    other = propose(hale, "Another motion")
+    for at in 0..100 {
+      hale.send(Server.comments.add(if at < 50 { 1 } else { other }, "Again"))
+    }
+
+    one_more = Server.comments.add(1, "One more")
+    expect hale.send(one_more) fails e and e.message.contains("100 comments today")
+    named_person_in("hal", "Hale").send(one_more)
+    wait(day)
+    hale.send(one_more)
+    expect hale.send(Server.motions.one(1)).summary.comments == 52
   })
 }

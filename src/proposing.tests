@@ -98,6 +98,19 @@ test "only its own lab withdraws a motion, and not once it's decided" with scena
   })
 }
 
+test "one person can open 20 motions in a day and no more, even by withdrawing them"
+    with scenarios {
+  play(() => {
+    _ = manager_with_plan()
+    (hale, hal) = (person_in("Hale"), named_person_in("hal", "Hale"))
+    for _ in 0..20 { hale.send(Server.proposing.withdraw(propose(hale, "Again"))) }
+    expect propose(hale, "One more") fails e and e.message.contains("20 motions today")
+    expect propose(hal, "A colleague's") == 21
+    wait(day)
+    expect propose(hale, "The next day") == 22
+  })
+}
+
 // Ames holds the only seat, and Bell is in no group.
 fn play_with_one_seat(scene: fn(TestClient, TestClient)) {
   play(() => {
