@@ -1,6 +1,8 @@
 // The rows that the server saves. A form shows the message that follows each `where`.
+import time
 import unicode
 import server/store
+import ./motion { Motion }
 
 pub type UserName = Text
   where not it.is_blank() and it.char_count() <= 100, "Enter a name of up to 100 characters."
@@ -20,6 +22,21 @@ pub LabIndexes is store.Indexes<Text, Lab> {
   fn add_keys(edit self, _id: Text, lab: Lab) { @name.add_unique(unicode.name_key(lab.name)) }
 }
 
+// ## Motions
+
+// Motions and comments are kept for good, and only their author can delete a comment. So each person
+// has a daily limit, which is far more than anyone would type.
+pub const most_motions_a_day = 20
+pub const most_comments_a_day = 100
+
+pub data MotionIndexes { author_and_day: store.Index<(Text, time.Date)> }
+
+pub MotionIndexes is store.Indexes<Int, Motion> {
+  fn add_keys(edit self, _number: Int, motion: Motion) {
+    @author_and_day.add((motion.proposal.author_id, motion.proposal.opened_on))
+  }
+}
+
 // ## Comments
 
 pub type CommentText = Text
@@ -27,6 +44,15 @@ pub type CommentText = Text
 
 // `lab_id` is none for a manager who isn't in a lab.
 pub data Comment { text: CommentText, author_id: Text, lab_id: Text?, written_at: Moment }
+
+// The day is UTC's, since an index can't go by the facility's time zone.
+pub data CommentIndexes { author_and_day: store.Index<(Text, time.Date)> }
+
+pub CommentIndexes is store.Indexes<(Int, Text), Comment> {
+  fn add_keys(edit self, _key: (Int, Text), comment: Comment) {
+    @author_and_day.add((comment.author_id, time.date(comment.written_at)))
+  }
+}
 
 // ## Reminders
 

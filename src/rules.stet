@@ -101,6 +101,12 @@ pub State is saved_state.Stored {
     )
     proved require kept_discussion
 
+    kept_limits = tx.keeps_rule(
+      "nobody goes over the daily limit on motions or comments",
+      keeps_to_daily_limits(before, after),
+    )
+    proved require kept_limits
+
     kept_names =
       tx.keeps_rule("only a manager can set someone else's name", names_are_own(before, after, tx))
     proved require kept_names
@@ -257,6 +263,19 @@ fn comments_belong(before: State, after: State, tx: Tx) -> Bool {
       and before.motions.has(key.0)
       and comment.written_at == tx.now
   })
+}
+
+fn keeps_to_daily_limits(before: State, after: State) -> Bool {
+  after.motions.all_new_values(
+    before.motions,
+    motion => (motion.proposal.author_id, motion.proposal.opened_on),
+    key => after.motions.count_by(it => it.author_and_day, key) <= records.most_motions_a_day,
+  )
+    and after.comments.all_new_values(
+      before.comments,
+      comment => (comment.author_id, time.date(comment.written_at)),
+      key => after.comments.count_by(it => it.author_and_day, key) <= records.most_comments_a_day,
+    )
 }
 
 // ## Votes and results

@@ -274,6 +274,20 @@ test "only someone at the facility comments, on a motion that exists, and it's d
   expect not is_allowed("bo", db => db.comments.put((1, "next"), backdated))
 }
 
+test "nobody goes over the daily limit on motions or comments" {
+  is_over = each(false, true)
+  todays = anns_motion(now(), ["diaz", "ames", "bell"])
+  var before = sample_state()  // Ann has one comment from today, and a motion from yesterday.
+  for number in 2..=if is_over { 21 } else { 20 } { before.motions.insert(number, todays) }
+  for id in 2..=if is_over { 100 } else { 99 } {
+    before.comments.insert((1, "{id}"), comment_by("ann", "ames"))
+  }
+
+  expect is_allowed("ann", before, db => _ = db.add_motion(todays)) == not is_over
+  expect is_allowed("ann", before, db => db.comments.put((1, "next"), comment_by("ann", "ames")))
+    == not is_over
+}
+
 test "nobody turns someone else's mail on or off" {
   expect is_allowed("ann", db => db.mail_choices.put("ann", false))
   expect not is_allowed(each("bo", "mo"), db => db.mail_choices.put("ann", false))

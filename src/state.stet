@@ -18,7 +18,10 @@ import server/saved_state { Tx }
 import server/store
 import ./facility { Facility }
 import ./motion { Motion, Seat }
-import ./records { Comment, Lab, LabIndexes, ReminderIndexes, UserName }
+import ./records
+import ./records {
+  Comment, CommentIndexes, Lab, LabIndexes, MotionIndexes, ReminderIndexes, UserName,
+}
 import ./roles { Role }
 import ./schedule { Group, Plan, Schedule }
 
@@ -34,8 +37,8 @@ pub type State {
   plans: store.Table<time.Date, Plan> = store.Table(),  // by the day that each starts
 
   // These are by the motion's number, which counts from 1. A comment's key also has its id.
-  motions: store.Table<Int, Motion> = store.Table(),
-  comments: store.Table<(Int, Text), Comment> = store.Table(),
+  motions: store.Table<Int, Motion, store.InMemory, MotionIndexes> = store.Table(),
+  comments: store.Table<(Int, Text), Comment, store.InMemory, CommentIndexes> = store.Table(),
   reminders: store.Table<Int, Moment, store.InMemory, ReminderIndexes> = store.Table(),
 }
 
