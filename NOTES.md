@@ -54,5 +54,6 @@ Only an admin gives out roles.
 - No motion can be opened before there's a seat plan.
 - Everyone in a lab but its author is mailed a new motion. Two days before it closes, the people of each seated lab that hasn't voted get a reminder. Nothing is mailed about a motion that has a result, or to someone who has turned mail off, is disabled or hasn't accepted their invitation.
 - Comments stay open after a motion closes.
+- One person can open 20 motions in a day, counting any that are withdrawn, and write 100 comments, not counting any that they delete. The day for comments is UTC's.
 - Disabling someone's account takes them out of their lab, and they can't be put in one until it's enabled. Their votes and comments stay.
 - No two labs have the same name, whatever its case.

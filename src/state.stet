@@ -104,12 +104,26 @@ pub fn State.remove_plan(edit self, starts: YearMonth) { @plans.remove(starts.fi
 
 // Returns its number.
 pub fn State.add_motion(edit self, take motion: Motion) -> Int {
+  author_and_day = (motion.proposal.author_id, motion.proposal.opened_on)
+  if @motions.count_by(it => it.author_and_day, author_and_day) >= records.most_motions_a_day {
+    fail calls.forbidden(
+      "You've opened {records.most_motions_a_day} motions today, which is the limit. Try again tomorrow."
+    )
+  }
+
   number = @motions.size() + 1
   @motions.insert(number, motion)
   number
 }
 
 pub fn State.add_comment(edit self, number: Int, id: Str, take comment: Comment) {
+  author_and_day = (comment.author_id, time.date(comment.written_at))
+  if @comments.count_by(it => it.author_and_day, author_and_day) >= records.most_comments_a_day {
+    fail calls.forbidden(
+      "You've written {records.most_comments_a_day} comments today, which is the limit. Try again in a day."
+    )
+  }
+
   @comments.insert((number, id), comment)
 }
 
