@@ -99,9 +99,10 @@ pub fn Viewer.withdrawal_refusal(self, motion: Motion, now: Moment) -> Str? {
 
 // ## Comments
 
-// With their ids, and the oldest first.
-pub fn State.comments_on(self, _viewer: Viewer, number: Int) -> List<(Text, Comment)> {
-  @comments.all().under(number).map(row => (row.key().1, row.value()))
+// Returns the newest, up to `most`, with their ids and the oldest of them first.
+pub fn State.comments_on(self, _viewer: Viewer, number: Int, most: Size) -> List<(Text, Comment)> {
+  newest = @comments.all().under(number).reversed().limit(most)
+  newest.map(row => (row.key().1, row.value())).reversed()
 }
 
 pub fn State.comment_count(self, _viewer: Viewer, number: Int) -> Int {

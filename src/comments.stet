@@ -13,10 +13,11 @@ pub data Remark {
   may_delete: Bool,
 }
 
-// Gives the oldest first.
-export query on_motion(user: User, db: State, number: Int) -> List<Remark> {
+// Gives the newest comments, up to `most`, with the oldest of those first. The ballot is on the
+// same screen, so it mustn't have to wait for a discussion of any length.
+export query on_motion(user: User, db: State, number: Int, most: Size = 100) -> List<Remark> {
   viewer = db.viewer(user)
-  db.comments_on(viewer, number).map(((id, comment)) => Remark {
+  db.comments_on(viewer, number, most).map(((id, comment)) => Remark {
     id,
     text: comment.text,
     author: db.name_of(viewer, comment.author_id),

@@ -60,3 +60,20 @@ test "one person can write 100 comments in a day and no more, on any motions" wi
     expect hale.send(Server.motions.one(1)).summary.comments == 52
   })
 }
+
+test "a long discussion shows its newest comments, and the rest on request"
+    with scenarios, test_tabs {
+  play_with_motion(() => {
+    (writers, texts) = ([signed_in("hale"), signed_in("admin")], List.filled_by(102, at => "#{at}"))
+    for at, text in texts { writers[at % 2].send(Server.comments.add(1, text)) }
+    tab = person_in("Ames").open_tab("/motions/1")
+    expect tab.is_visible("102 comments") and tab.is_visible("Vote yes")
+    expect tab.texts(css(".discussion .written")) == texts[2..]
+
+    tab.type("Your comment", "Half written")
+    tab.click("Show earlier comments")
+    expect tab.texts(css(".discussion .written")) == texts
+    expect tab.value("Your comment") == "Half written"
+      and not tab.is_visible("Show earlier comments")
+  })
+}

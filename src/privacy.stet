@@ -20,7 +20,7 @@ pub type Query =
   | labs
   | motions
   | motion(number: Int)
-  | comments(number: Int)
+  | comments(number: Int, most: Size)
   | offer(number: Int)
   | prospect(again: Int?)
   | settings
@@ -34,7 +34,7 @@ fn refusal_of(query: Query, user: User, db: State, now: Now) -> CallError? {
       :labs => _ = labs.list(user, db, now)
       :motions => _ = motions.list(user, db, now)
       :motion(number) => _ = motions.one(user, db, now, number)
-      :comments(number) => _ = comments.on_motion(user, db, number)
+      :comments(number, most) => _ = comments.on_motion(user, db, number, most)
       :offer(number) => _ = voting.offer(user, db, now, number)
       :prospect(again) => _ = proposing.prospect(user, db, now, again)
       :settings => _ = setup.settings(user, db)

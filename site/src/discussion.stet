@@ -5,15 +5,19 @@ import widgets/dialog
 import widgets/relative_time { RelativeTime }
 import ../../src/comments { Remark }
 
-pub view Discussion(number: Int, remarks: [Remark]) {
+// `remarks` are the newest of the `total`.
+pub view Discussion(number: Int, remarks: [Remark], total: Int, on.show_earlier) {
   <div class="stack discussion">
     <h2>
-      if remarks.is_empty() {
+      if total == 0 {
         "No comments yet"
       } else {
-        "{remarks.size.with_noun("comment", "comments")}"
+        "{total.with_noun("comment", "comments")}"
       }
     </h2>
+    if remarks.size < total {
+      <div><button on.click={on.show_earlier()}>"Show earlier comments"</button></div>
+    }
     if not remarks.is_empty() {
       <ol tabindex="-1">
         for remark in remarks { <RemarkRow number={number} remark={remark}/> }

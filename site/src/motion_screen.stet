@@ -13,10 +13,13 @@ import ./motion_parts
 import ./motion_parts { OutcomeBadge, TallyBar }
 import ./words
 
-view MotionScreen(number: Int) at "/motions/{number}" in Shell {
+const comments_at_a_time = 100
+
+// `shown` is how many of the newest comments to show.
+view MotionScreen(number: Int, edit shown: Size = comments_at_a_time) at "/motions/{number}" in Shell {
   live motion = await Server.motions.one(number)
   live offer = await Server.voting.offer(number)
-  live remarks = await Server.comments.on_motion(number)
+  live remarks = await Server.comments.on_motion(number, @shown)
   live summary = @motion.summary
 
   <title>{@summary.title}</title>
@@ -40,7 +43,7 @@ view MotionScreen(number: Int) at "/motions/{number}" in Shell {
       <BallotBox motion={@summary} offer={@offer}/>
     </div>
     <aside class="stack"><Standing motion={@motion}/></aside>
-    <Discussion number={number} remarks={@remarks}/>
+    <Discussion number={number} remarks={@remarks} total={@summary.comments} on.show_earlier={@shown = @remarks.size + comments_at_a_time}/>
   </div>
 }
 
