@@ -24,8 +24,8 @@ pub LabIndexes is store.Indexes<Text, Lab> {
 
 // ## Motions
 
-// Motions and comments are kept for good, and only their author can delete a comment. So each person
-// has a daily limit, which is far more than anyone would type.
+// Motions and comments are kept for good, and only their author can delete a comment. So each
+// person has a daily limit, which is far more than anyone would type.
 pub const most_motions_a_day = 20
 pub const most_comments_a_day = 100
 

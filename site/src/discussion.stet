@@ -9,11 +9,7 @@ import ../../src/comments { Remark }
 pub view Discussion(number: Int, remarks: [Remark], total: Int, on.show_earlier) {
   <div class="stack discussion">
     <h2>
-      if total == 0 {
-        "No comments yet"
-      } else {
-        "{total.with_noun("comment", "comments")}"
-      }
+      if total == 0 { "No comments yet" } else { "{total.with_noun("comment", "comments")}" }
     </h2>
     if remarks.size < total {
       <div><button on.click={on.show_earlier()}>"Show earlier comments"</button></div>

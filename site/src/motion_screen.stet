@@ -16,7 +16,10 @@ import ./words
 const comments_at_a_time = 100
 
 // `shown` is how many of the newest comments to show.
-view MotionScreen(number: Int, edit shown: Size = comments_at_a_time) at "/motions/{number}" in Shell {
+view MotionScreen(
+  number: Int,
+  edit shown: Size = comments_at_a_time,
+) at "/motions/{number}" in Shell {
   live motion = await Server.motions.one(number)
   live offer = await Server.voting.offer(number)
   live remarks = await Server.comments.on_motion(number, @shown)
@@ -43,7 +46,12 @@ view MotionScreen(number: Int, edit shown: Size = comments_at_a_time) at "/motio
       <BallotBox motion={@summary} offer={@offer}/>
     </div>
     <aside class="stack"><Standing motion={@motion}/></aside>
-    <Discussion number={number} remarks={@remarks} total={@summary.comments} on.show_earlier={@shown = @remarks.size + comments_at_a_time}/>
+    <Discussion
+      number={number}
+      remarks={@remarks}
+      total={@summary.comments}
+      on.show_earlier={@shown = @remarks.size + comments_at_a_time}
+    />
   </div>
 }
 
