@@ -74,6 +74,9 @@ pub fn State.schedule(self, _viewer: Viewer) -> Schedule { @all_plans() }
 pub fn State.all_motions(self, _viewer: Viewer) -> List<(Int, Motion)> {
   claim result.size == @motions.size()
   claim every (number, motion) in result { identical(@motions.row(number), some(motion)) }
+  claim every number: Int {
+    @motions.row(number) is none or result.any(it => it.0 == number)
+  }
 
   @motions.all().reversed().to_list()
 }

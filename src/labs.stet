@@ -40,6 +40,24 @@ export query list(user: User, db: State, now: Now) -> List<LabRow> {
     }
   }
 
+  // That turn isn't a past one, and the lab has none before it.
+  claim if succeeds {
+    every row in result {
+      if row.next_turn is some(day) {
+        day.year_month() >= db.month_at(now) and every month: time.YearMonth {
+          if db.month_at(now) <= month and month < day.year_month() {
+            not db.saved_schedule().seated(month).has(row.id)
+          }
+        }
+      }
+    }
+  }
+
+  // No lab is left out.
+  claim if succeeds {
+    every id: Text { db.saved_lab(id) is none or result.any(row => row.id == id) }
+  }
+
   viewer = db.viewer(user)
   (schedule, this_month) = (db.schedule(viewer), db.settings(viewer).this_month(now))
   db.all_labs(viewer).map((id, lab) => LabRow {

@@ -10,8 +10,8 @@ pub type Wording = Text
     "Write the motion in up to 10,000 characters."
 
 // What's settled when a motion opens. The days are those of the facility's time zone then, and
-// `closes_at` is the end of the last one. The zone may have changed since, so don't show `last_day`.
-// `Facility.deadline` gives what to show.
+// `closes_at` is the end of the last one. The zone may have changed since, so don't show
+// `last_day`. `Facility.deadline` gives what to show.
 pub data Proposal {
   title: Title,
   wording: Wording,
@@ -168,4 +168,10 @@ spec fn Motion.has_one_lab_for_each_voter(self) -> Bool {
 pub proof fn a_result_lasts(motion: Motion, now: Moment, later: Moment) {
   require now <= later and motion.outcome(now) is not :open
   claim motion.outcome(later) == motion.outcome(now)
+}
+
+// A pass, a rejection or a withdrawal stands even if the clock is set back.
+pub proof fn only_a_lapse_follows_the_clock(motion: Motion, now: Moment, other_time: Moment) {
+  require motion.outcome(now) is :passed | :rejected | :withdrawn
+  claim motion.outcome(other_time) == motion.outcome(now)
 }

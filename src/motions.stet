@@ -54,6 +54,13 @@ export query list(user: User, db: State, now: Now) -> List<Summary> {
     every summary in result { summary.is_true_to(db, now) }
   }
 
+  // No motion is left out.
+  claim if succeeds {
+    every number: Int {
+      db.saved_motion(number) is none or result.any(it => it.number == number)
+    }
+  }
+
   viewer = db.viewer(user)
   db.all_motions(viewer).map(((number, saved)) => summary_of(db, viewer, number, saved, now))
 }

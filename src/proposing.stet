@@ -69,6 +69,12 @@ export mutation open(
 }
 
 export mutation withdraw(user: User, edit db: State, edit tx: Tx, number: Int) {
+  // It's the motion that was named, and no other.
+  claim if succeeds { db.saved_motion(number)?.is_withdrawn == true }
+  claim every other: Int {
+    other == number or identical(db.saved_motion(other), (old db).saved_motion(other))
+  }
+
   viewer = db.viewer(user)
   saved = db.motion(viewer, number)
   if viewer.withdrawal_refusal(saved, tx.now) is some(reason) { fail calls.forbidden(reason) }

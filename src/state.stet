@@ -87,6 +87,7 @@ pub spec fn State.saved_settings(self) -> Facility { @facility }
 pub spec fn State.saved_schedule(self) -> Schedule { @all_plans() }
 pub spec fn State.month_at(self, now: Moment) -> YearMonth { @facility.this_month(now) }
 pub spec fn State.saved_motion(self, number: Int) -> Motion? { @motions.row(number) }
+pub spec fn State.saved_lab(self, id: Str) -> Lab? { @labs.row(id) }
 pub spec fn State.saved_lab_id(self, user_id: Str) -> Text? { @lab_ids.row(user_id) }
 
 // ## Writing rows

@@ -34,6 +34,10 @@ export mutation cast(
     })
   }
 
+  claim every other: Int {
+    other == number or identical(db.saved_motion(other), (old db).saved_motion(other))
+  }
+
   viewer = db.viewer(user)
   var saved = db.motion(viewer, number)
   viewer.check_may_vote(saved, tx.now)
