@@ -2,7 +2,7 @@
 import fields
 import time { YearMonth }
 import server/backend { Now, User }
-import ./schedule { Group, Plan, Schedule }
+import ./schedule { end_of_calendar, Group, Plan, Schedule }
 import ./state { State, Viewer }
 
 pub type Place = seated | waiting | not_in_group
@@ -94,7 +94,7 @@ pub fn calendar_of(
 fn months_from(first: YearMonth) -> List<YearMonth> {
   claim result.first() == first
 
-  first.through(first.plus_months(months_shown - 1) else YearMonth { year: 9999, month: 12 })
+  first.through(first.plus_months(months_shown - 1) else end_of_calendar)
 }
 
 fn group_calendar(

@@ -40,16 +40,10 @@ export query list(user: User, db: State, now: Now) -> List<LabRow> {
     }
   }
 
-  // That turn isn't a past one, and the lab has none before it.
+  // `Schedule.next_turn` claims that it's the first from this month, or that there's none to come.
   claim if succeeds {
     every row in result {
-      if row.next_turn is some(day) {
-        day.year_month() >= db.month_at(now) and every month: time.YearMonth {
-          if db.month_at(now) <= month and month < day.year_month() {
-            not db.saved_schedule().seated(month).has(row.id)
-          }
-        }
-      }
+      row.next_turn == db.saved_schedule().next_turn(row.id, db.month_at(now))?.first_day()
     }
   }
 

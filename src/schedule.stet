@@ -9,6 +9,8 @@ import ./rota { Rota }
 
 pub type Group = heavy | light
 
+pub const end_of_calendar = YearMonth { year: 9999, month: 12 }
+
 pub data Plan { starts: YearMonth, heavy: Rota, light: Rota }
   where favors_heavy(heavy.seats, heavy.queue.size, light.seats, light.queue.size)
     and heavy.queue.all(id => not light.queue.has(id))
@@ -134,15 +136,30 @@ pub fn Schedule.next_turn(self, lab_id: Str, from: YearMonth) -> YearMonth? {
     }
   }
 
+  // A lab that's told it has no turn to come really has none.
+  claim if result is none {
+    every month: YearMonth {
+      if month >= from { not @seated(month).has(lab_id) }
+    }
+  }
+
   last = try @plans.last()
 
   // Every lab in the last plan has had a turn once as many months have passed as there are labs.
-  horizon = try max(from, last.starts).plus_months(last.heavy.queue.size + last.light.queue.size)
+  settled = max(from, last.starts)
+  horizon = settled.plus_months(last.heavy.queue.size + last.light.queue.size) else end_of_calendar
   months = from.through(horizon)
   prove every at, month in months { number_of(month) == number_of(from) + at }
   prove every month: YearMonth {
     if from <= month and month <= horizon { months[number_of(month) - number_of(from)] == month }
   }
 
-  months.first_where(month => @seated(month).has(lab_id))
+  turn = months.first_where(month => @seated(month).has(lab_id))
+  prove if turn is none and horizon < end_of_calendar { last.group_of(lab_id) is none } by {
+    if turn is none and horizon < end_of_calendar and last.group_of(lab_id) is some(group) {
+      a_turn_comes(self, last, group, lab_id, months, number_of(settled) - number_of(from))
+    }
+  }
+
+  turn
 }

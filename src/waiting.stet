@@ -71,6 +71,31 @@ proof fn the_queue_moves_up(
   rota.a_lab_moves_up(plan.rota(group), lab_id, plan.age(month))
 }
 
+// Under the last plan, a lab waits at most a month for each lab that's ahead of it.
+proof fn a_turn_comes(
+  schedule: Schedule,
+  plan: Plan,
+  group: Group,
+  lab_id: Text,
+  months: [YearMonth],
+  at: Int,
+) {
+  require schedule.plans.last() is some(last) and identical(last, plan)
+  require plan.rota(group).queue.has(lab_id)
+    and are_consecutive(months)
+    and schedule.can_list(months)
+  require 0 <= at < months.size and plan.starts <= months[at]
+  require at + rota.place_in(plan.queue_in(group, months[at]), lab_id) < months.size
+
+  claim months.any(month => schedule.seated(month).has(lab_id))
+
+  the_front_sits(schedule, group, lab_id, months[at])
+  if not schedule.seated(months[at]).has(lab_id) {
+    the_queue_moves_up(plan, group, lab_id, months[at], months[at + 1])
+    a_turn_comes(schedule, plan, group, lab_id, months, at + 1)
+  }
+}
+
 // Next month's order is the one that this month's plan would give, even if another takes over.
 proof fn the_order_carries_over(
   schedule: Schedule,
