@@ -8,9 +8,14 @@ The brief doesn't settle these. Each line says what the app does today.
 3. **When does voting end?** After the facility's voting period, which is 14 days unless the manager changes it. A motion that has no majority by then has lapsed.
 4. **Who speaks for a lab?** Anyone whom the manager has put in it. They share the lab's one vote.
 5. **Are votes secret?** No. Everyone at the facility sees how each lab voted, and who cast its vote.
-6. **Should a result survive the server's clock being set back?** A pass, a rejection or a withdrawal does. A lapse and the start of a month are worked out from the time and aren't saved, so they follow the clock.
+6. **Should a result survive the server's clock being set back?** A pass, a rejection or a withdrawal does. A lapse and the start of a month are worked out from the time and aren't saved, so they follow the clock. Set back an hour just after midnight, it lets a lapsed motion be passed, or the new month's seats be changed. Saving them would stop that, but then a clock that was wrongly set ahead would close motions and settle months for good.
+7. **How far is a manager trusted to speak for a lab?** Fully. They can put themselves in a lab, withdraw its motion and leave, and the page says that the lab withdrew it. With an extra address for each seated lab, they can pass a motion alone. The alternative is to have a lab's own people approve each newcomer, and to show who withdrew a motion.
+8. **Should a lab that changes group keep its place?** No, it joins the back. So a manager who moves a lab between the groups every month can keep it from ever sitting. The alternative is to place it by how long it has waited.
+9. **May people choose any name?** Yes, even a colleague's, and it then shows beside all their votes, motions and comments, past ones too. The alternative is to let only a manager rename someone who is in a lab.
+10. **Are 20 motions and 100 comments a day enough for one person?** Those are the limits. With none, one account could stop everyone's screens from loading.
 
 ## Rules that always hold
+Those about time take the server's clock on trust (question 6).
 
 ### Who may see and do what
 | | Visitor | Newcomer, in no lab | Someone in a lab | Manager or admin |
@@ -40,7 +45,7 @@ Only an admin gives out roles.
 - Nobody votes after the deadline, or on a withdrawn motion.
 - Once a motion has a result, that result never changes.
 - A motion's wording, proposer and deadline never change, and it's never deleted.
-- Nobody proposes or comments in another's name, and only its author can delete a comment.
+- A motion or a comment is always saved under its writer's own account, and only its author can delete a comment.
 
 ## Other rules that a user would notice
 - Each group is a queue. On the first of the month, the labs at the front take the seats, and then go to the back. A first queue is in the order that the labs were added.
@@ -49,11 +54,14 @@ Only an admin gives out roles.
 - Days and months are those of the facility's time zone, which is UTC until the manager sets it. A change of zone is refused during the hours when it would change the month.
 - Voting closes at the end of the last day, which is the opening day plus the voting period. If the time zone is changed meanwhile, it closes at the same moment, which is then shown as a time of day.
 - A motion passes as soon as it has its majority, and is rejected as soon as too few seats are left to give it one.
+- Someone is warned before a vote that would decide the motion, going by the votes that their page has heard of.
 - A lab can change its vote until there's a result. After that, a seated lab that hasn't voted can still put its vote on the record, until the deadline.
 - A motion can be withdrawn until it has a result. To reword one, withdraw it and propose it again.
 - No motion can be opened before there's a seat plan.
 - Everyone in a lab but its author is mailed a new motion. Two days before it closes, the people of each seated lab that hasn't voted get a reminder. Nothing is mailed about a motion that has a result, or to someone who has turned mail off, is disabled or hasn't accepted their invitation.
 - Comments stay open after a motion closes.
 - One person can open 20 motions in a day, counting any that are withdrawn, and write 100 comments, not counting any that they delete. The day for comments is UTC's.
+- A motion's screen shows the newest 100 comments, and the earlier ones on request.
+- Inviting someone again before they've accepted sends a new link, and gives them the name, lab and role that are in the form.
 - Disabling someone's account takes them out of their lab, and they can't be put in one until it's enabled. Their votes and comments stay.
 - No two labs have the same name, whatever its case.

@@ -21,6 +21,7 @@ A manager runs the labs, the seats and the settings. An admin also gives roles, 
 
 **The result** (src/motion.stet):
 - A motion passes exactly when more than half of all its seats vote yes.
+- A pass, a rejection or a withdrawal stands whatever the clock says.
 - It's open only while it has the time and the seats left to pass. It isn't rejected while enough seats are left, and doesn't lapse before its deadline.
 - While it's open, the voting rule refuses nobody in one of its seated labs, unless they've voted on it for another lab. The same goes for a lab's first vote after a pass or a rejection, until the deadline.
 
@@ -29,20 +30,23 @@ A manager runs the labs, the seats and the settings. An admin also gives roles, 
 - In a new plan, the labs that stay in a group keep their order, ahead of any that are new to it.
 - A motion opens with that day's seats, of which there's at least one. It has no votes, isn't withdrawn, and closes at the end of the voting period's last day. Its seats, wording and deadline never change, and it's never deleted.
 - A vote is cast only by someone in that lab, before the deadline, and not by someone who has voted on the motion for another lab. It carries the time at which it was cast.
-- No vote or withdrawal changes a result, and no vote is changed once there is one. Only its own lab withdraws a motion.
+- No vote or withdrawal changes a result, and no vote is changed once there is one. Only someone who is in its own lab at the time withdraws a motion.
 - Only a manager changes the labs, who is in them, the settings, the plan or someone else's name. Nobody turns another's mail on or off.
-- Only a manager or someone in a lab comments. Nobody proposes or comments in another's name, or deletes another's comment.
+- Only a manager or someone in a lab comments. A motion or a comment is saved under its writer's own account, and nobody deletes another's comment.
+- No account has more than 20 motions or 100 comments from one day.
 
 **What the server is sent, and sends back** (the claims on its exports, and src/privacy.stet):
-- If a motion or a vote is accepted, what's saved is the wording or the choice that was sent.
-- The calendar, the overview and the labs list mark exactly the labs that are seated. If the labs list gives a lab's next turn, the lab is seated then.
-- Everyone is sent a motion's own result and counts of votes.
+- If a motion or a vote is accepted, what's saved is the wording or the choice that was sent. A vote or a withdrawal changes the motion that it names, and no other.
+- The calendar, the overview and the labs list mark exactly the labs that are seated. The labs list has every lab, with its first turn from this month on. If it gives none, the lab has none to come.
+- The list of motions leaves none out. Whoever is sent a motion gets its own result and counts of votes, and its real deadline by the facility's clocks.
+- The function that picks a mail's reader picks exactly those who are in a lab, have accepted their invitation, aren't disabled and want mail.
 - Someone who is neither in a lab nor a manager gets the same refusal, whatever is saved, from each of the nine queries that privacy.stet lists.
 
 ### Where the proofs stop
 - They take on trust the store's own code, sign-in and the time zone data, and say nothing of a call that panics.
 - They're about the changes that this build makes, and not rows that another saved.
 - They take the time from the machine. If its clock is set back past a deadline or the first of a month, a lapsed motion is open again, and that month's plan can be changed.
+- They're about accounts, and not people. Anyone can take a colleague's name, and a manager can put any account in any lab, including their own.
 - They end at the labs' ids in a reply. The names beside those, and all that the page draws, are only tested.
 
 ## What's checked as it runs
@@ -52,12 +56,12 @@ A change that fails one of these isn't saved.
 - No two labs have the same name.
 
 ## What's only tested
-- That an allowed plan, motion, vote or withdrawal is accepted, and that a published plan has the groups and seats that were chosen. src/agreement.tests takes random steps over many months, and compares the server with a plain model of NOTES.md.
+- That an allowed query is answered, that an allowed plan, motion, vote or withdrawal is accepted, and that a published plan has the groups and seats that were chosen. src/agreement.tests takes random steps over many months, and compares the server with a plain model of NOTES.md.
 - That a vote or a motion is saved only once, through races, lost replies and crashes.
-- That a lab which is told it has no turn to come really has none, and that a plan's preview matches what's published.
+- That a plan's preview matches what's published, and the next turn that the overview gives.
 - Finding the facility's date. No zone's clocks turn the date back, or close a new motion, from 2027 to 2056.
 - That visitors are refused, that an outsider learns nothing from any other export, and that only managers see email addresses. The tables are private, and a query gets the facility's rows through a `Viewer`.
-- Roles, invitations, disabled accounts, the mail, and everything on the page.
+- Roles, invitations, disabled accounts, the rest of the mail, and everything on the page.
 
 Run the tests with `stet test --thorough --scripts`. A few need Chromium.
 
