@@ -283,7 +283,7 @@ test "nobody goes over the daily limit on motions or comments" {
     before.comments.insert((1, "{id}"), comment_by("ann", "ames"))
   }
 
-  expect is_allowed("ann", before, db => _ = db.add_motion(todays)) == not is_over
+  expect is_allowed("ann", before, db => db.motions.put(22, todays)) == not is_over
   expect is_allowed("ann", before, db => db.comments.put((1, "next"), comment_by("ann", "ames")))
     == not is_over
 }
