@@ -141,6 +141,9 @@ pub State is saved_state.Stored {
 
     kept_filing = checks.keeps_rule("a plan is saved under the day that it starts", are_filed)
     proved require kept_filing
+
+    // Without this step, the proof for a start takes a long search, which may fail.
+    prove if checks.have_passed() { are_filed }
     proved require if before.has_plans_by_start() and checks.have_passed() {
       after.has_plans_by_start()
     }
