@@ -1,21 +1,10 @@
 # Notes
 
 ## Open questions
-The brief doesn't settle these. Each line says what the app does today.
-
-1. **Is "heavy users are seated more often" a rule, or advice to the manager?** It's taken as a rule. A seat plan is refused unless a heavy lab sits for a larger share of the months than a light one.
-2. **What if the labs or the seats change in the middle of a rotation?** The change starts on the first of next month, and the queue carries on. The rotation that was cut short isn't made up, but the labs that have waited longest still go first.
-3. **When does voting end?** After the facility's voting period, which is 14 days unless the manager changes it. A motion that has no majority by then has lapsed.
-4. **Who speaks for a lab?** Anyone whom the manager has put in it. They share the lab's one vote.
-5. **Are votes secret?** No. Everyone at the facility sees how each lab voted, and who cast its vote.
-6. **Should a result survive the server's clock being set back?** A pass, a rejection or a withdrawal does. A lapse and the start of a month are worked out from the time and aren't saved, so they follow the clock. Set back an hour just after midnight, it lets a lapsed motion be passed, or the new month's seats be changed. Saving them would stop that, but then a clock that was wrongly set ahead would close motions and settle months for good.
-7. **How far is a manager trusted to speak for a lab?** Fully. They can put themselves in a lab, withdraw its motion and leave, and the page says that the lab withdrew it. With an extra address for each seated lab, they can pass a motion alone. The alternative is to have a lab's own people approve each newcomer, and to show who withdrew a motion.
-8. **Should a lab that changes group keep its place?** No, it joins the back. So a manager who moves a lab between the groups every month can keep it from ever sitting. The alternative is to place it by how long it has waited.
-9. **May people choose any name?** Yes, even a colleague's, and it then shows beside all their votes, motions and comments, past ones too. The alternative is to let only a manager rename someone who is in a lab.
-10. **Are 20 motions and 100 comments a day enough for one person?** Those are the limits. With none, one account could stop everyone's screens from loading.
+There are none.
 
 ## Rules that always hold
-Those about time take the server's clock on trust (question 6).
+Those about time take the server's clock on trust.
 
 ### Who may see and do what
 | | Visitor | Newcomer, in no lab | Someone in a lab | Manager or admin |
@@ -33,7 +22,7 @@ Only an admin gives out roles.
 ### Seats
 - Within a group, every lab is seated equally often over a full rotation.
 - Every month, each of a group's seats is filled, and no lab holds two.
-- A heavy user is seated more often than a light one.
+- A heavy user is seated more often than a light one. A seat plan is refused unless a heavy lab sits for a larger share of the months.
 - Nobody jumps the queue. When the plan changes, the labs that stay in a group keep their order, and a lab that's new to it joins the back.
 - The seats of a month that has begun never change. The one exception is setting up: in the month of the first plan, until the first motion is opened, a new plan replaces it at once.
 - A lab is never deleted, so the record can always name it.
@@ -49,11 +38,17 @@ Only an admin gives out roles.
 
 ## Other rules that a user would notice
 - Each group is a queue. On the first of the month, the labs at the front take the seats, and then go to the back. A first queue is in the order that the labs were added.
+- A change to the labs or the seats starts on the first of next month, and the queue carries on. The rotation that was cut short isn't made up, but the labs that have waited longest still go first.
+- A lab that changes group joins the back of its new one, however long it has waited. So one that's moved every month may never sit.
 - A lab that's in neither group holds no seat, but can still propose and comment.
 - A group that has labs has at least one seat, and no more seats than labs.
 - Days and months are those of the facility's time zone, which is UTC until the manager sets it. A change of zone is refused during the hours when it would change the month.
+- Anyone whom a manager has put in a lab speaks for it, and they share its one vote. Managers are trusted with that, and may put any account in any lab, including their own.
+- Votes aren't secret. Everyone at the facility sees how each lab voted, and who cast its vote.
+- The voting period is 14 days unless the manager changes it. A motion that has no result by then has lapsed.
 - Voting closes at the end of the last day, which is the opening day plus the voting period. If the time zone is changed meanwhile, it closes at the same moment, which is then shown as a time of day.
 - A motion passes as soon as it has its majority, and is rejected as soon as too few seats are left to give it one.
+- A pass, a rejection or a withdrawal stands if the server's clock is set back. A lapse and the start of a month are worked out from the time, so they follow the clock.
 - Someone is warned before a vote that would decide the motion, going by the votes that their page has heard of.
 - A lab can change its vote until there's a result. After that, a seated lab that hasn't voted can still put its vote on the record, until the deadline.
 - A motion can be withdrawn until it has a result. To reword one, withdraw it and propose it again.
