@@ -286,3 +286,33 @@ test "whatever other labs do meanwhile, a vote does what its last warning said"
     })
   })
 }
+
+// ## When the page is behind
+
+// Presses "Cast the vote". What happens `meanwhile` reaches the server first, unheard by the page.
+fn confirm_too_late(tab: BrowserTab, meanwhile: fn()) {
+  tab.set_network(:late_request(1500ms))
+  tab.click("Cast the vote")
+  meanwhile()
+  wait(3s)
+}
+
+fn warning_in(tab: BrowserTab) -> Text { tab.texts(css("dialog p")).join("") }
+
+fn says_not_cast(tab: BrowserTab) -> Bool { tab.screen().contains("Your vote wasn't cast") }
+
+test "a vote isn't cast if one that the page hasn't heard of has made it the decider"
+    with scenarios, test_tabs {
+  play_with_motion(() => {
+    (ames, diaz) = (person_in("Ames"), person_in("Diaz").open_tab("/motions/1"))
+    diaz.click("Abstain")
+    expect warning_in(diaz).starts_with("Anyone in your lab can change")
+    confirm_too_late(diaz, () => vote(ames, 1, :no))
+    expect first_motion().outcome is :open
+    expect first_motion().tally == Tally { yes: 0, no: 1, abstain: 0, silent: 3, needed: 3 }
+    expect says_not_cast(diaz) and warning_in(diaz).starts_with("This vote rejects the motion")
+
+    diaz.click("Cast the vote")
+    expect first_motion().outcome is :rejected and not says_not_cast(diaz)
+  })
+}
