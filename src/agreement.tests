@@ -8,7 +8,7 @@ import ./calendar
 import ./labs { lab_id_of }
 import ./main { play }
 import ./model { Line, Lines, Model }
-import ./motion { Choice }
+import ./motion { Choice, Effect }
 import ./motions
 import ./overview
 import ./people { invited }
@@ -136,8 +136,12 @@ fn World.vote(edit self, who: Int) {
     choice: motion.votes.get(person.lab),
   }
 
-  expect motion.vote(person.name, person.lab, choice)
-    == is_accepted(() => person.client.send(Server.voting.cast(number, Seen.of(seen), choice)))
+  // One voter in four is given any warning at all, as a page that's far behind might give.
+  effect = motion.effect_of(person.name, person.lab, choice)
+  told = if @rng.below(4) == 0 { Effect.all[@rng.below(4)] } else { effect else :can_be_changed }
+  expect motion.vote(person.name, person.lab, choice, told) == is_accepted(
+    () => person.client.send(Server.voting.cast(number, Seen.of(seen), choice, told))
+  )
 }
 
 fn World.move_to_a_lab(edit self, who: Int) {

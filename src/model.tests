@@ -1,7 +1,7 @@
 // A slow, plain model of the facility, written from NOTES.md. Its labs really stand in queues, and
 // a result is written down when it happens. It shares no code with the server, so keep it that way.
 import time
-import ./motion { Choice, Outcome }
+import ./motion { Choice, Effect, Outcome }
 
 // Labs go by their names, in the order that they were added.
 pub data Line { labs: List<Text> = [], seats: Int = 0 }
@@ -97,7 +97,23 @@ pub fn Model.propose(edit self, lab: Str) -> Bool {
   true
 }
 
-pub fn ModelMotion.vote(edit self, person: Str, lab: Str, choice: Choice) -> Bool {
+pub fn ModelMotion.vote(edit self, person: Str, lab: Str, choice: Choice, told: Effect) -> Bool {
+  @effect_of(person, lab, choice) == told and @record_vote(person, lab, choice)
+}
+
+// Tries the vote on a copy, to see what it does. It's none if the vote isn't allowed.
+pub fn ModelMotion.effect_of(self, person: Str, lab: Str, choice: Choice) -> Effect? {
+  var trial = copy self
+  if not trial.record_vote(person, lab, choice) { return none }
+  if @outcome is not :open { return :only_on_record }
+  match trial.outcome {
+    :passed => :passes
+    :rejected => :rejects
+    else => :can_be_changed
+  }
+}
+
+fn ModelMotion.record_vote(edit self, person: Str, lab: Str, choice: Choice) -> Bool {
   if not @seated.has(lab) or @days_left < 0 or @outcome is :withdrawn { return false }
   if @voted_for.get(person) is some(other) and other != lab { return false }
   if @votes.has(lab) and @outcome is not :open { return false }

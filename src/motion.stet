@@ -127,6 +127,19 @@ pub fn Motion.vote_refusal(self, lab_id: Str, voter_id: Str, now: Moment) -> Ref
   none
 }
 
+// What a voter is told that their vote will do.
+pub type Effect = can_be_changed | passes | rejects | only_on_record
+
+// Whether that's true of a vote that took a motion from one outcome to the other.
+pub spec fn Effect.is_true_of(self, was: Outcome, outcome: Outcome) -> Bool {
+  match self {
+    :can_be_changed => was is :open and outcome is :open
+    :passes => was is :open and outcome is :passed
+    :rejects => was is :open and outcome is :rejected
+    :only_on_record => was is not :open and outcome == was
+  }
+}
+
 pub fn Motion.cast(edit self, lab_id: Str, ballot: Ballot) {
   claim succeeds == ((old self).vote_refusal(lab_id, ballot.voter_id, ballot.cast_at) is none)
   claim if succeeds {

@@ -154,7 +154,10 @@ test "if a motion is withdrawn as the deciding vote is cast, only one of them co
   play_with_one_seat((_, ames) => {
     number = propose(ames, "Quiet hours")
     :may_vote(seen) = ames.send(Server.voting.offer(number)) else panic("Ames is seated")
-    rivals = [Server.voting.cast(number, Seen.of(seen), :yes), Server.proposing.withdraw(number)]
+    rivals = [
+      Server.voting.cast(number, Seen.of(seen), :yes, :passes),
+      Server.proposing.withdraw(number),
+    ]
 
     simulate(only: [], () => {
       statuses = tasks.map_index(2, at => ames.post_call(rivals[at]).status())

@@ -1,7 +1,7 @@
 // Casting a lab's vote.
 import calls { Seen }
 import server/backend { Now, Tx, User }
-import ./motion { Ballot, Choice, Motion }
+import ./motion { Ballot, Choice, Effect, Motion }
 import ./state { State, Viewer }
 
 // The vote that a person's lab has on a motion, which may not have been cast yet.
@@ -18,7 +18,7 @@ export query offer(user: User, db: State, now: Now, number: Int) -> Offer {
 }
 
 // `seen` keeps someone from replacing a colleague's vote unawares, or from voting for a lab that
-// they've only just been moved to.
+// they've only just been moved to. `told` is the warning that they confirmed.
 export mutation cast(
   user: User,
   edit db: State,
@@ -26,12 +26,20 @@ export mutation cast(
   number: Int,
   seen: Seen<LabVote>,
   choice: Choice,
+  told: Effect,
 ) {
   // What's saved is the choice that was sent, for the caller's lab, on the motion that they named.
   claim if succeeds {
     db.saved_motion(number) is some(voted_on) and voted_on.seats.any(seat => {
       seat.lab_id == db.saved_lab_id(user.id) and seat.ballot?.choice == choice
     })
+  }
+
+  // It did what its voter was told that it would do.
+  claim if succeeds {
+    (old db).saved_motion(number) is some(was)
+      and db.saved_motion(number) is some(voted_on)
+      and told.is_true_of(was.outcome(tx.now), voted_on.outcome(tx.now))
   }
 
   claim every other: Int {

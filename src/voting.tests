@@ -15,14 +15,20 @@ import ./setup { set_time_zone }
 // Votes on what the person is shown now.
 pub fn vote(person: TestClient, number: Int, choice: Choice) {
   match person.send(Server.voting.offer(number)) {
-    :may_vote(seen) => person.send(Server.voting.cast(number, Seen.of(seen), choice))
+    :may_vote(seen) =>
+      person.send(Server.voting.cast(number, Seen.of(seen), choice, :can_be_changed))
     :no_vote(reason) => panic("no vote was offered: {reason}")
   }
 }
 
 // The call that casts a lab's first vote on motion 1, whatever the page would offer.
-fn first_vote(lab: Str, choice: Choice) -> ExportCall<()> {
-  Server.voting.cast(1, Seen.of(LabVote { lab_id: lab_id_of(lab), lab, choice: none }), choice)
+fn first_vote(lab: Str, choice: Choice, told: Effect = :can_be_changed) -> ExportCall<()> {
+  Server.voting.cast(
+    1,
+    Seen.of(LabVote { lab_id: lab_id_of(lab), lab, choice: none }),
+    choice,
+    told,
+  )
 }
 
 fn first_motion() -> Summary { signed_in("admin").send(Server.motions.one(1)).summary }
@@ -184,7 +190,7 @@ test "a tie is rejected, and then no vote can be changed" with scenarios, test_t
       and not tab.is_visible("Vote yes")
 
     seen = Seen.of(LabVote { lab_id: lab_id_of("Eng"), lab: "Eng", choice: :no })
-    expect signed_in("eng").send(Server.voting.cast(1, seen, :yes)) fails e
+    expect signed_in("eng").send(Server.voting.cast(1, seen, :yes, :can_be_changed)) fails e
       and e.message.starts_with("This motion has been decided")
   })
 }

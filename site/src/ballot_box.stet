@@ -2,7 +2,7 @@
 import calls
 import icons { Icon }
 import widgets/dialog
-import ../../src/motion { Choice }
+import ../../src/motion { Choice, Effect }
 import ../../src/motions { Summary }
 import ../../src/voting { LabVote, Offer }
 
@@ -26,14 +26,17 @@ view Choices(motion: Summary, vote: LabVote) {
 
   // Other labs may vote while the question is open, so it's asked again if the warning has changed.
   fn confirm_and_cast(choice: Choice) {
-    var warning = ""
-    while warning != consequence_of(@latest, vote, choice) {
-      warning = consequence_of(@latest, vote, choice)
+    loop {
+      told = effect_of(@latest, vote, choice)
       question = "{verb_for(choice)} on behalf of {vote.lab}?"
-      if not await dialog.confirm(question, detail: warning, accept: "Cast the vote") { return }
-    }
+      if not await dialog.confirm(question, detail: warning_of(told), accept: "Cast the vote") {
+        return
+      }
 
-    await Server.voting.cast(motion.number, @decision.seen, choice)
+      if told == effect_of(@latest, vote, choice) {
+        return await Server.voting.cast(motion.number, @decision.seen, choice, told)
+      }
+    }
   }
 
   <div class="card stack ballot" class.due={vote.choice is none and motion.outcome is :open}>
@@ -59,25 +62,31 @@ view Choices(motion: Summary, vote: LabVote) {
 
 fn terms_of_voting(motion: Summary) -> Text {
   if motion.outcome is :open {
-    "Anyone in your lab can change its vote, until the motion is decided."
+    warning_of(:can_be_changed)
   } else {
     "The motion is decided, but you can still put your lab's vote on the record."
   }
 }
 
-// Warns of a vote that would decide the motion, since that one can't be taken back.
-fn consequence_of(motion: Summary, vote: LabVote, choice: Choice) -> Text {
-  if motion.outcome is not :open { return "This won't change the result, and can't be undone." }
+table warning_of(effect: Effect) -> Str {
+  :can_be_changed => "Anyone in your lab can change its vote, until the motion is decided."
+  :passes         => "This vote passes the motion, and can't be undone."
+  :rejects        => "This vote rejects the motion, and can't be undone."
+  :only_on_record => "This won't change the result, and can't be undone."
+}
+
+fn effect_of(motion: Summary, vote: LabVote, choice: Choice) -> Effect {
+  if motion.outcome is not :open { return :only_on_record }
 
   // These leave out the reader's own lab.
   yes = motion.tally.yes - if vote.choice == some(:yes) { 1 } else { 0 }
   silent = motion.tally.silent - if vote.choice is none { 1 } else { 0 }
   if choice is :yes and yes + 1 >= motion.tally.needed {
-    "This vote passes the motion, and can't be undone."
+    :passes
   } else if choice is not :yes and yes + silent < motion.tally.needed {
-    "This vote rejects the motion, and can't be undone."
+    :rejects
   } else {
-    terms_of_voting(motion)
+    :can_be_changed
   }
 }
 
