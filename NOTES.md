@@ -32,6 +32,7 @@ Only an admin gives out roles.
 - A motion passes only with a yes from more than half of all its seats. A tie fails, and abstaining or staying silent doesn't help it.
 - Only someone in a lab can cast that lab's vote, and nobody votes for two labs on one motion, even if a colleague has since replaced their first vote.
 - Nobody votes after the deadline, or on a withdrawn motion.
+- A saved vote did what its voter was last told that it would do.
 - Once a motion has a result, that result never changes.
 - A motion's wording, proposer and deadline never change, and it's never deleted.
 - A motion or a comment is always saved under its writer's own account, and only its author can delete a comment.
@@ -49,7 +50,7 @@ Only an admin gives out roles.
 - Voting closes at the end of the last day, which is the opening day plus the voting period. If the time zone is changed meanwhile, it closes at the same moment, which is then shown as a time of day.
 - A motion passes as soon as it has its majority, and is rejected as soon as too few seats are left to give it one.
 - A pass, a rejection or a withdrawal stands if the server's clock is set back. A lapse and the start of a month are worked out from the time, so they follow the clock.
-- Someone is warned before a vote that would decide the motion, going by the votes that their page has heard of.
+- A voter is told that their vote can still be changed, passes the motion, rejects it, or only goes on the record. If another lab's vote has made that false, nothing is saved, and they're told so and asked again under the right warning.
 - A lab can change its vote until there's a result. After that, a seated lab that hasn't voted can still put its vote on the record, until the deadline.
 - A motion can be withdrawn until it has a result. To reword one, withdraw it and propose it again.
 - No motion can be opened before there's a seat plan.

@@ -37,6 +37,7 @@ A manager runs the labs, the seats and the settings. An admin also gives roles, 
 
 **What the server is sent, and sends back** (the claims on its exports, and src/privacy.stet):
 - If a motion or a vote is accepted, what's saved is the wording or the choice that was sent. A vote or a withdrawal changes the motion that it names, and no other.
+- A vote is sent with the warning that its voter confirmed, and is saved only if that's true of what it does. It's sent back for another warning only if that one is false, and then nothing is saved. That the page sends the warning that it showed is only tested.
 - The calendar, the overview and the labs list mark exactly the labs that are seated. The labs list has every lab, with its first turn from this month on. If it gives none, the lab has none to come.
 - The list of motions leaves none out. Whoever is sent a motion gets its own result and counts of votes, and its real deadline by the facility's clocks.
 - The function that picks a mail's reader picks exactly those who are in a lab, have accepted their invitation, aren't disabled and want mail.

@@ -136,12 +136,21 @@ fn World.vote(edit self, who: Int) {
     choice: motion.votes.get(person.lab),
   }
 
-  // One voter in four is given any warning at all, as a page that's far behind might give.
   effect = motion.effect_of(person.name, person.lab, choice)
+  expect effect == match person.client.send(Server.voting.offer(number)) {
+    :may_vote(_, options) => options.first_where(it => it.choice == choice)?.effect
+    :no_vote(_) => none
+  }
+
+  // One voter in four is given any warning at all, as a page that's far behind might give.
   told = if @rng.below(4) == 0 { Effect.all[@rng.below(4)] } else { effect else :can_be_changed }
-  expect motion.vote(person.name, person.lab, choice, told) == is_accepted(
-    () => person.client.send(Server.voting.cast(number, Seen.of(seen), choice, told))
-  )
+  is_cast = motion.vote(person.name, person.lab, choice, told)
+  expect (effect is not none) == is_accepted(() => {
+    match person.client.send(Server.voting.cast(number, Seen.of(seen), choice, told)) {
+      :saved => expect is_cast
+      :not_cast(real_effect) => expect not is_cast and real_effect == effect
+    }
+  })
 }
 
 fn World.move_to_a_lab(edit self, who: Int) {

@@ -140,6 +140,20 @@ pub spec fn Effect.is_true_of(self, was: Outcome, outcome: Outcome) -> Bool {
   }
 }
 
+// Returns what a seated lab would do by making this choice now.
+pub fn Motion.effect_of(self, lab_id: Str, choice: Choice, now: Moment) -> Effect {
+  if @outcome(now) is not :open { return :only_on_record }
+
+  // These leave out the lab's own seat.
+  replaced = @seat_of(lab_id)?.ballot?.choice
+  yes = @count(:yes) - if replaced == some(:yes) { 1 } else { 0 }
+  silent = @count(none) - if replaced is none { 1 } else { 0 }
+
+  needed = majority_of(@seats.size)
+  if choice is :yes and yes + 1 >= needed { return :passes }
+  if choice is not :yes and yes + silent < needed { :rejects } else { :can_be_changed }
+}
+
 pub fn Motion.cast(edit self, lab_id: Str, ballot: Ballot) {
   claim succeeds == ((old self).vote_refusal(lab_id, ballot.voter_id, ballot.cast_at) is none)
   claim if succeeds {
@@ -154,6 +168,12 @@ pub fn Motion.cast(edit self, lab_id: Str, ballot: Ballot) {
   // A late vote never overturns a result.
   spec was = (old self).outcome(ballot.cast_at)
   claim was is :open or @outcome(ballot.cast_at) == was
+
+  // It does what `effect_of` said that it would.
+  claim if succeeds {
+    (old self).effect_of(lab_id, ballot.choice, ballot.cast_at)
+      .is_true_of(was, @outcome(ballot.cast_at))
+  }
 
   if @vote_refusal(lab_id, ballot.voter_id, ballot.cast_at) is some(refusal) { fail refusal }
   at = @seats.find_where(seat => seat.lab_id == lab_id) else panic("the lab has a seat")

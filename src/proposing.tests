@@ -10,7 +10,7 @@ import ./motions
 import ./overview
 import ./plans { Allocation, manager_of_eight_labs, manager_with_plan, publish_plan }
 import ./setup { set_time_zone }
-import ./voting { play_with_motion, vote }
+import ./voting { play_with_motion, vote, voting_call }
 
 // Returns the new motion's number.
 pub fn propose(person: TestClient, title: Title, wording: Wording = "As the title says.") -> Int {
@@ -153,14 +153,13 @@ test "if a motion is withdrawn as the deciding vote is cast, only one of them co
     with scenarios {
   play_with_one_seat((_, ames) => {
     number = propose(ames, "Quiet hours")
-    :may_vote(seen) = ames.send(Server.voting.offer(number)) else panic("Ames is seated")
     rivals = [
-      Server.voting.cast(number, Seen.of(seen), :yes, :passes),
-      Server.proposing.withdraw(number),
+      ames.new_call(voting_call(ames, number, :yes)),
+      ames.new_call(Server.proposing.withdraw(number)),
     ]
 
     simulate(only: [], () => {
-      statuses = tasks.map_index(2, at => ames.post_call(rivals[at]).status())
+      statuses = tasks.map_index(2, at => rivals[at].send().status())
       summary = ames.send(Server.motions.one(number)).summary
       expect statuses.sorted() == [200, 403]
       expect (summary.outcome, summary.tally.yes)

@@ -12,23 +12,25 @@ import ./plans { manager_with_plan, publish_plan }
 import ./proposing { propose }
 import ./setup { set_time_zone }
 
-// Votes on what the person is shown now.
-pub fn vote(person: TestClient, number: Int, choice: Choice) {
+// The call that votes on what the person is shown now.
+pub fn voting_call(person: TestClient, number: Int, choice: Choice) -> ExportCall<Receipt> {
   match person.send(Server.voting.offer(number)) {
-    :may_vote(seen) =>
-      person.send(Server.voting.cast(number, Seen.of(seen), choice, :can_be_changed))
+    :may_vote(seen, options) => {
+      option = options.first_where(it => it.choice == choice) else panic("that wasn't offered")
+      Server.voting.cast(number, Seen.of(seen), choice, option.effect)
+    }
     :no_vote(reason) => panic("no vote was offered: {reason}")
   }
 }
 
+pub fn vote(person: TestClient, number: Int, choice: Choice) {
+  expect person.send(voting_call(person, number, choice)) is :saved
+}
+
 // The call that casts a lab's first vote on motion 1, whatever the page would offer.
-fn first_vote(lab: Str, choice: Choice, told: Effect = :can_be_changed) -> ExportCall<()> {
-  Server.voting.cast(
-    1,
-    Seen.of(LabVote { lab_id: lab_id_of(lab), lab, choice: none }),
-    choice,
-    told,
-  )
+fn first_vote(lab: Str, choice: Choice, told: Effect = :can_be_changed) -> ExportCall<Receipt> {
+  seen = Seen.of(LabVote { lab_id: lab_id_of(lab), lab, choice: none })
+  Server.voting.cast(1, seen, choice, told)
 }
 
 fn first_motion() -> Summary { signed_in("admin").send(Server.motions.one(1)).summary }
@@ -102,11 +104,21 @@ test "nor for a second lab once a colleague has replaced their vote for the firs
 test "when everyone votes at once, each lab's vote counts once" with scenarios {
   play_with_motion(() => {
     voters = [("al", "Ames"), ("amy", "Ames"), ("abe", "Ames"), ("bo", "Bell"), ("di", "Diaz")].map(
-      ((name, lab)) => (named_person_in(name, lab), first_vote(lab, :yes))
+      ((name, lab)) => (
+        named_person_in(name, lab),
+        first_vote(lab, :yes),
+        first_vote(lab, :yes, :passes),
+      )
     )
     simulate(only: [], () => {
-      replies = tasks.map_index(voters.size, i => voters[i].0.post_call(voters[i].1))
-      expect replies.count(reply => reply.status() == 200) == 3
+      receipts = tasks.map_index(voters.size, i => {
+        (voter, first_try, second_try) = voters[i]
+        receipt = voter.send(first_try) catch _ { return none }
+        if receipt is :saved { return some(receipt) }
+        voter.send(second_try) catch _ { return none }
+      })
+
+      expect receipts.filter_map(it => it) == [Receipt.saved, :saved, :saved]
       expect first_motion().tally == Tally { yes: 3, no: 0, abstain: 0, silent: 1, needed: 3 }
     })
   })
@@ -117,7 +129,7 @@ test "a vote is saved once, even if the server crashes or its disk fails" with s
     (same_call, voting) =
       (person_in("Ames").with_header("idempotency-key", "k1"), first_vote("Ames", :no))
     _ = simulate(() => same_call.post_call(voting))
-    same_call.send(voting)
+    expect same_call.send(voting) is :saved
     expect first_motion().tally == Tally { yes: 0, no: 1, abstain: 0, silent: 3, needed: 3 }
   })
 }

@@ -4,38 +4,33 @@ import icons { Icon }
 import widgets/dialog
 import ../../src/motion { Choice, Effect }
 import ../../src/motions { Summary }
-import ../../src/voting { LabVote, Offer }
+import ../../src/voting { LabVote, Offer, Option }
 
 pub view BallotBox(motion: Summary, offer: Offer) {
   match offer {
-    :may_vote(vote) => <Choices key={motion.number} motion={motion} vote={vote}/>
+    :may_vote(vote, options) => <Choices
+      key={motion.number}
+      motion={motion}
+      vote={vote}
+      options={options}
+    />
     :no_vote(reason) => if motion.outcome is :open { <p class="alert">{reason}</p> }
   }
 }
 
-view Choices(motion: Summary, vote: LabVote) {
+view Choices(motion: Summary, vote: LabVote, options: [Option]) {
   live decision = calls.deciding_on(vote)
 
-  // A handler keeps the parameters that it began with, so it needs a var to see later votes.
-  var latest = motion
-  task follow_the_votes {
-    restart on motion
-
-    @latest = motion
-  }
-
-  // Other labs may vote while the question is open, so it's asked again if the warning has changed.
-  fn confirm_and_cast(choice: Choice) {
-    loop {
-      told = effect_of(@latest, vote, choice)
-      question = "{verb_for(choice)} on behalf of {vote.lab}?"
-      if not await dialog.confirm(question, detail: warning_of(told), accept: "Cast the vote") {
-        return
-      }
-
-      if told == effect_of(@latest, vote, choice) {
-        return await Server.voting.cast(motion.number, @decision.seen, choice, told)
-      }
+  // The page may be behind, so the server has the last word on whether a warning is true.
+  fn confirm_and_cast(option: Option) {
+    asking = "{verb_for(option.choice)} on behalf of {vote.lab}?"
+    var question = copy asking, told = option.effect
+    while await dialog.confirm(question, detail: warning_of(told), accept: "Cast the vote") {
+      receipt = await Server.voting.cast(motion.number, @decision.seen, option.choice, told)
+      :not_cast(effect) = receipt else return
+      told = effect
+      question =
+        "Your vote wasn't cast, because another lab's vote changed what it would do. {asking}"
     }
   }
 
@@ -47,11 +42,12 @@ view Choices(motion: Summary, vote: LabVote) {
       <p>"{terms_of_voting(motion)}"</p>
     </hgroup>
     <div class="choices">
-      for choice in Choice.all key choice {
+      for option in options {
+        choice = option.choice
         <button
           class={choice.name}
           aria-pressed={vote.choice == choice}
-          on.click={if vote.choice != choice { await confirm_and_cast(choice) }}
+          on.click={if vote.choice != choice { await confirm_and_cast(option) }}
         >
           <ChoiceIcon choice={choice}/>"{verb_for(choice)}"
         </button>
@@ -73,21 +69,6 @@ table warning_of(effect: Effect) -> Str {
   :passes         => "This vote passes the motion, and can't be undone."
   :rejects        => "This vote rejects the motion, and can't be undone."
   :only_on_record => "This won't change the result, and can't be undone."
-}
-
-fn effect_of(motion: Summary, vote: LabVote, choice: Choice) -> Effect {
-  if motion.outcome is not :open { return :only_on_record }
-
-  // These leave out the reader's own lab.
-  yes = motion.tally.yes - if vote.choice == some(:yes) { 1 } else { 0 }
-  silent = motion.tally.silent - if vote.choice is none { 1 } else { 0 }
-  if choice is :yes and yes + 1 >= motion.tally.needed {
-    :passes
-  } else if choice is not :yes and yes + silent < motion.tally.needed {
-    :rejects
-  } else {
-    :can_be_changed
-  }
 }
 
 table verb_for(choice: Choice) -> Str {
