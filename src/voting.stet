@@ -67,7 +67,10 @@ export mutation cast(
 
   viewer = db.viewer(user)
   var saved = db.motion(viewer, number)
-  viewer.check_may_vote(saved, tx.now)
+  viewer.check_may_vote(saved, tx.now) catch refusal {
+    fail calls.forbidden("Your vote wasn't cast. {refusal.message}")
+  }
+
   seen.check_unchanged(
     lab_vote(db, viewer, saved),
     message: "Your lab's vote has changed since you saw it. Check it, and vote again if you need to.",

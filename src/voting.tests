@@ -1,7 +1,7 @@
 import calls { Edit, ExportCall }
 import tasks
-import test_tabs { BrowserTab, css }
-import server/scenarios { TestClient, becomes_true, day, hour, minute, wait }
+import test_tabs { BrowserTab, css, role }
+import server/scenarios { TestClient, becomes_true, consistently, day, hour, minute, wait }
 import ./account { signed_in }
 import ./labs { lab_id_of, named_person_in, person_in }
 import ./main { play }
@@ -54,7 +54,7 @@ test "a motion stays with March's labs in April, even under a new plan" with sce
     wait(day * 10)
 
     expect signed_in("cruz").send(first_vote("Cruz", :yes)) fails e
-      and e.message.starts_with("Your lab wasn't seated on the day")
+      and e.message.starts_with("Your vote wasn't cast. Your lab wasn't seated on the day")
     for name in ["bell", "diaz"] { vote(signed_in(name), 1, :yes) }
     expect first_motion().outcome is :open
     vote(signed_in("eng"), 1, :yes)
@@ -71,7 +71,7 @@ test "voting runs to the end of the last day, and then an unopposed motion can l
     vote(bell, 1, :yes)
     wait(minute * 3)
     expect diaz.send(first_vote("Diaz", :yes)) fails e
-      and e.message == "Voting on this motion has closed."
+      and e.message == "Your vote wasn't cast. Voting on this motion has closed."
     expect first_motion().outcome is :lapsed
   })
 }
@@ -203,7 +203,7 @@ test "a tie is rejected, and then no vote can be changed" with scenarios, test_t
 
     seen = Seen.of(LabVote { lab_id: lab_id_of("Eng"), lab: "Eng", choice: :no })
     expect signed_in("eng").send(Server.voting.cast(1, seen, :yes, :can_be_changed)) fails e
-      and e.message.starts_with("This motion has been decided")
+      and e.message.starts_with("Your vote wasn't cast. This motion has been decided")
   })
 }
 
@@ -236,9 +236,11 @@ test "nor does someone who is confirming as the colleague's vote comes in"
   })
 }
 
+fn warning_in(tab: BrowserTab) -> Text { tab.texts(css("dialog p")).join("") }
+
 fn warning_for(tab: BrowserTab, button: Str) -> Text {
   tab.click(button)
-  warning = tab.texts(css("dialog p")).join("")
+  warning = warning_in(tab)
   tab.click("Cancel")
   warning
 }
@@ -280,18 +282,23 @@ test "whatever other labs do meanwhile, a vote does what its last warning said"
   set_time_limit(3m)
   (earlier, meanwhile) = (each(Choice.yes, :no), each(Choice.yes, :no))
   (late_voter, button) = (each("Ames", "Bell"), each("Vote yes", "Vote no"))
+  is_heard = each(true, false)
   play_with_motion(() => {
     _ = (person_in("Ames"), person_in("Bell"))
     vote(signed_in("ames"), 1, earlier)
     diaz = person_in("Diaz").open_tab("/motions/1")
     diaz.click(button)
-    vote(signed_in(late_voter.lower_ascii()), 1, meanwhile)
-    wait(5s)
+    var warning = warning_in(diaz)
+    if not is_heard {
+      diaz.set_network(:late_request(1500ms))
+      diaz.click("Cast the vote")
+    }
 
+    vote(signed_in(late_voter.lower_ascii()), 1, meanwhile)
     was = first_motion().outcome
-    var warning = ""
+    wait(5s)
     while diaz.is_visible("Cast the vote") {
-      warning = diaz.texts(css("dialog p")).join("")
+      warning = warning_in(diaz)
       diaz.click("Cast the vote")
     }
 
@@ -315,8 +322,6 @@ fn confirm_too_late(tab: BrowserTab, meanwhile: fn()) {
   wait(3s)
 }
 
-fn warning_in(tab: BrowserTab) -> Text { tab.texts(css("dialog p")).join("") }
-
 fn says_not_cast(tab: BrowserTab) -> Bool { tab.screen().contains("Your vote wasn't cast") }
 
 test "a vote isn't cast if one that the page hasn't heard of has made it the decider"
@@ -328,9 +333,143 @@ test "a vote isn't cast if one that the page hasn't heard of has made it the dec
     confirm_too_late(diaz, () => vote(ames, 1, :no))
     expect first_motion().outcome is :open
     expect first_motion().tally == Tally { yes: 0, no: 1, abstain: 0, silent: 3, needed: 3 }
-    expect says_not_cast(diaz) and warning_in(diaz).starts_with("This vote rejects the motion")
+    expect diaz.has_text(css("dialog"), "Your vote wasn't cast, because another lab's vote changed")
+    expect warning_in(diaz).starts_with("This vote rejects the motion")
 
     diaz.click("Cast the vote")
     expect first_motion().outcome is :rejected and not says_not_cast(diaz)
+  })
+}
+
+test "a vote that's confirmed again is saved once, and isn't said to have failed if its reply is lost"
+    with scenarios, test_tabs {
+  play_with_motion(() => {
+    vote(person_in("Ames"), 1, :yes)
+    (bell, diaz) = (person_in("Bell"), person_in("Diaz").open_tab("/motions/1"))
+    diaz.click("Vote yes")
+    expect warning_in(diaz).starts_with("Anyone in your lab can change")
+    confirm_too_late(diaz, () => vote(bell, 1, :yes))
+    expect first_motion().tally.yes == 2
+    expect says_not_cast(diaz) and warning_in(diaz).starts_with("This vote passes the motion")
+
+    diaz.set_network(:lost_reply(1))
+    diaz.click("Cast the vote")
+    expect consistently(45s, () => not says_not_cast(diaz))
+    expect first_motion().tally == Tally { yes: 3, no: 0, abstain: 0, silent: 1, needed: 3 }
+    expect diaz.is_visible("Passed") and diaz.count(role(:alert)) == 0
+  })
+}
+
+// Each tab's request is held, so neither has heard of the other's vote when it confirms.
+fn confirm_together(first: BrowserTab, second: BrowserTab) {
+  second.set_network(:late_request(1s))
+  confirm_too_late(first, () => second.click("Cast the vote"))
+}
+
+test "of two votes that would each pass a motion, one does, and the other is asked again"
+    with scenarios, test_tabs {
+  play_with_motion(() => {
+    for lab in ["Ames", "Bell"] { vote(person_in(lab), 1, :yes) }
+    tabs = ["Diaz", "Eng"].map(lab => person_in(lab).open_tab("/motions/1"))
+    for tab in tabs {
+      tab.click("Vote yes")
+      expect warning_in(tab).starts_with("This vote passes the motion")
+    }
+
+    confirm_together(tabs[0], tabs[1])
+    expect first_motion().outcome is :passed and first_motion().tally.yes == 3
+    [other] = tabs.filter(says_not_cast) else panic("exactly one should be asked again")
+    expect warning_in(other).starts_with("This won't change the result")
+    other.click("Cast the vote")
+    expect first_motion().tally.yes == 4
+  })
+}
+
+test "votes that leave each other's warnings true don't get in each other's way"
+    with scenarios, test_tabs {
+  play_with_motion(() => {
+    tabs = ["Ames", "Diaz"].map(lab => person_in(lab).open_tab("/motions/1"))
+    for tab in tabs { tab.click("Vote yes") }
+    confirm_together(tabs[0], tabs[1])
+    expect first_motion().outcome is :open and first_motion().tally.yes == 2
+    expect not tabs.any(tab => says_not_cast(tab) or tab.is_visible("Cast the vote"))
+  })
+}
+
+test "in whatever order votes arrive, just those whose warnings are still true are saved"
+    with scenarios {
+  (have_voted, saved_count): (List<Text>, Int) = each(([], 2), (["Ames", "Bell"], 1))
+  play_with_motion(() => {
+    for lab in have_voted { vote(person_in(lab), 1, :yes) }
+    voters = ["Diaz", "Eng"].map(lab => person_in(lab))
+    votes = voters.map(voter => voting_call(voter, 1, :yes))
+    simulate(only: [], () => {
+      receipts = tasks.map_index(2, at => voters[at].send(votes[at]))
+      expect receipts.count(it => it is :saved) == saved_count
+      expect receipts.count(it => it is :not_cast(:only_on_record)) == 2 - saved_count
+      expect first_motion().tally.yes == have_voted.size + saved_count
+    })
+  })
+}
+
+// The page sends a slow request again after two seconds, and that copy is answered first.
+test "a vote that wasn't cast stays that way, if a copy arrives when its warning is true again"
+    with scenarios, test_tabs {
+  play_with_motion(() => {
+    (ames, diaz) = (person_in("Ames"), person_in("Diaz").open_tab("/motions/1"))
+    diaz.click("Abstain")
+    diaz.set_network(:late_request(20s))
+    diaz.click("Cast the vote")
+    vote(ames, 1, :no)
+    expect becomes_true(10s, () => says_not_cast(diaz))
+    diaz.click("Cancel")
+    expect diaz.has_text(css(".ballot [role=status]"), "Your vote wasn't cast.")
+    vote(ames, 1, :yes)
+    wait(30s)
+    expect first_motion().tally == Tally { yes: 1, no: 0, abstain: 0, silent: 3, needed: 3 }
+  })
+}
+
+test "someone who is asked again doesn't replace a vote that a colleague has cast since"
+    with scenarios, test_tabs {
+  play_with_motion(() => {
+    (ames, dee) = (person_in("Ames"), named_person_in("dee", "Diaz"))
+    diaz = person_in("Diaz").open_tab("/motions/1")
+    diaz.click("Abstain")
+    vote(ames, 1, :no)
+    wait(5s)
+    diaz.set_network(:late_reply(1500ms))
+    diaz.click("Cast the vote")
+    wait(each(0s, 5s))
+    vote(dee, 1, :yes)
+    wait(5s)
+    diaz.click("Cast the vote")
+    expect first_motion().tally == Tally { yes: 1, no: 1, abstain: 0, silent: 2, needed: 3 }
+  })
+}
+
+test "a voter is told that their vote wasn't cast if it's no longer allowed at all"
+    with scenarios, test_tabs {
+  is_withdrawn = each(false, true)
+  play_with_motion(() => {
+    vote(person_in("Ames"), 1, :yes)
+    vote(person_in("Diaz"), 1, :no)
+    (hale, bell, diaz) =
+      (signed_in("hale"), person_in("Bell"), signed_in("diaz").open_tab("/motions/1"))
+    diaz.click("Vote yes")
+    confirm_too_late(diaz, () => if is_withdrawn {
+      hale.send(Server.proposing.withdraw(1))
+    } else {
+      vote(bell, 1, :no)
+    })
+
+    reason = if is_withdrawn {
+      "This motion has been withdrawn."
+    } else {
+      "This motion has been decided"
+    }
+
+    expect diaz.screen().contains("Your vote wasn't cast. {reason}")
+    expect first_motion().tally.yes == 1
   })
 }

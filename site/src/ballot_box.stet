@@ -20,14 +20,18 @@ pub view BallotBox(motion: Summary, offer: Offer) {
 
 view Choices(motion: Summary, vote: LabVote, options: [Option]) {
   live decision = calls.deciding_on(vote)
+  var was_sent_back = false
 
   // The page may be behind, so the server has the last word on whether a warning is true.
   fn confirm_and_cast(option: Option) {
     asking = "{verb_for(option.choice)} on behalf of {vote.lab}?"
+    seen = @decision.seen  // This mustn't take in a colleague's vote that comes with a receipt.
     var question = copy asking, told = option.effect
     while await dialog.confirm(question, detail: warning_of(told), accept: "Cast the vote") {
-      receipt = await Server.voting.cast(motion.number, @decision.seen, option.choice, told)
+      @was_sent_back = false
+      receipt = await Server.voting.cast(motion.number, seen, option.choice, told)
       :not_cast(effect) = receipt else return
+      @was_sent_back = true
       told = effect
       question =
         "Your vote wasn't cast, because another lab's vote changed what it would do. {asking}"
@@ -53,6 +57,11 @@ view Choices(motion: Summary, vote: LabVote, options: [Option]) {
         </button>
       }
     </div>
+
+    // Without this, a screen reader would be told "Done" for any receipt.
+    <p class="sr-only" role="status">
+      if @was_sent_back { "Your vote wasn't cast." }
+    </p>
   </div>
 }
 
