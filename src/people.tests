@@ -1,11 +1,13 @@
 import test_tabs { css }
 import server/scenarios { TestClient, anonymous, becomes_true, checkpoint }
 import ./account { joined, mailed_code, signed_in }
-import ./labs { add_lab }
+import ./comments
+import ./labs { add_lab, lab_id_of, named_person_in }
 import ./main { play }
 import ./people
 import ./reset
 import ./roles { Role }
+import ./voting { play_with_motion, vote }
 
 // Returns someone whom the admin has invited, and their account's id.
 pub fn invited(name: Str, role: Role = :member, lab_id: Text? = none) -> (TestClient, Text) {
@@ -103,5 +105,32 @@ test "someone who is disabled is no longer listed in their lab" with scenarios {
     (_, ann_id) = invited("ann", lab_id: add_lab(admin, "Ames"))
     admin.send(Server.people.set_disabled(ann_id, true))
     expect admin.send(Server.labs.list())[0].people == ""
+  })
+}
+
+// ## Names
+
+// Ann is in Ames, and has voted no on motion 1 and commented. The scene is given her and her id.
+fn play_with_ann(scene: fn(TestClient, Text)) {
+  play_with_motion(() => {
+    (ann, ann_id) = invited("Ann", lab_id: lab_id_of("Ames"))
+    vote(ann, 1, :no)
+    ann.send(Server.comments.add(1, "I'm against it."))
+    scene(ann, ann_id)
+  })
+}
+
+// Reads the names beside her vote and her comment.
+fn anns_signatures() -> List<Text> {
+  tab = signed_in("hale").open_tab("/motions/1")
+  tab.texts(css(".roll-call small")) + tab.texts(css(".byline strong"))
+}
+
+test "a member can't put her vote and her comment under a colleague's name"
+    with scenarios, test_tabs {
+  play_with_ann((ann, _) => {
+    _ = named_person_in("Bob", "Ames")
+    _ = ann.post("/_calls/account/rename", `{"name":{"was":"Ann","now":"Bob"}}`)
+    expect anns_signatures() == ["Ann, Mar 1", "Ann"]
   })
 }
