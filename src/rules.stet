@@ -107,8 +107,10 @@ pub State is saved_state.Stored {
     )
     proved require kept_limits
 
-    kept_names =
-      tx.keeps_rule("only a manager can set someone else's name", names_are_own(before, after, tx))
+    kept_names = tx.keeps_rule(
+      "a name is chosen on joining, and then only a manager changes it",
+      names_are_managed(before, after, tx),
+    )
     proved require kept_names
 
     kept_mail =
@@ -168,9 +170,12 @@ fn places_are_managed(before: State, after: State, tx: Tx) -> Bool {
   })
 }
 
-fn names_are_own(before: State, after: State, tx: Tx) -> Bool {
+fn names_are_managed(before: State, after: State, tx: Tx) -> Bool {
   roles.is_manager(tx.role)
-    or after.names.all_changes(before.names, (user_id, _, _) => user_id == tx.user_id)
+    or after.names.all_changes(
+      before.names,
+      (user_id, old_name, _) => old_name is none and user_id == tx.user_id,
+    )
 }
 
 fn mail_is_own(before: State, after: State, tx: Tx) -> Bool {

@@ -62,9 +62,17 @@ fn is_allowed(user_id: Str, before: State = sample_state(), make_edit: fn(edit S
   broken_rule(user_id, before, make_edit) is none
 }
 
-test "only a manager can set someone else's name" {
+test "a name is chosen on joining, and then only a manager changes it" {
   expect is_allowed(each("ann", "mo"), db => db.names.put("ann", "Ann"))
   expect not is_allowed("bo", db => db.names.put("ann", "Ann"))
+
+  var joined = sample_state()
+  joined.names.put("ann", "Ann")
+  expect is_allowed("mo", joined, db => db.names.put("ann", "Bo"))
+  for member in ["ann", "bo"] {
+    expect not is_allowed(member, joined, db => db.names.put("ann", "Bo"))
+    expect not is_allowed(member, joined, db => db.names.remove("ann"))
+  }
 }
 
 test "only a manager changes a lab, and none is deleted" {
