@@ -15,9 +15,10 @@ Those about time take the server's clock on trust.
 | Vote | no | no | if the lab holds one of the motion's seats | the same |
 | Withdraw a motion | no | no | their own lab's | the same |
 | Add labs, place people, plan seats, change settings | no | no | no | yes |
+| Change a name | no | no | no | their own, and that of anyone they may disable |
 | See email addresses | no | no | no | yes |
 
-Only an admin gives out roles.
+Only an admin gives out roles. A manager may disable a member, and an admin anyone but themselves.
 
 ### Seats
 - Within a group, every lab is seated equally often over a full rotation.
@@ -58,6 +59,8 @@ Only an admin gives out roles.
 - Comments stay open after a motion closes.
 - One person can open 20 motions in a day, counting any that are withdrawn, and write 100 comments, not counting any that they delete. The day for comments is UTC's.
 - A motion's screen shows the newest 100 comments, and the earlier ones on request.
+- Someone who joins by themselves chooses their name, and someone who is invited has the one in their invitation. After that it's changed only on the People screen, and the new name shows on their past votes, motions and comments.
+- A name has up to 100 characters and isn't blank. Two people may share one.
 - Inviting someone again before they've accepted sends a new link, and gives them the name, lab and role that are in the form.
 - Disabling someone's account takes them out of their lab, and they can't be put in one until it's enabled. Their votes and comments stay.
 - No two labs have the same name, whatever its case.

@@ -8,7 +8,7 @@ A web app for the labs that share a magnetic resonance scanner. There are more l
 
 Open http://127.0.0.1:8081 and sign in with those. The overview leads you through setting up: add the labs, publish a seat plan, and invite each lab's people. People can also join by themselves, and see nothing until a manager puts them in a lab. Mail is printed in the terminal. It needs Node 22.15 or later.
 
-A manager runs the labs, the seats and the settings. An admin also gives roles, and can demote or disable any other admin. Managers are trusted: they decide who speaks for each lab.
+A manager runs the labs, the seats and the settings. An admin also gives roles, and can demote or disable any other admin. Managers are trusted: they decide who speaks for each lab, and under what name.
 
 ## What's proved
 `stet prove` shows these for every input. A lab is "seated" in a month if a motion that's opened then gives it a vote.
@@ -31,13 +31,14 @@ A manager runs the labs, the seats and the settings. An admin also gives roles, 
 - A motion opens with that day's seats, of which there's at least one. It has no votes, isn't withdrawn, and closes at the end of the voting period's last day. Its seats, wording and deadline never change, and it's never deleted.
 - A vote is cast only by someone in that lab, before the deadline, and not by someone who has voted on the motion for another lab. It carries the time at which it was cast.
 - No vote or withdrawal changes a result, and no vote is changed once there is one. Only someone who is in its own lab at the time withdraws a motion.
-- Only a manager changes the labs, who is in them, the settings, the plan or someone else's name. Nobody turns another's mail on or off.
+- Only a manager changes the labs, who is in them, the settings, the plan or an existing account's name. Nobody turns another's mail on or off.
 - Only a manager or someone in a lab comments. A motion or a comment is saved under its writer's own account, and nobody deletes another's comment.
 - No account has more than 20 motions or 100 comments from one day.
 
 **What the server is sent, and sends back** (the claims on its exports, and src/privacy.stet):
 - If a motion or a vote is accepted, what's saved is the wording or the choice that was sent. A vote or a withdrawal changes the motion that it names, and no other.
 - A vote is sent with the warning that its voter confirmed, and is saved only if that's true of what it does. It's sent back for another warning only if that one is false, and then nothing is saved. That the page sends the warning that it showed is only tested.
+- A rename changes the one name that it's for. A manager who isn't an admin can't rename another manager or an admin by it.
 - The calendar, the overview and the labs list mark exactly the labs that are seated. The labs list has every lab, with its first turn from this month on. If it gives none, the lab has none to come.
 - The list of motions leaves none out. Whoever is sent a motion gets its own result and counts of votes, and its real deadline by the facility's clocks.
 - The function that picks a mail's reader picks exactly those who are in a lab, have accepted their invitation, aren't disabled and want mail.
@@ -47,7 +48,7 @@ A manager runs the labs, the seats and the settings. An admin also gives roles, 
 - They take on trust the store's own code, sign-in and the time zone data, and say nothing of a call that panics.
 - They're about the changes that this build makes, and not rows that another saved.
 - They take the time from the machine. If its clock is set back past a deadline or the first of a month, a lapsed motion is open again, and that month's plan can be changed.
-- They're about accounts, and not people. Anyone can take a colleague's name, and a manager can put any account in any lab, including their own.
+- They're about accounts, and not people. Two people can share a name, and a manager can rename an account or put it in any lab, including their own.
 - They end at the labs' ids in a reply. The names beside those, and all that the page draws, are only tested.
 
 ## What's checked as it runs
@@ -57,7 +58,7 @@ A change that fails one of these isn't saved.
 - No two labs have the same name.
 
 ## What's only tested
-- That an allowed query is answered, that an allowed plan, motion, vote or withdrawal is accepted, and that a published plan has the groups and seats that were chosen. src/agreement.tests takes random steps over many months, and compares the server with a plain model of NOTES.md.
+- That an allowed query is answered, that an allowed plan, motion, vote, withdrawal or rename is accepted, and that a published plan has the groups and seats that were chosen. src/agreement.tests takes random steps over many months, and compares the server with a plain model of NOTES.md.
 - That a vote or a motion is saved only once, through races, lost replies and crashes.
 - That a plan's preview matches what's published, and the next turn that the overview gives.
 - Finding the facility's date. No zone's clocks turn the date back, or close a new motion, from 2027 to 2056.

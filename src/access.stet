@@ -49,6 +49,16 @@ pub fn State.people_in(self, _viewer: Viewer, lab_id: Str) -> List<Text> {
   @lab_ids.all().to_list().filter(((_, id)) => id == lab_id).map(((user_id, _)) => user_id)
 }
 
+// Whether they may disable this account or, if they're an admin, change its role.
+pub fn may_manage(staff: Staff, member: members.Member) -> Bool {
+  member.role < staff.role
+    or (member.role == staff.role and staff.role >= Role.admin.rank() and member.id != staff.id)
+}
+
+pub fn may_rename(staff: Staff, member: members.Member) -> Bool {
+  member.id == staff.id or may_manage(staff, member)
+}
+
 // ## Labs
 
 // By id, in the order that they were added.

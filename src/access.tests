@@ -69,7 +69,7 @@ const only_for_managers = """
 
 const only_for_admins = """
   /_calls/people/* except /_calls/people/list /_calls/people/invite /_calls/people/withdraw
-  /_calls/people/set_disabled /_calls/people/set_lab
+  /_calls/people/set_disabled /_calls/people/set_lab /_calls/people/rename
   """
 
 // Someone who isn't in a lab yet may only look after their own account and session.

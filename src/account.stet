@@ -1,5 +1,5 @@
 // Joining, signing in, and a user's own account.
-import calls { Edit }
+import calls
 import server/backend { Now, Password, Session, User }
 import ../share/joining { anyone_may_join }
 import ./account_mail
@@ -22,12 +22,6 @@ export query me(user: User, db: State, now: Now) -> Me {
   }
 }
 
-export mutation rename(user: User, edit db: State, name: Edit<UserName>) -> UserName {
-  new_name = name.over(db.own_name(user))
-  db.put_name(user.id, new_name)
-  new_name
-}
-
 // The page calls this twice: the first call mails a code, and the second brings it. Without that, a
 // stranger could take someone's address, and be given their records by a manager who goes by it.
 // The function that's passed last runs in the transaction that adds the user. It can refuse them or
@@ -44,7 +38,7 @@ export mutation join(
   if not anyone_may_join { fail calls.forbidden("You need an invitation to join.") }
   account_mail.check_can_send()
   backend.sign_up_with_code(edit session, email, password, code, database, (draft, user) => {
-    draft.state.put_name(user.id, name)
+    draft.state.add_name(user.id, name)
   })
 }
 

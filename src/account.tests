@@ -1,5 +1,5 @@
 // Scenes get their users from `joined`, `signed_in` and `join_by_form`, and from people.tests.
-import test_tabs { BrowserTab, css, open_tab }
+import test_tabs { BrowserTab, css, open_tab, role }
 import server/scenarios {
   Checkpoint, Reply, TestClient, anonymous, as_user, becomes_true, checkpoint, last_as_reply,
 }
@@ -81,11 +81,26 @@ test "nobody joins without the code that was mailed to their address" with scena
   })
 }
 
+test "joining again doesn't change an account's name" with scenarios {
+  play(() => {
+    since = checkpoint()
+    ann = joined("ann")
+    code = if anyone_may_join { mailed_code("ann", since) } else { "" }
+    _ = each(copy ann, anonymous())
+      .post_call(Server.account.join("bob", "ann@example.com", "a-password", code))
+    expect ann.send(Server.account.me()).name == "ann"
+  })
+}
+
 test "the first admin gives themselves a real name" with scenarios, test_tabs {
   play(() => {
     tab = signed_in("admin").open_tab("/account")
-    tab.type("Your name", "Mo Reyes")
-    tab.click("Change name")
+    tab.click("People screen")
+    tab.click("More for admin@example.com")
+    expect tab.texts(role(:menuitem)) == ["Rename"]
+    tab.click("Rename")
+    tab.type("Name", "Mo Reyes")
+    tab.click("Save")
     expect tab.texts(css(".me strong")) == ["Mo Reyes"]
   })
 }

@@ -1,6 +1,6 @@
 // What managers and admins do to other people's accounts. Each can change those of a lower rank,
-// and admins can also demote or disable each other. Nobody can change their own, so an admin is
-// always left.
+// and admins can also demote or disable each other. Nobody can demote or disable themselves, so
+// an admin is always left.
 //
 // Nothing here sets a password or an address, since whoever can do that can sign in as anyone, and
 // read what's private to them. People choose their own passwords, by a link that's mailed to them.
@@ -40,6 +40,7 @@ pub data Person {
   standing: Standing,
   is_invited: Bool,
   may_change: Bool,
+  may_rename: Bool,
 }
 
 pub Person is fields.Fields
@@ -58,10 +59,8 @@ export query list(staff: Staff) -> List<Person> {
       role: roles.with_rank(member.role),
       standing: standing_of(member, lab_id),
       is_invited: member.invited,
-      may_change: member.role < staff.role
-        or (member.role == staff.role
-          and staff.role >= Role.admin.rank()
-          and member.id != staff.id),
+      may_change: state.may_manage(staff, member),
+      may_rename: state.may_rename(staff, member),
     }
   })
 }
@@ -70,6 +69,38 @@ fn standing_of(member: members.Member, lab_id: Text?) -> Standing {
   if member.disabled { return :disabled }
   if member.invited { return :invited }
   if lab_id is none and not roles.is_manager(member.role) { :waiting } else { :active }
+}
+
+// A name is looked up whenever it's shown, so the new one appears on all that the person has done.
+export mutation rename(
+  staff: Staff,
+  edit db: State,
+  edit tx: Tx,
+  id: Text,
+  name: Edit<UserName>,
+) -> UserName {
+  // Only an admin renames an equal, and nobody renames someone above them.
+  claim if succeeds and id != staff.id {
+    tx.members.get(id) is some(renamed)
+      and (renamed.role < staff.role or renamed.role == staff.role >= Role.admin.rank())
+  }
+
+  // Nobody else's name changes.
+  claim if succeeds { db.saved_name(id) == result }
+  claim every other: Text {
+    other == id or db.saved_name(other) == (old db).saved_name(other)
+  }
+
+  member = tx.members.get(id) else fail calls.not_found("That person no longer has an account.")
+  if not state.may_rename(staff, member) {
+    fail calls.forbidden("Only an admin can rename another manager or an admin.")
+  }
+
+  saved =
+    UserName.of(db.name_of(db.manager(staff), id)) else panic("every account is saved with a name")
+  chosen = name.over(saved)
+  db.put_name(id, chosen)
+  chosen
 }
 
 // A manager may place anyone, including themselves, since they may also work in a lab.

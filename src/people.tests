@@ -1,10 +1,14 @@
+import json
+import tasks
 import test_tabs { css }
 import server/scenarios { TestClient, anonymous, becomes_true, checkpoint }
 import ./account { joined, mailed_code, signed_in }
 import ./comments
 import ./labs { add_lab, lab_id_of, named_person_in }
 import ./main { play }
+import ./motions
 import ./people
+import ./proposing { propose }
 import ./reset
 import ./roles { Role }
 import ./voting { play_with_motion, vote }
@@ -128,9 +132,93 @@ fn anns_signatures() -> List<Text> {
 
 test "a member can't put her vote and her comment under a colleague's name"
     with scenarios, test_tabs {
-  play_with_ann((ann, _) => {
+  is_in_a_lab = each(true, false)
+  play_with_ann((ann, ann_id) => {
     _ = named_person_in("Bob", "Ames")
-    _ = ann.post("/_calls/account/rename", `{"name":{"was":"Ann","now":"Bob"}}`)
+    if not is_in_a_lab {
+      leaving = Edit.of(some(lab_id_of("Ames")), none)
+      _ = signed_in("admin").send(Server.people.set_lab(ann_id, leaving))
+    }
+
+    tab = ann.open_tab("/account")
+    expect tab.texts(css("main strong")) == ["Ann"]
+      and tab.has_text(css("main"), "A manager can change it.")
+    expect tab.count(css("input:not([type=password]):not([type=checkbox])")) == 0
+
+    old_call = ann.post("/_calls/account/rename", `{"name":{"was":"Ann","now":"Bob"}}`)
+    expect old_call.status() == 400 and old_call.text_at("kind") == "out_of_date"
+    expect ann.send(Server.people.rename(ann_id, Edit.of("Ann", "Bob"))) fails e
+      and e.kind is :forbidden
     expect anns_signatures() == ["Ann, Mar 1", "Ann"]
+  })
+}
+
+test "a manager renames someone, which shows on all that they've done" with scenarios, test_tabs {
+  play_with_ann((ann, _) => {
+    _ = propose(ann, "Longer slots")
+    office = invited("mo", :manager).0.open_tab("/people")
+    expect not office.is_visible("More for admin@example.com")
+    office.click("More for ann@example.com")
+    office.click("Rename")
+    for unfit in [" ", "a".repeat(101)] {
+      office.type("Name", unfit)
+      office.click("Save")
+      expect office.is_visible("Enter a name of up to 100 characters.")
+    }
+
+    office.type("Name", "Ann Reyes")
+    office.click("Save")
+    expect anns_signatures() == ["Ann Reyes, Mar 1", "Ann Reyes"]
+    expect ann.send(Server.motions.one(2)).author == "Ann Reyes"
+  })
+}
+
+test "a name may be a colleague's, or 100 characters, but not blank or longer" with scenarios {
+  (name, is_fit) = each(
+    ("hale", true),
+    ("é".repeat(100), true),
+    ("", false),
+    (" ", false),
+    ("é".repeat(101), false),
+  )
+  play_with_ann((ann, ann_id) => {
+    body = json.fill(`{"id": ?, "name": {"was": "Ann", "now": ?}}`, ann_id, name)
+    expect signed_in("admin").post("/_calls/people/rename", body).status()
+      == if is_fit { 200 } else { 400 }
+    expect ann.send(Server.account.me()).name == if is_fit { name } else { "Ann" }
+  })
+}
+
+test "a manager or an admin renames themselves and those that they may disable, and nobody else"
+    with scenarios {
+  (own_role, other_role) = (each(Role.manager, :admin), each(Role.member, :manager, :admin))
+  play(() => {
+    ((mo, mo_id), (_, ann_id)) = (invited("mo", own_role), invited("ann", other_role))
+    expect mo.send(Server.people.rename(mo_id, Edit.of("mo", "Mo Reyes"))) == "Mo Reyes"
+
+    renaming = mo.post_call(Server.people.rename(ann_id, Edit.of("ann", "Ann Reyes")))
+    disabling = mo.post_call(Server.people.set_disabled(ann_id, true))
+    is_allowed = own_role is :admin or other_role is :member
+    expect renaming.status() == disabling.status() == if is_allowed { 200 } else { 403 }
+    listed = mo.send(Server.people.list())
+      .first_where(it => it.id == ann_id)
+      .map(it => (it.name, it.may_rename))
+    expect listed == some((if is_allowed { "Ann Reyes" } else { "ann" }, is_allowed))
+  })
+}
+
+test "if two managers rename someone at once, one of them is told of the other" with scenarios {
+  play(() => {
+    (ann, ann_id) = invited("ann")
+    (managers, names) = ([signed_in("admin"), invited("mo", :manager).0], ["Ann Reyes", "Ann Ito"])
+    simulate(only: [], () => {
+      replies = tasks.map_index(
+        2,
+        at => managers[at].post_call(Server.people.rename(ann_id, Edit.of("ann", names[at]))),
+      )
+      winner = if replies[0].status() == 200 { 0 } else { 1 }
+      expect replies[1 - winner].contains("changed_elsewhere")
+      expect ann.send(Server.account.me()).name == names[winner]
+    })
   })
 }

@@ -88,11 +88,13 @@ pub spec fn State.saved_schedule(self) -> Schedule { @all_plans() }
 pub spec fn State.month_at(self, now: Moment) -> YearMonth { @facility.this_month(now) }
 pub spec fn State.saved_motion(self, number: Int) -> Motion? { @motions.row(number) }
 pub spec fn State.saved_lab(self, id: Str) -> Lab? { @labs.row(id) }
+pub spec fn State.saved_name(self, user_id: Str) -> UserName? { @names.row(user_id) }
 pub spec fn State.saved_lab_id(self, user_id: Str) -> Text? { @lab_ids.row(user_id) }
 
 // ## Writing rows
 
 pub fn State.put_settings(edit self, take settings: Facility) { @facility = settings }
+pub fn State.add_name(edit self, user_id: Str, name: UserName) { @names.insert(user_id, name) }
 pub fn State.put_name(edit self, user_id: Str, name: UserName) { @names.put(user_id, name) }
 pub fn State.put_lab(edit self, id: Str, take lab: Lab) { @labs.put(id, lab) }
 

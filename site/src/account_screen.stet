@@ -1,6 +1,4 @@
 // A user's own account.
-import editing { Draft }
-import widgets/toasts
 import ../../src/account
 import ../../src/notices
 import ./layout { Field, Hinted, Shell }
@@ -11,7 +9,7 @@ view AccountScreen() at "/account" in Shell {
 
   <title>"Your account"</title>
   <h1>"Your account"</h1>
-  <NameForm name={@me.name}/>
+  <OwnName name={@me.name} is_manager={@me.is_manager}/>
   if @me.lab is not none { <MailSwitch is_saved_on={@wants_mail}/> }
   <PasswordForm/>
 }
@@ -34,23 +32,21 @@ view MailSwitch(is_saved_on: Bool) {
   </div>
 }
 
-view NameForm(name: account.UserName) {
-  var draft = Draft.of(name)
-
-  <form
-    class="card short-form"
-    edits={edit @draft}
-    key={1}
-    on.submit={
-      await Server.account.rename(form)
-      toasts.show("Your name has been changed.", kind: :success)
-    }
-  >
-    <Hinted hint="It's shown beside your votes, motions and comments.">
-      <Field label="Your name" value={edit @draft} required autocomplete="name"/>
-    </Hinted>
-    <footer><button>"Change name"</button></footer>
-  </form>
+view OwnName(name: Str, is_manager: Bool) {
+  <div class="card short-form">
+    <div class="two-lines">
+      <small>"Your name"</small>
+      <strong>{name}</strong>
+      <small>
+        "It's shown beside your votes, motions and comments. "
+        if is_manager {
+          "You can change it on the " <a href="/people">"People screen"</a> "."
+        } else {
+          "A manager can change it."
+        }
+      </small>
+    </div>
+  </div>
 }
 
 view PasswordForm() {

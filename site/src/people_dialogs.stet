@@ -1,11 +1,12 @@
-// The manager's forms for inviting someone, and for putting them in a lab.
+// The manager's forms for inviting someone, renaming them and putting them in a lab.
 import editing { Draft }
 import widgets/dialog
 import widgets/toasts
+import ../../src/account { UserName }
 import ../../src/labs { LabRow }
 import ../../src/people { Person }
 import ../../src/roles { Role }
-import ./layout { Field }
+import ./layout { Field, Hinted }
 import ./people_screen { role_label }
 
 pub view Invite(all_labs: [LabRow], is_admin: Bool, on.close) {
@@ -36,6 +37,30 @@ pub view Invite(all_labs: [LabRow], is_admin: Bool, on.close) {
       }
       <footer>
         <button class="primary">"Send invitation"</button>
+        <button type="button" on.click={on.close()}>"Cancel"</button>
+      </footer>
+    </form>
+  </dialog.Dialog>
+}
+
+pub view Rename(person: Person, on.close) {
+  var draft = Draft.of(UserName(person.name))
+
+  <dialog.Dialog class="dialog-form" aria-label="Change a name" on.close={on.close()}>
+    <h2>"Rename {person.name}"</h2>
+    <form
+      edits={edit @draft}
+      key={person.id}
+      on.submit={
+        await Server.people.rename(person.id, form)
+        on.close()
+      }
+    >
+      <Hinted hint="It's shown beside every vote, motion and comment from {person.email}, including past ones.">
+        <Field label="Name" value={edit @draft} required autocomplete="off"/>
+      </Hinted>
+      <footer>
+        <button class="primary">"Save"</button>
         <button type="button" on.click={on.close()}>"Cancel"</button>
       </footer>
     </form>

@@ -8,7 +8,7 @@ import ../../src/labs
 import ../../src/people { Person, Standing }
 import ../../src/roles { Role }
 import ./layout { Shell }
-import ./people_dialogs { ChooseLab, Invite }
+import ./people_dialogs { ChooseLab, Invite, Rename }
 
 view PeopleScreen() at "/people" in Shell {
   live everyone = await Server.people.list()
@@ -25,6 +25,7 @@ view PeopleScreen() at "/people" in Shell {
     data_table.table(@everyone, person => person.id, @columns, default_sort: "standing,name")
   var is_inviting = false
   var placing_id: Text? = none
+  var renaming_id: Text? = none
 
   <title>"People"</title>
   <header>
@@ -52,7 +53,9 @@ view PeopleScreen() at "/people" in Shell {
         </button>
         "role" => "{role_label(person.role)}"
         "standing" => <StandingLabel standing={person.standing}/>
-        else => if person.may_change { <PersonMenu person={person} is_admin={@me.is_admin}/> }
+        else => if person.may_rename {
+          <PersonMenu person={person} is_admin={@me.is_admin} on.rename={@renaming_id = person.id}/>
+        }
       }
     }
   </data_table.DataTable>
@@ -61,6 +64,9 @@ view PeopleScreen() at "/people" in Shell {
   }
   if @everyone.first_where(person => person.id == @placing_id) is some(person) {
     <ChooseLab person={person} all_labs={@all_labs} on.close={@placing_id = none}/>
+  }
+  if @everyone.first_where(person => person.id == @renaming_id) is some(person) {
+    <Rename person={person} on.close={@renaming_id = none}/>
   }
 }
 
@@ -79,23 +85,26 @@ view StandingLabel(standing: Standing) {
   }
 }
 
-view PersonMenu(person: Person, is_admin: Bool) {
+view PersonMenu(person: Person, is_admin: Bool, on.rename) {
   live is_disabled = person.standing is :disabled
 
   <menus.Menu class="ghost icon" aria-label="More for {person.email}">
     view label() { <Icon name={icons.ellipsis}/> }
-    for role in Role.all.filter(it => is_admin and it != person.role) key role {
-      <menus.MenuItem on.click={Server.people.set_role(person.id, role)}>
-        "Make {role.name}"
+    <menus.MenuItem on.click={on.rename()}>"Rename"</menus.MenuItem>
+    if person.may_change {
+      for role in Role.all.filter(it => is_admin and it != person.role) key role {
+        <menus.MenuItem on.click={Server.people.set_role(person.id, role)}>
+          "Make {role.name}"
+        </menus.MenuItem>
+      }
+      <menus.MenuItem on.click={Server.people.set_disabled(person.id, not @is_disabled)}>
+        if @is_disabled { "Enable account" } else { "Disable account" }
       </menus.MenuItem>
-    }
-    <menus.MenuItem on.click={Server.people.set_disabled(person.id, not @is_disabled)}>
-      if @is_disabled { "Enable account" } else { "Disable account" }
-    </menus.MenuItem>
-    if person.is_invited {
-      <menus.MenuItem on.click={Server.people.withdraw(person.id)}>
-        "Withdraw invitation"
-      </menus.MenuItem>
+      if person.is_invited {
+        <menus.MenuItem on.click={Server.people.withdraw(person.id)}>
+          "Withdraw invitation"
+        </menus.MenuItem>
+      }
     }
   </menus.Menu>
 }
