@@ -3,11 +3,13 @@ import tasks
 import test_tabs { css }
 import server/scenarios { TestClient, becomes_true, day, hour, kill, minute, start, wait }
 import ./account { signed_in }
-import ./labs { add_lab, named_person_in, person_in }
+import ./labs { add_lab, lab_id_of, named_person_in, person_in }
 import ./main { play }
 import ./motion { Outcome }
 import ./motions
 import ./overview
+import ./people
+import ./people { id_of }
 import ./plans { Allocation, manager_of_eight_labs, manager_with_plan, publish_plan }
 import ./setup { set_time_zone }
 import ./voting { play_with_motion, vote, voting_call }
@@ -192,6 +194,27 @@ test "a colleague withdraws a motion, which stops a vote, and rewords it"
     tab.visit("/motions")
     expect tab.texts(css("tbody strong")) == ["Quieter hours", "Quiet hours"]
     expect tab.texts(css("tbody .badge")) == ["Open", "Withdrawn"]
+  })
+}
+
+// At 03:00 UTC on March 3, it's still March 2 in Chicago.
+test "a withdrawal is shown under the name of whoever made it, even once they've left the lab"
+    with scenarios, test_tabs {
+  play_with_motion(() => {
+    (admin, fox) = (signed_in("admin"), person_in("Fox"))
+    set_time_zone(admin, "America/Chicago")
+    wait(day + hour * 18)
+    (admin_id, hale_id) = (id_of(admin, "admin"), some(lab_id_of("Hale")))
+    _ = admin.send(Server.people.set_lab(admin_id, Edit.of(none, hale_id)))
+    admin.send(Server.proposing.withdraw(1))
+    _ = admin.send(Server.people.set_lab(admin_id, Edit.of(hale_id, none)))
+
+    tab = fox.open_tab("/motions/1")
+    expect tab.texts(css(".verdict")) == ["Admin withdrew it for Hale on March 2, 2027."]
+    kill()
+    start([])
+    tab.reload()
+    expect tab.texts(css(".verdict")) == ["Admin withdrew it for Hale on March 2, 2027."]
   })
 }
 
