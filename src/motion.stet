@@ -38,8 +38,17 @@ pub fn Seat.has_voter(self, person_id: Str) -> Bool {
   @ballot?.voter_id == person_id or @earlier_voters.has(person_id)
 }
 
-// `seats` has the labs that were seated on the day that it opened.
-pub data Motion { proposal: Proposal, seats: List<Seat>, is_withdrawn: Bool = false }
+// It has no lab, since only the one that proposed a motion can withdraw it.
+pub data Withdrawal { person_id: Text, made_at: Moment }
+
+// `seats` has the labs that were seated on the day that it opened. One that an early release saved
+// as withdrawn has no `withdrawal`, so go by `is_withdrawn` for its result.
+pub data Motion {
+  proposal: Proposal,
+  seats: List<Seat>,
+  is_withdrawn: Bool = false,
+  withdrawal: Withdrawal? = none,
+}
 
 // A motion is rejected once too few seats are left to pass it, and lapses if time runs out first.
 pub type Outcome = open | passed | rejected | lapsed | withdrawn

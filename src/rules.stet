@@ -89,6 +89,12 @@ pub State is saved_state.Stored {
     )
     proved require kept_withdrawals
 
+    kept_signatures = tx.keeps_rule(
+      "a withdrawal is signed and dated as it's made, and that never changes",
+      withdrawals_are_signed(before, after, tx),
+    )
+    proved require kept_signatures
+
     kept_comments = tx.keeps_rule(
       "a comment is in its author's name, and only they can change it",
       comments_are_own(before, after, tx),
@@ -345,4 +351,15 @@ fn withdrawals_are_own(before: State, after: State, tx: Tx) -> Bool {
     motion.is_withdrawn == was.is_withdrawn
       or (was.outcome(tx.now) is :open and before.lab_ids.get(tx.user_id) == was.proposal.lab_id)
   })
+}
+
+fn withdrawals_are_signed(before: State, after: State, tx: Tx) -> Bool {
+  every_opening(before, after, motion => motion.withdrawal is none)
+    and every_edit(before, after, (was, motion) => {
+      if motion.is_withdrawn and not was.is_withdrawn {
+        motion.withdrawal == Withdrawal { person_id: tx.user_id, made_at: tx.now }
+      } else {
+        (motion.is_withdrawn, motion.withdrawal) == (was.is_withdrawn, was.withdrawal)
+      }
+    })
 }

@@ -259,10 +259,53 @@ test "no vote is changed once there's a result, even if the result would stay" {
     == (others is none)
 }
 
+fn signed_by(person_id: Str, made_at: Moment = now()) -> Withdrawal? {
+  Withdrawal { person_id, made_at }
+}
+
+fn withdraw(edit motion: Motion, withdrawal: Withdrawal?) {
+  motion.is_withdrawn = true
+  motion.withdrawal = withdrawal
+}
+
 test "only its own lab withdraws a motion, while it's open" {
-  expect may_edit_motion("ann", motion => motion.is_withdrawn = true)
-  expect not may_edit_motion(each("bo", "mo"), motion => motion.is_withdrawn = true)
-  expect not may_edit_motion("ann", passed_motion(), motion => motion.is_withdrawn = true)
+  outsider = each("bo", "mo")
+  expect may_edit_motion("ann", motion => withdraw(edit motion, signed_by("ann")))
+  expect not may_edit_motion(outsider, motion => withdraw(edit motion, signed_by(outsider)))
+  expect not may_edit_motion(
+    "ann",
+    passed_motion(),
+    motion => withdraw(edit motion, signed_by("ann")),
+  )
+}
+
+test "a withdrawal is signed and dated as it's made, and that never changes" {
+  for wrong in [
+    none,
+    signed_by("bo"),
+    signed_by("ann", now() - 1ms),
+    signed_by("ann", now() + 1ms),
+  ] {
+    expect not may_edit_motion("ann", motion => withdraw(edit motion, wrong))
+  }
+
+  todays = anns_motion(now(), ["diaz", "ames", "bell"])
+  expect not is_allowed("ann", db => db.motions.put(2, Motion {
+    ..todays,
+    withdrawal: signed_by("ann"),
+  }))
+
+  expect not may_edit_motion("ann", motion => motion.withdrawal = signed_by("ann"))
+
+  // Nor is a signature added to a withdrawal that was saved without one.
+  (user_id, saved) = (each("ann", "mo"), each(signed_by("amy", now() - 1h), none))
+  withdrawn = Motion { ..first_motion(), is_withdrawn: true, withdrawal: saved }
+  for other in [none, signed_by(user_id), signed_by("amy")] {
+    expect may_edit_motion(user_id, withdrawn, motion => motion.withdrawal = other)
+      == (other == saved)
+  }
+
+  expect not may_edit_motion(user_id, withdrawn, motion => motion.is_withdrawn = false)
 }
 
 test "a comment is in its author's name, and only they can change it" {
