@@ -35,6 +35,7 @@ Only an admin gives out roles. A manager may disable a member, and an admin anyo
 - Nobody votes after the deadline, or on a withdrawn motion.
 - A saved vote did what its voter was last told that it would do.
 - Once a motion has a result, that result never changes.
+- Every new withdrawal is recorded under the account that made it, with its time, and that record never changes.
 - A motion's wording, proposer and deadline never change, and it's never deleted.
 - A motion or a comment is always saved under its writer's own account, and only its author can delete a comment.
 
@@ -54,6 +55,7 @@ Only an admin gives out roles. A manager may disable a member, and an admin anyo
 - A voter is told that their vote can still be changed, passes the motion, rejects it, or only goes on the record. If another lab's vote has made that false, nothing is saved, and they're told so and asked again under the right warning.
 - A lab can change its vote until there's a result. After that, a seated lab that hasn't voted can still put its vote on the record, until the deadline.
 - A motion can be withdrawn until it has a result. To reword one, withdraw it and propose it again.
+- A withdrawn motion's screen says who withdrew it, for which lab and on which day. Like the roll call, it goes by the person's present name and the facility's present time zone. A withdrawal that was saved with no such record names only the lab.
 - No motion can be opened before there's a seat plan.
 - Everyone in a lab but its author is mailed a new motion. Two days before it closes, the people of each seated lab that hasn't voted get a reminder. Nothing is mailed about a motion that has a result, or to someone who has turned mail off, is disabled or hasn't accepted their invitation.
 - Comments stay open after a motion closes.

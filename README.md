@@ -31,6 +31,7 @@ A manager runs the labs, the seats and the settings. An admin also gives roles, 
 - A motion opens with that day's seats, of which there's at least one. It has no votes, isn't withdrawn, and closes at the end of the voting period's last day. Its seats, wording and deadline never change, and it's never deleted.
 - A vote is cast only by someone in that lab, before the deadline, and not by someone who has voted on the motion for another lab. It carries the time at which it was cast.
 - No vote or withdrawal changes a result, and no vote is changed once there is one. Only someone who is in its own lab at the time withdraws a motion.
+- A new withdrawal is saved under the account that made it, with its time. That record is never changed, and none is added to an older withdrawal.
 - Only a manager changes the labs, who is in them, the settings, the plan or an existing account's name. Nobody turns another's mail on or off.
 - Only a manager or someone in a lab comments. A motion or a comment is saved under its writer's own account, and nobody deletes another's comment.
 - No account has more than 20 motions or 100 comments from one day.
@@ -41,6 +42,7 @@ A manager runs the labs, the seats and the settings. An admin also gives roles, 
 - A rename changes the one name that it's for. A manager who isn't an admin can't rename another manager or an admin by it.
 - The calendar, the overview and the labs list mark exactly the labs that are seated. The labs list has every lab, with its first turn from this month on. If it gives none, the lab has none to come.
 - The list of motions leaves none out. Whoever is sent a motion gets its own result and counts of votes, and its real deadline by the facility's clocks.
+- Whoever opens a motion is sent the name and the facility's day of its withdrawal, if those were saved, and otherwise none.
 - The function that picks a mail's reader picks exactly those who are in a lab, have accepted their invitation, aren't disabled and want mail.
 - Someone who is neither in a lab nor a manager gets the same refusal, whatever is saved, from each of the nine queries that privacy.stet lists.
 
@@ -49,7 +51,7 @@ A manager runs the labs, the seats and the settings. An admin also gives roles, 
 - They're about the changes that this build makes, and not rows that another saved.
 - They take the time from the machine. If its clock is set back past a deadline or the first of a month, a lapsed motion is open again, and that month's plan can be changed.
 - They're about accounts, and not people. Two people can share a name, and a manager can rename an account or put it in any lab, including their own.
-- They end at the labs' ids in a reply. The names beside those, and all that the page draws, are only tested.
+- They end at the labs' ids in a reply. The names beside those, apart from who withdrew a motion, and all that the page draws, are only tested.
 
 ## What's checked as it runs
 A change that fails one of these isn't saved.
@@ -72,7 +74,7 @@ Run the tests with `stet test --thorough --scripts`. A few need Chromium.
 - site/ is the page, which starts in site/src/app.stet.
 - src/model.tests is the plain model. Change it when a rule changes, and don't let it call the server's code.
 - src/tour.tests builds a busy facility, for looking at the screens.
-- After changing a saved type, run `stet accept`.
+- After changing a saved type, run `stet accept`. test/old_store has data from an earlier release, which a test opens.
 
 The page uses Stet's look, data table, dialogs, toasts, menus and combobox. It leaves out extra/sortable on purpose, since the order of a queue isn't the manager's to choose. A person's lab is picked with a plain select and not the combobox, since the list is short. The ring and the vote bars are drawn by hand, since there's no part for charts.
 

@@ -39,11 +39,15 @@ spec fn Summary.is_true_to(self, db: State, now: Moment) -> Bool {
 pub data Vote { choice: Choice, voter: Text, cast_on: time.Date }
 pub data SeatRow { key lab_id: Text, lab: Text, is_mine: Bool, vote: Vote? }
 
+pub data Withdrawn { by: Text, day: time.Date }
+
+// `withdrawn` is also none if the withdrawal was saved with no name or time.
 pub data Details {
   summary: Summary,
   wording: Text,
   author: Text,
   seats: List<SeatRow>,
+  withdrawn: Withdrawn?,
   may_withdraw: Bool,
   may_propose_again: Bool,
 }
@@ -70,6 +74,16 @@ export query one(user: User, db: State, now: Now, number: Int) -> Details {
     result.summary.number == number and result.summary.is_true_to(db, now)
   }
 
+  // Every reader gets the withdrawal that was saved, and none is made up.
+  claim if succeeds {
+    match (db.saved_motion(number)?.withdrawal, result.withdrawn) {
+      (some(withdrawal), some(shown)) => shown.day == db.saved_settings().today(withdrawal.made_at)
+        and shown.by == (db.saved_name(withdrawal.person_id) else "")
+      (none, none) => true
+      else => false
+    }
+  }
+
   viewer = db.viewer(user)
   saved = db.motion(viewer, number)
   Details {
@@ -77,6 +91,10 @@ export query one(user: User, db: State, now: Now, number: Int) -> Details {
     wording: saved.proposal.wording,
     author: db.name_of(viewer, saved.proposal.author_id),
     seats: saved.seats.map(seat => seat_row(db, viewer, seat)),
+    withdrawn: saved.withdrawal.map(withdrawal => Withdrawn {
+      by: db.name_of(viewer, withdrawal.person_id),
+      day: db.settings(viewer).today(withdrawal.made_at),
+    }),
     may_withdraw: viewer.withdrawal_refusal(saved, now) is none,
     may_propose_again: viewer.lab_id is not none
       and saved.outcome(now) is :rejected | :lapsed | :withdrawn,

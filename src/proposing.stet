@@ -2,7 +2,7 @@
 import calls { Seen }
 import time
 import server/backend { Now, Tx, User }
-import ./motion { Motion, Proposal, Seat, Title, Wording }
+import ./motion { Motion, Proposal, Seat, Title, Withdrawal, Wording }
 import ./notices
 import ./state { State, Viewer }
 
@@ -78,7 +78,8 @@ export mutation withdraw(user: User, edit db: State, edit tx: Tx, number: Int) {
   viewer = db.viewer(user)
   saved = db.motion(viewer, number)
   if viewer.withdrawal_refusal(saved, tx.now) is some(reason) { fail calls.forbidden(reason) }
-  db.put_motion(number, Motion { ..saved, is_withdrawn: true })
+  withdrawal = Withdrawal { person_id: viewer.id, made_at: tx.now }
+  db.put_motion(number, Motion { ..saved, is_withdrawn: true, withdrawal })
 }
 
 fn seated_at(db: State, viewer: Viewer, now: Moment) -> List<Text> {

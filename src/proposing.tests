@@ -4,7 +4,7 @@ import test_tabs { css }
 import server/scenarios { TestClient, becomes_true, day, hour, kill, minute, start, wait }
 import ./account { signed_in }
 import ./labs { add_lab, lab_id_of, named_person_in, person_in }
-import ./main { play }
+import ./main { play, play_on }
 import ./motion { Outcome }
 import ./motions
 import ./overview
@@ -182,7 +182,7 @@ test "a colleague withdraws a motion, which stops a vote, and rewords it"
     voter.click("Cast the vote")
     tab.click("Withdraw")
     tab.click("Withdraw it")
-    expect tab.is_visible("Hale withdrew it before it was decided.")
+    expect tab.is_visible("hal withdrew it for Hale on March 1, 2027.")
     wait(15s)
     expect voter.screen().contains("This motion has been withdrawn.")
     expect voter.texts(css(".roll-call .choice")).all(choice => choice == "Not voted")
@@ -215,6 +215,27 @@ test "a withdrawal is shown under the name of whoever made it, even once they've
     start([])
     tab.reload()
     expect tab.texts(css(".verdict")) == ["Admin withdrew it for Hale on March 2, 2027."]
+  })
+}
+
+// These are the files that a scene left on the last build that saved a withdrawal as just a flag.
+// It was `play_with_motion`, in which Hale withdrew motion 1. Don't make them again.
+const old_store_0: [u8] = embed "../test/old_store/state.0"
+const old_store_1: [u8] = embed "../test/old_store/state.1"
+
+test "a motion that was withdrawn before that was recorded names no person or day"
+    with scenarios, test_tabs {
+  play_on([("data/state.0", old_store_0), ("data/state.1", old_store_1)], () => {
+    wait(day * 2)  // Every scene uses the same idempotency keys, so let that one's expire.
+    hale = signed_in("hale")
+    expect hale.send(Server.proposing.withdraw(1)) fails e
+      and e.message == "This motion is no longer open."
+    hale.send(Server.proposing.withdraw(propose(hale, "Quieter hours")))
+
+    tab = hale.open_tab("/motions/1")
+    expect tab.texts(css(".verdict")) == ["Hale withdrew it before it was decided."]
+    tab.visit("/motions/2")
+    expect tab.texts(css(".verdict")) == ["hale withdrew it for Hale on March 3, 2027."]
   })
 }
 

@@ -1,7 +1,7 @@
 // How a motion's standing is drawn, wherever it's shown.
 import locale
 import ../../src/motion { Outcome }
-import ../../src/motions { Summary, Tally }
+import ../../src/motions { Summary, Tally, Withdrawn }
 
 pub view OutcomeBadge(outcome: Outcome) {
   match outcome {
@@ -46,7 +46,7 @@ pub fn describe_tally(tally: Tally) -> Text {
 }
 
 // Says where a motion stands, and why.
-pub fn verdict(motion: Summary) -> Text {
+pub fn verdict(motion: Summary, withdrawn: Withdrawn?) -> Text {
   tally = motion.tally
   majority = "{tally.needed} of its {seat_count(tally).with_noun("seat", "seats")}"
   match motion.outcome {
@@ -54,7 +54,11 @@ pub fn verdict(motion: Summary) -> Text {
     :passed => "It needed a yes from {majority}, and got {tally.yes}."
     :rejected => "It needed a yes from {majority}, and too few were left to give it that."
     :lapsed => "It needed a yes from {majority}, and had {tally.yes} when time ran out."
-    :withdrawn => "{motion.lab} withdrew it before it was decided."
+    :withdrawn => match withdrawn {
+      some(record) =>
+        "{record.by} withdrew it for {motion.lab} on {locale.date(record.day, :long)}."
+      none => "{motion.lab} withdrew it before it was decided."
+    }
   }
 }
 

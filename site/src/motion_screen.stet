@@ -76,7 +76,7 @@ view Standing(motion: Details) {
     </div>
     <TallyBar tally={@summary.tally} is_large={true}/>
     <p class="verdict">
-      {motion_parts.verdict(@summary)}
+      {motion_parts.verdict(@summary, motion.withdrawn)}
       if @summary.outcome is :open { " {motion_parts.deadline_of(@summary)}." }
     </p>
     <ul class="list roll-call" aria-label="Roll call">
