@@ -52,7 +52,7 @@ fn World.set_up(seed: u32) -> World {
 
 fn World.take_step(edit self) {
   who = @rng.below(@people.size)
-  match @rng.below(32) {
+  match @rng.below(34) {
     0..=4 => @publish()
     5 => @cancel_change()
     6..=8 => @propose(who)
@@ -63,6 +63,7 @@ fn World.take_step(edit self) {
       kill()
       start([])
     }
+    17 | 18 => @rename(who)
     else => @vote(who)
   }
 }
@@ -120,8 +121,8 @@ fn World.pick_motion(edit self) -> Int? {
 
 fn World.withdraw(edit self, who: Int) {
   number = @pick_motion() else return
-  person = @people[who]
-  expect @model.motions[number - 1].withdraw(person.lab)
+  (person, today) = (@people[who], @model.today)
+  expect @model.motions[number - 1].withdraw(person.name, person.lab, today)
     == is_accepted(() => person.client.send(Server.proposing.withdraw(number)))
 }
 
@@ -159,6 +160,16 @@ fn World.move_to_a_lab(edit self, who: Int) {
   moving = Edit.of(some(lab_id_of(person.lab)), some(lab_id_of(lab)))
   _ = @manager.send(Server.people.set_lab(person.id, moving))
   person.lab = lab
+}
+
+// The new name is one that somebody began with, so it's often shared.
+fn World.rename(edit self, who: Int) {
+  (name, is_by_manager) = (names[@rng.below(names.size)], @rng.below(2) == 0)
+  person = @people[who]
+  caller = if is_by_manager { @manager } else { person.client }
+  renaming = Server.people.rename(person.id, Edit.of(@model.name_of(person.name), name))
+  expect @model.rename(is_by_manager, person.name, name)
+    == is_accepted(() => _ = caller.send(renaming))
 }
 
 // Fourteen days reach a motion's last day, and one more passes it.
@@ -199,8 +210,10 @@ fn World.compare_motions(self) {
   outcomes = @manager.send(Server.motions.list()).map(summary => summary.outcome).reversed()
   expect outcomes == @model.motions.map(motion => motion.outcome)
   for at, motion in @model.motions {
-    expect @manager.send(Server.motions.one(at + 1)).seats
-        .map(seat => (seat.lab, seat.vote?.choice))
+    shown = @manager.send(Server.motions.one(at + 1))
+    expect shown.seats.map(seat => (seat.lab, seat.vote?.choice))
       == motion.seated.map(lab => (lab, motion.votes.get(lab)))
+    expect shown.withdrawn.map(it => (it.by, it.day))
+      == motion.withdrawn.map(((person, withdrawn_on)) => (@model.name_of(person), withdrawn_on))
   }
 }

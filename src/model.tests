@@ -14,6 +14,7 @@ pub data ModelMotion {
   outcome: Outcome = :open,
   votes: Map<Text, Choice> = Map(),    // by lab
   voted_for: Map<Text, Text> = Map(),  // by person
+  withdrawn: (Text, time.Date)? = none,
 }
 
 // `standing` has the queues as they are now, and `chosen` what the manager last published.
@@ -25,6 +26,7 @@ pub data Model {
   is_setting_up: Bool = true,
   past_seats: List<List<Text>> = [],
   motions: List<ModelMotion> = [],
+  new_names: Map<Text, Text> = Map(),  // by person
 }
 
 // ## Seats
@@ -88,6 +90,16 @@ pub fn Model.publish(edit self, lines: Lines) -> Bool {
 
 pub fn Model.cancel_change(edit self) -> Bool { @waiting.take() is not none }
 
+// ## Names
+
+pub fn Model.name_of(self, person: Str) -> Text { @new_names.get(person) else person }
+
+// None of the model's people is a manager, so the manager may rename them all.
+pub fn Model.rename(edit self, is_by_manager: Bool, person: Str, name: Str) -> Bool {
+  if is_by_manager { @new_names[person] = name }
+  is_by_manager
+}
+
 // ## Motions
 
 pub fn Model.propose(edit self, lab: Str) -> Bool {
@@ -126,9 +138,10 @@ fn ModelMotion.record_vote(edit self, person: Str, lab: Str, choice: Choice) -> 
   true
 }
 
-pub fn ModelMotion.withdraw(edit self, lab: Str) -> Bool {
+pub fn ModelMotion.withdraw(edit self, person: Str, lab: Str, today: time.Date) -> Bool {
   if lab != @proposer or @outcome is not :open { return false }
   @outcome = :withdrawn
+  @withdrawn = (person, today)
   true
 }
 

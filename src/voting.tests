@@ -113,9 +113,13 @@ test "when everyone votes at once, each lab's vote counts once" with scenarios {
     simulate(only: [], () => {
       receipts = tasks.map_index(voters.size, i => {
         (voter, first_try, second_try) = voters[i]
-        receipt = voter.send(first_try) catch _ { return none }
-        if receipt is :saved { return some(receipt) }
-        voter.send(second_try) catch _ { return none }
+        {
+          receipt = voter.send(first_try)
+          some(if receipt is :saved { receipt } else { voter.send(second_try) })
+        } catch refusal {
+          expect refusal.kind is :forbidden or refusal.code == "changed_elsewhere"
+          none
+        }
       })
 
       expect receipts.filter_map(it => it) == [Receipt.saved, :saved, :saved]
