@@ -10,6 +10,8 @@ import ./comments
 import ./labs { add_lab, named_person_in }
 import ./main { play }
 import ./motion { Choice }
+import ./people
+import ./people { id_of }
 import ./plans { publish_plan }
 import ./proposing { propose }
 import ./setup { Settings }
@@ -92,10 +94,13 @@ fn play_busy_facility(scene: fn()) {
 test "no screen is wider than a phone" with scenarios, test_tabs {
   set_time_limit(3m)
   play_busy_facility(() => {
-    _ = propose(signed_in("nadia"), "W".repeat(120))
-    (member, manager) = (signed_in("nadia").open_tab("/"), signed_in("admin").open_tab("/"))
+    (nadia, admin) = (signed_in("nadia"), signed_in("admin"))
+    _ = propose(nadia, "W".repeat(120))
+    nadia.send(Server.proposing.withdraw(propose(nadia, "Withdrawn")))
+    _ = admin.send(Server.people.rename(id_of(admin, "nadia"), Edit.of("Nadia", "W".repeat(100))))
+    (member, manager) = (nadia.open_tab("/"), admin.open_tab("/"))
     for (tab, paths) in [
-      (member, "/ /motions /motions/5 /motions/6 /propose /calendar /labs"),
+      (member, "/ /motions /motions/5 /motions/6 /motions/7 /propose /calendar /labs /account"),
       (manager, "/ /plan /people /settings"),
     ] {
       tab.resize(390, 800)
