@@ -39,10 +39,10 @@ A manager runs the labs, the seats and the settings. An admin also gives roles, 
 **What the server is sent, and sends back** (the claims on its exports, and src/privacy.stet):
 - If a motion or a vote is accepted, what's saved is the wording or the choice that was sent. A vote or a withdrawal changes the motion that it names, and no other.
 - A vote is sent with the warning that its voter confirmed, and is saved only if that's true of what it does. It's sent back for another warning only if that one is false, and then nothing is saved. That the page sends the warning that it showed is only tested.
-- A rename changes the one name that it's for. A manager who isn't an admin can't rename another manager or an admin by it.
+- Rename changes the one name that it's for, and refuses a manager who tries it on another manager or an admin.
 - The calendar, the overview and the labs list mark exactly the labs that are seated. The labs list has every lab, with its first turn from this month on. If it gives none, the lab has none to come.
 - The list of motions leaves none out. Whoever is sent a motion gets its own result and counts of votes, and its real deadline by the facility's clocks.
-- Whoever opens a motion is sent the name and the facility's day of its withdrawal, if those were saved, and otherwise none.
+- Everyone who reads a withdrawn motion is sent who withdrew it and on which of the facility's days. If that wasn't saved, none is made up.
 - The function that picks a mail's reader picks exactly those who are in a lab, have accepted their invitation, aren't disabled and want mail.
 - Someone who is neither in a lab nor a manager gets the same refusal, whatever is saved, from each of the nine queries that privacy.stet lists.
 
@@ -61,7 +61,8 @@ A change that fails one of these isn't saved.
 
 ## What's only tested
 - That an allowed query is answered, that an allowed plan, motion, vote, withdrawal or rename is accepted, and that a published plan has the groups and seats that were chosen. src/agreement.tests takes random steps over many months, and compares the server with a plain model of NOTES.md.
-- That a vote or a motion is saved only once, through races, lost replies and crashes.
+- That a vote or a motion is saved only once, through races, lost replies and crashes, and that a vote which was sent back isn't saved by a late copy of its request.
+- That the first warning which a voter is offered is true of the votes so far.
 - That a plan's preview matches what's published, and the next turn that the overview gives.
 - Finding the facility's date. No zone's clocks turn the date back, or close a new motion, from 2027 to 2056.
 - That visitors are refused, that an outsider learns nothing from any other export, and that only managers see email addresses. The tables are private, and a query gets the facility's rows through a `Viewer`.

@@ -431,6 +431,10 @@ test "a vote that wasn't cast stays that way, if a copy arrives when its warning
     vote(ames, 1, :yes)
     wait(30s)
     expect first_motion().tally == Tally { yes: 1, no: 0, abstain: 0, silent: 3, needed: 3 }
+
+    // The same vote under the same warning is a new request if it's confirmed afresh.
+    vote_in(diaz, "Abstain")
+    expect first_motion().tally.abstain == 1 and not says_not_cast(diaz)
   })
 }
 
