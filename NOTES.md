@@ -1,7 +1,7 @@
 # Notes
 
 ## Open questions
-There are none.
+- Is an extra day of discussion right when the clocks go forward? With a period of one day, a motion that's opened in the last hour before a 23-hour day would reach its vote in under 24 hours, and its wording must have stood for 24. So that motion gets one more day of discussion, and then the whole voting period. The proposal form shows the later dates.
 
 ## Rules that always hold
 Those about time take the server's clock on trust.
@@ -9,11 +9,12 @@ Those about time take the server's clock on trust.
 ### Who may see and do what
 | | Visitor | Newcomer, in no lab | Someone in a lab | Manager or admin |
 |-|-|-|-|-|
-| See labs, seats, motions, votes and comments | no | no | yes | yes |
+| See labs, seats, motions, versions, amendments, votes and comments | no | no | yes | yes |
 | Comment | no | no | yes | yes |
 | Propose a motion | no | no | yes | only if they're in a lab |
 | Vote | no | no | if the lab holds one of the motion's seats | the same |
-| Withdraw a motion | no | no | their own lab's | the same |
+| Withdraw or revise a motion, or answer an amendment to it | no | no | their own lab's | the same |
+| Offer an amendment | no | no | to another lab's motion | the same |
 | Add labs, place people, plan seats, change settings | no | no | no | yes |
 | Change a name | no | no | no | their own, and that of anyone they may disable |
 | See email addresses | no | no | no | yes |
@@ -32,12 +33,16 @@ Only an admin gives out roles. A manager may disable a member, and an admin anyo
 - A motion belongs to the labs seated on the day it opened, even if the month or the plan changes.
 - A motion passes only with a yes from more than half of all its seats. A tie fails, and abstaining or staying silent doesn't help it.
 - Only someone in a lab can cast that lab's vote, and nobody votes for two labs on one motion, even if a colleague has since replaced their first vote.
-- Nobody votes after the deadline, or on a withdrawn motion.
+- Nobody votes before voting starts, after the deadline, or on a withdrawn motion.
+- Every vote on a motion is on the same wording, which after a discussion has stood unchanged for at least 24 hours.
 - A saved vote did what its voter was last told that it would do.
 - Once a motion has a result, that result never changes.
 - Every new withdrawal is recorded under the account that made it, with its time, and that record never changes.
-- A motion's wording, proposer and deadline never change, and it's never deleted.
-- A motion or a comment is always saved under its writer's own account, and only its author can delete a comment.
+- A motion's seats, proposer, lock, start and deadline never change, and it's never deleted.
+- Only someone in the proposing lab changes a motion's wording, and no version is ever altered or lost.
+- A motion that's withdrawn or has a vote is never revised, even if the clock is set back.
+- An amendment is never edited or deleted, and its answer is final. Accepting one makes exactly its text the next version.
+- A motion, a version, an amendment or a comment is always saved under its writer's own account, and only its author can delete a comment.
 
 ## Other rules that a user would notice
 - Each group is a queue. On the first of the month, the labs at the front take the seats, and then go to the back. A first queue is in the order that the labs were added.
@@ -49,19 +54,29 @@ Only an admin gives out roles. A manager may disable a member, and an admin anyo
 - Anyone whom a manager has put in a lab speaks for it, and they share its one vote. Managers are trusted with that, and may put any account in any lab, including their own.
 - Votes aren't secret. Everyone at the facility sees how each lab voted, and who cast its vote.
 - The voting period is 14 days unless the manager changes it. A motion that has no result by then has lapsed.
-- Voting closes at the end of the last day, which is the opening day plus the voting period. If the time zone is changed meanwhile, it closes at the same moment, which is then shown as a time of day.
+- The discussion period is from 0 to 30 days, and is 0 until a manager changes it. A motion that's opened at 0, or was saved before there was such a period, takes votes at once and can't be revised or amended.
+- Any other motion is in discussion through its opening day plus that period, and voting starts as the next day begins. Meanwhile people can comment and its lab can withdraw it, but nobody is asked to vote. Its wording locks 24 hours before voting starts.
+- Voting closes at the end of the last day, which is the opening day plus the days of discussion and the voting period. If the time zone is changed meanwhile, the lock, the start and the deadline stay at the same moments, which are then shown as times of day.
+- Until the lock, anyone in the proposing lab can revise the title and wording. That makes the next version, up to 20 in all.
+- Until the lock, anyone in another lab can offer an amendment, which is a new title and wording. A lab may offer five on a motion, whatever becomes of them. One to version 20 can be offered and declined, but not accepted.
+- An amendment waits until the proposing lab accepts or declines it. It's out of date once any other version is made, and otherwise not taken up at the lock or a withdrawal. It can't then be answered.
+- A revision or an amendment is refused if it changes nothing, or was written against a version that's no longer current. Any difference counts as a change, even a space. Its writer is told why and keeps what they typed, and can read the newer version and carry on from that.
+- Each version and amendment shows who wrote it, for which lab, on which day, and what it adds and removes. An amendment also shows its state and who answered it, and a version that came from one credits both labs.
+- A comment belongs to the version that was current when it was saved, and says which once there's a later one. Lists, mail and "Propose again" use the current version.
 - A motion passes as soon as it has its majority, and is rejected as soon as too few seats are left to give it one.
-- A pass, a rejection or a withdrawal stands if the server's clock is set back. A lapse and the start of a month are worked out from the time, so they follow the clock.
+- A pass, a rejection or a withdrawal stands if the server's clock is set back. A lapse, the start of voting and the start of a month are worked out from the time, so they follow the clock. So does the lock, until there's a vote.
 - A voter is told that their vote can still be changed, passes the motion, rejects it, or only goes on the record. If another lab's vote has made that false, nothing is saved, and they're told so and asked again under the right warning.
 - A lab can change its vote until there's a result. After that, a seated lab that hasn't voted can still put its vote on the record, until the deadline.
-- A motion can be withdrawn until it has a result. To reword one, withdraw it and propose it again.
+- A motion can be withdrawn until it has a result. To reword one that can't be revised, withdraw it and propose it again.
 - A withdrawn motion's screen says who withdrew it, for which lab and on which day. Like the roll call, it goes by the person's present name and the facility's present time zone. A withdrawal that was saved with no such record names only the lab.
 - No motion can be opened before there's a seat plan.
-- Everyone in a lab but its author is mailed a new motion. Two days before it closes, the people of each seated lab that hasn't voted get a reminder. Nothing is mailed about a motion that has a result, or to someone who has turned mail off, is disabled or hasn't accepted their invitation.
+- Everyone in a lab but its author is mailed a new motion, and told when voting starts if it's in discussion. An amendment is mailed to the people of the proposing lab, if it's still waiting when the mail goes out.
+- When voting starts after a discussion, the people of the motion's seated labs are mailed the final wording. Two days before it closes, those of each seated lab that hasn't voted get a reminder, if that's later than the start.
+- Nothing is mailed about a motion that has a result, or to someone who has turned mail off, is disabled or hasn't accepted their invitation.
 - Comments stay open after a motion closes.
 - One person can open 20 motions in a day, counting any that are withdrawn, and write 100 comments, not counting any that they delete. The day for comments is UTC's.
 - A motion's screen shows the newest 100 comments, and the earlier ones on request.
-- Someone who joins by themselves chooses their name, and someone who is invited has the one in their invitation. After that it's changed only on the People screen, and the new name shows on their past votes, motions and comments.
+- Someone who joins by themselves chooses their name, and someone who is invited has the one in their invitation. After that it's changed only on the People screen, and the new name shows on their past votes, motions, versions, amendments and comments.
 - A name has up to 100 characters and isn't blank. Two people may share one.
 - Inviting someone again before they've accepted sends a new link, and gives them the name, lab and role that are in the form.
 - Disabling someone's account takes them out of their lab, and they can't be put in one until it's enabled. Their votes and comments stay.
