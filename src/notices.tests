@@ -7,7 +7,7 @@ import ./main { play }
 import ./people
 import ./people { invited }
 import ./plans { manager_with_plan }
-import ./proposing { propose }
+import ./proposing { play_on_store_before_discussion, propose }
 import ./voting { vote }
 
 // The first line of each mail that they've been sent.
@@ -51,6 +51,17 @@ test "only a seated lab that hasn't voted is reminded, and only of an open motio
     wait(day * 4)
     expect mail_to("bell", since) == [vote_request]
     for name in ["ames", "amy", "hale"] { expect mail_to(name, since).is_empty() }
+  })
+}
+
+test "mail that was queued before there was a discussion period still goes out" with scenarios {
+  play_on_store_before_discussion(() => {
+    ever = Checkpoint {}
+    request = "Your lab has a vote on this, until the end of 2027-03-03."
+    expect mail_to("bell", ever) == [request, request]
+    expect mail_to("ames", ever) == [request]
+    expect mail_to("hale", ever)
+      == ["Voting runs until the end of 2027-03-03, and every lab can comment."]
   })
 }
 

@@ -239,6 +239,33 @@ test "a motion that was withdrawn before that was recorded names no person or da
   })
 }
 
+// These were left by the last build that had no discussion period. It was `play_with_motion`, in
+// which Ames voted yes and commented, and Bell and Diaz had people too. Then the voting period was
+// cut to two days, and Ames opened motion 2 while the mail relay was down, so its mail and its
+// reminders are still queued. Don't make them again.
+const undiscussed_0: [u8] = embed "../test/store_before_discussion/state.0"
+const undiscussed_1: [u8] = embed "../test/store_before_discussion/state.1"
+
+pub fn play_on_store_before_discussion(scene: fn()) {
+  play_on([("data/state.0", undiscussed_0), ("data/state.1", undiscussed_1)], () => {
+    wait(day * 2)  // Every scene uses the same idempotency keys, so let that one's expire.
+    scene()
+  })
+}
+
+test "a motion from before the discussion period keeps its seats, votes and deadline"
+    with scenarios {
+  play_on_store_before_discussion(() => {
+    bell = signed_in("bell")
+    summary = bell.send(Server.motions.one(1)).summary
+    expect seats_of(bell, 1) == "Ames Bell Diaz Eng"
+    expect (summary.outcome, summary.tally.yes) == (Outcome.open, 1)
+    expect "{summary.deadline.day}" == "2027-03-15" and summary.deadline.time is none
+    for name in ["bell", "diaz"] { vote(signed_in(name), 1, :yes) }
+    expect bell.send(Server.motions.one(1)).summary.outcome is :passed
+  })
+}
+
 test "someone proposes a motion, and everyone finds it in the record" with scenarios, test_tabs {
   play(() => {
     office = manager_with_plan().open_tab("/motions")
