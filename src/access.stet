@@ -107,7 +107,7 @@ pub fn Viewer.withdrawal_refusal(self, motion: Motion, now: Moment) -> Str? {
     return "Only the lab that proposed a motion can withdraw it."
   }
 
-  if motion.outcome(now) is :open { none } else { "This motion is no longer open." }
+  if motion.outcome(now).is_result() { "This motion is no longer open." } else { none }
 }
 
 // ## Comments

@@ -9,9 +9,13 @@ pub type Wording = Text
   where not it.is_blank() and it.char_count() <= 10_000,
     "Write the motion in up to 10,000 characters."
 
+// The wording locks this long before voting starts.
+pub const lock_lead = 24h
+
 // What's settled when a motion opens. The days are those of the facility's time zone then, and
 // `closes_at` is the end of the last one. The zone may have changed since, so don't show
-// `last_day`. `Facility.deadline` gives what to show.
+// `last_day`. `Facility.deadline` gives what to show. Voting starts at `starts_at`, after a
+// discussion, or at once if that's none.
 pub data Proposal {
   title: Title,
   wording: Wording,
@@ -20,6 +24,11 @@ pub data Proposal {
   opened_on: time.Date,
   last_day: time.Date,
   closes_at: Moment,
+  starts_at: Moment? = none,
+}
+
+pub fn Proposal.is_before_voting(self, now: Moment) -> Bool {
+  @starts_at is some(start) and now < start
 }
 
 pub type Choice = yes | no | abstain
@@ -51,7 +60,15 @@ pub data Motion {
 }
 
 // A motion is rejected once too few seats are left to pass it, and lapses if time runs out first.
-pub type Outcome = open | passed | rejected | lapsed | withdrawn
+// It's `open` while it's being voted on.
+pub type Outcome = in_discussion | open | passed | rejected | lapsed | withdrawn
+
+pub fn Outcome.is_result(self) -> Bool {
+  // The rules and the code both call this, so only this claim would notice a mistake in it.
+  claim result == (self is :passed | :rejected | :lapsed | :withdrawn)
+
+  self is not (:in_discussion | :open)
+}
 
 // Returns how many of that many seats have to vote yes.
 pub fn majority_of(seats: Size) -> Int {
@@ -76,15 +93,19 @@ pub fn Motion.outcome(self, now: Moment) -> Outcome {
   claim if result is :lapsed { now >= @proposal.closes_at }
   claim if result is :withdrawn { @is_withdrawn }
 
-  // The rules let an open motion be changed, so one that can no longer pass mustn't count as open.
-  claim if result is :open { now < @proposal.closes_at }
-  claim if result is :open { not @is_withdrawn and 2 * (in_favor + silent) > @seats.size }
+  // The rules let a motion be changed until it has a result, so one that can't pass must have one.
+  claim result.is_result() or now < @proposal.closes_at
+  claim result.is_result() or (not @is_withdrawn and 2 * (in_favor + silent) > @seats.size)
+
+  // Its discussion ends just as voting starts.
+  claim result.is_result() or (result is :in_discussion) == (now < (@proposal.starts_at else now))
 
   needed = majority_of(@seats.size)
   if @count(:yes) >= needed { return :passed }
   if @is_withdrawn { return :withdrawn }
   if @count(:yes) + @count(none) < needed { return :rejected }
-  if now < @proposal.closes_at { :open } else { :lapsed }
+  if now >= @proposal.closes_at { return :lapsed }
+  if @proposal.is_before_voting(now) { :in_discussion } else { :open }
 }
 
 pub fn Motion.seat_of(self, lab_id: Str) -> read Seat? {
@@ -99,6 +120,7 @@ pub fn Motion.awaits(self, lab_id: Text?, now: Moment) -> Bool {
 pub table Refusal | message: Str {
   not_seated      | "Your lab wasn't seated on the day this motion opened, so it has no vote on it."
   withdrawn       | "This motion has been withdrawn."
+  too_early       | "This motion is still in discussion, so voting hasn't started."
   too_late        | "Voting on this motion has closed."
   decided         | "This motion has been decided, so your lab's vote can no longer be changed."
   voted_elsewhere | "You've already voted on this motion for another lab, so a colleague will have to cast this vote."
@@ -113,8 +135,8 @@ pub fn Motion.vote_refusal(self, lab_id: Str, voter_id: Str, now: Moment) -> Ref
     result is none
   }
 
-  // Nor is it kept from putting a first vote on the record, until the deadline.
-  claim if now < @proposal.closes_at
+  // Nor is it kept from putting a first vote on the record, from the start until the deadline.
+  claim if (@proposal.starts_at else now) <= now < @proposal.closes_at
       and not @is_withdrawn
       and @seats.any(seat => seat.lab_id == lab_id)
       and @seats.all(seat => if seat.lab_id == lab_id {
@@ -127,6 +149,7 @@ pub fn Motion.vote_refusal(self, lab_id: Str, voter_id: Str, now: Moment) -> Ref
 
   seat = @seat_of(lab_id) else return :not_seated
   if @is_withdrawn { return :withdrawn }
+  if @proposal.is_before_voting(now) { return :too_early }
   if now >= @proposal.closes_at { return :too_late }
   if seat.ballot is not none and @outcome(now) is not :open { return :decided }
   if @seats.any(other => other.lab_id != lab_id and other.has_voter(voter_id)) {
@@ -145,7 +168,7 @@ pub spec fn Effect.is_true_of(self, was: Outcome, outcome: Outcome) -> Bool {
     :can_be_changed => was is :open and outcome is :open
     :passes => was is :open and outcome is :passed
     :rejects => was is :open and outcome is :rejected
-    :only_on_record => was is not :open and outcome == was
+    :only_on_record => was.is_result() and outcome == was
   }
 }
 
@@ -206,9 +229,9 @@ spec fn Motion.has_one_lab_for_each_voter(self) -> Bool {
   }
 }
 
-// The passing of time only turns an open motion into a lapsed one.
+// The passing of time never changes a result.
 pub proof fn a_result_lasts(motion: Motion, now: Moment, later: Moment) {
-  require now <= later and motion.outcome(now) is not :open
+  require now <= later and motion.outcome(now).is_result()
   claim motion.outcome(later) == motion.outcome(now)
 }
 

@@ -2,18 +2,20 @@
 import fields
 import time
 import server/backend { Now, User }
-import ./facility { Deadline }
+import ./facility { Deadline, Timetable }
 import ./motion { Choice, Motion, Outcome, Seat }
 import ./state { State, Viewer }
 
 // `silent` counts the seats that haven't voted, and `needed` is a majority of them all.
 pub data Tally { yes: Int, no: Int, abstain: Int, silent: Int, needed: Int }
 
+// `timetable` is none if the motion opened with no discussion.
 pub data Summary {
   key number: Int,
   title: Text,
   lab: Text,
   opened_on: time.Date,
+  timetable: Timetable?,
   deadline: Deadline,
   outcome: Outcome,
   tally: Tally,
@@ -23,7 +25,7 @@ pub data Summary {
 
 pub Summary is fields.Fields
 
-// Whether it gives the result, votes and deadline of the motion that it names, whoever is reading.
+// Whether it gives the result, votes and times of the motion that it names, whoever is reading.
 spec fn Summary.is_true_to(self, db: State, now: Moment) -> Bool {
   saved = db.saved_motion(@number) else return false
   @outcome == saved.outcome(now)
@@ -34,6 +36,12 @@ spec fn Summary.is_true_to(self, db: State, now: Moment) -> Bool {
     and (@outcome is :passed) == (@tally.yes >= @tally.needed)
     and @tally.needed == saved.seats.size / 2 + 1
     and db.saved_settings().reads_as(@deadline, saved.proposal.closes_at)
+    and match (@timetable, saved.proposal.starts_at) {
+      (some(shown), some(start)) => db.saved_settings().reads_as(shown.lock, start - 24h)
+        and db.saved_settings().reads_as_start(shown.start, start)
+      (none, none) => true
+      else => false
+    }
 }
 
 pub data Vote { choice: Choice, voter: Text, cast_on: time.Date }
@@ -112,6 +120,7 @@ fn summary_of(db: State, viewer: Viewer, number: Int, saved: Motion, now: Moment
     title: saved.proposal.title,
     lab: db.lab(viewer, saved.proposal.lab_id).name,
     opened_on: saved.proposal.opened_on,
+    timetable: saved.proposal.starts_at.map(start => db.settings(viewer).timetable(start)),
     deadline: db.settings(viewer).deadline(saved.proposal.closes_at),
     outcome: saved.outcome(now),
     tally: Tally {

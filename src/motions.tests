@@ -1,9 +1,13 @@
-import test_tabs { css, role }
-import server/scenarios { day, wait }
+import test_tabs { BrowserTab, css, role }
+import server/scenarios { becomes_true, checkpoint, day, wait }
 import ./account { signed_in }
 import ./labs { person_in }
+import ./main { play }
+import ./plans { manager_with_plan }
 import ./proposing { propose }
-import ./voting { play_with_motion, vote }
+import ./setup { set_discussion_days, set_time_zone }
+import ./voting
+import ./voting { first_motion, first_vote, play_with_motion, vote }
 
 // It's April 1. Motion 1 has lapsed with one yes. Bell opened motion 2 on March 29.
 fn play_in_april(scene: fn()) {
@@ -51,5 +55,136 @@ test "a lapsed motion says why, and any lab may propose it again" with scenarios
     expect tab.is_visible("It needed a yes from 3 of its 4 seats, and had 1 when time ran out.")
     expect tab.is_visible("Propose again") and not tab.is_visible("Vote yes")
     expect not signed_in("admin").open_tab("/motions/1").is_visible("Propose again")
+  })
+}
+
+// ## Discussion
+
+pub const four_hours = "At most four hours a day."
+
+// There are seven days of discussion, and Hale opens motion 1. Its wording locks as March 8 begins,
+// and Ames, Bell, Diaz and Eng vote on it from March 9 through March 22. Each lab has one person.
+pub fn play_with_discussion(scene: fn()) {
+  play(() => {
+    set_discussion_days(manager_with_plan(), 7)
+    for lab in "Ames Bell Cruz Diaz Eng Fox Gray Hale".words() { _ = person_in(lab) }
+    _ = propose(signed_in("hale"), "Booking cap", four_hours)
+    scene()
+  })
+}
+
+// Takes a time in 2027, in UTC, such as "03-08 23:59".
+pub fn wait_until(day_and_time: Str) {
+  then = time.parse("2027-{day_and_time.replace(" ", "T")}:00Z") else panic("that's not a time")
+  wait(Duration.from_ms(then.ms() - checkpoint().at))
+}
+
+fn times_on(tab: BrowserTab) -> Text { tab.texts(css(".timetable dd")).join(", ") }
+
+test "nobody votes in a discussion, and a page that's left open offers the vote when it ends"
+    with scenarios, test_tabs {
+  play_with_discussion(() => {
+    wait_until("03-08 23:59")
+    ames = signed_in("ames")
+    (tab, home) = (ames.open_tab("/motions/1"), ames.open_tab("/"))
+    expect tab.texts(css(".standing .badge")) == ["In discussion"]
+    expect times_on(tab) == "at the end of Mar 7, as Mar 9 begins, at the end of Mar 22"
+    expect tab.texts(css(".verdict")) == ["It will need a yes from 3 of its 4 seats."]
+    expect not tab.is_visible("Vote yes") and tab.count(css(".roll-call .choice")) == 0
+    expect home.count(css(".vote-due")) == 0 and home.count(css(".open-motions li")) == 0
+    expect home.texts(css(".discussed-motions small")) == ["Hale · voting starts as Mar 9 begins"]
+    expect home.count(css(".results li")) == 0
+    expect ames.send(first_vote("Ames", :yes)) fails e
+      and e.message
+        == "Your vote wasn't cast. This motion is still in discussion, so voting hasn't started."
+
+    wait_until("03-09 00:00")
+    expect becomes_true(3s, () => tab.is_visible("Vote yes") and home.count(css(".vote-due")) == 1)
+    expect home.texts(css(".open-motions a")) == ["Booking cap"]
+    expect home.count(css(".discussed-motions")) == 0
+    home.close()
+    tab.close()
+
+    wait_until("03-22 23:59")
+    expect first_motion().outcome is :open
+    wait_until("03-23 00:00")
+    expect first_motion().outcome is :lapsed
+  })
+}
+
+test "the form gives a motion's times, and the record can be filtered to those in discussion"
+    with scenarios, test_tabs {
+  play_with_discussion(() => {
+    wait_until("03-09 12:00")
+    tab = signed_in("fox").open_tab("/propose")
+    times = "at the end of Mar 15, as Mar 17 begins, at the end of Mar 30"
+    expect times_on(tab) == times
+    tab.type("Title", "Quiet hours")
+    tab.type("Wording", "No scans after ten.")
+    tab.click("Open for discussion")
+    expect tab.address() == "/motions/2" and times_on(tab) == times
+
+    tab.visit("/motions")
+    expect tab.texts(css("tbody .badge")) == ["In discussion", "Open"]
+    tab.click("Filter by Result")
+    tab.click(css("label", showing: "In discussion"))
+    expect tab.texts(css("tbody strong")) == ["Quiet hours"]
+  })
+}
+
+test "a motion keeps the seats of the day it opened, though voting starts in the next month"
+    with scenarios {
+  play_with_discussion(() => {
+    wait_until("03-30 12:00")
+    hale = signed_in("hale")
+    number = propose(hale, "Quiet hours")
+    summary = hale.send(Server.motions.one(number)).summary
+    expect summary.timetable is some(it) and "{it.start.day}" == "2027-04-07"
+    expect "{summary.deadline.day}" == "2027-04-20"
+
+    wait_until("04-07 00:00")
+    for name in ["cruz", "fox"] {
+      expect signed_in(name).send(Server.voting.offer(number)) is :no_vote(reason)
+        and reason.starts_with("Your lab wasn't seated")
+    }
+
+    for name in ["bell", "diaz", "eng"] { vote(signed_in(name), number, :yes) }
+    expect signed_in("hale").send(Server.motions.one(number)).summary.outcome is :passed
+  })
+}
+
+// Chicago's clocks go forward on March 14.
+test "a change of settings moves none of a motion's times" with scenarios, test_tabs {
+  play_with_discussion(() => {
+    admin = signed_in("admin")
+    set_time_zone(admin, "America/Chicago")
+    wait_until("03-07 18:00")
+    hale = signed_in("hale")
+    _ = propose(hale, "Quiet hours")
+    tab = hale.open_tab("/motions/2")
+    expect times_on(tab) == "at 11:00 PM on Mar 13, as Mar 15 begins, at the end of Mar 28"
+
+    wait_until("03-08 12:00")
+    set_time_zone(admin, "UTC")
+    set_discussion_days(admin, 0)
+    tab.reload()
+    expect tab.texts(css(".standing .badge")) == ["In discussion"]
+    expect times_on(tab) == "at 5:00 AM on Mar 14, at 5:00 AM on Mar 15, at 5:00 AM on Mar 29"
+
+    vote(signed_in("ames"), propose(hale, "Longer slots"), :yes)
+    tab.visit("/motions/3")
+    expect times_on(tab) == ""
+    expect tab.has_text(css(".verdict"), "has 1 so far. Voting closes at the end of Mar 22.")
+  })
+}
+
+test "a lab can withdraw its motion during the discussion" with scenarios, test_tabs {
+  play_with_discussion(() => {
+    tab = signed_in("hale").open_tab("/motions/1")
+    tab.click("Withdraw")
+    expect tab.has_text(css("dialog"), "It won't be voted on.")
+    tab.click("Withdraw it")
+    expect tab.texts(css(".verdict")) == ["hale withdrew it for Hale on March 1, 2027."]
+    expect times_on(tab) == "" and tab.is_visible("Propose again")
   })
 }

@@ -2,6 +2,7 @@
 import calls { Seen }
 import time
 import server/backend { Now, Tx, User }
+import ./facility { Timetable }
 import ./motion { Motion, Proposal, Seat, Title, Withdrawal, Wording }
 import ./notices
 import ./state { State, Viewer }
@@ -9,18 +10,28 @@ import ./state { State, Viewer }
 // Who would propose a motion that's opened now, and who would vote on it.
 pub data Parties { proposer: Text, seated: List<Text> }
 
-// `title` and `wording` are what the form starts with.
-pub data Prospect { parties: Parties, needed: Int, last_day: time.Date, title: Text, wording: Text }
+// `title` and `wording` are what the form starts with. `timetable` is none if there's no
+// discussion.
+pub data Prospect {
+  parties: Parties,
+  needed: Int,
+  timetable: Timetable?,
+  last_day: time.Date,
+  title: Text,
+  wording: Text,
+}
 
 // `again` is the number of an earlier motion to start from.
 export query prospect(user: User, db: State, now: Now, again: Int? = none) -> Prospect {
   viewer = db.viewer(user)
   parties = parties_at(db, viewer, now)
+  settings = db.settings(viewer)
   earlier = again.map(number => db.motion(viewer, number).proposal)
   Prospect {
     parties,
     needed: motion.majority_of(parties.seated.size),
-    last_day: db.settings(viewer).last_day_to_vote(now),
+    timetable: settings.start_of_voting(now).map(start => settings.timetable(start)),
+    last_day: settings.last_day_to_vote(now),
     title: earlier?.title else "",
     wording: earlier?.wording else "",
   }
@@ -60,6 +71,7 @@ export mutation open(
     opened_on: settings.today(tx.now),
     last_day,
     closes_at: settings.end_of(last_day),
+    starts_at: settings.start_of_voting(tx.now),
   }
 
   seats = seated_at(db, viewer, tx.now).map(lab_id => Seat { lab_id })

@@ -11,6 +11,7 @@ import ./overview
 import ./people
 import ./people { id_of }
 import ./plans { Allocation, manager_of_eight_labs, manager_with_plan, publish_plan }
+import ./setup
 import ./setup { set_time_zone }
 import ./voting { play_with_motion, vote, voting_call }
 
@@ -258,6 +259,7 @@ test "a motion from before the discussion period keeps its seats, votes and dead
   play_on_store_before_discussion(() => {
     bell = signed_in("bell")
     summary = bell.send(Server.motions.one(1)).summary
+    expect bell.send(Server.setup.settings()).discussion_days == 0 and summary.timetable is none
     expect seats_of(bell, 1) == "Ames Bell Diaz Eng"
     expect (summary.outcome, summary.tally.yes) == (Outcome.open, 1)
     expect "{summary.deadline.day}" == "2027-03-15" and summary.deadline.time is none

@@ -53,13 +53,13 @@ pub State is saved_state.Stored {
     proved require kept_opening
 
     kept_period = tx.keeps_rule(
-      "a new motion has seats and the whole voting period, and isn't withdrawn",
-      motions_get_their_time(before, after),
+      "a new motion has seats and the whole of both periods, and isn't withdrawn",
+      motions_get_their_time(before, after, tx),
     )
     proved require kept_period
 
     kept_motions = tx.keeps_rule(
-      "a motion keeps its wording, deadline and seats",
+      "a motion keeps its first wording, its times and its seats",
       motions_stay_as_opened(before, after),
     )
     proved require kept_motions
@@ -84,7 +84,7 @@ pub State is saved_state.Stored {
     proved require kept_record
 
     kept_withdrawals = tx.keeps_rule(
-      "only its own lab withdraws a motion, while it's open",
+      "only its own lab withdraws a motion, before it has a result",
       withdrawals_are_own(before, after, tx),
     )
     proved require kept_withdrawals
@@ -134,6 +134,12 @@ pub State is saved_state.Stored {
     tx.guard_rule(
       "a new motion's deadline is still to come",
       every_opening(before, after, motion => tx.now < motion.proposal.closes_at),
+    )
+    tx.guard_rule(
+      "a discussion leaves the first wording 24 hours to stand",
+      every_opening(before, after, motion => {
+        if motion.proposal.starts_at is some(start) { tx.now <= start - 24h } else { true }
+      }),
     )
     tx.guard_rule(
       "a plan has only real labs, and none of them jumps the queue",
@@ -239,14 +245,20 @@ fn State.may_open(self, motion: Motion, tx: Tx) -> Bool {
     and motion.seats == seated.map(lab_id => Seat { lab_id })
 }
 
-fn motions_get_their_time(before: State, after: State) -> Bool {
+fn motions_get_their_time(before: State, after: State, tx: Tx) -> Bool {
   every_opening(before, after, motion => {
-    proposal = motion.proposal
     not motion.is_withdrawn
       and not motion.seats.is_empty()
-      and time.days_between(proposal.opened_on, proposal.last_day) == before.facility.voting_days
-      and proposal.closes_at == before.facility.end_of(proposal.last_day)
+      and has_whole_periods(motion.proposal, before.facility, tx.now)
   })
+}
+
+fn has_whole_periods(proposal: Proposal, settings: Facility, now: Moment) -> Bool {
+  last_discussed = settings.last_day_to_discuss(now)
+  proposal.starts_at == last_discussed.map(day => settings.end_of(day))
+    and time.days_between(last_discussed else proposal.opened_on, proposal.last_day)
+      == settings.voting_days
+    and proposal.closes_at == settings.end_of(proposal.last_day)
 }
 
 fn motions_stay_as_opened(before: State, after: State) -> Bool {
@@ -307,7 +319,8 @@ fn votes_are_own(before: State, after: State, tx: Tx) -> Bool {
 
 fn State.are_own_votes(self, was: Motion, motion: Motion, tx: Tx) -> Bool {
   own_lab = @lab_ids.get(tx.user_id)
-  is_voting_open = tx.now < was.proposal.closes_at and not was.is_withdrawn
+  has_started = tx.now >= (was.proposal.starts_at else tx.now)
+  is_voting_open = has_started and tx.now < was.proposal.closes_at and not was.is_withdrawn
   has_other_vote = was.seats.any(seat => seat.lab_id != own_lab and seat.has_voter(tx.user_id))
   motion.seats.all(seat => {
     was.seats.has(seat)
@@ -335,7 +348,7 @@ fn keeps_voters(was: Seat, seat: Seat) -> Bool {
 
 fn results_last(before: State, after: State, tx: Tx) -> Bool {
   every_edit(before, after, (was, motion) => {
-    was.outcome(tx.now) is :open or motion.outcome(tx.now) == was.outcome(tx.now)
+    not was.outcome(tx.now).is_result() or motion.outcome(tx.now) == was.outcome(tx.now)
   })
 }
 
@@ -349,7 +362,8 @@ fn decided_votes_last(before: State, after: State, tx: Tx) -> Bool {
 fn withdrawals_are_own(before: State, after: State, tx: Tx) -> Bool {
   every_edit(before, after, (was, motion) => {
     motion.is_withdrawn == was.is_withdrawn
-      or (was.outcome(tx.now) is :open and before.lab_ids.get(tx.user_id) == was.proposal.lab_id)
+      or (not was.outcome(tx.now).is_result()
+        and before.lab_ids.get(tx.user_id) == was.proposal.lab_id)
   })
 }
 

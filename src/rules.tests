@@ -1,7 +1,7 @@
 // These tests break each rule on purpose. The mutations never do, so nothing else would notice if a
 // rule were weakened or removed.
 
-import ./motion { Ballot, Choice, Proposal }
+import ./motion { Ballot, Choice }
 import ./rota
 import ./schedule { month }
 
@@ -156,7 +156,7 @@ test "a motion opens in its proposer's name, with that day's seats and no votes"
   }
 }
 
-test "a new motion has seats and the whole voting period, and isn't withdrawn" {
+test "a new motion has seats and the whole of both periods, and isn't withdrawn" {
   todays = anns_motion(now(), ["diaz", "ames", "bell"])
   for days in [-15, -1, 1] {
     var moved = copy todays
@@ -174,6 +174,31 @@ test "a new motion has seats and the whole voting period, and isn't withdrawn" {
   expect not is_allowed("ann", unplanned, db => db.motions.put(2, anns_motion(now(), [])))
 }
 
+// Ann's motion, as it would be opened now with a week of discussion.
+fn discussed_motion() -> Motion {
+  var discussed = anns_motion(now(), ["diaz", "ames", "bell"])
+  discussed.proposal.starts_at = time.date(now() + 24h * 8).start_of_day()
+  discussed.proposal.last_day = time.date(now() + 24h * 21)
+  discussed.proposal.closes_at += 24h * 7
+  discussed
+}
+
+test "a new motion gets just the discussion that's set, and then the whole voting period" {
+  var before = sample_state()
+  before.facility.discussion_days = 7
+  expect is_allowed("ann", before, db => db.motions.put(2, discussed_motion()))
+  expect not is_allowed("ann", db => db.motions.put(2, discussed_motion()))
+
+  undiscussed = anns_motion(now(), ["diaz", "ames", "bell"])
+  var moved = discussed_motion(), unmarked = discussed_motion(), cut_short = copy undiscussed
+  moved.proposal.starts_at = moved.proposal.starts_at.map(start => start + each(-24h, -1ms, 24h))
+  unmarked.proposal.starts_at = none
+  cut_short.proposal.starts_at = discussed_motion().proposal.starts_at
+  for wrong in [undiscussed, moved, unmarked, cut_short] {
+    expect not is_allowed("ann", before, db => db.motions.put(2, wrong))
+  }
+}
+
 // Returns whether the rules let `user_id` make this edit to motion 1, if it stood as `was`.
 fn may_edit_motion(user_id: Str, was: Motion = first_motion(), make_edit: fn(edit Motion)) -> Bool {
   var before = sample_state()
@@ -181,10 +206,16 @@ fn may_edit_motion(user_id: Str, was: Motion = first_motion(), make_edit: fn(edi
   is_allowed(user_id, before, db => _ = db.motions.update(1, motion => make_edit(edit motion)))
 }
 
-test "a motion keeps its wording, deadline and seats" {
+test "a motion keeps its first wording, its times and its seats" {
   user_id = each("ann", "mo")
   expect not may_edit_motion(user_id, motion => motion.proposal.wording = "Scan all night.")
   expect not may_edit_motion(user_id, motion => motion.proposal.closes_at += 1h)
+  expect not may_edit_motion(user_id, motion => motion.proposal.lab_id = "bell")
+  expect not may_edit_motion(
+    user_id,
+    discussed_motion(),
+    motion => motion.proposal.starts_at = now(),
+  )
   expect not may_edit_motion(user_id, motion => motion.seats[2].lab_id = "diaz")
   expect not may_edit_motion(user_id, motion => motion.seats.truncate(2))
   expect not is_allowed(user_id, db => db.motions.remove(1))
@@ -216,6 +247,14 @@ test "a vote is cast by someone in that lab and no other, and dated, while votin
   }
 
   expect not may_edit_motion("cy", voted_on, motion => motion.seats[0].ballot = none)
+}
+
+test "nobody votes before voting starts" {
+  has_started = each(false, true)
+  var was = first_motion()
+  was.proposal.starts_at = if has_started { now() } else { now() + 1ms }
+  expect may_edit_motion("bo", was, motion => motion.seats[1].ballot = ballot_by("bo"))
+    == has_started
 }
 
 test "a seat remembers all who have cast its vote" {
@@ -268,10 +307,10 @@ fn withdraw(edit motion: Motion, withdrawal: Withdrawal?) {
   motion.withdrawal = withdrawal
 }
 
-test "only its own lab withdraws a motion, while it's open" {
-  outsider = each("bo", "mo")
-  expect may_edit_motion("ann", motion => withdraw(edit motion, signed_by("ann")))
-  expect not may_edit_motion(outsider, motion => withdraw(edit motion, signed_by(outsider)))
+test "only its own lab withdraws a motion, before it has a result" {
+  (outsider, was) = (each("bo", "mo"), each(first_motion(), discussed_motion()))
+  expect may_edit_motion("ann", was, motion => withdraw(edit motion, signed_by("ann")))
+  expect not may_edit_motion(outsider, was, motion => withdraw(edit motion, signed_by(outsider)))
   expect not may_edit_motion(
     "ann",
     passed_motion(),

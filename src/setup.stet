@@ -2,13 +2,19 @@
 import calls { Edit }
 import tzdata
 import server/backend { Staff, Tx, User }
-import ./facility { Facility, FacilityName, VotingDays }
+import ./facility { DiscussionDays, Facility, FacilityName, VotingDays }
 import ./state { State }
 
-pub data Settings { name: FacilityName, time_zone: Text, voting_days: VotingDays }
+pub data Settings {
+  name: FacilityName,
+  time_zone: Text,
+  discussion_days: DiscussionDays,
+  voting_days: VotingDays,
+}
 
 fn Settings.new(saved: Facility) -> Settings {
-  Settings { name: saved.name, time_zone: saved.time_zone, voting_days: saved.voting_days }
+  Facility { name, time_zone, discussion_days, voting_days } = saved
+  Settings { name, time_zone, discussion_days, voting_days }
 }
 
 export query settings(user: User, db: State) -> Settings { Settings(db.settings(db.viewer(user))) }
@@ -22,13 +28,13 @@ export mutation save(
   change: Edit<Settings>,
 ) -> Settings {
   saved = db.settings(db.manager(staff))
-  Settings { name, time_zone, voting_days } = change.over(Settings(saved))
+  Settings { name, time_zone, discussion_days, voting_days } = change.over(Settings(saved))
   if tzdata.load(time_zone) is none {
     fail calls.invalid("Choose a time zone from the list.", field: "time_zone")
   }
 
   // Turning the month back would reopen seats that are already settled.
-  changed = Facility { name, time_zone, voting_days }
+  changed = Facility { name, time_zone, discussion_days, voting_days }
   if changed.this_month(tx.now) != saved.this_month(tx.now) {
     fail calls.invalid(
       "It's a different month in that time zone right now. Change it tomorrow.",

@@ -14,6 +14,11 @@ pub fn set_time_zone(manager: TestClient, time_zone: Str) {
   _ = manager.send(Server.setup.save(Edit.of(saved, Settings { ..saved, time_zone })))
 }
 
+pub fn set_discussion_days(manager: TestClient, discussion_days: DiscussionDays) {
+  saved = manager.send(Server.setup.settings())
+  _ = manager.send(Server.setup.save(Edit.of(saved, Settings { ..saved, discussion_days })))
+}
+
 test "a manager changes the settings, and mistakes are explained" with scenarios, test_tabs {
   play(() => {
     admin = signed_in("admin")
@@ -23,14 +28,40 @@ test "a manager changes the settings, and mistakes are explained" with scenarios
     expect tab.is_visible("Choose from 1 to 90 days.")
 
     tab.type("Days to vote", "7")
+    expect tab.value("Days to discuss") == "0"
+    for days in ["31", "-1"] {
+      tab.type("Days to discuss", days)
+      tab.click("Save")
+      expect tab.is_visible("Choose from 0 to 30 days.")
+    }
+
+    tab.type("Days to discuss", "30")
     tab.type("Facility name", "Lakeside Imaging")
     tab.type("Time zone", "berlin")
     tab.click("Europe/Berlin")
     tab.click("Save")
-    expect admin.send(Server.setup.settings())
-      == Settings { name: "Lakeside Imaging", time_zone: "Europe/Berlin", voting_days: 7 }
+    expect admin.send(Server.setup.settings()) == Settings {
+      name: "Lakeside Imaging",
+      time_zone: "Europe/Berlin",
+      discussion_days: 30,
+      voting_days: 7,
+    }
+
     expect set_time_zone(admin, "Mars/Olympus") fails e
       and e.message == "Choose a time zone from the list."
+  })
+}
+
+test "a direct call can't set a discussion period of 31 or -1" with scenarios {
+  play(() => {
+    admin = signed_in("admin")
+    saved = admin.send(Server.setup.settings())
+    call =
+      admin.new_call(Server.setup.save(Edit.of(saved, Settings { ..saved, discussion_days: 7 })))
+    for (days, status) in [(31, 400), (-1, 400), (30, 200)] {
+      body = call.body.replace(`"discussion_days":7`, `"discussion_days":` + "{days}")
+      expect admin.post(call.path, body).status() == status
+    }
   })
 }
 

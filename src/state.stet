@@ -17,7 +17,7 @@ import server/saved_state
 import server/saved_state { Tx }
 import server/store
 import ./facility { Facility }
-import ./motion { Motion, Seat, Withdrawal }
+import ./motion { Motion, Proposal, Seat, Withdrawal }
 import ./records
 import ./records {
   Comment, CommentIndexes, Lab, LabIndexes, MotionIndexes, ReminderIndexes, UserName,

@@ -28,12 +28,12 @@ pub fn vote(person: TestClient, number: Int, choice: Choice) {
 }
 
 // The call that casts a lab's first vote on motion 1, whatever the page would offer.
-fn first_vote(lab: Str, choice: Choice, told: Effect = :can_be_changed) -> ExportCall<Receipt> {
+pub fn first_vote(lab: Str, choice: Choice, told: Effect = :can_be_changed) -> ExportCall<Receipt> {
   seen = Seen.of(LabVote { lab_id: lab_id_of(lab), lab, choice: none })
   Server.voting.cast(1, seen, choice, told)
 }
 
-fn first_motion() -> Summary { signed_in("admin").send(Server.motions.one(1)).summary }
+pub fn first_motion() -> Summary { signed_in("admin").send(Server.motions.one(1)).summary }
 
 // Hale, which has no seat, opens motion 1. Ames, Bell, Diaz and Eng vote on it.
 pub fn play_with_motion(scene: fn()) {

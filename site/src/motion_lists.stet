@@ -4,6 +4,7 @@ import locale
 import ../../src/motions { Summary }
 import ./motion_parts
 import ./motion_parts { OutcomeBadge, TallyBar }
+import ./words
 
 const results_shown = 5
 
@@ -25,9 +26,26 @@ pub view VotesDue(motions: [Summary]) {
 
 pub view MotionLists(motions: [Summary]) {
   live open = by_deadline(motions).filter(motion => motion.outcome is :open)
-  live closed = motions.filter(motion => motion.outcome is not :open)
+  live closed = motions.filter(motion => motion.outcome is not (:in_discussion | :open))
+  live discussed = motions
+    .filter(motion => motion.outcome is :in_discussion)
+    .sorted_by(motion => (motion.timetable?.start.day else motion.opened_on, motion.number))
 
   <div class="columns">
+    if not @discussed.is_empty() {
+      <section class="discussed-motions">
+        <h2>"In discussion"</h2>
+        <ul class="list">
+          for motion in @discussed {
+            timetable = motion.timetable else continue
+            <MotionItem
+              motion={motion}
+              detail="voting starts {words.describe_start(timetable.start)}"
+            />
+          }
+        </ul>
+      </section>
+    }
     <section class="open-motions">
       <h2>"Open motions"</h2>
       if @open.is_empty() { <p class="muted">"Nothing is being voted on right now."</p> }
@@ -61,7 +79,7 @@ fn by_deadline(motions: [Summary]) -> List<Summary> {
   motions.sorted_by(motion => (motion.deadline.day, motion.number))
 }
 
-view MotionItem(motion: Summary, detail: Str, children: view()) {
+view MotionItem(motion: Summary, detail: Str, children: view() = view() {}) {
   <li>
     <div>
       <a class="title" href="/motions/{motion.number}">{motion.title}</a>

@@ -2,9 +2,11 @@
 import locale
 import ../../src/motion { Outcome }
 import ../../src/motions { Summary, Tally, Withdrawn }
+import ./words
 
 pub view OutcomeBadge(outcome: Outcome) {
   match outcome {
+    :in_discussion => <span class="badge hue-1">"In discussion"</span>
     :open => <span class="badge primary">"Open"</span>
     :passed => <span class="badge success">"Passed"</span>
     :rejected => <span class="badge danger">"Rejected"</span>
@@ -50,6 +52,7 @@ pub fn verdict(motion: Summary, withdrawn: Withdrawn?) -> Text {
   tally = motion.tally
   majority = "{tally.needed} of its {seat_count(tally).with_noun("seat", "seats")}"
   match motion.outcome {
+    :in_discussion => "It will need a yes from {majority}."
     :open => "It needs a yes from {majority}, and has {tally.yes} so far."
     :passed => "It needed a yes from {majority}, and got {tally.yes}."
     :rejected => "It needed a yes from {majority}, and too few were left to give it that."
@@ -63,7 +66,5 @@ pub fn verdict(motion: Summary, withdrawn: Withdrawn?) -> Text {
 }
 
 pub fn deadline_of(motion: Summary) -> Text {
-  day = locale.date(motion.deadline.day, :month_and_day)
-  on_clock = motion.deadline.time else return "Voting closes at the end of {day}"
-  "Voting closes at {locale.time(on_clock)} on {day}"
+  "Voting closes {words.describe_deadline(motion.deadline)}"
 }

@@ -3,7 +3,7 @@ import icons { Icon }
 import locale
 import widgets/dialog
 import ../../src/comments
-import ../../src/motions { Details, SeatRow }
+import ../../src/motions { Details, SeatRow, Summary }
 import ../../src/proposing
 import ../../src/voting
 import ./ballot_box { BallotBox }
@@ -11,6 +11,7 @@ import ./discussion { Discussion }
 import ./layout { Shell }
 import ./motion_parts
 import ./motion_parts { OutcomeBadge, TallyBar }
+import ./timetable { TimetableList }
 import ./words
 
 const comments_at_a_time = 100
@@ -34,7 +35,7 @@ view MotionScreen(
       </p>
     </hgroup>
     if @motion.may_withdraw {
-      <button on.click={await withdraw(number)}>"Withdraw"</button>
+      <button on.click={await withdraw(@summary)}>"Withdraw"</button>
     }
     if @motion.may_propose_again {
       <a class="button" href="/propose?again={number}">"Propose again"</a>
@@ -42,6 +43,9 @@ view MotionScreen(
   </header>
   <div class="with-aside motion">
     <div class="stack">
+      if @summary.timetable is some(timetable) and @summary.outcome is not :withdrawn {
+        <TimetableList timetable={timetable} deadline={@summary.deadline}/>
+      }
       <p class="card written wording">{@motion.wording}</p>
       <BallotBox motion={@summary} offer={@offer}/>
     </div>
@@ -55,15 +59,21 @@ view MotionScreen(
   </div>
 }
 
-fn withdraw(number: Int) {
+fn withdraw(motion: Summary) {
+  effect = if motion.outcome is :in_discussion {
+    "It won't be voted on"
+  } else {
+    "Voting stops for good"
+  }
+
   is_sure = await dialog.confirm(
     "Withdraw this motion?",
-    detail: "Voting stops for good. It stays in the record, with its votes and comments.",
+    detail: "{effect}. It stays in the record, with its votes and comments.",
     accept: "Withdraw it",
     is_destructive: true,
   )
 
-  if is_sure { await Server.proposing.withdraw(number) }
+  if is_sure { await Server.proposing.withdraw(motion.number) }
 }
 
 view Standing(motion: Details) {
@@ -80,7 +90,9 @@ view Standing(motion: Details) {
       if @summary.outcome is :open { " {motion_parts.deadline_of(@summary)}." }
     </p>
     <ul class="list roll-call" aria-label="Roll call">
-      for seat in motion.seats { <SeatVote seat={seat}/> }
+      for seat in motion.seats {
+        <SeatVote seat={seat} has_started={@summary.outcome is not :in_discussion}/>
+      }
     </ul>
     <small class="muted">
       "These labs were seated in {words.month_and_year(@summary.opened_on.year_month())}, when the motion opened."
@@ -88,7 +100,7 @@ view Standing(motion: Details) {
   </div>
 }
 
-view SeatVote(seat: SeatRow) {
+view SeatVote(seat: SeatRow, has_started: Bool) {
   <li>
     <div>
       <span class.mine={seat.is_mine}>{seat.lab}</span>
@@ -100,7 +112,7 @@ view SeatVote(seat: SeatRow) {
       some(:yes) => <span class="choice success"><Icon name={icons.check}/>"Yes"</span>
       some(:no) => <span class="choice danger"><Icon name={icons.x}/>"No"</span>
       some(:abstain) => <span class="choice"><Icon name={icons.minus}/>"Abstained"</span>
-      none => <span class="choice muted">"Not voted"</span>
+      none => if has_started { <span class="choice muted">"Not voted"</span> }
     }
   </li>
 }

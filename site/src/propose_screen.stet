@@ -3,8 +3,10 @@ import calls
 import icons { Icon }
 import locale
 import router
+import ../../src/facility { Deadline }
 import ../../src/proposing
 import ./layout { Field, Shell }
+import ./timetable { TimetableList }
 
 view ProposeScreen(again: Int? = none) at "/propose" in Shell {
   live prospect = await Server.proposing.prospect(again)
@@ -45,11 +47,20 @@ view ProposeScreen(again: Int? = none) at "/propose" in Shell {
           ></textarea>
         </label>
       </div>
-      <p class="muted">
-        "The wording can't be changed once it's open, so that everyone votes on the same text."
-      </p>
+      if @prospect.timetable is some(timetable) {
+        <TimetableList timetable={timetable} deadline={Deadline { day: @prospect.last_day }}/>
+        <p class="muted">
+          "Until the wording locks, your lab can revise it and other labs can offer amendments."
+        </p>
+      } else {
+        <p class="muted">
+          "The wording can't be changed once it's open, so that everyone votes on the same text."
+        </p>
+      }
       <footer>
-        <button class="primary">"Open for voting"</button>
+        <button class="primary">
+          if @prospect.timetable is none { "Open for voting" } else { "Open for discussion" }
+        </button>
         <button type="button" on.click={router.push("/motions")}>"Cancel"</button>
       </footer>
     </form>

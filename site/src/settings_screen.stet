@@ -1,4 +1,4 @@
-// The facility's name, time zone and voting period.
+// The facility's name, time zone, and periods for discussion and voting.
 import editing { Draft }
 import text_search
 import widgets/combobox
@@ -25,6 +25,9 @@ view SettingsScreen() at "/settings" in Shell {
     <Field label="Facility name" value={edit @draft.name} required/>
     <Hinted hint="Seats change hands, and voting closes, at midnight here.">
       <ZonePicker zone={edit @draft.time_zone} zones={@zones}/>
+    </Hinted>
+    <Hinted hint="A new motion can be discussed and amended for this long before the vote. At 0, voting starts at once.">
+      <Field label="Days to discuss" type="number" value={edit @draft.discussion_days} required/>
     </Hinted>
     <Hinted hint="Motions that are already open keep their deadlines.">
       <Field label="Days to vote" type="number" value={edit @draft.voting_days} required/>

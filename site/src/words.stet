@@ -2,6 +2,7 @@
 import locale
 import time { YearMonth }
 import ../../src/calendar { Terms }
+import ../../src/facility { Deadline, Start }
 import ../../src/schedule { Group }
 
 pub fn month_name(month: YearMonth) -> Text { locale.date(month.first_day(), :month) }
@@ -10,6 +11,20 @@ pub fn month_and_year(month: YearMonth) -> Text { locale.date(month.first_day(),
 
 // Gives "April 1".
 pub fn first_of(month: YearMonth) -> Text { "{month_name(month)} 1" }
+
+// Gives "at the end of Mar 22", or "at 5:00 AM on Mar 23".
+pub fn describe_deadline(deadline: Deadline) -> Text {
+  day = locale.date(deadline.day, :month_and_day)
+  on_clock = deadline.time else return "at the end of {day}"
+  "at {locale.time(on_clock)} on {day}"
+}
+
+// Gives "as Mar 9 begins", or "at 5:00 AM on Mar 9".
+pub fn describe_start(start: Start) -> Text {
+  day = locale.date(start.day, :month_and_day)
+  on_clock = start.time else return "as {day} begins"
+  "at {locale.time(on_clock)} on {day}"
+}
 
 pub fn percent(part: Int, whole: Int) -> Text { locale.percent(F64(part) / F64(whole)) }
 
