@@ -155,3 +155,4 @@ pub fn State.recipient(self, member: members.Member) -> Viewer? {
 }
 
 pub fn State.reminder_times(self) -> store.Times<Int> { @reminders.times(it => it.due) }
+pub fn State.start_notice_times(self) -> store.Times<Int> { @start_notices.times(it => it.due) }

@@ -1,23 +1,39 @@
-// Email about motions. Everyone in a lab who can sign in hears when one opens, and a seated lab
-// that hasn't voted is reminded two days before it closes.
+// Email about motions. Everyone in a lab who can sign in hears when one opens. Its seated labs
+// hear when its discussion ends, and one that hasn't voted is reminded two days before it closes.
 import error
 import json { Json }
 import smtp
+import time
 import server/backend { Now, Tx, User }
 import server/jobs
 import server/mail
 import server/members { Member }
-import ./facility { Deadline }
+import ./facility { Deadline, Facility, Start, Timetable }
 import ./mail_settings
 import ./mail_settings { Mailer }
-import ./motion { Motion }
+import ./motion { Motion, Proposal }
 import ./state { database, State }
 
 const reminder_lead = 48h
 
+type Topic = opening | start | reminder
+Topic is Json
+
 // A job has only ids, so that each try goes by how things stand then.
-data Notice { user_id: Text, number: Int, is_reminder: Bool }
-Notice is Json { is_saved = true }
+data Notice { user_id: Text, number: Int, topic: Topic }
+
+Notice is Json {
+  is_saved = true
+  version = 2
+
+  fn upgrade(take old: NoticeV1) -> Notice {
+    topic = if old.is_reminder { Topic.reminder } else { Topic.opening }
+    Notice { user_id: old.user_id, number: old.number, topic }
+  }
+}
+
+data NoticeV1 { user_id: Text, number: Int, is_reminder: Bool }
+NoticeV1 is Json
 
 data Notices {}
 
@@ -33,13 +49,25 @@ export mutation set_wants_mail(user: User, edit db: State, is_wanted: Bool) {
 }
 
 // Call this in the change that opens the motion.
-pub fn announce(edit db: State, edit tx: Tx, number: Int, closes_at: Moment) {
+pub fn announce(edit db: State, edit tx: Tx, number: Int, proposal: Proposal) {
   for user_id in db.mailing_list() {
     if user_id == tx.user_id { continue }
-    Notices {}.add(edit tx, "motions", Notice { user_id, number, is_reminder: false })
+    Notices {}.add(edit tx, "motions", Notice { user_id, number, topic: :opening })
   }
 
-  if closes_at - reminder_lead > tx.now { db.set_reminder(number, closes_at - reminder_lead) }
+  db.set_start_notice(number, proposal.starts_at)
+  reminds_at = proposal.closes_at - reminder_lead
+  if reminds_at > (proposal.starts_at else tx.now) { db.set_reminder(number, reminds_at) }
+}
+
+// Queues the mail for each start of voting when it's due, until the server stops.
+pub fn queue_starts() {
+  jobs.when_due(database, db => db.start_notice_times(), announce_start)
+}
+
+fn announce_start(edit db: State, edit tx: Tx, number: Int) {
+  db.set_start_notice(number, none)
+  queue_for_everyone(db, edit tx, number, :start)
 }
 
 // Queues each reminder when it's due, until the server stops.
@@ -47,8 +75,13 @@ pub fn queue_reminders() { jobs.when_due(database, db => db.reminder_times(), re
 
 fn remind(edit db: State, edit tx: Tx, number: Int) {
   db.set_reminder(number, none)
+  queue_for_everyone(db, edit tx, number, :reminder)
+}
+
+// `letter_for` leaves out those whom it doesn't concern.
+fn queue_for_everyone(db: State, edit tx: Tx, number: Int, topic: Topic) {
   for user_id in db.mailing_list() {
-    Notices {}.add(edit tx, "motions", Notice { user_id, number, is_reminder: true })
+    Notices {}.add(edit tx, "motions", Notice { user_id, number, topic })
   }
 }
 
@@ -85,35 +118,71 @@ pub fn letter_for(
 ) -> Letter? {
   reader = try db.recipient(member)
   saved = db.motion(reader, notice.number) catch _ { panic("a motion is never deleted") }
-  owes_vote = saved.awaits(reader.lab_id, now)
-  if saved.outcome(now) is not :open or (notice.is_reminder and not owes_vote) { return none }
+  if saved.outcome(now).is_result() { return none }
 
+  lead = try lead_about_voting(db.settings(reader), saved, reader.lab_id, notice.topic, now)
   proposal = saved.proposal
-  heading = if notice.is_reminder {
-    "Reminder to vote"
-  } else if owes_vote {
-    "Please vote"
-  } else {
-    "New motion"
+  (link, account): (Href, Href) = ("{site_url}/motions/{notice.number}", "{site_url}/account")
+  Letter {
+    subject: "{lead.heading}: {on_one_line(proposal.title)}",
+    text: "{lead.request}\n{link}\n\n{proposal.wording}\n\nTo stop these emails, go to {account}\n",
+  }
+}
+
+// How a letter's subject and its text begin.
+data Lead { heading: Text, request: Text }
+
+// Returns none if that lab isn't to be told.
+fn lead_about_voting(
+  settings: Facility,
+  saved: Motion,
+  lab_id: Text?,
+  topic: Topic,
+  now: Moment,
+) -> Lead? {
+  owes_vote = saved.awaits(lab_id, now)
+  if topic is :reminder and not owes_vote { return none }
+  if topic is :start and not saved.seats.any(seat => seat.lab_id == lab_id) { return none }
+
+  deadline = describe(settings.deadline(saved.proposal.closes_at))
+  if saved.outcome(now) is :in_discussion and saved.proposal.starts_at is some(starts_at) {
+    Timetable { lock, start } = settings.timetable(starts_at)
+    return Lead {
+      heading: "New motion",
+      request: "Every lab can comment, and the wording locks at {describe(lock)}. Voting starts {describe_start(start)}, and runs until {deadline}.",
+    }
   }
 
-  deadline = describe(db.settings(reader).deadline(proposal.closes_at))
+  heading = match topic {
+    :reminder => "Reminder to vote"
+    :start => "Voting has started"
+    :opening => if owes_vote { "Please vote" } else { "New motion" }
+  }
+
   request = if owes_vote {
     "Your lab has a vote on this, until {deadline}."
   } else {
     "Voting runs until {deadline}, and every lab can comment."
   }
 
-  (link, account): (Href, Href) = ("{site_url}/motions/{notice.number}", "{site_url}/account")
-  Letter {
-    subject: "{heading}: {on_one_line(proposal.title)}",
-    text: "{request}\n{link}\n\n{proposal.wording}\n\nTo stop these emails, go to {account}\n",
+  Lead {
+    heading,
+    request: if topic is :start { "The wording is final. {request}" } else { request },
   }
 }
 
 fn describe(deadline: Deadline) -> Text {
   on_clock = deadline.time else return "the end of {deadline.day}"
-  "{on_clock.hour.zero_pad(2)}:{on_clock.minute.zero_pad(2)} on {deadline.day}"
+  describe_time(on_clock, deadline.day)
+}
+
+fn describe_start(start: Start) -> Text {
+  on_clock = start.time else return "as {start.day} begins"
+  "at {describe_time(on_clock, start.day)}"
+}
+
+fn describe_time(on_clock: time.TimeOfDay, day: time.Date) -> Text {
+  "{on_clock.hour.zero_pad(2)}:{on_clock.minute.zero_pad(2)} on {day}"
 }
 
 // A caller can put a line break in a title, and a subject can't have one.

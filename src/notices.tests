@@ -1,13 +1,18 @@
 import calls { Edit }
 import test_tabs
-import server/scenarios { Checkpoint, checkpoint, day, last_as_reply, minute, wait }
+import server/scenarios {
+  Checkpoint, Reply, checkpoint, day, kill, last_as_reply, minute, start, wait,
+}
 import ./account { joined, signed_in }
 import ./labs { lab_id_of, named_person_in, person_in }
 import ./main { play }
+import ./motions { four_hours, play_with_discussion, wait_until }
 import ./people
 import ./people { invited }
 import ./plans { manager_with_plan }
 import ./proposing { play_on_store_before_discussion, propose }
+import ./setup
+import ./setup { Settings }
 import ./voting { vote }
 
 // The first line of each mail that they've been sent.
@@ -97,5 +102,79 @@ test "someone who hasn't accepted their invitation is mailed nothing about motio
     wait(day * 14)
     expect mail_to("typo", since).is_empty()
     expect mail_to("bell", since).count(line => line.starts_with("Your lab has a vote")) == 2
+  })
+}
+
+// ## After a discussion
+
+// The whole of the last mail that they've been sent.
+pub fn last_mail_to(name: Str, since: Checkpoint) -> Reply {
+  last_as_reply(since.outgoing_calls("MAIL {name}@example.com"))
+}
+
+// Names each lab's one person once for each mail that they've been sent.
+pub fn who_was_mailed(since: Checkpoint) -> Text {
+  names: List<Text> = ["ames", "bell", "cruz", "diaz", "eng", "fox", "gray", "hale"]
+  names.flat_map(name => mail_to(name, since).map(_ => copy name)).join(" ")
+}
+
+test "the first mail says when voting starts, and the seated labs are asked to vote only then"
+    with scenarios {
+  play_with_discussion(() => {
+    wait(minute)
+    expect mail_to(each("ames", "fox"), Checkpoint {}).last()
+      == "Every lab can comment, and the wording locks at the end of 2027-03-07. Voting starts as 2027-03-09 begins, and runs until the end of 2027-03-22."
+    expect last_mail_to("ames", Checkpoint {}).header("subject") == "New motion: Booking cap"
+
+    since = checkpoint()
+    wait_until("03-08 23:59")
+    expect who_was_mailed(since) == ""
+    wait_until("03-09 00:01")
+    expect who_was_mailed(since) == "ames bell diaz eng"
+    request = "Your lab has a vote on this, until the end of 2027-03-22."
+    expect mail_to("eng", since) == ["The wording is final. {request}"]
+    expect last_mail_to("eng", since).header("subject") == "Voting has started: Booking cap"
+    expect last_mail_to("eng", since).contains(four_hours)
+
+    since_start = checkpoint()
+    wait_until("03-20 23:59")
+    expect who_was_mailed(since_start) == ""
+    wait_until("03-21 00:01")
+    expect who_was_mailed(since_start) == "ames bell diaz eng"
+    expect mail_to("eng", since_start) == [request]
+  })
+}
+
+test "the start is mailed to the motion's own seats, even after an outage, unless it's withdrawn"
+    with scenarios {
+  play_with_discussion(() => {
+    wait_until("03-30 12:00")
+    hale = signed_in("hale")
+    _ = propose(hale, "Quiet hours")
+    hale.send(Server.proposing.withdraw(propose(hale, "Never mind")))
+    signed_in("eng").send(Server.notices.set_wants_mail(false))
+    wait(minute)
+
+    since = checkpoint()
+    kill()
+    wait(day * 8)
+    start([])
+    wait(minute)
+    expect who_was_mailed(since) == "ames bell diaz"
+  })
+}
+
+test "a reminder goes only if it falls later than the start of voting" with scenarios {
+  (voting_days, mails) = each((1, 1), (2, 1), (3, 2))
+  play(() => {
+    manager = manager_with_plan()
+    saved = manager.send(Server.setup.settings())
+    settings = Settings { ..saved, discussion_days: 7, voting_days }
+    _ = manager.send(Server.setup.save(Edit.of(saved, settings)))
+    _ = propose(person_in("Ames"), "Quiet hours")
+
+    since = checkpoint()
+    wait(day * 12)
+    expect mail_to("ames", since).size == mails
   })
 }

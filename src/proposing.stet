@@ -76,7 +76,7 @@ export mutation open(
 
   seats = seated_at(db, viewer, tx.now).map(lab_id => Seat { lab_id })
   number = db.add_motion(Motion { proposal, seats })
-  notices.announce(edit db, edit tx, number, proposal.closes_at)
+  notices.announce(edit db, edit tx, number, proposal)
   number
 }
 

@@ -54,10 +54,16 @@ pub CommentIndexes is store.Indexes<(Int, Text), Comment> {
   }
 }
 
-// ## Reminders
+// ## Mail that's due later
 
 pub data ReminderIndexes { due: store.Due }
 
 pub ReminderIndexes is store.Indexes<Int, Moment> {
+  fn add_keys(edit self, _number: Int, at: Moment) { @due.add(at) }
+}
+
+pub data StartNoticeIndexes { due: store.Due }
+
+pub StartNoticeIndexes is store.Indexes<Int, Moment> {
   fn add_keys(edit self, _number: Int, at: Moment) { @due.add(at) }
 }

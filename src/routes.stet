@@ -42,6 +42,7 @@ pub fn add(edit router: backend.Router) {
   backend.add_sign_out(edit router, database)
   router.background(() => account_mail.send_codes(database))
   router.background(() => account_mail.send_links(database))
+  router.background(() => notices.queue_starts())
   router.background(() => notices.queue_reminders())
   router.background(() => notices.send_all())
 }

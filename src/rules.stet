@@ -18,6 +18,7 @@ pub State is saved_state.Stored {
       motions: _,
       comments: _,
       reminders: _,
+      start_notices: _,
       mail_choices: _,
     } = after
 

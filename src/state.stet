@@ -20,7 +20,7 @@ import ./facility { Facility }
 import ./motion { Motion, Proposal, Seat, Withdrawal }
 import ./records
 import ./records {
-  Comment, CommentIndexes, Lab, LabIndexes, MotionIndexes, ReminderIndexes, UserName,
+  Comment, CommentIndexes, Lab, LabIndexes, MotionIndexes, ReminderIndexes, StartNoticeIndexes, UserName,
 }
 import ./roles { Role }
 import ./schedule { Group, Plan, Schedule }
@@ -40,6 +40,7 @@ pub type State {
   motions: store.Table<Int, Motion, store.InMemory, MotionIndexes> = store.Table(),
   comments: store.Table<(Int, Text), Comment, store.InMemory, CommentIndexes> = store.Table(),
   reminders: store.Table<Int, Moment, store.InMemory, ReminderIndexes> = store.Table(),
+  start_notices: store.Table<Int, Moment, store.InMemory, StartNoticeIndexes> = store.Table(),
 }
 
 pub State is store.Tables
@@ -134,6 +135,10 @@ pub fn State.remove_comment(edit self, number: Int, id: Str) { @comments.remove(
 
 pub fn State.set_reminder(edit self, number: Int, at: Moment?) {
   if at is some(due) { @reminders.put(number, due) } else { @reminders.remove(number) }
+}
+
+pub fn State.set_start_notice(edit self, number: Int, at: Moment?) {
+  if at is some(due) { @start_notices.put(number, due) } else { @start_notices.remove(number) }
 }
 
 pub fn State.set_wants_mail(edit self, viewer: Viewer, is_wanted: Bool) {
