@@ -110,6 +110,26 @@ pub fn Viewer.withdrawal_refusal(self, motion: Motion, now: Moment) -> Str? {
   if motion.outcome(now).is_result() { "This motion is no longer open." } else { none }
 }
 
+// ## Versions
+
+pub fn State.revision(self, _viewer: Viewer, number: Int, version: Int) -> Revision {
+  @revisions.get((number, version)) else panic("a version is never lost")
+}
+
+// `motion` is the one that's saved under that number, and has to have that version.
+pub fn State.content(self, viewer: Viewer, number: Int, motion: Motion, version: Int) -> Content {
+  if version != 1 { return @revision(viewer, number, version).content }
+  Content { title: motion.proposal.title, wording: motion.proposal.wording }
+}
+
+pub fn State.current_content(self, viewer: Viewer, number: Int, motion: Motion) -> Content {
+  @content(viewer, number, motion, motion.version)
+}
+
+pub fn Viewer.revision_refusal(self, motion: Motion, now: Moment) -> wording.Refusal? {
+  wording.revision_refusal(motion, @lab_id, now)
+}
+
 // ## Comments
 
 // Returns the newest, up to `most`, with their ids and the oldest of them first.

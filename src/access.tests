@@ -12,7 +12,10 @@ import ./people { invited }
 import ./plans { Allocation, manager_with_plan }
 import ./proposing { propose }
 import ./schedule { month }
+import ./setup { set_discussion_days }
+import ./versions
 import ./voting { vote }
+import ./wording { Content }
 
 // This fails if anyone can use an export that isn't for their role. It finds each export by itself.
 // Everyone in a lab shares the same motions, so it doesn't ask that they're kept apart.
@@ -93,6 +96,9 @@ fn set_up_users(name: Str) -> Customer {
   (user, _) = invited(name, lab_id: lab_id)
   number = propose(user, "{name}'s motion")
   for text in ["{name}'s slip", "{name}'s comment"] { user.send(Server.comments.add(number, text)) }
+  set_discussion_days(admin, 7)
+  discussed = propose(user, "{name}'s draft")
+  set_discussion_days(admin, 0)
   _ = user.send(Server.calendar.year(month("2027-06")))
   _ = user.send(Server.overview.board(month("2027-06")))
   expect signed_out.post("/_calls/sign_out", "").status() == 204
@@ -102,6 +108,7 @@ fn set_up_users(name: Str) -> Customer {
 
   // What only works once comes last, since the others try it first with the access they have then.
   _ = admin.send(Server.people.set_lab(clerk_id, Edit.of(none, some(lab_id))))
+  user.send(Server.versions.revise(discussed, 1, Content { title: "Redraft", wording: "{name}'s" }))
   user.send(Server.comments.delete(number, user.send(Server.comments.on_motion(number))[0].id))
   Customer {
     people: [user],

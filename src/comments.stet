@@ -3,13 +3,14 @@ import server/backend { Tx, User }
 import ./records { Comment, CommentText }
 import ./state { State }
 
-// `lab` is the one that its author was in when they wrote it.
+// `lab` is the one that its author was in when they wrote it, and `version` is the motion's then.
 pub data Remark {
   key id: Text,
   text: Text,
   author: Text,
   lab: Text?,
   written_at: Moment,
+  version: Int,
   may_delete: Bool,
 }
 
@@ -23,14 +24,22 @@ export query on_motion(user: User, db: State, number: Int, most: Size = 100) -> 
     author: db.name_of(viewer, comment.author_id),
     lab: comment.lab_id.map(lab_id => db.lab(viewer, lab_id).name),
     written_at: comment.written_at,
+    version: comment.version,
     may_delete: viewer.may_delete(comment),
   })
 }
 
 export mutation add(user: User, edit db: State, edit tx: Tx, number: Int, text: CommentText) {
   viewer = db.viewer(user)
-  _ = db.motion(viewer, number)  // This refuses a motion that doesn't exist.
-  comment = Comment { text, author_id: viewer.id, lab_id: viewer.lab_id, written_at: tx.now }
+  version = db.motion(viewer, number).version
+  comment = Comment {
+    text,
+    author_id: viewer.id,
+    lab_id: viewer.lab_id,
+    written_at: tx.now,
+    version,
+  }
+
   db.add_comment(number, tx.new_id(), comment)
 }
 

@@ -12,10 +12,10 @@ pub type Wording = Text
 // The wording locks this long before voting starts.
 pub const lock_lead = 24h
 
-// What's settled when a motion opens. The days are those of the facility's time zone then, and
-// `closes_at` is the end of the last one. The zone may have changed since, so don't show
-// `last_day`. `Facility.deadline` gives what to show. Voting starts at `starts_at`, after a
-// discussion, or at once if that's none.
+// What's settled when a motion opens, with version 1 of its title and wording. The days are those
+// of the facility's time zone then, and `closes_at` is the end of the last one. The zone may have
+// changed since, so don't show `last_day`. `Facility.deadline` gives what to show. Voting starts at
+// `starts_at`, after a discussion, or at once if that's none.
 pub data Proposal {
   title: Title,
   wording: Wording,
@@ -50,13 +50,18 @@ pub fn Seat.has_voter(self, person_id: Str) -> Bool {
 // It has no lab, since only the one that proposed a motion can withdraw it.
 pub data Withdrawal { person_id: Text, made_at: Moment }
 
+pub const most_versions = 20
+pub type VersionNumber = Int where 1 <= it <= most_versions
+
 // `seats` has the labs that were seated on the day that it opened. One that an early release saved
-// as withdrawn has no `withdrawal`, so go by `is_withdrawn` for its result.
+// as withdrawn has no `withdrawal`, so go by `is_withdrawn` for its result. `version` is the
+// current one, whose text `State.current_content` gives.
 pub data Motion {
   proposal: Proposal,
   seats: List<Seat>,
   is_withdrawn: Bool = false,
   withdrawal: Withdrawal? = none,
+  version: VersionNumber = 1,
 }
 
 // A motion is rejected once too few seats are left to pass it, and lapses if time runs out first.

@@ -25,10 +25,11 @@ pub data Summary {
 
 pub Summary is fields.Fields
 
-// Whether it gives the result, votes and times of the motion that it names, whoever is reading.
+// Whether it gives the current title, result, votes and times of the motion that it names.
 spec fn Summary.is_true_to(self, db: State, now: Moment) -> Bool {
   saved = db.saved_motion(@number) else return false
-  @outcome == saved.outcome(now)
+  db.saved_current_content(@number)?.title == @title
+    and @outcome == saved.outcome(now)
     and @tally.yes == saved.seats.count(seat => seat.ballot?.choice == some(:yes))
     and @tally.no == saved.seats.count(seat => seat.ballot?.choice == some(:no))
     and @tally.abstain == saved.seats.count(seat => seat.ballot?.choice == some(:abstain))
@@ -52,6 +53,7 @@ pub data Withdrawn { by: Text, day: time.Date }
 // `withdrawn` is also none if the withdrawal was saved with no name or time.
 pub data Details {
   summary: Summary,
+  version: Int,
   wording: Text,
   author: Text,
   seats: List<SeatRow>,
@@ -82,6 +84,12 @@ export query one(user: User, db: State, now: Now, number: Int) -> Details {
     result.summary.number == number and result.summary.is_true_to(db, now)
   }
 
+  // The wording that a voter reads is the current one.
+  claim if succeeds {
+    db.saved_motion(number)?.version == result.version
+      and db.saved_current_content(number)?.wording == result.wording
+  }
+
   // Every reader gets the withdrawal that was saved, and none is made up.
   claim if succeeds {
     match (db.saved_motion(number)?.withdrawal, result.withdrawn) {
@@ -96,7 +104,8 @@ export query one(user: User, db: State, now: Now, number: Int) -> Details {
   saved = db.motion(viewer, number)
   Details {
     summary: summary_of(db, viewer, number, saved, now),
-    wording: saved.proposal.wording,
+    version: saved.version,
+    wording: db.current_content(viewer, number, saved).wording,
     author: db.name_of(viewer, saved.proposal.author_id),
     seats: saved.seats.map(seat => seat_row(db, viewer, seat)),
     withdrawn: saved.withdrawal.map(withdrawal => Withdrawn {
@@ -117,7 +126,7 @@ fn summary_of(db: State, viewer: Viewer, number: Int, saved: Motion, now: Moment
 
   Summary {
     number,
-    title: saved.proposal.title,
+    title: db.current_content(viewer, number, saved).title,
     lab: db.lab(viewer, saved.proposal.lab_id).name,
     opened_on: saved.proposal.opened_on,
     timetable: saved.proposal.starts_at.map(start => db.settings(viewer).timetable(start)),

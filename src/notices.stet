@@ -121,11 +121,11 @@ pub fn letter_for(
   if saved.outcome(now).is_result() { return none }
 
   lead = try lead_about_voting(db.settings(reader), saved, reader.lab_id, notice.topic, now)
-  proposal = saved.proposal
+  content = db.current_content(reader, notice.number, saved)
   (link, account): (Href, Href) = ("{site_url}/motions/{notice.number}", "{site_url}/account")
   Letter {
-    subject: "{lead.heading}: {on_one_line(proposal.title)}",
-    text: "{lead.request}\n{link}\n\n{proposal.wording}\n\nTo stop these emails, go to {account}\n",
+    subject: "{lead.heading}: {on_one_line(content.title)}",
+    text: "{lead.request}\n{link}\n\n{content.wording}\n\nTo stop these emails, go to {account}\n",
   }
 }
 

@@ -11,6 +11,7 @@ import ./proposing
 import ./roles { Role }
 import ./setup
 import ./state { State }
+import ./versions
 import ./voting
 
 // Every query about the facility that isn't just for managers. Add a case for each new one.
@@ -20,6 +21,8 @@ pub type Query =
   | labs
   | motions
   | motion(number: Int)
+  | versions(number: Int)
+  | version(number: Int, version: Int)
   | comments(number: Int, most: Size)
   | offer(number: Int)
   | prospect(again: Int?)
@@ -34,6 +37,8 @@ fn refusal_of(query: Query, user: User, db: State, now: Now) -> CallError? {
       :labs => _ = labs.list(user, db, now)
       :motions => _ = motions.list(user, db, now)
       :motion(number) => _ = motions.one(user, db, now, number)
+      :versions(number) => _ = versions.list(user, db, number)
+      :version(number, version) => _ = versions.one(user, db, number, version)
       :comments(number, most) => _ = comments.on_motion(user, db, number, most)
       :offer(number) => _ = voting.offer(user, db, now, number)
       :prospect(again) => _ = proposing.prospect(user, db, now, again)

@@ -26,7 +26,7 @@ export query prospect(user: User, db: State, now: Now, again: Int? = none) -> Pr
   viewer = db.viewer(user)
   parties = parties_at(db, viewer, now)
   settings = db.settings(viewer)
-  earlier = again.map(number => db.motion(viewer, number).proposal)
+  earlier = again.map(number => db.current_content(viewer, number, db.motion(viewer, number)))
   Prospect {
     parties,
     needed: motion.majority_of(parties.seated.size),

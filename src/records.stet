@@ -2,7 +2,7 @@
 import time
 import unicode
 import server/store
-import ./motion { Motion }
+import ./motion { Motion, VersionNumber }
 
 pub type UserName = Text
   where not it.is_blank() and it.char_count() <= 100, "Enter a name of up to 100 characters."
@@ -42,8 +42,14 @@ pub MotionIndexes is store.Indexes<Int, Motion> {
 pub type CommentText = Text
   where not it.is_blank() and it.char_count() <= 5_000, "Write a comment of up to 5,000 characters."
 
-// `lab_id` is none for a manager who isn't in a lab.
-pub data Comment { text: CommentText, author_id: Text, lab_id: Text?, written_at: Moment }
+// `lab_id` is none for a manager who isn't in a lab. `version` is the one that it was posted under.
+pub data Comment {
+  text: CommentText,
+  author_id: Text,
+  lab_id: Text?,
+  written_at: Moment,
+  version: VersionNumber = 1,
+}
 
 // The day is UTC's, since an index can't go by the facility's time zone.
 pub data CommentIndexes { author_and_day: store.Index<(Text, time.Date)> }

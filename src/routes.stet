@@ -15,6 +15,7 @@ import ./proposing
 import ./reset
 import ./setup
 import ./state { database }
+import ./versions
 import ./voting
 
 // To keep one user from filling the server, add `calls_per_tenant` (`stet doc OVERLOAD`).
@@ -38,6 +39,7 @@ pub fn add(edit router: backend.Router) {
   proposing.add_routes(edit router)
   reset.add_routes(edit router)
   setup.add_routes(edit router)
+  versions.add_routes(edit router)
   voting.add_routes(edit router)
   backend.add_sign_out(edit router, database)
   router.background(() => account_mail.send_codes(database))

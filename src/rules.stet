@@ -19,6 +19,7 @@ pub State is saved_state.Stored {
       comments: _,
       reminders: _,
       start_notices: _,
+      revisions: _,
       mail_choices: _,
     } = after
 
@@ -65,6 +66,18 @@ pub State is saved_state.Stored {
     )
     proved require kept_motions
 
+    kept_wording = tx.keeps_rule(
+      "only its own lab rewords a motion, before the lock, a withdrawal or any vote",
+      rewordings_are_own(before, after, tx),
+    )
+    proved require kept_wording
+
+    kept_versions = tx.keeps_rule(
+      "a version is the next one, is signed and dated, and is never altered or lost",
+      versions_only_grow(before, after, tx),
+    )
+    proved require kept_versions
+
     kept_votes = tx.keeps_rule(
       "a vote is cast by someone in that lab and no other, and dated, while voting is open",
       votes_are_own(before, after, tx),
@@ -103,7 +116,7 @@ pub State is saved_state.Stored {
     proved require kept_comments
 
     kept_discussion = tx.keeps_rule(
-      "only someone at the facility comments, on a motion that exists, and it's dated",
+      "only someone at the facility comments, under a motion's current version, and it's dated",
       comments_belong(before, after, tx),
     )
     proved require kept_discussion
@@ -287,7 +300,7 @@ fn comments_belong(before: State, after: State, tx: Tx) -> Bool {
   after.comments.all_changes(before.comments, (key, _, new_comment) => {
     comment = new_comment else return true
     (before.lab_ids.has(tx.user_id) or roles.is_manager(tx.role))
-      and before.motions.has(key.0)
+      and before.motions.get(key.0)?.version == comment.version
       and comment.written_at == tx.now
   })
 }
@@ -377,4 +390,38 @@ fn withdrawals_are_signed(before: State, after: State, tx: Tx) -> Bool {
         (motion.is_withdrawn, motion.withdrawal) == (was.is_withdrawn, was.withdrawal)
       }
     })
+}
+
+// ## Versions
+
+fn rewordings_are_own(before: State, after: State, tx: Tx) -> Bool {
+  after.motions.all_changes(before.motions, (number, old_motion, new_motion) => {
+    motion = new_motion else return true
+    was = old_motion else return motion.version == 1
+    motion.version == was.version
+      or (motion.version == was.version + 1
+        and after.revisions.has((number, motion.version))
+        and before.lab_ids.get(tx.user_id) == was.proposal.lab_id
+        and is_unsettled(was, tx.now))
+  })
+}
+
+// This doesn't call `wording.why_settled`, or a mistake there would be allowed here too.
+fn is_unsettled(motion: Motion, now: Moment) -> Bool {
+  motion.proposal.starts_at is some(start)
+    and now < start - 24h
+    and not motion.is_withdrawn
+    and motion.seats.all(seat => seat.ballot is none)
+}
+
+fn versions_only_grow(before: State, after: State, tx: Tx) -> Bool {
+  after.revisions.all_changes(before.revisions, (key, old_revision, new_revision) => {
+    (number, version) = key
+    old_revision is none
+      and new_revision is some(revision)
+      and (revision.person_id, revision.made_at) == (tx.user_id, tx.now)
+      and before.motions.get(number) is some(was)
+      and version == was.version + 1
+      and after.motions.get(number)?.version == version
+  })
 }

@@ -356,12 +356,14 @@ test "a comment is in its author's name, and only they can change it" {
   expect not is_allowed(each("bo", "mo"), db => db.comments.remove((1, "first")))
 }
 
-test "only someone at the facility comments, on a motion that exists, and it's dated" {
+test "only someone at the facility comments, under a motion's current version, and it's dated" {
   backdated = Comment { ..comment_by("bo", "bell"), written_at: now() - 1ms }
   expect is_allowed("mo", db => db.comments.put((1, "next"), comment_by("mo", none)))
   expect not is_allowed("mal", db => db.comments.put((1, "next"), comment_by("mal", none)))
   expect not is_allowed("bo", db => db.comments.put((2, "next"), comment_by("bo", "bell")))
   expect not is_allowed("bo", db => db.comments.put((1, "next"), backdated))
+  misfiled = Comment { ..comment_by("bo", "bell"), version: 2 }
+  expect not is_allowed("bo", db => db.comments.put((1, "next"), misfiled))
 }
 
 test "nobody goes over the daily limit on motions or comments" {
@@ -381,4 +383,64 @@ test "nobody goes over the daily limit on motions or comments" {
 test "nobody turns someone else's mail on or off" {
   expect is_allowed("ann", db => db.mail_choices.put("ann", false))
   expect not is_allowed(each("bo", "mo"), db => db.mail_choices.put("ann", false))
+}
+
+// ## Versions
+
+// Motion 1 stands as `was`.
+fn state_with(was: Motion = discussed_motion()) -> State {
+  var sample = sample_state()
+  sample.motions.put(1, was)
+  sample
+}
+
+fn reworded() -> Content {
+  Content { title: "Quiet hours", wording: "No scans after nine." }
+}
+
+fn revision_by(person_id: Str) -> Revision {
+  Revision { content: reworded(), person_id, made_at: now() }
+}
+
+fn may_revise(user_id: Str, was: Motion, revision: Revision = revision_by("ann")) -> Bool {
+  is_allowed(user_id, state_with(was), db => db.add_revision(1, was, revision))
+}
+
+test "only its own lab rewords a motion, before the lock, a withdrawal or any vote" {
+  outsider = each("bo", "mo")
+  expect not may_revise(outsider, discussed_motion(), revision_by(outsider))
+
+  var last_moment = discussed_motion(), locked = discussed_motion(), voted_on = discussed_motion()
+  last_moment.proposal.starts_at = now() + 24h + 1ms
+  locked.proposal.starts_at = now() + 24h
+  voted_on.seats[2].ballot = ballot_by("bo", :abstain)
+  expect may_revise("ann", last_moment)
+  for was in [
+    locked,
+    voted_on,
+    first_motion(),
+    Motion { ..discussed_motion(), is_withdrawn: true },
+  ] {
+    expect not may_revise("ann", was)
+  }
+
+  todays = anns_motion(now(), ["diaz", "ames", "bell"])
+  expect not is_allowed("ann", db => db.motions.put(2, Motion { ..todays, version: 2 }))
+}
+
+test "a version is the next one, is signed and dated, and is never altered or lost" {
+  expect not may_revise("ann", discussed_motion(), revision_by("bo"))
+  misdated = Revision { ..revision_by("ann"), made_at: now() + each(-1ms, 1ms) }
+  expect not may_revise("ann", discussed_motion(), misdated)
+  second = Motion { ..discussed_motion(), version: 2 }
+  expect not is_allowed("ann", state_with(), db => db.motions.put(1, second))
+  expect not is_allowed("ann", state_with(), db => db.revisions.put((1, 2), revision_by("ann")))
+  expect not is_allowed("ann", state_with(), db => db.add_revision(1, second, revision_by("ann")))
+
+  var revised = state_with(), altered = revision_by("ann")
+  revised.add_revision(1, discussed_motion(), revision_by("ann"))
+  altered.content.title = "Loud hours"
+  expect not is_allowed("ann", revised, db => db.revisions.put((1, 2), altered))
+  expect not is_allowed("ann", revised, db => db.revisions.remove((1, 2)))
+  expect not is_allowed("ann", revised, db => db.motions.put(1, discussed_motion()))
 }

@@ -20,10 +20,13 @@ import ./facility { Facility }
 import ./motion { Motion, Proposal, Seat, Withdrawal }
 import ./records
 import ./records {
-  Comment, CommentIndexes, Lab, LabIndexes, MotionIndexes, ReminderIndexes, StartNoticeIndexes, UserName,
+  Comment, CommentIndexes, Lab, LabIndexes, MotionIndexes, ReminderIndexes, StartNoticeIndexes,
+  UserName,
 }
 import ./roles { Role }
 import ./schedule { Group, Plan, Schedule }
+import ./wording
+import ./wording { Content, Revision }
 
 pub type State {
   facility: Facility = facility.defaults,
@@ -41,6 +44,10 @@ pub type State {
   comments: store.Table<(Int, Text), Comment, store.InMemory, CommentIndexes> = store.Table(),
   reminders: store.Table<Int, Moment, store.InMemory, ReminderIndexes> = store.Table(),
   start_notices: store.Table<Int, Moment, store.InMemory, StartNoticeIndexes> = store.Table(),
+
+  // These are kept apart from their motion, so that a vote or a list doesn't copy all their text.
+  // The key is the motion's number and then the version, which counts from 2.
+  revisions: store.Table<(Int, Int), Revision> = store.Table(),
 }
 
 pub State is store.Tables
@@ -92,6 +99,16 @@ pub spec fn State.saved_lab(self, id: Str) -> Lab? { @labs.row(id) }
 pub spec fn State.saved_name(self, user_id: Str) -> UserName? { @names.row(user_id) }
 pub spec fn State.saved_lab_id(self, user_id: Str) -> Text? { @lab_ids.row(user_id) }
 
+pub spec fn State.saved_content(self, number: Int, version: Int) -> Content? {
+  if version != 1 { return @revisions.row((number, version))?.content }
+  proposal = (try @motions.row(number)).proposal
+  Content { title: proposal.title, wording: proposal.wording }
+}
+
+pub spec fn State.saved_current_content(self, number: Int) -> Content? {
+  @saved_content(number, (try @motions.row(number)).version)
+}
+
 // ## Writing rows
 
 pub fn State.put_settings(edit self, take settings: Facility) { @facility = settings }
@@ -118,6 +135,13 @@ pub fn State.add_motion(edit self, take motion: Motion) -> Int {
   number = @motions.size() + 1
   @motions.insert(number, motion)
   number
+}
+
+// Makes the next version of `motion`, which is the one that's saved under that number.
+pub fn State.add_revision(edit self, number: Int, motion: Motion, take revision: Revision) {
+  version = motion.version + 1
+  @revisions.insert((number, version), revision)
+  @motions.put(number, Motion { ..motion, version })
 }
 
 pub fn State.add_comment(edit self, number: Int, id: Str, take comment: Comment) {

@@ -1,0 +1,107 @@
+import server/scenarios { TestClient, checkpoint, day, kill, minute, move_clock, start, wait }
+import ./account { signed_in }
+import ./comments
+import ./labs { named_person_in }
+import ./motions
+import ./motions { four_hours, play_with_discussion, wait_until }
+import ./notices { last_mail_to }
+import ./proposing
+import ./proposing { play_on_store_before_discussion, propose }
+import ./setup { set_discussion_days }
+import ./voting { first_motion, vote }
+
+pub const six_hours = "At most six hours a day."
+
+// Revises motion 1's current version.
+pub fn revise_to(person: TestClient, text: motion.Wording, title: motion.Title = "Booking cap") {
+  base = signed_in("admin").send(Server.motions.one(1)).version
+  person.send(Server.versions.revise(1, base, Content { title, wording: text }))
+}
+
+pub fn wording_of(version: Int) -> Text {
+  signed_in("gray").send(Server.versions.one(1, version)).content.wording
+}
+
+pub fn describe(by: Credit) -> Text { "{by.person} for {by.lab} on {by.day}" }
+
+fn refused(why: wording.Refusal) -> Text { "Your revision wasn't saved. {why.message}" }
+
+test "its own lab revises a motion until the lock, and every version is kept" with scenarios {
+  play_with_discussion(() => {
+    (hale, hal) = (signed_in("hale"), named_person_in("hal", "Hale"))
+    wait_until("03-02 12:00")
+    signed_in("fox").send(Server.comments.add(1, "Four is too few."))
+    wait_until("03-03 12:00")
+    revise_to(hal, six_hours)
+    hale.send(Server.comments.add(1, "It's six now."))
+    expect hale.send(Server.comments.on_motion(1)).map(it => it.version) == [1, 2]
+    expect revise_to(hale, six_hours) fails e and e.message == refused(:no_change)
+    expect revise_to(signed_in(each("ames", "admin")), "None.") fails e
+      and e.message == refused(:not_own)
+    for base in [0, 1, 3] {
+      stale = Server.versions.revise(1, base, Content { title: "Cap", wording: "None." })
+      expect hale.send(stale) fails e and e.message == refused(:superseded)
+    }
+
+    wait_until("03-07 23:59")
+    revise_to(hale, six_hours, "Daily cap")
+    expect hale.send(Server.motions.list()).map(it => it.title) == ["Daily cap"]
+    wait_until("03-08 00:00")
+    expect revise_to(hale, "None.") fails e and e.message == refused(:locked)
+
+    kill()
+    start([])
+    expect [1, 2, 3].map(wording_of) == [four_hours, six_hours, six_hours]
+    expect wording_of(each(0, 4)) fails e and e.kind is :not_found
+    expect hale.send(Server.versions.list(1)).map(row => describe(row.written)) == [
+      "hale for Hale on 2027-03-01",
+      "hal for Hale on 2027-03-03",
+      "hale for Hale on 2027-03-07",
+    ]
+
+    since = checkpoint()
+    wait_until("03-09 00:01")
+    expect last_mail_to("ames", since).header("subject") == "Voting has started: Daily cap"
+    expect last_mail_to("ames", since).contains(six_hours)
+  })
+}
+
+test "a motion has at most 20 versions, and is proposed again from the last" with scenarios {
+  play_with_discussion(() => {
+    hale = signed_in("hale")
+    for hours in 2..=20 { revise_to(hale, "At most {hours} hours.", "Cap of {hours}") }
+    expect revise_to(hale, "None.") fails e and e.message == refused(:last_version)
+    hale.send(Server.proposing.withdraw(1))
+    again = hale.send(Server.proposing.prospect(1))
+    expect (again.title, again.wording) == ("Cap of 20", "At most 20 hours.")
+  })
+}
+
+test "setting the clock back doesn't unlock a motion that's withdrawn or has a vote"
+    with scenarios {
+  is_withdrawn = each(false, true)
+  play_with_discussion(() => {
+    wait_until("03-09 12:00")
+    if is_withdrawn {
+      signed_in("hale").send(Server.proposing.withdraw(1))
+    } else {
+      vote(signed_in("ames"), 1, :abstain)
+    }
+
+    move_clock(day * -5)
+    expect revise_to(signed_in("hale"), six_hours) fails e
+      and e.message == refused(if is_withdrawn { :withdrawn } else { :locked })
+    expect signed_in("bell").send(Server.voting.offer(1)) is :no_vote(_)
+  })
+}
+
+test "a motion that was saved with no discussion can't be revised, even once there's a period"
+    with scenarios {
+  play_on_store_before_discussion(() => {
+    set_discussion_days(signed_in("admin"), 7)
+    hale = signed_in("hale")
+    expect revise_to(hale, six_hours) fails e and e.message == refused(:no_discussion)
+    expect hale.send(Server.comments.on_motion(1)).map(it => it.version) == [1]
+    expect hale.send(Server.versions.one(1, 1)).content.wording == "As the title says."
+  })
+}
