@@ -50,7 +50,8 @@ pub data SeatRow { key lab_id: Text, lab: Text, is_mine: Bool, vote: Vote? }
 
 pub data Withdrawn { by: Text, day: time.Date }
 
-// `withdrawn` is also none if the withdrawal was saved with no name or time.
+// `withdrawn` is also none if the withdrawal was saved with no name or time. A refusal is why the
+// reader can't do that now.
 pub data Details {
   summary: Summary,
   version: Int,
@@ -58,6 +59,7 @@ pub data Details {
   author: Text,
   seats: List<SeatRow>,
   withdrawn: Withdrawn?,
+  revision_refusal: Text?,
   may_withdraw: Bool,
   may_propose_again: Bool,
 }
@@ -112,6 +114,7 @@ export query one(user: User, db: State, now: Now, number: Int) -> Details {
       by: db.name_of(viewer, withdrawal.person_id),
       day: db.settings(viewer).today(withdrawal.made_at),
     }),
+    revision_refusal: viewer.revision_refusal(saved, now).map(it => Text(it.message)),
     may_withdraw: viewer.withdrawal_refusal(saved, now) is none,
     may_propose_again: viewer.lab_id is not none
       and saved.outcome(now) is :rejected | :lapsed | :withdrawn,

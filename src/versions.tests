@@ -1,4 +1,7 @@
-import server/scenarios { TestClient, checkpoint, day, kill, minute, move_clock, start, wait }
+import test_tabs { css, role }
+import server/scenarios {
+  consistently, TestClient, checkpoint, day, kill, minute, move_clock, start, wait,
+}
 import ./account { signed_in }
 import ./comments
 import ./labs { named_person_in }
@@ -103,5 +106,95 @@ test "a motion that was saved with no discussion can't be revised, even once the
     expect revise_to(hale, six_hours) fails e and e.message == refused(:no_discussion)
     expect hale.send(Server.comments.on_motion(1)).map(it => it.version) == [1]
     expect hale.send(Server.versions.one(1, 1)).content.wording == "As the title says."
+  })
+}
+
+// ## Through the page
+
+test "a revision shows what it removed and added, and an earlier comment says what it was on"
+    with scenarios, test_tabs {
+  play_with_discussion(() => {
+    fox = signed_in("fox")
+    fox.send(Server.comments.add(1, "Four is too few."))
+    wait_until("03-03 12:00")
+    tab = signed_in("hale").open_tab("/motions/1")
+    expect tab.count(css(".posted-under")) == 0
+    tab.click("Revise")
+    expect (tab.value("Title"), tab.value("Wording")) == ("Booking cap", four_hours)
+    tab.click("Save the revision")
+    expect tab.is_visible(refused(:no_change))
+    tab.type("Title", " ")
+    tab.click("Save the revision")
+    expect tab.is_visible("Enter a title of up to 120 characters.")
+    tab.type("Title", "Booking cap")
+    tab.type("Wording", six_hours)
+    tab.click("Save the revision")
+    expect tab.address() == "/motions/1" and tab.texts(css(".wording")) == [six_hours]
+
+    fox.send(Server.comments.add(1, "That's better."))
+    reader = fox.open_tab("/motions/1")
+    expect reader.texts(css(".current-version")) == ["Version 2"]
+      and not reader.is_visible("Revise")
+    expect reader.texts(css(".posted-under")) == ["Posted under version 1"]
+    reader.click(role(:link, "Version 2"))
+    expect reader.texts(css(".credits")) == ["Written by hale for Hale on March 3, 2027."]
+    expect reader.texts(css("del")) == ["four"] and reader.texts(css("ins")) == ["six"]
+    expect reader.texts(css(".full-text .written")) == ["Booking cap", six_hours]
+    reader.click("Motion 1: Booking cap")
+    reader.click("Posted under version 1")
+    expect reader.texts(css(".full-text .written")) == ["Booking cap", four_hours]
+    expect reader.is_visible("Earlier version") and reader.count(css(".changes")) == 0
+  })
+}
+
+test "someone whose version is overtaken is told why, keeps their text, and can carry on"
+    with scenarios, test_tabs {
+  play_with_discussion(() => {
+    tab = signed_in("hale").open_tab("/motions/1")
+    tab.click("Revise")
+    tab.type("Wording", six_hours)
+    revise_to(named_person_in("hal", "Hale"), four_hours, "Daily cap")
+    wait(5s)
+    if each(false, true) { tab.reload() }
+    tab.click("Save the revision")
+    expect tab.is_visible(refused(:superseded))
+    expect (tab.value("Title"), tab.value("Wording")) == ("Booking cap", six_hours)
+    expect tab.texts(css(".superseded ins")) == ["Daily"]
+
+    tab.click("Carry on from version 2")
+    expect tab.value("Wording") == six_hours and tab.count(css(".superseded")) == 0
+    expect tab.texts(css(".own-changes del")) == ["Daily", "four"]
+    tab.type("Title", "Daily cap")
+    tab.click("Save the revision")
+    expect tab.texts(css("h1, .current-version, .wording")) == ["Daily cap", "Version 3", six_hours]
+  })
+}
+
+test "someone who is still writing at the lock is told why, and keeps their text"
+    with scenarios, test_tabs {
+  play_with_discussion(() => {
+    wait_until("03-07 23:59")
+    (tab, watching) =
+      (signed_in("hale").open_tab("/motions/1"), signed_in("hale").open_tab("/motions/1"))
+    tab.click("Revise")
+    tab.type("Wording", six_hours)
+    wait(minute + 5s)
+    expect tab.is_visible(wording.Refusal.locked.message) and not watching.is_visible("Revise")
+    tab.click("Save the revision")
+    expect tab.is_visible(refused(:locked)) and tab.value("Wording") == six_hours
+  })
+}
+
+test "a revision makes one version and isn't said to have failed, whatever the network does"
+    with scenarios, test_tabs {
+  play_with_discussion(() => {
+    hale = signed_in("hale")
+    tab = hale.open_tab("/motions/1/revise?base=1")
+    tab.type("Wording", six_hours)
+    tab.set_network(each(:lost_request(1), :lost_reply(1), :lost_reply(3), :repeat(5s)))
+    tab.click("Save the revision")
+    expect consistently(45s, () => tab.count(css(".alert, .form-error")) == 0)
+    expect hale.send(Server.versions.list(1)).size == 2 and tab.address() == "/motions/1"
+    expect tab.texts(css("#notices > *")).is_empty()
   })
 }

@@ -14,8 +14,10 @@ import ./people_screen
 import ./plan_screen
 import ./propose_screen
 import ./reset_screens
+import ./reword_screens
 import ./settings_screen
 import ./sign_in { SignInForm }
+import ./version_screen
 
 // The page's settings.
 const config = site.Config {}

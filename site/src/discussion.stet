@@ -5,8 +5,8 @@ import widgets/dialog
 import widgets/relative_time { RelativeTime }
 import ../../src/comments { Remark }
 
-// `remarks` are the newest of the `total`.
-pub view Discussion(number: Int, remarks: [Remark], total: Int, on.show_earlier) {
+// `remarks` are the newest of the `total`, and `version` is the motion's current one.
+pub view Discussion(number: Int, version: Int, remarks: [Remark], total: Int, on.show_earlier) {
   <div class="stack discussion">
     <h2>
       if total == 0 { "No comments yet" } else { "{total.with_noun("comment", "comments")}" }
@@ -16,7 +16,13 @@ pub view Discussion(number: Int, remarks: [Remark], total: Int, on.show_earlier)
     }
     if not remarks.is_empty() {
       <ol tabindex="-1">
-        for remark in remarks { <RemarkRow number={number} remark={remark}/> }
+        for remark in remarks {
+          <RemarkRow
+            number={number}
+            remark={remark}
+            is_on_earlier_version={remark.version < version}
+          />
+        }
       </ol>
     }
     <form
@@ -38,7 +44,7 @@ pub view Discussion(number: Int, remarks: [Remark], total: Int, on.show_earlier)
   </div>
 }
 
-view RemarkRow(number: Int, remark: Remark) {
+view RemarkRow(number: Int, remark: Remark, is_on_earlier_version: Bool) {
   <li>
     <Avatar name={remark.author}/>
     <div>
@@ -46,6 +52,11 @@ view RemarkRow(number: Int, remark: Remark) {
         <strong>{remark.author}</strong>
         <span class="muted lab">{remark.lab else "Facility manager"}</span>
         <RelativeTime class="muted" at={remark.written_at} is_past={true}/>
+        if is_on_earlier_version {
+          <a class="muted posted-under" href="/motions/{number}/versions/{remark.version}">
+            "Posted under version {remark.version}"
+          </a>
+        }
       </p>
       <p class="written">{remark.text}</p>
     </div>

@@ -15,6 +15,11 @@ pub view OutcomeBadge(outcome: Outcome) {
   }
 }
 
+// Leads back to a motion from one of its other screens.
+pub view MotionLink(motion: Summary) {
+  <p><a href="/motions/{motion.number}">"Motion {motion.number}: {motion.title}"</a></p>
+}
+
 // A block for every seat, with the yes votes first. A motion passes when they cross the line.
 pub view TallyBar(tally: Tally, is_large: Bool = false) {
   live blocks = blocks_of(tally)

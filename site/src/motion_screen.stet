@@ -5,6 +5,7 @@ import widgets/dialog
 import ../../src/comments
 import ../../src/motions { Details, SeatRow, Summary }
 import ../../src/proposing
+import ../../src/versions
 import ../../src/voting
 import ./ballot_box { BallotBox }
 import ./discussion { Discussion }
@@ -12,6 +13,7 @@ import ./layout { Shell }
 import ./motion_parts
 import ./motion_parts { OutcomeBadge, TallyBar }
 import ./timetable { TimetableList }
+import ./version_screen { VersionList }
 import ./words
 
 const comments_at_a_time = 100
@@ -24,6 +26,7 @@ view MotionScreen(
   live motion = await Server.motions.one(number)
   live offer = await Server.voting.offer(number)
   live remarks = await Server.comments.on_motion(number, @shown)
+  live all_versions = await Server.versions.list(number)
   live summary = @motion.summary
 
   <title>{@summary.title}</title>
@@ -46,16 +49,36 @@ view MotionScreen(
       if @summary.timetable is some(timetable) and @summary.outcome is not :withdrawn {
         <TimetableList timetable={timetable} deadline={@summary.deadline}/>
       }
-      <p class="card written wording">{@motion.wording}</p>
+      <CurrentWording motion={@motion}/>
       <BallotBox motion={@summary} offer={@offer}/>
     </div>
     <aside class="stack"><Standing motion={@motion}/></aside>
-    <Discussion
-      number={number}
-      remarks={@remarks}
-      total={@summary.comments}
-      on.show_earlier={@shown = @remarks.size + comments_at_a_time}
-    />
+    <div class="stack record">
+      if @summary.timetable is not none { <VersionList number={number} rows={@all_versions}/> }
+      <Discussion
+        number={number}
+        version={@motion.version}
+        remarks={@remarks}
+        total={@summary.comments}
+        on.show_earlier={@shown = @remarks.size + comments_at_a_time}
+      />
+    </div>
+  </div>
+}
+
+view CurrentWording(motion: Details) {
+  live number = motion.summary.number
+
+  <div class="card stack">
+    if motion.summary.timetable is not none {
+      <div class="row">
+        <strong class="current-version">"Version {motion.version}"</strong>
+        if motion.revision_refusal is none {
+          <a class="button end" href="/motions/{@number}/revise?base={motion.version}">"Revise"</a>
+        }
+      </div>
+    }
+    <p class="written wording">{motion.wording}</p>
   </div>
 }
 

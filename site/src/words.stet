@@ -4,6 +4,7 @@ import time { YearMonth }
 import ../../src/calendar { Terms }
 import ../../src/facility { Deadline, Start }
 import ../../src/schedule { Group }
+import ../../src/versions { Credit }
 
 pub fn month_name(month: YearMonth) -> Text { locale.date(month.first_day(), :month) }
 
@@ -24,6 +25,11 @@ pub fn describe_start(start: Start) -> Text {
   day = locale.date(start.day, :month_and_day)
   on_clock = start.time else return "as {day} begins"
   "at {locale.time(on_clock)} on {day}"
+}
+
+// Gives "Written by Joan for Whitfield on March 2, 2027."
+pub fn describe_credit(verb: Str, credit: Credit) -> Text {
+  "{verb} by {credit.person} for {credit.lab} on {locale.date(credit.day, :long)}."
 }
 
 pub fn percent(part: Int, whole: Int) -> Text { locale.percent(F64(part) / F64(whole)) }
