@@ -130,6 +130,42 @@ pub fn Viewer.revision_refusal(self, motion: Motion, now: Moment) -> wording.Ref
   wording.revision_refusal(motion, @lab_id, now)
 }
 
+// ## Amendments
+
+pub fn State.amendment(self, _viewer: Viewer, number: Int, id: Int) -> Amendment {
+  @amendments.get((number, id)) else fail calls.not_found("This motion has no such amendment.")
+}
+
+pub fn State.amendment_count(self, _viewer: Viewer, number: Int) -> Int {
+  @amendments.count_under(number)
+}
+
+pub fn State.amendment_refusal(
+  self,
+  viewer: Viewer,
+  number: Int,
+  motion: Motion,
+  now: Moment,
+) -> wording.Refusal? {
+  so_far = if viewer.lab_id is some(id) {
+    @amendments.count_by(it => it.lab, (number, id))
+  } else {
+    0
+  }
+
+  amendment.offer_refusal(motion, viewer.lab_id, so_far, now)
+}
+
+pub fn Viewer.answer_refusal(
+  self,
+  motion: Motion,
+  offered: Amendment,
+  decision: Decision,
+  now: Moment,
+) -> wording.Refusal? {
+  offered.answer_refusal(motion, @lab_id, decision, now)
+}
+
 // ## Comments
 
 // Returns the newest, up to `most`, with their ids and the oldest of them first.

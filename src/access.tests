@@ -3,6 +3,7 @@ import server/access_test { Customer }
 import server/scenarios { TestClient, anonymous }
 import server/two_worlds
 import ./account { joined, signed_in }
+import ./amendments
 import ./calendar
 import ./comments
 import ./labs { lab_id_of, person_in }
@@ -99,6 +100,12 @@ fn set_up_users(name: Str) -> Customer {
   set_discussion_days(admin, 7)
   discussed = propose(user, "{name}'s draft")
   set_discussion_days(admin, 0)
+  (critic, _) = invited("critic-{name}", lab_id: lab_id_of("Cruz"))
+  offered = critic.send(Server.amendments.offer(discussed, 1, Content {
+    title: "Amended",
+    wording: "{name}'s",
+  }))
+
   _ = user.send(Server.calendar.year(month("2027-06")))
   _ = user.send(Server.overview.board(month("2027-06")))
   expect signed_out.post("/_calls/sign_out", "").status() == 204
@@ -108,10 +115,11 @@ fn set_up_users(name: Str) -> Customer {
 
   // What only works once comes last, since the others try it first with the access they have then.
   _ = admin.send(Server.people.set_lab(clerk_id, Edit.of(none, some(lab_id))))
+  user.send(Server.amendments.answer(discussed, offered, :decline))
   user.send(Server.versions.revise(discussed, 1, Content { title: "Redraft", wording: "{name}'s" }))
   user.send(Server.comments.delete(number, user.send(Server.comments.on_motion(number))[0].id))
   Customer {
-    people: [user],
+    people: [user, critic],
     staff: [copy admin, copy clerk],  // They may see every user's data.
     staff_only: [only_for_managers],
     refused: [

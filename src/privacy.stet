@@ -2,6 +2,7 @@
 import calls { CallError }
 import time { YearMonth }
 import server/backend { Now, User }
+import ./amendments
 import ./calendar
 import ./comments
 import ./labs
@@ -23,6 +24,8 @@ pub type Query =
   | motion(number: Int)
   | versions(number: Int)
   | version(number: Int, version: Int)
+  | amendments(number: Int)
+  | amendment(number: Int, id: Int)
   | comments(number: Int, most: Size)
   | offer(number: Int)
   | prospect(again: Int?)
@@ -39,6 +42,8 @@ fn refusal_of(query: Query, user: User, db: State, now: Now) -> CallError? {
       :motion(number) => _ = motions.one(user, db, now, number)
       :versions(number) => _ = versions.list(user, db, number)
       :version(number, version) => _ = versions.one(user, db, number, version)
+      :amendments(number) => _ = amendments.list(user, db, now, number)
+      :amendment(number, id) => _ = amendments.one(user, db, now, number, id)
       :comments(number, most) => _ = comments.on_motion(user, db, number, most)
       :offer(number) => _ = voting.offer(user, db, now, number)
       :prospect(again) => _ = proposing.prospect(user, db, now, again)

@@ -2,6 +2,7 @@
 import time
 import unicode
 import server/store
+import ./amendment { Amendment }
 import ./motion { Motion, VersionNumber }
 
 pub type UserName = Text
@@ -34,6 +35,18 @@ pub data MotionIndexes { author_and_day: store.Index<(Text, time.Date)> }
 pub MotionIndexes is store.Indexes<Int, Motion> {
   fn add_keys(edit self, _number: Int, motion: Motion) {
     @author_and_day.add((motion.proposal.author_id, motion.proposal.opened_on))
+  }
+}
+
+// ## Amendments
+
+// Each key begins with the motion's number. `unanswered` goes on with the version that it amends.
+pub data AmendmentIndexes { lab: store.Index<(Int, Text)>, unanswered: store.Index<(Int, Int)> }
+
+pub AmendmentIndexes is store.Indexes<(Int, Int), Amendment> {
+  fn add_keys(edit self, key: (Int, Int), amendment: Amendment) {
+    @lab.add((key.0, amendment.lab_id))
+    if amendment.answer is none { @unanswered.add((key.0, amendment.base)) }
   }
 }
 

@@ -3,6 +3,7 @@ import server/backend
 import server/http
 import ./account
 import ./account_mail
+import ./amendments
 import ./calendar
 import ./comments
 import ./labs
@@ -28,6 +29,7 @@ pub fn config() -> http.Config {
 // A file's add_routes serves its queries and mutations.
 pub fn add(edit router: backend.Router) {
   account.add_routes(edit router)
+  amendments.add_routes(edit router)
   calendar.add_routes(edit router)
   comments.add_routes(edit router)
   labs.add_routes(edit router)

@@ -20,6 +20,7 @@ pub State is saved_state.Stored {
       reminders: _,
       start_notices: _,
       revisions: _,
+      amendments: _,
       mail_choices: _,
     } = after
 
@@ -77,6 +78,24 @@ pub State is saved_state.Stored {
       versions_only_grow(before, after, tx),
     )
     proved require kept_versions
+
+    kept_offers = tx.keeps_rule(
+      "another lab offers an amendment, to the current version, before the lock and five at most",
+      amendments_are_offered_fairly(before, after, tx),
+    )
+    proved require kept_offers
+
+    kept_answers = tx.keeps_rule(
+      "an amendment never changes, except that the proposing lab answers it once while it waits",
+      answers_are_final(before, after, tx),
+    )
+    proved require kept_answers
+
+    kept_acceptances = tx.keeps_rule(
+      "accepting an amendment makes exactly its text the next version, and no other is credited",
+      acceptances_make_versions(before, after),
+    )
+    proved require kept_acceptances
 
     kept_votes = tx.keeps_rule(
       "a vote is cast by someone in that lab and no other, and dated, while voting is open",
@@ -424,4 +443,49 @@ fn versions_only_grow(before: State, after: State, tx: Tx) -> Bool {
       and version == was.version + 1
       and after.motions.get(number)?.version == version
   })
+}
+
+// ## Amendments
+
+fn amendments_are_offered_fairly(before: State, after: State, tx: Tx) -> Bool {
+  after.amendments.all_changes(before.amendments, (key, old_amendment, new_amendment) => {
+    (none, some(offered)) = (old_amendment, new_amendment) else return true
+    amended = before.motions.get(key.0) else return false
+    (offered.author_id, offered.offered_at) == (tx.user_id, tx.now)
+      and before.lab_ids.get(tx.user_id) == offered.lab_id
+      and offered.lab_id != amended.proposal.lab_id
+      and offered.base == amended.version
+      and offered.answer is none
+      and is_unsettled(amended, tx.now)
+      and after.amendments.count_by(it => it.lab, (key.0, offered.lab_id)) <= 5
+  })
+}
+
+fn answers_are_final(before: State, after: State, tx: Tx) -> Bool {
+  after.amendments.all_changes(before.amendments, (key, old_amendment, new_amendment) => {
+    was = old_amendment else return true
+    answer = new_amendment?.answer else return new_amendment == was
+    amended = before.motions.get(key.0) else return false
+    new_amendment == Amendment { ..was, answer }
+      and (answer.person_id, answer.made_at) == (tx.user_id, tx.now)
+      and before.lab_ids.get(tx.user_id) == amended.proposal.lab_id
+      and was.answer is none
+      and was.base == amended.version
+      and is_unsettled(amended, tx.now)
+  })
+}
+
+fn acceptances_make_versions(before: State, after: State) -> Bool {
+  after.amendments.all_changes(before.amendments, (key, _, new_amendment) => {
+    offered = new_amendment else return true
+    offered.answer?.decision != some(:accept)
+      or (after.revisions.get((key.0, offered.base + 1)) is some(revision)
+        and (revision.amendment_id, revision.content) == (some(key.1), offered.content))
+  })
+    and after.revisions.all_changes(before.revisions, (key, _, new_revision) => {
+      id = new_revision?.amendment_id else return true
+      after.amendments.get((key.0, id)) is some(offered)
+        and offered.answer?.decision == some(:accept)
+        and offered.base + 1 == key.1
+    })
 }

@@ -1,6 +1,7 @@
 // These tests break each rule on purpose. The mutations never do, so nothing else would notice if a
 // rule were weakened or removed.
 
+import ./amendment { Answer }
 import ./motion { Ballot, Choice }
 import ./rota
 import ./schedule { month }
@@ -443,4 +444,103 @@ test "a version is the next one, is signed and dated, and is never altered or lo
   expect not is_allowed("ann", revised, db => db.revisions.put((1, 2), altered))
   expect not is_allowed("ann", revised, db => db.revisions.remove((1, 2)))
   expect not is_allowed("ann", revised, db => db.motions.put(1, discussed_motion()))
+}
+
+// ## Amendments
+
+fn amendment_by(author_id: Str, lab_id: Str) -> Amendment {
+  Amendment { content: reworded(), base: 1, lab_id, author_id, offered_at: now() }
+}
+
+fn may_offer(user_id: Str, offered: Amendment, before: State = state_with()) -> Bool {
+  is_allowed(user_id, before, db => _ = db.add_amendment(1, offered))
+}
+
+fn answer_by(person_id: Str, decision: Decision = :decline) -> Answer {
+  Answer { decision, person_id, made_at: now() }
+}
+
+test "another lab offers an amendment, to the current version, before the lock and five at most" {
+  bos = amendment_by("bo", "bell")
+  expect not may_offer("ann", amendment_by("ann", "ames"))
+  expect not may_offer("mo", amendment_by("mo", "bell"))
+  expect not may_offer("bo", bos, state_with(first_motion()))
+  expect not is_allowed("bo", state_with(), db => _ = db.add_amendment(2, bos))
+  for wrong in [
+    amendment_by("cy", "bell"),
+    amendment_by("bo", "cruz"),
+    Amendment { ..bos, base: 2 },
+    Amendment { ..bos, offered_at: now() - 1ms },
+    Amendment { ..bos, answer: answer_by("ann") },
+  ] {
+    expect not may_offer("bo", wrong)
+  }
+
+  var before = state_with()
+  for so_far in 0..=5 {
+    expect may_offer("bo", bos, before) == (so_far < 5)
+    _ = before.add_amendment(1, amendment_by("bea", "bell"))
+  }
+
+  expect may_offer("cy", amendment_by("cy", "cruz"), before)
+}
+
+// Bo's amendment to motion 1 has this answer.
+fn answered(answer: Answer?) -> Amendment { Amendment { ..amendment_by("bo", "bell"), answer } }
+
+fn state_with_amendment(answer: Answer? = none, was: Motion = discussed_motion()) -> State {
+  var sample = state_with(was)
+  sample.put_amendment(1, 1, answered(answer))
+  sample
+}
+
+fn may_put(user_id: Str, changed: Amendment, before: State = state_with_amendment()) -> Bool {
+  is_allowed(user_id, before, db => db.put_amendment(1, 1, changed))
+}
+
+test "an amendment never changes, except that the proposing lab answers it once while it waits" {
+  declined = answered(answer_by("ann"))
+  expect may_put("ann", declined)
+  expect not may_put("bo", answered(answer_by("bo")))
+  expect not may_put("ann", answered(answer_by("amy")))
+  expect not may_put("ann", answered(Answer { ..answer_by("ann"), made_at: now() - 1ms }))
+  expect not is_allowed(
+    each("ann", "bo", "mo"),
+    state_with_amendment(),
+    db => db.amendments.remove((1, 1)),
+  )
+
+  var edited = answered(each(none, some(answer_by("ann"))))
+  edited.content.title = "Loud hours"
+  expect not may_put(each("ann", "bo"), edited)
+  for changed in [copy declined, answered(none)] {
+    expect not may_put("ann", changed, state_with_amendment(answer_by("amy")))
+  }
+
+  for was in [
+    Motion { ..discussed_motion(), version: 2 },
+    Motion { ..discussed_motion(), is_withdrawn: true },
+  ] {
+    expect not may_put("ann", declined, state_with_amendment(none, was))
+  }
+}
+
+test "accepting an amendment makes exactly its text the next version, and no other is credited" {
+  decision: Decision? = each(none, some(:accept), some(:decline))
+  (amendment_id, is_same_text): (Int?, Bool) = (each(none, some(1), some(2)), each(false, true))
+  var revision = Revision { ..revision_by("ann"), amendment_id }
+  if not is_same_text { revision.content.title = "Loud hours" }
+
+  is_right = if decision == some(:accept) {
+    amendment_id == 1 and is_same_text
+  } else {
+    amendment_id is none
+  }
+
+  expect is_right == is_allowed("ann", state_with_amendment(), db => {
+    if decision is some(made) { db.put_amendment(1, 1, answered(answer_by("ann", made))) }
+    db.add_revision(1, discussed_motion(), revision)
+  })
+
+  expect not may_put("ann", answered(answer_by("ann", :accept)))
 }

@@ -16,12 +16,14 @@ import server/members
 import server/saved_state
 import server/saved_state { Tx }
 import server/store
+import ./amendment
+import ./amendment { Amendment, Decision }
 import ./facility { Facility }
 import ./motion { Motion, Proposal, Seat, Withdrawal }
 import ./records
 import ./records {
-  Comment, CommentIndexes, Lab, LabIndexes, MotionIndexes, ReminderIndexes, StartNoticeIndexes,
-  UserName,
+  AmendmentIndexes, Comment, CommentIndexes, Lab, LabIndexes, MotionIndexes, ReminderIndexes,
+  StartNoticeIndexes, UserName,
 }
 import ./roles { Role }
 import ./schedule { Group, Plan, Schedule }
@@ -46,8 +48,9 @@ pub type State {
   start_notices: store.Table<Int, Moment, store.InMemory, StartNoticeIndexes> = store.Table(),
 
   // These are kept apart from their motion, so that a vote or a list doesn't copy all their text.
-  // The key is the motion's number and then the version, which counts from 2.
+  // The key is the motion's number, and then a version from 2 or an amendment's id from 1.
   revisions: store.Table<(Int, Int), Revision> = store.Table(),
+  amendments: store.Table<(Int, Int), Amendment, store.InMemory, AmendmentIndexes> = store.Table(),
 }
 
 pub State is store.Tables
@@ -99,6 +102,10 @@ pub spec fn State.saved_lab(self, id: Str) -> Lab? { @labs.row(id) }
 pub spec fn State.saved_name(self, user_id: Str) -> UserName? { @names.row(user_id) }
 pub spec fn State.saved_lab_id(self, user_id: Str) -> Text? { @lab_ids.row(user_id) }
 
+pub spec fn State.saved_amendment(self, number: Int, id: Int) -> Amendment? {
+  @amendments.row((number, id))
+}
+
 pub spec fn State.saved_content(self, number: Int, version: Int) -> Content? {
   if version != 1 { return @revisions.row((number, version))?.content }
   proposal = (try @motions.row(number)).proposal
@@ -142,6 +149,17 @@ pub fn State.add_revision(edit self, number: Int, motion: Motion, take revision:
   version = motion.version + 1
   @revisions.insert((number, version), revision)
   @motions.put(number, Motion { ..motion, version })
+}
+
+// Returns its id.
+pub fn State.add_amendment(edit self, number: Int, take offered: Amendment) -> Int {
+  id = @amendments.count_under(number) + 1
+  @amendments.insert((number, id), offered)
+  id
+}
+
+pub fn State.put_amendment(edit self, number: Int, id: Int, take answered: Amendment) {
+  @amendments.put((number, id), answered)
 }
 
 pub fn State.add_comment(edit self, number: Int, id: Str, take comment: Comment) {

@@ -10,7 +10,8 @@ import ./wording { Content, Revision }
 // Who did something, for which lab, and on which of the facility's days.
 pub data Credit { person: Text, lab: Text, day: time.Date }
 
-pub data VersionRow { key version: Int, written: Credit }
+// `accepted` is for a version that came from an amendment, whose writer is in another lab.
+pub data VersionRow { key version: Int, written: Credit, accepted: Credit? = none }
 
 // `previous` is none for version 1.
 pub data Version { row: VersionRow, content: Content, previous: Content? }
@@ -87,9 +88,13 @@ fn row_of(db: State, viewer: Viewer, number: Int, saved: Motion, version: Int) -
   }
 
   revision = db.revision(viewer, number, version)
+  made = credit(db, viewer, revision.person_id, proposal.lab_id, revision.made_at)
+  id = revision.amendment_id else return VersionRow { version, written: made }
+  offered = db.amendment(viewer, number, id)
   VersionRow {
     version,
-    written: credit(db, viewer, revision.person_id, proposal.lab_id, revision.made_at),
+    written: credit(db, viewer, offered.author_id, offered.lab_id, offered.offered_at),
+    accepted: made,
   }
 }
 

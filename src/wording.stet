@@ -5,17 +5,23 @@ import ./motion { Motion, Title, Wording }
 
 pub data Content { title: Title, wording: Wording }
 
-// `person_id` made it, for the lab that proposed the motion.
-pub data Revision { content: Content, person_id: Text, made_at: Moment }
+// `person_id` made it, for the lab that proposed the motion, by writing it or by accepting the
+// amendment that has `amendment_id`.
+pub data Revision { content: Content, person_id: Text, made_at: Moment, amendment_id: Int? = none }
 
-pub table Refusal | message: Str {
-  no_discussion   | "This motion opened without a discussion, so its wording can't be changed."
-  withdrawn       | "This motion has been withdrawn."
-  locked          | "This motion's wording is locked for the vote."
-  not_own         | "Only the lab that proposed a motion can change its wording."
-  last_version    | "This motion has had 20 versions, which is the limit."
-  superseded      | "It was written against a version that's no longer current."
-  no_change       | "It doesn't change the title or the wording."
+pub table Refusal   | message: Str {
+  no_discussion     | "This motion opened without a discussion, so its wording can't be changed."
+  withdrawn         | "This motion has been withdrawn."
+  locked            | "This motion's wording is locked for the vote."
+  not_own           | "Only the lab that proposed a motion can change its wording."
+  last_version      | "This motion has had 20 versions, which is the limit."
+  superseded        | "It was written against a version that's no longer current."
+  no_change         | "It doesn't change the title or the wording."
+  not_another_lab   | "Only someone in another lab can offer an amendment."
+  last_amendment    | "Your lab has offered five amendments to this motion, which is the limit."
+  not_own_to_answer | "Only the lab that proposed a motion can answer an amendment to it."
+  answered          | "This amendment has already been answered."
+  out_of_date       | "This amendment is out of date, because another version has been made."
 }
 
 // Returns why nobody can change the wording now, or none if it isn't settled yet.
