@@ -60,7 +60,7 @@ Only an admin gives out roles. A manager may disable a member, and an admin anyo
 - Until the lock, anyone in the proposing lab can revise the title and wording. That makes the next version, up to 20 in all.
 - Until the lock, anyone in another lab can offer an amendment, which is a new title and wording. A lab may offer five on a motion, whatever becomes of them. One to version 20 can be offered and declined, but not accepted.
 - An amendment waits until the proposing lab accepts or declines it. It's out of date once any other version is made, and otherwise not taken up at the lock or a withdrawal. It can't then be answered.
-- A revision or an amendment is refused if it changes nothing, or was written against a version that's no longer current. Any difference counts as a change, even a space. Its writer is told why and keeps what they typed, and can read the newer version and carry on from that.
+- A revision or an amendment is refused if it changes nothing, or was written against a version that's no longer current. Any difference counts as a change, even a space. Its writer is told why and keeps what they typed, and can read the newer version and carry on from that, which replaces only a field that they hadn't changed.
 - Each version and amendment shows who wrote it, for which lab, on which day, and what it adds and removes. An amendment also shows its state and who answered it, and a version that came from one credits both labs.
 - A comment belongs to the version that was current when it was saved, and says which once there's a later one. Lists, mail and "Propose again" use the current version.
 - A motion passes as soon as it has its majority, and is rejected as soon as too few seats are left to give it one.

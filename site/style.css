@@ -29,6 +29,9 @@ hgroup, .two-lines, .dialog-form h2 { overflow-wrap: anywhere }
 .two-lines strong { font-weight: 600 }
 .two-lines small { color: var(--muted-foreground) }
 
+/* A list would cut these details short. */
+.list.whole small { white-space: normal; overflow-wrap: anywhere }
+
 .brand { white-space: nowrap }
 .me { flex-wrap: nowrap }
 .me > :first-child { flex: none }

@@ -140,6 +140,21 @@ pub fn State.amendment_count(self, _viewer: Viewer, number: Int) -> Int {
   @amendments.count_under(number)
 }
 
+// Counts those that are waiting for this person's lab.
+pub fn State.amendments_to_answer(
+  self,
+  viewer: Viewer,
+  number: Int,
+  motion: Motion,
+  now: Moment,
+) -> Int {
+  if viewer.lab_id != motion.proposal.lab_id or wording.why_settled(motion, now) is not none {
+    return 0
+  }
+
+  @amendments.count_by(it => it.unanswered, (number, motion.version))
+}
+
 pub fn State.amendment_refusal(
   self,
   viewer: Viewer,

@@ -1,5 +1,6 @@
 import tasks
-import server/scenarios { TestClient, day, move_clock }
+import test_tabs { css, role }
+import server/scenarios { TestClient, consistently, day, minute, move_clock, wait }
 import ./account { signed_in }
 import ./labs { named_person_in }
 import ./motions
@@ -161,5 +162,113 @@ test "when a lab's people all offer amendments at once, it still gets only five"
       expect tasks.map_index(3, at => rivals[at].send().status()).sorted() == [200, 403, 403]
       expect standings() == "waiting waiting waiting waiting waiting"
     })
+  })
+}
+
+// ## Through the page
+
+test "an amendment is offered, pointed out to the proposing lab, accepted and credited"
+    with scenarios, test_tabs {
+  play_with_discussion(() => {
+    wait_until("03-02 12:00")
+    fox = signed_in("fox").open_tab("/motions/1")
+    expect fox.is_visible("No amendment has been offered.")
+    fox.click("Offer an amendment")
+    expect (fox.value("Title"), fox.value("Wording")) == ("Booking cap", four_hours)
+    fox.type("Wording", exemption)
+    fox.click("Offer the amendment")
+    expect fox.address() == "/motions/1" and fox.texts(css("#amendments .badge")) == ["Waiting"]
+    _ = amend_to(signed_in("gray"), "At most five hours a day.")
+
+    ames = signed_in("ames").open_tab("/")
+    expect ames.count(css(".answer-due")) == 0
+    ames.visit("/motions/1/amendments/1")
+    expect ames.texts(css("ins")).join("").trim() == "Phantom scans are exempt."
+    expect ames.count(css("del")) == 0 and ames.count(css("main button")) == 0
+
+    for tab in [fox, ames] { tab.close() }
+    wait_until("03-03 12:00")
+    hale = signed_in("hale").open_tab("/")
+    expect hale.texts(css(".answer-due small"))
+      == ["2 amendments await your lab's answer. The wording locks at the end of Mar 7."]
+    hale.click("Answer amendments to Booking cap")
+    expect not hale.is_visible("Offer an amendment")
+    hale.click("Amendment 1, to version 1")
+    hale.click("Accept")
+    hale.click("Accept it")
+    credits = "Written by fox for Fox on March 2, 2027. Accepted by hale for Hale on March 3, 2027."
+    expect hale.texts(css(".credits")) == [credits] and hale.count(css("main button")) == 0
+
+    gray = signed_in("gray").open_tab("/motions/1")
+    expect gray.texts(css(".current-version, .wording")) == ["Version 2", exemption]
+    expect gray.texts(css(".versions small")).last() == credits
+    expect gray.texts(css("#amendments .badge")) == ["Accepted", "Out of date"]
+
+    // Gray's is still compared with the version that it was written against.
+    gray.click("Amendment 2, to version 1")
+    expect gray.texts(css("del")) == ["four"] and gray.texts(css("ins")) == ["five"]
+    hale.visit("/")
+    expect hale.count(css(".answer-due")) == 0
+  })
+}
+
+test "an amendment that's declined or not taken up is no longer pointed out"
+    with scenarios, test_tabs {
+  play_with_discussion(() => {
+    for name in ["gray", "cruz"] { _ = amend_to(signed_in(name), "As {name} likes it.") }
+    tab = signed_in("hale").open_tab("/motions/1/amendments/1")
+    tab.click("Decline")
+    tab.click("Decline it")
+    expect tab.texts(css(".credits"))
+      == ["Written by gray for Gray on March 1, 2027. Declined by hale for Hale on March 1, 2027."]
+    tab.visit("/")
+    expect tab.has_text(css(".answer-due"), "1 amendment awaits your lab's answer.")
+
+    // An open tab keeps following changes, and a scene takes days of that for a loop.
+    tab.close()
+    wait_until("03-07 23:59")
+    home = signed_in("hale").open_tab("/")
+    expect home.count(css(".answer-due")) == 1
+    wait(minute + 5s)
+    expect home.count(css(".answer-due")) == 0
+    home.visit("/motions/1")
+    expect home.texts(css("#amendments .badge")) == ["Declined", "Not taken up"]
+  })
+}
+
+test "the writer of a revision or an amendment that loses to an acceptance still has their text"
+    with scenarios, test_tabs {
+  (name, link, button) = each(
+    ("hale", "Revise", "Save the revision"),
+    ("gray", "Offer an amendment", "Offer the amendment"),
+  )
+
+  play_with_discussion(() => {
+    id = amend_to(signed_in("fox"), exemption)
+    _ = named_person_in("hal", "Hale")
+    tab = signed_in(name).open_tab("/motions/1")
+    tab.click(link)
+    tab.type("Wording", six_hours)
+    tab.set_network(:late_request(1s))
+    tab.click(button)
+    answer_as("hal", id, :accept)
+    wait(10s)
+    expect tab.has_text(css(".form-error"), wording.Refusal.superseded.message)
+    expect tab.value("Wording") == six_hours and tab.is_visible("Carry on from version 2")
+    expect standings() == "accepted"
+  })
+}
+
+test "a lab's last amendment is saved once and isn't said to have failed, if its reply is lost"
+    with scenarios, test_tabs {
+  play_with_discussion(() => {
+    fox = signed_in("fox")
+    for hours in 5..9 { _ = amend_to(fox, "{hours} hours.") }
+    tab = fox.open_tab("/motions/1/amend?base=1")
+    tab.type("Wording", exemption)
+    tab.set_network(:lost_reply(2))
+    tab.click("Offer the amendment")
+    expect consistently(45s, () => tab.count(css(".alert, .form-error")) == 0)
+    expect tab.count(css("#amendments li")) == 5 and not tab.is_visible("Offer an amendment")
   })
 }

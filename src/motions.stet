@@ -21,6 +21,7 @@ pub data Summary {
   tally: Tally,
   comments: Int,
   awaits_my_lab: Bool,
+  amendments_to_answer: Int,
 }
 
 pub Summary is fields.Fields
@@ -60,6 +61,7 @@ pub data Details {
   seats: List<SeatRow>,
   withdrawn: Withdrawn?,
   revision_refusal: Text?,
+  amendment_refusal: Text?,
   may_withdraw: Bool,
   may_propose_again: Bool,
 }
@@ -115,6 +117,7 @@ export query one(user: User, db: State, now: Now, number: Int) -> Details {
       day: db.settings(viewer).today(withdrawal.made_at),
     }),
     revision_refusal: viewer.revision_refusal(saved, now).map(it => Text(it.message)),
+    amendment_refusal: db.amendment_refusal(viewer, number, saved, now).map(it => Text(it.message)),
     may_withdraw: viewer.withdrawal_refusal(saved, now) is none,
     may_propose_again: viewer.lab_id is not none
       and saved.outcome(now) is :rejected | :lapsed | :withdrawn,
@@ -144,6 +147,7 @@ fn summary_of(db: State, viewer: Viewer, number: Int, saved: Motion, now: Moment
     },
     comments: db.comment_count(viewer, number),
     awaits_my_lab: saved.awaits(viewer.lab_id, now),
+    amendments_to_answer: db.amendments_to_answer(viewer, number, saved, now),
   }
 }
 

@@ -161,13 +161,14 @@ test "a change of settings moves none of a motion's times" with scenarios, test_
     wait_until("03-07 18:00")
     hale = signed_in("hale")
     _ = propose(hale, "Quiet hours")
-    tab = hale.open_tab("/motions/2")
-    expect times_on(tab) == "at 11:00 PM on Mar 13, as Mar 15 begins, at the end of Mar 28"
+    in_chicago = hale.open_tab("/motions/2")
+    expect times_on(in_chicago) == "at 11:00 PM on Mar 13, as Mar 15 begins, at the end of Mar 28"
+    in_chicago.close()
 
     wait_until("03-08 12:00")
     set_time_zone(admin, "UTC")
     set_discussion_days(admin, 0)
-    tab.reload()
+    tab = hale.open_tab("/motions/2")
     expect tab.texts(css(".standing .badge")) == ["In discussion"]
     expect times_on(tab) == "at 5:00 AM on Mar 14, at 5:00 AM on Mar 15, at 5:00 AM on Mar 29"
 

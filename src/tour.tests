@@ -6,6 +6,7 @@ import calls { Edit }
 import test_tabs { css }
 import server/scenarios { TestClient, day, hour, wait }
 import ./account { joined, signed_in }
+import ./amendments
 import ./comments
 import ./labs { add_lab, named_person_in }
 import ./main { play }
@@ -14,8 +15,9 @@ import ./people
 import ./people { id_of }
 import ./plans { publish_plan }
 import ./proposing { propose }
-import ./setup { Settings }
+import ./setup { Settings, set_discussion_days }
 import ./voting { vote }
+import ./wording { Content }
 
 // Each lab, its research and one of its people.
 const roster: [(Str, Str, Str)] = [
@@ -32,7 +34,7 @@ const roster: [(Str, Str, Str)] = [
   ("Delacroix", "Spectroscopy", "Luc"),
 ]
 
-const wording = """
+const first_wording = """
   From the first of next month, no lab may book more than four hours between 9:00 and 17:00 on any one weekday. Evenings and weekends stay unlimited.
 
   Last quarter, three labs held 71% of the daytime slots, and studies with children or patients can't move to the evening. Bookings that have already been made would stand.
@@ -55,7 +57,30 @@ fn set_up_facility(manager: TestClient) {
   publish_plan(manager, "Okafor Lindqvist Ramaswamy Castellanos", 3, light, 2)
 }
 
-// Ends on April 4. Nadia's lab, Okafor, owes a vote on motion 5.
+// Motion 6 is Okafor's. It's at version 2, which came from amendment 1, and amendment 3 is waiting.
+fn discuss_a_motion() {
+  (nadia, title) = (signed_in("nadia"), "Daytime slots go to heavy users first")
+  set_discussion_days(signed_in("admin"), 7)
+  number = propose(nadia, title, first_wording)
+  signed_in("luc").send(Server.comments.add(number, "Four hours is too few for spectroscopy."))
+  for (name, base, text) in [
+    ("luc", 1, first_wording.replace("four", "six")),
+    ("irina", 1, first_wording.replace("17:00", "16:00")),
+    (
+      "priya",
+      2,
+      first_wording
+        .replace("four", "five")
+        .replace("stay unlimited.", "stay unlimited. Phantom scans are exempt."),
+    ),
+  ] {
+    if base == 2 { nadia.send(Server.amendments.answer(number, 1, :accept)) }
+    _ = signed_in(name)
+      .send(Server.amendments.offer(number, base, Content { title, wording: text }))
+  }
+}
+
+// Ends on April 4. Nadia's lab, Okafor, owes a vote on motion 5, and an answer on motion 6.
 fn play_busy_facility(scene: fn()) {
   play(() => {
     set_up_facility(signed_in("admin"))
@@ -75,7 +100,8 @@ fn play_busy_facility(scene: fn()) {
       [("nadia", :yes), ("priya", :no)],
     )
     wait(day * 7)
-    capping = propose(signed_in("joan"), "Cap weekday bookings at four hours for each lab", wording)
+    capping =
+      propose(signed_in("joan"), "Cap weekday bookings at four hours for each lab", first_wording)
     votes_on(capping, [("joan", :yes), ("mateo", :yes), ("erik", :no)])
     signed_in("priya").send(
       Server.comments.add(
@@ -86,6 +112,7 @@ fn play_busy_facility(scene: fn()) {
     wait(hour * 20)
     signed_in("admin")
       .send(Server.comments.add(capping, "The booking system can enforce this as it's written."))
+    discuss_a_motion()
     _ = joined("tomas")
     scene()
   })
@@ -95,12 +122,20 @@ test "no screen is wider than a phone" with scenarios, test_tabs {
   set_time_limit(3m)
   play_busy_facility(() => {
     (nadia, admin) = (signed_in("nadia"), signed_in("admin"))
-    _ = propose(nadia, "W".repeat(120))
+    number = propose(nadia, "W".repeat(120), "W".repeat(10_000))
+    longest = Content { title: "M".repeat(120), wording: "M".repeat(10_000) }
+    _ = signed_in("luc").send(Server.amendments.offer(number, 1, longest))
+    nadia.send(Server.amendments.answer(number, 1, :accept))
     nadia.send(Server.proposing.withdraw(propose(nadia, "Withdrawn")))
     _ = admin.send(Server.people.rename(id_of(admin, "nadia"), Edit.of("Nadia", "W".repeat(100))))
     (member, manager) = (nadia.open_tab("/"), admin.open_tab("/"))
     for (tab, paths) in [
-      (member, "/ /motions /motions/5 /motions/6 /motions/7 /propose /calendar /labs /account"),
+      (
+        member,
+        "/ /motions /motions/5 /motions/6 /motions/7 /motions/8 /propose /calendar /labs /account",
+      ),
+      (member, "/motions/6/amendments/3 /motions/7/amendments/1 /motions/7/versions/2"),
+      (member, "/motions/7/revise?base=1 /motions/5/amend?base=1"),
       (manager, "/ /plan /people /settings"),
     ] {
       tab.resize(390, 800)

@@ -162,9 +162,8 @@ test "someone whose version is overtaken is told why, keeps their text, and can 
     expect tab.texts(css(".superseded ins")) == ["Daily"]
 
     tab.click("Carry on from version 2")
-    expect tab.value("Wording") == six_hours and tab.count(css(".superseded")) == 0
-    expect tab.texts(css(".own-changes del")) == ["Daily", "four"]
-    tab.type("Title", "Daily cap")
+    expect (tab.value("Title"), tab.value("Wording")) == ("Daily cap", six_hours)
+    expect tab.texts(css(".own-changes del")) == ["four"] and tab.count(css(".superseded")) == 0
     tab.click("Save the revision")
     expect tab.texts(css("h1, .current-version, .wording")) == ["Daily cap", "Version 3", six_hours]
   })

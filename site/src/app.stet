@@ -5,6 +5,7 @@ import icons { Icon }
 import site
 import ./layout { Layout }
 import ./account_screen
+import ./amendment_screen
 import ./calendar_screen
 import ./labs_screen
 import ./motion_screen

@@ -24,6 +24,30 @@ pub view VotesDue(motions: [Summary]) {
   }
 }
 
+// The reader's lab's own motions that have amendments for it to answer, with the oldest at the top.
+pub view AnswersDue(motions: [Summary]) {
+  for motion in motions.reversed() if motion.amendments_to_answer > 0 {
+    timetable = motion.timetable else continue
+    waiting = motion.amendments_to_answer.with_noun("amendment awaits", "amendments await")
+    <div class="card answer-due">
+      <Icon name={icons.file_pen_line}/>
+      <div class="two-lines">
+        <strong>{motion.title}</strong>
+        <small>
+          "{waiting} your lab's answer. The wording locks {words.describe_deadline(timetable.lock)}."
+        </small>
+      </div>
+      <a
+        class="button end"
+        href="/motions/{motion.number}#amendments"
+        aria-label="Answer amendments to {motion.title}"
+      >
+        "Read and answer"
+      </a>
+    </div>
+  }
+}
+
 pub view MotionLists(motions: [Summary]) {
   live open = by_deadline(motions).filter(motion => motion.outcome is :open)
   live closed = motions.filter(motion => motion.outcome is not (:in_discussion | :open))
@@ -35,7 +59,7 @@ pub view MotionLists(motions: [Summary]) {
     if not @discussed.is_empty() {
       <section class="discussed-motions">
         <h2>"In discussion"</h2>
-        <ul class="list">
+        <ul class="list whole">
           for motion in @discussed {
             timetable = motion.timetable else continue
             <MotionItem
@@ -49,7 +73,7 @@ pub view MotionLists(motions: [Summary]) {
     <section class="open-motions">
       <h2>"Open motions"</h2>
       if @open.is_empty() { <p class="muted">"Nothing is being voted on right now."</p> }
-      <ul class="list">
+      <ul class="list whole">
         for motion in @open {
           <MotionItem
             motion={motion}
@@ -63,7 +87,7 @@ pub view MotionLists(motions: [Summary]) {
     <section class="results">
       <h2>"Recent results"</h2>
       if @closed.is_empty() { <p class="muted">"No motion has been decided yet."</p> }
-      <ul class="list">
+      <ul class="list whole">
         for motion in @closed.first_items(results_shown) {
           <MotionItem motion={motion} detail={motion_parts.describe_tally(motion.tally)}>
             <OutcomeBadge outcome={motion.outcome}/>

@@ -2,11 +2,13 @@
 import icons { Icon }
 import locale
 import widgets/dialog
+import ../../src/amendments
 import ../../src/comments
 import ../../src/motions { Details, SeatRow, Summary }
 import ../../src/proposing
 import ../../src/versions
 import ../../src/voting
+import ./amendment_screen { AmendmentList }
 import ./ballot_box { BallotBox }
 import ./discussion { Discussion }
 import ./layout { Shell }
@@ -27,6 +29,7 @@ view MotionScreen(
   live offer = await Server.voting.offer(number)
   live remarks = await Server.comments.on_motion(number, @shown)
   live all_versions = await Server.versions.list(number)
+  live all_amendments = await Server.amendments.list(number)
   live summary = @motion.summary
 
   <title>{@summary.title}</title>
@@ -54,7 +57,10 @@ view MotionScreen(
     </div>
     <aside class="stack"><Standing motion={@motion}/></aside>
     <div class="stack record">
-      if @summary.timetable is not none { <VersionList number={number} rows={@all_versions}/> }
+      if @summary.timetable is not none {
+        <AmendmentList number={number} rows={@all_amendments}/>
+        <VersionList number={number} rows={@all_versions}/>
+      }
       <Discussion
         number={number}
         version={@motion.version}
@@ -75,6 +81,11 @@ view CurrentWording(motion: Details) {
         <strong class="current-version">"Version {motion.version}"</strong>
         if motion.revision_refusal is none {
           <a class="button end" href="/motions/{@number}/revise?base={motion.version}">"Revise"</a>
+        }
+        if motion.amendment_refusal is none {
+          <a class="button end" href="/motions/{@number}/amend?base={motion.version}">
+            "Offer an amendment"
+          </a>
         }
       </div>
     }

@@ -6,7 +6,7 @@ import ../../src/overview
 import ../../src/setup
 import ./layout { NoPlanYet, Shell }
 import ./manager_tasks { ManagerTasks }
-import ./motion_lists { MotionLists, VotesDue }
+import ./motion_lists { AnswersDue, MotionLists, VotesDue }
 import ./motions_screen { ProposeLink }
 import ./seat_board { SeatBoard }
 
@@ -29,6 +29,7 @@ view OverviewScreen(month: YearMonth? = none) at "/" in Shell {
   }
   if @board is some(board) {
     <VotesDue motions={@all_motions}/>
+    <AnswersDue motions={@all_motions}/>
     <SeatBoard board={board}/>
     <MotionLists motions={@all_motions}/>
   } else {

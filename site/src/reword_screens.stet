@@ -1,6 +1,7 @@
-// The form for a new title and wording. `base` is the version that they're edited from. It's in the
+// The forms for a revision and an amendment. `base` is the version that's being edited. It's in the
 // address, so that a reload doesn't pass off what was typed as an edit of a newer one.
 import router
+import ../../src/amendments
 import ../../src/motion { Title, Wording }
 import ../../src/motions { Details }
 import ../../src/versions
@@ -32,6 +33,29 @@ view ReviseScreen(number: Int, edit base: Int = 1) at "/motions/{number}/revise"
   />
 }
 
+view AmendScreen(number: Int, edit base: Int = 1) at "/motions/{number}/amend" in Shell {
+  live motion = await Server.motions.one(number)
+  live edited = await Server.versions.one(number, @base)
+
+  <title>"Amend motion {number}"</title>
+  <header>
+    <hgroup>
+      <h1>"Offer an amendment"</h1>
+      <MotionLink motion={@motion.summary}/>
+    </hgroup>
+  </header>
+  <RewordForm
+    motion={@motion}
+    base={@edited.row.version}
+    base_content={@edited.content}
+    refusal={@motion.amendment_refusal}
+    hint="{@motion.summary.lab} can accept or decline it. Your lab may offer five on this motion, and none can be edited or deleted."
+    button="Offer the amendment"
+    on.carry_on={@base = value}
+    on.save={_ = await Server.amendments.offer(number, @edited.row.version, value)}
+  />
+}
+
 // The form stays whatever happens to the motion, so that its writer keeps what they've typed.
 view RewordForm(
   motion: Details,
@@ -59,17 +83,15 @@ view RewordForm(
     router.push("/motions/{motion.summary.number}")
   }
 
-  if not @is_sent {
-    if refusal is some(reason) {
-      <p class="alert warning" role="status">{reason}</p>
-    } else if base != motion.version {
-      <Superseded
-        motion={motion}
-        base={base}
-        base_content={base_content}
-        on.carry_on={on.carry_on(motion.version)}
-      />
-    }
+  // A field that the writer hasn't touched would otherwise undo what the newer version did to it.
+  fn carry_on() {
+    if @typed_title == base_content.title { @typed_title = motion.summary.title }
+    if @typed_wording == base_content.wording { @typed_wording = motion.wording }
+    on.carry_on(motion.version)
+  }
+
+  if not @is_sent and refusal is some(reason) {
+    <p class="alert warning" role="status">{reason}</p>
   }
   <form class="card" key={motion.summary.number} on.submit={await send(form)}>
     <Field label="Title" name="title" value={edit @typed_title} required/>
@@ -87,6 +109,9 @@ view RewordForm(
       </button>
     </footer>
   </form>
+  if not @is_sent and refusal is none and base != motion.version {
+    <Superseded motion={motion} base={base} base_content={base_content} on.carry_on={carry_on()}/>
+  }
   <div class="stack own-changes">
     <h2>"Your changes to version {base}"</h2>
     <Changes before={base_content} title={@typed_title} wording={@typed_wording}/>
@@ -96,7 +121,7 @@ view RewordForm(
 view Superseded(motion: Details, base: Int, base_content: Content, on.carry_on) {
   <div class="stack superseded">
     <p class="alert warning" role="status">
-      "You began from version {base}, and version {motion.version} has since made these changes. Work them into your text if you want to keep them."
+      "You began from version {base}, and version {motion.version} has since made these changes. Work in any that you want to keep, and carry on from there."
     </p>
     <Changes before={base_content} title={motion.summary.title} wording={motion.wording}/>
     <div><button on.click={on.carry_on()}>"Carry on from version {motion.version}"</button></div>

@@ -27,7 +27,7 @@ view VersionScreen(number: Int, version: Int) at "/motions/{number}/versions/{ve
 pub view VersionList(number: Int, rows: [VersionRow]) {
   <div class="versions">
     <h2>"Versions"</h2>
-    <ul class="list">
+    <ul class="list whole">
       for row in rows {
         <li>
           <div class="two-lines">
@@ -41,4 +41,8 @@ pub view VersionList(number: Int, rows: [VersionRow]) {
   </div>
 }
 
-fn credits_of(row: VersionRow) -> Text { words.describe_credit("Written", row.written) }
+fn credits_of(row: VersionRow) -> Text {
+  written = words.describe_credit("Written", row.written)
+  accepted = row.accepted else return written
+  "{written} {words.describe_credit("Accepted", accepted)}"
+}

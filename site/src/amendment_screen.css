@@ -1,0 +1,1 @@
+#amendments { scroll-margin-top: 1rem }
