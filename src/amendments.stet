@@ -4,6 +4,7 @@ import calls
 import server/backend { Now, Tx, User }
 import ./amendment { Amendment, Answer, Decision, Standing }
 import ./motion { Motion }
+import ./notices
 import ./state { State, Viewer }
 import ./versions
 import ./versions { Credit }
@@ -84,13 +85,16 @@ export mutation offer(
     fail calls.forbidden("Your amendment wasn't offered. {reason.message}")
   }
 
-  db.add_amendment(number, Amendment {
+  id = db.add_amendment(number, Amendment {
     content,
     base,
     lab_id: viewer.lab_to_act_for(),
     author_id: viewer.id,
     offered_at: tx.now,
   })
+
+  notices.announce_amendment(edit tx, db.people_in(viewer, saved.proposal.lab_id), number, id)
+  id
 }
 
 // An amendment is never edited, and can't be answered once its version has been replaced. So its id

@@ -1,5 +1,6 @@
 // Email about motions. Everyone in a lab who can sign in hears when one opens. Its seated labs
 // hear when its discussion ends, and one that hasn't voted is reminded two days before it closes.
+// Its own lab hears of each amendment.
 import error
 import json { Json }
 import smtp
@@ -8,15 +9,16 @@ import server/backend { Now, Tx, User }
 import server/jobs
 import server/mail
 import server/members { Member }
+import ./amendment { Amendment }
 import ./facility { Deadline, Facility, Start, Timetable }
 import ./mail_settings
 import ./mail_settings { Mailer }
 import ./motion { Motion, Proposal }
-import ./state { database, State }
+import ./state { database, State, Viewer }
 
 const reminder_lead = 48h
 
-type Topic = opening | start | reminder
+type Topic = opening | amendment(id: Int) | start | reminder
 Topic is Json
 
 // A job has only ids, so that each try goes by how things stand then.
@@ -60,6 +62,11 @@ pub fn announce(edit db: State, edit tx: Tx, number: Int, proposal: Proposal) {
   if reminds_at > (proposal.starts_at else tx.now) { db.set_reminder(number, reminds_at) }
 }
 
+// Call this in the change that saves the amendment, with the people of the proposing lab.
+pub fn announce_amendment(edit tx: Tx, user_ids: [Text], number: Int, id: Int) {
+  queue(edit tx, user_ids, number, :amendment(id))
+}
+
 // Queues the mail for each start of voting when it's due, until the server stops.
 pub fn queue_starts() {
   jobs.when_due(database, db => db.start_notice_times(), announce_start)
@@ -67,7 +74,7 @@ pub fn queue_starts() {
 
 fn announce_start(edit db: State, edit tx: Tx, number: Int) {
   db.set_start_notice(number, none)
-  queue_for_everyone(db, edit tx, number, :start)
+  queue(edit tx, db.mailing_list(), number, :start)
 }
 
 // Queues each reminder when it's due, until the server stops.
@@ -75,12 +82,12 @@ pub fn queue_reminders() { jobs.when_due(database, db => db.reminder_times(), re
 
 fn remind(edit db: State, edit tx: Tx, number: Int) {
   db.set_reminder(number, none)
-  queue_for_everyone(db, edit tx, number, :reminder)
+  queue(edit tx, db.mailing_list(), number, :reminder)
 }
 
 // `letter_for` leaves out those whom it doesn't concern.
-fn queue_for_everyone(db: State, edit tx: Tx, number: Int, topic: Topic) {
-  for user_id in db.mailing_list() {
+fn queue(edit tx: Tx, user_ids: [Text], number: Int, topic: Topic) {
+  for user_id in user_ids {
     Notices {}.add(edit tx, "motions", Notice { user_id, number, topic })
   }
 }
@@ -120,17 +127,52 @@ pub fn letter_for(
   saved = db.motion(reader, notice.number) catch _ { panic("a motion is never deleted") }
   if saved.outcome(now).is_result() { return none }
 
-  lead = try lead_about_voting(db.settings(reader), saved, reader.lab_id, notice.topic, now)
-  content = db.current_content(reader, notice.number, saved)
-  (link, account): (Href, Href) = ("{site_url}/motions/{notice.number}", "{site_url}/account")
+  (settings, current) = (db.settings(reader), db.current_content(reader, notice.number, saved))
+  (lead, link, body): (Lead, Href, Text) = match notice.topic {
+    :amendment(id) => {
+      offered = db.amendment(reader, notice.number, id) catch _ {
+        panic("an amendment is never deleted")
+      }
+
+      (
+        try lead_about_amendment(db, reader, saved, offered, now),
+        "{site_url}/motions/{notice.number}/amendments/{id}",
+        "{offered.content.title}\n\n{offered.content.wording}",
+      )
+    }
+    else => (
+      try lead_about_voting(settings, saved, reader.lab_id, notice.topic, now),
+      "{site_url}/motions/{notice.number}",
+      current.wording,
+    )
+  }
+
+  account: Href = "{site_url}/account"
   Letter {
-    subject: "{lead.heading}: {on_one_line(content.title)}",
-    text: "{lead.request}\n{link}\n\n{content.wording}\n\nTo stop these emails, go to {account}\n",
+    subject: "{lead.heading}: {on_one_line(current.title)}",
+    text: "{lead.request}\n{link}\n\n{body}\n\nTo stop these emails, go to {account}\n",
   }
 }
 
 // How a letter's subject and its text begin.
 data Lead { heading: Text, request: Text }
+
+// Returns none unless it's still waiting for the reader's lab.
+fn lead_about_amendment(
+  db: State,
+  reader: Viewer,
+  saved: Motion,
+  offered: Amendment,
+  now: Moment,
+) -> Lead? {
+  if reader.answer_refusal(saved, offered, :decline, now) is not none { return none }
+  lab = db.lab(reader, offered.lab_id) catch _ { panic("a lab is never deleted") }
+  lock = db.settings(reader).timetable(try saved.proposal.starts_at).lock
+  Lead {
+    heading: "Amendment offered",
+    request: "{lab.name} has offered this amendment to your lab's motion. You can answer it until {describe(lock)}.",
+  }
+}
 
 // Returns none if that lab isn't to be told.
 fn lead_about_voting(
@@ -156,7 +198,7 @@ fn lead_about_voting(
   heading = match topic {
     :reminder => "Reminder to vote"
     :start => "Voting has started"
-    :opening => if owes_vote { "Please vote" } else { "New motion" }
+    else => if owes_vote { "Please vote" } else { "New motion" }
   }
 
   request = if owes_vote {

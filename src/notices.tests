@@ -1,18 +1,20 @@
 import calls { Edit }
 import test_tabs
 import server/scenarios {
-  Checkpoint, Reply, checkpoint, day, kill, last_as_reply, minute, start, wait,
+  Checkpoint, Reply, checkpoint, day, kill, last_as_reply, minute, set_peer, start, wait,
 }
 import ./account { joined, signed_in }
+import ./amendments { amend_to, answer_as, exemption }
 import ./labs { lab_id_of, named_person_in, person_in }
 import ./main { play }
 import ./motions { four_hours, play_with_discussion, wait_until }
 import ./people
-import ./people { invited }
+import ./people { id_of, invited }
 import ./plans { manager_with_plan }
 import ./proposing { play_on_store_before_discussion, propose }
 import ./setup
 import ./setup { Settings }
+import ./versions { revise_to, six_hours }
 import ./voting { vote }
 
 // The first line of each mail that they've been sent.
@@ -176,5 +178,62 @@ test "a reminder goes only if it falls later than the start of voting" with scen
     since = checkpoint()
     wait(day * 12)
     expect mail_to("ames", since).size == mails
+  })
+}
+
+test "an amendment is mailed to the people of the proposing lab who want mail" with scenarios {
+  play_with_discussion(() => {
+    _ = named_person_in("hal", "Hale")
+    named_person_in("hank", "Hale").send(Server.notices.set_wants_mail(false))
+    wait(minute)
+    since = checkpoint()
+    _ = amend_to(signed_in("gray"), six_hours)
+    wait(minute)
+    _ = amend_to(signed_in("fox"), exemption, "Cap, with an exemption")
+    wait(minute)
+
+    expect who_was_mailed(since) == "hale hale" and mail_to("hank", since).is_empty()
+    expect mail_to("hal", since) == ["Gray", "Fox"].map(lab => {
+      "{lab} has offered this amendment to your lab's motion. You can answer it until the end of 2027-03-07."
+    })
+
+    letter = last_mail_to("hal", since)
+    expect letter.header("subject") == "Amendment offered: Booking cap"
+    for part in [
+      "https://app.example/motions/1/amendments/2",
+      "Cap, with an exemption",
+      exemption,
+    ] {
+      expect letter.contains(part)
+    }
+  })
+}
+
+type Meanwhile = nothing_happens | declined | revised | withdrawn | reader_moved
+
+test "an amendment's mail that's held up goes only if it still waits for the reader's lab"
+    with scenarios {
+  meanwhile = each(Meanwhile.all)
+  play_with_discussion(() => {
+    (admin, hale) = (signed_in("admin"), signed_in("hale"))
+    wait(minute)
+    since = checkpoint()
+    set_peer("smtp", :down)
+    id = amend_to(signed_in("fox"), exemption)
+    wait(minute)
+    match meanwhile {
+      :nothing_happens => {}
+      :declined => answer_as("hale", id, :decline)
+      :revised => revise_to(hale, six_hours)
+      :withdrawn => hale.send(Server.proposing.withdraw(1))
+      :reader_moved => {
+        moving = Edit.of(some(lab_id_of("Hale")), some(lab_id_of("Bell")))
+        _ = admin.send(Server.people.set_lab(id_of(admin, "hale"), moving))
+      }
+    }
+
+    set_peer("smtp", :ok)
+    wait(minute * 30)
+    expect who_was_mailed(since) == if meanwhile is :nothing_happens { "hale" } else { "" }
   })
 }

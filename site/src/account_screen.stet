@@ -18,7 +18,7 @@ view MailSwitch(is_saved_on: Bool) {
   live is_on = Server.notices.set_wants_mail.pending.last()?.args.is_wanted else is_saved_on
 
   <div class="card short-form">
-    <Hinted hint="You'll hear when one opens, and two days before it closes if your lab hasn't voted.">
+    <Hinted hint="You'll hear when one opens, and of amendments to your lab's. If your lab has a vote, you'll hear when voting starts, and two days before it closes if it hasn't voted.">
       <label>
         <input
           type="checkbox"
