@@ -4,18 +4,22 @@ import calls { CallError, Edit, Seen }
 import random
 import server/scenarios { TestClient, day, kill, start, wait }
 import ./account { signed_in }
+import ./amendments
 import ./calendar
 import ./labs { lab_id_of }
 import ./main { play }
 import ./model { Line, Lines, Model }
-import ./motion { Choice, Effect }
+import ./motion { Choice, Effect, Title }
 import ./motions
 import ./overview
 import ./people { invited }
 import ./plans { manager_of_eight_labs, publish_plan }
 import ./proposing { propose }
 import ./schedule { month }
+import ./setup { set_discussion_days }
+import ./versions
 import ./voting { LabVote }
+import ./wording { Content }
 
 // With so few labs, most people's are seated.
 const lab_names: List<Text> = ["Ames", "Bell", "Cruz", "Diaz", "Eng"]
@@ -28,10 +32,11 @@ test "the server agrees with a plain model of the rules" (seed: u32) with scenar
   set_time_limit(5m)
   play(() => {
     var world = World.set_up(seed)
-    for _ in 0..80 {
+    for _ in 0..120 {
       world.take_step()
       world.compare_seats()
       world.compare_motions()
+      world.compare_discussions()
     }
   })
 }
@@ -52,7 +57,7 @@ fn World.set_up(seed: u32) -> World {
 
 fn World.take_step(edit self) {
   who = @rng.below(@people.size)
-  match @rng.below(34) {
+  match @rng.below(51) {
     0..=4 => @publish()
     5 => @cancel_change()
     6..=8 => @propose(who)
@@ -64,6 +69,8 @@ fn World.take_step(edit self) {
       start([])
     }
     17 | 18 => @rename(who)
+    19..=21 => @set_discussion()
+    22..=35 => for _ in 0..4 { @discuss() }
     else => @vote(who)
   }
 }
@@ -110,7 +117,8 @@ fn World.cancel_change(edit self) {
 
 fn World.propose(edit self, who: Int) {
   person = @people[who]
-  expect @model.propose(person.lab) == is_accepted(() => _ = propose(person.client, "A motion"))
+  expect @model.propose(person.lab, "First")
+    == is_accepted(() => _ = propose(person.client, "First", "First"))
 }
 
 // It's one of the newest two, which are the likeliest to be open.
@@ -124,6 +132,39 @@ fn World.withdraw(edit self, who: Int) {
   (person, today) = (@people[who], @model.today)
   expect @model.motions[number - 1].withdraw(person.name, person.lab, today)
     == is_accepted(() => person.client.send(Server.proposing.withdraw(number)))
+}
+
+// These put a lock, a start or a deadline at the end of one of the waits below.
+fn World.set_discussion(edit self) {
+  days = [0, 0, 1, 2, 14][@rng.below(5)]
+  set_discussion_days(@manager, days)
+  @model.discussion_days = days
+}
+
+fn World.discuss(edit self) {
+  number = @pick_motion() else return
+  edit motion = @model.motions[number - 1]
+
+  // Half of the time it's someone in the proposing lab, if that has anyone.
+  anyone = @rng.below(@people.size)
+  insider = @people.find_where(it => it.lab == motion.proposer) else anyone
+  person = @people[if @rng.below(2) == 0 { insider } else { anyone }]
+  base = motion.versions.size - if @rng.below(6) == 0 { 1 } else { 0 }
+  text: Title = ["First", "Second", "Third", "Fourth"][@rng.below(4)]
+  content = Content { title: text, wording: text }
+  match @rng.below(5) {
+    0 => expect motion.revise(person.lab, base, text)
+      == is_accepted(() => person.client.send(Server.versions.revise(number, base, content)))
+    1 if not motion.amendments.is_empty() => {
+      id = max(1, motion.amendments.size - @rng.below(2))
+      accepts = @rng.below(2) == 0
+      answering = Server.amendments.answer(number, id, if accepts { :accept } else { :decline })
+      expect motion.answer(person.lab, id - 1, accepts)
+        == is_accepted(() => person.client.send(answering))
+    }
+    else => expect motion.amend(person.lab, base, text)
+      == is_accepted(() => _ = person.client.send(Server.amendments.offer(number, base, content)))
+  }
 }
 
 fn World.vote(edit self, who: Int) {
@@ -215,5 +256,28 @@ fn World.compare_motions(self) {
       == motion.seated.map(lab => (lab, motion.votes.get(lab)))
     expect shown.withdrawn.map(it => (it.by, it.day))
       == motion.withdrawn.map(((person, withdrawn_on)) => (@model.name_of(person), withdrawn_on))
+  }
+}
+
+// Only the newest two motions are ever acted on.
+fn World.compare_discussions(self) {
+  reader = @people[0]
+  for number in max(1, @model.motions.size - 1)..=@model.motions.size {
+    (motion, shown) = (@model.motions[number - 1], reader.client.send(Server.motions.one(number)))
+    current = motion.versions[motion.versions.size - 1].text
+    expect (shown.version, shown.summary.title, shown.wording)
+      == (motion.versions.size, current, current)
+    waiting = motion.amendments.count(it => it.standing is :waiting)
+    expect shown.summary.amendments_to_answer
+      == if reader.lab == motion.proposer { waiting } else { 0 }
+
+    expect reader.client.send(Server.amendments.list(number))
+        .map(it => (it.written.lab, it.standing))
+      == motion.amendments.map(it => (it.lab, it.standing))
+    for at, version in motion.versions {
+      opened = reader.client.send(Server.versions.one(number, at + 1))
+      credited = [some(opened.row.written), opened.row.accepted].filter_map(it => it?.lab)
+      expect (opened.content.wording, credited) == (version.text, version.labs)
+    }
   }
 }

@@ -1,17 +1,25 @@
 // A slow, plain model of the facility, written from NOTES.md. Its labs really stand in queues, and
 // a result is written down when it happens. It shares no code with the server, so keep it that way.
 import time
+import ./amendment { Standing }
 import ./motion { Choice, Effect, Outcome }
 
 // Labs go by their names, in the order that they were added.
 pub data Line { labs: List<Text> = [], seats: Int = 0 }
 pub data Lines { heavy: Line = Line {}, light: Line = Line {} }
 
+// `text` stands for both the title and the wording, and `labs` are those that are credited.
+pub data ModelVersion { text: Text, labs: List<Text> }
+pub data ModelAmendment { text: Text, lab: Text, standing: Standing = :waiting }
+
 pub data ModelMotion {
   proposer: Text,
   seated: List<Text>,
-  days_left: Int = 14,
-  outcome: Outcome = :open,
+  days_left: Int,
+  outcome: Outcome,
+  is_locked: Bool,
+  versions: List<ModelVersion>,
+  amendments: List<ModelAmendment> = [],
   votes: Map<Text, Choice> = Map(),    // by lab
   voted_for: Map<Text, Text> = Map(),  // by person
   withdrawn: (Text, time.Date)? = none,
@@ -24,6 +32,7 @@ pub data Model {
   chosen: Lines = Lines {},
   waiting: Lines? = none,
   is_setting_up: Bool = true,
+  discussion_days: Int = 0,
   past_seats: List<List<Text>> = [],
   motions: List<ModelMotion> = [],
   new_names: Map<Text, Text> = Map(),  // by person
@@ -102,10 +111,17 @@ pub fn Model.rename(edit self, is_by_manager: Bool, person: Str, name: Str) -> B
 
 // ## Motions
 
-pub fn Model.propose(edit self, lab: Str) -> Bool {
+pub fn Model.propose(edit self, lab: Str, text: Str) -> Bool {
   if @seated().is_empty() { return false }
   @is_setting_up = false
-  @motions.push(ModelMotion { proposer: lab, seated: @seated() })
+  @motions.push(ModelMotion {
+    proposer: lab,
+    seated: @seated(),
+    days_left: @discussion_days + 14,
+    outcome: if @discussion_days == 0 { :open } else { :in_discussion },
+    is_locked: @discussion_days == 0,
+    versions: [ModelVersion { text, labs: [lab] }],
+  })
   true
 }
 
@@ -126,7 +142,7 @@ pub fn ModelMotion.effect_of(self, person: Str, lab: Str, choice: Choice) -> Eff
 }
 
 fn ModelMotion.record_vote(edit self, person: Str, lab: Str, choice: Choice) -> Bool {
-  if not @seated.has(lab) or @days_left < 0 or @outcome is :withdrawn { return false }
+  if not @seated.has(lab) or @days_left < 0 or @outcome is :withdrawn | :in_discussion { return false }
   if @voted_for.get(person) is some(other) and other != lab { return false }
   if @votes.has(lab) and @outcome is not :open { return false }
   @votes[lab] = choice
@@ -139,17 +155,66 @@ fn ModelMotion.record_vote(edit self, person: Str, lab: Str, choice: Choice) -> 
 }
 
 pub fn ModelMotion.withdraw(edit self, person: Str, lab: Str, today: time.Date) -> Bool {
-  if lab != @proposer or @outcome is not :open { return false }
+  if lab != @proposer or @outcome is not (:open | :in_discussion) { return false }
+  @lock()
   @outcome = :withdrawn
   @withdrawn = (person, today)
   true
 }
 
+// ## Versions and amendments
+
+fn ModelMotion.end_waiting(edit self, standing: Standing) {
+  for edit amendment in @amendments {
+    if amendment.standing is :waiting { amendment.standing = standing }
+  }
+}
+
+fn ModelMotion.lock(edit self) {
+  @is_locked = true
+  @end_waiting(:not_taken_up)
+}
+
+fn ModelMotion.may_follow(self, base: Int, text: Str) -> Bool {
+  not @is_locked and base == @versions.size and text != @versions[base - 1].text
+}
+
+pub fn ModelMotion.revise(edit self, lab: Str, base: Int, text: Str) -> Bool {
+  if lab != @proposer or not @may_follow(base, text) or @versions.size == 20 { return false }
+  @versions.push(ModelVersion { text, labs: [lab] })
+  @end_waiting(:out_of_date)
+  true
+}
+
+pub fn ModelMotion.amend(edit self, lab: Str, base: Int, text: Str) -> Bool {
+  if lab == @proposer or not @may_follow(base, text) { return false }
+  if @amendments.count(it => it.lab == lab) == 5 { return false }
+  @amendments.push(ModelAmendment { text, lab })
+  true
+}
+
+pub fn ModelMotion.answer(edit self, lab: Str, at: Int, accepts: Bool) -> Bool {
+  if lab != @proposer or @amendments[at].standing is not :waiting { return false }
+  if accepts and @versions.size == 20 { return false }
+  @amendments[at].standing = if accepts { :accepted } else { :declined }
+  if accepts {
+    @versions.push(ModelVersion { text: @amendments[at].text, labs: [@amendments[at].lab, lab] })
+    @end_waiting(:out_of_date)
+  }
+
+  true
+}
+
+// ## Time
+
+// The model is in UTC, so the lock is at the start of the last day of discussion.
 pub fn Model.begin_day(edit self) {
   @today = @today.plus_days(1) else panic("the calendar has run out")
   if @today.day == 1 { @begin_month() }
   for edit motion in @motions {
     motion.days_left -= 1
+    if motion.days_left == 14 { motion.lock() }
+    if motion.days_left == 13 and motion.outcome is :in_discussion { motion.outcome = :open }
     if motion.days_left < 0 and motion.outcome is :open { motion.outcome = :lapsed }
   }
 }
