@@ -122,6 +122,7 @@ pub fn Model.propose(edit self, lab: Str, text: Str) -> Bool {
     is_locked: @discussion_days == 0,
     versions: [ModelVersion { text, labs: [lab] }],
   })
+
   true
 }
 
@@ -142,7 +143,10 @@ pub fn ModelMotion.effect_of(self, person: Str, lab: Str, choice: Choice) -> Eff
 }
 
 fn ModelMotion.record_vote(edit self, person: Str, lab: Str, choice: Choice) -> Bool {
-  if not @seated.has(lab) or @days_left < 0 or @outcome is :withdrawn | :in_discussion { return false }
+  if not @seated.has(lab) or @days_left < 0 or @outcome is :withdrawn | :in_discussion {
+    return false
+  }
+
   if @voted_for.get(person) is some(other) and other != lab { return false }
   if @votes.has(lab) and @outcome is not :open { return false }
   @votes[lab] = choice

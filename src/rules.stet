@@ -156,10 +156,12 @@ pub State is saved_state.Stored {
       tx.keeps_rule("nobody turns someone else's mail on or off", mail_is_own(before, after, tx))
     proved require kept_mail
 
-    // history.stet goes on from this to the seats themselves.
+    // history.stet goes on from these to the seats themselves, and to what a vote is on.
     present = before.facility.this_month(tx.now)
     if not tx.skips_proof {
       proved require keeps_settled_plans(before, after, present)
+      proved require keeps_voted_wording(before, after)
+      proved require if before.has_revisions_before_votes() { after.has_revisions_before_votes() }
     }
 
     // These are checked at every change, and aren't proved. For all that a proof knows, a zone's

@@ -59,6 +59,7 @@ export mutation revise(
       and db.saved_content(number, revised.version) == content
   }
 
+  claim if succeeds { (old db).saved_current_content(number) != content }
   claim every other: Int {
     other == number or identical(db.saved_motion(other), (old db).saved_motion(other))
   }
