@@ -67,6 +67,8 @@ export mutation offer(
   base: Int,
   content: Content,
 ) -> Int {
+  claim if succeeds { db.saved_current_content(number) != content }
+
   // What's saved is what was written, and the motion stays as it was.
   claim if succeeds {
     db.saved_amendment(number, result) is some(it) and (it.base, it.content) == (base, content)

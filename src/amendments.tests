@@ -112,7 +112,7 @@ test "a lab offers five amendments, and none is accepted after version 20" with 
   })
 }
 
-test "a motion that has no discussion can't be amended" with scenarios {
+test "a motion that was opened with no discussion can't be amended or revised" with scenarios {
   play_on_store_before_discussion(() => {
     bell = signed_in("bell")
     offering = Server.amendments.offer(propose(signed_in("hale"), "New"), 1, Content {
@@ -123,6 +123,9 @@ test "a motion that has no discussion can't be amended" with scenarios {
     set_discussion_days(signed_in("admin"), 7)
     expect bell.send(offering) fails e and e.message == not_offered(:no_discussion)
     expect amend_to(bell, "None.") fails e and e.message == not_offered(:no_discussion)
+    revising = Server.versions.revise(3, 1, Content { title: "Cap", wording: "None." })
+    expect signed_in("hale").send(revising) fails e
+      and e.message.ends_with(wording.Refusal.no_discussion.message)
   })
 }
 
