@@ -1,6 +1,6 @@
 # Magnet Seats
 
-A web app for the labs that share a magnetic resonance scanner. There are more labs than voting seats, so the seats rotate each month, and heavy users get them more often. Any lab can propose a motion and comment. The labs that were seated on the day it opened vote, and everyone sees the result. NOTES.md has the rules, and the questions that the brief left open.
+A web app for the labs that share a magnetic resonance scanner. There are more labs than voting seats, so the seats rotate each month, and heavy users get them more often. Any lab can propose a motion and comment. If the manager sets a discussion period, a motion can be revised and amended before the vote. The labs that were seated on the day it opened vote, and everyone sees the result. NOTES.md has the rules, and the questions that the brief left open.
 
 ## Starting it
 
@@ -22,62 +22,75 @@ A manager runs the labs, the seats and the settings. An admin also gives roles, 
 **The result** (src/motion.stet):
 - A motion passes exactly when more than half of all its seats vote yes.
 - A pass, a rejection or a withdrawal stands whatever the clock says.
-- It's open only while it has the time and the seats left to pass. It isn't rejected while enough seats are left, and doesn't lapse before its deadline.
+- It's in discussion until voting starts, and then open, but only while it has the time and the seats left to pass. It isn't rejected while enough seats are left, and doesn't lapse before its deadline.
 - While it's open, the voting rule refuses nobody in one of its seated labs, unless they've voted on it for another lab. The same goes for a lab's first vote after a pass or a rejection, until the deadline.
+
+**The discussion** (src/facility.stet, wording.stet and amendment.stet):
+- A motion gets the days of discussion that are set, and one more only if those would end within 24 hours.
+- The rules on who may revise, amend and answer refuse exactly those that NOTES.md says, given the count of a lab's amendments so far.
+- An answered amendment shows its answer. Any other is out of date exactly when its version isn't the current one, and is waiting exactly while that version is current and the wording isn't settled.
 
 **Every change that the server can save** (src/rules.stet and src/history.stet):
 - The seats of a month that has begun never change, except in the first plan's month, before any motion.
 - In a new plan, the labs that stay in a group keep their order, ahead of any that are new to it.
-- A motion opens with that day's seats, of which there's at least one. It has no votes, isn't withdrawn, and closes at the end of the voting period's last day. Its seats, wording and deadline never change, and it's never deleted.
-- A vote is cast only by someone in that lab, before the deadline, and not by someone who has voted on the motion for another lab. It carries the time at which it was cast.
+- A motion opens with that day's seats, of which there's at least one. It has no votes and isn't withdrawn. Voting starts as its discussion ends, or at once if it has none, and closes at the end of the voting period's last day. Its seats, proposer, first wording, lock, start and deadline never change, and it's never deleted.
+- A vote is cast only by someone in that lab, between the start and the deadline, and not by someone who has voted on the motion for another lab. It carries the time at which it was cast.
+- Every vote on a motion is on the same wording, and is cast over 24 hours after each of its revisions, even if the clock is set back.
+- Only someone in the proposing lab makes a new version, before the lock, a withdrawal or any vote. It's signed and dated, there are at most 20, and none is altered or lost.
+- An amendment is offered by someone in another lab, to the current version, while the wording isn't settled. It's signed and dated, and a lab has at most five on a motion. It's never edited or deleted.
+- Only someone in the proposing lab answers an amendment, once, while it's waiting. Accepting it makes exactly its text the next version, and no other version is credited to it.
 - No vote or withdrawal changes a result, and no vote is changed once there is one. Only someone who is in its own lab at the time withdraws a motion.
 - A new withdrawal is saved under the account that made it, with its time. That record is never changed, and none is added to an older withdrawal.
 - Only a manager changes the labs, who is in them, the settings, the plan or an existing account's name. Nobody turns another's mail on or off.
-- Only a manager or someone in a lab comments. A motion or a comment is saved under its writer's own account, and nobody deletes another's comment.
+- Only a manager or someone in a lab comments. A motion or a comment is saved under its writer's own account, and nobody deletes another's comment. A comment is saved with the version that's current.
 - No account has more than 20 motions or 100 comments from one day.
 
 **What the server is sent, and sends back** (the claims on its exports, and src/privacy.stet):
 - If a motion or a vote is accepted, what's saved is the wording or the choice that was sent. A vote or a withdrawal changes the motion that it names, and no other.
+- A revision or an amendment is saved as it was sent, and only if it changes something and names the current version as its base. That the page names the version that was edited is only tested.
 - A vote is sent with the warning that its voter confirmed, and is saved only if that's true of what it does. It's sent back for another warning only if that one is false, and then nothing is saved. That the page sends the warning that it showed is only tested.
 - Rename changes the one name that it's for, and refuses a manager who tries it on another manager or an admin.
 - The calendar, the overview and the labs list mark exactly the labs that are seated. The labs list has every lab, with its first turn from this month on. If it gives none, the lab has none to come.
-- The list of motions leaves none out. Whoever is sent a motion gets its own result and counts of votes, and its real deadline by the facility's clocks.
+- The list of motions leaves none out. Whoever is sent a motion gets its current title, its own result and counts of votes, and its real lock, start and deadline by the facility's clocks. Its screen is sent the current wording.
+- Whoever opens a version or an amendment is sent its own text, and that of the version that it changes.
 - Everyone who reads a withdrawn motion is sent who withdrew it and on which of the facility's days. If that wasn't saved, none is made up.
 - The function that picks a mail's reader picks exactly those who are in a lab, have accepted their invitation, aren't disabled and want mail.
-- Someone who is neither in a lab nor a manager gets the same refusal, whatever is saved, from each of the nine queries that privacy.stet lists.
+- Someone who is neither in a lab nor a manager gets the same refusal, whatever is saved, from each of the 13 queries that privacy.stet lists.
 
 ### Where the proofs stop
 - They take on trust the store's own code, sign-in and the time zone data, and say nothing of a call that panics.
 - They're about the changes that this build makes, and not rows that another saved.
-- They take the time from the machine. If its clock is set back past a deadline or the first of a month, a lapsed motion is open again, and that month's plan can be changed.
+- They take the time from the machine. If its clock is set back past a deadline or the first of a month, a lapsed motion is open again, and that month's plan can be changed. If it's set back past a lock, a motion with no vote can be revised again.
 - They're about accounts, and not people. Two people can share a name, and a manager can rename an account or put it in any lab, including their own.
 - They end at the labs' ids in a reply. The names beside those, apart from who withdrew a motion, and all that the page draws, are only tested.
 
 ## What's checked as it runs
 A change that fails one of these isn't saved.
-- A new motion's deadline is still to come.
+- A new motion's deadline is still to come, and any discussion leaves its first wording 24 hours to stand.
 - A plan has only real labs, and those that are new to a group join it in the order that they were added.
 - No two labs have the same name.
 
 ## What's only tested
-- That an allowed query is answered, that an allowed plan, motion, vote, withdrawal or rename is accepted, and that a published plan has the groups and seats that were chosen. src/agreement.tests takes random steps over many months, and compares the server with a plain model of NOTES.md.
+- That an allowed query is answered, that an allowed plan, motion, revision, amendment, answer, vote, withdrawal or rename is accepted, and that a published plan has the groups and seats that were chosen. src/agreement.tests takes random steps over many months, and compares the server with a plain model of NOTES.md.
+- That a revision or an amendment is saved only once when a reply is lost, and that its writer keeps their text when it's refused.
+- Who a version or an amendment is shown to be by, the marking of what it adds and removes, and the overview's count of amendments to answer.
 - That a vote or a motion is saved only once, through races, lost replies and crashes, and that a vote which was sent back isn't saved by a late copy of its request.
 - That the first warning which a voter is offered is true of the votes so far.
 - That a plan's preview matches what's published, and the next turn that the overview gives.
-- Finding the facility's date. No zone's clocks turn the date back, or close a new motion, from 2027 to 2056.
+- Finding the facility's date. No zone's clocks turn the date back, close a new motion, or leave its first wording under 24 hours, from 2027 to 2056.
 - That visitors are refused, that an outsider learns nothing from any other export, and that only managers see email addresses. The tables are private, and a query gets the facility's rows through a `Viewer`.
 - Roles, invitations, disabled accounts, the rest of the mail, and everything on the page.
 
-Run the tests with `stet test --thorough --scripts`. A few need Chromium.
+Run the tests with `stet test --thorough --scripts`. A few need Chromium, and test/longest_discussion.py needs Python.
 
 ## Finding your way
-- src/ is the server. Start with rota, schedule and motion.stet, which are plain functions. state.stet has what's saved, rules.stet how that may change, and access.stet who may see and do what. Most other files export what a screen calls.
+- src/ is the server. Start with rota, schedule, motion, wording and amendment.stet, which are plain functions. state.stet has what's saved, rules.stet how that may change, and access.stet who may see and do what. Most other files export what a screen calls.
 - site/ is the page, which starts in site/src/app.stet.
 - src/model.tests is the plain model. Change it when a rule changes, and don't let it call the server's code.
 - src/tour.tests builds a busy facility, for looking at the screens.
-- After changing a saved type, run `stet accept`. test/old_store has data from an earlier release, which a test opens.
+- After changing a saved type, run `stet accept`. test/old_store and test/store_before_discussion have data from earlier releases, which tests open.
 
-The page uses Stet's look, data table, dialogs, toasts, menus and combobox. It leaves out extra/sortable on purpose, since the order of a queue isn't the manager's to choose. A person's lab is picked with a plain select and not the combobox, since the list is short. The ring and the vote bars are drawn by hand, since there's no part for charts.
+The page uses Stet's look, data table, diff view, dialogs, toasts, menus and combobox. It leaves out extra/sortable on purpose, since the order of a queue isn't the manager's to choose. A person's lab is picked with a plain select and not the combobox, since the list is short. The ring and the vote bars are drawn by hand, since there's no part for charts.
 
 ## Putting it online
 Stet's pages are experimental, and `stet doc KNOWN.pages` lists their known bugs.
