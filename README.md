@@ -28,7 +28,7 @@ A manager runs the labs, the seats and the settings. An admin also gives roles, 
 **The discussion** (src/facility.stet, wording.stet and amendment.stet):
 - A motion gets the days of discussion that are set, and one more only if those would end within 24 hours.
 - The rules on who may revise, amend and answer refuse exactly those that NOTES.md says, given the count of a lab's amendments so far.
-- An answered amendment shows its answer. Any other is out of date exactly when its version isn't the current one, and is waiting exactly while that version is current and the wording isn't settled.
+- An answered amendment shows its answer. Any other is out of date exactly when its version isn't the current one, and is waiting exactly while that version is current and the motion isn't locked, withdrawn or voted on.
 
 **Every change that the server can save** (src/rules.stet and src/history.stet):
 - The seats of a month that has begun never change, except in the first plan's month, before any motion.
@@ -37,7 +37,7 @@ A manager runs the labs, the seats and the settings. An admin also gives roles, 
 - A vote is cast only by someone in that lab, between the start and the deadline, and not by someone who has voted on the motion for another lab. It carries the time at which it was cast.
 - Every vote on a motion is on the same wording, and is cast over 24 hours after each of its revisions, even if the clock is set back.
 - Only someone in the proposing lab makes a new version, before the lock, a withdrawal or any vote. It's signed and dated, there are at most 20, and none is altered or lost.
-- An amendment is offered by someone in another lab, to the current version, while the wording isn't settled. It's signed and dated, and a lab has at most five on a motion. It's never edited or deleted.
+- An amendment is offered by someone in another lab, to the current version, before the lock, a withdrawal or any vote. It's signed and dated, and a lab has at most five on a motion. It's never edited or deleted.
 - Only someone in the proposing lab answers an amendment, once, while it's waiting. Accepting it makes exactly its text the next version, and no other version is credited to it.
 - No vote or withdrawal changes a result, and no vote is changed once there is one. Only someone who is in its own lab at the time withdraws a motion.
 - A new withdrawal is saved under the account that made it, with its time. That record is never changed, and none is added to an older withdrawal.
