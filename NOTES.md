@@ -1,7 +1,8 @@
 # Notes
 
 ## Open questions
-- Is an extra day of discussion right when the clocks go forward? With a period of one day, a motion that's opened in the last hour before a 23-hour day would reach its vote in under 24 hours, and its wording must have stood for 24. So that motion gets one more day of discussion, and then the whole voting period. The proposal form shows the later dates.
+- Should a lab that's retired while it's seated lose that seat at once? The ticket says that it holds no seat from then on, but the seats of a month that has begun never change. So it keeps that seat until the month ends, with nobody to cast its vote, and the confirmation says so. Motions that open in the rest of the month count that seat too, which makes them harder to pass.
+- What should happen if the plan can't work without the lab? The ticket says that each group keeps its number of seats, but every seat must be filled, and heavy users must sit more often than light ones. So that retirement is refused, with the reason, until the manager has published a plan that can do without the lab. Canceling a waiting change is refused in the same way, if the plan that would go on can't work without the labs that have been retired.
 
 ## Rules that always hold
 Those about time take the server's clock on trust.
@@ -15,7 +16,7 @@ Those about time take the server's clock on trust.
 | Vote | no | no | if the lab holds one of the motion's seats | the same |
 | Withdraw or revise a motion, or answer an amendment to it | no | no | their own lab's | the same |
 | Offer an amendment | no | no | to another lab's motion | the same |
-| Add labs, place people, plan seats, change settings | no | no | no | yes |
+| Add or retire labs, place people, plan seats, change settings | no | no | no | yes |
 | Change a name | no | no | no | their own, and that of anyone they may disable |
 | See email addresses | no | no | no | yes |
 
@@ -28,6 +29,11 @@ Only an admin gives out roles. A manager may disable a member, and an admin anyo
 - Nobody jumps the queue. When the plan changes, the labs that stay in a group keep their order, and a lab that's new to it joins the back.
 - The seats of a month that has begun never change. The one exception is setting up: in the month of the first plan, until the first motion is opened, a new plan replaces it at once.
 - A lab is never deleted, so the record can always name it.
+
+### Retired labs
+- Only a manager retires a lab, and a retirement is saved whole or not at all. It's never undone, and its day never changes.
+- Nobody is ever in a retired lab.
+- A retired lab holds no seat in any month that begins after its retirement, whatever is published or canceled.
 
 ### Motions
 - A motion belongs to the labs seated on the day it opened, even if the month or the plan changes.
@@ -55,7 +61,7 @@ Only an admin gives out roles. A manager may disable a member, and an admin anyo
 - Votes aren't secret. Everyone at the facility sees how each lab voted, and who cast its vote.
 - The voting period is 14 days unless the manager changes it. A motion that has no result by then has lapsed.
 - The discussion period is from 0 to 30 days, and is 0 until a manager changes it. A motion that's opened at 0, or was saved before there was such a period, takes votes at once and can't be revised or amended.
-- Any other motion is in discussion through its opening day plus that period, and voting starts as the next day begins. Meanwhile people can comment and its lab can withdraw it, but nobody is asked to vote. Its wording locks 24 hours before voting starts.
+- Any other motion is in discussion through its opening day plus that period, and voting starts as the next day begins. If the clocks go forward and that would leave under 24 hours, it gets one more day, and the proposal form shows the later dates. Meanwhile people can comment and its lab can withdraw it, but nobody is asked to vote. Its wording locks 24 hours before voting starts.
 - Voting closes at the end of the last day, which is the opening day plus the days of discussion and the voting period. If the time zone is changed meanwhile, the lock, the start and the deadline stay at the same moments, which are then shown as times of day.
 - Until the lock, anyone in the proposing lab can revise the title and wording. That makes the next version, up to 20 in all.
 - Until the lock, anyone in another lab can offer an amendment, which is a new title and wording. A lab may offer five on a motion, whatever becomes of them. One to version 20 can be offered and declined, but not accepted.
@@ -80,4 +86,11 @@ Only an admin gives out roles. A manager may disable a member, and an admin anyo
 - A name has up to 100 characters and isn't blank. Two people may share one.
 - Inviting someone again before they've accepted sends a new link, and gives them the name, lab and role that are in the form.
 - Disabling someone's account takes them out of their lab, and they can't be put in one until it's enabled. Their votes and comments stay.
-- No two labs have the same name, whatever its case.
+- No two labs have the same name, whatever its case, even if one is retired.
+- A manager retires a lab from the Labs screen, after a confirmation that names it and its people. If its name, its people or its seat have changed since then, nothing is saved. Retiring it a second time does nothing, and isn't an error.
+- A retired lab leaves its queue when a new plan would start, which is at once while setting up. The labs behind it move up, and each group keeps its number of seats.
+- A change to the plan that's waiting goes ahead without a retired lab. A retirement isn't itself shown as a change that's waiting, and can't be canceled.
+- A retired lab's people are in no lab, including any who haven't accepted their invitation. Their accounts, roles and invitations stay, and nobody is mailed about it.
+- A retired lab isn't offered in the seat plan, or when placing or inviting someone. Placing or inviting someone into it is refused, and a plan from a form that still has it is published without it.
+- The Labs screen lists retired labs after the others, each with the facility's day of its retirement, which stays if the time zone is changed. A manager can still edit their details.
+- A retired lab's motions, votes, amendments and comments stay under its name. Its unfinished motions run their course, and so do those on which it has a seat, though nobody can act for it.
