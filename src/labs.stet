@@ -67,7 +67,7 @@ export query list(user: User, db: State, now: Now) -> List<LabRow> {
 
 export mutation add(staff: Staff, edit db: State, edit tx: Tx, details: LabDetails) -> Text {
   id = tx.new_id()
-  _ = save(edit db, db.manager(staff), id, details)
+  _ = save(edit db, db.manager(staff), id, details, none)
   id
 }
 
@@ -78,19 +78,19 @@ export mutation update(
   change: Edit<LabDetails>,
 ) -> LabDetails {
   manager = db.manager(staff)
-  details = change.over(LabDetails(db.lab(manager, id)))
-  save(edit db, manager, id, details)
+  saved = db.lab(manager, id)
+  save(edit db, manager, id, change.over(LabDetails(saved)), saved.retired_on)
 }
 
 // Returns the details as they were saved.
-fn save(edit db: State, manager: Viewer, id: Str, details: LabDetails) -> LabDetails {
+fn save(edit db: State, manager: Viewer, id: Str, details: LabDetails, retired_on: time.Date?) -> LabDetails {
   name = LabName.of(unicode.trim(details.name))
     else fail calls.invalid("Enter the lab's name.", field: "name")
   if db.lab_named(manager, name) is some(other) and other != id {
     fail calls.invalid("There's already a lab called {name}.", field: "name")
   }
 
-  lab = Lab { name, research: details.research }
+  lab = Lab { name, research: details.research, retired_on }
   db.put_lab(id, lab)
   LabDetails(lab)
 }

@@ -15,7 +15,10 @@ pub type LabName = Text
 
 pub type Research = Text where it.char_count() <= 120, "Keep this to 120 characters."
 
-pub data Lab { name: LabName, research: Research }
+// `retired_on` is the facility's day.
+pub data Lab { name: LabName, research: Research, retired_on: time.Date? = none }
+
+pub fn Lab.is_retired(self) -> Bool { @retired_on is not none }
 
 pub data LabIndexes { name: store.Index<Text> }
 

@@ -36,6 +36,11 @@ pub State is saved_state.Stored {
     )
     proved require kept_labs
 
+    tx.guard_rule(
+      "a retirement is dated as it's made, and is never undone",
+      retirements_are_final(before, after, tx),
+    )
+
     kept_places =
       tx.keeps_rule("only a manager puts someone in a lab", places_are_managed(before, after, tx))
     proved require kept_places
@@ -196,6 +201,8 @@ pub State is saved_state.Stored {
     proved require if before.has_plans_by_start() and checks.have_passed() {
       after.has_plans_by_start()
     }
+
+    checks.guard_rule("nobody is in a retired lab", retired_labs_are_empty(before, after))
   }
 }
 
@@ -257,6 +264,24 @@ fn State.is_in_order(self, plan: Plan) -> Bool {
     queue == @all_plans().queue_for(group, labs, plan.starts)
   })
 }
+
+// ## Retired labs
+
+fn retirements_are_final(before: State, after: State, tx: Tx) -> Bool {
+  after.labs.all_changes(before.labs, (_, was, lab) => {
+    lab?.retired_on == was?.retired_on
+      or (was?.retired_on is none and lab?.retired_on == before.facility.today(tx.now))
+  })
+}
+
+fn retired_labs_are_empty(before: State, after: State) -> Bool {
+  after.lab_ids.all_new_values(before.lab_ids, id => id, id => not after.has_retired(id))
+    and after.labs.all_changes(before.labs, (id, _, _) => {
+      not after.has_retired(id) or not after.lab_ids.all().values().has(id)
+    })
+}
+
+fn State.has_retired(self, lab_id: Str) -> Bool { @labs.get(lab_id)?.retired_on is not none }
 
 // ## Motions
 

@@ -90,6 +90,45 @@ test "only a manager puts someone in a lab" {
   expect not is_allowed("bo", db => db.lab_ids.remove("ann"))
 }
 
+// Eng is in no group, and has nobody in it.
+fn state_with_eng(retired_on: time.Date? = none) -> State {
+  var sample = sample_state()
+  sample.labs.insert("eng", Lab { ..lab_called("Eng"), retired_on })
+  sample
+}
+
+fn mark_retired(edit db: State, id: Str, day: time.Date? = time.date(now())) {
+  _ = db.labs.update(id, lab => { lab.retired_on = day })
+}
+
+test "a retirement is dated as it's made, and is never undone" {
+  (today, yesterday) = (time.date(now()), time.date(now() - 24h))
+  expect is_allowed("mo", state_with_eng(), db => mark_retired(edit db, "eng"))
+  expect not is_allowed("ann", state_with_eng(), db => mark_retired(edit db, "eng"))
+  expect not is_allowed("mo", state_with_eng(), db => mark_retired(edit db, "eng", yesterday))
+
+  retired = state_with_eng(yesterday)
+  expect is_allowed("mo", retired, db => _ = db.labs.update("eng", lab => { lab.name = "Ng" }))
+  for day in [none, some(today)] {
+    expect not is_allowed("mo", retired, db => mark_retired(edit db, "eng", day))
+  }
+}
+
+test "nobody is in a retired lab" {
+  var staffed = state_with_eng()
+  staffed.lab_ids.put("ed", "eng")
+  expect broken_rule("mo", staffed, db => mark_retired(edit db, "eng"))
+    == "nobody is in a retired lab"
+  expect is_allowed("mo", staffed, db => {
+    mark_retired(edit db, "eng")
+    db.lab_ids.remove("ed")
+  })
+
+  retired = state_with_eng(time.date(now()))
+  expect broken_rule("mo", retired, db => db.lab_ids.put(each("ann", "ed"), "eng"))
+    == "nobody is in a retired lab"
+}
+
 test "only a manager changes the settings, but not the month" {
   expect is_allowed("mo", db => db.facility.time_zone = "Asia/Tokyo")
   expect not is_allowed("ann", db => db.facility.time_zone = "Asia/Tokyo")

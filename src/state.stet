@@ -190,7 +190,11 @@ pub fn State.set_wants_mail(edit self, viewer: Viewer, is_wanted: Bool) {
 // Puts someone in a lab, or in none.
 pub fn State.place_person(edit self, user_id: Str, lab_id: Text?) {
   if lab_id is some(id) {
-    if not @labs.has(id) { fail calls.not_found("There's no such lab.") }
+    lab = @labs.get(id) else fail calls.not_found("There's no such lab.")
+    if lab.is_retired() {
+      fail calls.invalid("{lab.name} has been retired, so nobody can join it.")
+    }
+
     @lab_ids.put(user_id, id)
   } else {
     @lab_ids.remove(user_id)
