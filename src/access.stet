@@ -49,6 +49,11 @@ pub fn State.people_in(self, _viewer: Viewer, lab_id: Str) -> List<Text> {
   @lab_ids.all().to_list().filter(((_, id)) => id == lab_id).map(((user_id, _)) => user_id)
 }
 
+// Returns their names, in order.
+pub fn State.names_in(self, viewer: Viewer, lab_id: Str) -> List<Text> {
+  @people_in(viewer, lab_id).map(person => @name_of(viewer, person)).sorted()
+}
+
 // Whether they may disable this account or, if they're an admin, change its role.
 pub fn may_manage(staff: Staff, member: members.Member) -> Bool {
   member.role < staff.role
@@ -63,6 +68,15 @@ pub fn may_rename(staff: Staff, member: members.Member) -> Bool {
 
 // By id, in the order that they were added.
 pub fn State.all_labs(self, _viewer: Viewer) -> Map<Text, Lab> { @labs.all().to_map() }
+
+// Returns the ids of those that haven't been retired, in the same order.
+pub fn State.active_lab_ids(self, _viewer: Viewer) -> List<Text> {
+  @labs.all().keys().filter(id => not @has_retired(id))
+}
+
+pub fn State.has_retired_lab_in(self, _viewer: Viewer, plan: Plan) -> Bool {
+  Group.all.any(group => plan.rota(group).queue.any(id => @has_retired(id)))
+}
 
 pub fn State.lab(self, _viewer: Viewer, id: Str) -> Lab {
   @labs.get(id) else fail calls.not_found("There's no such lab.")

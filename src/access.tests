@@ -67,7 +67,7 @@ fn send_awkward_calls(outsiders: [TestClient]) {
 
 // List what a lower role may use after `except`, so that a route that's added later is refused too.
 const only_for_managers = """
-  /_calls/people/* /_calls/labs/* /_calls/plans/* /_calls/setup/*
+  /_calls/people/* /_calls/labs/* /_calls/plans/* /_calls/retiring/* /_calls/setup/*
   except /_calls/labs/list /_calls/setup/settings
   """
 

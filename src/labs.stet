@@ -20,6 +20,7 @@ pub data LabRow {
   group: Group?,
   is_seated: Bool,
   next_turn: time.Date?,
+  retired_on: time.Date?,
 }
 
 pub LabRow is fields.Fields
@@ -57,11 +58,12 @@ export query list(user: User, db: State, now: Now) -> List<LabRow> {
   db.all_labs(viewer).map((id, lab) => LabRow {
     id,
     details: LabDetails(lab),
-    people: db.people_in(viewer, id).map(person => db.name_of(viewer, person)).sorted().join(", "),
+    people: db.names_in(viewer, id).join(", "),
     is_mine: viewer.lab_id == id,
     group: schedule.plan_in(this_month)?.group_of(id),
     is_seated: schedule.seated(this_month).has(id),
     next_turn: schedule.next_turn(id, this_month)?.first_day(),
+    retired_on: lab.retired_on,
   })
 }
 
@@ -83,7 +85,13 @@ export mutation update(
 }
 
 // Returns the details as they were saved.
-fn save(edit db: State, manager: Viewer, id: Str, details: LabDetails, retired_on: time.Date?) -> LabDetails {
+fn save(
+  edit db: State,
+  manager: Viewer,
+  id: Str,
+  details: LabDetails,
+  retired_on: time.Date?,
+) -> LabDetails {
   name = LabName.of(unicode.trim(details.name))
     else fail calls.invalid("Enter the lab's name.", field: "name")
   if db.lab_named(manager, name) is some(other) and other != id {

@@ -35,7 +35,8 @@ export query planning(staff: Staff, db: State, now: Now) -> Planning {
     allocation: newest_allocation(db, manager),
     starts,
     starts_at_once: starts == this_month,
-    has_change_waiting: db.schedule(manager).plans.any(plan => plan.starts > this_month),
+    has_change_waiting: db.schedule(manager).plans.any(plan => plan.starts > this_month)
+      and not only_drops_retired_labs(db, manager, this_month),
   }
 }
 
@@ -71,27 +72,72 @@ export mutation publish(
   newest_allocation(db, manager)
 }
 
-// Drops the plan that's due to start next month, so that the present one goes on.
+// Drops the plan that's due to start next month, so that the present one goes on, without any lab
+// that has been retired.
 export mutation cancel_change(staff: Staff, edit db: State, edit tx: Tx, seen: Seen<Allocation>) {
   manager = db.manager(staff)
-  starts = db.next_plan_starts(tx.now)
-  is_waiting = starts > db.settings(manager).this_month(tx.now)
+  (starts, this_month) = (db.next_plan_starts(tx.now), db.settings(manager).this_month(tx.now))
+  is_waiting = starts > this_month
     and db.schedule(manager).plans.any(plan => plan.starts == starts)
+    and not only_drops_retired_labs(db, manager, this_month)
   if not is_waiting {
     fail calls.invalid("There's no change to cancel. It has already started, or been canceled.")
   }
 
   seen.check_unchanged(newest_allocation(db, manager))
-  db.remove_plan(starts)
+  present = outdated_plan(db, manager, this_month) else return db.remove_plan(starts)
+  plan = plan_for(db, manager, allocation_of(db, manager, present), starts) catch refusal {
+    fail calls.invalid(
+      "This month's plan can't go on without the labs that have been retired, so the change wasn't canceled. {refusal.message}"
+    )
+  }
+
+  db.put_plan(plan)
+}
+
+// Returns the plan that has to start in that month if a lab is retired, or none if it has no turn
+// to lose.
+pub fn plan_without(db: State, manager: Viewer, lab_id: Str, starts: YearMonth) -> Plan? {
+  (name, planned) = (db.lab(manager, lab_id).name, db.schedule(manager))
+  if planned.leaves_out(lab_id, starts) { return none }
+  if planned.plans.any(plan => plan.starts > starts and plan.has(lab_id)) {
+    fail calls.invalid(
+      "{name} is in a plan that's too far ahead to change. Has the server's clock been set back?"
+    )
+  }
+
+  var rest = allocation_of(db, manager, copy planned.plan_in(starts))
+  rest.labs.retain(lab => lab.lab_id != lab_id)
+  plan_for(db, manager, rest, starts) catch refusal {
+    fail calls.invalid(
+      "{name} can't be retired until the seat plan can do without it. {refusal.message}"
+    )
+  }
+}
+
+// Returns this month's plan if one of its labs has been retired, so that it can't go on as it is.
+fn outdated_plan(db: State, manager: Viewer, this_month: YearMonth) -> Plan? {
+  present = try copy db.schedule(manager).plan_in(this_month)
+  if db.has_retired_lab_in(manager, present) { present } else { none }
+}
+
+// A retirement saves a plan for next month too, but that's no change that a manager can cancel.
+fn only_drops_retired_labs(db: State, manager: Viewer, this_month: YearMonth) -> Bool {
+  present = outdated_plan(db, manager, this_month) else return false
+  allocation_of(db, manager, present) == newest_allocation(db, manager)
 }
 
 fn newest_allocation(db: State, manager: Viewer) -> Allocation {
-  newest = copy db.schedule(manager).plans.last()
+  allocation_of(db, manager, copy db.schedule(manager).plans.last())
+}
+
+// This leaves out retired labs.
+fn allocation_of(db: State, manager: Viewer, plan: Plan?) -> Allocation {
   Allocation {
-    heavy_seats: newest?.heavy.seats else 0,
-    light_seats: newest?.light.seats else 0,
-    labs: db.all_labs(manager)
-      .map((lab_id, _) => Placement { lab_id, usage: usage_of(newest?.group_of(lab_id)) }),
+    heavy_seats: plan?.heavy.seats else 0,
+    light_seats: plan?.light.seats else 0,
+    labs: db.active_lab_ids(manager)
+      .map(lab_id => Placement { lab_id, usage: usage_of(plan?.group_of(lab_id)) }),
   }
 }
 
@@ -122,8 +168,9 @@ fn rota_for(
   group: Group,
   starts: YearMonth,
 ) -> Rota {
-  // This goes by the saved labs, so that a caller can't add one, repeat one or choose their order.
-  labs = db.all_labs(manager).keys().filter(id => {
+  // This goes by the saved labs, so that a caller can't add one, repeat one, choose their order or
+  // bring back one that's retired.
+  labs = db.active_lab_ids(manager).filter(id => {
     chosen.labs.first_where(lab => lab.lab_id == id)?.usage == usage_of(group)
   })
 

@@ -14,6 +14,7 @@ import ./people
 import ./plans
 import ./proposing
 import ./reset
+import ./retiring
 import ./setup
 import ./state { database }
 import ./versions
@@ -40,6 +41,7 @@ pub fn add(edit router: backend.Router) {
   plans.add_routes(edit router)
   proposing.add_routes(edit router)
   reset.add_routes(edit router)
+  retiring.add_routes(edit router)
   setup.add_routes(edit router)
   versions.add_routes(edit router)
   voting.add_routes(edit router)

@@ -41,6 +41,8 @@ pub State is saved_state.Stored {
       retirements_are_final(before, after, tx),
     )
 
+    tx.guard_rule("a retired lab gets no more turns", retired_labs_get_no_turn(before, after, tx))
+
     kept_places =
       tx.keeps_rule("only a manager puts someone in a lab", places_are_managed(before, after, tx))
     proved require kept_places
@@ -278,6 +280,19 @@ fn retired_labs_are_empty(before: State, after: State) -> Bool {
   after.lab_ids.all_new_values(before.lab_ids, id => id, id => not after.has_retired(id))
     and after.labs.all_changes(before.labs, (id, _, _) => {
       not after.has_retired(id) or not after.lab_ids.all().values().has(id)
+    })
+}
+
+// Removing a plan puts the one before it back in force, so this looks at whichever is.
+fn retired_labs_get_no_turn(before: State, after: State, tx: Tx) -> Bool {
+  after.labs.all_changes(before.labs, (id, _, _) => {
+    before.has_retired(id)
+      or not after.has_retired(id)
+      or after.all_plans().leaves_out(id, before.next_plan_starts(tx.now))
+  })
+    and after.plans.all_changes(before.plans, (day, _, _) => {
+      plan = after.all_plans().plan_in(day.year_month()) else return true
+      (plan.heavy.queue + plan.light.queue).all(id => not after.has_retired(id))
     })
 }
 

@@ -129,6 +129,25 @@ test "nobody is in a retired lab" {
     == "nobody is in a retired lab"
 }
 
+test "a retired lab gets no more turns" {
+  (rule, without_cruz) =
+    ("a retired lab gets no more turns", plan_of("2027-04", ["diaz", "ames", "bell"]))
+  var before = sample_state()
+  before.lab_ids.remove("cy")
+  expect broken_rule("mo", before, db => mark_retired(edit db, "cruz")) == rule
+
+  before.put_plan(without_cruz)
+  expect is_allowed("mo", before, db => mark_retired(edit db, "cruz"))
+  var planned_ahead = copy before
+  planned_ahead.put_plan(plan_of("2027-05", ["diaz", "ames", "bell", "cruz"]))
+  expect broken_rule("mo", planned_ahead, db => mark_retired(edit db, "cruz")) == rule
+
+  mark_retired(edit before, "cruz")
+  with_cruz = plan_of("2027-04", ["cruz", "diaz", "ames", "bell"])
+  expect broken_rule("mo", before, db => db.put_plan(with_cruz)) == rule
+  expect broken_rule("mo", before, db => db.remove_plan(month("2027-04"))) == rule
+}
+
 test "only a manager changes the settings, but not the month" {
   expect is_allowed("mo", db => db.facility.time_zone = "Asia/Tokyo")
   expect not is_allowed("ann", db => db.facility.time_zone = "Asia/Tokyo")

@@ -46,6 +46,8 @@ pub fn Plan.group_of(self, lab_id: Str) -> Group? {
   Group.all.first_where(group => @rota(group).queue.has(lab_id))
 }
 
+pub fn Plan.has(self, lab_id: Str) -> Bool { @heavy.queue.has(lab_id) or @light.queue.has(lab_id) }
+
 // Counts months as the plan's rotas do.
 fn Plan.age(self, month: YearMonth) -> Size { max(0, @starts.months_until(month)) }
 
@@ -125,6 +127,12 @@ pub fn Schedule.followed_by(self, plan: Plan) -> Schedule {
   var plans = @plans.filter(earlier => earlier.starts < plan.starts)
   plans.push(plan)
   Schedule { plans }
+}
+
+// Whether a lab is in no plan from that month on.
+pub fn Schedule.leaves_out(self, lab_id: Str, from: YearMonth) -> Bool {
+  @plan_in(from)?.has(lab_id) != true
+    and not @plans.any(plan => plan.starts > from and plan.has(lab_id))
 }
 
 // Returns the first month, from this one on, in which a lab is seated. That's none if it has no

@@ -201,6 +201,12 @@ pub fn State.place_person(edit self, user_id: Str, lab_id: Text?) {
   }
 }
 
+// Call this in a change that leaves the lab out of the plan.
+pub fn State.retire_lab(edit self, manager: Viewer, id: Str, now: Moment) {
+  @labs.put(id, Lab { ..@lab(manager, id), retired_on: @facility.today(now) })
+  for user_id in @people_in(manager, id) { @lab_ids.remove(user_id) }
+}
+
 pub fn State.forget_person(edit self, user_id: Str) {
   @names.remove(user_id)
   @lab_ids.remove(user_id)
