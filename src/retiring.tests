@@ -1,15 +1,25 @@
 import calls { Edit, ExportCall }
 import tasks
-import server/scenarios { TestClient, checkpoint, kill, minute, start, wait }
-import ./account { signed_in }
+import server/scenarios { TestClient, anonymous, checkpoint, kill, minute, move_clock, start, wait }
+import ./account { joined, mailed_code, signed_in }
+import ./amendments
+import ./amendments { amend_to, answer_as, exemption }
 import ./calendar
-import ./labs { add_lab, lab_id_of }
+import ./comments
+import ./labs { LabDetails, add_lab, lab_id_of }
 import ./main { play }
 import ./motions
 import ./motions { play_with_discussion, wait_until }
+import ./notices { mail_to, who_was_mailed }
+import ./people
+import ./people { id_of, invited }
 import ./plans { manager_of_eight_labs, manager_with_plan, publish_plan }
-import ./proposing { propose }
+import ./proposing { play_on_store_before_discussion, propose }
+import ./reset
 import ./schedule { month }
+import ./setup { set_time_zone }
+import ./versions { revise_to, six_hours }
+import ./voting { first_motion, vote }
 
 pub fn retire_lab(manager: TestClient, name: Str) { manager.send(retiring_of(name)) }
 
@@ -192,5 +202,223 @@ test "a lab isn't retired while the change that's waiting needs it" with scenari
     expect retire_lab(manager, "Cruz") fails e and e.message.contains("3 seats, but 2 labs")
     cancel_change(manager)
     retire_lab(manager, "Cruz")
+  })
+}
+
+test "if the clock is set back, a lab isn't retired while a later plan would still seat it"
+    with scenarios {
+  play_with_discussion(() => {
+    wait_until("04-01 00:30")
+    publish_plan(signed_in("admin"), "Ames Bell Cruz", 2, "Diaz Eng Fox Gray Hale", 1)
+    move_clock(-1h)
+    expect retire_lab(signed_in("admin"), "Fox") fails e and e.message.contains("too far ahead")
+  })
+}
+
+// ## People and motions
+
+// Gives each account that this lists, with its lab, role and standing.
+fn accounts_of(names: Str) -> List<Text> {
+  signed_in("admin")
+    .send(Server.people.list())
+    .filter(it => names.words().list().has(it.name))
+    .map(it => "{it.name} {it.lab_id.map(_ => it.lab) else "-"} {it.role.name} {it.standing.name}")
+    .sorted()
+}
+
+fn placing(name: Str, lab: Str) -> ExportCall<Text?> {
+  Server.people.set_lab(id_of(signed_in("admin"), name), Edit.of(none, some(lab_id_of(lab))))
+}
+
+test "a retired lab's people are in no lab, and keep their accounts, roles and invitations"
+    with scenarios {
+  play_with_discussion(() => {
+    (admin, fox, fox_id) = (signed_in("admin"), signed_in("fox"), lab_id_of("Fox"))
+    (mo, _) = invited("mo", :manager, fox_id)
+    before_invitation = checkpoint()
+    admin.send(Server.people.invite("ivy", "ivy@example.com", fox_id, :member))
+    code = mailed_code("ivy", before_invitation)
+    wait(minute)
+
+    since = checkpoint()
+    retire_lab(mo, "Fox")
+    wait(minute)
+    expect since.outgoing_calls("MAIL").is_empty()
+    expect accounts_of("fox gray ivy mo") == [
+      "fox - member waiting",
+      "gray Gray member active",
+      "ivy - member invited",
+      "mo - manager active",
+    ]
+    expect fox.send(Server.motions.list()) fails e and e.code == "waiting"
+    expect mo.send(Server.account.me()).is_manager
+
+    _ = propose(signed_in("hale"), "Quiet hours")
+    wait(minute)
+    expect who_was_mailed(since) == "ames bell cruz diaz eng gray"
+      and mail_to("mo", since).is_empty()
+    expect since.outgoing_calls("MAIL").size == 6
+
+    anonymous().send(Server.reset.set_password(code, "a-password"))
+    expect signed_in("ivy").send(Server.account.me()).lab is none
+    _ = admin.send(placing("fox", "Gray"))
+    expect admin.send(Server.motions.one(propose(fox, "New coil"))).summary.lab == "Gray"
+  })
+}
+
+test "a retired lab's motion keeps its name, and runs its course" with scenarios {
+  play_with_discussion(() => {
+    wait_until("03-02 12:00")
+    signed_in("hale").send(Server.comments.add(1, "Please read this."))
+    id = amend_to(signed_in("fox"), exemption)
+    wait_until("03-03 12:00")
+    retire_lab(signed_in("admin"), "Hale")
+    expect first_motion().lab == "Hale"
+    expect signed_in("ames").send(Server.comments.on_motion(1)).map(it => it.lab) == [some("Hale")]
+
+    // It's the same once they've joined another lab.
+    hale = signed_in("hale")
+    for has_moved in [false, true] {
+      if has_moved { _ = signed_in("admin").send(placing("hale", "Gray")) }
+      expect revise_to(hale, six_hours) fails e and e.kind is :forbidden
+      expect hale.send(Server.proposing.withdraw(1)) fails e and e.kind is :forbidden
+      expect answer_as("hale", id, :accept) fails e and e.kind is :forbidden
+    }
+
+    wait_until("03-07 23:59")
+    expect signed_in("fox").send(Server.amendments.list(1))[0].standing is :waiting
+    wait_until("03-08 00:00")
+    expect signed_in("fox").send(Server.amendments.list(1))[0].standing is :not_taken_up
+    wait_until("03-09 12:00")
+    for name in ["ames", "bell", "diaz"] { vote(signed_in(name), 1, :yes) }
+    expect first_motion().outcome is :passed
+    expect seats_of("light") == "Diaz Eng, Fox Gray, Diaz Eng, Fox Gray"
+  })
+}
+
+test "a retired lab's vote still counts" with scenarios {
+  play_with_discussion(() => {
+    wait_until("03-09 12:00")
+    vote(signed_in("diaz"), 1, :yes)
+    retire_lab(signed_in("admin"), "Diaz")
+    for name in ["ames", "bell"] { vote(signed_in(name), 1, :yes) }
+    expect first_motion().outcome is :passed and seats_on(1) == "Ames Bell Diaz Eng"
+  })
+}
+
+// ## What's refused, and what's saved
+
+test "only a manager retires a lab, and nothing puts it back" with scenarios {
+  play_with_discussion(() => {
+    (admin, retiring, fox_id) = (signed_in("admin"), retiring_of("Fox"), lab_id_of("Fox"))
+    for name in ["ames", "fox"] {
+      expect signed_in(name).send(retiring) fails e and e.kind is :forbidden
+    }
+
+    expect row_of("Fox").retired_on is none
+    admin.send(retiring)
+    wait(minute)
+
+    (since, refusal) = (checkpoint(), "Fox has been retired, so nobody can join it.")
+    expect admin.send(placing("fox", "Fox")) fails e and e.message == refusal
+    expect admin.send(Server.people.invite("ivy", "ivy@example.com", fox_id, :member)) fails e
+      and e.message == refusal
+    wait(minute)
+    expect mail_to("ivy", since).is_empty() and accounts_of("ivy").is_empty()
+    expect add_lab(admin, "fox") fails e and e.message == "There's already a lab called fox."
+
+    details = LabDetails { name: "Foxe", research: "Moved away" }
+    _ = admin.send(Server.labs.update(fox_id, Edit.of(row_of("Fox").details, details)))
+    expect row_of("Foxe").details == details and row_of("Foxe").retired_on is not none
+    publish_plan(admin, "Ames Bell Cruz", 2, "Diaz Eng Foxe Gray Hale", 2)
+    expect seats_of("light") == light_without_fox
+  })
+}
+
+test "a retirement has the facility's day, and keeps it" with scenarios {
+  play_with_discussion(() => {
+    set_time_zone(signed_in("admin"), "America/Chicago")
+    wait_until("04-01 03:00")
+    (admin, retiring) = (signed_in("admin"), retiring_of("Fox"))
+    admin.send(retiring)
+    expect seats_of("light") == light_without_fox
+
+    wait_until("04-02 12:00")
+    set_time_zone(signed_in("admin"), "UTC")
+    signed_in("admin").send(retiring)
+    expect row_of("Fox").retired_on.map(day => "{day}") == "2027-03-31"
+  })
+}
+
+test "a lab isn't retired if its people or its seat have changed since the confirmation"
+    with scenarios {
+  has_newcomer = each(true, false)
+  play_with_discussion(() => {
+    retiring = retiring_of("Fox")
+    if has_newcomer {
+      _ = invited("fay", lab_id: lab_id_of("Fox"))
+    } else {
+      wait_until("04-01 00:00")
+    }
+
+    expect signed_in("admin").send(retiring) fails e and e.message.contains("wasn't retired")
+    expect row_of("Fox").retired_on is none and seats_of("light") == usual_light
+  })
+}
+
+test "a retirement is saved whole or not at all, even if the server crashes or its disk fails"
+    with scenarios {
+  play_with_discussion(() => {
+    (admin, retiring) = (signed_in("admin"), retiring_of("Fox"))
+    _ = simulate(() => admin.post_call(retiring))
+    fox = row_of("Fox")
+    expect (fox.people, seats_of("light"))
+      == if fox.retired_on is none { ("fox", usual_light) } else { ("", light_without_fox) }
+    admin.send(retiring)
+    expect (row_of("Fox").people, seats_of("light")) == ("", light_without_fox)
+  })
+}
+
+test "if someone is put in a lab as it's retired, just one of those is saved" with scenarios {
+  play_with_discussion(() => {
+    _ = joined("ned")
+    rivals = [
+      signed_in("admin").new_call(retiring_of("Fox")),
+      invited("mo", :manager).0.new_call(placing("ned", "Fox")),
+    ]
+
+    simulate(only: [], () => {
+      were_saved = tasks.map_index(2, at => rivals[at].send().status() == 200)
+      expect were_saved[0] != were_saved[1]
+      expect (row_of("Fox").retired_on is not none, row_of("Fox").people)
+        == if were_saved[0] { (true, "") } else { (false, "fox, ned") }
+    })
+  })
+}
+
+test "if two labs are retired at once and the plan can spare one, just one is" with scenarios {
+  play_with_discussion(() => {
+    rivals = [
+      signed_in("admin").new_call(retiring_of("Fox")),
+      invited("mo", :manager).0.new_call(retiring_of("Hale")),
+    ]
+
+    simulate(only: [], () => {
+      were_saved = tasks.map_index(2, at => rivals[at].send().status() == 200)
+      expect were_saved[0] != were_saved[1]
+      expect seats_of("light")
+        == if were_saved[0] { light_without_fox } else { "Diaz Eng, Fox Gray, Diaz Eng, Fox Gray" }
+    })
+  })
+}
+
+test "data from before labs could be retired opens with none retired, and the same calendar"
+    with scenarios {
+  play_on_store_before_discussion(() => {
+    admin = signed_in("admin")
+    expect admin.send(Server.labs.list()).map(lab => lab.retired_on is none) == [true; 8]
+    expect (seats_of("heavy"), seats_of("light")) == (usual_heavy, usual_light)
+    retire_lab(admin, "Fox")
+    expect seats_of("light") == light_without_fox
   })
 }
