@@ -22,7 +22,7 @@
 fieldset[name=code] { display: contents }
 
 /* A title or a name may be one long word. */
-hgroup, .two-lines, .dialog-form h2 { overflow-wrap: anywhere }
+hgroup, .two-lines, dialog :is(h2, p) { overflow-wrap: anywhere }
 
 /* A name with a detail under it, as in a table's first column. */
 .two-lines { display: grid; min-width: 0; line-height: 1.3 }

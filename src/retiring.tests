@@ -1,6 +1,9 @@
 import calls { Edit, ExportCall }
 import tasks
-import server/scenarios { TestClient, anonymous, checkpoint, kill, minute, move_clock, start, wait }
+import test_tabs { BrowserTab, css }
+import server/scenarios {
+  TestClient, anonymous, becomes_true, checkpoint, kill, minute, move_clock, start, wait,
+}
 import ./account { joined, mailed_code, signed_in }
 import ./amendments
 import ./amendments { amend_to, answer_as, exemption }
@@ -420,5 +423,145 @@ test "data from before labs could be retired opens with none retired, and the sa
     expect (seats_of("heavy"), seats_of("light")) == (usual_heavy, usual_light)
     retire_lab(admin, "Fox")
     expect seats_of("light") == light_without_fox
+  })
+}
+
+// ## Through the page
+
+fn retired_rows(tab: BrowserTab) -> List<Text> { tab.texts(css(".retired-labs tbody tr > *")) }
+
+test "a manager reads who is in a lab, backs out, and then retires it" with scenarios, test_tabs {
+  play_with_discussion(() => {
+    _ = invited("mo", :manager, lab_id_of("Fox"))
+    signed_in("admin")
+      .send(Server.people.invite("ivy", "ivy@example.com", lab_id_of("Fox"), :member))
+    wait_until("03-10 12:00")
+    (tab, member) = (signed_in("admin").open_tab("/labs"), signed_in("fox").open_tab("/labs"))
+    expect not member.screen().contains("Retire")
+
+    tab.click("Retire Fox")
+    expect tab.is_visible("Retire Fox?")
+    expect tab.is_visible(
+      "Its people will be in no lab: fox, ivy, mo. It will hold no seat from now on. This can't be undone."
+    )
+    tab.click("Cancel")
+    expect (row_of("Fox").people, seats_of("light")) == ("fox, ivy, mo", usual_light)
+
+    tab.click("Retire Fox")
+    tab.click("Retire it")
+    expect tab.texts(css("tbody strong")).join(" ") == "Ames Bell Cruz Diaz Eng Gray Hale Fox"
+    expect retired_rows(tab) == ["Fox", "Retired on March 10, 2027", "None", ""]
+    expect not tab.is_visible("Retire Fox")
+    expect becomes_true(10s, () => member.is_visible("You're nearly in"))
+
+    tab.click("Lab")
+    expect tab.texts(css("tbody strong")).join(" ") == "Hale Gray Eng Diaz Cruz Bell Ames Fox"
+    tab.click("Edit Fox")
+    tab.type("Name", "Foxe")
+    tab.click("Save")
+    expect retired_rows(signed_in("ames").open_tab("/labs"))
+      == ["Foxe", "Retired on March 10, 2027", "None"]
+  })
+}
+
+test "a manager is told that a seated lab keeps its seat, and why another can't be retired"
+    with scenarios, test_tabs {
+  play_with_discussion(() => {
+    tab = signed_in("admin").open_tab("/labs")
+    tab.click("Retire Diaz")
+    expect tab.has_text(css("dialog"), "it keeps its seat until the end of March, with nobody")
+    tab.click("Retire it")
+    expect retired_rows(tab)[2] == "Seated until this month ends"
+
+    tab.click("Retire Fox")
+    expect tab.screen().contains("Fox can't be retired until the seat plan can do without it.")
+    expect not tab.is_visible("Retire it")
+    tab.visit("/")
+    expect not tab.screen().contains("There's nobody to vote for")
+  })
+}
+
+test "a retirement isn't said to have failed, whatever the network does" with scenarios, test_tabs {
+  play_with_discussion(() => {
+    tab = signed_in("admin").open_tab("/labs")
+    tab.click("Retire Fox")
+    tab.set_network(each(:lost_request(1), :lost_reply(1), :repeat(5s)))
+    tab.click("Retire it")
+    expect becomes_true(30s, () => tab.is_visible("Fox has been retired."))
+    wait(45s)
+    expect not tab.is_visible("Dismiss") and seats_of("light") == light_without_fox
+  })
+}
+
+test "a retired lab isn't offered in the plan, or when placing or inviting someone"
+    with scenarios, test_tabs {
+  play_with_discussion(() => {
+    retire_lab(signed_in("admin"), "Fox")
+    tab = signed_in("admin").open_tab("/plan")
+    expect tab.is_visible("Gray: Light") and not tab.screen().contains("Fox")
+    expect not tab.is_visible("Cancel the change") and tab.is_disabled("Publish for April")
+
+    tab.visit("/people")
+    tab.click(each("Invite someone", "Choose a lab for fox@example.com"))
+    expect tab.texts(css("dialog label:has(option[value='']) option")).join(" ")
+      == "No lab Ames Bell Cruz Diaz Eng Gray Hale"
+  })
+}
+
+test "a plan form that was opened before a retirement can't give the lab a turn"
+    with scenarios, test_tabs {
+  play_with_discussion(() => {
+    tab = signed_in("admin").open_tab("/plan")
+    tab.type("Seats for light users", "1")
+    tab.click("Hale: No seat")
+    retire_lab(invited("mo", :manager).0, "Fox")
+    expect becomes_true(10s, () => not tab.is_visible("Fox: Light"))
+    expect tab.is_visible("3 labs, each seated 33% of the time")
+    tab.click("Publish for April")
+    expect seats_of("light") == light_without_fox
+    tab.click("Publish for April")
+    expect seats_of("light") == "Diaz Eng, Gray, Diaz, Eng"
+  })
+}
+
+test "a form that has Fox chosen is refused once that's retired" with scenarios, test_tabs {
+  (opener, sender) =
+    each(("Invite someone", "Send invitation"), ("Choose a lab for ames@example.com", "Save"))
+  play_with_discussion(() => {
+    tab = signed_in("admin").open_tab("/people")
+    tab.click(opener)
+    if opener == "Invite someone" {
+      tab.type("Their name", "ivy")
+      tab.type("Their email", "ivy@example.com")
+    }
+
+    tab.type("Their lab", "Fox")
+    retire_lab(invited("mo", :manager).0, "Fox")
+    wait(10s)
+    tab.click(sender)
+    expect tab.is_visible("Fox has been retired, so nobody can join it.")
+    expect accounts_of("ames ivy") == ["ames Ames member active"]
+  })
+}
+
+test "a retirement fits a phone, even with the longest names" with scenarios, test_tabs {
+  set_time_limit(2m)
+  play(() => {
+    (admin, name) = (manager_with_plan(), "W".repeat(60))
+    admin.send(
+      Server.people.invite(
+        "M".repeat(100),
+        "m@example.com",
+        add_lab(admin, name, "W".repeat(120)),
+        :member,
+      )
+    )
+    tab = admin.open_tab("/labs")
+    tab.resize(390, 800)
+    tab.click("Retire {name}")
+    expect not tab.overflows_horizontally(css("dialog"))
+    tab.click("Retire it")
+    expect retired_rows(tab)[1] == "Retired on March 1, 2027"
+    expect not tab.overflows_horizontally(css("html"))
   })
 }

@@ -1,9 +1,13 @@
-// Every lab at the facility. A manager adds and edits them here.
+// Every lab at the facility. A manager adds, edits and retires them here.
+import calls { Seen }
 import editing { Draft }
 import icons { Icon }
+import locale
 import extra/data_table
 import widgets/dialog
+import widgets/toasts
 import ../../src/labs { LabDetails, LabRow }
+import ../../src/retiring { Retirement }
 import ./layout { Field, Shell }
 import ./words
 import ../../src/account
@@ -12,9 +16,30 @@ view LabsScreen() at "/labs" in Shell {
   live me = await Server.account.me()
   live rows = await Server.labs.list()
   live columns = lab_columns(@me.is_manager)
-  live table = data_table.table(@rows, lab => lab.id, @columns, default_sort: "details.name")
+  live active = @rows.filter(lab => lab.retired_on is none)
+  live retired = @rows.filter(lab => lab.retired_on is not none)
+  live table = data_table.table(@active, lab => lab.id, @columns, default_sort: "details.name")
   var is_adding = false
   var edited_id: Text? = none
+
+  // This belongs to the screen, since the lab's row may go before the reply comes.
+  action retire(id: Text) {
+    skip if running
+
+    shown = await Server.retiring.prospect(id)
+    is_sure = await dialog.confirm(
+      "Retire {shown.name}?",
+      detail: describe(shown),
+      accept: "Retire it",
+      is_destructive: true,
+    )
+
+    if not is_sure { return }
+
+    // allow(unchecked-edit): `shown` is just what they confirmed, and no refresh changes it.
+    await Server.retiring.retire(Seen.of(shown))
+    toasts.show("{shown.name} has been retired.", kind: :success)
+  }
 
   <title>"Labs"</title>
   <header>
@@ -28,13 +53,20 @@ view LabsScreen() at "/labs" in Shell {
       </button>
     }
   </header>
-  <data_table.DataTable table={@table} label="Labs" empty="No labs have been added yet.">
+  <data_table.DataTable
+    table={@table}
+    label="Labs"
+    empty={
+      if @retired.is_empty() {
+        "No labs have been added yet."
+      } else {
+        "Every lab has been retired."
+      }
+    }
+  >
     view cell(lab, field) {
       match field {
-        "details.name" => <div class="two-lines">
-          <strong class.mine={lab.is_mine}>{lab.details.name}</strong>
-          <small>{lab.details.research}</small>
-        </div>
+        "details.name" => <NameAndResearch lab={lab}/>
         "people" => if lab.people.is_empty() {
           <span class="muted">"Nobody yet"</span>
         } else {
@@ -46,20 +78,88 @@ view LabsScreen() at "/labs" in Shell {
           <span class="muted">"No group"</span>
         }
         "next_turn" => <NextTurn lab={lab}/>
-        else => <button
-          class="ghost icon"
-          aria-label="Edit {lab.details.name}"
-          on.click={@edited_id = lab.id}
-        >
-          <Icon name={icons.pencil}/>
-        </button>
+        else => <div class="row lab-actions">
+          <button
+            class="ghost small"
+            aria-label="Retire {lab.details.name}"
+            on.click={retire(lab.id)}
+          >
+            "Retire"
+          </button>
+          <EditButton lab={lab} on.click={@edited_id = lab.id}/>
+        </div>
       }
     }
   </data_table.DataTable>
+  <RetiredLabs
+    rows={@retired}
+    search={@table.shown_query.search}
+    is_manager={@me.is_manager}
+    on.choose={@edited_id = value}
+  />
   if @is_adding { <AddLabs on.close={@is_adding = false}/> }
   if @rows.first_where(lab => lab.id == @edited_id) is some(lab) {
     <EditLab lab={lab} on.close={@edited_id = none}/>
   }
+}
+
+fn describe(retirement: Retirement) -> Text {
+  people = if retirement.people.is_empty() {
+    "Nobody is in it."
+  } else {
+    "Its people will be in no lab: {retirement.people.join(", ")}."
+  }
+
+  seat = if retirement.keeps_seat_in is some(month) {
+    "This month's seats are settled, so it keeps its seat until the end of {words.month_name(month)}, with nobody to cast its vote. It gets no seat after that."
+  } else {
+    "It will hold no seat from now on."
+  }
+
+  "{people} {seat} This can't be undone."
+}
+
+// These have a table of their own, so that they come last however the others are sorted.
+view RetiredLabs(rows: List<LabRow>, search: Text, is_manager: Bool, on.choose: Text) {
+  live columns = retired_columns(is_manager)
+  live query = data_table.Query { search, page_size: 1_000_000 }
+  live by_name = rows.sorted_by(lab => lab.details.name.lower_ascii())
+  live table = data_table.table(@by_name, lab => lab.id, @columns, @query)
+
+  if @table.total != 0 {
+    <section class="stack retired-labs">
+      <h2>"Retired labs"</h2>
+      <data_table.Table table={@table} label="Retired labs">
+        view cell(lab, field) {
+          match field {
+            "details.name" => <NameAndResearch lab={lab}/>
+            "retired_on" => if lab.retired_on is some(day) {
+              "Retired on {locale.date(day, :long)}"
+            }
+            "next_turn" => if lab.is_seated {
+              "Seated until this month ends"
+            } else {
+              <span class="muted">"None"</span>
+            }
+            else => <EditButton lab={lab} on.click={on.choose(lab.id)}/>
+          }
+        }
+      </data_table.Table>
+    </section>
+  }
+}
+
+view NameAndResearch(lab: LabRow) {
+  <div class="two-lines">
+    <strong class.mine={lab.is_mine}>{lab.details.name}</strong>
+    <small>{lab.details.research}</small>
+  </div>
+}
+
+view EditButton(lab: LabRow, ...button) {
+  <button class="ghost icon" aria-label="Edit {lab.details.name}" ...>
+    <Icon name={icons.pencil}/>
+  </button>
 }
 
 view NextTurn(lab: LabRow) {
@@ -78,6 +178,22 @@ fn lab_columns(is_manager: Bool) -> List<data_table.Column> {
     data_table.column("group", "Group"),
     data_table.column("next_turn", "Next seat"),
     data_table.column("people", "People", sortable: false, cell_class: "wrap"),
+  ]
+
+  if is_manager {
+    columns.push(data_table.actions_column("Retire or edit", width: 128))
+  }
+
+  columns
+}
+
+fn retired_columns(is_manager: Bool) -> List<data_table.Column> {
+  var columns: List<data_table.Column> = [
+    data_table.column("details.name", "Lab", sortable: false, cell_class: "wrap", also_shows: [
+      "details.research",
+    ]),
+    data_table.column("retired_on", "Status", sortable: false),
+    data_table.column("next_turn", "Next seat", sortable: false),
   ]
 
   if is_manager { columns.push(data_table.actions_column("Edit")) }

@@ -7,7 +7,7 @@ pub view ManagerTasks(time_zone: Str, has_plan: Bool) {
   live all_labs = Server.labs.list()
   live everyone = Server.people.list()
 
-  labs = @all_labs else return
+  labs = (@all_labs else return).filter(lab => lab.retired_on is none)
   waiting = @everyone?.count(person => person.standing is :waiting) else 0
   unstaffed = labs.count(lab => lab.people.is_empty() and lab.next_turn is not none)
 

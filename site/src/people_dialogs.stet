@@ -10,6 +10,8 @@ import ./layout { Field, Hinted }
 import ./people_screen { role_label }
 
 pub view Invite(all_labs: [LabRow], is_admin: Bool, on.close) {
+  var chosen = ""
+
   <dialog.Dialog class="dialog-form" aria-label="Invite someone" on.close={on.close()}>
     <h2>"Invite someone"</h2>
     <form
@@ -21,7 +23,12 @@ pub view Invite(all_labs: [LabRow], is_admin: Bool, on.close) {
     >
       <Field label="Their name" name="name" required autocomplete="off"/>
       <Field label="Their email" name="email" type="email" required autocomplete="off"/>
-      <label>"Their lab" <select name="lab_id"><LabOptions all_labs={all_labs}/></select></label>
+      <label>
+        "Their lab"
+        <select name="lab_id" on.change={@chosen = value}>
+          <LabOptions all_labs={all_labs} chosen={@chosen}/>
+        </select>
+      </label>
       <label>
         "Their role"
         <select name="role">
@@ -82,7 +89,9 @@ pub view ChooseLab(person: Person, all_labs: [LabRow], on.close) {
     >
       <label>
         "Their lab"
-        <select value={edit @draft}><LabOptions all_labs={all_labs}/></select>
+        <select value={edit @draft}>
+          <LabOptions all_labs={all_labs} chosen={@draft.text()}/>
+        </select>
       </label>
       <p class="muted">"Whoever signs in as {person.email} will be able to cast its vote."</p>
       <footer>
@@ -93,9 +102,12 @@ pub view ChooseLab(person: Person, all_labs: [LabRow], on.close) {
   </dialog.Dialog>
 }
 
-view LabOptions(all_labs: [LabRow]) {
+// A lab that's retired while it's chosen stays, so that the form is refused. If its option went,
+// the form would be sent with no lab.
+view LabOptions(all_labs: [LabRow], chosen: Str) {
   <option value="">"No lab"</option>
   for lab in all_labs.sorted_by(lab => lab.details.name.lower_ascii()) {
+    if lab.retired_on is not none and lab.id != chosen { continue }
     <option value={lab.id}>{lab.details.name}</option>
   }
 }

@@ -14,7 +14,8 @@ import ./words
 
 view PlanScreen() at "/plan" in Shell {
   live planning = await Server.plans.planning()
-  live all_labs = await Server.labs.list()
+  live rows = await Server.labs.list()
+  live all_labs = @rows.filter(lab => lab.retired_on is none)
 
   <title>"Seat plan"</title>
   <hgroup>
@@ -49,7 +50,7 @@ view WaitingChange(planning: Planning) {
       on.click={
         is_sure = await dialog.confirm(
           "Cancel the change?",
-          detail: "This month's plan will go on as it is.",
+          detail: "This month's plan will go on, without any lab that has been retired.",
           accept: "Cancel it",
           decline: "Keep it",
         )
@@ -85,8 +86,16 @@ view PlanEditor(planning: Planning, all_labs: [LabRow]) {
       }
     </ul>
     <div class="stack seats">
-      <GroupSeats group={:heavy} labs={count_of(@draft, :heavy)} seats={edit @draft.heavy_seats}/>
-      <GroupSeats group={:light} labs={count_of(@draft, :light)} seats={edit @draft.light_seats}/>
+      <GroupSeats
+        group={:heavy}
+        labs={count_of(@draft, all_labs, :heavy)}
+        seats={edit @draft.heavy_seats}
+      />
+      <GroupSeats
+        group={:light}
+        labs={count_of(@draft, all_labs, :light)}
+        seats={edit @draft.light_seats}
+      />
       <div role="status">
         match @preview.value {
           some(:problem(reason)) => <p class="alert warning">{reason}</p>
@@ -120,8 +129,11 @@ view PlanEditor(planning: Planning, all_labs: [LabRow]) {
   }
 }
 
-fn count_of(draft: Draft<Allocation>, usage: Usage) -> Int {
-  draft.labs.count(lab => lab.usage.value() == usage)
+// The draft may have a lab that has been retired since it was begun.
+fn count_of(draft: Draft<Allocation>, all_labs: [LabRow], usage: Usage) -> Int {
+  draft.labs.count(
+    lab => lab.usage.value() == usage and all_labs.any(it => it.id == lab.lab_id.value())
+  )
 }
 
 table usage_label(usage: Usage) -> Str {

@@ -1,0 +1,1 @@
+.lab-actions { flex-wrap: nowrap; justify-content: end; --gap: .25rem }
