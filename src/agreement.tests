@@ -15,14 +15,16 @@ import ./overview
 import ./people { invited }
 import ./plans { manager_of_eight_labs, publish_plan }
 import ./proposing { propose }
+import ./retiring { retire_lab }
 import ./schedule { month }
 import ./setup { set_discussion_days }
 import ./versions
 import ./voting { LabVote }
 import ./wording { Content }
 
-// With so few labs, most people's are seated.
-const lab_names: List<Text> = ["Ames", "Bell", "Cruz", "Diaz", "Eng"]
+// Only the first five that aren't retired are used. With so few, most people's are seated.
+const lab_names: List<Text> = ["Ames", "Bell", "Cruz", "Diaz", "Eng", "Fox", "Gray", "Hale"]
+const labs_in_use = 5
 const names: List<Text> = ["ann", "bo", "cy", "di", "ed", "flo"]
 
 data Person { name: Text, id: Text, lab: Text, client: TestClient }
@@ -44,7 +46,7 @@ test "the server agrees with a plain model of the rules" (seed: u32) with scenar
 fn World.set_up(seed: u32) -> World {
   manager = manager_of_eight_labs()
   people = List.filled_by(names.size, at => {
-    lab = lab_names[at % lab_names.size]
+    lab = lab_names[at % labs_in_use]
     (client, id) = invited(names[at], lab_id: lab_id_of(lab))
     Person { name: names[at], id, lab, client }
   })
@@ -53,11 +55,15 @@ fn World.set_up(seed: u32) -> World {
   World { rng: random.new(seed), model, manager, people }
 }
 
+fn World.labs(self) -> List<Text> {
+  lab_names.filter(lab => not @model.retired.has(lab))[..labs_in_use].list()
+}
+
 // ## Steps
 
 fn World.take_step(edit self) {
   who = @rng.below(@people.size)
-  match @rng.below(51) {
+  match @rng.below(55) {
     0..=4 => @publish()
     5 => @cancel_change()
     6..=8 => @propose(who)
@@ -71,6 +77,12 @@ fn World.take_step(edit self) {
     17 | 18 => @rename(who)
     19..=21 => @set_discussion()
     22..=35 => for _ in 0..4 { @discuss() }
+    36 | 37 => @retire()
+    38 | 39 => {
+      @publish()
+      @retire()
+      @cancel_change()
+    }
     else => @vote(who)
   }
 }
@@ -87,7 +99,7 @@ fn is_accepted(call: fn() fails CallError) -> Bool {
 
 fn World.publish(edit self) {
   var lines = Lines {}
-  for lab in lab_names {
+  for lab in @labs() {
     match @rng.below(5) {
       0 | 1 => lines.heavy.labs.push(lab)
       2 | 3 => lines.light.labs.push(lab)
@@ -113,6 +125,22 @@ fn World.cancel_change(edit self) {
   seen = Seen.of(@manager.send(Server.plans.planning()).allocation)
   expect @model.cancel_change()
     == is_accepted(() => @manager.send(Server.plans.cancel_change(seen)))
+}
+
+// Its people are then put in other labs, so that they can go on taking steps.
+fn World.retire(edit self) {
+  if lab_names.size - @model.retired.size == labs_in_use { return }
+  lab = @labs()[@rng.below(labs_in_use)]
+  is_retired = @model.retire(lab)
+  expect is_retired == is_accepted(() => retire_lab(@manager, lab))
+  if not is_retired { return }
+
+  for edit person in @people {
+    if person.lab != lab { continue }
+    expect person.client.send(Server.account.me()).lab is none
+    person.lab = lab_names.first_where(it => not @model.retired.has(it)) else panic("five are left")
+    _ = @manager.send(Server.people.set_lab(person.id, Edit.of(none, some(lab_id_of(person.lab)))))
+  }
 }
 
 fn World.propose(edit self, who: Int) {
@@ -196,11 +224,12 @@ fn World.vote(edit self, who: Int) {
 }
 
 fn World.move_to_a_lab(edit self, who: Int) {
-  lab = lab_names[@rng.below(lab_names.size)]
+  lab = lab_names[@rng.below(labs_in_use + @model.retired.size)]
   edit person = @people[who]
   moving = Edit.of(some(lab_id_of(person.lab)), some(lab_id_of(lab)))
-  _ = @manager.send(Server.people.set_lab(person.id, moving))
-  person.lab = lab
+  is_moved = is_accepted(() => _ = @manager.send(Server.people.set_lab(person.id, moving)))
+  expect is_moved == not @model.retired.has(lab)
+  if is_moved { person.lab = lab }
 }
 
 // The new name is one that somebody began with, so it's often shared.
@@ -229,9 +258,12 @@ fn World.compare_seats(self) {
   from_now = by_month[@model.past_seats.size..]
   for lab in @manager.send(Server.labs.list()) {
     expect lab.is_seated == @model.seated().has(lab.details.name)
+    expect lab.retired_on == @model.retired.get(lab.details.name)
     wait_for_turn = from_now.find_where(seated => seated.has(lab.details.name))
     expect lab.next_turn.map(turn => this_month.months_until(turn.year_month())) == wait_for_turn
   }
+
+  expect @manager.send(Server.plans.planning()).has_change_waiting == @model.has_change_waiting()
 
   rings = @manager.send(Server.overview.board(none))?.rings else []
   on_board = rings.flat_map(ring => ring.labs.filter(lab => lab.is_seated).map(lab => lab.name))

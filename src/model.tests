@@ -35,7 +35,8 @@ pub data Model {
   discussion_days: Int = 0,
   past_seats: List<List<Text>> = [],
   motions: List<ModelMotion> = [],
-  new_names: Map<Text, Text> = Map(),  // by person
+  new_names: Map<Text, Text> = Map(),     // by person
+  retired: Map<Text, time.Date> = Map(),  // by lab
 }
 
 // ## Seats
@@ -97,7 +98,34 @@ pub fn Model.publish(edit self, lines: Lines) -> Bool {
   true
 }
 
-pub fn Model.cancel_change(edit self) -> Bool { @waiting.take() is not none }
+// A change is nothing to cancel if all that it does is to leave out retired labs.
+pub fn Model.has_change_waiting(self) -> Bool {
+  has_lost_a_lab = @retired.any((lab, _) => @standing.without(lab) != @standing)
+  @waiting is some(change) and not (has_lost_a_lab and change == @chosen)
+}
+
+pub fn Model.cancel_change(edit self) -> Bool {
+  if not @has_change_waiting() or not @chosen.can_work() { return false }
+  @waiting = none
+  true
+}
+
+fn Lines.without(self, lab: Str) -> Lines {
+  var rest = copy self
+  rest.heavy.labs.retain(it => it != lab)
+  rest.light.labs.retain(it => it != lab)
+  rest
+}
+
+pub fn Model.retire(edit self, lab: Str) -> Bool {
+  next = @waiting else @chosen
+  if next.without(lab) != next and not next.without(lab).can_work() { return false }
+  @retired[lab] = @today
+  @chosen = @chosen.without(lab)
+  @waiting = @waiting.map(change => change.without(lab))
+  if @is_setting_up { @standing = @standing.without(lab) }
+  true
+}
 
 // ## Names
 

@@ -17,9 +17,10 @@ pub fn publish_plan(
   light_seats: Int,
 ) {
   shown = manager.send(Server.plans.planning())
-  placements = manager.send(Server.labs.list()).map(lab => {
+  placements = manager.send(Server.labs.list()).filter_map(lab => {
     is_among =
       (heavy.words().list().has(lab.details.name), light.words().list().has(lab.details.name))
+    if lab.retired_on is not none and is_among == (false, false) { return none }
     Placement {
       lab_id: lab.id,
       usage: if is_among.0 { :heavy } else if is_among.1 { :light } else { :neither },
