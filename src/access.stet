@@ -46,6 +46,8 @@ pub fn State.lab_id_of(self, _viewer: Viewer, user_id: Str) -> Text? { @lab_ids.
 
 // Returns the ids of the people in a lab.
 pub fn State.people_in(self, _viewer: Viewer, lab_id: Str) -> List<Text> {
+  claim every user_id: Text { result.has(user_id) == (@lab_ids.row(user_id) == lab_id) }
+
   @lab_ids.all().to_list().filter(((_, id)) => id == lab_id).map(((user_id, _)) => user_id)
 }
 
@@ -71,11 +73,20 @@ pub fn State.all_labs(self, _viewer: Viewer) -> Map<Text, Lab> { @labs.all().to_
 
 // Returns the ids of those that haven't been retired, in the same order.
 pub fn State.active_lab_ids(self, _viewer: Viewer) -> List<Text> {
+  claim every id: Text {
+    result.has(id) == (@labs.row(id) is some(lab) and lab.retired_on is none)
+  }
+
   @labs.all().keys().filter(id => not @has_retired(id))
 }
 
-pub fn State.has_retired_lab_in(self, _viewer: Viewer, plan: Plan) -> Bool {
-  Group.all.any(group => plan.rota(group).queue.any(id => @has_retired(id)))
+pub fn State.retirement_day(self, _viewer: Viewer, id: Str) -> time.Date? {
+  @labs.get(id)?.retired_on
+}
+
+// Whether the plan that's in force in that month has a lab that has since been retired.
+pub fn State.has_retired_lab_in(self, _viewer: Viewer, month: YearMonth) -> Bool {
+  not @plans_no_retired_lab(month)
 }
 
 pub fn State.lab(self, _viewer: Viewer, id: Str) -> Lab {

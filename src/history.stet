@@ -48,6 +48,113 @@ pub proof fn settled_seats_never_change(
   schedule.later_plans_have_no_say(before.all_plans(), after.all_plans(), month)
 }
 
+// ## Retired labs
+
+// `State.invariants` keeps this true.
+spec fn State.has_nobody_in_retired_labs(self) -> Bool {
+  every user_id: Text {
+    if @lab_ids.row(user_id) is some(id) { @labs.row(id)?.retired_on is none }
+  }
+}
+
+pub proof fn new_state_has_nobody_in_retired_labs() { claim State {}.has_nobody_in_retired_labs() }
+
+// Whether this is the latest of the saved plans to have started by that month.
+spec fn State.is_latest(self, plan: Plan, month: YearMonth) -> Bool {
+  plan.starts <= month and every day: time.Date {
+    if @plans.row(day) is some(other) { other.starts <= plan.starts or other.starts > month }
+  }
+}
+
+spec fn State.has_no_retired_lab_in(self, plan: Plan) -> Bool {
+  every id: Text { not plan.has(id) or @labs.row(id)?.retired_on is none }
+}
+
+// Whether the plan that's in force in that month has no retired lab.
+pub spec fn State.is_free_of_retired(self, month: YearMonth) -> Bool {
+  every day: time.Date {
+    if @plans.row(day) is some(plan) and @is_latest(plan, month) { @has_no_retired_lab_in(plan) }
+  }
+}
+
+// `State.rules` proves this of every change.
+spec fn keeps_retired_out(before: State, after: State) -> Bool {
+  every day: time.Date {
+    after.plans.row(day) == before.plans.row(day) or after.is_free_of_retired(day.year_month())
+  }
+}
+
+// No change puts a retired lab in the plan for a month in which it had no place.
+pub proof fn no_change_brings_a_lab_back(before: State, after: State, id: Text, month: YearMonth) {
+  require before.has_plans_by_start() and after.has_plans_by_start()
+  require before.all_plans() returns _ and after.all_plans() returns _
+  require keeps_retired_out(before, after)
+  require after.labs.row(id)?.retired_on is not none
+
+  spec was = before.all_plans()
+  spec planned = after.all_plans()
+  claim if planned.plan_in(month)?.has(id) == true { was.plan_in(month)?.has(id) == true }
+
+  prove every plan in was.plans { before.plans.row(plan.starts.first_day()) == plan }
+  prove every plan in planned.plans { after.plans.row(plan.starts.first_day()) == plan }
+  if planned.plan_in(month) is some(plan) and plan.has(id) {
+    prove every day: time.Date {
+      if plan.starts <= day.year_month() and day.year_month() <= month {
+        after.is_latest(plan, day.year_month())
+      }
+    }
+
+    prove every day: time.Date {
+      if plan.starts <= day.year_month() and day.year_month() <= month {
+        not after.is_free_of_retired(day.year_month())
+      }
+    }
+
+    prove was.plans.has(plan)
+    prove was.plan_in(month) == plan
+  }
+}
+
+// A plan that's saved is in force from its month, and the others stay as they were.
+pub proof fn a_saved_plan_takes_over(before: State, after: State, plan: Plan) {
+  require after.plans.row(plan.starts.first_day()) == plan
+  require after.plans.differs_only_at(before.plans, plan.starts.first_day())
+
+  claim if after.all_plans() returns planned { planned.plan_in(plan.starts) == plan }
+  claim if after.all_plans() returns planned and before.all_plans() returns was {
+    every other in planned.plans { other == plan or was.plans.has(other) }
+  }
+
+  claim if before.has_plans_by_start() and after.has_no_retired_lab_in(plan) {
+    after.is_free_of_retired(plan.starts)
+  }
+}
+
+// If next month's plan is removed, this month's goes on.
+pub proof fn the_present_plan_goes_on(
+  before: State,
+  after: State,
+  present: YearMonth,
+  next: YearMonth,
+) {
+  require present.plus_months(1) == next
+  require after.plans.row(next.first_day()) is none
+  require after.plans.differs_only_at(before.plans, next.first_day())
+  require identical(after.labs, before.labs)
+
+  claim if before.has_plans_by_start() and before.is_free_of_retired(present) {
+    after.is_free_of_retired(next)
+  }
+
+  prove if before.has_plans_by_start() {
+    every day: time.Date {
+      if after.plans.row(day) is some(plan) and after.is_latest(plan, next) {
+        before.is_latest(plan, present)
+      }
+    }
+  }
+}
+
 // ## What a vote is on
 
 // No change rewords a motion that has a vote, or that gets one. `State.rules` proves this.

@@ -48,6 +48,10 @@ export query list(user: User, db: State, now: Now) -> List<LabRow> {
     }
   }
 
+  claim if succeeds {
+    every row in result { row.retired_on == db.saved_lab(row.id)?.retired_on }
+  }
+
   // No lab is left out.
   claim if succeeds {
     every id: Text { db.saved_lab(id) is none or result.any(row => row.id == id) }
@@ -69,7 +73,7 @@ export query list(user: User, db: State, now: Now) -> List<LabRow> {
 
 export mutation add(staff: Staff, edit db: State, edit tx: Tx, details: LabDetails) -> Text {
   id = tx.new_id()
-  _ = save(edit db, db.manager(staff), id, details, none)
+  _ = save(edit db, db.manager(staff), id, details)
   id
 }
 
@@ -80,25 +84,19 @@ export mutation update(
   change: Edit<LabDetails>,
 ) -> LabDetails {
   manager = db.manager(staff)
-  saved = db.lab(manager, id)
-  save(edit db, manager, id, change.over(LabDetails(saved)), saved.retired_on)
+  details = change.over(LabDetails(db.lab(manager, id)))
+  save(edit db, manager, id, details)
 }
 
 // Returns the details as they were saved.
-fn save(
-  edit db: State,
-  manager: Viewer,
-  id: Str,
-  details: LabDetails,
-  retired_on: time.Date?,
-) -> LabDetails {
+fn save(edit db: State, manager: Viewer, id: Str, details: LabDetails) -> LabDetails {
   name = LabName.of(unicode.trim(details.name))
     else fail calls.invalid("Enter the lab's name.", field: "name")
   if db.lab_named(manager, name) is some(other) and other != id {
     fail calls.invalid("There's already a lab called {name}.", field: "name")
   }
 
-  lab = Lab { name, research: details.research, retired_on }
+  lab = Lab { name, research: details.research, retired_on: db.retirement_day(manager, id) }
   db.put_lab(id, lab)
   LabDetails(lab)
 }

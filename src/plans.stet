@@ -9,6 +9,7 @@ import ./rota
 import ./rota { Rota }
 import ./schedule
 import ./schedule { Group, Plan, Schedule }
+import ./state
 import ./state { State, Viewer }
 
 pub type Usage = heavy | light | neither
@@ -68,7 +69,12 @@ export mutation publish(
     message: "This plan would now start in a later month. Check it, and publish it again.",
   )
   chosen = change.over(newest_allocation(db, manager))
-  if chosen != newest_allocation(db, manager) { db.put_plan(plan_for(db, manager, chosen, month)) }
+  if chosen != newest_allocation(db, manager) {
+    plan = plan_for(db, manager, chosen, month)
+    db.put_plan(plan)
+    proof state.a_saved_plan_takes_over(old db, db, plan)
+  }
+
   newest_allocation(db, manager)
 }
 
@@ -85,7 +91,12 @@ export mutation cancel_change(staff: Staff, edit db: State, edit tx: Tx, seen: S
   }
 
   seen.check_unchanged(newest_allocation(db, manager))
-  present = outdated_plan(db, manager, this_month) else return db.remove_plan(starts)
+  present = outdated_plan(db, manager, this_month) else {
+    db.remove_plan(starts)
+    proof state.the_present_plan_goes_on(old db, db, this_month, starts)
+    return
+  }
+
   plan = plan_for(db, manager, allocation_of(db, manager, present), starts) catch refusal {
     fail calls.invalid(
       "This month's plan can't go on without the labs that have been retired, so the change wasn't canceled. {refusal.message}"
@@ -93,11 +104,36 @@ export mutation cancel_change(staff: Staff, edit db: State, edit tx: Tx, seen: S
   }
 
   db.put_plan(plan)
+  proof state.a_saved_plan_takes_over(old db, db, plan)
 }
 
 // Returns the plan that has to start in that month if a lab is retired, or none if it has no turn
 // to lose.
 pub fn plan_without(db: State, manager: Viewer, lab_id: Str, starts: YearMonth) -> Plan? {
+  spec saved = db.saved_schedule()
+  claim if succeeds { (result is none) == saved.leaves_out(lab_id, starts) }
+  claim if succeeds and result is some(plan) {
+    saved.is_carried_on_by(plan)
+      and not plan.has(lab_id)
+      and every id: Text { not plan.has(id) or is_active(db, id) }
+  }
+
+  claim if succeeds {
+    every later in saved.plans { later.starts <= starts or not later.has(lab_id) }
+  }
+
+  // Each group keeps its number of seats, and every other lab that hasn't been retired.
+  claim if succeeds and result is some(plan) {
+    plan.starts == starts
+      and db.saved_schedule().plan_in(starts) is some(was)
+      and every group: Group {
+        plan.rota(group).seats == was.rota(group).seats and every id: Text {
+          plan.rota(group).queue.has(id)
+            == (id != lab_id and was.rota(group).queue.has(id) and is_active(db, id))
+        }
+      }
+  }
+
   (name, planned) = (db.lab(manager, lab_id).name, db.schedule(manager))
   if planned.leaves_out(lab_id, starts) { return none }
   if planned.plans.any(plan => plan.starts > starts and plan.has(lab_id)) {
@@ -108,6 +144,17 @@ pub fn plan_without(db: State, manager: Viewer, lab_id: Str, starts: YearMonth) 
 
   var rest = allocation_of(db, manager, copy planned.plan_in(starts))
   rest.labs.retain(lab => lab.lab_id != lab_id)
+  prove every id: Text {
+    rest.labs.any(lab => lab.lab_id == id) == (id != lab_id and is_active(db, id))
+  }
+
+  prove every group: Group {
+    every id: Text {
+      rest.puts_in(group, id)
+        == (id != lab_id and is_active(db, id) and planned.plan_in(starts)?.group_of(id) == group)
+    }
+  }
+
   plan_for(db, manager, rest, starts) catch refusal {
     fail calls.invalid(
       "{name} can't be retired until the seat plan can do without it. {refusal.message}"
@@ -117,8 +164,10 @@ pub fn plan_without(db: State, manager: Viewer, lab_id: Str, starts: YearMonth) 
 
 // Returns this month's plan if one of its labs has been retired, so that it can't go on as it is.
 fn outdated_plan(db: State, manager: Viewer, this_month: YearMonth) -> Plan? {
-  present = try copy db.schedule(manager).plan_in(this_month)
-  if db.has_retired_lab_in(manager, present) { present } else { none }
+  claim (result is none) == db.is_free_of_retired(this_month)
+
+  if not db.has_retired_lab_in(manager, this_month) { return none }
+  copy db.schedule(manager).plan_in(this_month)
 }
 
 // A retirement saves a plan for next month too, but that's no change that a manager can cancel.
@@ -133,6 +182,15 @@ fn newest_allocation(db: State, manager: Viewer) -> Allocation {
 
 // This leaves out retired labs.
 fn allocation_of(db: State, manager: Viewer, plan: Plan?) -> Allocation {
+  claim if plan is some(it) {
+    (result.heavy_seats, result.light_seats) == (it.heavy.seats, it.light.seats)
+  }
+
+  claim every lab in result.labs { lab.usage == usage_of(plan?.group_of(lab.lab_id)) }
+  claim every id: Text {
+    result.labs.any(lab => lab.lab_id == id) == is_active(db, id)
+  }
+
   Allocation {
     heavy_seats: plan?.heavy.seats else 0,
     light_seats: plan?.light.seats else 0,
@@ -147,8 +205,31 @@ table usage_of(group: Group?) -> Usage {
   none         => :neither
 }
 
+spec fn Allocation.puts_in(self, group: Group, lab_id: Text) -> Bool {
+  @labs.first_where(lab => lab.lab_id == lab_id)?.usage == usage_of(group)
+}
+
+spec fn is_active(db: State, lab_id: Text) -> Bool {
+  db.saved_lab(lab_id) is some(lab) and lab.retired_on is none
+}
+
+// Whether it has the seats and the labs that were chosen for that group, apart from any retired.
+spec fn is_as_chosen(made: Rota, db: State, chosen: Allocation, group: Group) -> Bool {
+  made.seats == (if group is :heavy { chosen.heavy_seats } else { chosen.light_seats })
+    and every id: Text {
+      made.queue.has(id) == (is_active(db, id) and chosen.puts_in(group, id))
+    }
+}
+
 // Fails with the reason if that allocation can't be a plan.
 fn plan_for(db: State, manager: Viewer, chosen: Allocation, starts: YearMonth) -> Plan {
+  claim if succeeds { db.saved_schedule().is_carried_on_by(result) }
+  claim if succeeds {
+    result.starts == starts
+      and is_as_chosen(result.heavy, db, chosen, :heavy)
+      and is_as_chosen(result.light, db, chosen, :light)
+  }
+
   heavy = rota_for(db, manager, chosen, :heavy, starts)
   light = rota_for(db, manager, chosen, :light, starts)
   if heavy.seats + light.seats == 0 { fail calls.invalid("Put at least one lab in a group.") }
@@ -168,6 +249,13 @@ fn rota_for(
   group: Group,
   starts: YearMonth,
 ) -> Rota {
+  claim if succeeds { is_as_chosen(result, db, chosen, group) }
+  claim if succeeds
+      and starts.plus_months(-1) is some(last_month)
+      and db.saved_schedule().plan_in(last_month) is some(current) {
+    rota.keeps_order(current.queue_in(group, starts), result.queue)
+  }
+
   // This goes by the saved labs, so that a caller can't add one, repeat one, choose their order or
   // bring back one that's retired.
   labs = db.active_lab_ids(manager).filter(id => {

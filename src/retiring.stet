@@ -3,6 +3,7 @@ import calls { Seen }
 import time { YearMonth }
 import server/backend { Now, Staff, Tx }
 import ./plans
+import ./state
 import ./state { State, Viewer }
 
 // What a manager confirms. `keeps_seat_in` is this month if the lab is seated, and it's too late to
@@ -17,6 +18,23 @@ export query prospect(staff: Staff, db: State, now: Now, id: Text) -> Retirement
 }
 
 export mutation retire(staff: Staff, edit db: State, edit tx: Tx, seen: Seen<Retirement>) {
+  // It's the lab that was named, and no other.
+  spec named = seen.value.lab_id
+  claim if succeeds { db.saved_lab(named)?.retired_on is not none }
+  claim every other: Text {
+    other == named or db.saved_lab(other) == (old db).saved_lab(other)
+  }
+
+  // Nobody in another lab loses their place, and no motion is touched.
+  claim every person: Text {
+    (old db).saved_lab_id(person) == named
+      or db.saved_lab_id(person) == (old db).saved_lab_id(person)
+  }
+
+  claim every number: Int {
+    identical(db.saved_motion(number), (old db).saved_motion(number))
+  }
+
   (manager, id) = (db.manager(staff), seen.value.lab_id)
   if db.lab(manager, id).is_retired() { return }
   seen.check_unchanged(
@@ -24,11 +42,12 @@ export mutation retire(staff: Staff, edit db: State, edit tx: Tx, seen: Seen<Ret
     message: "This lab's name, people or seat changed while you were deciding, so it wasn't retired. Check it, and try again.",
   )
 
-  if plans.plan_without(db, manager, id, db.next_plan_starts(tx.now)) is some(plan) {
-    db.put_plan(plan)
-  }
-
+  replacement = plans.plan_without(db, manager, id, db.next_plan_starts(tx.now))
   db.retire_lab(manager, id, tx.now)
+  if replacement is some(plan) {
+    db.put_plan(plan)
+    proof state.a_saved_plan_takes_over(old db, db, plan)
+  }
 }
 
 fn retirement_of(db: State, manager: Viewer, id: Str, now: Moment) -> Retirement {

@@ -36,12 +36,19 @@ pub State is saved_state.Stored {
     )
     proved require kept_labs
 
-    tx.guard_rule(
+    kept_retirements = tx.keeps_rule(
       "a retirement is dated as it's made, and is never undone",
       retirements_are_final(before, after, tx),
     )
+    proved require kept_retirements
 
-    tx.guard_rule("a retired lab gets no more turns", retired_labs_get_no_turn(before, after, tx))
+    takes_turns_away = retirements_end_turns(before, after, tx)
+    gives_none_back = plans_leave_retired_out(before, after)
+    tx.guard_rule("a retired lab gets no more turns", takes_turns_away and gives_none_back)
+    if not tx.skips_proof {
+      proved require takes_turns_away
+      proved require if before.has_plans_by_start() { gives_none_back }
+    }
 
     kept_places =
       tx.keeps_rule("only a manager puts someone in a lab", places_are_managed(before, after, tx))
@@ -167,6 +174,7 @@ pub State is saved_state.Stored {
     present = before.facility.this_month(tx.now)
     if not tx.skips_proof {
       proved require keeps_settled_plans(before, after, present)
+      proved require if before.has_plans_by_start() { keeps_retired_out(before, after) }
       proved require keeps_voted_wording(before, after)
       proved require if before.has_revisions_before_votes() { after.has_revisions_before_votes() }
     }
@@ -204,7 +212,12 @@ pub State is saved_state.Stored {
       after.has_plans_by_start()
     }
 
-    checks.guard_rule("nobody is in a retired lab", retired_labs_are_empty(before, after))
+    kept_empty =
+      checks.keeps_rule("nobody is in a retired lab", retired_labs_are_empty(before, after))
+    proved require kept_empty
+    proved require if before.has_nobody_in_retired_labs() and checks.have_passed() {
+      after.has_nobody_in_retired_labs()
+    }
   }
 }
 
@@ -279,21 +292,45 @@ fn retirements_are_final(before: State, after: State, tx: Tx) -> Bool {
 fn retired_labs_are_empty(before: State, after: State) -> Bool {
   after.lab_ids.all_new_values(before.lab_ids, id => id, id => not after.has_retired(id))
     and after.labs.all_changes(before.labs, (id, _, _) => {
-      not after.has_retired(id) or not after.lab_ids.all().values().has(id)
+      before.has_retired(id) or not after.has_retired(id) or after.is_empty_lab(id)
     })
 }
 
-// Removing a plan puts the one before it back in force, so this looks at whichever is.
-fn retired_labs_get_no_turn(before: State, after: State, tx: Tx) -> Bool {
+fn retirements_end_turns(before: State, after: State, tx: Tx) -> Bool {
   after.labs.all_changes(before.labs, (id, _, _) => {
     before.has_retired(id)
       or not after.has_retired(id)
       or after.all_plans().leaves_out(id, before.next_plan_starts(tx.now))
   })
-    and after.plans.all_changes(before.plans, (day, _, _) => {
-      plan = after.all_plans().plan_in(day.year_month()) else return true
-      (plan.heavy.queue + plan.light.queue).all(id => not after.has_retired(id))
-    })
+}
+
+// Removing a plan puts the one before it back in force, so this looks at whichever is.
+fn plans_leave_retired_out(before: State, after: State) -> Bool {
+  after.plans.all_changes(before.plans, (day, _, _) => after.plans_no_retired_lab(day.year_month()))
+}
+
+fn State.plans_no_retired_lab(self, month: YearMonth) -> Bool {
+  claim result == @is_free_of_retired(month)
+
+  plan = @all_plans().plan_in(month) else return true
+  prove @is_latest(plan, month) and any day: time.Date { @plans.row(day) == plan }
+  prove every day: time.Date {
+    if @plans.row(day) is some(other) and @is_latest(other, month) { other == plan }
+  }
+
+  not @has_retired_in(plan)
+}
+
+fn State.has_retired_in(self, plan: Plan) -> Bool {
+  claim result != @has_no_retired_lab_in(plan)
+
+  plan.heavy.queue.any(id => @has_retired(id)) or plan.light.queue.any(id => @has_retired(id))
+}
+
+fn State.is_empty_lab(self, lab_id: Str) -> Bool {
+  claim result == every user_id: Text { @lab_ids.row(user_id) != lab_id }
+
+  not @lab_ids.all().to_list().any(((_, id)) => id == lab_id)
 }
 
 fn State.has_retired(self, lab_id: Str) -> Bool { @labs.get(lab_id)?.retired_on is not none }

@@ -43,6 +43,8 @@ pub fn Plan.rota(self, group: Group) -> read Rota {
 }
 
 pub fn Plan.group_of(self, lab_id: Str) -> Group? {
+  claim every group: Group { (result == group) == @rota(group).queue.has(lab_id) }
+
   Group.all.first_where(group => @rota(group).queue.has(lab_id))
 }
 
@@ -131,6 +133,15 @@ pub fn Schedule.followed_by(self, plan: Plan) -> Schedule {
 
 // Whether a lab is in no plan from that month on.
 pub fn Schedule.leaves_out(self, lab_id: Str, from: YearMonth) -> Bool {
+  claim result
+    == (@plan_in(from)?.has(lab_id) != true
+      and every plan in @plans { plan.starts <= from or not plan.has(lab_id) })
+  claim if result {
+    every month: YearMonth {
+      if month >= from and @seated(month) returns seated { not seated.has(lab_id) }
+    }
+  }
+
   @plan_in(from)?.has(lab_id) != true
     and not @plans.any(plan => plan.starts > from and plan.has(lab_id))
 }

@@ -81,6 +81,8 @@ fn State.is_being_set_up(self, now: Moment) -> Bool {
 pub fn State.next_plan_starts(self, now: Moment) -> YearMonth {
   // Once there's a motion, or a month has gone by, the present seats are out of reach.
   spec present = @facility.this_month(now)
+  claim result == present or present.plus_months(1) == result
+  claim not @is_settled(result, present)
   claim result >= present
   claim if @motions.size() > 0 or @all_plans().plans.any(plan => plan.starts < present) {
     result > present
@@ -204,7 +206,15 @@ pub fn State.place_person(edit self, user_id: Str, lab_id: Text?) {
 // Call this in a change that leaves the lab out of the plan.
 pub fn State.retire_lab(edit self, manager: Viewer, id: Str, now: Moment) {
   @labs.put(id, Lab { ..@lab(manager, id), retired_on: @facility.today(now) })
-  for user_id in @people_in(manager, id) { @lab_ids.remove(user_id) }
+  leavers = @people_in(manager, id)
+  for done, leaver in leavers {
+    invariant every user_id: Text {
+      @lab_ids.row(user_id)
+        == if leavers[..done].has(user_id) { none } else { (old @lab_ids).row(user_id) }
+    }
+
+    @lab_ids.remove(leaver)
+  }
 }
 
 pub fn State.forget_person(edit self, user_id: Str) {
