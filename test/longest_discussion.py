@@ -1,6 +1,7 @@
 #!/usr/bin/env python3
 # Gives the built server a motion with 20 versions and five amendments from every other lab, all of
-# the longest text, and prints each call's slowest time. LABS sets how many labs there are.
+# the longest text, and then retires half of the labs. It prints each call's slowest time. LABS sets
+# how many labs there are.
 import http.client, json, os, subprocess, time, uuid
 
 labs, port = int(os.environ.get("LABS", 30)), os.environ["PORT"]
@@ -78,6 +79,20 @@ def discuss(proposer, others):
     assert standings == ["out_of_date"] * (last - 1) + ["accepted"]
 
 
+# The first lab to go has proposed the motion, and has the admin in it. Every lab is seated.
+def retire(leavers):
+    shown = call("plans/planning")
+    plan = {**shown["allocation"], "heavy_seats": labs - len(leavers)}
+    call("plans/publish", starts=shown["starts"], change={"was": shown["allocation"], "now": plan})
+    for lab_id in leavers:
+        call("retiring/retire", seen=call("retiring/prospect", id=lab_id))
+
+    assert [row["id"] for row in call("labs/list") if row.get("retired_on")] == leavers
+    assert len(call("plans/planning")["allocation"]["labs"]) == labs - len(leavers)
+    assert not call("people/list")[0].get("lab_id")
+    assert len(call("motions/one", number=1)["seats"]) == labs
+
+
 settings = {"ADMIN_EMAIL": admin["email"], "ADMIN_PASSWORD": admin["password"], "SMTP": "log"}
 with open("server.log", "w") as log:
     server = subprocess.Popen(
@@ -87,6 +102,7 @@ try:
     sign_in()
     ids = set_up()
     discuss(ids[0], ids[1:])
+    retire(ids[: labs // 2])
 finally:
     server.terminate()
     server.wait()
