@@ -91,6 +91,6 @@ Only an admin gives out roles. A manager may disable a member, and an admin anyo
 - A retired lab leaves its queue when a new plan would start, which is at once while setting up. The labs behind it move up, and each group keeps its number of seats.
 - A change to the plan that's waiting goes ahead without a retired lab. A retirement isn't itself shown as a change that's waiting, and can't be canceled.
 - A retired lab's people are in no lab, including any who haven't accepted their invitation. Their accounts, roles and invitations stay, and nobody is mailed about it.
-- A retired lab isn't offered in the seat plan, or when placing or inviting someone. Placing or inviting someone into it is refused, and a plan from a form that still has it is published without it.
+- A retired lab isn't offered in the seat plan, or when placing or inviting someone. Placing or inviting someone into it is refused, even from a form that was open with it chosen. A plan form that was open is sent back to be checked, and is then published without it.
 - The Labs screen lists retired labs after the others, each with the facility's day of its retirement, which stays if the time zone is changed. A manager can still edit their details.
 - A retired lab's motions, votes, amendments and comments stay under its name. Its unfinished motions run their course, and so do those on which it has a seat, though nobody can act for it.

@@ -8,7 +8,7 @@ A web app for the labs that share a magnetic resonance scanner. There are more l
 
 Open http://127.0.0.1:8081 and sign in with those. The overview leads you through setting up: add the labs, publish a seat plan, and invite each lab's people. People can also join by themselves, and see nothing until a manager puts them in a lab. Mail is printed in the terminal. It needs Node 22.15 or later.
 
-A manager runs the labs, the seats and the settings. An admin also gives roles, and can demote or disable any other admin. Managers are trusted: they decide who speaks for each lab, and under what name.
+A manager runs the labs, the seats and the settings, and retires a lab that has left from the Labs screen. An admin also gives roles, and can demote or disable any other admin. Managers are trusted: they decide who speaks for each lab, and under what name.
 
 ## What's proved
 `stet prove` shows these for every input. A lab is "seated" in a month if a motion that's opened then gives it a vote.
@@ -42,6 +42,9 @@ A manager runs the labs, the seats and the settings. An admin also gives roles, 
 - No vote or withdrawal changes a result, and no vote is changed once there is one. Only someone who is in its own lab at the time withdraws a motion.
 - A new withdrawal is saved under the account that made it, with its time. That record is never changed, and none is added to an older withdrawal.
 - Only a manager changes the labs, who is in them, the settings, the plan or an existing account's name. Nobody turns another's mail on or off.
+- Only a manager retires a lab. A retirement has the facility's day, which never changes, and is never undone.
+- Nobody is ever in a retired lab. The server also tests that when it starts on another build's data.
+- The change that retires a lab also leaves it with no seat from the month in which a new plan would start. No later change, whether it publishes a plan or cancels one, gives it a place in any month's plan. A lab that's seated keeps this month's seat, except while setting up.
 - Only a manager or someone in a lab comments. A motion or a comment is saved under its writer's own account, and nobody deletes another's comment. A comment is saved with the version that's current.
 - No account has more than 20 motions or 100 comments from one day.
 
@@ -50,7 +53,8 @@ A manager runs the labs, the seats and the settings. An admin also gives roles, 
 - A revision or an amendment is saved as it was sent, and only if it changes something and names the current version as its base. That the page names the version that was edited is only tested.
 - A vote is sent with the warning that its voter confirmed, and is saved only if that's true of what it does. It's sent back for another warning only if that one is false, and then nothing is saved. That the page sends the warning that it showed is only tested.
 - Rename changes the one name that it's for, and refuses a manager who tries it on another manager or an admin.
-- The calendar, the overview and the labs list mark exactly the labs that are seated. The labs list has every lab, with its first turn from this month on. If it gives none, the lab has none to come.
+- Retiring a lab changes no other lab, moves nobody who is in another, and touches no motion. The plan that's worked out for it has the same seats, and all the other labs that aren't retired. That the server saves that plan is only tested.
+- The calendar, the overview and the labs list mark exactly the labs that are seated. The labs list has every lab, with the day of any retirement, and its first turn from this month on. If it gives no turn, the lab has none to come.
 - The list of motions leaves none out. Whoever is sent a motion gets its current title, its own result and counts of votes, and its real lock, start and deadline by the facility's clocks. Its screen is sent the current wording.
 - Whoever opens a version or an amendment is sent its own text, and that of the version that it changes.
 - Everyone who reads a withdrawn motion is sent who withdrew it and on which of the facility's days. If that wasn't saved, none is made up.
@@ -71,10 +75,11 @@ A change that fails one of these isn't saved.
 - No two labs have the same name.
 
 ## What's only tested
-- That an allowed query is answered, that an allowed plan, motion, revision, amendment, answer, vote, withdrawal or rename is accepted, and that a published plan has the groups and seats that were chosen. src/agreement.tests takes random steps over many months, and compares the server with a plain model of NOTES.md.
+- That an allowed query is answered, that an allowed plan, motion, revision, amendment, answer, vote, withdrawal, rename or retirement is accepted, and that a published plan has the groups and seats that were chosen. src/agreement.tests takes random steps over many months, and compares the server with a plain model of NOTES.md.
 - That a revision or an amendment is saved only once when a reply is lost, and that its writer keeps their text when it's refused.
 - Who a version or an amendment is shown to be by, the marking of what it adds and removes, and the overview's count of amendments to answer.
 - That a vote or a motion is saved only once, through races, lost replies and crashes, and that a vote which was sent back isn't saved by a late copy of its request.
+- That a retirement is saved whole or not at all through a crash or a race, isn't reported as failed when its reply is lost, and mails nobody. That its confirmation names the lab's people, and is refused if they've changed.
 - That the first warning which a voter is offered is true of the votes so far.
 - That a plan's preview matches what's published, and the next turn that the overview gives.
 - Finding the facility's date. No zone's clocks turn the date back, close a new motion, or leave its first wording under 24 hours, from 2027 to 2056.
@@ -86,6 +91,7 @@ Run the tests with `stet test --thorough --scripts`. A few need Chromium, and te
 ## Finding your way
 - src/ is the server. Start with rota, schedule, motion, wording and amendment.stet, which are plain functions. state.stet has what's saved, rules.stet how that may change, and access.stet who may see and do what. Most other files export what a screen calls.
 - site/ is the page, which starts in site/src/app.stet.
+- A retirement saves a plan for next month without the lab, so the seats still follow from the plans alone. plans.stet tells that plan from a change that a manager can cancel.
 - src/model.tests is the plain model. Change it when a rule changes, and don't let it call the server's code.
 - src/tour.tests builds a busy facility, for looking at the screens.
 - After changing a saved type, run `stet accept`. test/old_store and test/store_before_discussion have data from earlier releases, which tests open.
