@@ -44,7 +44,7 @@ A manager runs the labs, the seats and the settings, and retires a lab that has 
 - Only a manager changes the labs, who is in them, the settings, the plan or an existing account's name. Nobody turns another's mail on or off.
 - Only a manager retires a lab. A retirement has the facility's day, which never changes, and is never undone.
 - Nobody is ever in a retired lab. The server also tests that when it starts on another build's data.
-- The change that retires a lab also leaves it with no seat from the month in which a new plan would start. No later change, whether it publishes a plan or cancels one, gives it a place in any month's plan. A lab that's seated keeps this month's seat, except while setting up.
+- The change that retires a lab also leaves it with no seat from the month in which a new plan would start. No later change, whether it publishes a plan or cancels one, puts it in the plan for a month that it wasn't in. A lab that's seated keeps this month's seat, except while setting up.
 - Only a manager or someone in a lab comments. A motion or a comment is saved under its writer's own account, and nobody deletes another's comment. A comment is saved with the version that's current.
 - No account has more than 20 motions or 100 comments from one day.
 
