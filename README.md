@@ -11,24 +11,25 @@ Open http://127.0.0.1:8081 and sign in with those. The overview leads you throug
 A manager runs the labs, the seats and the settings, and retires a lab that has left from the Labs screen. An admin also gives roles, and can demote or disable any other admin. Managers are trusted: they decide who speaks for each lab, and under what name.
 
 ## What's proved
-`stet prove` shows these for every input. A lab is "seated" in a month if a motion that's opened then gives it a vote.
+`stet prove` shows these for every input. A lab is "seated" in a month if a motion that's opened then gives it a vote. "Manager" includes admins, and "signed and dated" means saved under the account that did it, with the time.
 
 **The rotation** (src/rota.stet and src/schedule.stet, with the proofs in fairness, turns and waiting.stet):
-- The plan in force is the latest that has started. Every one of its seats is filled each month, and no lab holds two.
+- The plan in force is the latest that has started. Each month, every one of its seats goes to a lab, and no lab holds two. A seated lab may still have nobody in it to vote.
 - While one plan is in force, every lab in a group is seated equally often over a full rotation, whichever calendar month it's counted from.
-- A heavy lab sits for a larger share of those months than a light one. That rests on a check of each plan as it's made.
-- However often the plan changes, no lab is seated while one ahead of it in the queue waits, and two labs that stay in a group are never more than one turn apart. That's for a schedule in which each plan carries on the queues of the one before, which is proved of each plan as it's saved.
+- Over their full rotations, a heavy lab sits for a larger share of the months than a light one. Each plan is checked for that as it's made, and refused if it fails.
+- However often the plan changes, no lab is seated while one ahead of it in the queue waits, and two labs that stay in a group are never more than one turn apart. That rests on each new plan keeping the queue's order, which is proved as it's saved.
 
 **The result** (src/motion.stet):
 - A motion passes exactly when more than half of all its seats vote yes.
 - A pass, a rejection or a withdrawal stands whatever the clock says.
-- It's in discussion until voting starts, and then open, but only while it has the time and the seats left to pass. It isn't rejected while enough seats are left, and doesn't lapse before its deadline.
-- While it's open, the voting rule refuses nobody in one of its seated labs, unless they've voted on it for another lab. The same goes for a lab's first vote after a pass or a rejection, until the deadline.
+- Until it has a result, it's in discussion before voting starts, and open after. It has a result by its deadline, or as soon as it can't pass.
+- It isn't rejected while its yes votes and the seats that haven't voted could make a majority, and it doesn't lapse before its deadline.
+- While it's open, the rules let anyone in one of its seated labs vote, unless they've voted on it for another lab. After a pass or a rejection, they still let a lab cast its first vote, until the deadline.
 
 **The discussion** (src/facility.stet, wording.stet and amendment.stet):
-- A motion gets the days of discussion that are set, and one more only if those would end within 24 hours.
-- The rules on who may revise, amend and answer refuse exactly those that NOTES.md says, given the count of a lab's amendments so far.
-- An answered amendment shows its answer. Any other is out of date exactly when its version isn't the current one, and is waiting exactly while that version is current and the motion isn't locked, withdrawn or voted on.
+- A motion gets the days of discussion that are set when it's saved, and one more only if those would end within 24 hours. If the setting has just changed, that may not be what its form showed.
+- Until the lock, a withdrawal or a vote, the rules let the proposing lab revise its motion, up to 20 versions, and answer a waiting amendment. They let any other lab offer up to five amendments. They refuse everyone else.
+- An answered amendment keeps its answer as its state. An unanswered one is out of date once another version is made. Otherwise it's waiting, until the lock, a withdrawal or a vote.
 
 **Every change that the server can save** (src/rules.stet and src/history.stet):
 - The seats of a month that has begun never change, except in the first plan's month, before any motion.
@@ -40,33 +41,33 @@ A manager runs the labs, the seats and the settings, and retires a lab that has 
 - An amendment is offered by someone in another lab, to the current version, before the lock, a withdrawal or any vote. It's signed and dated, and a lab has at most five on a motion. It's never edited or deleted.
 - Only someone in the proposing lab answers an amendment, once, while it's waiting. Accepting it makes exactly its text the next version, and no other version is credited to it.
 - No vote or withdrawal changes a result, and no vote is changed once there is one. Only someone who is in its own lab at the time withdraws a motion.
-- A new withdrawal is saved under the account that made it, with its time. That record is never changed, and none is added to an older withdrawal.
+- A new withdrawal is signed and dated. That record is never changed, and none is added to an older withdrawal.
 - Only a manager changes the labs, who is in them, the settings, the plan or an existing account's name. Nobody turns another's mail on or off.
 - Only a manager retires a lab. A retirement has the facility's day, which never changes, and is never undone.
 - Nobody is ever in a retired lab. The server also tests that when it starts on another build's data.
-- The change that retires a lab also leaves it with no seat from the month in which a new plan would start. No later change, whether it publishes a plan or cancels one, puts it in the plan for a month that it wasn't in. A lab that's seated keeps this month's seat, except while setting up.
+- A retired lab has no seat from the next month on, and publishing or canceling a plan never brings it back. It keeps any seat that it has in the month of its retirement, unless that's the first plan's month and no motion has been opened.
 - Only a manager or someone in a lab comments. A motion or a comment is saved under its writer's own account, and nobody deletes another's comment. A comment is saved with the version that's current.
 - No account has more than 20 motions or 100 comments from one day.
 
 **What the server is sent, and sends back** (the claims on its exports, and src/privacy.stet):
 - If a motion or a vote is accepted, what's saved is the wording or the choice that was sent. A vote or a withdrawal changes the motion that it names, and no other.
 - A revision or an amendment is saved as it was sent, and only if it changes something and names the current version as its base. That the page names the version that was edited is only tested.
-- A vote is sent with the warning that its voter confirmed, and is saved only if that's true of what it does. It's sent back for another warning only if that one is false, and then nothing is saved. That the page sends the warning that it showed is only tested.
-- Rename changes the one name that it's for, and refuses a manager who tries it on another manager or an admin.
-- Retiring a lab changes no other lab, moves nobody who is in another, and touches no motion. The plan that's worked out for it has the same seats, and all the other labs that aren't retired. That the server saves that plan is only tested.
+- A vote comes with the warning that its voter confirmed, such as "This vote passes the motion", and is saved only if that's true. The voter is asked again only if it's false, and then nothing is saved. That the page sends the warning that it showed is only tested.
+- Renaming someone changes nobody else's name. Only an admin renames another manager or an admin.
+- Retiring a lab changes no other lab, moves nobody who is in another, and touches no motion. That each group then keeps its other labs and its number of seats is proved of the plan that's worked out, but saving that plan is only tested.
 - The calendar, the overview and the labs list mark exactly the labs that are seated. The labs list has every lab, with the day of any retirement, and its first turn from this month on. If it gives no turn, the lab has none to come.
-- The list of motions leaves none out. Whoever is sent a motion gets its current title, its own result and counts of votes, and its real lock, start and deadline by the facility's clocks. Its screen is sent the current wording.
+- The server's list of motions leaves none out. Whoever is sent a motion gets its current title, its own result and counts of votes, and its real lock, start and deadline by the facility's clocks. Its screen is sent the current wording.
 - Whoever opens a version or an amendment is sent its own text, and that of the version that it changes.
 - Everyone who reads a withdrawn motion is sent who withdrew it and on which of the facility's days. If that wasn't saved, none is made up.
-- The function that picks a mail's reader picks exactly those who are in a lab, have accepted their invitation, aren't disabled and want mail.
-- Someone who is neither in a lab nor a manager gets the same refusal, whatever is saved, from each of the 13 queries that privacy.stet lists.
+- The check on who may be mailed about a motion allows exactly those who are in a lab, have accepted their invitation, aren't disabled and want mail. Which mail each of them gets is only tested.
+- Someone who is neither in a lab nor a manager learns nothing by asking for the labs, seats, motions, versions, amendments, comments or settings. They get the same refusal whatever is saved, from each of the 13 queries that privacy.stet lists.
 
 ### Where the proofs stop
 - They take on trust the store's own code, sign-in and the time zone data, and say nothing of a call that panics.
 - They're about the changes that this build makes, and not rows that another saved.
-- They take the time from the machine. If its clock is set back past a deadline or the first of a month, a lapsed motion is open again, and that month's plan can be changed. If it's set back past a lock, a motion with no vote can be revised again.
+- They take the time from the machine. If its clock is set back past a deadline or the first of a month, a lapsed motion is open again, and that month's plan can be changed, after which a later plan may not keep the queue's order. If it's set back past a lock, a motion with no vote can be revised again.
 - They're about accounts, and not people. Two people can share a name, and a manager can rename an account or put it in any lab, including their own.
-- They end at the labs' ids in a reply. The names beside those, apart from who withdrew a motion, and all that the page draws, are only tested.
+- They cover only the parts of a reply that are listed above. The roll call of how each lab voted, the comments, the proposal form's voters and dates, the calendar's groups and counts of turns, and the names of labs and people are only tested, apart from who withdrew a motion. So is all that the page draws, including which motions the overview shows.
 
 ## What's checked as it runs
 A change that fails one of these isn't saved.
