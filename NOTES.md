@@ -1,8 +1,7 @@
 # Notes
 
 ## Open questions
-- Should a lab that's retired while it's seated lose that seat at once? The ticket says that it holds no seat from then on, but the seats of a month that has begun never change. So it keeps that seat until the month ends, with nobody to cast its vote, and the confirmation says so. Motions that open in the rest of the month count that seat too, which makes them harder to pass.
-- What should happen if the plan can't work without the lab? The ticket says that each group keeps its number of seats, but every seat must be filled, and heavy users must sit more often than light ones. So that retirement is refused, with the reason, until the manager has published a plan that can do without the lab. Canceling a waiting change is refused in the same way, if the plan that would go on can't work without the labs that have been retired.
+There are none.
 
 ## Rules that always hold
 Those about time take the server's clock on trust.
@@ -89,6 +88,8 @@ Only an admin gives out roles. A manager may disable a member, and an admin anyo
 - No two labs have the same name, whatever its case, even if one is retired.
 - A manager retires a lab from the Labs screen, after a confirmation that names it and its people. If its name, its people or its seat have changed since then, nothing is saved. Retiring it a second time does nothing, and isn't an error.
 - A retired lab leaves its queue when a new plan would start, which is at once while setting up. The labs behind it move up, and each group keeps its number of seats.
+- A lab that's retired while it's seated keeps that seat until the month ends, with nobody to cast its vote, and the confirmation says so. Motions that open in the rest of the month count that seat too.
+- A retirement is refused, with the reason, if the plan can't work without the lab. So is canceling a waiting change, if the plan that would go on can't work without the labs that have been retired.
 - A change to the plan that's waiting goes ahead without a retired lab. A retirement isn't itself shown as a change that's waiting, and can't be canceled.
 - A retired lab's people are in no lab, including any who haven't accepted their invitation. Their accounts, roles and invitations stay, and nobody is mailed about it.
 - A retired lab isn't offered in the seat plan, or when placing or inviting someone. Placing or inviting someone into it is refused, even from a form that was open with it chosen. A plan form that was open is sent back to be checked, and is then published without it.

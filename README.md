@@ -1,6 +1,6 @@
 # Magnet Seats
 
-A web app for the labs that share a magnetic resonance scanner. There are more labs than voting seats, so the seats rotate each month, and heavy users get them more often. Any lab can propose a motion and comment. If the manager sets a discussion period, a motion can be revised and amended before the vote. The labs that were seated on the day it opened vote, and everyone sees the result. NOTES.md has the rules, and the questions that the brief left open.
+A web app for the labs that share a magnetic resonance scanner. There are more labs than voting seats, so the seats rotate each month, and heavy users get them more often. Any lab can propose a motion and comment. If the manager sets a discussion period, a motion can be revised and amended before the vote. The labs that were seated on the day it opened vote, and everyone sees the result. NOTES.md has the rules.
 
 ## Starting it
 
