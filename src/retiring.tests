@@ -9,7 +9,7 @@ import ./amendments
 import ./amendments { amend_to, answer_as, exemption }
 import ./calendar
 import ./comments
-import ./labs { LabDetails, add_lab, lab_id_of }
+import ./labs { LabDetails, add_lab, lab_id_of, person_in }
 import ./main { play }
 import ./motions
 import ./motions { play_with_discussion, wait_until }
@@ -563,5 +563,71 @@ test "a retirement fits a phone, even with the longest names" with scenarios, te
     tab.click("Retire it")
     expect retired_rows(tab)[1] == "Retired on March 1, 2027"
     expect not tab.overflows_horizontally(css("html"))
+  })
+}
+
+// ## Seats on unfinished motions
+
+// It's April 2. Motion 1 has March's seats, a yes from Ames and Bell, and a no from Eng. Motion 2
+// has been withdrawn.
+fn play_with_motion_from_march(scene: fn()) {
+  play(() => {
+    _ = manager_with_plan()
+    for lab in "Ames Bell Diaz Eng Hale".words() { _ = person_in(lab) }
+    wait_until("03-30 12:00")
+    hale = signed_in("hale")
+    _ = propose(hale, "Quiet hours")
+    for name in ["ames", "bell"] { vote(signed_in(name), 1, :yes) }
+    vote(signed_in("eng"), 1, :no)
+    hale.send(Server.proposing.withdraw(propose(hale, "Longer slots")))
+    wait_until("04-02 12:00")
+    scene()
+  })
+}
+
+// Gives each motion in the confirmation, followed by what's said of the lab's vote.
+fn motions_in(tab: BrowserTab) -> List<Text> { tab.texts(css("dialog li > div > *")) }
+
+test "a confirmation names the unfinished motions on which the lab has a seat"
+    with scenarios, test_tabs {
+  play_with_motion_from_march(() => {
+    tab = signed_in("admin").open_tab("/labs")
+    for (lab, said) in [("Diaz", "Diaz hasn't voted"), ("Eng", "Eng has voted")] {
+      tab.click("Retire {lab}")
+      expect motions_in(tab) == ["Motion 1: Quiet hours", said]
+      expect tab.has_text(css("dialog"), "still count, with nobody to cast or change their votes")
+      expect not tab.has_text(css("dialog"), "hold no seat")
+      tab.click("Cancel")
+    }
+
+    tab.click("Retire Hale")
+    expect motions_in(tab).is_empty() and not tab.has_text(css("dialog"), "motion")
+    expect tab.has_text(css("dialog"), "It will hold no seat from now on.")
+  })
+}
+
+test "a lab isn't retired if a motion has opened since its confirmation" with scenarios, test_tabs {
+  play_with_discussion(() => {
+    tab = signed_in("admin").open_tab("/labs")
+    tab.click("Retire Diaz")
+    _ = propose(signed_in("fox"), "Quiet hours")
+    wait(10s)
+    tab.click("Retire it")
+    expect row_of("Diaz").retired_on is none
+    expect tab.screen().contains("unfinished motions changed while you were deciding")
+
+    tab.click("Retire Diaz")
+    expect motions_in(tab) == [
+      "Motion 1: Booking cap",
+      "Diaz hasn't voted",
+      "Motion 2: Quiet hours",
+      "Diaz hasn't voted",
+    ]
+    tab.set_network(:lost_reply(1))
+    tab.click("Retire it")
+    expect becomes_true(30s, () => tab.is_visible("Diaz has been retired."))
+    wait(45s)
+    expect not tab.screen().contains("wasn't retired") and not tab.is_visible("Dismiss")
+    expect row_of("Diaz").retired_on is not none
   })
 }
