@@ -6,12 +6,40 @@ import ./plans
 import ./state
 import ./state { State, Viewer }
 
+// A motion that has no result, and on which the lab has a seat.
+pub data Unfinished { key number: Int, title: Text, has_voted: Bool }
+
 // What a manager confirms. `keeps_seat_in` is this month if the lab is seated, and it's too late to
 // change that.
-pub data Retirement { lab_id: Text, name: Text, people: List<Text>, keeps_seat_in: YearMonth? }
+pub data Retirement {
+  lab_id: Text,
+  name: Text,
+  people: List<Text>,
+  keeps_seat_in: YearMonth?,
+  motions: List<Unfinished>,
+}
+
+// Whether it names just the motions that would be left with a seat that nobody can act for, each
+// with its current title and whether the lab has voted.
+spec fn Retirement.warns_of_motions(self, db: State, now: Moment) -> Bool {
+  (every number: Int {
+    @motions.any(it => it.number == number)
+      == (db.saved_motion(number) is some(saved)
+        and not saved.outcome(now).is_result()
+        and saved.seats.any(seat => seat.lab_id == @lab_id))
+  })
+    and every listed in @motions {
+      db.saved_current_content(listed.number)?.title == listed.title
+        and db.saved_motion(listed.number) is some(saved)
+        and listed.has_voted
+          == saved.seats.any(seat => seat.lab_id == @lab_id and seat.ballot is not none)
+    }
+}
 
 // Fails with the reason if the lab can't be retired, so that nobody confirms it for nothing.
 export query prospect(staff: Staff, db: State, now: Now, id: Text) -> Retirement {
+  claim if succeeds { result.lab_id == id and result.warns_of_motions(db, now) }
+
   manager = db.manager(staff)
   _ = plans.plan_without(db, manager, id, db.next_plan_starts(now))
   retirement_of(db, manager, id, now)
@@ -23,6 +51,11 @@ export mutation retire(staff: Staff, edit db: State, edit tx: Tx, seen: Seen<Ret
   claim if succeeds { db.saved_lab(named)?.retired_on is not none }
   claim every other: Text {
     other == named or db.saved_lab(other) == (old db).saved_lab(other)
+  }
+
+  // The manager has been warned of every motion that this could sink.
+  claim if db.saved_lab(named) != (old db).saved_lab(named) {
+    seen.value.warns_of_motions(old db, tx.now)
   }
 
   // Nobody in another lab loses their place, and no motion is touched.
@@ -59,5 +92,6 @@ fn retirement_of(db: State, manager: Viewer, id: Str, now: Moment) -> Retirement
     name: db.lab(manager, id).name,
     people: db.names_in(manager, id),
     keeps_seat_in: if keeps_seat { this_month } else { none },
+    motions: [],
   }
 }
