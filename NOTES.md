@@ -31,6 +31,7 @@ Only an admin gives out roles. A manager may disable a member, and an admin anyo
 
 ### Retired labs
 - Only a manager retires a lab, and a retirement is saved whole or not at all. It's never undone, and its day never changes.
+- A lab is retired only after the manager was shown every unfinished motion on which it has a seat.
 - Nobody is ever in a retired lab.
 - A retired lab holds no seat in any month that begins after its retirement, whatever is published or canceled.
 
@@ -86,7 +87,9 @@ Only an admin gives out roles. A manager may disable a member, and an admin anyo
 - Inviting someone again before they've accepted sends a new link, and gives them the name, lab and role that are in the form.
 - Disabling someone's account takes them out of their lab, and they can't be put in one until it's enabled. Their votes and comments stay.
 - No two labs have the same name, whatever its case, even if one is retired.
-- A manager retires a lab from the Labs screen, after a confirmation that names it and its people. If its name, its people or its seat have changed since then, nothing is saved. Retiring it a second time does nothing, and isn't an error.
+- A manager retires a lab from the Labs screen, after a confirmation that names it and its people. Retiring it a second time does nothing, and isn't an error.
+- The confirmation gives the number and current title of each motion without a result on which the lab has a seat, oldest first, and whether it has voted. It says that those seats still count, with nobody to cast or change their votes.
+- If that list, or the lab's name, people or seat, has changed when the manager confirms, nothing is saved, and they're told why.
 - A retired lab leaves its queue when a new plan would start, which is at once while setting up. The labs behind it move up, and each group keeps its number of seats.
 - A lab that's retired while it's seated keeps that seat until the month ends, with nobody to cast its vote, and the confirmation says so. Motions that open in the rest of the month count that seat too.
 - A retirement is refused, with the reason, if the plan can't work without the lab. So is canceling a waiting change, if the plan that would go on can't work without the labs that have been retired.

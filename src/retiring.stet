@@ -45,10 +45,18 @@ export query prospect(staff: Staff, db: State, now: Now, id: Text) -> Retirement
   retirement_of(db, manager, id, now)
 }
 
-export mutation retire(staff: Staff, edit db: State, edit tx: Tx, seen: Seen<Retirement>) {
+// `motions_changed` is a result and not a failure, for the same reason as in voting.stet.
+pub type Receipt = retired | motions_changed
+
+export mutation retire(
+  staff: Staff,
+  edit db: State,
+  edit tx: Tx,
+  seen: Seen<Retirement>,
+) -> Receipt {
   // It's the lab that was named, and no other.
   spec named = seen.value.lab_id
-  claim if succeeds { db.saved_lab(named)?.retired_on is not none }
+  claim if succeeds and result is :retired { db.saved_lab(named)?.retired_on is not none }
   claim every other: Text {
     other == named or db.saved_lab(other) == (old db).saved_lab(other)
   }
@@ -57,6 +65,8 @@ export mutation retire(staff: Staff, edit db: State, edit tx: Tx, seen: Seen<Ret
   claim if db.saved_lab(named) != (old db).saved_lab(named) {
     seen.value.warns_of_motions(old db, tx.now)
   }
+
+  claim if succeeds and result is :motions_changed { identical(db, old db) }
 
   // Nobody in another lab loses their place, and no motion is touched.
   claim every person: Text {
@@ -69,9 +79,11 @@ export mutation retire(staff: Staff, edit db: State, edit tx: Tx, seen: Seen<Ret
   }
 
   (manager, id) = (db.manager(staff), seen.value.lab_id)
-  if db.lab(manager, id).is_retired() { return }
+  if db.lab(manager, id).is_retired() { return :retired }
+  current = retirement_of(db, manager, id, tx.now)
+  if seen.value.motions != current.motions { return :motions_changed }
   seen.check_unchanged(
-    retirement_of(db, manager, id, tx.now),
+    current,
     message: "This lab's name, people or seat changed while you were deciding, so it wasn't retired. Check it, and try again.",
   )
 
@@ -81,6 +93,8 @@ export mutation retire(staff: Staff, edit db: State, edit tx: Tx, seen: Seen<Ret
     db.put_plan(plan)
     proof state.a_saved_plan_takes_over(old db, db, plan)
   }
+
+  :retired
 }
 
 fn retirement_of(db: State, manager: Viewer, id: Str, now: Moment) -> Retirement {
@@ -92,6 +106,18 @@ fn retirement_of(db: State, manager: Viewer, id: Str, now: Moment) -> Retirement
     name: db.lab(manager, id).name,
     people: db.names_in(manager, id),
     keeps_seat_in: if keeps_seat { this_month } else { none },
-    motions: [],
+    motions: unfinished_for(db, manager, id, now),
   }
+}
+
+// Gives the oldest first.
+fn unfinished_for(db: State, manager: Viewer, id: Str, now: Moment) -> List<Unfinished> {
+  db.all_motions(manager)
+    .reversed()
+    .filter(((_, saved)) => not saved.outcome(now).is_result() and saved.seat_of(id) is not none)
+    .map(((number, saved)) => Unfinished {
+      number,
+      title: db.current_content(manager, number, saved).title,
+      has_voted: saved.seats.any(seat => seat.lab_id == id and seat.ballot is not none),
+    })
 }

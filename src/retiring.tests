@@ -12,7 +12,7 @@ import ./comments
 import ./labs { LabDetails, add_lab, lab_id_of, person_in }
 import ./main { play }
 import ./motions
-import ./motions { play_with_discussion, wait_until }
+import ./motions { four_hours, play_with_discussion, wait_until }
 import ./notices { mail_to, who_was_mailed }
 import ./people
 import ./people { id_of, invited }
@@ -24,10 +24,13 @@ import ./setup { set_time_zone }
 import ./versions { revise_to, six_hours }
 import ./voting { first_motion, vote }
 
-pub fn retire_lab(manager: TestClient, name: Str) { manager.send(retiring_of(name)) }
+pub fn retire_lab(manager: TestClient, name: Str) {
+  receipt = manager.send(retiring_of(name))
+  expect receipt is :retired
+}
 
 // The call that a manager would send, having read the confirmation now.
-fn retiring_of(name: Str) -> ExportCall<()> {
+fn retiring_of(name: Str) -> ExportCall<Receipt> {
   shown = signed_in("admin").send(Server.retiring.prospect(lab_id_of(name)))
   Server.retiring.retire(Seen.of(shown))
 }
@@ -192,7 +195,7 @@ test "a lab isn't retired until the plan can do without it" with scenarios {
     expect manager.send(Server.calendar.year(none)) == year
 
     publish_plan(manager, "Ames", 1, "Diaz Eng Hale", 1)
-    manager.send(retiring)
+    expect manager.send(retiring) is :retired
     expect cancel_change(manager) fails e and e.message.contains(reason)
     expect seats_of("light") == "Diaz Eng, Hale, Diaz, Eng" and has_change_waiting()
   })
@@ -319,7 +322,7 @@ test "only a manager retires a lab, and nothing puts it back" with scenarios {
     }
 
     expect row_of("Fox").retired_on is none
-    admin.send(retiring)
+    expect admin.send(retiring) is :retired
     wait(minute)
 
     (since, refusal) = (checkpoint(), "Fox has been retired, so nobody can join it.")
@@ -343,12 +346,12 @@ test "a retirement has the facility's day, and keeps it" with scenarios {
     set_time_zone(signed_in("admin"), "America/Chicago")
     wait_until("04-01 03:00")
     (admin, retiring) = (signed_in("admin"), retiring_of("Fox"))
-    admin.send(retiring)
+    expect admin.send(retiring) is :retired
     expect seats_of("light") == light_without_fox
 
     wait_until("04-02 12:00")
     set_time_zone(signed_in("admin"), "UTC")
-    signed_in("admin").send(retiring)
+    expect signed_in("admin").send(retiring) is :retired
     expect row_of("Fox").retired_on.map(day => "{day}") == "2027-03-31"
   })
 }
@@ -377,7 +380,7 @@ test "a retirement is saved whole or not at all, even if the server crashes or i
     fox = row_of("Fox")
     expect (fox.people, seats_of("light"))
       == if fox.retired_on is none { ("fox", usual_light) } else { ("", light_without_fox) }
-    admin.send(retiring)
+    expect admin.send(retiring) is :retired
     expect (row_of("Fox").people, seats_of("light")) == ("", light_without_fox)
   })
 }
@@ -629,5 +632,77 @@ test "a lab isn't retired if a motion has opened since its confirmation" with sc
     wait(45s)
     expect not tab.screen().contains("wasn't retired") and not tab.is_visible("Dismiss")
     expect row_of("Diaz").retired_on is not none
+  })
+}
+
+test "a confirmation is out of date just when what it says of the motions has changed"
+    with scenarios {
+  change = each("title", "wording", "withdrawal", "start", "own vote", "other vote", "lapse")
+  play_with_discussion(() => {
+    retiring = retiring_of("Diaz")
+    if change is "start" | "own vote" | "other vote" { wait_until("03-09 12:00") }
+    hale = signed_in("hale")
+    match change {
+      "title" => revise_to(hale, four_hours, title: "Cap")
+      "wording" => revise_to(hale, six_hours)
+      "withdrawal" => hale.send(Server.proposing.withdraw(1))
+      "own vote" => vote(signed_in("diaz"), 1, :yes)
+      "other vote" => vote(signed_in("eng"), 1, :yes)
+      "lapse" => wait_until("03-23 00:00")
+      else => {}
+    }
+
+    is_same = change is "wording" | "start" | "other vote"
+    expect signed_in("admin").send(retiring) == if is_same { :retired } else { :motions_changed }
+    expect (row_of("Diaz").retired_on is not none, row_of("Diaz").people)
+      == if is_same { (true, "") } else { (false, "diaz") }
+  })
+}
+
+// The page sends a slow request again after two seconds, and that copy is answered first.
+test "a lab that wasn't retired stays that way, if a copy arrives when its motions are as they were"
+    with scenarios, test_tabs {
+  play_with_discussion(() => {
+    (tab, fox) = (signed_in("admin").open_tab("/labs"), signed_in("fox"))
+    tab.click("Retire Diaz")
+    number = propose(fox, "Quiet hours")
+    tab.set_network(:late_request(20s))
+    tab.click("Retire it")
+    expect becomes_true(10s, () => tab.screen().contains("it wasn't retired"))
+    fox.send(Server.proposing.withdraw(number))
+    wait(30s)
+    expect row_of("Diaz").retired_on is none
+
+    tab.click("Retire Diaz")
+    tab.click("Retire it")
+    expect row_of("Diaz").retired_on is not none
+  })
+}
+
+test "on a phone, a manager can read 20 of the longest titles and reach both buttons"
+    with scenarios, test_tabs {
+  set_time_limit(2m)
+  play(() => {
+    tab = manager_with_plan().open_tab("/labs")
+    (hale, title) = (person_in("Hale"), "W".repeat(120))
+    for _ in 0..20 { _ = propose(hale, title) }
+    tab.resize(390, 800)
+    for button in ["Cancel", "Retire it"] {
+      tab.click("Retire Diaz")
+      expect tab.texts(css("dialog li span"))
+        == List.filled_by(20, at => "Motion {at + 1}: {title}")
+      expect tab.bounding_box(css("dialog h2")).y >= 0.0
+      expect not tab.overflows_horizontally(css("dialog"))
+      expect not tab.overflows_horizontally(css("dialog li:last-child > div"))
+
+      tab.scroll_by(css("dialog"), 0.0, 10_000.0)
+      for target in [css("dialog li:last-child"), button] {
+        box = tab.bounding_box(target)
+        expect box.y >= 0.0 and box.y + box.height <= 800.0
+      }
+
+      tab.click(button)
+      expect (row_of("Diaz").retired_on is none) == (button == "Cancel")
+    }
   })
 }

@@ -9,6 +9,7 @@ import widgets/toasts
 import ../../src/labs { LabDetails, LabRow }
 import ../../src/retiring { Retirement }
 import ./layout { Field, Shell }
+import ./retire_dialog { ConfirmRetirement }
 import ./words
 import ../../src/account
 
@@ -21,23 +22,28 @@ view LabsScreen() at "/labs" in Shell {
   live table = data_table.table(@active, lab => lab.id, @columns, default_sort: "details.name")
   var is_adding = false
   var edited_id: Text? = none
+  var to_retire: Retirement? = none
 
-  // This belongs to the screen, since the lab's row may go before the reply comes.
-  action retire(id: Text) {
+  // These belong to the screen, since the lab's row may go before the reply comes.
+  action ask_to_retire(id: Text) {
     skip if running
 
-    shown = await Server.retiring.prospect(id)
-    is_sure = await dialog.confirm(
-      "Retire {shown.name}?",
-      detail: describe(shown),
-      accept: "Retire it",
-      is_destructive: true,
-    )
+    @to_retire = await Server.retiring.prospect(id)
+  }
 
-    if not is_sure { return }
+  action retire(shown: Retirement) {
+    queue if running
+
+    @to_retire = none
 
     // allow(unchecked-edit): `shown` is just what they confirmed, and no refresh changes it.
-    await Server.retiring.retire(Seen.of(shown))
+    receipt = await Server.retiring.retire(Seen.of(shown))
+    if receipt is :motions_changed {
+      fail calls.invalid(
+        "{shown.name}'s unfinished motions changed while you were deciding, so it wasn't retired. Check them, and try again."
+      )
+    }
+
     toasts.show("{shown.name} has been retired.", kind: :success)
   }
 
@@ -82,7 +88,7 @@ view LabsScreen() at "/labs" in Shell {
           <button
             class="ghost small"
             aria-label="Retire {lab.details.name}"
-            on.click={retire(lab.id)}
+            on.click={ask_to_retire(lab.id)}
           >
             "Retire"
           </button>
@@ -101,22 +107,9 @@ view LabsScreen() at "/labs" in Shell {
   if @rows.first_where(lab => lab.id == @edited_id) is some(lab) {
     <EditLab lab={lab} on.close={@edited_id = none}/>
   }
-}
-
-fn describe(retirement: Retirement) -> Text {
-  people = if retirement.people.is_empty() {
-    "Nobody is in it."
-  } else {
-    "Its people will be in no lab: {retirement.people.join(", ")}."
+  if @to_retire is some(shown) {
+    <ConfirmRetirement retirement={shown} on.confirm={retire(shown)} on.close={@to_retire = none}/>
   }
-
-  seat = if retirement.keeps_seat_in is some(month) {
-    "This month's seats are settled, so it keeps its seat until the end of {words.month_name(month)}, with nobody to cast its vote. It gets no seat after that."
-  } else {
-    "It will hold no seat from now on."
-  }
-
-  "{people} {seat} This can't be undone."
 }
 
 // These have a table of their own, so that they come last however the others are sorted.
