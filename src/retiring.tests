@@ -706,3 +706,46 @@ test "on a phone, a manager can read 20 of the longest titles and reach both but
     }
   })
 }
+
+// ## Where a retired lab still has a seat
+
+// Gives the labs in a list, with a star before any that's marked as retired.
+fn marks_in(tab: BrowserTab, path: Str, items: Str) -> Text {
+  tab.visit(path)
+  tab.texts(css(items))
+    .map(text => (if text.contains("Retired") { "*" } else { "" }) + text.first_bytes(3))
+    .join(" ")
+}
+
+test "a retired lab is marked on a roll call until the motion has a result, and its seat counts"
+    with scenarios, test_tabs {
+  play_with_motion_from_march(() => {
+    retire_lab(signed_in("admin"), "Diaz")
+    tab = signed_in("eng").open_tab("/")
+    expect marks_in(tab, "/motions/2", ".roll-call li") == "Ame Bel Dia Eng"
+    expect marks_in(tab, "/motions/1", ".roll-call li") == "Ame Bel *Dia Eng"
+    expect tab.has_text(css(".verdict"), "It needs a yes from 3 of its 4 seats, and has 2 so far.")
+
+    vote(signed_in("eng"), 1, :yes)
+    expect marks_in(tab, "/motions/1", ".roll-call li") == "Ame Bel Dia Eng"
+    expect tab.is_visible("Passed")
+    expect marks_in(tab, "/?month=2027-03", ".board li") == "Ame Bel Dia Eng"
+  })
+}
+
+test "a retired lab is marked among this month's seats, and those who would vote"
+    with scenarios, test_tabs {
+  play_with_discussion(() => {
+    _ = propose(signed_in("fox"), "Quiet hours")
+    retire_lab(signed_in("admin"), "Diaz")
+    (tab, marks) = (signed_in("fox").open_tab("/"), "Ame Bel *Dia Eng")
+    expect marks_in(tab, "/", ".board li") == marks
+    expect tab.is_visible("4 seats, so a motion needs 3 to vote yes")
+    for number in [1, 2] {
+      expect marks_in(tab, "/motions/{number}", ".roll-call li") == marks
+    }
+
+    expect marks_in(tab, "/propose", "aside li") == marks
+    expect tab.has_text(css("aside"), "It would need a yes from 3 of them")
+  })
+}
