@@ -47,7 +47,7 @@ spec fn Summary.is_true_to(self, db: State, now: Moment) -> Bool {
 }
 
 pub data Vote { choice: Choice, voter: Text, cast_on: time.Date }
-pub data SeatRow { key lab_id: Text, lab: Text, is_mine: Bool, vote: Vote? }
+pub data SeatRow { key lab_id: Text, lab: Text, is_mine: Bool, is_retired: Bool, vote: Vote? }
 
 pub data Withdrawn { by: Text, day: time.Date }
 
@@ -92,6 +92,11 @@ export query one(user: User, db: State, now: Now, number: Int) -> Details {
   claim if succeeds {
     db.saved_motion(number)?.version == result.version
       and db.saved_current_content(number)?.wording == result.wording
+  }
+
+  // Nobody is left to wait for a lab that has gone.
+  claim if succeeds {
+    every row in result.seats { row.is_retired == db.is_saved_as_retired(row.lab_id) }
   }
 
   // Every reader gets the withdrawal that was saved, and none is made up.
@@ -156,6 +161,7 @@ fn seat_row(db: State, viewer: Viewer, seat: Seat) -> SeatRow {
     lab_id: seat.lab_id,
     lab: db.lab(viewer, seat.lab_id).name,
     is_mine: viewer.lab_id == seat.lab_id,
+    is_retired: false,
     vote: seat.ballot.map(ballot => Vote {
       choice: ballot.choice,
       voter: db.name_of(viewer, ballot.voter_id),

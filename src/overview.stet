@@ -7,7 +7,7 @@ import ./motion
 import ./schedule { Group, Plan, Schedule }
 import ./state { State, Viewer }
 
-pub data LabPlace { key id: Text, name: Text, is_mine: Bool, is_seated: Bool }
+pub data LabPlace { key id: Text, name: Text, is_mine: Bool, is_seated: Bool, is_retired: Bool }
 
 // The labs keep their order from month to month, and the seats move along them.
 pub data Ring { key group: Group, terms: Terms, labs: List<LabPlace> }
@@ -71,12 +71,17 @@ fn ring_of(db: State, viewer: Viewer, plan: Plan, group: Group, month: YearMonth
     every id: Text { result.marks(id) == plan.seated(group, month).has(id) }
   }
 
+  claim if succeeds {
+    every lab in result.labs { lab.is_retired == db.is_saved_as_retired(lab.id) }
+  }
+
   seated = plan.seated(group, month)
   labs = plan.rota(group).queue.map(id => LabPlace {
     id,
     name: db.lab(viewer, id).name,
     is_mine: viewer.lab_id == id,
     is_seated: seated.has(id),
+    is_retired: false,
   })
 
   Ring { group, terms: calendar.terms_of(plan, group), labs }

@@ -10,10 +10,14 @@ import ./state { State, Viewer }
 // Who would propose a motion that's opened now, and who would vote on it.
 pub data Parties { proposer: Text, seated: List<Text> }
 
+// A retirement changes no seat, so it isn't among the Parties, where it would send a motion back.
+pub data Voter { key lab_id: Text, lab: Text, is_retired: Bool }
+
 // `title` and `wording` are what the form starts with. `timetable` is none if there's no
 // discussion.
 pub data Prospect {
   parties: Parties,
+  voters: List<Voter>,
   needed: Int,
   timetable: Timetable?,
   last_day: time.Date,
@@ -23,12 +27,18 @@ pub data Prospect {
 
 // `again` is the number of an earlier motion to start from.
 export query prospect(user: User, db: State, now: Now, again: Int? = none) -> Prospect {
+  claim if succeeds {
+    every voter in result.voters { voter.is_retired == db.is_saved_as_retired(voter.lab_id) }
+  }
+
   viewer = db.viewer(user)
   parties = parties_at(db, viewer, now)
   settings = db.settings(viewer)
   earlier = again.map(number => db.current_content(viewer, number, db.motion(viewer, number)))
   Prospect {
     parties,
+    voters: seated_at(db, viewer, now)
+      .map(lab_id => Voter { lab_id, lab: db.lab(viewer, lab_id).name, is_retired: false }),
     needed: motion.majority_of(parties.seated.size),
     timetable: settings.start_of_voting(now).map(start => settings.timetable(start)),
     last_day: settings.last_day_to_vote(now),

@@ -104,6 +104,10 @@ pub spec fn State.saved_lab(self, id: Str) -> Lab? { @labs.row(id) }
 pub spec fn State.saved_name(self, user_id: Str) -> UserName? { @names.row(user_id) }
 pub spec fn State.saved_lab_id(self, user_id: Str) -> Text? { @lab_ids.row(user_id) }
 
+pub spec fn State.is_saved_as_retired(self, lab_id: Str) -> Bool {
+  @labs.row(lab_id)?.retired_on is not none
+}
+
 pub spec fn State.saved_amendment(self, number: Int, id: Int) -> Amendment? {
   @amendments.row((number, id))
 }
