@@ -97,4 +97,5 @@ Only an admin gives out roles. A manager may disable a member, and an admin anyo
 - A retired lab's people are in no lab, including any who haven't accepted their invitation. Their accounts, roles and invitations stay, and nobody is mailed about it.
 - A retired lab isn't offered in the seat plan, or when placing or inviting someone. Placing or inviting someone into it is refused, even from a form that was open with it chosen. A plan form that was open is sent back to be checked, and is then published without it.
 - The Labs screen lists retired labs after the others, each with the facility's day of its retirement, which stays if the time zone is changed. A manager can still edit their details.
+- A retired lab is marked as retired on the roll call of any motion without a result, under "Who would vote", and among this month's seats on the overview. Its seat still counts there.
 - A retired lab's motions, votes, amendments and comments stay under its name. Its unfinished motions run their course, and so do those on which it has a seat, though nobody can act for it.

@@ -161,7 +161,7 @@ fn seat_row(db: State, viewer: Viewer, seat: Seat) -> SeatRow {
     lab_id: seat.lab_id,
     lab: db.lab(viewer, seat.lab_id).name,
     is_mine: viewer.lab_id == seat.lab_id,
-    is_retired: false,
+    is_retired: db.lab(viewer, seat.lab_id).is_retired(),
     vote: seat.ballot.map(ballot => Vote {
       choice: ballot.choice,
       voter: db.name_of(viewer, ballot.voter_id),

@@ -81,7 +81,7 @@ fn ring_of(db: State, viewer: Viewer, plan: Plan, group: Group, month: YearMonth
     name: db.lab(viewer, id).name,
     is_mine: viewer.lab_id == id,
     is_seated: seated.has(id),
-    is_retired: false,
+    is_retired: db.lab(viewer, id).is_retired(),
   })
 
   Ring { group, terms: calendar.terms_of(plan, group), labs }

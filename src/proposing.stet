@@ -37,8 +37,11 @@ export query prospect(user: User, db: State, now: Now, again: Int? = none) -> Pr
   earlier = again.map(number => db.current_content(viewer, number, db.motion(viewer, number)))
   Prospect {
     parties,
-    voters: seated_at(db, viewer, now)
-      .map(lab_id => Voter { lab_id, lab: db.lab(viewer, lab_id).name, is_retired: false }),
+    voters: seated_at(db, viewer, now).map(lab_id => Voter {
+      lab_id,
+      lab: db.lab(viewer, lab_id).name,
+      is_retired: db.lab(viewer, lab_id).is_retired(),
+    }),
     needed: motion.majority_of(parties.seated.size),
     timetable: settings.start_of_voting(now).map(start => settings.timetable(start)),
     last_day: settings.last_day_to_vote(now),

@@ -99,6 +99,9 @@ pub view NoPlanYet() {
   </div>
 }
 
+// Marks a seat that still counts, though nobody can act for it.
+pub view RetiredBadge() { <span class="badge warning">"Retired"</span> }
+
 // An input and its label. If what's typed is refused, Stet puts the reason after the label, inside
 // the div.
 pub view Field(label: Str, ...input) {<div><label>{label} <input .../></label></div>}

@@ -4,6 +4,7 @@ import locale
 import widgets/dialog
 import ../../src/amendments
 import ../../src/comments
+import ../../src/motion { Outcome }
 import ../../src/motions { Details, SeatRow, Summary }
 import ../../src/proposing
 import ../../src/versions
@@ -11,7 +12,7 @@ import ../../src/voting
 import ./amendment_screen { AmendmentList }
 import ./ballot_box { BallotBox }
 import ./discussion { Discussion }
-import ./layout { Shell }
+import ./layout { RetiredBadge, Shell }
 import ./motion_parts
 import ./motion_parts { OutcomeBadge, TallyBar }
 import ./timetable { TimetableList }
@@ -125,7 +126,7 @@ view Standing(motion: Details) {
     </p>
     <ul class="list roll-call" aria-label="Roll call">
       for seat in motion.seats {
-        <SeatVote seat={seat} has_started={@summary.outcome is not :in_discussion}/>
+        <SeatVote seat={seat} outcome={@summary.outcome}/>
       }
     </ul>
     <small class="muted">
@@ -134,7 +135,7 @@ view Standing(motion: Details) {
   </div>
 }
 
-view SeatVote(seat: SeatRow, has_started: Bool) {
+view SeatVote(seat: SeatRow, outcome: Outcome) {
   <li>
     <div>
       <span class.mine={seat.is_mine}>{seat.lab}</span>
@@ -142,11 +143,12 @@ view SeatVote(seat: SeatRow, has_started: Bool) {
         <small>"{vote.voter}, {locale.date(vote.cast_on, :month_and_day)}"</small>
       }
     </div>
+    if seat.is_retired and outcome is :in_discussion | :open { <RetiredBadge/> }
     match seat.vote?.choice {
       some(:yes) => <span class="choice success"><Icon name={icons.check}/>"Yes"</span>
       some(:no) => <span class="choice danger"><Icon name={icons.x}/>"No"</span>
       some(:abstain) => <span class="choice"><Icon name={icons.minus}/>"Abstained"</span>
-      none => if has_started { <span class="choice muted">"Not voted"</span> }
+      none => if outcome is not :in_discussion { <span class="choice muted">"Not voted"</span> }
     }
   </li>
 }

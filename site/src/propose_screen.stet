@@ -5,7 +5,7 @@ import locale
 import router
 import ../../src/facility { Deadline }
 import ../../src/proposing
-import ./layout { Field, Shell }
+import ./layout { Field, RetiredBadge, Shell }
 import ./timetable { TimetableList }
 
 view ProposeScreen(again: Int? = none) at "/propose" in Shell {
@@ -67,8 +67,12 @@ view ProposeScreen(again: Int? = none) at "/propose" in Shell {
     <aside class="card stack">
       <h2>"Who would vote"</h2>
       <ul class="list">
-        for lab in @prospect.parties.seated {
-          <li><Icon name={icons.armchair}/><div>{lab}</div></li>
+        for voter in @prospect.voters {
+          <li>
+            <Icon name={icons.armchair}/>
+            <div>{voter.lab}</div>
+            if voter.is_retired { <RetiredBadge/> }
+          </li>
         }
       </ul>
       <p class="muted">

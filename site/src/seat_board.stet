@@ -1,6 +1,7 @@
 // One month's seats, as a drawing and as a list, with links to the months on either side.
 import icons { Icon }
 import ../../src/overview { Board, OwnLab, Ring }
+import ./layout { RetiredBadge }
 import ./magnet { Magnet }
 import ./words
 
@@ -17,7 +18,9 @@ pub view SeatBoard(board: Board) {
         </hgroup>
         <MonthLinks board={board}/>
       </div>
-      for ring in board.rings { <SeatedLabs ring={ring}/> }
+      for ring in board.rings {
+        <SeatedLabs ring={ring} is_this_month={board.is_this_month}/>
+      }
       if board.own_lab is some(lab) {
         <p class="own-lab"><Icon name={icons.armchair}/>{describe_own_lab(lab)}</p>
       }
@@ -41,11 +44,16 @@ view MonthLinks(board: Board) {
   </nav>
 }
 
-view SeatedLabs(ring: Ring) {
+view SeatedLabs(ring: Ring, is_this_month: Bool) {
   <div class="group {ring.group.name}-users">
     <h3 class="group-name">"{words.group_name(ring.group)}"</h3>
     <ul>
-      for lab in ring.labs if lab.is_seated { <li class.mine={lab.is_mine}>{lab.name}</li> }
+      for lab in ring.labs if lab.is_seated {
+        <li class.mine={lab.is_mine}>
+          {lab.name}
+          if lab.is_retired and is_this_month { " " <RetiredBadge/> }
+        </li>
+      }
     </ul>
     <small class="muted">{words.describe_terms(ring.terms)}</small>
   </div>
