@@ -79,7 +79,7 @@ pub fn wait_until(day_and_time: Str) {
   wait(Duration.from_ms(then.ms() - checkpoint().at))
 }
 
-fn times_on(tab: BrowserTab) -> Text { tab.texts(css(".timetable dd")).join(", ") }
+pub fn times_on(tab: BrowserTab) -> Text { tab.texts(css(".timetable dd")).join(", ") }
 
 test "nobody votes in a discussion, and a page that's left open offers the vote when it ends"
     with scenarios, test_tabs {

@@ -1,18 +1,22 @@
 import calls { Edit }
 import tasks
-import test_tabs { css }
-import server/scenarios { TestClient, becomes_true, day, hour, kill, minute, start, wait }
+import test_tabs { BrowserTab, css }
+import server/scenarios {
+  TestClient, becomes_true, checkpoint, consistently, day, hour, kill, minute, start, wait,
+}
 import ./account { signed_in }
+import ./facility { DiscussionDays, VotingDays }
 import ./labs { add_lab, lab_id_of, named_person_in, person_in }
 import ./main { play, play_on }
 import ./motion { Outcome }
 import ./motions
+import ./motions { times_on }
 import ./overview
 import ./people
 import ./people { id_of }
 import ./plans { Allocation, manager_of_eight_labs, manager_with_plan, publish_plan }
 import ./setup
-import ./setup { set_time_zone }
+import ./setup { Settings, set_discussion_days, set_time_zone }
 import ./voting { play_with_motion, vote, voting_call }
 
 // Returns the new motion's number.
@@ -307,5 +311,83 @@ test "a motion is opened once, whatever the network does" with scenarios, test_t
     tab.click("Open for voting")
     wait(45s)
     expect ames.send(Server.motions.list()).size == 1 and tab.address() == "/motions/1"
+  })
+}
+
+// ## When the terms change
+
+// There are seven days of discussion, and Fox has filled in the form. Ames would be mailed.
+fn play_with_draft(scene: fn(TestClient, BrowserTab)) {
+  play(() => {
+    manager = manager_with_plan()
+    set_discussion_days(manager, 7)
+    _ = person_in("Ames")
+    tab = person_in("Fox").open_tab("/propose")
+    tab.type("Title", "Quiet hours")
+    tab.type("Wording", "No scans after ten.")
+    expect times_on(tab) == first_times
+    scene(manager, tab)
+  })
+}
+
+const first_times = "at the end of Mar 7, as Mar 9 begins, at the end of Mar 22"
+
+// Presses the form's button. What happens `meanwhile` reaches the server first.
+fn open_too_late(tab: BrowserTab, meanwhile: fn()) {
+  tab.set_network(:late_request(1500ms))
+  tab.click("Open for discussion")
+  meanwhile()
+  wait(minute)
+}
+
+fn change_settings(manager: TestClient, change: fn(edit Settings)) {
+  saved = manager.send(Server.setup.settings())
+  var changed = copy saved
+  change(edit changed)
+  _ = manager.send(Server.setup.save(Edit.of(saved, changed)))
+}
+
+fn says_terms_changed(tab: BrowserTab) -> Bool { tab.screen().contains("The terms have changed") }
+
+test "a motion is sent back if a period changes while it's on its way" with scenarios, test_tabs {
+  (discussion_days, voting_days, button, last_day): (DiscussionDays, VotingDays, Str, Str) =
+    each((0, 14, "Open for voting", "15"), (7, 2, "Open for discussion", "10"))
+  play_with_draft((manager, tab) => {
+    since = checkpoint()
+    open_too_late(tab, () => change_settings(manager, settings => {
+      settings.discussion_days = discussion_days
+      settings.voting_days = voting_days
+    }))
+
+    expect manager.send(Server.motions.list()).is_empty()
+    expect since.outgoing_calls("MAIL").is_empty() and says_terms_changed(tab)
+    expect (tab.value("Title"), tab.value("Wording")) == ("Quiet hours", "No scans after ten.")
+    expect tab.has_text(css("aside"), "by the end of Mar {last_day}.")
+
+    tab.click(button)
+    expect tab.address() == "/motions/1" and not says_terms_changed(tab)
+    expect manager.send(Server.motions.list()).map(it => "{it.title} {it.deadline.day}")
+      == ["Quiet hours 2027-03-{last_day}"]
+  })
+}
+
+test "a motion is saved if the facility is only renamed while it's on its way"
+    with scenarios, test_tabs {
+  play_with_draft((manager, tab) => {
+    open_too_late(tab, () => change_settings(manager, settings => { settings.name = "Lakeside" }))
+    expect tab.address() == "/motions/1" and times_on(tab) == first_times
+  })
+}
+
+test "a motion whose reply is lost isn't said to have failed, though the terms then change"
+    with scenarios, test_tabs {
+  play_with_draft((manager, tab) => {
+    tab.set_network(:lost_reply(1))
+    tab.click("Open for discussion")
+    expect tab.address() == "/propose"
+    set_discussion_days(manager, 0)
+    expect consistently(45s, () => not says_terms_changed(tab))
+    expect tab.address() == "/motions/1" and times_on(tab) == first_times
+    expect manager.send(Server.motions.list()).map(it => it.outcome) == [:in_discussion]
   })
 }
