@@ -2,7 +2,7 @@
 import calls { Seen }
 import time
 import server/backend { Now, Tx, User }
-import ./facility { Timetable }
+import ./facility { Facility, Timetable }
 import ./motion { Motion, Proposal, Seat, Title, Withdrawal, Wording }
 import ./notices
 import ./state { State, Viewer }
@@ -13,14 +13,28 @@ pub data Parties { proposer: Text, seated: List<Text> }
 // A retirement changes no seat, so it isn't among the Parties, where it would send a motion back.
 pub data Voter { key lab_id: Text, lab: Text, is_retired: Bool }
 
-// `title` and `wording` are what the form starts with. `timetable` is none if there's no
-// discussion.
+// The dates of a motion that's opened now. `timetable` and `starts_at` are none if there's no
+// discussion. The moments are here because a change of time zone can move them and not the days.
+pub data Dates { timetable: Timetable?, last_day: time.Date, starts_at: Moment?, closes_at: Moment }
+
+// Whether the motion has this lock, start and deadline, and they read the same by those clocks.
+spec fn Dates.are_those_of(self, proposal: Proposal, settings: Facility) -> Bool {
+  (proposal.starts_at, proposal.closes_at) == (@starts_at, @closes_at)
+    and settings.end_of(@last_day) == proposal.closes_at
+    and match (@timetable, proposal.starts_at) {
+      (some(shown), some(start)) =>
+        settings.reads_as(shown.lock, start - 24h) and settings.reads_as_start(shown.start, start)
+      (none, none) => true
+      else => false
+    }
+}
+
+// `title` and `wording` are what the form starts with.
 pub data Prospect {
   parties: Parties,
   voters: List<Voter>,
   needed: Int,
-  timetable: Timetable?,
-  last_day: time.Date,
+  dates: Dates,
   title: Text,
   wording: Text,
 }
@@ -33,7 +47,6 @@ export query prospect(user: User, db: State, now: Now, again: Int? = none) -> Pr
 
   viewer = db.viewer(user)
   parties = parties_at(db, viewer, now)
-  settings = db.settings(viewer)
   earlier = again.map(number => db.current_content(viewer, number, db.motion(viewer, number)))
   Prospect {
     parties,
@@ -43,8 +56,7 @@ export query prospect(user: User, db: State, now: Now, again: Int? = none) -> Pr
       is_retired: db.lab(viewer, lab_id).is_retired(),
     }),
     needed: motion.majority_of(parties.seated.size),
-    timetable: settings.start_of_voting(now).map(start => settings.timetable(start)),
-    last_day: settings.last_day_to_vote(now),
+    dates: dates_at(db.settings(viewer), now),
     title: earlier?.title else "",
     wording: earlier?.wording else "",
   }
@@ -57,6 +69,7 @@ export mutation open(
   edit db: State,
   edit tx: Tx,
   seen: Seen<Parties>,
+  told: Dates,
   title: Title,
   wording: Wording,
 ) -> Int {
@@ -66,6 +79,12 @@ export mutation open(
       and (opened.proposal.title, opened.proposal.wording) == (title, wording)
       and opened.seats.map(seat => seat.lab_id)
         == (old db).saved_schedule().seated((old db).month_at(tx.now))
+  }
+
+  // It has the dates that its writer was shown.
+  claim if succeeds {
+    db.saved_motion(result) is some(opened)
+      and told.are_those_of(opened.proposal, db.saved_settings())
   }
 
   viewer = db.viewer(user)
@@ -120,5 +139,15 @@ fn parties_at(db: State, viewer: Viewer, now: Moment) -> Parties {
   Parties {
     proposer: db.lab(viewer, viewer.lab_to_act_for()).name,
     seated: seated_at(db, viewer, now).map(id => db.lab(viewer, id).name),
+  }
+}
+
+fn dates_at(settings: Facility, now: Moment) -> Dates {
+  (starts_at, last_day) = (settings.start_of_voting(now), settings.last_day_to_vote(now))
+  Dates {
+    timetable: starts_at.map(start => settings.timetable(start)),
+    last_day,
+    starts_at,
+    closes_at: settings.end_of(last_day),
   }
 }

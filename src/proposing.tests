@@ -1,4 +1,4 @@
-import calls { Edit }
+import calls { Edit, ExportCall }
 import tasks
 import test_tabs { BrowserTab, css }
 import server/scenarios {
@@ -21,8 +21,13 @@ import ./voting { play_with_motion, vote, voting_call }
 
 // Returns the new motion's number.
 pub fn propose(person: TestClient, title: Title, wording: Wording = "As the title says.") -> Int {
-  seen = Seen.of(person.send(Server.proposing.prospect()).parties)
-  person.send(Server.proposing.open(seen, title, wording))
+  person.send(opening_by(person, title, wording))
+}
+
+// The call that opens a motion on the terms that the person is shown now.
+fn opening_by(person: TestClient, title: Title, wording: Wording) -> ExportCall<Int> {
+  shown = person.send(Server.proposing.prospect())
+  Server.proposing.open(Seen.of(shown.parties), shown.dates, title, wording)
 }
 
 fn seats_of(reader: TestClient, number: Int) -> Text {
@@ -52,7 +57,8 @@ test "a motion gets the seats of the day it opens, in the facility's time zone" 
     seen_in_march = Seen.of(hale.send(Server.proposing.prospect()).parties)
     in_march = propose(hale, "Just before midnight")
     wait(minute * 4)
-    expect hale.send(Server.proposing.open(seen_in_march, "Stale", "Written in March.")) fails e
+    dates = hale.send(Server.proposing.prospect()).dates
+    expect hale.send(Server.proposing.open(seen_in_march, dates, "Stale", "From March.")) fails e
       and e.message.starts_with("The seats have changed")
     in_april = propose(hale, "Just after")
 
@@ -68,7 +74,8 @@ test "a motion needs a seat plan, and a lab to propose it" with scenarios {
     manager = manager_of_eight_labs()
     ames = person_in("Ames")
     seen = Seen.of(Parties { proposer: "Ames", seated: [] })
-    opening = Server.proposing.open(seen, "Too soon", "Nobody is seated.")
+    dates = dates_at(facility.defaults, Moment.from_ms(checkpoint().at))
+    opening = Server.proposing.open(seen, dates, "Too soon", "Nobody is seated.")
     expect ames.send(opening) fails e and e.message.contains("published a seat plan")
     publish_plan(manager, "Ames", 1, "", 0)
     expect manager.send(opening) fails e and e.message.contains("you aren't in one")
@@ -79,9 +86,8 @@ test "a motion is opened once, even if it's sent again after the server is kille
   play(() => {
     _ = manager_with_plan()
     ames = person_in("Ames")
-    seen = Seen.of(ames.send(Server.proposing.prospect()).parties)
     (same_call, opening) =
-      (ames.with_header("idempotency-key", "k1"), Server.proposing.open(seen, "Once", "Only."))
+      (ames.with_header("idempotency-key", "k1"), opening_by(ames, "Once", "Only."))
     expect same_call.send(opening) == 1
     kill()
     start([])
@@ -135,11 +141,7 @@ test "if the first plan is replaced as the first motion opens, only one of them 
     var both_seated = Allocation { ..shown.allocation, heavy_seats: 2 }
     both_seated.labs[1].usage = :heavy
     publishing = Server.plans.publish(Seen.of(shown.starts), Edit.of(shown.allocation, both_seated))
-    opening = Server.proposing.open(
-      Seen.of(ames.send(Server.proposing.prospect()).parties),
-      "First",
-      "Motion.",
-    )
+    opening = opening_by(ames, "First", "Motion.")
 
     simulate(only: [], () => {
       replies = tasks.map_index(2, at => if at == 0 {

@@ -59,7 +59,8 @@ def set_up():
 
 def discuss(proposer, others):
     join(proposer)
-    call("proposing/open", seen=call("proposing/prospect")["parties"], **longest(1))
+    shown = call("proposing/prospect")
+    call("proposing/open", seen=shown["parties"], told=shown["dates"], **longest(1))
     for base in range(1, 19):
         call("versions/revise", number=1, base=base, content=longest(base + 1))
     for lab_id in others:

@@ -11,6 +11,7 @@ import ./timetable { TimetableList }
 view ProposeScreen(again: Int? = none) at "/propose" in Shell {
   live prospect = await Server.proposing.prospect(again)
   live parties = calls.deciding_on(@prospect.parties)
+  live dates = @prospect.dates
 
   <title>"Propose a motion"</title>
   <header>
@@ -23,7 +24,7 @@ view ProposeScreen(again: Int? = none) at "/propose" in Shell {
     <form
       class="card"
       on.submit={
-        number = await Server.proposing.open(@parties.seen, form)
+        number = await Server.proposing.open(@parties.seen, @dates, form)
         router.push("/motions/{number}")
       }
     >
@@ -47,8 +48,8 @@ view ProposeScreen(again: Int? = none) at "/propose" in Shell {
           ></textarea>
         </label>
       </div>
-      if @prospect.timetable is some(timetable) {
-        <TimetableList timetable={timetable} deadline={Deadline { day: @prospect.last_day }}/>
+      if @dates.timetable is some(timetable) {
+        <TimetableList timetable={timetable} deadline={Deadline { day: @dates.last_day }}/>
         <p class="muted">
           "Until the wording locks, your lab can revise it and other labs can offer amendments."
         </p>
@@ -59,7 +60,7 @@ view ProposeScreen(again: Int? = none) at "/propose" in Shell {
       }
       <footer>
         <button class="primary">
-          if @prospect.timetable is none { "Open for voting" } else { "Open for discussion" }
+          if @dates.timetable is none { "Open for voting" } else { "Open for discussion" }
         </button>
         <button type="button" on.click={router.push("/motions")}>"Cancel"</button>
       </footer>
@@ -76,7 +77,7 @@ view ProposeScreen(again: Int? = none) at "/propose" in Shell {
         }
       </ul>
       <p class="muted">
-        "It would need a yes from {@prospect.needed} of them by the end of {locale.date(@prospect.last_day, :month_and_day)}. They keep their votes even if the month changes."
+        "It would need a yes from {@prospect.needed} of them by the end of {locale.date(@dates.last_day, :month_and_day)}. They keep their votes even if the month changes."
       </p>
     </aside>
   </div>
