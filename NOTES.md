@@ -44,6 +44,7 @@ Only an admin gives out roles. A manager may disable a member, and an admin anyo
 - A saved vote did what its voter was last told that it would do.
 - Once a motion has a result, that result never changes.
 - Every new withdrawal is recorded under the account that made it, with its time, and that record never changes.
+- A saved motion has the dates that its writer was last shown.
 - A motion's seats, proposer, lock, start and deadline never change, and it's never deleted.
 - Only someone in the proposing lab changes a motion's wording, and no version is ever altered or lost.
 - A motion that's withdrawn or has a vote is never revised, even if the clock is set back.
@@ -63,6 +64,7 @@ Only an admin gives out roles. A manager may disable a member, and an admin anyo
 - The discussion period is from 0 to 30 days, and is 0 until a manager changes it. A motion that's opened at 0, or was saved before there was such a period, takes votes at once and can't be revised or amended.
 - Any other motion is in discussion through its opening day plus that period, and voting starts as the next day begins. If the clocks go forward and that would leave under 24 hours, it gets one more day, and the proposal form shows the later dates. Meanwhile people can comment and its lab can withdraw it, but nobody is asked to vote. Its wording locks 24 hours before voting starts.
 - Voting closes at the end of the last day, which is the opening day plus the days of discussion and the voting period. If the time zone is changed meanwhile, the lock, the start and the deadline stay at the same moments, which are then shown as times of day.
+- A motion is saved only with the lock, start and deadline that its form showed when the button was pressed. Otherwise nothing is saved or mailed, and its writer is told that the terms have changed, keeps their text and sees the new ones. That goes for a change of time zone that moves those moments, even if the days read the same.
 - Until the lock, anyone in the proposing lab can revise the title and wording. That makes the next version, up to 20 in all.
 - Until the lock, anyone in another lab can offer an amendment, which is a new title and wording. A lab may offer five on a motion, whatever becomes of them. One to version 20 can be offered and declined, but not accepted.
 - An amendment waits until the proposing lab accepts or declines it. It's out of date once any other version is made, and otherwise not taken up at the lock or a withdrawal. It can't then be answered.

@@ -13,7 +13,7 @@ import ./people { invited }
 import ./plans { Allocation, manager_with_plan }
 import ./proposing { propose }
 import ./schedule { month }
-import ./setup { set_discussion_days }
+import ./setup { set_discussion_days, set_time_zone }
 import ./versions
 import ./voting { vote }
 import ./wording { Content }
@@ -97,7 +97,10 @@ fn set_up_users(name: Str) -> Customer {
   (user, _) = invited(name, lab_id: lab_id)
   number = propose(user, "{name}'s motion")
   for text in ["{name}'s slip", "{name}'s comment"] { user.send(Server.comments.add(number, text)) }
-  set_discussion_days(admin, 7)
+
+  // Chicago's clocks go forward on the last of these days, so the lock has a time of day.
+  set_time_zone(admin, "America/Chicago")
+  set_discussion_days(admin, 13)
   discussed = propose(user, "{name}'s draft")
   set_discussion_days(admin, 0)
   (critic, _) = invited("critic-{name}", lab_id: lab_id_of("Cruz"))

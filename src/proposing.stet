@@ -62,8 +62,11 @@ export query prospect(user: User, db: State, now: Now, again: Int? = none) -> Pr
   }
 }
 
-// Returns the new motion's number. The form may have been open since last month, so this refuses if
-// the seats aren't those that its writer saw.
+// `terms_changed` is a result and not a failure, for the same reason as in voting.stet.
+pub type Receipt = opened(number: Int) | terms_changed
+
+// The form may have been open since last month, so this refuses if the seats aren't those that its
+// writer saw. `told` has the dates that it showed.
 export mutation open(
   user: User,
   edit db: State,
@@ -72,44 +75,52 @@ export mutation open(
   told: Dates,
   title: Title,
   wording: Wording,
-) -> Int {
+) -> Receipt {
   // What's saved is what was written, with the seats that the calendar and the overview show.
-  claim if succeeds {
-    db.saved_motion(result) is some(opened)
+  claim if succeeds and result is :opened(new_number) {
+    db.saved_motion(new_number) is some(opened)
       and (opened.proposal.title, opened.proposal.wording) == (title, wording)
       and opened.seats.map(seat => seat.lab_id)
         == (old db).saved_schedule().seated((old db).month_at(tx.now))
   }
 
   // It has the dates that its writer was shown.
-  claim if succeeds {
-    db.saved_motion(result) is some(opened)
+  claim if succeeds and result is :opened(new_number) {
+    db.saved_motion(new_number) is some(opened)
       and told.are_those_of(opened.proposal, db.saved_settings())
   }
 
+  // It's sent back only if those are no longer right, and then nothing is saved or mailed.
+  claim if succeeds and result is :terms_changed {
+    told != dates_at(db.saved_settings(), tx.now)
+      and identical(db, old db)
+      and identical(tx, old tx)
+  }
+
   viewer = db.viewer(user)
+  settings = db.settings(viewer)
+  dates = dates_at(settings, tx.now)
+  if told != dates { return :terms_changed }
   seen.check_unchanged(
     parties_at(db, viewer, tx.now),
     message: "The seats have changed since you began. Check who would vote, and open it again.",
   )
 
-  settings = db.settings(viewer)
-  last_day = settings.last_day_to_vote(tx.now)
   proposal = Proposal {
     title,
     wording,
     lab_id: viewer.lab_to_act_for(),
     author_id: viewer.id,
     opened_on: settings.today(tx.now),
-    last_day,
-    closes_at: settings.end_of(last_day),
-    starts_at: settings.start_of_voting(tx.now),
+    last_day: dates.last_day,
+    closes_at: dates.closes_at,
+    starts_at: dates.starts_at,
   }
 
   seats = seated_at(db, viewer, tx.now).map(lab_id => Seat { lab_id })
   number = db.add_motion(Motion { proposal, seats })
   notices.announce(edit db, edit tx, number, proposal)
-  number
+  :opened(number)
 }
 
 export mutation withdraw(user: User, edit db: State, edit tx: Tx, number: Int) {

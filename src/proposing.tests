@@ -10,22 +10,24 @@ import ./labs { add_lab, lab_id_of, named_person_in, person_in }
 import ./main { play, play_on }
 import ./motion { Outcome }
 import ./motions
-import ./motions { times_on }
+import ./motions { times_on, wait_until }
 import ./overview
 import ./people
 import ./people { id_of }
 import ./plans { Allocation, manager_of_eight_labs, manager_with_plan, publish_plan }
+import ./retiring { retire_lab }
 import ./setup
 import ./setup { Settings, set_discussion_days, set_time_zone }
 import ./voting { play_with_motion, vote, voting_call }
 
 // Returns the new motion's number.
 pub fn propose(person: TestClient, title: Title, wording: Wording = "As the title says.") -> Int {
-  person.send(opening_by(person, title, wording))
+  :opened(number) = person.send(opening_by(person, title, wording)) else panic("it was sent back")
+  number
 }
 
 // The call that opens a motion on the terms that the person is shown now.
-fn opening_by(person: TestClient, title: Title, wording: Wording) -> ExportCall<Int> {
+fn opening_by(person: TestClient, title: Title, wording: Wording) -> ExportCall<Receipt> {
   shown = person.send(Server.proposing.prospect())
   Server.proposing.open(Seen.of(shown.parties), shown.dates, title, wording)
 }
@@ -88,10 +90,10 @@ test "a motion is opened once, even if it's sent again after the server is kille
     ames = person_in("Ames")
     (same_call, opening) =
       (ames.with_header("idempotency-key", "k1"), opening_by(ames, "Once", "Only."))
-    expect same_call.send(opening) == 1
+    expect same_call.send(opening) is :opened(1)
     kill()
     start([])
-    expect same_call.send(opening) == 1
+    expect same_call.send(opening) is :opened(1)
     expect ames.send(Server.motions.list()).size == 1
   })
 }
@@ -391,5 +393,94 @@ test "a motion whose reply is lost isn't said to have failed, though the terms t
     expect consistently(45s, () => not says_terms_changed(tab))
     expect tab.address() == "/motions/1" and times_on(tab) == first_times
     expect manager.send(Server.motions.list()).map(it => it.outcome) == [:in_discussion]
+  })
+}
+
+// London keeps UTC until March 28, and Berlin's days end an hour sooner.
+test "a motion is sent back just when its lock, start or deadline would move" with scenarios {
+  change = each("day", "month", "Europe/Berlin", "Europe/London", "start", "minute", "retirement")
+  play(() => {
+    set_discussion_days(manager_with_plan(), 7)
+    opening = opening_by(person_in("Fox"), "Quiet hours", "No scans after ten.")
+    _ = propose(person_in("Hale"), "Booking cap")
+    match change {
+      "day" => wait_until("03-02 00:00")
+      "month" => wait_until("04-01 00:00")
+      "minute" => wait_until("03-01 23:59")
+      "retirement" => retire_lab(signed_in("admin"), "Diaz")
+      "start" => change_settings(signed_in("admin"), settings => {
+        settings.discussion_days += 1
+        settings.voting_days -= 1
+      })
+      else => set_time_zone(signed_in("admin"), change)
+    }
+
+    (fox, is_same) = (signed_in("fox"), change is "Europe/London" | "minute" | "retirement")
+    expect fox.send(opening) == if is_same { :opened(2) } else { :terms_changed }
+    expect fox.send(Server.motions.list()).size == if is_same { 2 } else { 1 }
+  })
+}
+
+test "if the period is changed as a motion opens, it has the dates that were shown or isn't saved"
+    with scenarios {
+  play_with_one_seat((manager, ames) => {
+    saved = manager.send(Server.setup.settings())
+    changing = Server.setup.save(Edit.of(saved, Settings { ..saved, voting_days: 2 }))
+    rivals = [manager.new_call(changing), ames.new_call(opening_by(ames, "First", "Motion."))]
+    simulate(only: [], () => {
+      replies = tasks.map_index(2, at => rivals[at].send())
+      expect replies.all(reply => reply.status() == 200)
+      expect ames.send(Server.motions.list()).map(it => "{it.deadline.day}").join(" ")
+        == if replies[1].contains("terms_changed") { "" } else { "2027-03-15" }
+    })
+  })
+}
+
+// The page sends a slow request again after two seconds, and that copy is answered first.
+test "a motion that was sent back stays unsaved, if a copy arrives when its dates are right again"
+    with scenarios, test_tabs {
+  play_with_draft((manager, tab) => {
+    tab.set_network(:late_request(20s))
+    tab.click("Open for discussion")
+    set_discussion_days(manager, 0)
+    expect becomes_true(10s, () => says_terms_changed(tab))
+    set_discussion_days(manager, 7)
+    wait(30s)
+    expect manager.send(Server.motions.list()).is_empty()
+
+    tab.click("Open for discussion")
+    expect tab.address() == "/motions/1" and times_on(tab) == first_times
+  })
+}
+
+// Typing is quoted, and not put back, if the page has changed since it was typed.
+test "the text of a motion that was sent back isn't lost in a reload" with scenarios, test_tabs {
+  play_with_draft((manager, tab) => {
+    open_too_late(tab, () => set_discussion_days(manager, 0))
+    tab.reload()
+    expect tab.screen().contains("You had typed: “Quiet hours No scans after ten.”")
+  })
+}
+
+test "a form that's left open shows new dates, and opens its motion with those"
+    with scenarios, test_tabs {
+  play_with_draft((manager, tab) => {
+    set_discussion_days(manager, 2)
+    times = "at the end of Mar 2, as Mar 4 begins, at the end of Mar 17"
+    expect becomes_true(10s, () => times_on(tab) == times)
+    tab.click("Open for discussion")
+    expect tab.address() == "/motions/1" and times_on(tab) == times
+  })
+}
+
+// Chicago's clocks go forward on March 14.
+test "a form whose lock isn't at midnight opens its motion" with scenarios, test_tabs {
+  play_with_draft((manager, tab) => {
+    set_time_zone(manager, "America/Chicago")
+    set_discussion_days(manager, 13)
+    times = "at 11:00 PM on Mar 13, as Mar 15 begins, at the end of Mar 28"
+    expect becomes_true(10s, () => times_on(tab) == times)
+    tab.click("Open for discussion")
+    expect tab.address() == "/motions/1" and times_on(tab) == times
   })
 }

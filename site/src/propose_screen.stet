@@ -24,7 +24,10 @@ view ProposeScreen(again: Int? = none) at "/propose" in Shell {
     <form
       class="card"
       on.submit={
-        number = await Server.proposing.open(@parties.seen, @dates, form)
+        receipt = await Server.proposing.open(@parties.seen, @dates, form)
+        :opened(number) = receipt else fail calls.invalid(
+          "The terms have changed, so the motion wasn't opened. Check who would vote and when, and open it again."
+        )
         router.push("/motions/{number}")
       }
     >
