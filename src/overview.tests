@@ -1,10 +1,12 @@
-import test_tabs { css }
-import server/scenarios { day, hour, minute, wait }
-import ./account { joined, signed_in }
-import ./labs { add_lab, person_in }
+import test_tabs { BrowserTab, css }
+import server/scenarios { anonymous, becomes_true, checkpoint, day, hour, minute, wait }
+import ./account { joined, mailed_code, signed_in }
+import ./labs { add_lab, lab_id_of, person_in }
 import ./main { play }
+import ./people
 import ./plans { manager_with_plan, publish_plan }
 import ./proposing { propose }
+import ./reset
 import ./voting { play_with_motion, vote }
 
 test "the drawing and the list show each month's seats" with scenarios, test_tabs {
@@ -73,6 +75,36 @@ test "a manager is led through setting up" with scenarios, test_tabs {
       "There's nobody to vote for 2 labs in the rotation.",
       "1 person is waiting to be put in a lab.",
     ]
+  })
+}
+
+// Returns the code in their mail.
+fn invite_to(lab: Str, name: Str) -> Text {
+  since = checkpoint()
+  signed_in("admin").send(Server.people.invite(name, "{name}@example.com", lab_id_of(lab), :member))
+  mailed_code(name, since)
+}
+
+fn tasks_on(tab: BrowserTab) -> List<Text> { tab.texts(css(".tasks span")) }
+
+test "a manager is told of a lab whose people haven't accepted, until one does"
+    with scenarios, test_tabs {
+  play(() => {
+    _ = add_lab(manager_with_plan(), "Ito")
+    for lab in "Bell Cruz Diaz Eng Fox Gray Hale".words() { _ = person_in(lab) }
+    first_code = invite_to("Ames", "ann")
+    _ = (invite_to("Bell", "bo"), invite_to("Ito", "ivy"))
+    warning = "Nobody can vote for this lab until someone in it accepts their invitation: Ames. A link lasts a week, and inviting them again sends a new one."
+    tab = signed_in("admin").open_tab("/")
+    expect tasks_on(tab) == [warning]
+    tab.close()
+
+    wait(day * 8)
+    expect anonymous().send(Server.reset.set_password(first_code, "a-password")) fails _
+    later = signed_in("admin").open_tab("/")
+    expect tasks_on(later) == [warning] and tasks_on(signed_in("bell").open_tab("/")).is_empty()
+    anonymous().send(Server.reset.set_password(invite_to("Ames", "ann"), "a-password"))
+    expect becomes_true(10s, () => tasks_on(later).is_empty())
   })
 }
 
