@@ -4,6 +4,7 @@ import ./account { joined, mailed_code, signed_in }
 import ./labs { add_lab, lab_id_of, person_in }
 import ./main { play }
 import ./people
+import ./people { id_of }
 import ./plans { manager_with_plan, publish_plan }
 import ./proposing { propose }
 import ./reset
@@ -105,6 +106,44 @@ test "a manager is told of a lab whose people haven't accepted, until one does"
     expect tasks_on(later) == [warning] and tasks_on(signed_in("bell").open_tab("/")).is_empty()
     anonymous().send(Server.reset.set_password(invite_to("Ames", "ann"), "a-password"))
     expect becomes_true(10s, () => tasks_on(later).is_empty())
+  })
+}
+
+type Account = invited | accepted | disabled | uninvited
+type Accounts = List<Account> where it.size <= 2
+
+// Ames is seated, Cruz is waiting for its turn, and Ito is in no group. The rest have nobody.
+test "each lab in the rotation that nobody can sign in for is named or counted, and no other" (
+  in_ames: Accounts,
+  in_cruz: Accounts,
+  in_ito: Accounts,
+) with scenarios, test_tabs {
+  play(() => {
+    manager = manager_with_plan()
+    _ = add_lab(manager, "Ito")
+    var named = List<Text>(), counted = 6
+    for (lab, accounts) in [("Ames", in_ames), ("Cruz", in_cruz), ("Ito", in_ito)] {
+      for at, account in accounts {
+        name = "{lab.lower_ascii()}{at}"
+        code = invite_to(lab, name)
+        if account is :accepted | :disabled {
+          anonymous().send(Server.reset.set_password(code, "a-password"))
+        }
+
+        if account is :disabled {
+          manager.send(Server.people.set_disabled(id_of(manager, name), true))
+        }
+
+        if account is :uninvited { manager.send(Server.people.withdraw(id_of(manager, name))) }
+      }
+
+      if lab == "Ito" or accounts.has(:accepted) { continue }
+      if accounts.has(:invited) { named.push(lab) } else { counted += 1 }
+    }
+
+    said = tasks_on(manager.open_tab("/")).join(" ")
+    expect said.contains("There's nobody to vote for {counted} labs in the rotation.")
+    for lab in "Ames Bell Cruz Ito".words() { expect said.contains(lab) == named.has(lab) }
   })
 }
 
