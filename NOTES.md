@@ -87,6 +87,7 @@ Only an admin gives out roles. A manager may disable a member, and an admin anyo
 - Someone who joins by themselves chooses their name, and someone who is invited has the one in their invitation. After that it's changed only on the People screen, and the new name shows on their past votes, motions, versions, amendments and comments.
 - A name has up to 100 characters and isn't blank. Two people may share one.
 - Inviting someone again before they've accepted sends a new link, and gives them the name, lab and role that are in the form.
+- The manager's overview names each lab in the rotation that has people, none of whom has accepted their invitation, whether or not its link has expired. It counts those that have nobody. A lab is in the rotation if it isn't retired, and is seated now or has a turn to come.
 - Disabling someone's account takes them out of their lab, and they can't be put in one until it's enabled. Their votes and comments stay.
 - No two labs have the same name, whatever its case, even if one is retired.
 - A manager retires a lab from the Labs screen, after a confirmation that names it and its people. Retiring it a second time does nothing, and isn't an error.

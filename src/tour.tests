@@ -34,6 +34,9 @@ const roster: [(Str, Str, Str)] = [
   ("Delacroix", "Spectroscopy", "Luc"),
 ]
 
+const heavy_labs = "Okafor Lindqvist Ramaswamy Castellanos"
+const light_labs = "Brandt Nakamura Haddad Whitfield Osei Petrova Delacroix"
+
 const first_wording = """
   From the first of next month, no lab may book more than four hours between 9:00 and 17:00 on any one weekday. Evenings and weekends stay unlimited.
 
@@ -53,8 +56,7 @@ fn set_up_facility(manager: TestClient) {
     _ = named_person_in(person, lab)
   }
 
-  light = "Brandt Nakamura Haddad Whitfield Osei Petrova Delacroix"
-  publish_plan(manager, "Okafor Lindqvist Ramaswamy Castellanos", 3, light, 2)
+  publish_plan(manager, heavy_labs, 3, light_labs, 2)
 }
 
 // Motion 6 is Okafor's. It's at version 2, which came from amendment 1, and amendment 3 is waiting.
@@ -128,6 +130,9 @@ test "no screen is wider than a phone" with scenarios, test_tabs {
     nadia.send(Server.amendments.answer(number, 1, :accept))
     nadia.send(Server.proposing.withdraw(propose(nadia, "Withdrawn")))
     _ = admin.send(Server.people.rename(id_of(admin, "nadia"), Edit.of("Nadia", "W".repeat(100))))
+    longest_lab = add_lab(admin, "W".repeat(60))
+    admin.send(Server.people.invite("Ivy", "ivy@example.com", longest_lab, :member))
+    publish_plan(admin, heavy_labs, 3, "{light_labs} {"W".repeat(60)}", 2)
     (member, manager) = (nadia.open_tab("/"), admin.open_tab("/"))
     for (tab, paths) in [
       (
