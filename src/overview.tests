@@ -1,8 +1,11 @@
 import test_tabs { BrowserTab, css }
-import server/scenarios { anonymous, becomes_true, checkpoint, day, hour, minute, wait }
+import server/scenarios {
+  anonymous, becomes_true, checkpoint, day, hour, kill, minute, start, wait,
+}
 import ./account { joined, mailed_code, signed_in }
 import ./labs { add_lab, lab_id_of, person_in }
 import ./main { play }
+import ./motions { wait_until }
 import ./people
 import ./people { id_of }
 import ./plans { manager_with_plan, publish_plan }
@@ -155,5 +158,41 @@ test "a screen that's left open moves on at midnight" with scenarios, test_tabs 
     expect tab.is_visible("Seated in March 2027")
     wait(minute * 4)
     expect tab.is_visible("Seated in April 2027")
+  })
+}
+
+// ## Recent results
+
+fn recent_results() -> Text {
+  tab = signed_in("admin").open_tab("/")
+  titles = tab.texts(css(".results li a")).join(" ")
+  tab.close()
+  titles
+}
+
+test "the recent results are the five motions that ended last" with scenarios, test_tabs {
+  play(() => {
+    _ = manager_with_plan()
+    for lab in "Ames Bell Diaz Eng Hale".words() { _ = person_in(lab) }
+    for number in 1..=8 { _ = propose(signed_in("hale"), "{number}") }
+    for number in [6, 5, 4, 3, 2, 1] {
+      if number == 1 { wait_until("03-11 12:00") } else { wait(hour) }
+      for name in ["ames", "bell", "diaz"] { vote(signed_in(name), number, :yes) }
+    }
+
+    expect recent_results() == "1 2 3 4 5"
+    wait_until("03-12 12:00")
+    vote(signed_in("eng"), 6, each(:yes, :no))
+    expect recent_results() == "1 2 3 4 5"
+    wait_until("03-13 12:00")
+    signed_in("hale").send(Server.proposing.withdraw(8))
+    expect recent_results() == "8 1 2 3 4"
+    wait_until("03-16 12:00")
+    expect recent_results() == "7 8 1 2 3"
+    kill()
+    start([])
+    expect recent_results() == "7 8 1 2 3"
+    expect signed_in("admin").open_tab("/motions").texts(css("tbody strong")).join(" ")
+      == "8 7 6 5 4 3 2 1"
   })
 }
