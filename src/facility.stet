@@ -59,6 +59,17 @@ pub fn Facility.last_day_to_vote(self, now: Moment) -> time.Date {
   days_after(@last_day_to_discuss(now) else @today(now), @voting_days)
 }
 
+pub fn Facility.start_of(self, day: time.Date) -> Moment {
+  // It's the first moment at which the facility's date has reached that day.
+  claim if 0 < day.year < 9998 {
+    @today(result) >= day and every earlier: Moment {
+      if earlier < result { @today(earlier) < day }
+    }
+  }
+
+  @zone().start_of_day(day)
+}
+
 pub fn Facility.end_of(self, day: time.Date) -> Moment {
   // It's the first moment at which the facility's date is later than that day.
   claim if 0 < day.year < 9998 {

@@ -113,6 +113,30 @@ pub fn Motion.outcome(self, now: Moment) -> Outcome {
   if @proposal.is_before_voting(now) { :in_discussion } else { :open }
 }
 
+// Whether the votes that had been cast by then were enough to pass it or to reject it.
+pub spec fn Motion.was_decided_by(self, moment: Moment) -> Bool {
+  in_favor =
+    @seats.count(seat => seat.ballot is some(it) and it.cast_at <= moment and it.choice is :yes)
+  others =
+    @seats.count(seat => seat.ballot is some(it) and it.cast_at <= moment and it.choice is not :yes)
+  2 * in_favor > @seats.size or 2 * others >= @seats.size
+}
+
+// Returns when the deciding vote was cast, on a motion that has passed or been rejected. No vote is
+// changed after that one, so it can be found by counting them in order.
+pub fn Motion.decided_at(self) -> Moment {
+  claim every moment: Moment { @was_decided_by(moment) == (moment >= result) }
+
+  needed = majority_of(@seats.size)
+  has_passed = @count(:yes) >= needed
+  times = @seats
+    .filter_map(seat => seat.ballot)
+    .filter(ballot => (ballot.choice is :yes) == has_passed)
+    .map(ballot => ballot.cast_at)
+    .sorted()
+  times[if has_passed { needed - 1 } else { @seats.size - needed }]
+}
+
 pub fn Motion.seat_of(self, lab_id: Str) -> read Seat? {
   @seats.first_where(seat => seat.lab_id == lab_id)
 }

@@ -51,3 +51,29 @@ expect motion_with("...").vote_refusal("3", "3", start()) == some(:not_seated)
 expect motion_with("...").vote_refusal("0", "0", deadline() - 1ms) is none
 expect motion_with("...").vote_refusal("0", "0", deadline()) == some(:too_late)
 expect motion_with("y..").vote_refusal("1", "0", start()) == some(:voted_elsewhere)
+
+// Each pair is a seat's vote, and the hour at which it was cast.
+fn deciding_hour(votes: Str) -> Int {
+  cast = votes.words().list()
+  var motion = motion_with(cast.map(it => Text(it.first_bytes(1))).join(""))
+  for at, vote in cast {
+    if edit motion.seats[at].ballot is some(ballot) {
+      ballot.cast_at = start() + 1h * Int(vote[1] - '0')
+    }
+  }
+
+  (motion.decided_at() - start()).ms() / 1h.ms()
+}
+
+test deciding_hour {
+  "y4"             => 4
+  "a4"             => 4
+  "y5 y1 y3 .."    => 5
+  "y5 y1 y3 y9"    => 5
+  "y5 y1 y3 n9"    => 5
+  "y5 y5 y5 y5"    => 5
+  "y1 a7 n2 y8"    => 7
+  "n9 a7 n2 .."    => 7
+  "n1 n2 y3 y4 a6" => 6
+  "n1 n2 y3 y4 y6" => 6
+}

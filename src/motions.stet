@@ -2,14 +2,15 @@
 import fields
 import time
 import server/backend { Now, User }
-import ./facility { Deadline, Timetable }
+import ./facility { Deadline, Facility, Timetable }
 import ./motion { Choice, Motion, Outcome, Seat }
 import ./state { State, Viewer }
 
 // `silent` counts the seats that haven't voted, and `needed` is a majority of them all.
 pub data Tally { yes: Int, no: Int, abstain: Int, silent: Int, needed: Int }
 
-// `timetable` is none if the motion opened with no discussion.
+// `timetable` is none if the motion opened with no discussion, and `ended_at` until it has a
+// result.
 pub data Summary {
   key number: Int,
   title: Text,
@@ -18,6 +19,7 @@ pub data Summary {
   timetable: Timetable?,
   deadline: Deadline,
   outcome: Outcome,
+  ended_at: Moment?,
   tally: Tally,
   comments: Int,
   awaits_my_lab: Bool,
@@ -31,6 +33,7 @@ spec fn Summary.is_true_to(self, db: State, now: Moment) -> Bool {
   saved = db.saved_motion(@number) else return false
   db.saved_current_content(@number)?.title == @title
     and @outcome == saved.outcome(now)
+    and @ended_at == ended_at(saved, db.saved_settings(), now)
     and @tally.yes == saved.seats.count(seat => seat.ballot?.choice == some(:yes))
     and @tally.no == saved.seats.count(seat => seat.ballot?.choice == some(:no))
     and @tally.abstain == saved.seats.count(seat => seat.ballot?.choice == some(:abstain))
@@ -143,6 +146,7 @@ fn summary_of(db: State, viewer: Viewer, number: Int, saved: Motion, now: Moment
     timetable: saved.proposal.starts_at.map(start => db.settings(viewer).timetable(start)),
     deadline: db.settings(viewer).deadline(saved.proposal.closes_at),
     outcome: saved.outcome(now),
+    ended_at: ended_at(saved, db.settings(viewer), now),
     tally: Tally {
       yes: saved.count(:yes),
       no: saved.count(:no),
@@ -153,6 +157,23 @@ fn summary_of(db: State, viewer: Viewer, number: Int, saved: Motion, now: Moment
     comments: db.comment_count(viewer, number),
     awaits_my_lab: saved.awaits(viewer.lab_id, now),
     amendments_to_answer: db.amendments_to_answer(viewer, number, saved, now),
+  }
+}
+
+fn ended_at(saved: Motion, settings: Facility, now: Moment) -> Moment? {
+  spec outcome = saved.outcome(now)
+  claim (result is none) == not outcome.is_result()
+  claim if outcome is :lapsed { result == saved.proposal.closes_at }
+  claim if outcome is :withdrawn and saved.withdrawal is some(record) { result == record.made_at }
+  claim if outcome is :passed | :rejected and result is some(end) {
+    every moment: Moment { saved.was_decided_by(moment) == (moment >= end) }
+  }
+
+  match saved.outcome(now) {
+    :in_discussion | :open => none
+    :passed | :rejected => saved.decided_at()
+    :lapsed => saved.proposal.closes_at
+    :withdrawn => saved.withdrawal?.made_at else settings.start_of(saved.proposal.opened_on)
   }
 }
 

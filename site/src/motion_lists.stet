@@ -88,7 +88,7 @@ pub view MotionLists(motions: [Summary]) {
       <h2>"Recent results"</h2>
       if @closed.is_empty() { <p class="muted">"No motion has been decided yet."</p> }
       <ul class="list whole">
-        for motion in @closed.first_items(results_shown) {
+        for motion in recent_results(@closed) {
           <MotionItem motion={motion} detail={motion_parts.describe_tally(motion.tally)}>
             <OutcomeBadge outcome={motion.outcome}/>
           </MotionItem>
@@ -97,6 +97,26 @@ pub view MotionLists(motions: [Summary]) {
       if @closed.size > results_shown { <a href="/motions">"See all motions"</a> }
     </section>
   </div>
+}
+
+// Gives the five of these that ended last, with the latest first.
+fn recent_results(closed: [Summary]) -> List<Summary> {
+  claim result.size == min(5, closed.size)
+  claim every shown in result { closed.any(it => identical(it, shown)) }
+  claim every at in 1..result.size { not is_more_recent(result[at], result[at - 1]) }
+
+  // No motion that's left out ended later than one that's shown.
+  claim every other in closed {
+    result.any(it => identical(it, other)) or result.all(it => not is_more_recent(other, it))
+  }
+
+  closed.first_items(results_shown).list()
+}
+
+// On a tie, it's the one with the higher number.
+spec fn is_more_recent(one: Summary, other: Summary) -> Bool {
+  (some(end), some(other_end)) = (one.ended_at, other.ended_at) else return false
+  end > other_end or (end == other_end and one.number > other.number)
 }
 
 fn by_deadline(motions: [Summary]) -> List<Summary> {
