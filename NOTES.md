@@ -43,6 +43,7 @@ Only an admin gives out roles. A manager may disable a member, and an admin anyo
 - Every vote on a motion is on the same wording, which after a discussion has stood unchanged for at least 24 hours.
 - A saved vote did what its voter was last told that it would do.
 - Once a motion has a result, that result never changes.
+- No motion that's left out of "Recent results" ended later than one that's in it.
 - Every new withdrawal is recorded under the account that made it, with its time, and that record never changes.
 - A saved motion has the dates that its writer was last shown.
 - A motion's seats, proposer, lock, start and deadline never change, and it's never deleted.
@@ -77,6 +78,8 @@ Only an admin gives out roles. A manager may disable a member, and an admin anyo
 - A lab can change its vote until there's a result. After that, a seated lab that hasn't voted can still put its vote on the record, until the deadline.
 - A motion can be withdrawn until it has a result. To reword one that can't be revised, withdraw it and propose it again.
 - A withdrawn motion's screen says who withdrew it, for which lab and on which day. Like the roll call, it goes by the person's present name and the facility's present time zone. A withdrawal that was saved with no such record names only the lab.
+- "Recent results" has the five motions that ended last, with the latest first, and the higher number first on a tie. The Motions screen goes by number.
+- A motion ends at the vote that decides it, at its withdrawal, or at its deadline if it lapses. A vote that only goes on the record doesn't move that. A withdrawal with no saved time counts from the start of the day that its motion opened, in the facility's present time zone.
 - No motion can be opened before there's a seat plan.
 - Everyone in a lab but its author is mailed a new motion, and told when voting starts if it's in discussion. An amendment is mailed to the people of the proposing lab, if it's still waiting when the mail goes out.
 - When voting starts after a discussion, the people of the motion's seated labs are mailed the final wording. Two days before it closes, those of each seated lab that hasn't voted get a reminder, if that's later than the start.

@@ -5,6 +5,7 @@ import server/scenarios {
 import ./account { joined, mailed_code, signed_in }
 import ./labs { add_lab, lab_id_of, person_in }
 import ./main { play }
+import ./motion { Choice }
 import ./motions { wait_until }
 import ./people
 import ./people { id_of }
@@ -194,5 +195,29 @@ test "the recent results are the five motions that ended last" with scenarios, t
     expect recent_results() == "7 8 1 2 3"
     expect signed_in("admin").open_tab("/motions").texts(css("tbody strong")).join(" ")
       == "8 7 6 5 4 3 2 1"
+  })
+}
+
+test "a rejection ends at its deciding vote, and the higher number is first on a tie"
+    with scenarios, test_tabs {
+  play(() => {
+    _ = manager_with_plan()
+    (ames, bell, diaz) = (person_in("Ames"), person_in("Bell"), person_in("Diaz"))
+    for number in 1..=5 { _ = propose(ames, "{number}") }
+    for (voter, number, choice) in [
+      (bell, 2, Choice.yes),
+      (ames, 2, Choice.no),
+      (ames, 1, Choice.no),
+      (bell, 1, Choice.abstain),
+      (bell, 2, Choice.no),
+      (diaz, 1, Choice.no),
+    ] {
+      wait(hour)
+      vote(voter, number, choice)
+    }
+
+    expect recent_results() == "2 1"
+    wait_until("03-16 12:00")
+    expect recent_results() == "5 4 3 2 1"
   })
 }

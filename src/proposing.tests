@@ -18,7 +18,7 @@ import ./plans { Allocation, manager_of_eight_labs, manager_with_plan, publish_p
 import ./retiring { retire_lab }
 import ./setup
 import ./setup { Settings, set_discussion_days, set_time_zone }
-import ./voting { play_with_motion, vote, voting_call }
+import ./voting { first_motion, play_with_motion, vote, voting_call }
 
 // Returns the new motion's number.
 pub fn propose(person: TestClient, title: Title, wording: Wording = "As the title says.") -> Int {
@@ -245,6 +245,16 @@ test "a motion that was withdrawn before that was recorded names no person or da
     expect tab.texts(css(".verdict")) == ["Hale withdrew it before it was decided."]
     tab.visit("/motions/2")
     expect tab.texts(css(".verdict")) == ["hale withdrew it for Hale on March 3, 2027."]
+  })
+}
+
+test "such a withdrawal counts from the start of the facility's day on which its motion opened"
+    with scenarios {
+  play_on([("data/state.0", old_store_0), ("data/state.1", old_store_1)], () => {
+    wait(day * 2)
+    expect first_motion().ended_at == time.parse("2027-03-01T00:00:00Z")
+    set_time_zone(signed_in("admin"), "America/Chicago")
+    expect first_motion().ended_at == time.parse("2027-03-01T06:00:00Z")
   })
 }
 

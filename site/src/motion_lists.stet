@@ -110,7 +110,11 @@ fn recent_results(closed: [Summary]) -> List<Summary> {
     result.any(it => identical(it, other)) or result.all(it => not is_more_recent(other, it))
   }
 
-  closed.first_items(results_shown).list()
+  closed
+    .sorted_by(motion => (motion.ended_at else panic("it has a result"), motion.number))
+    .reversed()
+    .first_items(results_shown)
+    .list()
 }
 
 // On a tie, it's the one with the higher number.
