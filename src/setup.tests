@@ -4,10 +4,11 @@ import ./account { signed_in }
 import ./labs { person_in }
 import ./main { play }
 import ./motions
+import ./motions { wait_until }
 import ./notices { mail_to }
 import ./plans { manager_with_plan }
 import ./proposing { propose }
-import ./voting { play_with_motion }
+import ./voting { play_with_motion, vote }
 
 pub fn set_time_zone(manager: TestClient, time_zone: Str) {
   saved = manager.send(Server.setup.settings())
@@ -117,5 +118,33 @@ test "after a change of time zone, labs are told when voting really closes"
     expect tab.has_text(css(".vote-due"), "Voting closes at {on_page}.")
     tab.click("Vote on Quiet hours")
     expect tab.has_text(css(".verdict"), "Voting closes at {on_page}.")
+  })
+}
+
+test "the open motions give the time of a deadline that isn't at the end of the day"
+    with scenarios, test_tabs {
+  play_with_motion(() => {
+    vote(person_in("Ames"), 1, :no)
+    set_time_zone(signed_in("admin"), "Europe/Berlin")
+    wait_until("03-02 11:00")
+    _ = propose(signed_in("ames"), "Longer slots")
+    expect signed_in(each("ames", "hale", "admin")).open_tab("/").texts(css(".open-motions small"))
+      == ["Hale · closes at 1:00 AM on Mar 16", "Ames · closes Mar 16"]
+  })
+}
+
+test "of two motions that close on one day, the earlier is listed first" with scenarios, test_tabs {
+  play(() => {
+    manager = manager_with_plan()
+    ames = person_in("Ames")
+    for time_zone in ["America/Chicago", "UTC", "Europe/Berlin"] {
+      set_time_zone(manager, time_zone)
+      _ = propose(ames, time_zone)
+    }
+
+    set_time_zone(manager, "America/Chicago")
+    tab = ames.open_tab("/")
+    expect tab.texts(css(each(".open-motions a", ".vote-due strong")))
+      == ["Europe/Berlin", "UTC", "America/Chicago"]
   })
 }
