@@ -1,10 +1,12 @@
 import test_tabs { css }
+import time
 import server/scenarios { TestClient, checkpoint, day, hour, minute, wait }
 import ./account { signed_in }
+import ./amendments { amend_to, exemption }
 import ./labs { person_in }
 import ./main { play }
 import ./motions
-import ./motions { wait_until }
+import ./motions { play_with_discussion, wait_until }
 import ./notices { mail_to }
 import ./plans { manager_with_plan }
 import ./proposing { propose }
@@ -146,5 +148,47 @@ test "of two motions that close on one day, the earlier is listed first" with sc
     tab = ames.open_tab("/")
     expect tab.texts(css(each(".open-motions a", ".vote-due strong")))
       == ["Europe/Berlin", "UTC", "America/Chicago"]
+  })
+}
+
+// It's opened in UTC, so it locks as March 8 begins there, and closes as March 23 does.
+test "in any zone, no screen gives the day of a lock or a deadline without the time that it has" (
+  zone_number: u16,
+) with scenarios, test_tabs {
+  set_time_limit(3m)
+  zones = tzdata.names()
+  time_zone = zones[zone_number % zones.size]
+  clocks = tzdata.load(time_zone) else panic("it's on the list")
+  play_with_discussion(() => {
+    wait_until("03-03 12:00")
+    set_time_zone(signed_in("admin"), time_zone)
+    _ = amend_to(signed_in("fox"), exemption)
+    var shown = ""
+    for day_and_time in ["03-04 12:00", "03-12 12:00"] {
+      wait_until(day_and_time)
+      for reader in ["ames", "hale"] {
+        tab = signed_in(reader).open_tab("/")
+        for path in "/ /motions /motions/1 /motions/1/amendments/1 /motions/1/revise?base=1".words() {
+          tab.visit(path)
+          shown += tab.texts(css("main")).join(" ")
+        }
+
+        tab.close()
+      }
+    }
+
+    for utc_day in ["08", "23"] {
+      local = clocks.to_local(time.parse("2027-03-{utc_day}T00:00:00Z") else panic("that's a time"))
+      (hours, minutes) = (local.time.hour, local.time.minute)
+      if (hours, minutes) == (0, 0) {
+        expect not shown.contains("AM on")
+        continue
+      }
+
+      on_clock =
+        "{(hours + 11) % 12 + 1}:{minutes.zero_pad(2)} {if hours < 12 { "AM" } else { "PM" }}"
+      (date, in_full) = ("Mar {local.date.day}", "{on_clock} on Mar {local.date.day}")
+      expect shown.contains(in_full) and not shown.replace(in_full, "").contains(date)
+    }
   })
 }
