@@ -152,13 +152,20 @@ test "of two motions that close on one day, the earlier is listed first" with sc
 }
 
 // It's opened in UTC, so it locks as March 8 begins there, and closes as March 23 does.
-test "in any zone, no screen gives the day of a lock or a deadline without the time that it has" (
-  zone_number: u16,
-) with scenarios, test_tabs {
+test "no screen gives the day of a lock or a deadline without the time that it has"
+    with scenarios, test_tabs {
   set_time_limit(3m)
-  zones = tzdata.names()
-  time_zone = zones[zone_number % zones.size]
-  clocks = tzdata.load(time_zone) else panic("it's on the list")
+  time_zone = each(
+    "Pacific/Pago_Pago",
+    "America/St_Johns",
+    "Europe/London",
+    "Europe/Berlin",
+    "Asia/Kathmandu",
+    "Pacific/Tarawa",
+    "Pacific/Kiritimati",
+  )
+
+  clocks = tzdata.load(time_zone) else panic("that's a zone")
   play_with_discussion(() => {
     wait_until("03-03 12:00")
     set_time_zone(signed_in("admin"), time_zone)

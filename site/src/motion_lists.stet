@@ -1,6 +1,5 @@
 // The overview's lists of motions.
 import icons { Icon }
-import locale
 import ../../src/motions { Summary }
 import ./motion_parts
 import ./motion_parts { OutcomeBadge, TallyBar }
@@ -75,10 +74,7 @@ pub view MotionLists(motions: [Summary]) {
       if @open.is_empty() { <p class="muted">"Nothing is being voted on right now."</p> }
       <ul class="list whole">
         for motion in @open {
-          <MotionItem
-            motion={motion}
-            detail="closes {locale.date(motion.deadline.day, :month_and_day)}"
-          >
+          <MotionItem motion={motion} detail="closes {words.brief_deadline(motion.deadline)}">
             <TallyBar tally={motion.tally}/>
           </MotionItem>
         }
@@ -124,7 +120,10 @@ spec fn is_more_recent(one: Summary, other: Summary) -> Bool {
 }
 
 fn by_deadline(motions: [Summary]) -> List<Summary> {
-  motions.sorted_by(motion => (motion.deadline.day, motion.number))
+  motions.sorted_by(motion => {
+    minute_of_day = motion.deadline.time.map(it => it.hour * 60 + it.minute) else (24 * 60)
+    (motion.deadline.day, minute_of_day, motion.number)
+  })
 }
 
 view MotionItem(motion: Summary, detail: Str, children: view() = view() {}) {

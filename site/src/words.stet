@@ -20,6 +20,15 @@ pub fn describe_deadline(deadline: Deadline) -> Text {
   "at {locale.time(on_clock)} on {day}"
 }
 
+// Gives "Mar 22" for the end of that day, or "at 5:00 AM on Mar 23".
+pub fn brief_deadline(deadline: Deadline) -> Text {
+  if deadline.time is none {
+    locale.date(deadline.day, :month_and_day)
+  } else {
+    describe_deadline(deadline)
+  }
+}
+
 // Gives "as Mar 9 begins", or "at 5:00 AM on Mar 9".
 pub fn describe_start(start: Start) -> Text {
   day = locale.date(start.day, :month_and_day)
