@@ -2,6 +2,7 @@
 // refuse the same ones, and then show the same seats and results.
 import calls { CallError, Edit, Seen }
 import random
+import time
 import server/scenarios { TestClient, day, kill, start, wait }
 import ./account { signed_in }
 import ./amendments
@@ -132,6 +133,11 @@ fn World.retire(edit self) {
   if lab_names.size - @model.retired.size == labs_in_use { return }
   lab = @labs()[@rng.below(labs_in_use)]
   is_retired = @model.retire(lab)
+  if is_retired {
+    warned_of = @manager.send(Server.retiring.prospect(lab_id_of(lab))).motions
+    expect warned_of.map(it => (it.number, it.title, it.has_voted)) == @model.unfinished_for(lab)
+  }
+
   expect is_retired == is_accepted(() => retire_lab(@manager, lab))
   if not is_retired { return }
 
@@ -284,8 +290,9 @@ fn World.compare_motions(self) {
   expect outcomes == @model.motions.map(motion => motion.outcome)
   for at, motion in @model.motions {
     shown = @manager.send(Server.motions.one(at + 1))
-    expect shown.seats.map(seat => (seat.lab, seat.vote?.choice))
-      == motion.seated.map(lab => (lab, motion.votes.get(lab)))
+    expect shown.seats.map(seat => (seat.lab, seat.vote?.choice, seat.is_retired))
+      == motion.seated.map(lab => (lab, motion.votes.get(lab), @model.retired.has(lab)))
+    expect shown.summary.ended_at.map(end => time.date(end)) == motion.day_of_result(@model.today)
     expect shown.withdrawn.map(it => (it.by, it.day))
       == motion.withdrawn.map(((person, withdrawn_on)) => (@model.name_of(person), withdrawn_on))
   }

@@ -23,6 +23,7 @@ pub data ModelMotion {
   votes: Map<Text, Choice> = Map(),    // by lab
   voted_for: Map<Text, Text> = Map(),  // by person
   withdrawn: (Text, time.Date)? = none,
+  ended_on: time.Date? = none,  // This is written down as that day ends.
 }
 
 // `standing` has the queues as they are now, and `chosen` what the manager last published.
@@ -115,6 +116,19 @@ fn Lines.without(self, lab: Str) -> Lines {
   rest.heavy.labs.retain(it => it != lab)
   rest.light.labs.retain(it => it != lab)
   rest
+}
+
+// Gives the number and title of each motion that the manager is warned of, and whether the lab has
+// voted on it.
+pub fn Model.unfinished_for(self, lab: Str) -> List<(Int, Text, Bool)> {
+  var found = List<(Int, Text, Bool)>()
+  for at, motion in @motions {
+    if motion.outcome is :in_discussion | :open and motion.seated.has(lab) {
+      found.push((at + 1, motion.versions[motion.versions.size - 1].text, motion.votes.has(lab)))
+    }
+  }
+
+  found
 }
 
 pub fn Model.retire(edit self, lab: Str) -> Bool {
@@ -239,8 +253,13 @@ pub fn ModelMotion.answer(edit self, lab: Str, at: Int, accepts: Bool) -> Bool {
 
 // ## Time
 
+pub fn ModelMotion.day_of_result(self, today: time.Date) -> time.Date? {
+  if @outcome is :in_discussion | :open { none } else { @ended_on else today }
+}
+
 // The model is in UTC, so the lock is at the start of the last day of discussion.
 pub fn Model.begin_day(edit self) {
+  for edit motion in @motions { motion.ended_on = motion.day_of_result(@today) }
   @today = @today.plus_days(1) else panic("the calendar has run out")
   if @today.day == 1 { @begin_month() }
   for edit motion in @motions {
