@@ -129,12 +129,37 @@ pub fn Motion.decided_at(self) -> Moment {
 
   needed = majority_of(@seats.size)
   has_passed = @count(:yes) >= needed
-  times = @seats
-    .filter_map(seat => seat.ballot)
-    .filter(ballot => (ballot.choice is :yes) == has_passed)
-    .map(ballot => ballot.cast_at)
-    .sorted()
-  times[if has_passed { needed - 1 } else { @seats.size - needed }]
+  var times = List<Moment>()
+  for at, seat in @seats {
+    invariant every moment: Moment {
+      times.count(it => it <= moment) == @seats[..at].count(earlier => {
+        earlier.ballot is some(it) and it.cast_at <= moment and (it.choice is :yes) == has_passed
+      })
+    }
+
+    if seat.ballot is some(ballot) and (ballot.choice is :yes) == has_passed {
+      times.push(ballot.cast_at)
+    }
+  }
+
+  nth_earliest(times, if has_passed { needed } else { @seats.size - needed + 1 })
+}
+
+// `n` counts from 1.
+fn nth_earliest(times: [Moment], n: Int) -> Moment {
+  claim every moment: Moment { (times.count(it => it <= moment) >= n) == (moment >= result) }
+
+  in_order = times.sorted()
+  nth = in_order[n - 1]
+  prove every moment: Moment { (times.count(it => it <= moment) >= n) == (moment >= nth) } by {
+    count_join(in_order[..n - 1], in_order[n - 1..], it => it <= moment)
+    count_join(in_order[..n], in_order[n..], it => it <= moment)
+    prove times.count(it => it <= moment) == in_order.count(it => it <= moment)
+    prove if moment >= nth { in_order[..n].count(it => it <= moment) == n }
+    prove if moment < nth { in_order[n - 1..].count(it => it <= moment) == 0 }
+  }
+
+  nth
 }
 
 pub fn Motion.seat_of(self, lab_id: Str) -> read Seat? {

@@ -164,7 +164,10 @@ fn ended_at(saved: Motion, settings: Facility, now: Moment) -> Moment? {
   spec outcome = saved.outcome(now)
   claim (result is none) == not outcome.is_result()
   claim if outcome is :lapsed { result == saved.proposal.closes_at }
-  claim if outcome is :withdrawn and saved.withdrawal is some(record) { result == record.made_at }
+  claim if outcome is :withdrawn {
+    result == (saved.withdrawal?.made_at else settings.start_of(saved.proposal.opened_on))
+  }
+
   claim if outcome is :passed | :rejected and result is some(end) {
     every moment: Moment { saved.was_decided_by(moment) == (moment >= end) }
   }

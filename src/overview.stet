@@ -41,6 +41,12 @@ export query board(user: User, db: State, now: Now, wanted: YearMonth?) -> Board
       and every id: Text { seated.has(id) == shown.rings.any(ring => ring.marks(id)) }
   }
 
+  claim if succeeds and result is some(shown) {
+    every ring in shown.rings {
+      every lab in ring.labs { lab.is_retired == db.is_saved_as_retired(lab.id) }
+    }
+  }
+
   claim if succeeds and result?.own_lab is some(lab) {
     db.saved_lab_id(user.id) is some(id)
       and lab.is_seated == db.saved_schedule().seated(db.month_at(now)).has(id)

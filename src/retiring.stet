@@ -19,26 +19,28 @@ pub data Retirement {
   motions: List<Unfinished>,
 }
 
-// Whether it names just the motions that would be left with a seat that nobody can act for, each
+// Whether those are just the motions that would be left with a seat that nobody can act for, each
 // with its current title and whether the lab has voted.
-spec fn Retirement.warns_of_motions(self, db: State, now: Moment) -> Bool {
+spec fn are_unfinished_for(motions: [Unfinished], lab_id: Str, db: State, now: Moment) -> Bool {
   (every number: Int {
-    @motions.any(it => it.number == number)
+    motions.any(it => it.number == number)
       == (db.saved_motion(number) is some(saved)
         and not saved.outcome(now).is_result()
-        and saved.seats.any(seat => seat.lab_id == @lab_id))
+        and saved.seats.any(seat => seat.lab_id == lab_id))
   })
-    and every listed in @motions {
+    and every listed in motions {
       db.saved_current_content(listed.number)?.title == listed.title
         and db.saved_motion(listed.number) is some(saved)
         and listed.has_voted
-          == saved.seats.any(seat => seat.lab_id == @lab_id and seat.ballot is not none)
+          == saved.seats.any(seat => seat.lab_id == lab_id and seat.ballot is not none)
     }
 }
 
 // Fails with the reason if the lab can't be retired, so that nobody confirms it for nothing.
 export query prospect(staff: Staff, db: State, now: Now, id: Text) -> Retirement {
-  claim if succeeds { result.lab_id == id and result.warns_of_motions(db, now) }
+  claim if succeeds {
+    result.lab_id == id and are_unfinished_for(result.motions, id, db, now)
+  }
 
   manager = db.manager(staff)
   _ = plans.plan_without(db, manager, id, db.next_plan_starts(now))
@@ -63,7 +65,7 @@ export mutation retire(
 
   // The manager has been warned of every motion that this could sink.
   claim if db.saved_lab(named) != (old db).saved_lab(named) {
-    seen.value.warns_of_motions(old db, tx.now)
+    are_unfinished_for(seen.value.motions, named, old db, tx.now)
   }
 
   claim if succeeds and result is :motions_changed { identical(db, old db) }
@@ -112,12 +114,27 @@ fn retirement_of(db: State, manager: Viewer, id: Str, now: Moment) -> Retirement
 
 // Gives the oldest first.
 fn unfinished_for(db: State, manager: Viewer, id: Str, now: Moment) -> List<Unfinished> {
-  db.all_motions(manager)
-    .reversed()
+  claim are_unfinished_for(result, id, db, now)
+
+  unfinished = db.all_motions(manager)
     .filter(((_, saved)) => not saved.outcome(now).is_result() and saved.seat_of(id) is not none)
-    .map(((number, saved)) => Unfinished {
-      number,
-      title: db.current_content(manager, number, saved).title,
-      has_voted: saved.seats.any(seat => seat.lab_id == id and seat.ballot is not none),
-    })
+  prove every number: Int {
+    unfinished.any(it => it.0 == number)
+      == (db.saved_motion(number) is some(saved)
+        and not saved.outcome(now).is_result()
+        and saved.seats.any(seat => seat.lab_id == id))
+  }
+
+  listed = unfinished.map(((number, saved)) => Unfinished {
+    number,
+    title: db.current_content(manager, number, saved).title,
+    has_voted: saved.seats.any(seat => seat.lab_id == id and seat.ballot is not none),
+  })
+
+  prove every number: Int {
+    listed.any(it => it.number == number) == unfinished.any(it => it.0 == number)
+  }
+
+  prove are_unfinished_for(listed, id, db, now)
+  listed.reversed()
 }

@@ -99,7 +99,11 @@ pub view MotionLists(motions: [Summary]) {
 fn recent_results(closed: [Summary]) -> List<Summary> {
   claim result.size == min(5, closed.size)
   claim every shown in result { closed.any(it => identical(it, shown)) }
-  claim every at in 1..result.size { not is_more_recent(result[at], result[at - 1]) }
+  claim if every i, a in closed {
+    every b in closed[..i] { a.number != b.number }
+  } {
+    every at in 1..result.size { is_more_recent(result[at - 1], result[at]) }
+  }
 
   // No motion that's left out ended later than one that's shown.
   claim every other in closed {
