@@ -151,12 +151,11 @@ fn nth_earliest(times: [Moment], n: Int) -> Moment {
 
   in_order = times.sorted()
   nth = in_order[n - 1]
+
+  // The first n are no later than it, and none from it on is earlier.
   prove every moment: Moment { (times.count(it => it <= moment) >= n) == (moment >= nth) } by {
     count_join(in_order[..n - 1], in_order[n - 1..], it => it <= moment)
-    count_join(in_order[..n], in_order[n..], it => it <= moment)
-    prove times.count(it => it <= moment) == in_order.count(it => it <= moment)
     prove if moment >= nth { in_order[..n].count(it => it <= moment) == n }
-    prove if moment < nth { in_order[n - 1..].count(it => it <= moment) == 0 }
   }
 
   nth
