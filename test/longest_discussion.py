@@ -1,7 +1,7 @@
 #!/usr/bin/env python3
 # Gives the built server a motion with 20 versions and five amendments from every other lab, all of
-# the longest text, and then retires half of the labs. It prints each call's slowest time. LABS sets
-# how many labs there are.
+# the longest text. Then it opens the rest of a day's 20 motions, and retires half of the labs. It
+# prints each call's slowest time. LABS sets how many labs there are.
 import http.client, json, os, subprocess, time, uuid
 
 labs, port = int(os.environ.get("LABS", 30)), os.environ["PORT"]
@@ -57,10 +57,14 @@ def set_up():
     return ids
 
 
-def discuss(proposer, others):
-    join(proposer)
+def propose():
     shown = call("proposing/prospect")
     call("proposing/open", seen=shown["parties"], told=shown["dates"], **longest(1))
+
+
+def discuss(proposer, others):
+    join(proposer)
+    propose()
     for base in range(1, 19):
         call("versions/revise", number=1, base=base, content=longest(base + 1))
     for lab_id in others:
@@ -80,18 +84,22 @@ def discuss(proposer, others):
     assert standings == ["out_of_date"] * (last - 1) + ["accepted"]
 
 
-# The first lab to go has proposed the motion, and has the admin in it. Every lab is seated.
+# The first lab to go has proposed the motions, and has the admin in it. Every lab is seated.
 def retire(leavers):
     shown = call("plans/planning")
     plan = {**shown["allocation"], "heavy_seats": labs - len(leavers)}
     call("plans/publish", starts=shown["starts"], change={"was": shown["allocation"], "now": plan})
     for lab_id in leavers:
-        call("retiring/retire", seen=call("retiring/prospect", id=lab_id))
+        seen = call("retiring/prospect", id=lab_id)
+        assert [motion["number"] for motion in seen["motions"]] == list(range(1, 21))
+        assert call("retiring/retire", seen=seen) == "retired"
 
     assert [row["id"] for row in call("labs/list") if row.get("retired_on")] == leavers
     assert len(call("plans/planning")["allocation"]["labs"]) == labs - len(leavers)
     assert not call("people/list")[0].get("lab_id")
-    assert len(call("motions/one", number=1)["seats"]) == labs
+    seats = call("motions/one", number=1)["seats"]
+    assert len(seats) == labs
+    assert [seat["lab_id"] for seat in seats if seat["is_retired"]] == leavers
 
 
 settings = {"ADMIN_EMAIL": admin["email"], "ADMIN_PASSWORD": admin["password"], "SMTP": "log"}
@@ -103,6 +111,8 @@ try:
     sign_in()
     ids = set_up()
     discuss(ids[0], ids[1:])
+    for _ in range(19):
+        propose()
     retire(ids[: labs // 2])
 finally:
     server.terminate()
