@@ -385,6 +385,19 @@ test "a motion is sent back if a period changes while it's on its way" with scen
   })
 }
 
+test "a motion is sent back if the period changed while its writer was offline"
+    with scenarios, test_tabs {
+  play_with_draft((manager, tab) => {
+    tab.set_network(:offline)
+    set_discussion_days(manager, 0)
+    tab.click("Open for discussion")
+    wait(5s)
+    tab.set_network(:ok)
+    expect becomes_true(30s, () => says_terms_changed(tab) and tab.is_visible("Open for voting"))
+    expect manager.send(Server.motions.list()).is_empty() and tab.value("Title") == "Quiet hours"
+  })
+}
+
 test "a motion is saved if the facility is only renamed while it's on its way"
     with scenarios, test_tabs {
   play_with_draft((manager, tab) => {
