@@ -1,7 +1,7 @@
 # Notes
 
 ## Open questions
-There are none.
+- Should a motion be sent back if the time zone is changed while it's on its way, and its days still read the same? Its lock, start and deadline would be hours from those that its form meant, so it is, though the form then looks as it did. A second press opens it.
 
 ## Rules that always hold
 Those about time take the server's clock on trust.
@@ -66,7 +66,7 @@ Only an admin gives out roles. A manager may disable a member, and an admin anyo
 - Any other motion is in discussion through its opening day plus that period, and voting starts as the next day begins. If the clocks go forward and that would leave under 24 hours, it gets one more day, and the proposal form shows the later dates. Meanwhile people can comment and its lab can withdraw it, but nobody is asked to vote. Its wording locks 24 hours before voting starts.
 - Voting closes at the end of the last day, which is the opening day plus the days of discussion and the voting period. If the time zone is changed meanwhile, the lock, the start and the deadline stay at the same moments, which are then shown as times of day.
 - Wherever a deadline is shown that isn't at the end of the facility's day, its time is given too. The overview lists open motions with the first to close at the top.
-- A motion is saved only with the lock, start and deadline that its form showed when the button was pressed. Otherwise nothing is saved or mailed, and its writer is told that the terms have changed, keeps their text and sees the new ones. That goes for a change of time zone that moves those moments, even if the days read the same.
+- A motion is saved only with the lock, start and deadline that its form showed when the button was pressed. Otherwise nothing is saved or mailed, and its writer is told that the terms have changed, keeps their text and sees the new ones.
 - Until the lock, anyone in the proposing lab can revise the title and wording. That makes the next version, up to 20 in all.
 - Until the lock, anyone in another lab can offer an amendment, which is a new title and wording. A lab may offer five on a motion, whatever becomes of them. One to version 20 can be offered and declined, but not accepted.
 - An amendment waits until the proposing lab accepts or declines it. It's out of date once any other version is made, and otherwise not taken up at the lock or a withdrawal. It can't then be answered.

@@ -1,6 +1,6 @@
 # Magnet Seats
 
-A web app for the labs that share a magnetic resonance scanner. There are more labs than voting seats, so the seats rotate each month, and heavy users get them more often. Any lab can propose a motion and comment. If the manager sets a discussion period, a motion can be revised and amended before the vote. The labs that were seated on the day it opened vote, and everyone sees the result. NOTES.md has the rules.
+A web app for the labs that share a magnetic resonance scanner. There are more labs than voting seats, so the seats rotate each month, and heavy users get them more often. Any lab can propose a motion and comment. If the manager sets a discussion period, a motion can be revised and amended before the vote. The labs that were seated on the day it opened vote, and everyone sees the result. NOTES.md has the rules, and any open questions.
 
 ## Starting it
 
@@ -24,10 +24,11 @@ A manager runs the labs, the seats and the settings, and retires a lab that has 
 - A pass, a rejection or a withdrawal stands whatever the clock says.
 - Until it has a result, it's in discussion before voting starts, and open after. It has a result by its deadline, or as soon as it can't pass.
 - It isn't rejected while its yes votes and the seats that haven't voted could make a majority, and it doesn't lapse before its deadline.
+- A motion that has passed or been rejected ended at the first moment when the votes dated up to then were enough to decide it. One that lapsed ended at its deadline, and a withdrawn one at its withdrawal or, if that has no time, as its opening day began.
 - While it's open, the rules let anyone in one of its seated labs vote, unless they've voted on it for another lab. After a pass or a rejection, they still let a lab cast its first vote, until the deadline.
 
 **The discussion** (src/facility.stet, wording.stet and amendment.stet):
-- A motion gets the days of discussion that are set when it's saved, and one more only if those would end within 24 hours. If the setting has just changed, that may not be what its form showed.
+- A motion gets the days of discussion that are set when it's saved, and one more only if those would end within 24 hours.
 - Until the lock, a withdrawal or a vote, the rules let the proposing lab revise its motion, up to 20 versions, and answer a waiting amendment. They let any other lab offer up to five amendments. They refuse everyone else.
 - An answered amendment keeps its answer as its state. An unanswered one is out of date once another version is made. Otherwise it's waiting, until the lock, a withdrawal or a vote.
 
@@ -51,23 +52,29 @@ A manager runs the labs, the seats and the settings, and retires a lab that has 
 
 **What the server is sent, and sends back** (the claims on its exports, and src/privacy.stet):
 - If a motion or a vote is accepted, what's saved is the wording or the choice that was sent. A vote or a withdrawal changes the motion that it names, and no other.
+- A motion comes with the lock, start and deadline that its form showed, and is saved only with those. It's sent back for its dates only if they're no longer right, and then nothing is saved or queued for mail. That the form sends the dates that it showed is only tested.
 - A revision or an amendment is saved as it was sent, and only if it changes something and names the current version as its base. That the page names the version that was edited is only tested.
 - A vote comes with the warning that its voter confirmed, such as "This vote passes the motion", and is saved only if that's true. The voter is asked again only if it's false, and then nothing is saved. That the page sends the warning that it showed is only tested.
 - Renaming someone changes nobody else's name. Only an admin renames another manager or an admin.
+- A retirement comes with the motions that its manager was shown. It's saved only if they're exactly those without a result on which the lab has a seat, each with its current title and whether the lab has voted. That the page shows that list, and sends the one that it showed, is only tested.
 - Retiring a lab changes no other lab, moves nobody who is in another, and touches no motion. That each group then keeps its other labs and its number of seats is proved of the plan that's worked out, but saving that plan is only tested.
 - The calendar, the overview and the labs list mark exactly the labs that are seated. The labs list has every lab, with the day of any retirement, and its first turn from this month on. If it gives no turn, the lab has none to come.
-- The server's list of motions leaves none out. Whoever is sent a motion gets its current title, its own result and counts of votes, and its real lock, start and deadline by the facility's clocks. Its screen is sent the current wording.
+- Each lab that's sent for the roll call, the overview's seats or "Who would vote" is said to be retired exactly when it is. Where the page draws that mark is only tested.
+- The server's list of motions leaves none out. Whoever is sent a motion gets its current title, its own result, when it ended, its counts of votes, and its real lock, start and deadline by the facility's clocks. Its screen is sent the current wording.
 - Whoever opens a version or an amendment is sent its own text, and that of the version that it changes.
 - Everyone who reads a withdrawn motion is sent who withdrew it and on which of the facility's days. If that wasn't saved, none is made up.
 - The check on who may be mailed about a motion allows exactly those who are in a lab, have accepted their invitation, aren't disabled and want mail. Which mail each of them gets is only tested.
 - Someone who is neither in a lab nor a manager learns nothing by asking for the labs, seats, motions, versions, amendments, comments or settings. They get the same refusal whatever is saved, from each of the 13 queries that privacy.stet lists.
 
+**The overview's "Recent results"** (site/src/motion_lists.stet):
+- Of the motions that it's given, it picks five, or all if there are fewer. They go from the latest to end, with the higher number first on a tie, and none that's left out ended later. That it's given every motion with a result is only tested.
+
 ### Where the proofs stop
 - They take on trust the store's own code, sign-in and the time zone data, and say nothing of a call that panics.
 - They're about the changes that this build makes, and not rows that another saved.
-- They take the time from the machine. If its clock is set back past a deadline or the first of a month, a lapsed motion is open again, and that month's plan can be changed, after which a later plan may not keep the queue's order. If it's set back past a lock, a motion with no vote can be revised again.
+- They take the time from the machine. If its clock is set back past a deadline or the first of a month, a lapsed motion is open again, and that month's plan can be changed, after which a later plan may not keep the queue's order. If it's set back past a lock, a motion with no vote can be revised again. Votes are ordered by their times, so one that's cast after the clock is set back can change when a motion is taken to have ended, though never its result.
 - They're about accounts, and not people. Two people can share a name, and a manager can rename an account or put it in any lab, including their own.
-- They cover only the parts of a reply that are listed above. The roll call of how each lab voted, the comments, the proposal form's voters and dates, the calendar's groups and counts of turns, and the names of labs and people are only tested, apart from who withdrew a motion. So is all that the page draws, including which motions the overview shows.
+- They cover only the parts of a reply that are listed above. The roll call of how each lab voted, the comments, which labs the proposal form lists, the calendar's groups and counts of turns, and the names of labs and people are only tested, apart from who withdrew a motion. So is all that the page draws, including which open motions the overview shows, their order and the times of their deadlines.
 
 ## What's checked as it runs
 A change that fails one of these isn't saved.
@@ -79,8 +86,10 @@ A change that fails one of these isn't saved.
 - That an allowed query is answered, that an allowed plan, motion, revision, amendment, answer, vote, withdrawal, rename or retirement is accepted, and that a published plan has the groups and seats that were chosen. src/agreement.tests takes random steps over many months, and compares the server with a plain model of NOTES.md.
 - That a revision or an amendment is saved only once when a reply is lost, and that its writer keeps their text when it's refused.
 - Who a version or an amendment is shown to be by, the marking of what it adds and removes, and the overview's count of amendments to answer.
-- That a vote or a motion is saved only once, through races, lost replies and crashes, and that a vote which was sent back isn't saved by a late copy of its request.
+- That a vote or a motion is saved only once, through races, lost replies and crashes, and that a late copy of its request doesn't save a vote that was sent back for its warning, a motion for its dates or a retirement for its motions.
+- That someone whose motion is sent back is told why, keeps their text and sees the new terms.
 - That a retirement is saved whole or not at all through a crash or a race, isn't reported as failed when its reply is lost, and mails nobody. That its confirmation names the lab's people, and is refused if they've changed.
+- That the manager's overview names or counts each lab in the rotation that nobody can sign in for.
 - That the first warning which a voter is offered is true of the votes so far.
 - That a plan's preview matches what's published, and the next turn that the overview gives.
 - Finding the facility's date. No zone's clocks turn the date back, close a new motion, or leave its first wording under 24 hours, from 2027 to 2056.
