@@ -10,8 +10,9 @@ import ./labs { lab_id_of, person_in }
 import ./main { play }
 import ./overview
 import ./people { invited }
-import ./plans { Allocation, manager_with_plan }
+import ./plans { Allocation }
 import ./proposing { propose }
+import ./scenes { manager_with_plan }
 import ./schedule { month }
 import ./setup { set_discussion_days, set_time_zone }
 import ./versions

@@ -14,9 +14,10 @@ import ./motion { Choice, Effect, Title }
 import ./motions
 import ./overview
 import ./people { invited }
-import ./plans { manager_of_eight_labs, publish_plan }
+import ./plans { publish_plan }
 import ./proposing { propose }
 import ./retiring { retire_lab }
+import ./scenes { manager_of_eight_labs }
 import ./schedule { month }
 import ./setup { set_discussion_days }
 import ./versions

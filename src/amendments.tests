@@ -1,15 +1,14 @@
 import tasks
-import test_tabs { css, role }
+import test_tabs { css }
 import server/scenarios { TestClient, consistently, day, minute, move_clock, wait }
 import ./account { signed_in }
 import ./labs { named_person_in }
-import ./motions
-import ./motions { four_hours, play_with_discussion, wait_until }
-import ./proposing
-import ./proposing { play_on_store_before_discussion, propose }
+import ./motions { wait_until }
+import ./proposing { propose }
+import ./scenes { four_hours, play_on_store_before_discussion, play_with_discussion }
 import ./setup { set_discussion_days }
 import ./versions { describe, revise_to, six_hours, wording_of }
-import ./voting { first_motion, vote }
+import ./voting { vote }
 
 pub const exemption = "At most four hours a day. Phantom scans are exempt."
 

@@ -3,7 +3,8 @@ import server/scenarios { day, wait }
 import ./account { signed_in }
 import ./labs { add_lab, person_in }
 import ./main { play }
-import ./plans { manager_of_eight_labs, manager_with_plan, publish_plan }
+import ./plans { publish_plan }
+import ./scenes { manager_of_eight_labs, manager_with_plan }
 
 // Reads a group's table off the screen. Each row has the lab, a mark for each month, and its turns.
 // A month is # if the lab is seated, a dot if it isn't, and a dash if it isn't in the group.

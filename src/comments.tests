@@ -4,7 +4,7 @@ import ./account { signed_in }
 import ./labs { named_person_in, person_in }
 import ./motions
 import ./proposing { propose }
-import ./voting { play_with_motion }
+import ./scenes { play_with_motion }
 
 test "a lab with no seat and the manager discuss a motion" with scenarios, test_tabs {
   play_with_motion(() => {

@@ -3,7 +3,7 @@ import server/scenarios { TestClient, anonymous }
 import ./account { joined, signed_in }
 import ./main { play }
 import ./people { invited }
-import ./plans { manager_with_plan }
+import ./scenes { manager_with_plan }
 
 // Returns the new lab's id.
 pub fn add_lab(manager: TestClient, name: Str, research: Str = "") -> Text {

@@ -2,12 +2,10 @@ import test_tabs { BrowserTab, css, role }
 import server/scenarios { becomes_true, checkpoint, day, wait }
 import ./account { signed_in }
 import ./labs { person_in }
-import ./main { play }
-import ./plans { manager_with_plan }
 import ./proposing { propose }
+import ./scenes { play_with_discussion, play_with_motion }
 import ./setup { set_discussion_days, set_time_zone }
-import ./voting
-import ./voting { first_motion, first_vote, play_with_motion, vote }
+import ./voting { first_motion, first_vote, vote }
 
 // It's April 1. Motion 1 has lapsed with one yes. Bell opened motion 2 on March 29.
 fn play_in_april(scene: fn()) {
@@ -59,19 +57,6 @@ test "a lapsed motion says why, and any lab may propose it again" with scenarios
 }
 
 // ## Discussion
-
-pub const four_hours = "At most four hours a day."
-
-// There are seven days of discussion, and Hale opens motion 1. Its wording locks as March 8 begins,
-// and Ames, Bell, Diaz and Eng vote on it from March 9 through March 22. Each lab has one person.
-pub fn play_with_discussion(scene: fn()) {
-  play(() => {
-    set_discussion_days(manager_with_plan(), 7)
-    for lab in "Ames Bell Cruz Diaz Eng Fox Gray Hale".words() { _ = person_in(lab) }
-    _ = propose(signed_in("hale"), "Booking cap", four_hours)
-    scene()
-  })
-}
 
 // Takes a time in 2027, in UTC, such as "03-08 23:59".
 pub fn wait_until(day_and_time: Str) {

@@ -7,12 +7,12 @@ import ./account { joined, signed_in }
 import ./amendments { amend_to, answer_as, exemption }
 import ./labs { lab_id_of, named_person_in, person_in }
 import ./main { play }
-import ./motions { four_hours, play_with_discussion, wait_until }
-import ./people
+import ./motions { wait_until }
 import ./people { id_of, invited }
-import ./plans { manager_with_plan }
-import ./proposing { play_on_store_before_discussion, propose }
-import ./setup
+import ./proposing { propose }
+import ./scenes {
+  four_hours, manager_with_plan, play_on_store_before_discussion, play_with_discussion,
+}
 import ./setup { Settings }
 import ./versions { revise_to, six_hours }
 import ./voting { vote }

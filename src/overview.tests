@@ -7,12 +7,12 @@ import ./labs { add_lab, lab_id_of, person_in }
 import ./main { play }
 import ./motion { Choice }
 import ./motions { wait_until }
-import ./people
 import ./people { id_of }
-import ./plans { manager_with_plan, publish_plan }
+import ./plans { publish_plan }
 import ./proposing { propose }
 import ./reset
-import ./voting { play_with_motion, vote }
+import ./scenes { manager_with_plan, play_with_motion }
+import ./voting { vote }
 
 test "the drawing and the list show each month's seats" with scenarios, test_tabs {
   play(() => {

@@ -7,11 +7,11 @@ import ./comments
 import ./labs { add_lab, lab_id_of, named_person_in }
 import ./main { play }
 import ./motions
-import ./people
 import ./proposing { propose }
 import ./reset
 import ./roles { Role }
-import ./voting { play_with_motion, vote }
+import ./scenes { play_with_motion }
+import ./voting { vote }
 
 // Returns someone whom the admin has invited, and their account's id.
 pub fn invited(name: Str, role: Role = :member, lab_id: Text? = none) -> (TestClient, Text) {

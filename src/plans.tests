@@ -3,9 +3,10 @@ import test_tabs { css }
 import server/scenarios { TestClient, day, wait }
 import ./account { signed_in }
 import ./calendar { rows_of }
-import ./labs { add_lab }
+import ./labs
 import ./main { play }
 import ./people { invited }
+import ./scenes { manager_of_eight_labs, manager_with_plan }
 import ./schedule { month }
 
 // Publishes a plan, given the names of the labs in each group.
@@ -29,23 +30,6 @@ pub fn publish_plan(
 
   change = Edit.of(shown.allocation, Allocation { heavy_seats, light_seats, labs: placements })
   _ = manager.send(Server.plans.publish(Seen.of(shown.starts), change))
-}
-
-// Signs in the admin, who adds eight labs.
-pub fn manager_of_eight_labs() -> TestClient {
-  manager = signed_in("admin")
-  for name in "Ames Bell Cruz Diaz Eng Fox Gray Hale".words() { _ = add_lab(manager, name) }
-  manager
-}
-
-// The seats are then these. A scene starts on March 1.
-//   March: Ames, Bell and Diaz, Eng
-//   April: Cruz, Ames and Fox, Gray
-//   May:   Bell, Cruz and Hale, Diaz
-pub fn manager_with_plan() -> TestClient {
-  manager = manager_of_eight_labs()
-  publish_plan(manager, "Ames Bell Cruz", 2, "Diaz Eng Fox Gray Hale", 2)
-  manager
 }
 
 test "a plan that can't work is refused, with the reason" with scenarios {

@@ -7,18 +7,19 @@ import server/scenarios {
 import ./account { signed_in }
 import ./facility { DiscussionDays, VotingDays }
 import ./labs { add_lab, lab_id_of, named_person_in, person_in }
-import ./main { play, play_on }
+import ./main { play }
 import ./motion { Outcome }
-import ./motions
 import ./motions { times_on, wait_until }
 import ./overview
-import ./people
 import ./people { id_of }
-import ./plans { Allocation, manager_of_eight_labs, manager_with_plan, publish_plan }
+import ./plans { Allocation, publish_plan }
 import ./retiring { retire_lab }
-import ./setup
+import ./scenes {
+  manager_of_eight_labs, manager_with_plan, play_on_store_before_discussion,
+  play_on_store_with_unsigned_withdrawal, play_with_motion,
+}
 import ./setup { Settings, set_discussion_days, set_time_zone }
-import ./voting { first_motion, play_with_motion, vote, voting_call }
+import ./voting { first_motion, vote, voting_call }
 
 // Returns the new motion's number.
 pub fn propose(person: TestClient, title: Title, wording: Wording = "As the title says.") -> Int {
@@ -227,15 +228,9 @@ test "a withdrawal is shown under the name of whoever made it, even once they've
   })
 }
 
-// These are the files that a scene left on the last build that saved a withdrawal as just a flag.
-// It was `play_with_motion`, in which Hale withdrew motion 1. Don't make them again.
-const old_store_0: [u8] = embed "../test/old_store/state.0"
-const old_store_1: [u8] = embed "../test/old_store/state.1"
-
 test "a motion that was withdrawn before that was recorded names no person or day"
     with scenarios, test_tabs {
-  play_on([("data/state.0", old_store_0), ("data/state.1", old_store_1)], () => {
-    wait(day * 2)  // Every scene uses the same idempotency keys, so let that one's expire.
+  play_on_store_with_unsigned_withdrawal(() => {
     hale = signed_in("hale")
     expect hale.send(Server.proposing.withdraw(1)) fails e
       and e.message == "This motion is no longer open."
@@ -250,25 +245,10 @@ test "a motion that was withdrawn before that was recorded names no person or da
 
 test "such a withdrawal counts from the start of the facility's day on which its motion opened"
     with scenarios {
-  play_on([("data/state.0", old_store_0), ("data/state.1", old_store_1)], () => {
-    wait(day * 2)
+  play_on_store_with_unsigned_withdrawal(() => {
     expect first_motion().ended_at == time.parse("2027-03-01T00:00:00Z")
     set_time_zone(signed_in("admin"), "America/Chicago")
     expect first_motion().ended_at == time.parse("2027-03-01T06:00:00Z")
-  })
-}
-
-// These were left by the last build that had no discussion period. It was `play_with_motion`, in
-// which Ames voted yes and commented, and Bell and Diaz had people too. Then the voting period was
-// cut to two days, and Ames opened motion 2 while the mail relay was down, so its mail and its
-// reminders are still queued. Don't make them again.
-const undiscussed_0: [u8] = embed "../test/store_before_discussion/state.0"
-const undiscussed_1: [u8] = embed "../test/store_before_discussion/state.1"
-
-pub fn play_on_store_before_discussion(scene: fn()) {
-  play_on([("data/state.0", undiscussed_0), ("data/state.1", undiscussed_1)], () => {
-    wait(day * 2)  // Every scene uses the same idempotency keys, so let that one's expire.
-    scene()
   })
 }
 

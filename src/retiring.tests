@@ -5,20 +5,21 @@ import server/scenarios {
   TestClient, anonymous, becomes_true, checkpoint, kill, minute, move_clock, start, wait,
 }
 import ./account { joined, mailed_code, signed_in }
-import ./amendments
 import ./amendments { amend_to, answer_as, exemption }
 import ./calendar
 import ./comments
 import ./labs { LabDetails, add_lab, lab_id_of, person_in }
 import ./main { play }
-import ./motions
-import ./motions { four_hours, play_with_discussion, wait_until }
+import ./motions { wait_until }
 import ./notices { mail_to, who_was_mailed }
-import ./people
 import ./people { id_of, invited }
-import ./plans { manager_of_eight_labs, manager_with_plan, publish_plan }
-import ./proposing { play_on_store_before_discussion, propose }
+import ./plans { publish_plan }
+import ./proposing { propose }
 import ./reset
+import ./scenes {
+  four_hours, manager_of_eight_labs, manager_with_plan, play_on_store_before_discussion,
+  play_with_discussion,
+}
 import ./schedule { month }
 import ./setup { set_time_zone }
 import ./versions { revise_to, six_hours }

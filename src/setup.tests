@@ -5,12 +5,11 @@ import ./account { signed_in }
 import ./amendments { amend_to, exemption }
 import ./labs { person_in }
 import ./main { play }
-import ./motions
-import ./motions { play_with_discussion, wait_until }
+import ./motions { wait_until }
 import ./notices { mail_to }
-import ./plans { manager_with_plan }
 import ./proposing { propose }
-import ./voting { play_with_motion, vote }
+import ./scenes { manager_with_plan, play_with_discussion, play_with_motion }
+import ./voting { vote }
 
 pub fn set_time_zone(manager: TestClient, time_zone: Str) {
   saved = manager.send(Server.setup.settings())

@@ -11,7 +11,6 @@ import ./comments
 import ./labs { add_lab, named_person_in }
 import ./main { play }
 import ./motion { Choice }
-import ./people
 import ./people { id_of }
 import ./plans { publish_plan }
 import ./proposing { propose }

@@ -1,17 +1,16 @@
 import test_tabs { css, role }
 import server/scenarios {
-  consistently, TestClient, checkpoint, day, kill, minute, move_clock, start, wait,
+  TestClient, checkpoint, consistently, day, kill, minute, move_clock, start, wait,
 }
 import ./account { signed_in }
 import ./comments
 import ./labs { named_person_in }
-import ./motions
-import ./motions { four_hours, play_with_discussion, wait_until }
+import ./motions { wait_until }
 import ./notices { last_mail_to }
 import ./proposing
-import ./proposing { play_on_store_before_discussion, propose }
+import ./scenes { four_hours, play_on_store_before_discussion, play_with_discussion }
 import ./setup { set_discussion_days }
-import ./voting { first_motion, vote }
+import ./voting { vote }
 
 pub const six_hours = "At most six hours a day."
 

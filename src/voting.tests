@@ -6,10 +6,10 @@ import ./account { signed_in }
 import ./labs { lab_id_of, named_person_in, person_in }
 import ./main { play }
 import ./motions { Summary, Tally }
-import ./people
 import ./people { id_of }
-import ./plans { manager_with_plan, publish_plan }
+import ./plans { publish_plan }
 import ./proposing { propose }
+import ./scenes { manager_with_plan, play_with_motion }
 import ./setup { set_time_zone }
 
 // The call that votes on what the person is shown now.
@@ -34,15 +34,6 @@ pub fn first_vote(lab: Str, choice: Choice, told: Effect = :can_be_changed) -> E
 }
 
 pub fn first_motion() -> Summary { signed_in("admin").send(Server.motions.one(1)).summary }
-
-// Hale, which has no seat, opens motion 1. Ames, Bell, Diaz and Eng vote on it.
-pub fn play_with_motion(scene: fn()) {
-  play(() => {
-    _ = manager_with_plan()
-    _ = propose(person_in("Hale"), "Quiet hours")
-    scene()
-  })
-}
 
 test "a motion stays with March's labs in April, even under a new plan" with scenarios {
   play(() => {
