@@ -6,17 +6,14 @@ import ./account { joined, signed_in }
 import ./amendments
 import ./calendar
 import ./comments
-import ./labs { lab_id_of, person_in }
+import ./helpers { lab_id_of, person_in, propose, set_discussion_days, set_time_zone, vote }
 import ./main { play }
 import ./overview
 import ./people { invited }
 import ./plans { Allocation }
-import ./proposing { propose }
 import ./scenes { manager_with_plan }
 import ./schedule { month }
-import ./setup { set_discussion_days, set_time_zone }
 import ./versions
-import ./voting { vote }
 import ./wording { Content }
 
 // This fails if anyone can use an export that isn't for their role. It finds each export by itself.

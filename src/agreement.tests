@@ -7,19 +7,19 @@ import server/scenarios { TestClient, day, kill, start, wait }
 import ./account { signed_in }
 import ./amendments
 import ./calendar
-import ./labs { lab_id_of }
+import ./helpers { lab_id_of, propose, publish_plan, retire_lab, set_discussion_days }
+import ./labs
 import ./main { play }
 import ./model { Line, Lines, Model }
 import ./motion { Choice, Effect, Title }
 import ./motions
 import ./overview
 import ./people { invited }
-import ./plans { publish_plan }
-import ./proposing { propose }
-import ./retiring { retire_lab }
+import ./plans
+import ./proposing
+import ./retiring
 import ./scenes { manager_of_eight_labs }
 import ./schedule { month }
-import ./setup { set_discussion_days }
 import ./versions
 import ./voting { LabVote }
 import ./wording { Content }

@@ -1,30 +1,15 @@
 import tasks
 import test_tabs { css }
-import server/scenarios { TestClient, consistently, day, minute, move_clock, wait }
+import server/scenarios { consistently, day, minute, move_clock, wait }
 import ./account { signed_in }
-import ./labs { named_person_in }
-import ./motions { wait_until }
-import ./proposing { propose }
-import ./scenes { four_hours, play_on_store_before_discussion, play_with_discussion }
-import ./setup { set_discussion_days }
-import ./versions { describe, revise_to, six_hours, wording_of }
-import ./voting { vote }
-
-pub const exemption = "At most four hours a day. Phantom scans are exempt."
-
-// Offers an amendment to motion 1's current version, and returns its id.
-pub fn amend_to(
-  person: TestClient,
-  text: motion.Wording,
-  title: motion.Title = "Booking cap",
-) -> Int {
-  base = signed_in("admin").send(Server.motions.one(1)).version
-  person.send(Server.amendments.offer(1, base, Content { title, wording: text }))
+import ./helpers {
+  amend_to, answer_as, describe_credit, exemption, four_hours, named_person_in, propose, revise_to,
+  set_discussion_days, six_hours, vote, wait_until, wording_of,
 }
-
-pub fn answer_as(name: Str, id: Int, decision: Decision) {
-  signed_in(name).send(Server.amendments.answer(1, id, decision))
-}
+import ./motions
+import ./proposing
+import ./scenes { play_on_store_before_discussion, play_with_discussion }
+import ./versions
 
 fn standings() -> Text {
   signed_in("admin").send(Server.amendments.list(1)).map(row => Text(row.standing.name)).join(" ")
@@ -49,8 +34,8 @@ test "amendments are accepted, declined, overtaken or not taken up, and then vot
     answer_as("hale", 1, :accept)
     second = gray.send(Server.versions.one(1, 2))
     expect second.content.wording == exemption
-    expect describe(second.row.written) == "fox for Fox on 2027-03-02"
-    expect second.row.accepted.map(describe) == "hale for Hale on 2027-03-03"
+    expect describe_credit(second.row.written) == "fox for Fox on 2027-03-02"
+    expect second.row.accepted.map(describe_credit) == "hale for Hale on 2027-03-03"
     expect answer_as("hale", 1, :decline) fails e and e.message == not_answered(:answered)
     for decision in Decision.all {
       expect answer_as("hale", 2, decision) fails e and e.message == not_answered(:out_of_date)

@@ -1,33 +1,9 @@
-import test_tabs { BrowserTab, css }
+import test_tabs { css }
 import server/scenarios { day, wait }
 import ./account { signed_in }
-import ./labs { add_lab, person_in }
+import ./helpers { add_lab, person_in, publish_plan, rows_of }
 import ./main { play }
-import ./plans { publish_plan }
 import ./scenes { manager_of_eight_labs, manager_with_plan }
-
-// Reads a group's table off the screen. Each row has the lab, a mark for each month, and its turns.
-// A month is # if the lab is seated, a dot if it isn't, and a dash if it isn't in the group.
-pub fn rows_of(tab: BrowserTab, group: Str) -> List<Text> {
-  names = tab.texts(css(".{group}-users tbody tr > :first-child"))
-  turns = tab.texts(css(".{group}-users tbody tr > :last-child"))
-  List.filled_by(names.size, row => {
-    marks = List.filled_by(12, month => {
-      cell = ".{group}-users tbody tr:nth-child({row + 1}) > :nth-child({month + 2})"
-      mark_for(tab.attribute(css("{cell} .mark"), "aria-label") else "")
-    })
-
-    "{names[row]} {marks.join("")} {turns[row]}"
-  })
-}
-
-fn mark_for(label: Str) -> Text {
-  match label {
-    "Seated" => "#"
-    "Not seated" => "."
-    else => "-"
-  }
-}
 
 test "the calendar shows a year of seats, and how each group shares them"
     with scenarios, test_tabs {

@@ -1,9 +1,8 @@
 import test_tabs { css }
 import server/scenarios { becomes_true, day, wait }
 import ./account { signed_in }
-import ./labs { named_person_in, person_in }
+import ./helpers { named_person_in, person_in, propose }
 import ./motions
-import ./proposing { propose }
 import ./scenes { play_with_motion }
 
 test "a lab with no seat and the manager discuss a motion" with scenarios, test_tabs {

@@ -1,26 +1,9 @@
 import test_tabs { css }
-import server/scenarios { TestClient, anonymous }
+import server/scenarios { anonymous }
 import ./account { joined, signed_in }
+import ./helpers { add_lab, named_person_in, person_in }
 import ./main { play }
-import ./people { invited }
 import ./scenes { manager_with_plan }
-
-// Returns the new lab's id.
-pub fn add_lab(manager: TestClient, name: Str, research: Str = "") -> Text {
-  manager.send(Server.labs.add(LabDetails { name, research }))
-}
-
-// Invites someone to the lab with this name. They're named after it, so Ames has "ames".
-pub fn person_in(lab_name: Str) -> TestClient { named_person_in(lab_name.lower_ascii(), lab_name) }
-
-pub fn named_person_in(name: Str, lab_name: Str) -> TestClient {
-  invited(name, lab_id: lab_id_of(lab_name)).0
-}
-
-pub fn lab_id_of(name: Str) -> Text {
-  all_labs = signed_in("admin").send(Server.labs.list())
-  copy (all_labs.first_where(lab => lab.details.name == name) else panic("no such lab")).id
-}
 
 test "a manager adds labs one after another, and renames one" with scenarios, test_tabs {
   play(() => {

@@ -1,11 +1,12 @@
-import test_tabs { BrowserTab, css, role }
-import server/scenarios { becomes_true, checkpoint, day, wait }
+import test_tabs { css, role }
+import server/scenarios { becomes_true, day, wait }
 import ./account { signed_in }
-import ./labs { person_in }
-import ./proposing { propose }
+import ./helpers {
+  first_motion, first_vote, person_in, propose, set_discussion_days, set_time_zone, times_on, vote,
+  wait_until,
+}
 import ./scenes { play_with_discussion, play_with_motion }
-import ./setup { set_discussion_days, set_time_zone }
-import ./voting { first_motion, first_vote, vote }
+import ./voting
 
 // It's April 1. Motion 1 has lapsed with one yes. Bell opened motion 2 on March 29.
 fn play_in_april(scene: fn()) {
@@ -57,14 +58,6 @@ test "a lapsed motion says why, and any lab may propose it again" with scenarios
 }
 
 // ## Discussion
-
-// Takes a time in 2027, in UTC, such as "03-08 23:59".
-pub fn wait_until(day_and_time: Str) {
-  then = time.parse("2027-{day_and_time.replace(" ", "T")}:00Z") else panic("that's not a time")
-  wait(Duration.from_ms(then.ms() - checkpoint().at))
-}
-
-pub fn times_on(tab: BrowserTab) -> Text { tab.texts(css(".timetable dd")).join(", ") }
 
 test "nobody votes in a discussion, and a page that's left open offers the vote when it ends"
     with scenarios, test_tabs {

@@ -1,27 +1,16 @@
 import calls { Edit }
 import test_tabs
-import server/scenarios {
-  Checkpoint, Reply, checkpoint, day, kill, last_as_reply, minute, set_peer, start, wait,
-}
+import server/scenarios { Checkpoint, checkpoint, day, kill, minute, set_peer, start, wait }
 import ./account { joined, signed_in }
-import ./amendments { amend_to, answer_as, exemption }
-import ./labs { lab_id_of, named_person_in, person_in }
+import ./helpers {
+  amend_to, answer_as, exemption, four_hours, lab_id_of, last_mail_to, mail_to, named_person_in,
+  person_in, propose, revise_to, six_hours, vote, wait_until, who_was_mailed,
+}
 import ./main { play }
-import ./motions { wait_until }
 import ./people { id_of, invited }
-import ./proposing { propose }
-import ./scenes {
-  four_hours, manager_with_plan, play_on_store_before_discussion, play_with_discussion,
-}
+import ./proposing
+import ./scenes { manager_with_plan, play_on_store_before_discussion, play_with_discussion }
 import ./setup { Settings }
-import ./versions { revise_to, six_hours }
-import ./voting { vote }
-
-// The first line of each mail that they've been sent.
-pub fn mail_to(name: Str, since: Checkpoint) -> List<Text> {
-  calls = since.outgoing_calls("MAIL {name}@example.com")
-  List.filled_by(calls.size, at => Text(last_as_reply(calls[..at + 1]).body.lines()[0]))
-}
 
 const vote_request = "Your lab has a vote on this, until the end of 2027-03-15."
 
@@ -108,17 +97,6 @@ test "someone who hasn't accepted their invitation is mailed nothing about motio
 }
 
 // ## After a discussion
-
-// The whole of the last mail that they've been sent.
-pub fn last_mail_to(name: Str, since: Checkpoint) -> Reply {
-  last_as_reply(since.outgoing_calls("MAIL {name}@example.com"))
-}
-
-// Names each lab's one person once for each mail that they've been sent.
-pub fn who_was_mailed(since: Checkpoint) -> Text {
-  names: List<Text> = ["ames", "bell", "cruz", "diaz", "eng", "fox", "gray", "hale"]
-  names.flat_map(name => mail_to(name, since).map(_ => copy name)).join(" ")
-}
 
 test "the first mail says when voting starts, and the seated labs are asked to vote only then"
     with scenarios {

@@ -3,16 +3,13 @@ import server/scenarios {
   anonymous, becomes_true, checkpoint, day, hour, kill, minute, start, wait,
 }
 import ./account { joined, mailed_code, signed_in }
-import ./labs { add_lab, lab_id_of, person_in }
+import ./helpers { add_lab, lab_id_of, person_in, propose, publish_plan, vote, wait_until }
 import ./main { play }
 import ./motion { Choice }
-import ./motions { wait_until }
 import ./people { id_of }
-import ./plans { publish_plan }
-import ./proposing { propose }
+import ./proposing
 import ./reset
 import ./scenes { manager_with_plan, play_with_motion }
-import ./voting { vote }
 
 test "the drawing and the list show each month's seats" with scenarios, test_tabs {
   play(() => {

@@ -4,14 +4,13 @@ import test_tabs { css }
 import server/scenarios { TestClient, anonymous, becomes_true, checkpoint }
 import ./account { joined, mailed_code, signed_in }
 import ./comments
-import ./labs { add_lab, lab_id_of, named_person_in }
+import ./helpers { add_lab, lab_id_of, named_person_in, propose, vote }
+import ./labs
 import ./main { play }
 import ./motions
-import ./proposing { propose }
 import ./reset
 import ./roles { Role }
 import ./scenes { play_with_motion }
-import ./voting { vote }
 
 // Returns someone whom the admin has invited, and their account's id.
 pub fn invited(name: Str, role: Role = :member, lab_id: Text? = none) -> (TestClient, Text) {

@@ -1,36 +1,13 @@
 import tasks
 import test_tabs { css }
-import server/scenarios { TestClient, day, wait }
+import server/scenarios { day, wait }
 import ./account { signed_in }
-import ./calendar { rows_of }
-import ./labs
+import ./calendar
+import ./helpers { publish_plan, rows_of }
 import ./main { play }
 import ./people { invited }
 import ./scenes { manager_of_eight_labs, manager_with_plan }
 import ./schedule { month }
-
-// Publishes a plan, given the names of the labs in each group.
-pub fn publish_plan(
-  manager: TestClient,
-  heavy: Str,
-  heavy_seats: Int,
-  light: Str,
-  light_seats: Int,
-) {
-  shown = manager.send(Server.plans.planning())
-  placements = manager.send(Server.labs.list()).filter_map(lab => {
-    is_among =
-      (heavy.words().list().has(lab.details.name), light.words().list().has(lab.details.name))
-    if lab.retired_on is not none and is_among == (false, false) { return none }
-    Placement {
-      lab_id: lab.id,
-      usage: if is_among.0 { :heavy } else if is_among.1 { :light } else { :neither },
-    }
-  })
-
-  change = Edit.of(shown.allocation, Allocation { heavy_seats, light_seats, labs: placements })
-  _ = manager.send(Server.plans.publish(Seen.of(shown.starts), change))
-}
 
 test "a plan that can't work is refused, with the reason" with scenarios {
   play(() => {

@@ -1,4 +1,4 @@
-import calls { Edit, ExportCall }
+import calls { Edit }
 import tasks
 import test_tabs { BrowserTab, css }
 import server/scenarios {
@@ -6,32 +6,21 @@ import server/scenarios {
 }
 import ./account { signed_in }
 import ./facility { DiscussionDays, VotingDays }
-import ./labs { add_lab, lab_id_of, named_person_in, person_in }
+import ./helpers {
+  add_lab, first_motion, lab_id_of, named_person_in, opening_by, person_in, propose, publish_plan,
+  retire_lab, set_discussion_days, set_time_zone, times_on, vote, voting_call, wait_until,
+}
 import ./main { play }
 import ./motion { Outcome }
-import ./motions { times_on, wait_until }
+import ./motions
 import ./overview
 import ./people { id_of }
-import ./plans { Allocation, publish_plan }
-import ./retiring { retire_lab }
+import ./plans { Allocation }
 import ./scenes {
   manager_of_eight_labs, manager_with_plan, play_on_store_before_discussion,
   play_on_store_with_unsigned_withdrawal, play_with_motion,
 }
-import ./setup { Settings, set_discussion_days, set_time_zone }
-import ./voting { first_motion, vote, voting_call }
-
-// Returns the new motion's number.
-pub fn propose(person: TestClient, title: Title, wording: Wording = "As the title says.") -> Int {
-  :opened(number) = person.send(opening_by(person, title, wording)) else panic("it was sent back")
-  number
-}
-
-// The call that opens a motion on the terms that the person is shown now.
-fn opening_by(person: TestClient, title: Title, wording: Wording) -> ExportCall<Receipt> {
-  shown = person.send(Server.proposing.prospect())
-  Server.proposing.open(Seen.of(shown.parties), shown.dates, title, wording)
-}
+import ./setup { Settings }
 
 fn seats_of(reader: TestClient, number: Int) -> Text {
   reader.send(Server.motions.one(number)).seats.map(seat => seat.lab).join(" ")

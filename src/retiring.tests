@@ -5,36 +5,25 @@ import server/scenarios {
   TestClient, anonymous, becomes_true, checkpoint, kill, minute, move_clock, start, wait,
 }
 import ./account { joined, mailed_code, signed_in }
-import ./amendments { amend_to, answer_as, exemption }
+import ./amendments
 import ./calendar
 import ./comments
-import ./labs { LabDetails, add_lab, lab_id_of, person_in }
+import ./helpers {
+  add_lab, amend_to, answer_as, exemption, first_motion, four_hours, lab_id_of, mail_to, person_in,
+  propose, publish_plan, retire_lab, retiring_of, revise_to, set_time_zone, six_hours, vote,
+  wait_until, who_was_mailed,
+}
+import ./labs { LabDetails }
 import ./main { play }
-import ./motions { wait_until }
-import ./notices { mail_to, who_was_mailed }
+import ./motions
 import ./people { id_of, invited }
-import ./plans { publish_plan }
-import ./proposing { propose }
+import ./plans
+import ./proposing
 import ./reset
 import ./scenes {
-  four_hours, manager_of_eight_labs, manager_with_plan, play_on_store_before_discussion,
-  play_with_discussion,
+  manager_of_eight_labs, manager_with_plan, play_on_store_before_discussion, play_with_discussion,
 }
 import ./schedule { month }
-import ./setup { set_time_zone }
-import ./versions { revise_to, six_hours }
-import ./voting { first_motion, vote }
-
-pub fn retire_lab(manager: TestClient, name: Str) {
-  receipt = manager.send(retiring_of(name))
-  expect receipt is :retired
-}
-
-// The call that a manager would send, having read the confirmation now.
-fn retiring_of(name: Str) -> ExportCall<Receipt> {
-  shown = signed_in("admin").send(Server.retiring.prospect(lab_id_of(name)))
-  Server.retiring.retire(Seen.of(shown))
-}
 
 // Gives a group's seats from March to June as the calendar has them, with each month's labs by
 // name.

@@ -1,11 +1,8 @@
 // The starting points that tests share. Every scene begins on March 1, 2027, just after 09:00 UTC.
 import server/scenarios { TestClient, day, wait }
 import ./account { signed_in }
-import ./labs { add_lab, person_in }
+import ./helpers { add_lab, four_hours, person_in, propose, publish_plan, set_discussion_days }
 import ./main { play, play_on }
-import ./plans { publish_plan }
-import ./proposing { propose }
-import ./setup { set_discussion_days }
 
 // ## A new facility
 
@@ -34,8 +31,6 @@ pub fn play_with_motion(scene: fn()) {
     scene()
   })
 }
-
-pub const four_hours = "At most four hours a day."
 
 // There are seven days of discussion, and Hale opens motion 1. Its wording locks as March 8 begins,
 // and Ames, Bell, Diaz and Eng vote on it from March 9 through March 22. Each lab has one person.

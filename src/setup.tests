@@ -1,25 +1,13 @@
 import test_tabs { css }
 import time
-import server/scenarios { TestClient, checkpoint, day, hour, minute, wait }
+import server/scenarios { checkpoint, day, hour, minute, wait }
 import ./account { signed_in }
-import ./amendments { amend_to, exemption }
-import ./labs { person_in }
+import ./helpers {
+  amend_to, exemption, mail_to, person_in, propose, set_time_zone, vote, wait_until,
+}
 import ./main { play }
-import ./motions { wait_until }
-import ./notices { mail_to }
-import ./proposing { propose }
+import ./motions
 import ./scenes { manager_with_plan, play_with_discussion, play_with_motion }
-import ./voting { vote }
-
-pub fn set_time_zone(manager: TestClient, time_zone: Str) {
-  saved = manager.send(Server.setup.settings())
-  _ = manager.send(Server.setup.save(Edit.of(saved, Settings { ..saved, time_zone })))
-}
-
-pub fn set_discussion_days(manager: TestClient, discussion_days: DiscussionDays) {
-  saved = manager.send(Server.setup.settings())
-  _ = manager.send(Server.setup.save(Edit.of(saved, Settings { ..saved, discussion_days })))
-}
 
 test "a manager changes the settings, and mistakes are explained" with scenarios, test_tabs {
   play(() => {

@@ -8,14 +8,12 @@ import server/scenarios { TestClient, day, hour, wait }
 import ./account { joined, signed_in }
 import ./amendments
 import ./comments
-import ./labs { add_lab, named_person_in }
+import ./helpers { add_lab, named_person_in, propose, publish_plan, set_discussion_days, vote }
 import ./main { play }
 import ./motion { Choice }
 import ./people { id_of }
-import ./plans { publish_plan }
-import ./proposing { propose }
-import ./setup { Settings, set_discussion_days }
-import ./voting { vote }
+import ./proposing
+import ./setup { Settings }
 import ./wording { Content }
 
 // Each lab, its research and one of its people.

@@ -1,30 +1,15 @@
 import test_tabs { css, role }
-import server/scenarios {
-  TestClient, checkpoint, consistently, day, kill, minute, move_clock, start, wait,
-}
+import server/scenarios { checkpoint, consistently, day, kill, minute, move_clock, start, wait }
 import ./account { signed_in }
 import ./comments
-import ./labs { named_person_in }
-import ./motions { wait_until }
-import ./notices { last_mail_to }
+import ./helpers {
+  describe_credit, four_hours, last_mail_to, named_person_in, revise_to, set_discussion_days,
+  six_hours, vote, wait_until, wording_of,
+}
+import ./motions
 import ./proposing
-import ./scenes { four_hours, play_on_store_before_discussion, play_with_discussion }
-import ./setup { set_discussion_days }
-import ./voting { vote }
-
-pub const six_hours = "At most six hours a day."
-
-// Revises motion 1's current version.
-pub fn revise_to(person: TestClient, text: motion.Wording, title: motion.Title = "Booking cap") {
-  base = signed_in("admin").send(Server.motions.one(1)).version
-  person.send(Server.versions.revise(1, base, Content { title, wording: text }))
-}
-
-pub fn wording_of(version: Int) -> Text {
-  signed_in("gray").send(Server.versions.one(1, version)).content.wording
-}
-
-pub fn describe(by: Credit) -> Text { "{by.person} for {by.lab} on {by.day}" }
+import ./scenes { play_on_store_before_discussion, play_with_discussion }
+import ./voting
 
 fn refused(why: wording.Refusal) -> Text { "Your revision wasn't saved. {why.message}" }
 
@@ -55,7 +40,7 @@ test "its own lab revises a motion until the lock, and every version is kept" wi
     start([])
     expect [1, 2, 3].map(wording_of) == [four_hours, six_hours, six_hours]
     expect wording_of(each(0, 4)) fails e and e.kind is :not_found
-    expect hale.send(Server.versions.list(1)).map(row => describe(row.written)) == [
+    expect hale.send(Server.versions.list(1)).map(row => describe_credit(row.written)) == [
       "hale for Hale on 2027-03-01",
       "hal for Hale on 2027-03-03",
       "hale for Hale on 2027-03-07",

@@ -1,39 +1,17 @@
-import calls { Edit, ExportCall }
+import calls { Edit }
 import tasks
 import test_tabs { BrowserTab, css, role }
-import server/scenarios { TestClient, becomes_true, consistently, day, hour, minute, wait }
+import server/scenarios { becomes_true, consistently, day, hour, minute, wait }
 import ./account { signed_in }
-import ./labs { lab_id_of, named_person_in, person_in }
+import ./helpers {
+  first_motion, first_vote, lab_id_of, named_person_in, person_in, propose, publish_plan,
+  set_time_zone, vote, voting_call,
+}
 import ./main { play }
-import ./motions { Summary, Tally }
+import ./motions { Tally }
 import ./people { id_of }
-import ./plans { publish_plan }
-import ./proposing { propose }
+import ./proposing
 import ./scenes { manager_with_plan, play_with_motion }
-import ./setup { set_time_zone }
-
-// The call that votes on what the person is shown now.
-pub fn voting_call(person: TestClient, number: Int, choice: Choice) -> ExportCall<Receipt> {
-  match person.send(Server.voting.offer(number)) {
-    :may_vote(seen, options) => {
-      option = options.first_where(it => it.choice == choice) else panic("that wasn't offered")
-      Server.voting.cast(number, Seen.of(seen), choice, option.effect)
-    }
-    :no_vote(reason) => panic("no vote was offered: {reason}")
-  }
-}
-
-pub fn vote(person: TestClient, number: Int, choice: Choice) {
-  expect person.send(voting_call(person, number, choice)) is :saved
-}
-
-// The call that casts a lab's first vote on motion 1, whatever the page would offer.
-pub fn first_vote(lab: Str, choice: Choice, told: Effect = :can_be_changed) -> ExportCall<Receipt> {
-  seen = Seen.of(LabVote { lab_id: lab_id_of(lab), lab, choice: none })
-  Server.voting.cast(1, seen, choice, told)
-}
-
-pub fn first_motion() -> Summary { signed_in("admin").send(Server.motions.one(1)).summary }
 
 test "a motion stays with March's labs in April, even under a new plan" with scenarios {
   play(() => {
