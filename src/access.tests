@@ -1,4 +1,4 @@
-import calls { Edit, Seen }
+import calls { Seen }
 import server/access_test { Customer }
 import server/scenarios { TestClient, anonymous }
 import server/two_worlds
@@ -6,7 +6,9 @@ import ./account { joined, signed_in }
 import ./amendments
 import ./calendar
 import ./comments
-import ./helpers { lab_id_of, person_in, propose, set_discussion_days, set_time_zone, vote }
+import ./helpers {
+  lab_id_of, moving_of, person_in, propose, set_discussion_days, set_time_zone, vote,
+}
 import ./main { play }
 import ./overview
 import ./people { invited }
@@ -91,7 +93,8 @@ fn play_with_plan(scene: fn()) {
 // prints a line to add here, and a release waits for that.
 fn set_up_users(name: Str) -> Customer {
   (signed_out, newcomer, admin) = (joined("old-{name}"), joined("new-{name}"), signed_in("admin"))
-  lab_id = lab_id_of(if name == access_test.names[0] { "Ames" } else { "Bell" })
+  lab = if name == access_test.names[0] { "Ames" } else { "Bell" }
+  lab_id = lab_id_of(lab)
   (user, _) = invited(name, lab_id: lab_id)
   number = propose(user, "{name}'s motion")
   for text in ["{name}'s slip", "{name}'s comment"] { user.send(Server.comments.add(number, text)) }
@@ -110,12 +113,12 @@ fn set_up_users(name: Str) -> Customer {
   _ = user.send(Server.calendar.year(month("2027-06")))
   _ = user.send(Server.overview.board(month("2027-06")))
   expect signed_out.post("/_calls/sign_out", "").status() == 204
-  (clerk, clerk_id) = invited("clerk-{name}", :manager)
+  (clerk, _) = invited("clerk-{name}", :manager)
   (leaver, leaver_id) = invited("left-{name}", :manager, lab_id)
   admin.send(Server.people.set_disabled(leaver_id, true))
 
   // What only works once comes last, since the others try it first with the access they have then.
-  _ = admin.send(Server.people.set_lab(clerk_id, Edit.of(none, some(lab_id))))
+  _ = admin.send(moving_of("clerk-{name}", to: lab))
   user.send(Server.amendments.answer(discussed, offered, :decline))
   user.send(Server.versions.revise(discussed, 1, Content { title: "Redraft", wording: "{name}'s" }))
   user.send(Server.comments.delete(number, user.send(Server.comments.on_motion(number))[0].id))

@@ -7,7 +7,7 @@ import server/scenarios { TestClient, day, kill, start, wait }
 import ./account { signed_in }
 import ./amendments
 import ./calendar
-import ./helpers { lab_id_of, propose, publish_plan, retire_lab, set_discussion_days }
+import ./helpers { lab_id_of, move_person, propose, publish_plan, retire_lab, set_discussion_days }
 import ./labs
 import ./main { play }
 import ./model { Line, Lines, Model }
@@ -146,7 +146,7 @@ fn World.retire(edit self) {
     if person.lab != lab { continue }
     expect person.client.send(Server.account.me()).lab is none
     person.lab = lab_names.first_where(it => not @model.retired.has(it)) else panic("five are left")
-    _ = @manager.send(Server.people.set_lab(person.id, Edit.of(none, some(lab_id_of(person.lab)))))
+    move_person(person.name, to: person.lab)
   }
 }
 
@@ -233,8 +233,7 @@ fn World.vote(edit self, who: Int) {
 fn World.move_to_a_lab(edit self, who: Int) {
   lab = lab_names[@rng.below(labs_in_use + @model.retired.size)]
   edit person = @people[who]
-  moving = Edit.of(some(lab_id_of(person.lab)), some(lab_id_of(lab)))
-  is_moved = is_accepted(() => _ = @manager.send(Server.people.set_lab(person.id, moving)))
+  is_moved = is_accepted(() => move_person(person.name, from: person.lab, to: lab))
   expect is_moved == not @model.retired.has(lab)
   if is_moved { person.lab = lab }
 }

@@ -11,7 +11,7 @@ import ./facility { DiscussionDays }
 import ./labs { LabDetails }
 import ./motion { Choice, Effect, Title, Wording }
 import ./motions { Summary }
-import ./people { invited }
+import ./people { id_of, invited }
 import ./plans { Allocation, Placement }
 import ./proposing
 import ./retiring
@@ -31,14 +31,24 @@ pub fn wait_until(day_and_time: Str) {
 
 // ## Settings
 
-pub fn set_time_zone(manager: TestClient, time_zone: Str) {
-  saved = manager.send(Server.setup.settings())
-  _ = manager.send(Server.setup.save(Edit.of(saved, Settings { ..saved, time_zone })))
+pub fn change_settings(manager: TestClient, change: fn(edit Settings)) {
+  _ = manager.send(change_of_settings(manager, settings => change(edit settings)))
 }
 
-pub fn set_discussion_days(manager: TestClient, discussion_days: DiscussionDays) {
+// The call that makes that change to the settings as they are now.
+pub fn change_of_settings(manager: TestClient, change: fn(edit Settings)) -> ExportCall<Settings> {
   saved = manager.send(Server.setup.settings())
-  _ = manager.send(Server.setup.save(Edit.of(saved, Settings { ..saved, discussion_days })))
+  var changed = copy saved
+  change(edit changed)
+  Server.setup.save(Edit.of(saved, changed))
+}
+
+pub fn set_time_zone(manager: TestClient, time_zone: Str) {
+  change_settings(manager, settings => { settings.time_zone = time_zone })
+}
+
+pub fn set_discussion_days(manager: TestClient, days: DiscussionDays) {
+  change_settings(manager, settings => { settings.discussion_days = days })
 }
 
 // ## Labs and their people
@@ -58,6 +68,17 @@ pub fn person_in(lab_name: Str) -> TestClient { named_person_in(lab_name.lower_a
 
 pub fn named_person_in(name: Str, lab_name: Str) -> TestClient {
   invited(name, lab_id: lab_id_of(lab_name)).0
+}
+
+// Has the admin move someone between labs, which go by their names. Leave one out for no lab.
+pub fn move_person(name: Str, from: Str? = none, to: Str? = none) {
+  _ = signed_in("admin").send(moving_of(name, from, to))
+}
+
+// The call that does that. It's refused if they aren't in `from`.
+pub fn moving_of(name: Str, from: Str? = none, to: Str? = none) -> ExportCall<Text?> {
+  change = Edit.of(from.map(lab_id_of), to.map(lab_id_of))
+  Server.people.set_lab(id_of(signed_in("admin"), name), change)
 }
 
 pub fn retire_lab(manager: TestClient, name: Str) {

@@ -1,16 +1,15 @@
-import calls { Edit }
 import test_tabs
 import server/scenarios { Checkpoint, checkpoint, day, kill, minute, set_peer, start, wait }
 import ./account { joined, signed_in }
 import ./helpers {
-  amend_to, answer_as, exemption, four_hours, lab_id_of, last_mail_to, mail_to, named_person_in,
-  person_in, propose, revise_to, six_hours, vote, wait_until, who_was_mailed,
+  amend_to, answer_as, change_settings, exemption, four_hours, lab_id_of, last_mail_to, mail_to,
+  move_person, moving_of, named_person_in, person_in, propose, revise_to, six_hours, vote,
+  wait_until, who_was_mailed,
 }
 import ./main { play }
-import ./people { id_of, invited }
+import ./people { invited }
 import ./proposing
 import ./scenes { manager_with_plan, play_on_store_before_discussion, play_with_discussion }
-import ./setup { Settings }
 
 const vote_request = "Your lab has a vote on this, until the end of 2027-03-15."
 
@@ -66,7 +65,7 @@ test "someone who is disabled can't be put back in a lab, and is mailed nothing"
     (manager, ames) = (manager_with_plan(), some(lab_id_of("Ames")))
     (_, ann_id) = invited("ann", lab_id: ames)
     manager.send(Server.people.set_disabled(ann_id, true))
-    placing = Server.people.set_lab(ann_id, Edit.of(none, ames))
+    placing = moving_of("ann", to: "Ames")
     refusal = manager.post_call(placing)
 
     since = checkpoint()
@@ -147,10 +146,11 @@ test "the start is mailed to the motion's own seats, even after an outage, unles
 test "a reminder goes only if it falls later than the start of voting" with scenarios {
   (voting_days, mails) = each((1, 1), (2, 1), (3, 2))
   play(() => {
-    manager = manager_with_plan()
-    saved = manager.send(Server.setup.settings())
-    settings = Settings { ..saved, discussion_days: 7, voting_days }
-    _ = manager.send(Server.setup.save(Edit.of(saved, settings)))
+    change_settings(manager_with_plan(), settings => {
+      settings.discussion_days = 7
+      settings.voting_days = voting_days
+    })
+
     _ = propose(person_in("Ames"), "Quiet hours")
 
     since = checkpoint()
@@ -193,7 +193,7 @@ test "an amendment's mail that's held up goes only if it still waits for the rea
     with scenarios {
   meanwhile = each(Meanwhile.all)
   play_with_discussion(() => {
-    (admin, hale) = (signed_in("admin"), signed_in("hale"))
+    hale = signed_in("hale")
     wait(minute)
     since = checkpoint()
     set_peer("smtp", :down)
@@ -204,10 +204,7 @@ test "an amendment's mail that's held up goes only if it still waits for the rea
       :declined => answer_as("hale", id, :decline)
       :revised => revise_to(hale, six_hours)
       :withdrawn => hale.send(Server.proposing.withdraw(1))
-      :reader_moved => {
-        moving = Edit.of(some(lab_id_of("Hale")), some(lab_id_of("Bell")))
-        _ = admin.send(Server.people.set_lab(id_of(admin, "hale"), moving))
-      }
+      :reader_moved => move_person("hale", from: "Hale", to: "Bell")
     }
 
     set_peer("smtp", :ok)

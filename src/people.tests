@@ -4,7 +4,7 @@ import test_tabs { css }
 import server/scenarios { TestClient, anonymous, becomes_true, checkpoint }
 import ./account { joined, mailed_code, signed_in }
 import ./comments
-import ./helpers { add_lab, lab_id_of, named_person_in, propose, vote }
+import ./helpers { add_lab, lab_id_of, move_person, moving_of, named_person_in, propose, vote }
 import ./labs
 import ./main { play }
 import ./motions
@@ -90,14 +90,13 @@ test "a newcomer waits until the manager puts them in a lab" with scenarios, tes
 test "nobody puts themselves in a lab, and someone who is taken out sees nothing" with scenarios {
   play(() => {
     admin = signed_in("admin")
-    (ames, zhou) = (add_lab(admin, "Ames"), add_lab(admin, "Zhou"))
-    (ann, ann_id) = invited("ann", lab_id: ames)
+    for lab in ["Ames", "Zhou"] { _ = add_lab(admin, lab) }
+    ann = named_person_in("ann", "Ames")
     expect ann.send(Server.labs.list()).map(lab => (lab.people, lab.is_mine))
       == [("ann", true), ("", false)]
-    expect ann.send(Server.people.set_lab(ann_id, Edit.of(some(ames), some(zhou)))) fails e
-      and e.kind is :forbidden
+    expect ann.send(moving_of("ann", from: "Ames", to: "Zhou")) fails e and e.kind is :forbidden
 
-    _ = admin.send(Server.people.set_lab(ann_id, Edit.of(some(ames), none)))
+    move_person("ann", from: "Ames")
     expect ann.send(Server.labs.list()) fails e and e.kind is :forbidden
   })
 }
@@ -134,10 +133,7 @@ test "a member can't put her vote and her comment under a colleague's name"
   is_in_a_lab = each(true, false)
   play_with_ann((ann, ann_id) => {
     _ = named_person_in("Bob", "Ames")
-    if not is_in_a_lab {
-      leaving = Edit.of(some(lab_id_of("Ames")), none)
-      _ = signed_in("admin").send(Server.people.set_lab(ann_id, leaving))
-    }
+    if not is_in_a_lab { move_person("ann", from: "Ames") }
 
     tab = ann.open_tab("/account")
     expect tab.texts(css("main strong")) == ["Ann"]

@@ -7,20 +7,20 @@ import server/scenarios {
 import ./account { signed_in }
 import ./facility { DiscussionDays, VotingDays }
 import ./helpers {
-  add_lab, first_motion, lab_id_of, named_person_in, opening_by, person_in, propose, publish_plan,
-  retire_lab, set_discussion_days, set_time_zone, times_on, vote, voting_call, wait_until,
+  add_lab, change_of_settings, change_settings, first_motion, move_person, named_person_in,
+  opening_by, person_in, propose, publish_plan, retire_lab, set_discussion_days, set_time_zone,
+  times_on, vote, voting_call, wait_until,
 }
 import ./main { play }
 import ./motion { Outcome }
 import ./motions
 import ./overview
-import ./people { id_of }
 import ./plans { Allocation }
 import ./scenes {
   manager_of_eight_labs, manager_with_plan, play_on_store_before_discussion,
   play_on_store_with_unsigned_withdrawal, play_with_motion,
 }
-import ./setup { Settings }
+import ./setup
 
 fn seats_of(reader: TestClient, number: Int) -> Text {
   reader.send(Server.motions.one(number)).seats.map(seat => seat.lab).join(" ")
@@ -203,10 +203,9 @@ test "a withdrawal is shown under the name of whoever made it, even once they've
     (admin, fox) = (signed_in("admin"), person_in("Fox"))
     set_time_zone(admin, "America/Chicago")
     wait(day + hour * 18)
-    (admin_id, hale_id) = (id_of(admin, "admin"), some(lab_id_of("Hale")))
-    _ = admin.send(Server.people.set_lab(admin_id, Edit.of(none, hale_id)))
+    move_person("admin", to: "Hale")
     admin.send(Server.proposing.withdraw(1))
-    _ = admin.send(Server.people.set_lab(admin_id, Edit.of(hale_id, none)))
+    move_person("admin", from: "Hale")
 
     tab = fox.open_tab("/motions/1")
     expect tab.texts(css(".verdict")) == ["Admin withdrew it for Hale on March 2, 2027."]
@@ -323,13 +322,6 @@ fn open_too_late(tab: BrowserTab, meanwhile: fn()) {
   wait(minute)
 }
 
-fn change_settings(manager: TestClient, change: fn(edit Settings)) {
-  saved = manager.send(Server.setup.settings())
-  var changed = copy saved
-  change(edit changed)
-  _ = manager.send(Server.setup.save(Edit.of(saved, changed)))
-}
-
 fn says_terms_changed(tab: BrowserTab) -> Bool { tab.screen().contains("The terms have changed") }
 
 test "a motion is sent back if a period changes while it's on its way" with scenarios, test_tabs {
@@ -416,8 +408,7 @@ test "a motion is sent back just when its lock, start or deadline would move" wi
 test "if the period is changed as a motion opens, it has the dates that were shown or isn't saved"
     with scenarios {
   play_with_one_seat((manager, ames) => {
-    saved = manager.send(Server.setup.settings())
-    changing = Server.setup.save(Edit.of(saved, Settings { ..saved, voting_days: 2 }))
+    changing = change_of_settings(manager, settings => { settings.voting_days = 2 })
     rivals = [manager.new_call(changing), ames.new_call(opening_by(ames, "First", "Motion."))]
     simulate(only: [], () => {
       replies = tasks.map_index(2, at => rivals[at].send())

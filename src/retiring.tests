@@ -1,4 +1,4 @@
-import calls { Edit, ExportCall }
+import calls { Edit }
 import tasks
 import test_tabs { BrowserTab, css }
 import server/scenarios {
@@ -9,14 +9,14 @@ import ./amendments
 import ./calendar
 import ./comments
 import ./helpers {
-  add_lab, amend_to, answer_as, exemption, first_motion, four_hours, lab_id_of, mail_to, person_in,
-  propose, publish_plan, retire_lab, retiring_of, revise_to, set_time_zone, six_hours, vote,
-  wait_until, who_was_mailed,
+  add_lab, amend_to, answer_as, exemption, first_motion, four_hours, lab_id_of, mail_to,
+  move_person, moving_of, person_in, propose, publish_plan, retire_lab, retiring_of, revise_to,
+  set_time_zone, six_hours, vote, wait_until, who_was_mailed,
 }
 import ./labs { LabDetails }
 import ./main { play }
 import ./motions
-import ./people { id_of, invited }
+import ./people { invited }
 import ./plans
 import ./proposing
 import ./reset
@@ -222,10 +222,6 @@ fn accounts_of(names: Str) -> List<Text> {
     .sorted()
 }
 
-fn placing(name: Str, lab: Str) -> ExportCall<Text?> {
-  Server.people.set_lab(id_of(signed_in("admin"), name), Edit.of(none, some(lab_id_of(lab))))
-}
-
 test "a retired lab's people are in no lab, and keep their accounts, roles and invitations"
     with scenarios {
   play_with_discussion(() => {
@@ -257,7 +253,7 @@ test "a retired lab's people are in no lab, and keep their accounts, roles and i
 
     anonymous().send(Server.reset.set_password(code, "a-password"))
     expect signed_in("ivy").send(Server.account.me()).lab is none
-    _ = admin.send(placing("fox", "Gray"))
+    move_person("fox", to: "Gray")
     expect admin.send(Server.motions.one(propose(fox, "New coil"))).summary.lab == "Gray"
   })
 }
@@ -275,7 +271,7 @@ test "a retired lab's motion keeps its name, and runs its course" with scenarios
     // It's the same once they've joined another lab.
     hale = signed_in("hale")
     for has_moved in [false, true] {
-      if has_moved { _ = signed_in("admin").send(placing("hale", "Gray")) }
+      if has_moved { move_person("hale", to: "Gray") }
       expect revise_to(hale, six_hours) fails e and e.kind is :forbidden
       expect hale.send(Server.proposing.withdraw(1)) fails e and e.kind is :forbidden
       expect answer_as("hale", id, :accept) fails e and e.kind is :forbidden
@@ -316,7 +312,7 @@ test "only a manager retires a lab, and nothing puts it back" with scenarios {
     wait(minute)
 
     (since, refusal) = (checkpoint(), "Fox has been retired, so nobody can join it.")
-    expect admin.send(placing("fox", "Fox")) fails e and e.message == refusal
+    expect move_person("fox", to: "Fox") fails e and e.message == refusal
     expect admin.send(Server.people.invite("ivy", "ivy@example.com", fox_id, :member)) fails e
       and e.message == refusal
     wait(minute)
@@ -380,7 +376,7 @@ test "if someone is put in a lab as it's retired, just one of those is saved" wi
     _ = joined("ned")
     rivals = [
       signed_in("admin").new_call(retiring_of("Fox")),
-      invited("mo", :manager).0.new_call(placing("ned", "Fox")),
+      invited("mo", :manager).0.new_call(moving_of("ned", to: "Fox")),
     ]
 
     simulate(only: [], () => {

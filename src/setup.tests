@@ -3,7 +3,8 @@ import time
 import server/scenarios { checkpoint, day, hour, minute, wait }
 import ./account { signed_in }
 import ./helpers {
-  amend_to, exemption, mail_to, person_in, propose, set_time_zone, vote, wait_until,
+  amend_to, change_of_settings, change_settings, exemption, mail_to, person_in, propose,
+  set_time_zone, vote, wait_until,
 }
 import ./main { play }
 import ./motions
@@ -45,9 +46,7 @@ test "a manager changes the settings, and mistakes are explained" with scenarios
 test "a direct call can't set a discussion period of 31 or -1" with scenarios {
   play(() => {
     admin = signed_in("admin")
-    saved = admin.send(Server.setup.settings())
-    call =
-      admin.new_call(Server.setup.save(Edit.of(saved, Settings { ..saved, discussion_days: 7 })))
+    call = admin.new_call(change_of_settings(admin, settings => { settings.discussion_days = 7 }))
     for (days, status) in [(31, 400), (-1, 400), (30, 200)] {
       body = call.body.replace(`"discussion_days":7`, `"discussion_days":` + "{days}")
       expect admin.post(call.path, body).status() == status
@@ -74,8 +73,7 @@ test "voting closes at the facility's midnight, and a new period is only for new
     set_time_zone(manager, "America/Chicago")
     ames = person_in("Ames")
     _ = propose(ames, "Two weeks")
-    saved = manager.send(Server.setup.settings())
-    _ = manager.send(Server.setup.save(Edit.of(saved, Settings { ..saved, voting_days: 3 })))
+    change_settings(manager, settings => { settings.voting_days = 3 })
     _ = propose(ames, "Three days")
     expect ames.send(Server.motions.list()).map(it => "{it.deadline.day}")
       == ["2027-03-04", "2027-03-15"]

@@ -8,12 +8,13 @@ import server/scenarios { TestClient, day, hour, wait }
 import ./account { joined, signed_in }
 import ./amendments
 import ./comments
-import ./helpers { add_lab, named_person_in, propose, publish_plan, set_discussion_days, vote }
+import ./helpers {
+  add_lab, change_settings, named_person_in, propose, publish_plan, set_discussion_days, vote,
+}
 import ./main { play }
 import ./motion { Choice }
 import ./people { id_of }
 import ./proposing
-import ./setup { Settings }
 import ./wording { Content }
 
 // Each lab, its research and one of its people.
@@ -45,9 +46,11 @@ fn votes_on(number: Int, votes: [(Str, Choice)]) {
 }
 
 fn set_up_facility(manager: TestClient) {
-  saved = manager.send(Server.setup.settings())
-  settings = Settings { ..saved, name: "Lakeside 3T Imaging Center", time_zone: "America/Chicago" }
-  _ = manager.send(Server.setup.save(Edit.of(saved, settings)))
+  change_settings(manager, settings => {
+    settings.name = "Lakeside 3T Imaging Center"
+    settings.time_zone = "America/Chicago"
+  })
+
   for (lab, research, person) in roster {
     _ = add_lab(manager, lab, research)
     _ = named_person_in(person, lab)

@@ -1,15 +1,13 @@
-import calls { Edit }
 import tasks
 import test_tabs { BrowserTab, css, role }
 import server/scenarios { becomes_true, consistently, day, hour, minute, wait }
 import ./account { signed_in }
 import ./helpers {
-  first_motion, first_vote, lab_id_of, named_person_in, person_in, propose, publish_plan,
-  set_time_zone, vote, voting_call,
+  first_motion, first_vote, lab_id_of, move_person, named_person_in, person_in, propose,
+  publish_plan, set_time_zone, vote, voting_call,
 }
 import ./main { play }
 import ./motions { Tally }
-import ./people { id_of }
 import ./proposing
 import ./scenes { manager_with_plan, play_with_motion }
 
@@ -52,8 +50,7 @@ test "nobody votes for a lab that they aren't in, or for two labs" with scenario
     expect ames.send(first_vote("Bell", :yes)) fails e and e.code == "changed_elsewhere"
 
     vote(ames, 1, :yes)
-    moving = Edit.of(some(lab_id_of("Ames")), some(lab_id_of("Bell")))
-    _ = admin.send(Server.people.set_lab(id_of(admin, "ames"), moving))
+    move_person("ames", from: "Ames", to: "Bell")
     expect ames.send(first_vote("Bell", :yes)) fails e and e.message.contains("for another lab")
     expect first_motion().tally == Tally { yes: 1, no: 0, abstain: 0, silent: 3, needed: 3 }
   })
@@ -61,11 +58,10 @@ test "nobody votes for a lab that they aren't in, or for two labs" with scenario
 
 test "nor for a second lab once a colleague has replaced their vote for the first" with scenarios {
   play_with_motion(() => {
-    (admin, ames) = (signed_in("admin"), person_in("Ames"))
+    ames = person_in("Ames")
     vote(ames, 1, :no)
     vote(named_person_in("amy", "Ames"), 1, :yes)
-    moving = Edit.of(some(lab_id_of("Ames")), some(lab_id_of("Bell")))
-    _ = admin.send(Server.people.set_lab(id_of(admin, "ames"), moving))
+    move_person("ames", from: "Ames", to: "Bell")
     expect ames.send(first_vote("Bell", :no)) fails e and e.message.contains("for another lab")
   })
 }
