@@ -21,12 +21,20 @@ import ./voting
 import ./voting { LabVote }
 import ./wording { Content }
 
-// ## Time
+// ## Time and the network
 
 // Takes a time in 2027, in UTC, such as "03-08 23:59".
 pub fn wait_until(day_and_time: Str) {
   then = time.parse("2027-{day_and_time.replace(" ", "T")}:00Z") else panic("that's not a time")
   wait(Duration.from_ms(then.ms() - checkpoint().at))
+}
+
+// Presses a button. What happens `meanwhile` reaches the server first, unheard by the page.
+pub fn click_too_late(tab: BrowserTab, button: Str, meanwhile: fn()) {
+  tab.set_network(:late_request(1500ms))
+  tab.click(button)
+  meanwhile()
+  wait(3s)
 }
 
 // ## Settings
@@ -159,6 +167,11 @@ pub fn opening_by(
 }
 
 pub fn first_motion() -> Summary { signed_in("admin").send(Server.motions.one(1)).summary }
+
+// Names the labs that have the motion's seats.
+pub fn seats_on_motion(reader: TestClient, number: Int) -> Text {
+  reader.send(Server.motions.one(number)).seats.map(seat => seat.lab).join(" ")
+}
 
 pub fn times_on(tab: BrowserTab) -> Text { tab.texts(css(".timetable dd")).join(", ") }
 

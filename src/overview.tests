@@ -1,14 +1,11 @@
 import test_tabs { BrowserTab, css }
-import server/scenarios {
-  anonymous, becomes_true, checkpoint, day, hour, kill, minute, start, wait,
-}
-import ./account { joined, mailed_code, signed_in }
+import server/scenarios { becomes_true, day, hour, kill, minute, start, wait }
+import ./account { joined, signed_in }
 import ./helpers { add_lab, lab_id_of, person_in, propose, publish_plan, vote, wait_until }
 import ./main { play }
 import ./motion { Choice }
-import ./people { id_of }
+import ./people { accept_invitation, id_of, send_invitation }
 import ./proposing
-import ./reset
 import ./scenes { manager_with_plan, play_with_motion }
 
 test "the drawing and the list show each month's seats" with scenarios, test_tabs {
@@ -80,13 +77,6 @@ test "a manager is led through setting up" with scenarios, test_tabs {
   })
 }
 
-// Returns the code in their mail.
-fn invite_to(lab: Str, name: Str) -> Text {
-  since = checkpoint()
-  signed_in("admin").send(Server.people.invite(name, "{name}@example.com", lab_id_of(lab), :member))
-  mailed_code(name, since)
-}
-
 fn tasks_on(tab: BrowserTab) -> List<Text> { tab.texts(css(".tasks span")) }
 
 test "a manager is told of a lab whose people haven't accepted, until one does"
@@ -94,18 +84,21 @@ test "a manager is told of a lab whose people haven't accepted, until one does"
   play(() => {
     _ = add_lab(manager_with_plan(), "Ito")
     for lab in "Bell Cruz Diaz Eng Fox Gray Hale".words() { _ = person_in(lab) }
-    first_code = invite_to("Ames", "ann")
-    _ = (invite_to("Bell", "bo"), invite_to("Ito", "ivy"))
+    first_code = send_invitation("ann", lab_id: lab_id_of("Ames"))
+    _ = (
+      send_invitation("bo", lab_id: lab_id_of("Bell")),
+      send_invitation("ivy", lab_id: lab_id_of("Ito")),
+    )
     warning = "Nobody can vote for this lab until someone in it accepts their invitation: Ames. A link lasts a week, and inviting them again sends a new one."
     tab = signed_in("admin").open_tab("/")
     expect tasks_on(tab) == [warning]
     tab.close()
 
     wait(day * 8)
-    expect anonymous().send(Server.reset.set_password(first_code, "a-password")) fails _
+    expect accept_invitation(first_code) fails _
     later = signed_in("admin").open_tab("/")
     expect tasks_on(later) == [warning] and tasks_on(signed_in("bell").open_tab("/")).is_empty()
-    anonymous().send(Server.reset.set_password(invite_to("Ames", "ann"), "a-password"))
+    accept_invitation(send_invitation("ann", lab_id: lab_id_of("Ames")))
     expect becomes_true(10s, () => tasks_on(later).is_empty())
   })
 }
@@ -126,11 +119,8 @@ test "each lab in the rotation that nobody can sign in for is named or counted, 
     for (lab, accounts) in [("Ames", in_ames), ("Cruz", in_cruz), ("Ito", in_ito)] {
       for at, account in accounts {
         name = "{lab.lower_ascii()}{at}"
-        code = invite_to(lab, name)
-        if account is :accepted | :disabled {
-          anonymous().send(Server.reset.set_password(code, "a-password"))
-        }
-
+        code = send_invitation(name, lab_id: lab_id_of(lab))
+        if account is :accepted | :disabled { accept_invitation(code) }
         if account is :disabled {
           manager.send(Server.people.set_disabled(id_of(manager, name), true))
         }

@@ -12,13 +12,22 @@ import ./reset
 import ./roles { Role }
 import ./scenes { play_with_motion }
 
-// Returns someone whom the admin has invited, and their account's id.
+// Returns someone who has accepted an invitation, and their account's id.
 pub fn invited(name: Str, role: Role = :member, lab_id: Text? = none) -> (TestClient, Text) {
-  (admin, since) = (signed_in("admin"), checkpoint())
+  accept_invitation(send_invitation(name, role, lab_id))
   login = name.lower_ascii()
-  admin.send(Server.people.invite(name, "{login}@example.com", lab_id, role))
-  anonymous().send(Server.reset.set_password(mailed_code(name, since), "a-password"))
-  (signed_in(login), id_of(admin, login))
+  (signed_in(login), id_of(signed_in("admin"), login))
+}
+
+// Has the admin invite someone, and returns the code in their mail.
+pub fn send_invitation(name: Str, role: Role = :member, lab_id: Text? = none) -> Text {
+  (admin, since) = (signed_in("admin"), checkpoint())
+  admin.send(Server.people.invite(name, "{name.lower_ascii()}@example.com", lab_id, role))
+  mailed_code(name, since)
+}
+
+pub fn accept_invitation(code: Str) {
+  anonymous().send(Server.reset.set_password(code, "a-password"))
 }
 
 pub fn id_of(staff: TestClient, name: Str) -> Text {
@@ -36,7 +45,7 @@ test "an admin invites someone as a manager, demotes them, and disables them"
     office.type("Their email", "ann@example.com")
     office.type("Their role", "manager")
     office.click("Send invitation")
-    anonymous().send(Server.reset.set_password(mailed_code("ann", since), "a-password"))
+    accept_invitation(mailed_code("ann", since))
 
     ann = signed_in("ann")
     expect ann.send(Server.people.list()).size == 2

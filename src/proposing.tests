@@ -7,9 +7,9 @@ import server/scenarios {
 import ./account { signed_in }
 import ./facility { DiscussionDays, VotingDays }
 import ./helpers {
-  add_lab, change_of_settings, change_settings, first_motion, move_person, named_person_in,
-  opening_by, person_in, propose, publish_plan, retire_lab, set_discussion_days, set_time_zone,
-  times_on, vote, voting_call, wait_until,
+  add_lab, change_of_settings, change_settings, click_too_late, first_motion, move_person,
+  named_person_in, opening_by, person_in, propose, publish_plan, retire_lab, seats_on_motion,
+  set_discussion_days, set_time_zone, times_on, vote, voting_call, wait_until,
 }
 import ./main { play }
 import ./motion { Outcome }
@@ -22,10 +22,6 @@ import ./scenes {
 }
 import ./setup
 
-fn seats_of(reader: TestClient, number: Int) -> Text {
-  reader.send(Server.motions.one(number)).seats.map(seat => seat.lab).join(" ")
-}
-
 test "a lab with no seat can propose, and the first motion settles the month's seats"
     with scenarios {
   play(() => {
@@ -35,7 +31,7 @@ test "a lab with no seat can propose, and the first motion settles the month's s
     publish_plan(manager, "Hale", 1, "", 0)
     second = propose(hale, "Longer slots")
     expect (first, second) == (1, 2)
-    expect seats_of(hale, each(first, second)) == "Ames Bell Diaz Eng"
+    expect seats_on_motion(hale, each(first, second)) == "Ames Bell Diaz Eng"
   })
 }
 
@@ -54,8 +50,8 @@ test "a motion gets the seats of the day it opens, in the facility's time zone" 
       and e.message.starts_with("The seats have changed")
     in_april = propose(hale, "Just after")
 
-    expect seats_of(hale, in_march) == "Ames Bell Diaz Eng"
-    expect seats_of(hale, in_april) == "Cruz Ames Fox Gray"
+    expect seats_on_motion(hale, in_march) == "Ames Bell Diaz Eng"
+    expect seats_on_motion(hale, in_april) == "Cruz Ames Fox Gray"
     expect hale.send(Server.motions.list()).map(it => "{it.opened_on} to {it.deadline.day}")
       == ["2027-04-01 to 2027-04-15", "2027-03-31 to 2027-04-14"]
   })
@@ -246,7 +242,7 @@ test "a motion from before the discussion period keeps its seats, votes and dead
     bell = signed_in("bell")
     summary = bell.send(Server.motions.one(1)).summary
     expect bell.send(Server.setup.settings()).discussion_days == 0 and summary.timetable is none
-    expect seats_of(bell, 1) == "Ames Bell Diaz Eng"
+    expect seats_on_motion(bell, 1) == "Ames Bell Diaz Eng"
     expect (summary.outcome, summary.tally.yes) == (Outcome.open, 1)
     expect "{summary.deadline.day}" == "2027-03-15" and summary.deadline.time is none
     for name in ["bell", "diaz"] { vote(signed_in(name), 1, :yes) }
@@ -314,14 +310,6 @@ fn play_with_draft(scene: fn(TestClient, BrowserTab)) {
 
 const first_times = "at the end of Mar 7, as Mar 9 begins, at the end of Mar 22"
 
-// Presses the form's button. What happens `meanwhile` reaches the server first.
-fn open_too_late(tab: BrowserTab, meanwhile: fn()) {
-  tab.set_network(:late_request(1500ms))
-  tab.click("Open for discussion")
-  meanwhile()
-  wait(minute)
-}
-
 fn says_terms_changed(tab: BrowserTab) -> Bool { tab.screen().contains("The terms have changed") }
 
 test "a motion is sent back if a period changes while it's on its way" with scenarios, test_tabs {
@@ -329,11 +317,12 @@ test "a motion is sent back if a period changes while it's on its way" with scen
     each((0, 14, "Open for voting", "15"), (7, 2, "Open for discussion", "10"))
   play_with_draft((manager, tab) => {
     since = checkpoint()
-    open_too_late(tab, () => change_settings(manager, settings => {
+    click_too_late(tab, "Open for discussion", () => change_settings(manager, settings => {
       settings.discussion_days = discussion_days
       settings.voting_days = voting_days
     }))
 
+    wait(minute)  // Any mail would have gone by then.
     expect manager.send(Server.motions.list()).is_empty()
     expect since.outgoing_calls("MAIL").is_empty() and says_terms_changed(tab)
     expect (tab.value("Title"), tab.value("Wording")) == ("Quiet hours", "No scans after ten.")
@@ -362,7 +351,10 @@ test "a motion is sent back if the period changed while its writer was offline"
 test "a motion is saved if the facility is only renamed while it's on its way"
     with scenarios, test_tabs {
   play_with_draft((manager, tab) => {
-    open_too_late(tab, () => change_settings(manager, settings => { settings.name = "Lakeside" }))
+    click_too_late(tab, "Open for discussion", () => change_settings(manager, settings => {
+      settings.name = "Lakeside"
+    }))
+
     expect tab.address() == "/motions/1" and times_on(tab) == first_times
   })
 }
@@ -439,7 +431,7 @@ test "a motion that was sent back stays unsaved, if a copy arrives when its date
 // Typing is quoted, and not put back, if the page has changed since it was typed.
 test "the text of a motion that was sent back isn't lost in a reload" with scenarios, test_tabs {
   play_with_draft((manager, tab) => {
-    open_too_late(tab, () => set_discussion_days(manager, 0))
+    click_too_late(tab, "Open for discussion", () => set_discussion_days(manager, 0))
     tab.reload()
     expect tab.screen().contains("You had typed: “Quiet hours No scans after ten.”")
   })

@@ -2,24 +2,23 @@ import calls { Edit }
 import tasks
 import test_tabs { BrowserTab, css }
 import server/scenarios {
-  TestClient, anonymous, becomes_true, checkpoint, kill, minute, move_clock, start, wait,
+  TestClient, becomes_true, checkpoint, kill, minute, move_clock, start, wait,
 }
-import ./account { joined, mailed_code, signed_in }
+import ./account { joined, signed_in }
 import ./amendments
 import ./calendar
 import ./comments
 import ./helpers {
   add_lab, amend_to, answer_as, exemption, first_motion, four_hours, lab_id_of, mail_to,
   move_person, moving_of, person_in, propose, publish_plan, retire_lab, retiring_of, revise_to,
-  set_time_zone, six_hours, vote, wait_until, who_was_mailed,
+  seats_on_motion, set_time_zone, six_hours, vote, wait_until, who_was_mailed,
 }
 import ./labs { LabDetails }
 import ./main { play }
 import ./motions
-import ./people { invited }
+import ./people { accept_invitation, invited, send_invitation }
 import ./plans
 import ./proposing
-import ./reset
 import ./scenes {
   manager_of_eight_labs, manager_with_plan, play_on_store_before_discussion, play_with_discussion,
 }
@@ -27,7 +26,7 @@ import ./schedule { month }
 
 // Gives a group's seats from March to June as the calendar has them, with each month's labs by
 // name.
-fn seats_of(group: Str) -> Text {
+fn seats_by_month(group: Str) -> Text {
   year = signed_in("admin").send(Server.calendar.year(month("2027-03"))) else return ""
   rows = year.groups.filter(it => it.group.name == group).flat_map(it => it.labs)
   List
@@ -47,10 +46,6 @@ fn row_of(name: Str) -> labs.LabRow {
   copy rows.first_where(it => it.details.name == name) else panic("no such lab")
 }
 
-fn seats_on(number: Int) -> Text {
-  signed_in("admin").send(Server.motions.one(number)).seats.map(seat => seat.lab).join(" ")
-}
-
 fn cancel_change(manager: TestClient) {
   manager.send(
     Server.plans.cancel_change(Seen.of(manager.send(Server.plans.planning()).allocation))
@@ -65,7 +60,7 @@ fn has_change_waiting() -> Bool {
 
 test "the labs behind a retired one move up, and that lasts through a restart" with scenarios {
   play_with_discussion(() => {
-    expect (seats_of("heavy"), seats_of("light")) == (usual_heavy, usual_light)
+    expect (seats_by_month("heavy"), seats_by_month("light")) == (usual_heavy, usual_light)
     wait_until("03-10 12:00")
     retire_lab(signed_in("admin"), "Fox")
     for is_restarted in [false, true] {
@@ -74,13 +69,14 @@ test "the labs behind a retired one move up, and that lasts through a restart" w
         start([])
       }
 
-      expect (seats_of("heavy"), seats_of("light")) == (usual_heavy, light_without_fox)
+      expect (seats_by_month("heavy"), seats_by_month("light")) == (usual_heavy, light_without_fox)
       expect row_of("Fox").retired_on.map(day => "{day}") == "2027-03-10"
       expect row_of("Fox").next_turn is none
     }
 
     wait_until("04-01 00:00")
-    expect seats_on(propose(signed_in("ames"), "Quiet hours")) == "Cruz Ames Gray Hale"
+    ames = signed_in("ames")
+    expect seats_on_motion(ames, propose(ames, "Quiet hours")) == "Cruz Ames Gray Hale"
   })
 }
 
@@ -91,10 +87,11 @@ test "a waiting change goes ahead without a retired lab, and canceling it doesn'
     _ = add_lab(manager, "Ito")
     publish_plan(manager, "Ames Bell Cruz", 2, "Diaz Eng Fox Gray Hale Ito", 2)
     retire_lab(manager, "Fox")
-    expect seats_of("light") == "Diaz Eng, Gray Hale, Diaz Eng, Gray Ito" and has_change_waiting()
+    expect seats_by_month("light") == "Diaz Eng, Gray Hale, Diaz Eng, Gray Ito"
+      and has_change_waiting()
 
     cancel_change(manager)
-    expect seats_of("light") == light_without_fox and not has_change_waiting()
+    expect seats_by_month("light") == light_without_fox and not has_change_waiting()
     expect row_of("Ito").next_turn is none and row_of("Fox").next_turn is none
   })
 }
@@ -106,7 +103,7 @@ test "canceling a change that left a lab out doesn't seat it, if it has since be
     publish_plan(manager, "Ames Bell Cruz", 2, "Diaz Eng Gray Hale", 1)
     retire_lab(manager, "Fox")
     cancel_change(manager)
-    expect seats_of("light") == light_without_fox
+    expect seats_by_month("light") == light_without_fox
   })
 }
 
@@ -115,7 +112,7 @@ test "a retirement isn't a change to the plan that can be canceled" with scenari
     retire_lab(signed_in("admin"), "Fox")
     expect not has_change_waiting()
     expect cancel_change(signed_in("admin")) fails e and e.message.starts_with("There's no change")
-    expect seats_of("light") == light_without_fox
+    expect seats_by_month("light") == light_without_fox
   })
 }
 
@@ -125,7 +122,7 @@ test "a group may be left with a lab for each seat, and a lab in no group change
     manager = signed_in("admin")
     retire_lab(manager, "Cruz")
     heavy = "Ames Bell, Ames Bell, Ames Bell, Ames Bell"
-    expect (seats_of("heavy"), seats_of("light")) == (heavy, usual_light)
+    expect (seats_by_month("heavy"), seats_by_month("light")) == (heavy, usual_light)
 
     year = manager.send(Server.calendar.year(none))
     _ = add_lab(manager, "Ito")
@@ -142,8 +139,9 @@ test "a seated lab that's retired keeps this month's seat, and no later one" wit
     expect manager.send(Server.retiring.prospect(lab_id_of("Diaz"))).keeps_seat_in
       == month("2027-03")
     retire_lab(manager, "Diaz")
-    expect seats_of("light") == "Diaz Eng, Fox Gray, Eng Hale, Fox Gray"
-    expect seats_on(propose(signed_in("ames"), "Quiet hours")) == "Ames Bell Diaz Eng"
+    expect seats_by_month("light") == "Diaz Eng, Fox Gray, Eng Hale, Fox Gray"
+    ames = signed_in("ames")
+    expect seats_on_motion(ames, propose(ames, "Quiet hours")) == "Ames Bell Diaz Eng"
   })
 }
 
@@ -152,7 +150,7 @@ test "while the facility is being set up, a retired lab loses its seat at once" 
     manager = manager_with_plan()
     expect manager.send(Server.retiring.prospect(lab_id_of("Diaz"))).keeps_seat_in is none
     retire_lab(manager, "Diaz")
-    expect seats_of("light") == "Eng Fox, Gray Hale, Eng Fox, Gray Hale"
+    expect seats_by_month("light") == "Eng Fox, Gray Hale, Eng Fox, Gray Hale"
   })
 }
 
@@ -162,7 +160,7 @@ test "a lab that's retired before there's a plan is left out of the first" with 
     retire_lab(manager, "Fox")
     expect manager.send(Server.calendar.year(none)) is none
     publish_plan(manager, "Ames Bell Cruz", 2, "Diaz Eng Fox Gray Hale", 2)
-    expect seats_of("light") == light_without_fox
+    expect seats_by_month("light") == light_without_fox
   })
 }
 
@@ -187,7 +185,7 @@ test "a lab isn't retired until the plan can do without it" with scenarios {
     publish_plan(manager, "Ames", 1, "Diaz Eng Hale", 1)
     expect manager.send(retiring) is :retired
     expect cancel_change(manager) fails e and e.message.contains(reason)
-    expect seats_of("light") == "Diaz Eng, Hale, Diaz, Eng" and has_change_waiting()
+    expect seats_by_month("light") == "Diaz Eng, Hale, Diaz, Eng" and has_change_waiting()
   })
 }
 
@@ -227,9 +225,7 @@ test "a retired lab's people are in no lab, and keep their accounts, roles and i
   play_with_discussion(() => {
     (admin, fox, fox_id) = (signed_in("admin"), signed_in("fox"), lab_id_of("Fox"))
     (mo, _) = invited("mo", :manager, fox_id)
-    before_invitation = checkpoint()
-    admin.send(Server.people.invite("ivy", "ivy@example.com", fox_id, :member))
-    code = mailed_code("ivy", before_invitation)
+    code = send_invitation("ivy", lab_id: fox_id)
     wait(minute)
 
     since = checkpoint()
@@ -251,7 +247,7 @@ test "a retired lab's people are in no lab, and keep their accounts, roles and i
       and mail_to("mo", since).is_empty()
     expect since.outgoing_calls("MAIL").size == 6
 
-    anonymous().send(Server.reset.set_password(code, "a-password"))
+    accept_invitation(code)
     expect signed_in("ivy").send(Server.account.me()).lab is none
     move_person("fox", to: "Gray")
     expect admin.send(Server.motions.one(propose(fox, "New coil"))).summary.lab == "Gray"
@@ -284,7 +280,7 @@ test "a retired lab's motion keeps its name, and runs its course" with scenarios
     wait_until("03-09 12:00")
     for name in ["ames", "bell", "diaz"] { vote(signed_in(name), 1, :yes) }
     expect first_motion().outcome is :passed
-    expect seats_of("light") == "Diaz Eng, Fox Gray, Diaz Eng, Fox Gray"
+    expect seats_by_month("light") == "Diaz Eng, Fox Gray, Diaz Eng, Fox Gray"
   })
 }
 
@@ -294,7 +290,8 @@ test "a retired lab's vote still counts" with scenarios {
     vote(signed_in("diaz"), 1, :yes)
     retire_lab(signed_in("admin"), "Diaz")
     for name in ["ames", "bell"] { vote(signed_in(name), 1, :yes) }
-    expect first_motion().outcome is :passed and seats_on(1) == "Ames Bell Diaz Eng"
+    expect first_motion().outcome is :passed
+      and seats_on_motion(signed_in("admin"), 1) == "Ames Bell Diaz Eng"
   })
 }
 
@@ -323,7 +320,7 @@ test "only a manager retires a lab, and nothing puts it back" with scenarios {
     _ = admin.send(Server.labs.update(fox_id, Edit.of(row_of("Fox").details, details)))
     expect row_of("Foxe").details == details and row_of("Foxe").retired_on is not none
     publish_plan(admin, "Ames Bell Cruz", 2, "Diaz Eng Foxe Gray Hale", 2)
-    expect seats_of("light") == light_without_fox
+    expect seats_by_month("light") == light_without_fox
   })
 }
 
@@ -333,7 +330,7 @@ test "a retirement has the facility's day, and keeps it" with scenarios {
     wait_until("04-01 03:00")
     (admin, retiring) = (signed_in("admin"), retiring_of("Fox"))
     expect admin.send(retiring) is :retired
-    expect seats_of("light") == light_without_fox
+    expect seats_by_month("light") == light_without_fox
 
     wait_until("04-02 12:00")
     set_time_zone(signed_in("admin"), "UTC")
@@ -354,7 +351,7 @@ test "a lab isn't retired if its people or its seat have changed since the confi
     }
 
     expect signed_in("admin").send(retiring) fails e and e.message.contains("wasn't retired")
-    expect row_of("Fox").retired_on is none and seats_of("light") == usual_light
+    expect row_of("Fox").retired_on is none and seats_by_month("light") == usual_light
   })
 }
 
@@ -364,10 +361,10 @@ test "a retirement is saved whole or not at all, even if the server crashes or i
     (admin, retiring) = (signed_in("admin"), retiring_of("Fox"))
     _ = simulate(() => admin.post_call(retiring))
     fox = row_of("Fox")
-    expect (fox.people, seats_of("light"))
+    expect (fox.people, seats_by_month("light"))
       == if fox.retired_on is none { ("fox", usual_light) } else { ("", light_without_fox) }
     expect admin.send(retiring) is :retired
-    expect (row_of("Fox").people, seats_of("light")) == ("", light_without_fox)
+    expect (row_of("Fox").people, seats_by_month("light")) == ("", light_without_fox)
   })
 }
 
@@ -398,7 +395,7 @@ test "if two labs are retired at once and the plan can spare one, just one is" w
     simulate(only: [], () => {
       were_saved = tasks.map_index(2, at => rivals[at].send().status() == 200)
       expect were_saved[0] != were_saved[1]
-      expect seats_of("light")
+      expect seats_by_month("light")
         == if were_saved[0] { light_without_fox } else { "Diaz Eng, Fox Gray, Diaz Eng, Fox Gray" }
     })
   })
@@ -409,9 +406,9 @@ test "data from before labs could be retired opens with none retired, and the sa
   play_on_store_before_discussion(() => {
     admin = signed_in("admin")
     expect admin.send(Server.labs.list()).map(lab => lab.retired_on is none) == [true; 8]
-    expect (seats_of("heavy"), seats_of("light")) == (usual_heavy, usual_light)
+    expect (seats_by_month("heavy"), seats_by_month("light")) == (usual_heavy, usual_light)
     retire_lab(admin, "Fox")
-    expect seats_of("light") == light_without_fox
+    expect seats_by_month("light") == light_without_fox
   })
 }
 
@@ -422,8 +419,7 @@ fn retired_rows(tab: BrowserTab) -> List<Text> { tab.texts(css(".retired-labs tb
 test "a manager reads who is in a lab, backs out, and then retires it" with scenarios, test_tabs {
   play_with_discussion(() => {
     _ = invited("mo", :manager, lab_id_of("Fox"))
-    signed_in("admin")
-      .send(Server.people.invite("ivy", "ivy@example.com", lab_id_of("Fox"), :member))
+    _ = send_invitation("ivy", lab_id: lab_id_of("Fox"))
     wait_until("03-10 12:00")
     (tab, member) = (signed_in("admin").open_tab("/labs"), signed_in("fox").open_tab("/labs"))
     expect not member.screen().contains("Retire")
@@ -434,7 +430,7 @@ test "a manager reads who is in a lab, backs out, and then retires it" with scen
       "Its people will be in no lab: fox, ivy, mo. It will hold no seat from now on. This can't be undone."
     )
     tab.click("Cancel")
-    expect (row_of("Fox").people, seats_of("light")) == ("fox, ivy, mo", usual_light)
+    expect (row_of("Fox").people, seats_by_month("light")) == ("fox, ivy, mo", usual_light)
 
     tab.click("Retire Fox")
     tab.click("Retire it")
@@ -478,7 +474,7 @@ test "a retirement isn't said to have failed, whatever the network does" with sc
     tab.click("Retire it")
     expect becomes_true(30s, () => tab.is_visible("Fox has been retired."))
     wait(45s)
-    expect not tab.is_visible("Dismiss") and seats_of("light") == light_without_fox
+    expect not tab.is_visible("Dismiss") and seats_by_month("light") == light_without_fox
   })
 }
 
@@ -507,9 +503,9 @@ test "a plan form that was opened before a retirement can't give the lab a turn"
     expect becomes_true(10s, () => not tab.is_visible("Fox: Light"))
     expect tab.is_visible("3 labs, each seated 33% of the time")
     tab.click("Publish for April")
-    expect seats_of("light") == light_without_fox
+    expect seats_by_month("light") == light_without_fox
     tab.click("Publish for April")
-    expect seats_of("light") == "Diaz Eng, Gray, Diaz, Eng"
+    expect seats_by_month("light") == "Diaz Eng, Gray, Diaz, Eng"
   })
 }
 

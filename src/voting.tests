@@ -3,8 +3,8 @@ import test_tabs { BrowserTab, css, role }
 import server/scenarios { becomes_true, consistently, day, hour, minute, wait }
 import ./account { signed_in }
 import ./helpers {
-  first_motion, first_vote, lab_id_of, move_person, named_person_in, person_in, propose,
-  publish_plan, set_time_zone, vote, voting_call,
+  click_too_late, first_motion, first_vote, lab_id_of, move_person, named_person_in, person_in,
+  propose, publish_plan, set_time_zone, vote, voting_call,
 }
 import ./main { play }
 import ./motions { Tally }
@@ -283,14 +283,6 @@ test "whatever other labs do meanwhile, a vote does what its last warning said"
 
 // ## When the page is behind
 
-// Presses "Cast the vote". What happens `meanwhile` reaches the server first, unheard by the page.
-fn confirm_too_late(tab: BrowserTab, meanwhile: fn()) {
-  tab.set_network(:late_request(1500ms))
-  tab.click("Cast the vote")
-  meanwhile()
-  wait(3s)
-}
-
 fn says_not_cast(tab: BrowserTab) -> Bool { tab.screen().contains("Your vote wasn't cast") }
 
 test "a vote isn't cast if one that the page hasn't heard of has made it the decider"
@@ -299,7 +291,7 @@ test "a vote isn't cast if one that the page hasn't heard of has made it the dec
     (ames, diaz) = (person_in("Ames"), person_in("Diaz").open_tab("/motions/1"))
     diaz.click("Abstain")
     expect warning_in(diaz).starts_with("Anyone in your lab can change")
-    confirm_too_late(diaz, () => vote(ames, 1, :no))
+    click_too_late(diaz, "Cast the vote", () => vote(ames, 1, :no))
     expect first_motion().outcome is :open
     expect first_motion().tally == Tally { yes: 0, no: 1, abstain: 0, silent: 3, needed: 3 }
     expect diaz.has_text(css("dialog"), "Your vote wasn't cast, because another lab's vote changed")
@@ -317,7 +309,7 @@ test "a vote that's confirmed again is saved once, and isn't said to have failed
     (bell, diaz) = (person_in("Bell"), person_in("Diaz").open_tab("/motions/1"))
     diaz.click("Vote yes")
     expect warning_in(diaz).starts_with("Anyone in your lab can change")
-    confirm_too_late(diaz, () => vote(bell, 1, :yes))
+    click_too_late(diaz, "Cast the vote", () => vote(bell, 1, :yes))
     expect first_motion().tally.yes == 2
     expect says_not_cast(diaz) and warning_in(diaz).starts_with("This vote passes the motion")
 
@@ -332,7 +324,7 @@ test "a vote that's confirmed again is saved once, and isn't said to have failed
 // Each tab's request is held, so neither has heard of the other's vote when it confirms.
 fn confirm_together(first: BrowserTab, second: BrowserTab) {
   second.set_network(:late_request(1s))
-  confirm_too_late(first, () => second.click("Cast the vote"))
+  click_too_late(first, "Cast the vote", () => second.click("Cast the vote"))
 }
 
 test "of two votes that would each pass a motion, one does, and the other is asked again"
@@ -430,7 +422,7 @@ test "a voter is told that their vote wasn't cast if it's no longer allowed at a
     (hale, bell, diaz) =
       (signed_in("hale"), person_in("Bell"), signed_in("diaz").open_tab("/motions/1"))
     diaz.click("Vote yes")
-    confirm_too_late(diaz, () => if is_withdrawn {
+    click_too_late(diaz, "Cast the vote", () => if is_withdrawn {
       hale.send(Server.proposing.withdraw(1))
     } else {
       vote(bell, 1, :no)
