@@ -1,7 +1,7 @@
 import test_tabs { css }
-import server/scenarios { day, wait }
+import server/scenarios
 import ./account { signed_in }
-import ./helpers { add_lab, person_in, publish_plan, rows_of }
+import ./helpers { add_lab, person_in, publish_plan, rows_of, wait_until }
 import ./main { play }
 import ./scenes { manager_of_eight_labs, manager_with_plan }
 
@@ -33,7 +33,7 @@ test "a new plan leaves the months so far alone, and carries on each queue"
     with scenarios, test_tabs {
   play(() => {
     _ = manager_with_plan()
-    wait(day * 31)
+    wait_until("04-01 09:00")
     manager = signed_in("admin")
     publish_plan(manager, "Ames Bell Cruz Diaz", 3, "Eng Fox Gray Hale", 1)
     tab = manager.open_tab("/calendar")

@@ -23,7 +23,8 @@ import ./wording { Content }
 
 // ## Time and the network
 
-// Takes a time in 2027, in UTC, such as "03-08 23:59".
+// Takes a time in 2027, in UTC, such as "03-08 23:59". Use `wait` only where a length of time is
+// what matters.
 pub fn wait_until(day_and_time: Str) {
   then = time.parse("2027-{day_and_time.replace(" ", "T")}:00Z") else panic("that's not a time")
   wait(Duration.from_ms(then.ms() - checkpoint().at))

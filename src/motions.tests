@@ -1,5 +1,5 @@
 import test_tabs { css, role }
-import server/scenarios { becomes_true, day, wait }
+import server/scenarios { becomes_true }
 import ./account { signed_in }
 import ./helpers {
   first_motion, first_vote, person_in, propose, set_discussion_days, set_time_zone, times_on, vote,
@@ -13,9 +13,9 @@ fn play_in_april(scene: fn()) {
   play_with_motion(() => {
     vote(person_in("Ames"), 1, :yes)
     _ = person_in("Bell")
-    wait(day * 28)
+    wait_until("03-29 09:00")
     vote(signed_in("ames"), propose(signed_in("bell"), "Longer slots"), :abstain)
-    wait(day * 3)
+    wait_until("04-01 09:00")
     scene()
   })
 }

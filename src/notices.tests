@@ -41,9 +41,9 @@ test "only a seated lab that hasn't voted is reminded, and only of an open motio
     wait(minute)
 
     since = checkpoint()
-    wait(day * 12)
+    wait_until("03-13 09:00")
     expect mail_to("bell", since).is_empty()
-    wait(day * 4)
+    wait_until("03-17 09:00")
     expect mail_to("bell", since) == [vote_request]
     for name in ["ames", "amy", "hale"] { expect mail_to(name, since).is_empty() }
   })
@@ -89,7 +89,7 @@ test "someone who hasn't accepted their invitation is mailed nothing about motio
     since = checkpoint()
     _ = person_in("Bell")
     _ = propose(person_in("Hale"), "Quiet hours")
-    wait(day * 14)
+    wait_until("03-23 09:00")
     expect mail_to("typo", since).is_empty()
     expect mail_to("bell", since).count(line => line.starts_with("Your lab has a vote")) == 2
   })
@@ -136,7 +136,7 @@ test "the start is mailed to the motion's own seats, even after an outage, unles
 
     since = checkpoint()
     kill()
-    wait(day * 8)
+    wait_until("04-07 12:00")
     start([])
     wait(minute)
     expect who_was_mailed(since) == "ames bell diaz"
@@ -154,7 +154,7 @@ test "a reminder goes only if it falls later than the start of voting" with scen
     _ = propose(person_in("Ames"), "Quiet hours")
 
     since = checkpoint()
-    wait(day * 12)
+    wait_until("03-13 09:00")
     expect mail_to("ames", since).size == mails
   })
 }

@@ -1,5 +1,5 @@
 import test_tabs { BrowserTab, css }
-import server/scenarios { becomes_true, day, hour, kill, minute, start, wait }
+import server/scenarios { becomes_true, day, hour, kill, start, wait }
 import ./account { joined, signed_in }
 import ./helpers { add_lab, lab_id_of, person_in, propose, publish_plan, vote, wait_until }
 import ./main { play }
@@ -94,7 +94,7 @@ test "a manager is told of a lab whose people haven't accepted, until one does"
     expect tasks_on(tab) == [warning]
     tab.close()
 
-    wait(day * 8)
+    wait(day * 8)  // The invitation has now expired.
     expect accept_invitation(first_code) fails _
     later = signed_in("admin").open_tab("/")
     expect tasks_on(later) == [warning] and tasks_on(signed_in("bell").open_tab("/")).is_empty()
@@ -141,10 +141,10 @@ test "each lab in the rotation that nobody can sign in for is named or counted, 
 test "a screen that's left open moves on at midnight" with scenarios, test_tabs {
   play(() => {
     _ = manager_with_plan()
-    wait(day * 30 + hour * 14 + minute * 57)
+    wait_until("03-31 23:57")
     tab = signed_in("admin").open_tab("/")
     expect tab.is_visible("Seated in March 2027")
-    wait(minute * 4)
+    wait_until("04-01 00:01")
     expect tab.is_visible("Seated in April 2027")
   })
 }

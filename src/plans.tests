@@ -1,9 +1,9 @@
 import tasks
 import test_tabs { css }
-import server/scenarios { day, wait }
+import server/scenarios
 import ./account { signed_in }
 import ./calendar
-import ./helpers { publish_plan, rows_of }
+import ./helpers { publish_plan, rows_of, wait_until }
 import ./main { play }
 import ./people { invited }
 import ./scenes { manager_of_eight_labs, manager_with_plan }
@@ -27,7 +27,7 @@ test "a plan that can't work is refused, with the reason" with scenarios {
 test "after the first month a change waits, and can be canceled until it starts" with scenarios {
   play(() => {
     expect manager_with_plan().send(Server.plans.planning()).starts_at_once
-    wait(day * 31)
+    wait_until("04-01 09:00")
     manager = signed_in("admin")
     publish_plan(manager, "Ames", 1, "Diaz Eng", 1)
     waiting = manager.send(Server.plans.planning())
@@ -36,7 +36,7 @@ test "after the first month a change waits, and can be canceled until it starts"
     expect manager.send(Server.plans.planning()).allocation.heavy_seats == 2
 
     publish_plan(manager, "Ames", 1, "Diaz Eng", 1)
-    wait(day * 30)
+    wait_until("05-01 09:00")
     expect signed_in("admin").send(Server.plans.cancel_change(Seen.of(waiting.allocation))) fails e
       and e.message.contains("already started")
   })
@@ -45,7 +45,7 @@ test "after the first month a change waits, and can be canceled until it starts"
 test "a plan isn't published for a later month than the manager was shown" with scenarios {
   play(() => {
     shown = manager_with_plan().send(Server.plans.planning())
-    wait(day * 31)
+    wait_until("04-01 09:00")
     change = Edit.of(shown.allocation, Allocation { ..shown.allocation, light_seats: 1 })
     expect signed_in("admin").send(Server.plans.publish(Seen.of(shown.starts), change)) fails e
       and e.message.contains("a later month")
@@ -116,7 +116,7 @@ test "a manager tries out a plan, sees what's wrong with it, and publishes"
 test "a manager publishes a change for next month, and cancels it" with scenarios, test_tabs {
   play(() => {
     _ = manager_with_plan()
-    wait(day * 31)
+    wait_until("04-01 09:00")
     tab = signed_in("admin").open_tab("/plan")
     tab.click("Hale: No seat")
     tab.click("Undo my changes")

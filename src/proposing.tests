@@ -2,7 +2,7 @@ import calls { Edit }
 import tasks
 import test_tabs { BrowserTab, css }
 import server/scenarios {
-  TestClient, becomes_true, checkpoint, consistently, day, hour, kill, minute, start, wait,
+  TestClient, becomes_true, checkpoint, consistently, day, kill, minute, start, wait,
 }
 import ./account { signed_in }
 import ./facility { DiscussionDays, VotingDays }
@@ -40,11 +40,11 @@ test "a motion gets the seats of the day it opens, in the facility's time zone" 
   play(() => {
     set_time_zone(manager_with_plan(), "Asia/Tokyo")
     _ = person_in("Hale")
-    wait(day * 30 + hour * 5 + minute * 58)
+    wait_until("03-31 14:58")
     hale = signed_in("hale")
     seen_in_march = Seen.of(hale.send(Server.proposing.prospect()).parties)
     in_march = propose(hale, "Just before midnight")
-    wait(minute * 4)
+    wait_until("03-31 15:02")
     dates = hale.send(Server.proposing.prospect()).dates
     expect hale.send(Server.proposing.open(seen_in_march, dates, "Stale", "From March.")) fails e
       and e.message.starts_with("The seats have changed")
@@ -198,7 +198,7 @@ test "a withdrawal is shown under the name of whoever made it, even once they've
   play_with_motion(() => {
     (admin, fox) = (signed_in("admin"), person_in("Fox"))
     set_time_zone(admin, "America/Chicago")
-    wait(day + hour * 18)
+    wait_until("03-03 03:00")
     move_person("admin", to: "Hale")
     admin.send(Server.proposing.withdraw(1))
     move_person("admin", from: "Hale")
@@ -212,7 +212,7 @@ test "a withdrawal is shown under the name of whoever made it, even once they've
   })
 }
 
-test "a motion that was withdrawn before that was recorded names no person or day"
+test "a withdrawal that was saved with no signature names no person or day"
     with scenarios, test_tabs {
   play_on_store_with_unsigned_withdrawal(() => {
     hale = signed_in("hale")
@@ -227,7 +227,7 @@ test "a motion that was withdrawn before that was recorded names no person or da
   })
 }
 
-test "such a withdrawal counts from the start of the facility's day on which its motion opened"
+test "a withdrawal with no saved time counts from the start of its motion's opening day"
     with scenarios {
   play_on_store_with_unsigned_withdrawal(() => {
     expect first_motion().ended_at == time.parse("2027-03-01T00:00:00Z")

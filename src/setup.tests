@@ -1,6 +1,6 @@
 import test_tabs { css }
 import time
-import server/scenarios { checkpoint, day, hour, minute, wait }
+import server/scenarios { checkpoint, day, wait }
 import ./account { signed_in }
 import ./helpers {
   amend_to, change_of_settings, change_settings, exemption, mail_to, person_in, propose,
@@ -78,9 +78,9 @@ test "voting closes at the facility's midnight, and a new period is only for new
     expect ames.send(Server.motions.list()).map(it => "{it.deadline.day}")
       == ["2027-03-04", "2027-03-15"]
 
-    wait(day * 14 + hour * 19 + minute * 58)
+    wait_until("03-16 04:58")
     expect ames.send(Server.motions.one(1)).summary.outcome is :open
-    wait(minute * 3)
+    wait_until("03-16 05:01")
     expect ames.send(Server.motions.one(1)).summary.outcome is :lapsed
   })
 }
@@ -98,7 +98,7 @@ test "after a change of time zone, labs are told when voting really closes"
     ames = person_in("Ames")
     set_time_zone(signed_in("admin"), time_zone)
     since = checkpoint()
-    wait(day * 13)
+    wait_until("03-14 09:00")
     expect mail_to("ames", since).last() == "Your lab has a vote on this, until {in_mail}."
 
     tab = ames.open_tab("/")

@@ -4,12 +4,13 @@
 //     stet eval src/tour.tests 'play_busy_facility(() => signed_in("nadia").open_tab("/").screenshot("home"))'
 import calls { Edit }
 import test_tabs { css }
-import server/scenarios { TestClient, day, hour, wait }
+import server/scenarios { TestClient }
 import ./account { joined, signed_in }
 import ./amendments
 import ./comments
 import ./helpers {
   add_lab, change_settings, named_person_in, propose, publish_plan, set_discussion_days, vote,
+  wait_until,
 }
 import ./main { play }
 import ./motion { Choice }
@@ -93,7 +94,7 @@ fn play_busy_facility(scene: fn()) {
       ("erik", :yes), ("nadia", :no), ("priya", :no), ("yuki", :abstain),
     ])
     votes_on(propose(signed_in("luc"), "Move quality checks to Friday mornings"), [("greta", :yes)])
-    wait(day * 26)
+    wait_until("03-27 09:00")
     votes_on(
       propose(
         signed_in("irina"),
@@ -101,7 +102,7 @@ fn play_busy_facility(scene: fn()) {
       ),
       [("nadia", :yes), ("priya", :no)],
     )
-    wait(day * 7)
+    wait_until("04-03 09:00")
     capping =
       propose(signed_in("joan"), "Cap weekday bookings at four hours for each lab", first_wording)
     votes_on(capping, [("joan", :yes), ("mateo", :yes), ("erik", :no)])
@@ -111,7 +112,7 @@ fn play_busy_facility(scene: fn()) {
         "Sequence testing needs one long block. Could phantom scans be exempt?",
       )
     )
-    wait(hour * 20)
+    wait_until("04-04 05:00")
     signed_in("admin")
       .send(Server.comments.add(capping, "The booking system can enforce this as it's written."))
     discuss_a_motion()

@@ -13,7 +13,7 @@ import ./voting
 
 fn refused(why: wording.Refusal) -> Text { "Your revision wasn't saved. {why.message}" }
 
-test "its own lab revises a motion until the lock, and every version is kept" with scenarios {
+test "a lab revises its own motion until the lock, and every version is kept" with scenarios {
   play_with_discussion(() => {
     (hale, hal) = (signed_in("hale"), named_person_in("hal", "Hale"))
     wait_until("03-02 12:00")

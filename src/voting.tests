@@ -1,10 +1,10 @@
 import tasks
 import test_tabs { BrowserTab, css, role }
-import server/scenarios { becomes_true, consistently, day, hour, minute, wait }
+import server/scenarios { becomes_true, consistently, wait }
 import ./account { signed_in }
 import ./helpers {
   click_too_late, first_motion, first_vote, lab_id_of, move_person, named_person_in, person_in,
-  propose, publish_plan, set_time_zone, vote, voting_call,
+  propose, publish_plan, set_time_zone, vote, voting_call, wait_until,
 }
 import ./main { play }
 import ./motions { Tally }
@@ -15,10 +15,10 @@ test "a motion stays with March's labs in April, even under a new plan" with sce
   play(() => {
     manager = manager_with_plan()
     for lab in ["Bell", "Cruz", "Diaz", "Eng"] { _ = person_in(lab) }
-    wait(day * 25)
+    wait_until("03-26 09:00")
     _ = propose(signed_in("cruz"), "Quiet hours")
     publish_plan(manager, "Cruz", 1, "Fox Gray", 1)
-    wait(day * 10)
+    wait_until("04-05 09:00")
 
     expect signed_in("cruz").send(first_vote("Cruz", :yes)) fails e
       and e.message.starts_with("Your vote wasn't cast. Your lab wasn't seated on the day")
@@ -34,9 +34,9 @@ test "voting runs to the end of the last day, and then an unopposed motion can l
   play_with_motion(() => {
     (ames, bell, diaz) = (person_in("Ames"), person_in("Bell"), person_in("Diaz"))
     vote(ames, 1, :yes)
-    wait(day * 14 + hour * 14 + minute * 58)
+    wait_until("03-15 23:58")
     vote(bell, 1, :yes)
-    wait(minute * 3)
+    wait_until("03-16 00:01")
     expect diaz.send(first_vote("Diaz", :yes)) fails e
       and e.message == "Your vote wasn't cast. Voting on this motion has closed."
     expect first_motion().outcome is :lapsed
@@ -56,7 +56,8 @@ test "nobody votes for a lab that they aren't in, or for two labs" with scenario
   })
 }
 
-test "nor for a second lab once a colleague has replaced their vote for the first" with scenarios {
+test "nobody votes for a second lab once a colleague has replaced their vote for the first"
+    with scenarios {
   play_with_motion(() => {
     ames = person_in("Ames")
     vote(ames, 1, :no)
@@ -155,7 +156,7 @@ test "the roll call dates a vote by the facility's day, wherever it's read"
     set_time_zone(manager_with_plan(), "America/Chicago")
     ames = person_in("Ames")
     number = propose(ames, "Quiet hours")
-    wait(day * 14 + hour * 18)
+    wait_until("03-16 03:00")
     vote(ames, number, :yes)
     expect ames.open_tab("/motions/1").texts(css(".roll-call small")) == ["ames, Mar 15"]
   })
@@ -191,7 +192,7 @@ test "someone whose screen is behind doesn't replace a colleague's vote" with sc
   })
 }
 
-test "nor does someone who is confirming as the colleague's vote comes in"
+test "someone who is confirming as a colleague's vote comes in doesn't replace it"
     with scenarios, test_tabs {
   play_with_motion(() => {
     al = named_person_in("al", "Ames")
@@ -230,7 +231,7 @@ test "a vote that would decide the motion comes with a warning" with scenarios, 
   })
 }
 
-test "so does one that becomes the deciding vote while it's being confirmed"
+test "a vote that becomes the deciding one while it's being confirmed gets a new warning"
     with scenarios, test_tabs {
   play_with_motion(() => {
     vote(person_in("Ames"), 1, :yes)
