@@ -60,6 +60,17 @@ test "one person can write 100 comments in a day and no more, on any motions" wi
   })
 }
 
+test "a comment that's deleted no longer counts toward the day's 100" with scenarios {
+  play_with_motion(() => {
+    (hale, commenting) = (signed_in("hale"), Server.comments.add(1, "Again"))
+    for _ in 0..100 { hale.send(commenting) }
+    expect hale.send(commenting) fails e and e.message.contains("100 comments today")
+    hale.send(Server.comments.delete(1, hale.send(Server.comments.on_motion(1))[0].id))
+    hale.send(commenting)
+    expect hale.send(commenting) fails e and e.message.contains("100 comments today")
+  })
+}
+
 test "a long discussion shows its newest comments, and the rest on request"
     with scenarios, test_tabs {
   play_with_motion(() => {

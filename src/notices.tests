@@ -9,7 +9,9 @@ import ./helpers {
 import ./main { play }
 import ./people { invited }
 import ./proposing
-import ./scenes { manager_with_plan, play_on_store_before_discussion, play_with_discussion }
+import ./scenes {
+  manager_with_plan, play_on_store_before_discussion, play_with_discussion, play_with_people,
+}
 
 const vote_request = "Your lab has a vote on this, until the end of 2027-03-15."
 
@@ -46,6 +48,44 @@ test "only a seated lab that hasn't voted is reminded, and only of an open motio
     wait_until("03-17 09:00")
     expect mail_to("bell", since) == [vote_request]
     for name in ["ames", "amy", "hale"] { expect mail_to(name, since).is_empty() }
+  })
+}
+
+// The subject and the text of the last mail that they've been sent.
+fn last_letter_to(name: Str, since: Checkpoint) -> (Text, Text) {
+  letter = last_mail_to(name, since)
+  (letter.header("subject"), letter.body)
+}
+
+// The whole text of a mail about motion 1.
+fn text_with(request: Str, body: Str = "As the title says.", path: Str = "/motions/1") -> Text {
+  "{request}\nhttps://app.example{path}\n\n{body}\n\nTo stop these emails, go to https://app.example/account\n"
+}
+
+test "a new motion's mail and its reminder each link to it, and say where to stop them"
+    with scenarios {
+  play_with_people(() => {
+    before_opening = checkpoint()
+    _ = propose(signed_in("hale"), "Quiet hours")
+    wait(minute)
+    expect last_letter_to("ames", before_opening)
+      == ("Please vote: Quiet hours", text_with(vote_request))
+    expect last_letter_to("fox", before_opening)
+      == (
+        "New motion: Quiet hours",
+        text_with("Voting runs until the end of 2027-03-15, and every lab can comment."),
+      )
+
+    since = checkpoint()
+    vote(signed_in("ames"), 1, :yes)
+    wait_until("03-13 23:59")
+    expect since.outgoing_calls("MAIL").is_empty()
+    wait_until("03-14 00:01")
+    expect since.outgoing_calls("MAIL").size == 3 and who_was_mailed(since) == "bell diaz eng"
+    for name in ["bell", "diaz", "eng"] {
+      expect last_letter_to(name, since)
+        == ("Reminder to vote: Quiet hours", text_with(vote_request))
+    }
   })
 }
 

@@ -1,12 +1,15 @@
 import test_tabs { BrowserTab, css }
 import server/scenarios { becomes_true, day, hour, kill, start, wait }
 import ./account { joined, signed_in }
-import ./helpers { add_lab, lab_id_of, person_in, propose, publish_plan, vote, wait_until }
+import ./helpers {
+  add_lab, lab_id_of, person_in, propose, publish_plan, set_discussion_days, set_time_zone, vote,
+  wait_until,
+}
 import ./main { play }
 import ./motion { Choice }
 import ./people { accept_invitation, id_of, send_invitation }
 import ./proposing
-import ./scenes { manager_with_plan, play_with_motion }
+import ./scenes { manager_with_plan, play_with_discussion, play_with_motion }
 
 test "the drawing and the list show each month's seats" with scenarios, test_tabs {
   play(() => {
@@ -146,6 +149,25 @@ test "a screen that's left open moves on at midnight" with scenarios, test_tabs 
     expect tab.is_visible("Seated in March 2027")
     wait_until("04-01 00:01")
     expect tab.is_visible("Seated in April 2027")
+  })
+}
+
+test "the motions in discussion are listed by when voting starts, in any zone"
+    with scenarios, test_tabs {
+  play_with_discussion(() => {
+    (manager, hale) = (signed_in("admin"), signed_in("hale"))
+    set_discussion_days(manager, 2)
+    for title in ["Second", "Third"] { _ = propose(hale, title) }
+    for (time_zone, sooner, later) in [
+      ("UTC", "as Mar 4 begins", "as Mar 9 begins"),
+      ("Europe/Berlin", "at 1:00 AM on Mar 4", "at 1:00 AM on Mar 9"),
+    ] {
+      set_time_zone(manager, time_zone)
+      tab = hale.open_tab("/")
+      expect tab.texts(css(".discussed-motions a")) == ["Second", "Third", "Booking cap"]
+      expect tab.texts(css(".discussed-motions small"))
+        == [sooner, sooner, later].map(start => "Hale · voting starts {start}")
+    }
   })
 }
 

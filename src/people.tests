@@ -1,7 +1,7 @@
 import json
 import tasks
 import test_tabs { css }
-import server/scenarios { TestClient, anonymous, becomes_true, checkpoint }
+import server/scenarios { TestClient, anonymous, becomes_true, checkpoint, hour, wait }
 import ./account { joined, mailed_code, signed_in }
 import ./comments
 import ./helpers { add_lab, lab_id_of, move_person, moving_of, named_person_in, propose, vote }
@@ -10,7 +10,7 @@ import ./main { play }
 import ./motions
 import ./reset
 import ./roles { Role }
-import ./scenes { play_with_motion }
+import ./scenes { play_with_motion, play_with_people }
 
 // Returns someone who has accepted an invitation, and their account's id.
 pub fn invited(name: Str, role: Role = :member, lab_id: Text? = none) -> (TestClient, Text) {
@@ -116,6 +116,31 @@ test "someone who is disabled is no longer listed in their lab" with scenarios {
     (_, ann_id) = invited("ann", lab_id: add_lab(admin, "Ames"))
     admin.send(Server.people.set_disabled(ann_id, true))
     expect admin.send(Server.labs.list())[0].people == ""
+  })
+}
+
+test "a second invitation replaces the first's details, and withdrawing it ends both links"
+    with scenarios, test_tabs {
+  play_with_people(() => {
+    admin = signed_in("admin")
+    first_code = send_invitation("Ivy", lab_id: lab_id_of("Ames"))
+    wait(hour)
+    since = checkpoint()
+    admin.send(Server.people.invite("Ivy Ito", "ivy@example.com", lab_id_of("Bell"), :manager))
+    second_code = mailed_code("ivy", since)
+
+    tab = admin.open_tab("/people")
+    ivys_row = `tbody tr:has([aria-label="More for ivy@example.com"])`
+    expect tab.texts(css("{ivys_row} :is(strong, .link), {ivys_row} > :nth-child(3)"))
+      == ["Ivy Ito", "Bell", "Manager"]
+    tab.click("More for ivy@example.com")
+    tab.click("Withdraw invitation")
+    expect not tab.screen().contains("ivy@example.com")
+    expect admin.send(Server.labs.list()).map(lab => lab.people).join(" ")
+      == "ames bell cruz diaz eng fox gray hale"
+    for code in [first_code, second_code] {
+      expect accept_invitation(code) fails e and e.kind is :invalid
+    }
   })
 }
 

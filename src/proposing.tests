@@ -7,10 +7,11 @@ import server/scenarios {
 import ./account { signed_in }
 import ./facility { DiscussionDays, VotingDays }
 import ./helpers {
-  add_lab, change_of_settings, change_settings, click_too_late, first_motion, move_person,
-  named_person_in, opening_by, person_in, propose, publish_plan, retire_lab, seats_on_motion,
-  set_discussion_days, set_time_zone, times_on, vote, voting_call, wait_until,
+  add_lab, change_of_settings, change_settings, click_too_late, first_motion, lab_id_of,
+  move_person, named_person_in, opening_by, person_in, propose, publish_plan, retire_lab,
+  seats_on_motion, set_discussion_days, set_time_zone, times_on, vote, voting_call, wait_until,
 }
+import ./labs { LabDetails }
 import ./main { play }
 import ./motion { Outcome }
 import ./motions
@@ -18,7 +19,7 @@ import ./overview
 import ./plans { Allocation }
 import ./scenes {
   manager_of_eight_labs, manager_with_plan, play_on_store_before_discussion,
-  play_on_store_with_unsigned_withdrawal, play_with_motion,
+  play_on_store_with_unsigned_withdrawal, play_with_motion, play_with_people,
 }
 import ./setup
 
@@ -457,5 +458,27 @@ test "a form whose lock isn't at midnight opens its motion" with scenarios, test
     expect becomes_true(10s, () => times_on(tab) == times)
     tab.click("Open for discussion")
     expect tab.address() == "/motions/1" and times_on(tab) == times
+  })
+}
+
+test "a motion is sent back if a seated lab is renamed while it's on its way"
+    with scenarios, test_tabs {
+  play_with_people(() => {
+    (manager, tab) = (signed_in("admin"), signed_in("fox").open_tab("/propose"))
+    tab.type("Title", "Quiet hours")
+    tab.type("Wording", "No scans after ten.")
+    renaming = Server.labs.update(
+      lab_id_of("Diaz"),
+      Edit.of(LabDetails { name: "Diaz", research: "" }, LabDetails { name: "Dias", research: "" }),
+    )
+
+    click_too_late(tab, "Open for voting", () => _ = manager.send(renaming))
+    expect manager.send(Server.motions.list()).is_empty()
+    expect tab.screen().contains("The seats have changed since you began")
+    expect tab.value("Title") == "Quiet hours"
+    expect tab.texts(css("aside li")) == ["Ames", "Bell", "Dias", "Eng"]
+
+    tab.click("Open for voting")
+    expect tab.address() == "/motions/1" and first_motion().title == "Quiet hours"
   })
 }

@@ -10,8 +10,9 @@ import ./calendar
 import ./comments
 import ./helpers {
   add_lab, amend_to, answer_as, exemption, first_motion, four_hours, lab_id_of, mail_to,
-  move_person, moving_of, person_in, propose, publish_plan, retire_lab, retiring_of, revise_to,
-  seats_on_motion, set_time_zone, six_hours, vote, wait_until, who_was_mailed,
+  move_person, moving_of, named_person_in, person_in, propose, publish_plan, retire_lab,
+  retiring_of, revise_to, seats_on_motion, set_time_zone, six_hours, vote, wait_until,
+  who_was_mailed,
 }
 import ./labs { LabDetails }
 import ./main { play }
@@ -21,6 +22,7 @@ import ./plans
 import ./proposing
 import ./scenes {
   manager_of_eight_labs, manager_with_plan, play_on_store_before_discussion, play_with_discussion,
+  play_with_people,
 }
 import ./schedule { month }
 
@@ -113,6 +115,22 @@ test "a retirement isn't a change to the plan that can be canceled" with scenari
     expect not has_change_waiting()
     expect cancel_change(signed_in("admin")) fails e and e.message.starts_with("There's no change")
     expect seats_by_month("light") == light_without_fox
+  })
+}
+
+test "a change that only leaves a lab out can't be canceled once that lab is retired"
+    with scenarios, test_tabs {
+  play_with_people(() => {
+    _ = propose(signed_in("hale"), "Quiet hours")
+    manager = signed_in("admin")
+    publish_plan(manager, "Ames Bell Cruz", 2, "Diaz Eng Gray Hale", 2)
+    tab = manager.open_tab("/plan")
+    expect tab.is_visible("Cancel the change")
+
+    retire_lab(manager, "Fox")
+    expect becomes_true(10s, () => not tab.is_visible("Cancel the change"))
+    expect cancel_change(manager) fails e and e.message.starts_with("There's no change to cancel")
+    expect seats_by_month("light") == "Diaz Eng, Gray Hale, Diaz Eng, Gray Hale"
   })
 }
 
@@ -614,6 +632,23 @@ test "a lab isn't retired if a motion has opened since its confirmation" with sc
     wait(45s)
     expect not tab.screen().contains("wasn't retired") and not tab.is_visible("Dismiss")
     expect row_of("Diaz").retired_on is not none
+  })
+}
+
+test "if a lab's people and its motions have both changed, the manager is told of the motions"
+    with scenarios, test_tabs {
+  play_with_people(() => {
+    tab = signed_in("admin").open_tab("/labs")
+    tab.click("Retire Diaz")
+    _ = named_person_in("dee", "Diaz")
+    _ = propose(signed_in("hale"), "Quiet hours")
+    tab.click("Retire it")
+    expect row_of("Diaz").retired_on is none
+    expect tab.screen().contains("Diaz's unfinished motions changed while you were deciding")
+
+    tab.click("Retire Diaz")
+    expect tab.has_text(css("dialog"), "Its people will be in no lab: dee, diaz.")
+    expect motions_in(tab) == ["Motion 1: Quiet hours", "Diaz hasn't voted"]
   })
 }
 

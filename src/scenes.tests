@@ -23,6 +23,15 @@ pub fn manager_with_plan() -> TestClient {
   manager
 }
 
+// The seats are as above, and each lab has one person, who is named after it.
+pub fn play_with_people(scene: fn()) {
+  play(() => {
+    _ = manager_with_plan()
+    for lab in "Ames Bell Cruz Diaz Eng Fox Gray Hale".words() { _ = person_in(lab) }
+    scene()
+  })
+}
+
 // Hale, which has no seat, opens motion 1. Ames, Bell, Diaz and Eng vote on it.
 pub fn play_with_motion(scene: fn()) {
   play(() => {
@@ -35,9 +44,8 @@ pub fn play_with_motion(scene: fn()) {
 // There are seven days of discussion, and Hale opens motion 1. Its wording locks as March 8 begins,
 // and Ames, Bell, Diaz and Eng vote on it from March 9 through March 22. Each lab has one person.
 pub fn play_with_discussion(scene: fn()) {
-  play(() => {
-    set_discussion_days(manager_with_plan(), 7)
-    for lab in "Ames Bell Cruz Diaz Eng Fox Gray Hale".words() { _ = person_in(lab) }
+  play_with_people(() => {
+    set_discussion_days(signed_in("admin"), 7)
     _ = propose(signed_in("hale"), "Booking cap", four_hours)
     scene()
   })

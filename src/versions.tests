@@ -1,14 +1,16 @@
+import calls { Edit }
 import test_tabs { css, role }
 import server/scenarios { checkpoint, consistently, day, kill, minute, move_clock, start, wait }
 import ./account { signed_in }
 import ./comments
 import ./helpers {
-  describe_credit, four_hours, last_mail_to, named_person_in, revise_to, set_discussion_days,
-  six_hours, vote, wait_until, wording_of,
+  describe_credit, four_hours, last_mail_to, named_person_in, propose, revise_to,
+  set_discussion_days, set_time_zone, six_hours, vote, wait_until, wording_of,
 }
 import ./motions
+import ./people { id_of }
 import ./proposing
-import ./scenes { play_on_store_before_discussion, play_with_discussion }
+import ./scenes { play_on_store_before_discussion, play_with_discussion, play_with_people }
 import ./voting
 
 fn refused(why: wording.Refusal) -> Text { "Your revision wasn't saved. {why.message}" }
@@ -128,6 +130,28 @@ test "a revision shows what it removed and added, and an earlier comment says wh
     reader.click("Posted under version 1")
     expect reader.texts(css(".full-text .written")) == ["Booking cap", four_hours]
     expect reader.is_visible("Earlier version") and reader.count(css(".changes")) == 0
+  })
+}
+
+// At 03:00 UTC on March 2, it's still March 1 in Chicago.
+test "version 1 keeps its motion's opening day, while a revision and a withdrawal follow the zone"
+    with scenarios, test_tabs {
+  play_with_people(() => {
+    (manager, hale) = (signed_in("admin"), signed_in("hale"))
+    set_discussion_days(manager, 7)
+    wait_until("03-02 03:00")
+    _ = propose(hale, "Booking cap", four_hours)
+    revise_to(hale, six_hours)
+    hale.send(Server.proposing.withdraw(1))
+    set_time_zone(manager, "America/Chicago")
+    _ = manager.send(Server.people.rename(id_of(manager, "hale"), Edit.of("hale", "Hal Reyes")))
+
+    tab = hale.open_tab("/motions/1")
+    expect tab.texts(css(".versions small")) == [
+      "Written by Hal Reyes for Hale on March 2, 2027.",
+      "Written by Hal Reyes for Hale on March 1, 2027.",
+    ]
+    expect tab.texts(css(".verdict")) == ["Hal Reyes withdrew it for Hale on March 1, 2027."]
   })
 }
 
