@@ -1,5 +1,7 @@
 import test_tabs
-import server/scenarios { Checkpoint, checkpoint, day, kill, minute, set_peer, start, wait }
+import server/scenarios {
+  Checkpoint, checkpoint, day, hour, kill, minute, move_clock, set_peer, start, wait,
+}
 import ./account { joined, signed_in }
 import ./helpers {
   amend_to, answer_as, change_settings, exemption, four_hours, lab_id_of, last_mail_to, mail_to,
@@ -137,12 +139,13 @@ test "someone who hasn't accepted their invitation is mailed nothing about motio
 
 // ## After a discussion
 
+const timetable_request = "Every lab can comment, and the wording locks at the end of 2027-03-07. Voting starts as 2027-03-09 begins, and runs until the end of 2027-03-22."
+
 test "the first mail says when voting starts, and the seated labs are asked to vote only then"
     with scenarios {
   play_with_discussion(() => {
     wait(minute)
-    expect mail_to(each("ames", "fox"), Checkpoint {}).last()
-      == "Every lab can comment, and the wording locks at the end of 2027-03-07. Voting starts as 2027-03-09 begins, and runs until the end of 2027-03-22."
+    expect mail_to(each("ames", "fox"), Checkpoint {}).last() == timetable_request
     expect last_mail_to("ames", Checkpoint {}).header("subject") == "New motion: Booking cap"
 
     since = checkpoint()
@@ -161,6 +164,57 @@ test "the first mail says when voting starts, and the seated labs are asked to v
     wait_until("03-21 00:01")
     expect who_was_mailed(since_start) == "ames bell diaz eng"
     expect mail_to("eng", since_start) == [request]
+  })
+}
+
+test "the mails of a discussion, an amendment and the start of voting read in full as they should"
+    with scenarios {
+  play_with_discussion(() => {
+    ever = Checkpoint {}
+    _ = amend_to(signed_in("fox"), exemption, "Daily cap")
+    wait(minute)
+    expect last_letter_to("ames", ever)
+      == ("New motion: Booking cap", text_with(timetable_request, four_hours))
+    expect last_letter_to("hale", ever)
+      == (
+        "Amendment offered: Booking cap",
+        text_with(
+          "Fox has offered this amendment to your lab's motion. You can answer it until the end of 2027-03-07.",
+          "Daily cap\n\n{exemption}",
+          "/motions/1/amendments/1",
+        ),
+      )
+
+    wait_until("03-09 00:01")
+    request = "The wording is final. Your lab has a vote on this, until the end of 2027-03-22."
+    expect last_letter_to("ames", ever)
+      == ("Voting has started: Booking cap", text_with(request, four_hours))
+  })
+}
+
+test "a mail about the start of voting that's held up goes by how things stand when it's sent"
+    with scenarios {
+  is_clock_set_back = each(false, true)
+  play_with_discussion(() => {
+    wait_until("03-08 23:59")
+    since = checkpoint()
+    set_peer("smtp", :down)
+    wait_until("03-09 00:01")
+    if is_clock_set_back { move_clock(-5h) } else { vote(signed_in("ames"), 1, :yes) }
+    set_peer("smtp", :ok)
+    wait(hour)
+    (heading, request): (Str, Str) = if is_clock_set_back {
+      ("New motion", timetable_request)
+    } else {
+      (
+        "Voting has started",
+        "The wording is final. Voting runs until the end of 2027-03-22, and every lab can comment.",
+      )
+    }
+
+    expect who_was_mailed(since) == "ames bell diaz eng"
+    expect last_letter_to("ames", since)
+      == ("{heading}: Booking cap", text_with(request, four_hours))
   })
 }
 

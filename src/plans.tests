@@ -1,9 +1,10 @@
 import tasks
 import test_tabs { css }
 import server/scenarios
+import server/scenarios { move_clock }
 import ./account { signed_in }
 import ./calendar
-import ./helpers { publish_plan, rows_of, wait_until }
+import ./helpers { person_in, propose, publish_plan, rows_of, wait_until }
 import ./main { play }
 import ./people { invited }
 import ./scenes { manager_of_eight_labs, manager_with_plan }
@@ -39,6 +40,22 @@ test "after the first month a change waits, and can be canceled until it starts"
     wait_until("05-01 09:00")
     expect signed_in("admin").send(Server.plans.cancel_change(Seen.of(waiting.allocation))) fails e
       and e.message.contains("already started")
+  })
+}
+
+test "if the clock is set back into last month, a change is shown as waiting but can't be canceled"
+    with scenarios {
+  play(() => {
+    _ = manager_with_plan()
+    wait_until("04-01 09:00")
+    publish_plan(signed_in("admin"), "Ames", 1, "Diaz Eng", 1)
+    _ = propose(person_in("Hale"), "Quiet hours")
+    move_clock(-12h)
+    manager = signed_in("admin")
+    shown = manager.send(Server.plans.planning())
+    expect shown.starts == month("2027-04") and shown.has_change_waiting
+    expect manager.send(Server.plans.cancel_change(Seen.of(shown.allocation))) fails e
+      and e.message.starts_with("There's no change to cancel")
   })
 }
 
