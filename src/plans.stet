@@ -36,8 +36,7 @@ export query planning(staff: Staff, db: State, now: Now) -> Planning {
     allocation: newest_allocation(db, manager),
     starts,
     starts_at_once: starts == this_month,
-    has_change_waiting: db.schedule(manager).plans.any(plan => plan.starts > this_month)
-      and not only_drops_retired_labs(db, manager, this_month),
+    has_change_waiting: start_of_waiting_change(db, manager, this_month) is not none,
   }
 }
 
@@ -83,10 +82,10 @@ export mutation publish(
 export mutation cancel_change(staff: Staff, edit db: State, edit tx: Tx, seen: Seen<Allocation>) {
   manager = db.manager(staff)
   (starts, this_month) = (db.next_plan_starts(tx.now), db.settings(manager).this_month(tx.now))
-  is_waiting = starts > this_month
-    and db.schedule(manager).plans.any(plan => plan.starts == starts)
-    and not only_drops_retired_labs(db, manager, this_month)
-  if not is_waiting {
+
+  // The rules let only next month's plan change. One that waits for a later month, as it can if the
+  // clock is set back, is out of reach.
+  if start_of_waiting_change(db, manager, this_month) != starts {
     fail calls.invalid("There's no change to cancel. It has already started, or been canceled.")
   }
 
@@ -170,10 +169,17 @@ fn outdated_plan(db: State, manager: Viewer, this_month: YearMonth) -> Plan? {
   copy db.schedule(manager).plan_in(this_month)
 }
 
-// A retirement saves a plan for next month too, but that's no change that a manager can cancel.
-fn only_drops_retired_labs(db: State, manager: Viewer, this_month: YearMonth) -> Bool {
-  present = outdated_plan(db, manager, this_month) else return false
-  allocation_of(db, manager, present) == newest_allocation(db, manager)
+// Returns the month in which a manager's change to the plan starts, or none if none is waiting.
+fn start_of_waiting_change(db: State, manager: Viewer, this_month: YearMonth) -> YearMonth? {
+  starts = try db.schedule(manager).plans.first_where(plan => plan.starts > this_month)?.starts
+
+  // A retirement saves a plan for next month too. One that only drops retired labs is no change.
+  if outdated_plan(db, manager, this_month) is some(present)
+      and allocation_of(db, manager, present) == newest_allocation(db, manager) {
+    return none
+  }
+
+  starts
 }
 
 fn newest_allocation(db: State, manager: Viewer) -> Allocation {
