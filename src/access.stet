@@ -84,11 +84,6 @@ pub fn State.retirement_day(self, _viewer: Viewer, id: Str) -> time.Date? {
   @labs.get(id)?.retired_on
 }
 
-// Whether the plan that's in force in that month has a lab that has since been retired.
-pub fn State.has_retired_lab_in(self, _viewer: Viewer, month: YearMonth) -> Bool {
-  not @plans_no_retired_lab(month)
-}
-
 pub fn State.lab(self, _viewer: Viewer, id: Str) -> Lab {
   @labs.get(id) else fail calls.not_found("There's no such lab.")
 }
@@ -102,6 +97,16 @@ pub fn State.lab_named(self, _viewer: Viewer, name: Str) -> Text? {
 // ## Seats
 
 pub fn State.schedule(self, _viewer: Viewer) -> Schedule { @all_plans() }
+
+// Returns the plan that's in force in that month, if one of its labs has since been retired.
+pub fn State.plan_with_retired_lab(self, viewer: Viewer, month: YearMonth) -> Plan? {
+  claim (result is not none) == @spec_has_retired_lab_in(month)
+
+  proof the_plan_in_force_decides(self, month)
+  plan = try @all_plans().plan_in(month)
+  queues = plan.heavy.queue + plan.light.queue
+  if queues.any(id => @retirement_day(viewer, id) is not none) { plan } else { none }
+}
 
 // ## Motions
 

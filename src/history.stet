@@ -66,21 +66,38 @@ spec fn State.is_latest(self, plan: Plan, month: YearMonth) -> Bool {
   }
 }
 
-spec fn State.has_no_retired_lab_in(self, plan: Plan) -> Bool {
-  every id: Text { not plan.has(id) or @labs.row(id)?.retired_on is none }
+// Whether the plan that's in force in that month has a lab that has since been retired. This is the
+// specification of `State.plan_with_retired_lab`, which plans.stet calls, and of the rules' own
+// `State.has_retired_lab_in`.
+pub spec fn State.spec_has_retired_lab_in(self, month: YearMonth) -> Bool {
+  any day: time.Date {
+    @plans.row(day) is some(plan)
+      and @is_latest(plan, month)
+      and any id: Text { plan.has(id) and @is_saved_as_retired(id) }
+  }
 }
 
-// Whether the plan that's in force in that month has no retired lab.
-pub spec fn State.is_free_of_retired(self, month: YearMonth) -> Bool {
-  every day: time.Date {
-    if @plans.row(day) is some(plan) and @is_latest(plan, month) { @has_no_retired_lab_in(plan) }
+// So it's enough for code to look at the plan that `Schedule.plan_in` gives.
+proof fn the_plan_in_force_decides(db: State, month: YearMonth) {
+  claim if db.all_plans() returns planned {
+    db.spec_has_retired_lab_in(month)
+      == (planned.plan_in(month) is some(plan)
+        and any id: Text { plan.has(id) and db.is_saved_as_retired(id) })
+  }
+
+  if db.all_plans() returns planned and planned.plan_in(month) is some(plan) {
+    prove db.is_latest(plan, month) and any day: time.Date { db.plans.row(day) == plan }
+    prove every day: time.Date {
+      if db.plans.row(day) is some(other) and db.is_latest(other, month) { other == plan }
+    }
   }
 }
 
 // `State.rules` proves this of every change.
 spec fn keeps_retired_out(before: State, after: State) -> Bool {
   every day: time.Date {
-    after.plans.row(day) == before.plans.row(day) or after.is_free_of_retired(day.year_month())
+    after.plans.row(day) == before.plans.row(day)
+      or not after.spec_has_retired_lab_in(day.year_month())
   }
 }
 
@@ -106,7 +123,7 @@ pub proof fn no_change_brings_a_lab_back(before: State, after: State, id: Text, 
 
     prove every day: time.Date {
       if plan.starts <= day.year_month() and day.year_month() <= month {
-        not after.is_free_of_retired(day.year_month())
+        after.spec_has_retired_lab_in(day.year_month())
       }
     }
 
@@ -125,8 +142,9 @@ pub proof fn a_saved_plan_takes_over(before: State, after: State, plan: Plan) {
     every other in planned.plans { other == plan or was.plans.has(other) }
   }
 
-  claim if before.has_plans_by_start() and after.has_no_retired_lab_in(plan) {
-    after.is_free_of_retired(plan.starts)
+  claim if before.has_plans_by_start()
+      and every id: Text { not plan.has(id) or not after.is_saved_as_retired(id) } {
+    not after.spec_has_retired_lab_in(plan.starts)
   }
 }
 
@@ -142,8 +160,8 @@ pub proof fn the_present_plan_goes_on(
   require after.plans.differs_only_at(before.plans, next.first_day())
   require identical(after.labs, before.labs)
 
-  claim if before.has_plans_by_start() and before.is_free_of_retired(present) {
-    after.is_free_of_retired(next)
+  claim if before.has_plans_by_start() and not before.spec_has_retired_lab_in(present) {
+    not after.spec_has_retired_lab_in(next)
   }
 
   prove if before.has_plans_by_start() {

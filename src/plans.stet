@@ -90,7 +90,9 @@ export mutation cancel_change(staff: Staff, edit db: State, edit tx: Tx, seen: S
   }
 
   seen.check_unchanged(newest_allocation(db, manager))
-  present = outdated_plan(db, manager, this_month) else {
+
+  // This month's plan can go on as it is, unless it has a retired lab. Then it needs a successor.
+  present = db.plan_with_retired_lab(manager, this_month) else {
     db.remove_plan(starts)
     proof state.the_present_plan_goes_on(old db, db, this_month, starts)
     return
@@ -161,20 +163,12 @@ pub fn plan_without(db: State, manager: Viewer, lab_id: Str, starts: YearMonth) 
   }
 }
 
-// Returns this month's plan if one of its labs has been retired, so that it can't go on as it is.
-fn outdated_plan(db: State, manager: Viewer, this_month: YearMonth) -> Plan? {
-  claim (result is none) == db.is_free_of_retired(this_month)
-
-  if not db.has_retired_lab_in(manager, this_month) { return none }
-  copy db.schedule(manager).plan_in(this_month)
-}
-
 // Returns the month in which a manager's change to the plan starts, or none if none is waiting.
 fn start_of_waiting_change(db: State, manager: Viewer, this_month: YearMonth) -> YearMonth? {
   starts = try db.schedule(manager).plans.first_where(plan => plan.starts > this_month)?.starts
 
   // A retirement saves a plan for next month too. One that only drops retired labs is no change.
-  if outdated_plan(db, manager, this_month) is some(present)
+  if db.plan_with_retired_lab(manager, this_month) is some(present)
       and allocation_of(db, manager, present) == newest_allocation(db, manager) {
     return none
   }

@@ -306,24 +306,18 @@ fn retirements_end_turns(before: State, after: State, tx: Tx) -> Bool {
 
 // Removing a plan puts the one before it back in force, so this looks at whichever is.
 fn plans_leave_retired_out(before: State, after: State) -> Bool {
-  after.plans.all_changes(before.plans, (day, _, _) => after.plans_no_retired_lab(day.year_month()))
+  after.plans.all_changes(
+    before.plans,
+    (day, _, _) => not after.has_retired_lab_in(day.year_month()),
+  )
 }
 
-fn State.plans_no_retired_lab(self, month: YearMonth) -> Bool {
-  claim result == @is_free_of_retired(month)
+// This doesn't call `State.plan_with_retired_lab`, or a mistake there would be allowed here too.
+fn State.has_retired_lab_in(self, month: YearMonth) -> Bool {
+  claim result == @spec_has_retired_lab_in(month)
 
-  plan = @all_plans().plan_in(month) else return true
-  prove @is_latest(plan, month) and any day: time.Date { @plans.row(day) == plan }
-  prove every day: time.Date {
-    if @plans.row(day) is some(other) and @is_latest(other, month) { other == plan }
-  }
-
-  not @has_retired_in(plan)
-}
-
-fn State.has_retired_in(self, plan: Plan) -> Bool {
-  claim result != @has_no_retired_lab_in(plan)
-
+  proof the_plan_in_force_decides(self, month)
+  plan = @all_plans().plan_in(month) else return false
   plan.heavy.queue.any(id => @has_retired(id)) or plan.light.queue.any(id => @has_retired(id))
 }
 
