@@ -113,9 +113,14 @@ fn send(mailer: Mailer, site_url: Href, notice: Notice) {
   with mail.Transport = mailer.relay { jobs.require_sent(mail.try_send("", message)) }
 }
 
+// ## What each mail says, and who gets it
+
 data Letter { subject: Text, text: Text }
 
-// Returns none if there's no longer anything to tell that person.
+// How a letter's subject and its text begin.
+data Lead { heading: Text, request: Text }
+
+// Returns none if there's nothing to tell that person, as things stand now.
 pub fn letter_for(
   db: State,
   member: Member,
@@ -128,23 +133,20 @@ pub fn letter_for(
   if saved.outcome(now).is_result() { return none }
 
   (settings, current) = (db.settings(reader), db.current_content(reader, notice.number, saved))
-  (lead, link, body): (Lead, Href, Text) = match notice.topic {
+  var link: Href = "{site_url}/motions/{notice.number}", body: Text = current.wording
+  lead = match notice.topic {
+    :opening => lead_about_opening(settings, saved, reader, now)
+    :start => try lead_about_start(settings, saved, reader, now)
+    :reminder => try lead_about_reminder(settings, saved, reader, now)
     :amendment(id) => {
       offered = db.amendment(reader, notice.number, id) catch _ {
         panic("an amendment is never deleted")
       }
 
-      (
-        try lead_about_amendment(db, reader, saved, offered, now),
-        "{site_url}/motions/{notice.number}/amendments/{id}",
-        "{offered.content.title}\n\n{offered.content.wording}",
-      )
+      link = "{site_url}/motions/{notice.number}/amendments/{id}"
+      body = "{offered.content.title}\n\n{offered.content.wording}"
+      try lead_about_amendment(db, saved, offered, reader, now)
     }
-    else => (
-      try lead_about_voting(settings, saved, reader.lab_id, notice.topic, now),
-      "{site_url}/motions/{notice.number}",
-      current.wording,
-    )
   }
 
   account: Href = "{site_url}/account"
@@ -154,15 +156,50 @@ pub fn letter_for(
   }
 }
 
-// How a letter's subject and its text begin.
-data Lead { heading: Text, request: Text }
+// Every lab hears of a new motion. One that has a vote is asked for it, unless voting is to come.
+fn lead_about_opening(settings: Facility, saved: Motion, reader: Viewer, now: Moment) -> Lead {
+  if saved.outcome(now) is :in_discussion and saved.proposal.starts_at is some(starts_at) {
+    Timetable { lock, start } = settings.timetable(starts_at)
+    deadline = settings.deadline(saved.proposal.closes_at)
+    return Lead {
+      heading: "New motion",
+      request: "Every lab can comment, and the wording locks at {describe(lock)}. Voting starts {describe_start(start)}, and runs until {describe(deadline)}.",
+    }
+  }
 
-// Returns none unless it's still waiting for the reader's lab.
+  Lead {
+    heading: if saved.awaits(reader.lab_id, now) { "Please vote" } else { "New motion" },
+    request: describe_voting(settings, saved, reader, now),
+  }
+}
+
+// The motion's seated labs hear that its discussion has ended.
+fn lead_about_start(settings: Facility, saved: Motion, reader: Viewer, now: Moment) -> Lead? {
+  if not saved.seats.any(seat => seat.lab_id == reader.lab_id) { return none }
+
+  // It hasn't ended after all, if the clock has been set back since this was queued.
+  if saved.outcome(now) is :in_discussion {
+    return lead_about_opening(settings, saved, reader, now)
+  }
+
+  Lead {
+    heading: "Voting has started",
+    request: "The wording is final. {describe_voting(settings, saved, reader, now)}",
+  }
+}
+
+// A seated lab is reminded if it hasn't voted.
+fn lead_about_reminder(settings: Facility, saved: Motion, reader: Viewer, now: Moment) -> Lead? {
+  if not saved.awaits(reader.lab_id, now) { return none }
+  Lead { heading: "Reminder to vote", request: describe_voting(settings, saved, reader, now) }
+}
+
+// The proposing lab hears of an amendment that's still waiting for its answer.
 fn lead_about_amendment(
   db: State,
-  reader: Viewer,
   saved: Motion,
   offered: Amendment,
+  reader: Viewer,
   now: Moment,
 ) -> Lead? {
   if reader.answer_refusal(saved, offered, :decline, now) is not none { return none }
@@ -174,42 +211,14 @@ fn lead_about_amendment(
   }
 }
 
-// Returns none if that lab isn't to be told.
-fn lead_about_voting(
-  settings: Facility,
-  saved: Motion,
-  lab_id: Text?,
-  topic: Topic,
-  now: Moment,
-) -> Lead? {
-  owes_vote = saved.awaits(lab_id, now)
-  if topic is :reminder and not owes_vote { return none }
-  if topic is :start and not saved.seats.any(seat => seat.lab_id == lab_id) { return none }
+// ## Phrases
 
+fn describe_voting(settings: Facility, saved: Motion, reader: Viewer, now: Moment) -> Text {
   deadline = describe(settings.deadline(saved.proposal.closes_at))
-  if saved.outcome(now) is :in_discussion and saved.proposal.starts_at is some(starts_at) {
-    Timetable { lock, start } = settings.timetable(starts_at)
-    return Lead {
-      heading: "New motion",
-      request: "Every lab can comment, and the wording locks at {describe(lock)}. Voting starts {describe_start(start)}, and runs until {deadline}.",
-    }
-  }
-
-  heading = match topic {
-    :reminder => "Reminder to vote"
-    :start => "Voting has started"
-    else => if owes_vote { "Please vote" } else { "New motion" }
-  }
-
-  request = if owes_vote {
+  if saved.awaits(reader.lab_id, now) {
     "Your lab has a vote on this, until {deadline}."
   } else {
     "Voting runs until {deadline}, and every lab can comment."
-  }
-
-  Lead {
-    heading,
-    request: if topic is :start { "The wording is final. {request}" } else { request },
   }
 }
 
