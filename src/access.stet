@@ -255,5 +255,9 @@ pub fn State.recipient(self, member: members.Member) -> Viewer? {
   Viewer { id: member.id, lab_id: try @lab_ids.get(member.id) }
 }
 
-pub fn State.reminder_times(self) -> store.Times<Int> { @reminders.times(it => it.due) }
-pub fn State.start_notice_times(self) -> store.Times<Int> { @start_notices.times(it => it.due) }
+pub fn State.mail_times(self, mail: LaterMail) -> store.Times<Int> {
+  match mail {
+    :start => @start_notices.times(it => it.due)
+    :reminder => @reminders.times(it => it.due)
+  }
+}

@@ -7,13 +7,13 @@ import smtp
 import time
 import server/backend { Now, Tx, User }
 import server/jobs
-import server/mail
 import server/members { Member }
 import ./amendment { Amendment }
 import ./facility { Deadline, Facility, Start, Timetable }
 import ./mail_settings
 import ./mail_settings { Mailer }
 import ./motion { Motion, Proposal }
+import ./records { LaterMail }
 import ./state { database, State, Viewer }
 
 const reminder_lead = 48h
@@ -50,16 +50,18 @@ export mutation set_wants_mail(user: User, edit db: State, is_wanted: Bool) {
   db.set_wants_mail(db.viewer(user), is_wanted)
 }
 
+// ## Queuing
+
 // Call this in the change that opens the motion.
 pub fn announce(edit db: State, edit tx: Tx, number: Int, proposal: Proposal) {
-  for user_id in db.mailing_list() {
-    if user_id == tx.user_id { continue }
-    Notices {}.add(edit tx, "motions", Notice { user_id, number, topic: :opening })
-  }
+  others = db.mailing_list().filter(user_id => user_id != tx.user_id)
+  queue(edit tx, others, number, :opening)
 
-  db.set_start_notice(number, proposal.starts_at)
+  db.set_mail_time(:start, number, proposal.starts_at)
   reminds_at = proposal.closes_at - reminder_lead
-  if reminds_at > (proposal.starts_at else tx.now) { db.set_reminder(number, reminds_at) }
+  if reminds_at > (proposal.starts_at else tx.now) {
+    db.set_mail_time(:reminder, number, reminds_at)
+  }
 }
 
 // Call this in the change that saves the amendment, with the people of the proposing lab.
@@ -67,22 +69,17 @@ pub fn announce_amendment(edit tx: Tx, user_ids: [Text], number: Int, id: Int) {
   queue(edit tx, user_ids, number, :amendment(id))
 }
 
-// Queues the mail for each start of voting when it's due, until the server stops.
-pub fn queue_starts() {
-  jobs.when_due(database, db => db.start_notice_times(), announce_start)
-}
-
-fn announce_start(edit db: State, edit tx: Tx, number: Int) {
-  db.set_start_notice(number, none)
-  queue(edit tx, db.mailing_list(), number, :start)
-}
-
-// Queues each reminder when it's due, until the server stops.
-pub fn queue_reminders() { jobs.when_due(database, db => db.reminder_times(), remind) }
-
-fn remind(edit db: State, edit tx: Tx, number: Int) {
-  db.set_reminder(number, none)
-  queue(edit tx, db.mailing_list(), number, :reminder)
+// Queues that mail for each motion when it's due, until the server stops.
+pub fn queue_when_due(mail: LaterMail) {
+  topic = if mail is :start { Topic.start } else { Topic.reminder }
+  jobs.when_due(
+    database,
+    db => db.mail_times(mail),
+    (db, tx, number) => {
+      db.set_mail_time(mail, number, none)
+      queue(edit tx, db.mailing_list(), number, topic)
+    },
+  )
 }
 
 // `letter_for` leaves out those whom it doesn't concern.
@@ -91,6 +88,8 @@ fn queue(edit tx: Tx, user_ids: [Text], number: Int, topic: Topic) {
     Notices {}.add(edit tx, "motions", Notice { user_id, number, topic })
   }
 }
+
+// ## Sending
 
 // Sends what's queued, until the server stops. account_mail.stet logs any wrong setting.
 pub fn send_all() {
@@ -103,14 +102,7 @@ fn send(mailer: Mailer, site_url: Href, notice: Notice) {
   letter = letter_for(database.state(), member, notice, Clock.now(), site_url) else return
   address = smtp.Address.parse_international(member.name)
     else fail jobs.give_up(error.other("the address can't be mailed"))
-  message = smtp.Mail {
-    sender: smtp.Mailbox { name: "", address: mailer.sender },
-    to: [smtp.Mailbox { name: "", address }],
-    subject: letter.subject,
-    text: letter.text,
-  }
-
-  with mail.Transport = mailer.relay { jobs.require_sent(mail.try_send("", message)) }
+  mailer.send(address, letter.subject, letter.text)
 }
 
 // ## What each mail says, and who gets it

@@ -12,7 +12,8 @@ import ./main { play }
 import ./people { invited }
 import ./proposing
 import ./scenes {
-  manager_with_plan, play_on_store_before_discussion, play_with_discussion, play_with_people,
+  manager_with_plan, play_on_store_before_discussion, play_on_store_with_mail_due,
+  play_with_discussion, play_with_people,
 }
 
 const vote_request = "Your lab has a vote on this, until the end of 2027-03-15."
@@ -234,6 +235,25 @@ test "the start is mailed to the motion's own seats, even after an outage, unles
     start([])
     wait(minute)
     expect who_was_mailed(since) == "ames bell diaz"
+  })
+}
+
+test "mail that an earlier release queued, or had due later, goes out on time" with scenarios {
+  play_on_store_with_mail_due(() => {
+    ever = Checkpoint {}
+    expect who_was_mailed(ever) == "ames fox hale"
+    expect last_mail_to("hale", ever).header("subject") == "Amendment offered: Booking cap"
+    for (before, after, heading) in [
+      ("03-08 23:59", "03-09 00:01", "Voting has started"),
+      ("03-20 23:59", "03-21 00:01", "Reminder to vote"),
+    ] {
+      since = checkpoint()
+      wait_until(before)
+      expect who_was_mailed(since) == ""
+      wait_until(after)
+      expect who_was_mailed(since) == "ames"
+      expect last_mail_to("ames", since).header("subject") == "{heading}: Booking cap"
+    }
   })
 }
 

@@ -78,14 +78,14 @@ pub CommentIndexes is store.Indexes<(Int, Text), Comment> {
 
 // ## Mail that's due later
 
-pub data ReminderIndexes { due: store.Due }
+// Each of these has a table, with the time at which it's due for each motion's number.
+pub type LaterMail = start | reminder
 
-pub ReminderIndexes is store.Indexes<Int, Moment> {
-  fn add_keys(edit self, _number: Int, at: Moment) { @due.add(at) }
-}
+// `Tag` gives each table's index a type of its own, so that check can tell that both are run.
+pub data DueIndexes<Tag: store.Occasion> { due: store.Due<Tag> }
+pub data ForStarts {}
+pub data ForReminders {}
 
-pub data StartNoticeIndexes { due: store.Due }
-
-pub StartNoticeIndexes is store.Indexes<Int, Moment> {
+pub DueIndexes<Tag: store.Occasion> is store.Indexes<Int, Moment> {
   fn add_keys(edit self, _number: Int, at: Moment) { @due.add(at) }
 }

@@ -13,6 +13,7 @@ import ./overview
 import ./people
 import ./plans
 import ./proposing
+import ./records { LaterMail }
 import ./reset
 import ./retiring
 import ./setup
@@ -48,8 +49,7 @@ pub fn add(edit router: backend.Router) {
   backend.add_sign_out(edit router, database)
   router.background(() => account_mail.send_codes(database))
   router.background(() => account_mail.send_links(database))
-  router.background(() => notices.queue_starts())
-  router.background(() => notices.queue_reminders())
+  for mail in LaterMail.all { router.background(() => notices.queue_when_due(mail)) }
   router.background(() => notices.send_all())
 }
 

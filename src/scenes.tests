@@ -73,6 +73,14 @@ pub fn play_on_store_before_discussion(scene: fn()) {
   play_on_store(undiscussed_0, undiscussed_1, scene)
 }
 
+// These were left by the last build that had an index type for each table of mail that's due later.
+// It was `play_with_discussion`, with people only in Ames, Fox and Hale. The mail relay was down as
+// Hale opened motion 1 and Fox offered an amendment. Don't make them again.
+const mail_due_0: [u8] = embed "../test/store_with_mail_due/state.0"
+const mail_due_1: [u8] = embed "../test/store_with_mail_due/state.1"
+
+pub fn play_on_store_with_mail_due(scene: fn()) { play_on_store(mail_due_0, mail_due_1, scene) }
+
 // The scene begins on March 3.
 fn play_on_store(state_0: [u8], state_1: [u8], scene: fn()) {
   play_on([("data/state.0", state_0), ("data/state.1", state_1)], () => {

@@ -22,8 +22,8 @@ import ./facility { Facility }
 import ./motion { Motion, Proposal, Seat, Withdrawal }
 import ./records
 import ./records {
-  AmendmentIndexes, Comment, CommentIndexes, Lab, LabIndexes, MotionIndexes, ReminderIndexes,
-  StartNoticeIndexes, UserName,
+  AmendmentIndexes, Comment, CommentIndexes, DueIndexes, ForReminders, ForStarts, Lab, LabIndexes,
+  LaterMail, MotionIndexes, UserName,
 }
 import ./roles { Role }
 import ./schedule { Group, Plan, Schedule }
@@ -44,8 +44,8 @@ pub type State {
   // These are by the motion's number, which counts from 1. A comment's key also has its id.
   motions: store.Table<Int, Motion, store.InMemory, MotionIndexes> = store.Table(),
   comments: store.Table<(Int, Text), Comment, store.InMemory, CommentIndexes> = store.Table(),
-  reminders: store.Table<Int, Moment, store.InMemory, ReminderIndexes> = store.Table(),
-  start_notices: store.Table<Int, Moment, store.InMemory, StartNoticeIndexes> = store.Table(),
+  reminders: store.Table<Int, Moment, store.InMemory, DueIndexes<ForReminders>> = store.Table(),
+  start_notices: store.Table<Int, Moment, store.InMemory, DueIndexes<ForStarts>> = store.Table(),
 
   // These are kept apart from their motion, so that a vote or a list doesn't copy all their text.
   // The key is the motion's number, and then a version from 2 or an amendment's id from 1.
@@ -181,12 +181,13 @@ pub fn State.add_comment(edit self, number: Int, id: Str, take comment: Comment)
 
 pub fn State.remove_comment(edit self, number: Int, id: Str) { @comments.remove((number, id)) }
 
-pub fn State.set_reminder(edit self, number: Int, at: Moment?) {
-  if at is some(due) { @reminders.put(number, due) } else { @reminders.remove(number) }
-}
-
-pub fn State.set_start_notice(edit self, number: Int, at: Moment?) {
-  if at is some(due) { @start_notices.put(number, due) } else { @start_notices.remove(number) }
+pub fn State.set_mail_time(edit self, mail: LaterMail, number: Int, at: Moment?) {
+  match (mail, at) {
+    (:start, some(due)) => @start_notices.put(number, due)
+    (:start, none) => @start_notices.remove(number)
+    (:reminder, some(due)) => @reminders.put(number, due)
+    (:reminder, none) => @reminders.remove(number)
+  }
 }
 
 pub fn State.set_wants_mail(edit self, viewer: Viewer, is_wanted: Bool) {
