@@ -4,6 +4,7 @@ import calls { Edit, ExportCall, Seen }
 import test_tabs { BrowserTab, css }
 import time
 import server/scenarios { Checkpoint, Reply, TestClient, checkpoint, last_as_reply, wait }
+import ../share/parties { Parties }
 import ./account { signed_in }
 import ./amendment { Decision }
 import ./amendments
@@ -164,7 +165,7 @@ pub fn opening_by(
   wording: Wording,
 ) -> ExportCall<proposing.Receipt> {
   shown = person.send(Server.proposing.prospect())
-  Server.proposing.open(Seen.of(shown.parties), shown.dates, title, wording)
+  Server.proposing.open(Seen.of(Parties(shown.proposer, shown.voters)), shown.dates, title, wording)
 }
 
 pub fn first_motion() -> Summary { signed_in("admin").send(Server.motions.one(1)).summary }

@@ -1,26 +1,22 @@
 // Opening a motion, and taking one back.
 import calls { Seen }
-import time
 import server/backend { Now, Tx, User }
-import ./facility { Facility, Timetable }
+import ../share/parties { Parties, Voter }
+import ./facility { Deadline, Facility, Timetable }
 import ./motion { Motion, Proposal, Seat, Title, Withdrawal, Wording }
 import ./notices
 import ./state { State, Viewer }
 
-// Who would propose a motion that's opened now, and who would vote on it.
-pub data Parties { proposer: Text, seated: List<Text> }
-
-// A retirement changes no seat, so it isn't among the Parties, where it would send a motion back.
-pub data Voter { key lab_id: Text, lab: Text, is_retired: Bool }
-
 // The dates of a motion that's opened now. `timetable` and `starts_at` are none if there's no
-// discussion. The moments are here because a change of time zone can move them and not the days.
-pub data Dates { timetable: Timetable?, last_day: time.Date, starts_at: Moment?, closes_at: Moment }
+// discussion, and the deadline is always the end of a day. The moments are here because a change of
+// time zone can move them and not the days.
+pub data Dates { timetable: Timetable?, deadline: Deadline, starts_at: Moment?, closes_at: Moment }
 
 // Whether the motion has this lock, start and deadline, and they read the same by those clocks.
 spec fn Dates.are_those_of(self, proposal: Proposal, settings: Facility) -> Bool {
   (proposal.starts_at, proposal.closes_at) == (@starts_at, @closes_at)
-    and settings.end_of(@last_day) == proposal.closes_at
+    and @deadline.time is none
+    and settings.reads_as(@deadline, proposal.closes_at)
     and match (@timetable, proposal.starts_at) {
       (some(shown), some(start)) =>
         settings.reads_as(shown.lock, start - 24h) and settings.reads_as_start(shown.start, start)
@@ -31,7 +27,7 @@ spec fn Dates.are_those_of(self, proposal: Proposal, settings: Facility) -> Bool
 
 // `title` and `wording` are what the form starts with.
 pub data Prospect {
-  parties: Parties,
+  proposer: Text,
   voters: List<Voter>,
   needed: Int,
   dates: Dates,
@@ -46,27 +42,27 @@ export query prospect(user: User, db: State, now: Now, again: Int? = none) -> Pr
   }
 
   viewer = db.viewer(user)
-  parties = parties_at(db, viewer, now)
+  (proposer, voters) = (own_lab_name(db, viewer), voters_at(db, viewer, now))
   earlier = again.map(number => db.current_content(viewer, number, db.motion(viewer, number)))
   Prospect {
-    parties,
-    voters: seated_at(db, viewer, now).map(lab_id => Voter {
-      lab_id,
-      lab: db.lab(viewer, lab_id).name,
-      is_retired: db.lab(viewer, lab_id).is_retired(),
-    }),
-    needed: motion.majority_of(parties.seated.size),
+    proposer,
+    voters,
+    needed: motion.majority_of(voters.size),
     dates: dates_at(db.settings(viewer), now),
     title: earlier?.title else "",
     wording: earlier?.wording else "",
   }
 }
 
-// `terms_changed` is a result and not a failure, for the same reason as in voting.stet.
 pub type Receipt = opened(number: Int) | terms_changed
 
-// The form may have been open since last month, so this refuses if the seats aren't those that its
-// writer saw. `told` has the dates that it showed.
+// The form may have been open since last month, so a stale one is turned away, in one of two ways:
+// - `told` has the dates that it showed. If those have moved, the result is `terms_changed`. A
+//   result is remembered, so a late copy of the request gets it too, and isn't saved even if a
+//   manager has put the dates back by then.
+// - `seen` has the labs that it named. If those have changed, the call fails, as any with a `Seen`
+//   does, so the page can make the same check before it sends. A failure isn't remembered, and a
+//   late copy is judged afresh.
 export mutation open(
   user: User,
   edit db: State,
@@ -102,7 +98,7 @@ export mutation open(
   dates = dates_at(settings, tx.now)
   if told != dates { return :terms_changed }
   seen.check_unchanged(
-    parties_at(db, viewer, tx.now),
+    Parties(own_lab_name(db, viewer), voters_at(db, viewer, tx.now)),
     message: "The seats have changed since you began. Check who would vote, and open it again.",
   )
 
@@ -112,7 +108,7 @@ export mutation open(
     lab_id: viewer.lab_to_act_for(),
     author_id: viewer.id,
     opened_on: settings.today(tx.now),
-    last_day: dates.last_day,
+    last_day: dates.deadline.day,
     closes_at: dates.closes_at,
     starts_at: dates.starts_at,
   }
@@ -146,18 +142,20 @@ fn seated_at(db: State, viewer: Viewer, now: Moment) -> List<Text> {
   seated
 }
 
-fn parties_at(db: State, viewer: Viewer, now: Moment) -> Parties {
-  Parties {
-    proposer: db.lab(viewer, viewer.lab_to_act_for()).name,
-    seated: seated_at(db, viewer, now).map(id => db.lab(viewer, id).name),
-  }
+fn own_lab_name(db: State, viewer: Viewer) -> Text { db.lab(viewer, viewer.lab_to_act_for()).name }
+
+fn voters_at(db: State, viewer: Viewer, now: Moment) -> List<Voter> {
+  seated_at(db, viewer, now).map(lab_id => {
+    lab = db.lab(viewer, lab_id)
+    Voter { lab_id, lab: lab.name, is_retired: lab.is_retired() }
+  })
 }
 
 fn dates_at(settings: Facility, now: Moment) -> Dates {
   (starts_at, last_day) = (settings.start_of_voting(now), settings.last_day_to_vote(now))
   Dates {
     timetable: starts_at.map(start => settings.timetable(start)),
-    last_day,
+    deadline: Deadline { day: last_day },
     starts_at,
     closes_at: settings.end_of(last_day),
   }

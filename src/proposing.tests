@@ -1,6 +1,7 @@
 import calls { Edit }
 import tasks
 import test_tabs { BrowserTab, css }
+import time
 import server/scenarios {
   TestClient, becomes_true, checkpoint, consistently, day, kill, minute, start, wait,
 }
@@ -43,7 +44,8 @@ test "a motion gets the seats of the day it opens, in the facility's time zone" 
     _ = person_in("Hale")
     wait_until("03-31 14:58")
     hale = signed_in("hale")
-    seen_in_march = Seen.of(hale.send(Server.proposing.prospect()).parties)
+    shown = hale.send(Server.proposing.prospect())
+    seen_in_march = Seen.of(Parties(shown.proposer, shown.voters))
     in_march = propose(hale, "Just before midnight")
     wait_until("03-31 15:02")
     dates = hale.send(Server.proposing.prospect()).dates
@@ -480,5 +482,16 @@ test "a motion is sent back if a seated lab is renamed while it's on its way"
 
     tab.click("Open for voting")
     expect tab.address() == "/motions/1" and first_motion().title == "Quiet hours"
+  })
+}
+
+test "a form that's left open as a seated lab is retired opens its motion at the first press"
+    with scenarios, test_tabs {
+  play_with_draft((manager, tab) => {
+    _ = propose(signed_in("ames"), "Booking cap")
+    retire_lab(manager, "Diaz")
+    expect becomes_true(10s, () => tab.has_text(css("aside"), "Retired"))
+    tab.click("Open for discussion")
+    expect tab.address() == "/motions/2"
   })
 }

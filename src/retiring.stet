@@ -47,9 +47,14 @@ export query prospect(staff: Staff, db: State, now: Now, id: Text) -> Retirement
   retirement_of(db, manager, id, now)
 }
 
-// `motions_changed` is a result and not a failure, for the same reason as in voting.stet.
 pub type Receipt = retired | motions_changed
 
+// `seen` is the confirmation that the manager read. A stale one is turned away in one of two ways:
+// - If its motions have changed, the result is `motions_changed`. A result is remembered, so a late
+//   copy of the request gets it too, and retires nothing even if the list is as it was by then, as
+//   when a new motion is withdrawn.
+// - If only the lab's name, people or seat has changed, the call fails, as any with a `Seen` does.
+//   A failure isn't remembered, and a late copy is judged afresh.
 export mutation retire(
   staff: Staff,
   edit db: State,

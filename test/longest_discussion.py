@@ -59,7 +59,8 @@ def set_up():
 
 def propose():
     shown = call("proposing/prospect")
-    call("proposing/open", seen=shown["parties"], told=shown["dates"], **longest(1))
+    seen = {"proposer": shown["proposer"], "seated": [voter["lab"] for voter in shown["voters"]]}
+    call("proposing/open", seen=seen, told=shown["dates"], **longest(1))
 
 
 def discuss(proposer, others):

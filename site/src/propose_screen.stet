@@ -3,21 +3,21 @@ import calls
 import icons { Icon }
 import locale
 import router
-import ../../src/facility { Deadline }
+import ../../share/parties { Parties }
 import ../../src/proposing
 import ./layout { Field, RetiredBadge, Shell }
 import ./timetable { TimetableList }
 
 view ProposeScreen(again: Int? = none) at "/propose" in Shell {
   live prospect = await Server.proposing.prospect(again)
-  live parties = calls.deciding_on(@prospect.parties)
+  live parties = calls.deciding_on(Parties(@prospect.proposer, @prospect.voters))
   live dates = @prospect.dates
 
   <title>"Propose a motion"</title>
   <header>
     <hgroup>
       <h1>"Propose a motion"</h1>
-      <p>"On behalf of {@prospect.parties.proposer}"</p>
+      <p>"On behalf of {@prospect.proposer}"</p>
     </hgroup>
   </header>
   <div class="with-aside">
@@ -52,7 +52,7 @@ view ProposeScreen(again: Int? = none) at "/propose" in Shell {
         </label>
       </div>
       if @dates.timetable is some(timetable) {
-        <TimetableList timetable={timetable} deadline={Deadline { day: @dates.last_day }}/>
+        <TimetableList timetable={timetable} deadline={@dates.deadline}/>
         <p class="muted">
           "Until the wording locks, your lab can revise it and other labs can offer amendments."
         </p>
@@ -80,7 +80,7 @@ view ProposeScreen(again: Int? = none) at "/propose" in Shell {
         }
       </ul>
       <p class="muted">
-        "It would need a yes from {@prospect.needed} of them by the end of {locale.date(@dates.last_day, :month_and_day)}. They keep their votes even if the month changes."
+        "It would need a yes from {@prospect.needed} of them by the end of {locale.date(@dates.deadline.day, :month_and_day)}. They keep their votes even if the month changes."
       </p>
     </aside>
   </div>
