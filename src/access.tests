@@ -43,7 +43,7 @@ test "only a manager can tell what a member's email address is" with scenarios {
   })
 }
 
-test "someone who isn't in a lab can't tell what's being discussed" with scenarios {
+test "someone who isn't in a lab can't tell what's proposed, voted or said" with scenarios {
   set_time_limit(5m)
   two_worlds.run(play_with_plan, worlds => {
     (ames, outsiders) = (person_in("Ames"), [joined("mal"), anonymous()])

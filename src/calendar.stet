@@ -11,12 +11,12 @@ pub type Place = seated | waiting | not_in_group
 pub data LabMonths { key id: Text, name: Text, is_mine: Bool, places: List<Place>, turns: Int }
 pub LabMonths is fields.Fields
 
-// What a plan gives a group. A full rotation takes `months`, and seats each lab for `turns` of
-// them.
-pub data Terms { since: YearMonth, labs: Int, seats: Int, months: Int, turns: Int }
+// How a plan shares a group's seats among its labs. A full rotation takes `months`, and seats each
+// lab for `turns` of them.
+pub data Sharing { since: YearMonth, labs: Int, seats: Int, months: Int, turns: Int }
 
-// `terms` has those in force in the calendar's first month, and then each change to them.
-pub data GroupCalendar { key group: Group, terms: List<Terms>, labs: List<LabMonths> }
+// `sharings` has the one in force in the calendar's first month, and then each change to it.
+pub data GroupCalendar { key group: Group, sharings: List<Sharing>, labs: List<LabMonths> }
 
 // `earlier` and `later` are the first months of the pages on either side.
 pub data Calendar {
@@ -112,11 +112,11 @@ fn group_calendar(
     }
   }
 
-  var terms = List<Terms>()
+  var sharings = List<Sharing>()
   for month in months {
     plan = schedule.plan_in(month) else continue
-    if terms.last() is some(latest) and has_terms(plan, group, latest) { continue }
-    terms.push(terms_of(plan, group))
+    if sharings.last() is some(latest) and has_sharing(plan, group, latest) { continue }
+    sharings.push(sharing_of(plan, group))
   }
 
   lab_ids = labs_in(schedule, group, months)
@@ -138,7 +138,7 @@ fn group_calendar(
     })
   }
 
-  GroupCalendar { group, terms, labs }
+  GroupCalendar { group, sharings, labs }
 }
 
 // The labs come in the order of their queue, so that the seats make a staircase.
@@ -156,14 +156,14 @@ fn labs_in(schedule: Schedule, group: Group, months: [YearMonth]) -> Set<Text> {
   lab_ids
 }
 
-fn has_terms(plan: Plan, group: Group, terms: Terms) -> Bool {
-  (plan.rota(group).queue.size, plan.rota(group).seats) == (terms.labs, terms.seats)
+fn has_sharing(plan: Plan, group: Group, sharing: Sharing) -> Bool {
+  (plan.rota(group).queue.size, plan.rota(group).seats) == (sharing.labs, sharing.seats)
 }
 
-pub fn terms_of(plan: Plan, group: Group) -> Terms {
+pub fn sharing_of(plan: Plan, group: Group) -> Sharing {
   rota = plan.rota(group)
   rotation = rota.full_rotation()
-  Terms {
+  Sharing {
     since: plan.starts,
     labs: rota.queue.size,
     seats: rota.seats,

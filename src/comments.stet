@@ -1,4 +1,4 @@
-// The discussion under a motion. Everyone at the facility may join it, seated or not.
+// The comments on a motion. Everyone at the facility may write one, seated or not.
 import server/backend { Tx, User }
 import ./records { Comment, CommentText }
 import ./state { State }
@@ -15,7 +15,7 @@ pub data Remark {
 }
 
 // Gives the newest comments, up to `most`, with the oldest of those first. The ballot is on the
-// same screen, so it mustn't have to wait for a discussion of any length.
+// same screen, so it mustn't have to wait for all of them.
 export query on_motion(user: User, db: State, number: Int, most: Size = 100) -> List<Remark> {
   viewer = db.viewer(user)
   db.comments_on(viewer, number, most).map(((id, comment)) => Remark {

@@ -5,7 +5,7 @@ import ./helpers { named_person_in, person_in, propose }
 import ./motions
 import ./scenes { play_with_motion }
 
-test "a lab with no seat and the manager discuss a motion" with scenarios, test_tabs {
+test "a lab with no seat and the manager comment on a motion" with scenarios, test_tabs {
   play_with_motion(() => {
     (fox, admin) = (person_in("Fox"), signed_in("admin"))
     admin.send(Server.comments.add(propose(fox, "Another motion"), "About something else."))
@@ -17,14 +17,14 @@ test "a lab with no seat and the manager discuss a motion" with scenarios, test_
 
     admin.send(Server.comments.add(1, "<b>Nobody</b> is on call then."))
     expect becomes_true(15s, () => tab.is_visible("2 comments"))
-    expect tab.texts(css(".discussion .written"))
+    expect tab.texts(css(".comments .written"))
       == ["We scan at night.", "<b>Nobody</b> is on call then."]
-    expect tab.texts(css(".discussion .lab")) == ["Fox", "Facility manager"]
+    expect tab.texts(css(".comments .lab")) == ["Fox", "Facility manager"]
     expect fox.send(Server.motions.list()).map(motion => motion.comments) == [1, 2]
 
     tab.click("Delete your comment")
     tab.click("Delete")
-    expect tab.texts(css(".discussion .written")) == ["<b>Nobody</b> is on call then."]
+    expect tab.texts(css(".comments .written")) == ["<b>Nobody</b> is on call then."]
   })
 }
 
@@ -71,18 +71,18 @@ test "a comment that's deleted no longer counts toward the day's 100" with scena
   })
 }
 
-test "a long discussion shows its newest comments, and the rest on request"
+test "a motion with many comments shows the newest, and the rest on request"
     with scenarios, test_tabs {
   play_with_motion(() => {
     (writers, texts) = ([signed_in("hale"), signed_in("admin")], List.filled_by(102, at => "#{at}"))
     for at, text in texts { writers[at % 2].send(Server.comments.add(1, text)) }
     tab = person_in("Ames").open_tab("/motions/1")
     expect tab.is_visible("102 comments") and tab.is_visible("Vote yes")
-    expect tab.texts(css(".discussion .written")) == texts[2..]
+    expect tab.texts(css(".comments .written")) == texts[2..]
 
     tab.type("Your comment", "Half written")
     tab.click("Show earlier comments")
-    expect tab.texts(css(".discussion .written")) == texts
+    expect tab.texts(css(".comments .written")) == texts
     expect tab.value("Your comment") == "Half written"
       and not tab.is_visible("Show earlier comments")
   })

@@ -158,7 +158,7 @@ pub fn propose(person: TestClient, title: Title, wording: Wording = "As the titl
   number
 }
 
-// The call that opens a motion on the terms that the person is shown now.
+// The call that opens a motion with the seats and the dates that the person is shown now.
 pub fn opening_by(
   person: TestClient,
   title: Title,

@@ -2,7 +2,7 @@
 import time { YearMonth }
 import server/backend { Now, User }
 import ./calendar
-import ./calendar { Terms }
+import ./calendar { Sharing }
 import ./motion
 import ./schedule { Group, Plan, Schedule }
 import ./state { State, Viewer }
@@ -10,7 +10,7 @@ import ./state { State, Viewer }
 pub data LabPlace { key id: Text, name: Text, is_mine: Bool, is_seated: Bool, is_retired: Bool }
 
 // The labs keep their order from month to month, and the seats move along them.
-pub data Ring { key group: Group, terms: Terms, labs: List<LabPlace> }
+pub data Ring { key group: Group, sharing: Sharing, labs: List<LabPlace> }
 
 spec fn Ring.marks(self, id: Text) -> Bool { @labs.any(lab => lab.id == id and lab.is_seated) }
 
@@ -90,7 +90,7 @@ fn ring_of(db: State, viewer: Viewer, plan: Plan, group: Group, month: YearMonth
     is_retired: db.lab(viewer, id).is_retired(),
   })
 
-  Ring { group, terms: calendar.terms_of(plan, group), labs }
+  Ring { group, sharing: calendar.sharing_of(plan, group), labs }
 }
 
 fn own_lab(db: State, viewer: Viewer, schedule: Schedule, this_month: YearMonth) -> OwnLab? {

@@ -54,10 +54,10 @@ export query prospect(user: User, db: State, now: Now, again: Int? = none) -> Pr
   }
 }
 
-pub type Receipt = opened(number: Int) | terms_changed
+pub type Receipt = opened(number: Int) | dates_changed
 
 // The form may have been open since last month, so a stale one is turned away, in one of two ways:
-// - `told` has the dates that it showed. If those have moved, the result is `terms_changed`. A
+// - `told` has the dates that it showed. If those have moved, the result is `dates_changed`. A
 //   result is remembered, so a late copy of the request gets it too, and isn't saved even if a
 //   manager has put the dates back by then.
 // - `seen` has the labs that it named. If those have changed, the call fails, as any with a `Seen`
@@ -87,7 +87,7 @@ export mutation open(
   }
 
   // It's sent back only if those are no longer right, and then nothing is saved or mailed.
-  claim if succeeds and result is :terms_changed {
+  claim if succeeds and result is :dates_changed {
     told != dates_at(db.saved_settings(), tx.now)
       and identical(db, old db)
       and identical(tx, old tx)
@@ -96,7 +96,7 @@ export mutation open(
   viewer = db.viewer(user)
   settings = db.settings(viewer)
   dates = dates_at(settings, tx.now)
-  if told != dates { return :terms_changed }
+  if told != dates { return :dates_changed }
   seen.check_unchanged(
     Parties(own_lab_name(db, viewer), voters_at(db, viewer, tx.now)),
     message: "The seats have changed since you began. Check who would vote, and open it again.",

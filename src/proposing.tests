@@ -295,7 +295,7 @@ test "a motion is opened once, whatever the network does" with scenarios, test_t
   })
 }
 
-// ## When the terms change
+// ## When the dates or the seats change
 
 // There are seven days of discussion, and Fox has filled in the form. Ames would be mailed.
 fn play_with_draft(scene: fn(TestClient, BrowserTab)) {
@@ -362,7 +362,7 @@ test "a motion is saved if the facility is only renamed while it's on its way"
   })
 }
 
-test "a motion whose reply is lost isn't said to have failed, though the terms then change"
+test "a motion whose reply is lost isn't said to have failed, though the dates then change"
     with scenarios, test_tabs {
   play_with_draft((manager, tab) => {
     tab.set_network(:lost_reply(1))
@@ -395,7 +395,7 @@ test "a motion is sent back just when its lock, start or deadline would move" wi
     }
 
     (fox, is_same) = (signed_in("fox"), change is "Europe/London" | "minute" | "retirement")
-    expect fox.send(opening) == if is_same { :opened(2) } else { :terms_changed }
+    expect fox.send(opening) == if is_same { :opened(2) } else { :dates_changed }
     expect fox.send(Server.motions.list()).size == if is_same { 2 } else { 1 }
   })
 }
@@ -409,7 +409,7 @@ test "if the period is changed as a motion opens, it has the dates that were sho
       replies = tasks.map_index(2, at => rivals[at].send())
       expect replies.all(reply => reply.status() == 200)
       expect ames.send(Server.motions.list()).map(it => "{it.deadline.day}").join(" ")
-        == if replies[1].contains("terms_changed") { "" } else { "2027-03-15" }
+        == if replies[1].contains("dates_changed") { "" } else { "2027-03-15" }
     })
   })
 }

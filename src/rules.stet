@@ -148,11 +148,11 @@ pub State is saved_state.Stored {
     )
     proved require kept_comments
 
-    kept_discussion = tx.keeps_rule(
+    kept_commenters = tx.keeps_rule(
       "only someone at the facility comments, under a motion's current version, and it's dated",
       comments_belong(before, after, tx),
     )
-    proved require kept_discussion
+    proved require kept_commenters
 
     kept_limits = tx.keeps_rule(
       "nobody goes over the daily limit on motions or comments",

@@ -43,7 +43,7 @@ view Choices(motion: Summary, vote: LabVote, options: [Option]) {
       <h2>
         if vote.choice is none { "How does {vote.lab} vote?" } else { "{vote.lab} has voted" }
       </h2>
-      <p>"{terms_of_voting(motion)}"</p>
+      <p>"{hint_for(motion)}"</p>
     </hgroup>
     <div class="choices">
       for option in options {
@@ -65,7 +65,7 @@ view Choices(motion: Summary, vote: LabVote, options: [Option]) {
   </div>
 }
 
-fn terms_of_voting(motion: Summary) -> Text {
+fn hint_for(motion: Summary) -> Text {
   if motion.outcome is :open {
     warning_of(:can_be_changed)
   } else {

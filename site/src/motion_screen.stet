@@ -11,7 +11,7 @@ import ../../src/versions
 import ../../src/voting
 import ./amendment_screen { AmendmentList }
 import ./ballot_box { BallotBox }
-import ./discussion { Discussion }
+import ./comment_list { CommentList }
 import ./layout { RetiredBadge, Shell }
 import ./motion_parts
 import ./motion_parts { OutcomeBadge, TallyBar }
@@ -62,7 +62,7 @@ view MotionScreen(
         <AmendmentList number={number} rows={@all_amendments}/>
         <VersionList number={number} rows={@all_versions}/>
       }
-      <Discussion
+      <CommentList
         number={number}
         version={@motion.version}
         remarks={@remarks}

@@ -55,7 +55,7 @@ view SeatedLabs(ring: Ring, is_this_month: Bool) {
         </li>
       }
     </ul>
-    <small class="muted">{words.describe_terms(ring.terms)}</small>
+    <small class="muted">{words.describe_sharing(ring.sharing)}</small>
   </div>
 }
 

@@ -22,12 +22,12 @@ view GroupTable(group: GroupCalendar, months: List<YearMonth>, this_month: YearM
   <div class="stack seat-table {group.group.name}-users">
     <hgroup>
       <h2 class="group-name">"{@name}"</h2>
-      for index, terms in group.terms key index {
+      for index, sharing in group.sharings key index {
         <p>
           if index > 0 {
-            <strong>"From {words.month_and_year(terms.since)}: "</strong>
+            <strong>"From {words.month_and_year(sharing.since)}: "</strong>
           }
-          {words.describe_terms(terms)}
+          {words.describe_sharing(sharing)}
         </p>
       }
     </hgroup>

@@ -1,7 +1,7 @@
 // Phrases that several screens use.
 import locale
 import time { YearMonth }
-import ../../src/calendar { Terms }
+import ../../src/calendar { Sharing }
 import ../../src/facility { Deadline, Start }
 import ../../src/schedule { Group }
 import ../../src/versions { Credit }
@@ -49,10 +49,10 @@ pub table group_name(group: Group) -> Str {
 }
 
 // Gives "5 labs share 2 seats, so each sits 2 months in every 5."
-pub fn describe_terms(terms: Terms) -> Text {
-  if terms.labs == 0 { return "No labs are in this group." }
-  if terms.labs == 1 { return "One lab holds the only seat." }
-  sharing = "{terms.labs} labs share {terms.seats.with_noun("seat", "seats")}"
-  if terms.months == 1 { return "{sharing}, so each is always seated." }
-  "{sharing}, so each sits {terms.turns.with_noun("month", "months")} in every {terms.months}."
+pub fn describe_sharing(sharing: Sharing) -> Text {
+  if sharing.labs == 0 { return "No labs are in this group." }
+  if sharing.labs == 1 { return "One lab holds the only seat." }
+  opening = "{sharing.labs} labs share {sharing.seats.with_noun("seat", "seats")}"
+  if sharing.months == 1 { return "{opening}, so each is always seated." }
+  "{opening}, so each sits {sharing.turns.with_noun("month", "months")} in every {sharing.months}."
 }

@@ -6,8 +6,8 @@ import widgets/relative_time { RelativeTime }
 import ../../src/comments { Remark }
 
 // `remarks` are the newest of the `total`, and `version` is the motion's current one.
-pub view Discussion(number: Int, version: Int, remarks: [Remark], total: Int, on.show_earlier) {
-  <div class="stack discussion">
+pub view CommentList(number: Int, version: Int, remarks: [Remark], total: Int, on.show_earlier) {
+  <div class="stack comments">
     <h2>
       if total == 0 { "No comments yet" } else { "{total.with_noun("comment", "comments")}" }
     </h2>
