@@ -1,8 +1,9 @@
 // A slow, plain model of the facility, written from NOTES.md. Its labs really stand in queues, and
 // a result is written down when it happens. It shares no code with the server, so keep it that way.
 import time
+import ../share/outcome { Outcome }
 import ./amendment { Standing }
-import ./motion { Choice, Effect, Outcome }
+import ./motion { Choice, Effect }
 
 // Labs go by their names, in the order that they were added.
 pub data Line { labs: List<Text> = [], seats: Int = 0 }

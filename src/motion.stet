@@ -1,6 +1,7 @@
 // A motion, its votes and its result. The result is worked out from the votes and the time, so
 // nothing has to run when a deadline passes.
 import time
+import ../share/outcome { Outcome }
 
 pub type Title = Text
   where not it.is_blank() and it.char_count() <= 120, "Enter a title of up to 120 characters."
@@ -62,17 +63,6 @@ pub data Motion {
   is_withdrawn: Bool = false,
   withdrawal: Withdrawal? = none,
   version: VersionNumber = 1,
-}
-
-// A motion is rejected once too few seats are left to pass it, and lapses if time runs out first.
-// It's `open` while it's being voted on.
-pub type Outcome = in_discussion | open | passed | rejected | lapsed | withdrawn
-
-pub fn Outcome.is_result(self) -> Bool {
-  // The rules and the code both call this, so only this claim would notice a mistake in it.
-  claim result == (self is :passed | :rejected | :lapsed | :withdrawn)
-
-  self is not (:in_discussion | :open)
 }
 
 // Returns how many of that many seats have to vote yes.

@@ -2,8 +2,9 @@
 import fields
 import time
 import server/backend { Now, User }
+import ../share/outcome { Outcome }
 import ./facility { Deadline, Facility, Timetable }
-import ./motion { Choice, Motion, Outcome, Seat }
+import ./motion { Choice, Motion, Seat }
 import ./state { State, Viewer }
 
 // `silent` counts the seats that haven't voted, and `needed` is a majority of them all.

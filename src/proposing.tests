@@ -5,6 +5,7 @@ import time
 import server/scenarios {
   TestClient, becomes_true, checkpoint, consistently, day, kill, minute, start, wait,
 }
+import ../share/outcome { Outcome }
 import ./account { signed_in }
 import ./facility { DiscussionDays, VotingDays }
 import ./helpers {
@@ -14,7 +15,6 @@ import ./helpers {
 }
 import ./labs { LabDetails }
 import ./main { play }
-import ./motion { Outcome }
 import ./motions
 import ./overview
 import ./plans { Allocation }

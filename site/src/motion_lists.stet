@@ -49,7 +49,7 @@ pub view AnswersDue(motions: [Summary]) {
 
 pub view MotionLists(motions: [Summary]) {
   live open = by_deadline(motions).filter(motion => motion.outcome is :open)
-  live closed = motions.filter(motion => motion.outcome is not (:in_discussion | :open))
+  live closed = motions.filter(motion => motion.outcome.is_result())
   live discussed = motions
     .filter(motion => motion.outcome is :in_discussion)
     .sorted_by(motion => (motion.timetable?.start.day else motion.opened_on, motion.number))
@@ -123,9 +123,14 @@ spec fn is_more_recent(one: Summary, other: Summary) -> Bool {
   end > other_end or (end == other_end and one.number > other.number)
 }
 
+// A deadline with no time is at the end of its day, so it comes after any other on that day.
+const minutes_to_end_of_day = 24 * 60
+
+// Gives the first to close first.
 fn by_deadline(motions: [Summary]) -> List<Summary> {
   motions.sorted_by(motion => {
-    minute_of_day = motion.deadline.time.map(it => it.hour * 60 + it.minute) else (24 * 60)
+    minute_of_day =
+      motion.deadline.time.map(it => it.hour * 60 + it.minute) else minutes_to_end_of_day
     (motion.deadline.day, minute_of_day, motion.number)
   })
 }

@@ -1,6 +1,6 @@
 // How a motion's standing is drawn, wherever it's shown.
 import locale
-import ../../src/motion { Outcome }
+import ../../share/outcome { Outcome }
 import ../../src/motions { Summary, Tally, Withdrawn }
 import ./words
 

@@ -2,9 +2,9 @@
 import icons { Icon }
 import locale
 import widgets/dialog
+import ../../share/outcome { Outcome }
 import ../../src/amendments
 import ../../src/comments
-import ../../src/motion { Outcome }
 import ../../src/motions { Details, SeatRow, Summary }
 import ../../src/proposing
 import ../../src/versions
@@ -143,7 +143,7 @@ view SeatVote(seat: SeatRow, outcome: Outcome) {
         <small>"{vote.voter}, {locale.date(vote.cast_on, :month_and_day)}"</small>
       }
     </div>
-    if seat.is_retired and outcome is :in_discussion | :open { <RetiredBadge/> }
+    if seat.is_retired and not outcome.is_result() { <RetiredBadge/> }
     match seat.vote?.choice {
       some(:yes) => <span class="choice success"><Icon name={icons.check}/>"Yes"</span>
       some(:no) => <span class="choice danger"><Icon name={icons.x}/>"No"</span>
