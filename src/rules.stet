@@ -1,5 +1,7 @@
 // The rules that every change has to follow, whichever mutation, job or sign-up made it. If one is
 // broken, nothing is saved. Each `proved require` has `stet prove` show that no change breaks it.
+//
+// Each section begins with a function that lists its rules, and their definitions follow in order.
 part of state
 
 pub State is saved_state.Stored {
@@ -24,153 +26,20 @@ pub State is saved_state.Stored {
       mail_choices: _,
     } = after
 
-    kept_settings = tx.keeps_rule(
-      "only a manager changes the settings, but not the month",
-      settings_are_managed(before, after, tx),
-    )
-    proved require kept_settings
+    check_facility(before, after, edit tx)
+    check_seats(before, after, edit tx)
+    check_retirements(before, after, edit tx)
+    check_motions(before, after, edit tx)
+    check_votes(before, after, edit tx)
+    check_withdrawals(before, after, edit tx)
+    check_versions(before, after, edit tx)
+    check_amendments(before, after, edit tx)
+    check_comments(before, after, edit tx)
+    check_limits(before, after, edit tx)
 
-    kept_labs = tx.keeps_rule(
-      "only a manager changes a lab, and none is deleted",
-      labs_are_managed(before, after, tx),
-    )
-    proved require kept_labs
-
-    kept_retirements = tx.keeps_rule(
-      "a retirement is dated as it's made, and is never undone",
-      retirements_are_final(before, after, tx),
-    )
-    proved require kept_retirements
-
-    takes_turns_away = retirements_end_turns(before, after, tx)
-    gives_none_back = plans_leave_retired_out(before, after)
-    tx.guard_rule("a retired lab gets no more turns", takes_turns_away and gives_none_back)
-    if not tx.skips_proof {
-      proved require takes_turns_away
-      proved require if before.has_plans_by_start() { gives_none_back }
-    }
-
-    kept_places =
-      tx.keeps_rule("only a manager puts someone in a lab", places_are_managed(before, after, tx))
-    proved require kept_places
-
-    kept_months = tx.keeps_rule(
-      "only a manager plans seats, and not for a month that has begun",
-      only_next_plan(before, after, tx),
-    )
-    proved require kept_months
-
-    kept_queues = tx.keeps_rule("nobody jumps the queue", queues_keep_order(before, after))
-    proved require kept_queues
-
-    kept_opening = tx.keeps_rule(
-      "a motion opens in its proposer's name, with that day's seats and no votes",
-      motions_open_fairly(before, after, tx),
-    )
-    proved require kept_opening
-
-    kept_period = tx.keeps_rule(
-      "a new motion has seats and the whole of both periods, and isn't withdrawn",
-      motions_get_their_time(before, after, tx),
-    )
-    proved require kept_period
-
-    kept_motions = tx.keeps_rule(
-      "a motion keeps its first wording, its times and its seats",
-      motions_stay_as_opened(before, after),
-    )
-    proved require kept_motions
-
-    kept_wording = tx.keeps_rule(
-      "only its own lab rewords a motion, before the lock, a withdrawal or any vote",
-      rewordings_are_own(before, after, tx),
-    )
-    proved require kept_wording
-
-    kept_versions = tx.keeps_rule(
-      "a version is the next one, is signed and dated, and is never altered or lost",
-      versions_only_grow(before, after, tx),
-    )
-    proved require kept_versions
-
-    kept_offers = tx.keeps_rule(
-      "another lab offers an amendment, to the current version, before the lock and five at most",
-      amendments_are_offered_fairly(before, after, tx),
-    )
-    proved require kept_offers
-
-    kept_answers = tx.keeps_rule(
-      "an amendment never changes, except that the proposing lab answers it once while it waits",
-      answers_are_final(before, after, tx),
-    )
-    proved require kept_answers
-
-    kept_acceptances = tx.keeps_rule(
-      "accepting an amendment makes exactly its text the next version, and no other is credited",
-      acceptances_make_versions(before, after),
-    )
-    proved require kept_acceptances
-
-    kept_votes = tx.keeps_rule(
-      "a vote is cast by someone in that lab and no other, and dated, while voting is open",
-      votes_are_own(before, after, tx),
-    )
-    proved require kept_votes
-
-    kept_voters =
-      tx.keeps_rule("a seat remembers all who have cast its vote", voters_stay(before, after))
-    proved require kept_voters
-
-    kept_results = tx.keeps_rule("a motion's result never changes", results_last(before, after, tx))
-    proved require kept_results
-
-    kept_record = tx.keeps_rule(
-      "no vote is changed once there's a result",
-      decided_votes_last(before, after, tx),
-    )
-    proved require kept_record
-
-    kept_withdrawals = tx.keeps_rule(
-      "only its own lab withdraws a motion, before it has a result",
-      withdrawals_are_own(before, after, tx),
-    )
-    proved require kept_withdrawals
-
-    kept_signatures = tx.keeps_rule(
-      "a withdrawal is signed and dated as it's made, and that never changes",
-      withdrawals_are_signed(before, after, tx),
-    )
-    proved require kept_signatures
-
-    kept_comments = tx.keeps_rule(
-      "a comment is in its author's name, and only they can change it",
-      comments_are_own(before, after, tx),
-    )
-    proved require kept_comments
-
-    kept_commenters = tx.keeps_rule(
-      "only someone at the facility comments, under a motion's current version, and it's dated",
-      comments_belong(before, after, tx),
-    )
-    proved require kept_commenters
-
-    kept_limits = tx.keeps_rule(
-      "nobody goes over the daily limit on motions or comments",
-      keeps_to_daily_limits(before, after),
-    )
-    proved require kept_limits
-
-    kept_names = tx.keeps_rule(
-      "a name is chosen on joining, and then only a manager changes it",
-      names_are_managed(before, after, tx),
-    )
-    proved require kept_names
-
-    kept_mail =
-      tx.keeps_rule("nobody turns someone else's mail on or off", mail_is_own(before, after, tx))
-    proved require kept_mail
-
-    // history.stet goes on from these to the seats themselves, and to what a vote is on.
+    // history.stet goes on from these to the seats themselves, and to what a vote is on. Keep them
+    // here: the prover passes the checks' proofs on to each change only if this function has a
+    // `proved require` of its own.
     present = before.facility.this_month(tx.now)
     if not tx.skips_proof {
       proved require keeps_settled_plans(before, after, present)
@@ -178,23 +47,6 @@ pub State is saved_state.Stored {
       proved require keeps_voted_wording(before, after)
       proved require if before.has_revisions_before_votes() { after.has_revisions_before_votes() }
     }
-
-    // These are checked at every change, and aren't proved. For all that a proof knows, a zone's
-    // clocks could go back by days, so facility.tests tries the deadline in every real zone.
-    tx.guard_rule(
-      "a new motion's deadline is still to come",
-      every_opening(before, after, motion => tx.now < motion.proposal.closes_at),
-    )
-    tx.guard_rule(
-      "a discussion leaves the first wording 24 hours to stand",
-      every_opening(before, after, motion => {
-        if motion.proposal.starts_at is some(start) { tx.now <= start - 24h } else { true }
-      }),
-    )
-    tx.guard_rule(
-      "a plan has only real labs, and none of them jumps the queue",
-      queues_carry_on(before, after),
-    )
   }
 
   // A start also tests this, on rows that another build may have saved.
@@ -222,6 +74,34 @@ pub State is saved_state.Stored {
 }
 
 // ## The facility and its people
+
+fn check_facility(before: State, after: State, edit tx: Tx) {
+  kept_settings = tx.keeps_rule(
+    "only a manager changes the settings, but not the month",
+    settings_are_managed(before, after, tx),
+  )
+  proved require kept_settings
+
+  kept_labs = tx.keeps_rule(
+    "only a manager changes a lab, and none is deleted",
+    labs_are_managed(before, after, tx),
+  )
+  proved require kept_labs
+
+  kept_places =
+    tx.keeps_rule("only a manager puts someone in a lab", places_are_managed(before, after, tx))
+  proved require kept_places
+
+  kept_names = tx.keeps_rule(
+    "a name is chosen on joining, and then only a manager changes it",
+    names_are_managed(before, after, tx),
+  )
+  proved require kept_names
+
+  kept_mail =
+    tx.keeps_rule("nobody turns someone else's mail on or off", mail_is_own(before, after, tx))
+  proved require kept_mail
+}
 
 fn settings_are_managed(before: State, after: State, tx: Tx) -> Bool {
   if after.facility == before.facility { return true }
@@ -253,6 +133,26 @@ fn mail_is_own(before: State, after: State, tx: Tx) -> Bool {
 
 // ## Seats
 
+fn check_seats(before: State, after: State, edit tx: Tx) {
+  kept_months = tx.keeps_rule(
+    "only a manager plans seats, and not for a month that has begun",
+    only_next_plan(before, after, tx),
+  )
+  proved require kept_months
+
+  kept_order = tx.keeps_rule(
+    "the labs that stay in a group keep their order, ahead of any that are new to it",
+    staying_labs_keep_order(before, after),
+  )
+  proved require kept_order
+
+  // This is checked at every change, and isn't proved.
+  tx.guard_rule(
+    "a queue has only real labs, and new ones join it in the order that they were added",
+    new_labs_join_in_order(before, after),
+  )
+}
+
 fn only_next_plan(before: State, after: State, tx: Tx) -> Bool {
   after.plans.all_changes(before.plans, (day, _, plan) => {
     starts = before.next_plan_starts(tx.now)
@@ -260,7 +160,7 @@ fn only_next_plan(before: State, after: State, tx: Tx) -> Bool {
   })
 }
 
-fn queues_keep_order(before: State, after: State) -> Bool {
+fn staying_labs_keep_order(before: State, after: State) -> Bool {
   after.plans.all_new_values(
     before.plans,
     plan => plan,
@@ -268,7 +168,8 @@ fn queues_keep_order(before: State, after: State) -> Bool {
   )
 }
 
-fn queues_carry_on(before: State, after: State) -> Bool {
+// The rule above leaves open which labs are new to a queue, and their order among themselves.
+fn new_labs_join_in_order(before: State, after: State) -> Bool {
   after.plans.all_new_values(before.plans, plan => plan, plan => before.is_in_order(plan))
 }
 
@@ -282,18 +183,27 @@ fn State.is_in_order(self, plan: Plan) -> Bool {
 
 // ## Retired labs
 
+fn check_retirements(before: State, after: State, edit tx: Tx) {
+  kept_retirements = tx.keeps_rule(
+    "a retirement is dated as it's made, and is never undone",
+    retirements_are_final(before, after, tx),
+  )
+  proved require kept_retirements
+
+  takes_turns_away = retirements_end_turns(before, after, tx)
+  gives_none_back = plans_leave_retired_out(before, after)
+  tx.guard_rule("a retired lab gets no more turns", takes_turns_away and gives_none_back)
+  if not tx.skips_proof {
+    proved require takes_turns_away
+    proved require if before.has_plans_by_start() { gives_none_back }
+  }
+}
+
 fn retirements_are_final(before: State, after: State, tx: Tx) -> Bool {
   after.labs.all_changes(before.labs, (_, was, lab) => {
     lab?.retired_on == was?.retired_on
       or (was?.retired_on is none and lab?.retired_on == before.facility.today(tx.now))
   })
-}
-
-fn retired_labs_are_empty(before: State, after: State) -> Bool {
-  after.lab_ids.all_new_values(before.lab_ids, id => id, id => not after.has_retired(id))
-    and after.labs.all_changes(before.labs, (id, _, _) => {
-      before.has_retired(id) or not after.has_retired(id) or after.is_empty_lab(id)
-    })
 }
 
 fn retirements_end_turns(before: State, after: State, tx: Tx) -> Bool {
@@ -321,6 +231,14 @@ fn State.has_retired_lab_in(self, month: YearMonth) -> Bool {
   plan.heavy.queue.any(id => @has_retired(id)) or plan.light.queue.any(id => @has_retired(id))
 }
 
+// `State.invariants` checks this one.
+fn retired_labs_are_empty(before: State, after: State) -> Bool {
+  after.lab_ids.all_new_values(before.lab_ids, id => id, id => not after.has_retired(id))
+    and after.labs.all_changes(before.labs, (id, _, _) => {
+      before.has_retired(id) or not after.has_retired(id) or after.is_empty_lab(id)
+    })
+}
+
 fn State.is_empty_lab(self, lab_id: Str) -> Bool {
   claim result == every user_id: Text { @lab_ids.row(user_id) != lab_id }
 
@@ -331,11 +249,37 @@ fn State.has_retired(self, lab_id: Str) -> Bool { @labs.get(lab_id)?.retired_on 
 
 // ## Motions
 
-// Whether `rule` is true of each motion that has been added.
-inline fn every_opening(before: State, after: State, rule: fn(Motion) -> Bool) -> Bool {
-  after.motions.all_changes(before.motions, (_, old_motion, new_motion) => {
-    if old_motion is none and new_motion is some(motion) { rule(motion) } else { true }
-  })
+fn check_motions(before: State, after: State, edit tx: Tx) {
+  kept_opening = tx.keeps_rule(
+    "a motion opens in its proposer's name, with that day's seats and no votes",
+    motions_open_fairly(before, after, tx),
+  )
+  proved require kept_opening
+
+  kept_period = tx.keeps_rule(
+    "a new motion has seats and the whole of both periods, and isn't withdrawn",
+    motions_get_their_time(before, after, tx),
+  )
+  proved require kept_period
+
+  kept_motions = tx.keeps_rule(
+    "a motion keeps its first wording, its times and its seats",
+    motions_stay_as_opened(before, after),
+  )
+  proved require kept_motions
+
+  // These are checked at every change, and aren't proved. For all that a proof knows, a zone's
+  // clocks could go back by days, so facility.tests tries the deadline in every real zone.
+  tx.guard_rule(
+    "a new motion's deadline is still to come",
+    every_opening(before, after, motion => tx.now < motion.proposal.closes_at),
+  )
+  tx.guard_rule(
+    "a discussion leaves the first wording 24 hours to stand",
+    every_opening(before, after, motion => {
+      if motion.proposal.starts_at is some(start) { tx.now <= start - 24h } else { true }
+    }),
+  )
 }
 
 fn motions_open_fairly(before: State, after: State, tx: Tx) -> Bool {
@@ -378,45 +322,39 @@ fn has_same_seats(motion: Motion, was: Motion) -> Bool {
   motion.seats.map(seat => seat.lab_id) == was.seats.map(seat => seat.lab_id)
 }
 
-fn comments_are_own(before: State, after: State, tx: Tx) -> Bool {
-  own_lab = before.lab_ids.get(tx.user_id)
-  after.comments.all_old_rows(before.comments, it => it.author_id == tx.user_id)
-    and after.comments.all_new_values(
-      before.comments,
-      it => (it.author_id, it.lab_id),
-      signature => signature == (tx.user_id, own_lab),
-    )
-}
-
-fn comments_belong(before: State, after: State, tx: Tx) -> Bool {
-  after.comments.all_changes(before.comments, (key, _, new_comment) => {
-    comment = new_comment else return true
-    (before.lab_ids.has(tx.user_id) or roles.is_manager(tx.role))
-      and before.motions.get(key.0)?.version == comment.version
-      and comment.written_at == tx.now
+// Whether `rule` is true of each motion that has been added.
+inline fn every_opening(before: State, after: State, rule: fn(Motion) -> Bool) -> Bool {
+  after.motions.all_changes(before.motions, (_, old_motion, new_motion) => {
+    if old_motion is none and new_motion is some(motion) { rule(motion) } else { true }
   })
 }
-
-fn keeps_to_daily_limits(before: State, after: State) -> Bool {
-  after.motions.all_new_values(
-    before.motions,
-    motion => (motion.proposal.author_id, motion.proposal.opened_on),
-    key => after.motions.count_by(it => it.author_and_day, key) <= records.most_motions_a_day,
-  )
-    and after.comments.all_new_values(
-      before.comments,
-      comment => (comment.author_id, time.date(comment.written_at)),
-      key => after.comments.count_by(it => it.author_and_day, key) <= records.most_comments_a_day,
-    )
-}
-
-// ## Votes and results
 
 // Whether `rule` is true of each motion that has been edited, given it as it was and as it is.
 inline fn every_edit(before: State, after: State, rule: fn(Motion, Motion) -> Bool) -> Bool {
   after.motions.all_changes(before.motions, (_, old_motion, new_motion) => {
     if old_motion is some(was) and new_motion is some(motion) { rule(was, motion) } else { true }
   })
+}
+
+// ## Votes and results
+
+fn check_votes(before: State, after: State, edit tx: Tx) {
+  kept_votes = tx.keeps_rule(
+    "a vote is cast by someone in that lab and no other, and dated, while voting is open",
+    votes_are_own(before, after, tx),
+  )
+  proved require kept_votes
+
+  kept_voters =
+    tx.keeps_rule("a seat remembers all who have cast its vote", voters_stay(before, after))
+  proved require kept_voters
+
+  kept_results = tx.keeps_rule("a motion's result never changes", results_last(before, after, tx))
+  proved require kept_results
+
+  kept_record =
+    tx.keeps_rule("no vote is changed once there's a result", decided_votes_last(before, after, tx))
+  proved require kept_record
 }
 
 fn votes_are_own(before: State, after: State, tx: Tx) -> Bool {
@@ -465,6 +403,22 @@ fn decided_votes_last(before: State, after: State, tx: Tx) -> Bool {
   })
 }
 
+// ## Withdrawals
+
+fn check_withdrawals(before: State, after: State, edit tx: Tx) {
+  kept_withdrawals = tx.keeps_rule(
+    "only its own lab withdraws a motion, before it has a result",
+    withdrawals_are_own(before, after, tx),
+  )
+  proved require kept_withdrawals
+
+  kept_signatures = tx.keeps_rule(
+    "a withdrawal is signed and dated as it's made, and that never changes",
+    withdrawals_are_signed(before, after, tx),
+  )
+  proved require kept_signatures
+}
+
 fn withdrawals_are_own(before: State, after: State, tx: Tx) -> Bool {
   every_edit(before, after, (was, motion) => {
     motion.is_withdrawn == was.is_withdrawn
@@ -485,6 +439,20 @@ fn withdrawals_are_signed(before: State, after: State, tx: Tx) -> Bool {
 }
 
 // ## Versions
+
+fn check_versions(before: State, after: State, edit tx: Tx) {
+  kept_wording = tx.keeps_rule(
+    "only its own lab rewords a motion, before the lock, a withdrawal or any vote",
+    rewordings_are_own(before, after, tx),
+  )
+  proved require kept_wording
+
+  kept_versions = tx.keeps_rule(
+    "a version is the next one, is signed and dated, and is never altered or lost",
+    versions_only_grow(before, after, tx),
+  )
+  proved require kept_versions
+}
 
 fn rewordings_are_own(before: State, after: State, tx: Tx) -> Bool {
   after.motions.all_changes(before.motions, (number, old_motion, new_motion) => {
@@ -519,6 +487,26 @@ fn versions_only_grow(before: State, after: State, tx: Tx) -> Bool {
 }
 
 // ## Amendments
+
+fn check_amendments(before: State, after: State, edit tx: Tx) {
+  kept_offers = tx.keeps_rule(
+    "another lab offers an amendment, to the current version, before the lock and five at most",
+    amendments_are_offered_fairly(before, after, tx),
+  )
+  proved require kept_offers
+
+  kept_answers = tx.keeps_rule(
+    "an amendment never changes, except that the proposing lab answers it once while it waits",
+    answers_are_final(before, after, tx),
+  )
+  proved require kept_answers
+
+  kept_acceptances = tx.keeps_rule(
+    "accepting an amendment makes exactly its text the next version, and no other is credited",
+    acceptances_make_versions(before, after),
+  )
+  proved require kept_acceptances
+}
 
 fn amendments_are_offered_fairly(before: State, after: State, tx: Tx) -> Bool {
   after.amendments.all_changes(before.amendments, (key, old_amendment, new_amendment) => {
@@ -561,4 +549,62 @@ fn acceptances_make_versions(before: State, after: State) -> Bool {
         and offered.answer?.decision == some(:accept)
         and offered.base + 1 == key.1
     })
+}
+
+// ## Comments
+
+fn check_comments(before: State, after: State, edit tx: Tx) {
+  kept_comments = tx.keeps_rule(
+    "a comment is in its author's name, and only they can change it",
+    comments_are_own(before, after, tx),
+  )
+  proved require kept_comments
+
+  kept_commenters = tx.keeps_rule(
+    "only someone at the facility comments, under a motion's current version, and it's dated",
+    comments_belong(before, after, tx),
+  )
+  proved require kept_commenters
+}
+
+fn comments_are_own(before: State, after: State, tx: Tx) -> Bool {
+  own_lab = before.lab_ids.get(tx.user_id)
+  after.comments.all_old_rows(before.comments, it => it.author_id == tx.user_id)
+    and after.comments.all_new_values(
+      before.comments,
+      it => (it.author_id, it.lab_id),
+      signature => signature == (tx.user_id, own_lab),
+    )
+}
+
+fn comments_belong(before: State, after: State, tx: Tx) -> Bool {
+  after.comments.all_changes(before.comments, (key, _, new_comment) => {
+    comment = new_comment else return true
+    (before.lab_ids.has(tx.user_id) or roles.is_manager(tx.role))
+      and before.motions.get(key.0)?.version == comment.version
+      and comment.written_at == tx.now
+  })
+}
+
+// ## Daily limits
+
+fn check_limits(before: State, after: State, edit tx: Tx) {
+  kept_limits = tx.keeps_rule(
+    "nobody goes over the daily limit on motions or comments",
+    keeps_to_daily_limits(before, after),
+  )
+  proved require kept_limits
+}
+
+fn keeps_to_daily_limits(before: State, after: State) -> Bool {
+  after.motions.all_new_values(
+    before.motions,
+    motion => (motion.proposal.author_id, motion.proposal.opened_on),
+    key => after.motions.count_by(it => it.author_and_day, key) <= records.most_motions_a_day,
+  )
+    and after.comments.all_new_values(
+      before.comments,
+      comment => (comment.author_id, time.date(comment.written_at)),
+      key => after.comments.count_by(it => it.author_and_day, key) <= records.most_comments_a_day,
+    )
 }

@@ -185,19 +185,25 @@ test "a plan is saved under the day that it starts" {
 }
 
 // April's queue would have been Cruz, Diaz, Ames and Bell.
-test "nobody jumps the queue, whether they've just sat or are new to the group" {
+test "the labs that stay in a group keep their order, ahead of any that are new to it" {
   var before = sample_state()
   before.labs.insert("eng", lab_called("Eng"))
   expect is_allowed("mo", before, db => db.put_plan(plan_of("2027-04", ["cruz", "bell", "eng"])))
   queue: List<Text> =
     each(["bell", "cruz", "diaz"], ["cruz", "bell", "ames"], ["cruz", "eng", "bell"])
   expect broken_rule("mo", before, db => db.put_plan(plan_of("2027-04", queue)))
-    == "nobody jumps the queue"
+    == "the labs that stay in a group keep their order, ahead of any that are new to it"
 }
 
-test "a plan has only real labs, and none of them jumps the queue" {
+test "a queue has only real labs, and new ones join it in the order that they were added" {
   expect not is_allowed("mo", db => db.put_plan(plan_of("2027-04", ["ames", "cruz", "diaz"])))
   expect not is_allowed("mo", db => db.put_plan(plan_of("2027-04", ["cruz", "diaz", "ghost"])))
+
+  var before = sample_state()
+  for id in ["eng", "fox"] { before.labs.insert(id, lab_called(id)) }
+  expect is_allowed("mo", before, db => db.put_plan(plan_of("2027-04", ["cruz", "eng", "fox"])))
+  expect broken_rule("mo", before, db => db.put_plan(plan_of("2027-04", ["cruz", "fox", "eng"])))
+    == "a queue has only real labs, and new ones join it in the order that they were added"
 }
 
 test "a motion opens in its proposer's name, with that day's seats and no votes" {
