@@ -63,17 +63,12 @@ fn is_allowed(user_id: Str, before: State = sample_state(), make_edit: fn(edit S
   broken_rule(user_id, before, make_edit) is none
 }
 
-test "a name is chosen on joining, and then only a manager changes it" {
-  expect is_allowed(each("ann", "mo"), db => db.names.put("ann", "Ann"))
-  expect not is_allowed("bo", db => db.names.put("ann", "Ann"))
+// ## The facility and its people
 
-  var joined = sample_state()
-  joined.names.put("ann", "Ann")
-  expect is_allowed("mo", joined, db => db.names.put("ann", "Bo"))
-  for member in ["ann", "bo"] {
-    expect not is_allowed(member, joined, db => db.names.put("ann", "Bo"))
-    expect not is_allowed(member, joined, db => db.names.remove("ann"))
-  }
+test "only a manager changes the settings, but not the month" {
+  expect is_allowed("mo", db => db.facility.time_zone = "Asia/Tokyo")
+  expect not is_allowed("ann", db => db.facility.time_zone = "Asia/Tokyo")
+  expect not is_allowed("mo", db => db.facility.time_zone = "America/Chicago")
 }
 
 test "only a manager changes a lab, and none is deleted" {
@@ -89,6 +84,80 @@ test "only a manager puts someone in a lab" {
   expect not is_allowed(each("ann", "bo"), db => db.lab_ids.put("bo", "ames"))
   expect not is_allowed("bo", db => db.lab_ids.remove("ann"))
 }
+
+test "a name is chosen on joining, and then only a manager changes it" {
+  expect is_allowed(each("ann", "mo"), db => db.names.put("ann", "Ann"))
+  expect not is_allowed("bo", db => db.names.put("ann", "Ann"))
+
+  var joined = sample_state()
+  joined.names.put("ann", "Ann")
+  expect is_allowed("mo", joined, db => db.names.put("ann", "Bo"))
+  for member in ["ann", "bo"] {
+    expect not is_allowed(member, joined, db => db.names.put("ann", "Bo"))
+    expect not is_allowed(member, joined, db => db.names.remove("ann"))
+  }
+}
+
+test "nobody turns someone else's mail on or off" {
+  expect is_allowed("ann", db => db.mail_choices.put("ann", false))
+  expect not is_allowed(each("bo", "mo"), db => db.mail_choices.put("ann", false))
+}
+
+// ## Seats
+
+test "only a manager plans seats, and not for a month that has begun" {
+  april = plan_of("2027-04", ["cruz", "diaz", "ames"])
+  expect is_allowed("mo", db => db.put_plan(april))
+  expect not is_allowed("ann", db => db.put_plan(april))
+  expect not is_allowed("mo", db => db.put_plan(plan_of("2027-03", ["diaz", "ames", "cruz"])))
+  expect not is_allowed("mo", db => db.put_plan(plan_of("2027-02", ["ames", "bell", "cruz"])))
+  expect not is_allowed("mo", db => db.remove_plan(month("2027-02")))
+}
+
+test "this month's plan can be replaced only in the first plan's month, before any motion" {
+  (first_starts, has_motion) = (each("2027-02", "2027-03"), each(false, true))
+  var before = sample_state()
+  before.remove_plan(month("2027-02"))
+  before.put_plan(plan_of(first_starts, ["ames", "bell", "cruz"]))
+  if not has_motion { before.motions.remove(1) }
+
+  march = plan_of("2027-03", ["ames", "bell", "cruz", "diaz"])
+  expect is_allowed("mo", before, db => db.put_plan(march))
+    == (first_starts == "2027-03" and not has_motion)
+}
+
+// April's queue would have been Cruz, Diaz, Ames and Bell.
+test "the labs that stay in a group keep their order, ahead of any that are new to it" {
+  var before = sample_state()
+  before.labs.insert("eng", lab_called("Eng"))
+  expect is_allowed("mo", before, db => db.put_plan(plan_of("2027-04", ["cruz", "bell", "eng"])))
+  queue: List<Text> =
+    each(["bell", "cruz", "diaz"], ["cruz", "bell", "ames"], ["cruz", "eng", "bell"])
+  expect broken_rule("mo", before, db => db.put_plan(plan_of("2027-04", queue)))
+    == "the labs that stay in a group keep their order, ahead of any that are new to it"
+}
+
+test "a queue has only real labs, and new ones join it in the order that they were added" {
+  expect not is_allowed("mo", db => db.put_plan(plan_of("2027-04", ["ames", "cruz", "diaz"])))
+  expect not is_allowed("mo", db => db.put_plan(plan_of("2027-04", ["cruz", "diaz", "ghost"])))
+
+  var before = sample_state()
+  for id in ["eng", "fox"] { before.labs.insert(id, lab_called(id)) }
+  expect is_allowed("mo", before, db => db.put_plan(plan_of("2027-04", ["cruz", "eng", "fox"])))
+  expect broken_rule("mo", before, db => db.put_plan(plan_of("2027-04", ["cruz", "fox", "eng"])))
+    == "a queue has only real labs, and new ones join it in the order that they were added"
+}
+
+test "a plan is saved under the day that it starts" {
+  (april, may) = (month("2027-04").first_day(), month("2027-05").first_day())
+  queue: List<Text> = ["cruz", "diaz", "ames", "bell"]
+  expect not is_allowed("mo", db => db.plans.put(may, plan_of("2027-04", queue)))
+  expect not is_allowed("mo", db => db.plans.put(april, plan_of("2027-03", [
+    "diaz", "ames", "bell",
+  ])))
+}
+
+// ## Retired labs
 
 // Eng is in no group, and has nobody in it.
 fn state_with_eng(retired_on: time.Date? = none) -> State {
@@ -114,21 +183,6 @@ test "a retirement is dated as it's made, and is never undone" {
   }
 }
 
-test "nobody is in a retired lab" {
-  var staffed = state_with_eng()
-  staffed.lab_ids.put("ed", "eng")
-  expect broken_rule("mo", staffed, db => mark_retired(edit db, "eng"))
-    == "nobody is in a retired lab"
-  expect is_allowed("mo", staffed, db => {
-    mark_retired(edit db, "eng")
-    db.lab_ids.remove("ed")
-  })
-
-  retired = state_with_eng(time.date(now()))
-  expect broken_rule("mo", retired, db => db.lab_ids.put(each("ann", "ed"), "eng"))
-    == "nobody is in a retired lab"
-}
-
 test "a retired lab gets no more turns" {
   (rule, without_cruz) =
     ("a retired lab gets no more turns", plan_of("2027-04", ["diaz", "ames", "bell"]))
@@ -148,63 +202,22 @@ test "a retired lab gets no more turns" {
   expect broken_rule("mo", before, db => db.remove_plan(month("2027-04"))) == rule
 }
 
-test "only a manager changes the settings, but not the month" {
-  expect is_allowed("mo", db => db.facility.time_zone = "Asia/Tokyo")
-  expect not is_allowed("ann", db => db.facility.time_zone = "Asia/Tokyo")
-  expect not is_allowed("mo", db => db.facility.time_zone = "America/Chicago")
+test "nobody is in a retired lab" {
+  var staffed = state_with_eng()
+  staffed.lab_ids.put("ed", "eng")
+  expect broken_rule("mo", staffed, db => mark_retired(edit db, "eng"))
+    == "nobody is in a retired lab"
+  expect is_allowed("mo", staffed, db => {
+    mark_retired(edit db, "eng")
+    db.lab_ids.remove("ed")
+  })
+
+  retired = state_with_eng(time.date(now()))
+  expect broken_rule("mo", retired, db => db.lab_ids.put(each("ann", "ed"), "eng"))
+    == "nobody is in a retired lab"
 }
 
-test "only a manager plans seats, and not for a month that has begun" {
-  april = plan_of("2027-04", ["cruz", "diaz", "ames"])
-  expect is_allowed("mo", db => db.put_plan(april))
-  expect not is_allowed("ann", db => db.put_plan(april))
-  expect not is_allowed("mo", db => db.put_plan(plan_of("2027-03", ["diaz", "ames", "cruz"])))
-  expect not is_allowed("mo", db => db.put_plan(plan_of("2027-02", ["ames", "bell", "cruz"])))
-  expect not is_allowed("mo", db => db.remove_plan(month("2027-02")))
-}
-
-test "this month's plan can be replaced only in the first plan's month, before any motion" {
-  (first_starts, has_motion) = (each("2027-02", "2027-03"), each(false, true))
-  var before = sample_state()
-  before.remove_plan(month("2027-02"))
-  before.put_plan(plan_of(first_starts, ["ames", "bell", "cruz"]))
-  if not has_motion { before.motions.remove(1) }
-
-  march = plan_of("2027-03", ["ames", "bell", "cruz", "diaz"])
-  expect is_allowed("mo", before, db => db.put_plan(march))
-    == (first_starts == "2027-03" and not has_motion)
-}
-
-test "a plan is saved under the day that it starts" {
-  (april, may) = (month("2027-04").first_day(), month("2027-05").first_day())
-  queue: List<Text> = ["cruz", "diaz", "ames", "bell"]
-  expect not is_allowed("mo", db => db.plans.put(may, plan_of("2027-04", queue)))
-  expect not is_allowed("mo", db => db.plans.put(april, plan_of("2027-03", [
-    "diaz", "ames", "bell",
-  ])))
-}
-
-// April's queue would have been Cruz, Diaz, Ames and Bell.
-test "the labs that stay in a group keep their order, ahead of any that are new to it" {
-  var before = sample_state()
-  before.labs.insert("eng", lab_called("Eng"))
-  expect is_allowed("mo", before, db => db.put_plan(plan_of("2027-04", ["cruz", "bell", "eng"])))
-  queue: List<Text> =
-    each(["bell", "cruz", "diaz"], ["cruz", "bell", "ames"], ["cruz", "eng", "bell"])
-  expect broken_rule("mo", before, db => db.put_plan(plan_of("2027-04", queue)))
-    == "the labs that stay in a group keep their order, ahead of any that are new to it"
-}
-
-test "a queue has only real labs, and new ones join it in the order that they were added" {
-  expect not is_allowed("mo", db => db.put_plan(plan_of("2027-04", ["ames", "cruz", "diaz"])))
-  expect not is_allowed("mo", db => db.put_plan(plan_of("2027-04", ["cruz", "diaz", "ghost"])))
-
-  var before = sample_state()
-  for id in ["eng", "fox"] { before.labs.insert(id, lab_called(id)) }
-  expect is_allowed("mo", before, db => db.put_plan(plan_of("2027-04", ["cruz", "eng", "fox"])))
-  expect broken_rule("mo", before, db => db.put_plan(plan_of("2027-04", ["cruz", "fox", "eng"])))
-    == "a queue has only real labs, and new ones join it in the order that they were added"
-}
+// ## Motions
 
 test "a motion opens in its proposer's name, with that day's seats and no votes" {
   todays = anns_motion(now(), ["diaz", "ames", "bell"])
@@ -286,6 +299,8 @@ test "a motion keeps its first wording, its times and its seats" {
   expect not is_allowed(user_id, db => db.motions.remove(1))
 }
 
+// ## Votes and results
+
 fn ballot_by(voter_id: Str, choice: Choice = :yes) -> Ballot {
   Ballot { choice, voter_id, cast_at: now() }
 }
@@ -363,6 +378,8 @@ test "no vote is changed once there's a result, even if the result would stay" {
     == (others is none)
 }
 
+// ## Withdrawals
+
 fn signed_by(person_id: Str, made_at: Moment = now()) -> Withdrawal? {
   Withdrawal { person_id, made_at }
 }
@@ -410,44 +427,6 @@ test "a withdrawal is signed and dated as it's made, and that never changes" {
   }
 
   expect not may_edit_motion(user_id, withdrawn, motion => motion.is_withdrawn = false)
-}
-
-test "a comment is in its author's name, and only they can change it" {
-  expect is_allowed("bo", db => db.comments.put((1, "next"), comment_by("bo", "bell")))
-  expect not is_allowed("bo", db => db.comments.put((1, "next"), comment_by("ann", "bell")))
-  expect not is_allowed("bo", db => db.comments.put((1, "next"), comment_by("bo", "ames")))
-  expect not is_allowed("bo", db => db.comments.put((1, "first"), comment_by("bo", "bell")))
-  expect is_allowed("ann", db => db.comments.remove((1, "first")))
-  expect not is_allowed(each("bo", "mo"), db => db.comments.remove((1, "first")))
-}
-
-test "only someone at the facility comments, under a motion's current version, and it's dated" {
-  backdated = Comment { ..comment_by("bo", "bell"), written_at: now() - 1ms }
-  expect is_allowed("mo", db => db.comments.put((1, "next"), comment_by("mo", none)))
-  expect not is_allowed("mal", db => db.comments.put((1, "next"), comment_by("mal", none)))
-  expect not is_allowed("bo", db => db.comments.put((2, "next"), comment_by("bo", "bell")))
-  expect not is_allowed("bo", db => db.comments.put((1, "next"), backdated))
-  misfiled = Comment { ..comment_by("bo", "bell"), version: 2 }
-  expect not is_allowed("bo", db => db.comments.put((1, "next"), misfiled))
-}
-
-test "nobody goes over the daily limit on motions or comments" {
-  is_over = each(false, true)
-  todays = anns_motion(now(), ["diaz", "ames", "bell"])
-  var before = sample_state()  // Ann has one comment from today, and a motion from yesterday.
-  for number in 2..=if is_over { 21 } else { 20 } { before.motions.insert(number, todays) }
-  for id in 2..=if is_over { 100 } else { 99 } {
-    before.comments.insert((1, "{id}"), comment_by("ann", "ames"))
-  }
-
-  expect is_allowed("ann", before, db => db.motions.put(22, todays)) == not is_over
-  expect is_allowed("ann", before, db => db.comments.put((1, "next"), comment_by("ann", "ames")))
-    == not is_over
-}
-
-test "nobody turns someone else's mail on or off" {
-  expect is_allowed("ann", db => db.mail_choices.put("ann", false))
-  expect not is_allowed(each("bo", "mo"), db => db.mail_choices.put("ann", false))
 }
 
 // ## Versions
@@ -607,4 +586,41 @@ test "accepting an amendment makes exactly its text the next version, and no oth
   })
 
   expect not may_put("ann", answered(answer_by("ann", :accept)))
+}
+
+// ## Comments
+
+test "a comment is in its author's name, and only they can change it" {
+  expect is_allowed("bo", db => db.comments.put((1, "next"), comment_by("bo", "bell")))
+  expect not is_allowed("bo", db => db.comments.put((1, "next"), comment_by("ann", "bell")))
+  expect not is_allowed("bo", db => db.comments.put((1, "next"), comment_by("bo", "ames")))
+  expect not is_allowed("bo", db => db.comments.put((1, "first"), comment_by("bo", "bell")))
+  expect is_allowed("ann", db => db.comments.remove((1, "first")))
+  expect not is_allowed(each("bo", "mo"), db => db.comments.remove((1, "first")))
+}
+
+test "only someone at the facility comments, under a motion's current version, and it's dated" {
+  backdated = Comment { ..comment_by("bo", "bell"), written_at: now() - 1ms }
+  expect is_allowed("mo", db => db.comments.put((1, "next"), comment_by("mo", none)))
+  expect not is_allowed("mal", db => db.comments.put((1, "next"), comment_by("mal", none)))
+  expect not is_allowed("bo", db => db.comments.put((2, "next"), comment_by("bo", "bell")))
+  expect not is_allowed("bo", db => db.comments.put((1, "next"), backdated))
+  misfiled = Comment { ..comment_by("bo", "bell"), version: 2 }
+  expect not is_allowed("bo", db => db.comments.put((1, "next"), misfiled))
+}
+
+// ## Daily limits
+
+test "nobody goes over the daily limit on motions or comments" {
+  is_over = each(false, true)
+  todays = anns_motion(now(), ["diaz", "ames", "bell"])
+  var before = sample_state()  // Ann has one comment from today, and a motion from yesterday.
+  for number in 2..=if is_over { 21 } else { 20 } { before.motions.insert(number, todays) }
+  for id in 2..=if is_over { 100 } else { 99 } {
+    before.comments.insert((1, "{id}"), comment_by("ann", "ames"))
+  }
+
+  expect is_allowed("ann", before, db => db.motions.put(22, todays)) == not is_over
+  expect is_allowed("ann", before, db => db.comments.put((1, "next"), comment_by("ann", "ames")))
+    == not is_over
 }
