@@ -35,13 +35,8 @@ export query list(user: User, db: State, now: Now) -> List<LabRow> {
     }
   }
 
-  claim if succeeds {
-    every row in result {
-      if row.next_turn is some(day) { db.saved_schedule().seated(day.year_month()).has(row.id) }
-    }
-  }
-
-  // `Schedule.next_turn` claims that it's the first from this month, or that there's none to come.
+  // `Schedule.next_turn` claims that it's the first month from this one in which the lab is seated,
+  // or that there's none to come.
   claim if succeeds {
     every row in result {
       row.next_turn == db.saved_schedule().next_turn(row.id, db.month_at(now))?.first_day()
