@@ -3,9 +3,9 @@
 //
 //     stet eval src/tour.tests 'play_busy_facility(() => signed_in("nadia").open_tab("/").screenshot("home"))'
 import calls { Edit }
-import test_tabs { css }
-import server/scenarios { TestClient }
-import ./account { joined, signed_in }
+import test_tabs { css, open_tab }
+import server/scenarios { TestClient, checkpoint }
+import ./account { joined, mailed_code, sign_in_by_form, signed_in }
 import ./amendments
 import ./comments
 import ./helpers {
@@ -150,5 +150,48 @@ test "no screen is wider than a phone" with scenarios, test_tabs {
         expect not tab.overflows_horizontally(css("html"))
       }
     }
+  })
+}
+
+test "the example in README.md goes from an empty server to a motion that has passed"
+    with scenarios, test_tabs {
+  play(() => {
+    tab = open_tab("/")
+    sign_in_by_form(tab, "admin", "a-password")
+    for label in ["Labs", "Add labs"] { tab.click(label) }
+    for name in ["Ames", "Bell", "Cruz"] {
+      tab.type("Name", name)
+      tab.click("Add lab")
+    }
+
+    for label in ["Done", "Seat plan", "Ames: Heavy", "Bell: Light", "Cruz: Light"] {
+      tab.click(label)
+    }
+
+    for group in ["heavy", "light"] { tab.type("Seats for {group} users", "1") }
+    for label in ["Publish now", "People", "Choose a lab for admin@example.com"] {
+      tab.click(label)
+    }
+
+    tab.type("Their lab", "Ames")
+    tab.click("Save")
+
+    since = checkpoint()
+    tab.click("Invite someone")
+    tab.type("Their name", "Bo")
+    tab.type("Their email", "bo@example.com")
+    tab.type("Their lab", "Bell")
+    for label in ["Send invitation", "Motions", "Propose a motion"] { tab.click(label) }
+    tab.type("Title", "Quiet hours")
+    tab.type("Wording", "No scans after ten.")
+    for label in ["Open for voting", "Vote yes", "Cast the vote"] { tab.click(label) }
+    expect tab.has_text(css(".verdict"), "It needs a yes from 2 of its 2 seats, and has 1 so far.")
+
+    tab.visit("/reset#{mailed_code("bo", since)}")
+    tab.type("Password", "a-password")
+    for label in ["Set password", "Sign in with it"] { tab.click(label) }
+    sign_in_by_form(tab, "bo", "a-password")
+    for label in ["Vote on Quiet hours", "Vote yes", "Cast the vote"] { tab.click(label) }
+    expect tab.is_visible("Passed")
   })
 }
