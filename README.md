@@ -24,7 +24,7 @@ It saves in the folder data/, which it makes, and prints its mail in the termina
 9. Press **Read and vote**, **Vote yes** and **Cast the vote**. The motion is now marked **Passed**.
 
 ## What's proved, and what's only tested
-In short, it's proved that the seats rotate fairly, that a motion passes only with a majority of its own seats, and that the server can't save a vote for the wrong lab or rewrite a result. What the page draws and sends, what each mail says, signing in, and recovering from a crash are only tested. So is the fact that an allowed request is accepted.
+In short, it's proved that the seats rotate fairly, that a motion passes only with a majority of its own seats, and that the server can't save a vote for the wrong lab or, while its clock is right, rewrite a result. What the page draws and sends, what each mail says, signing in, and recovering from a crash are only tested. So is the fact that an allowed request is accepted.
 
     stet prove --thorough
     stet test --thorough --scripts
@@ -41,8 +41,8 @@ These hold for every input, and for every change that the server can save. Here 
 - The seats of a month that has begun never change, except in the first plan's month, before any motion.
 
 **Motions and votes**
-- A motion opens with that day's seats, no votes, and the periods of discussion and voting that are set. It's saved only with the dates that came with it, and is sent back for them only if they're no longer right. Its seats, proposer, first wording and dates never change, and it's never deleted.
-- A motion passes exactly when more than half of all its seats vote yes. It isn't rejected while it could still pass, doesn't lapse early, and has a result by its deadline.
+- A motion opens with that day's seats, no votes, and the periods of discussion and voting that are set, with one more day only if the discussion would end within 24 hours. It's saved only with the dates that the form sent, and is sent back for them only if they're no longer right. Its seats, proposer, first wording and dates never change, and it's never deleted.
+- A motion passes exactly when more than half of all its seats vote yes. It isn't rejected while its yes votes and the seats that haven't voted could make a majority. It doesn't lapse early, and has a result by its deadline.
 - A vote is signed, and is cast only by someone in that lab, between the start and the deadline. Nobody votes for two labs on one motion.
 - A vote is saved as it was sent, and only if the warning that came with it, such as "This vote passes the motion", is true.
 - No vote or withdrawal changes a result, and no vote is changed once there is one. Only someone in the proposing lab withdraws a motion, and a new withdrawal is signed for good.
@@ -59,16 +59,18 @@ These hold for every input, and for every change that the server can save. Here 
 - A lab is retired only if the request lists exactly the unfinished motions on which it has a seat. A retirement is never undone, and changes no other lab and no motion.
 - Nobody is ever in a retired lab. It has no seat from the next month on, and no plan brings it back.
 
-**What the server sends back**
+**The server's replies**
 - Someone who is neither in a lab nor a manager gets the same refusal, whatever is saved, from each of the 13 queries that src/privacy.stet lists.
 - The calendar, the overview and the list of labs mark exactly the labs that are seated. The list has every lab, with its next turn and the day of any retirement. A lab on a roll call, on the overview or under "Who would vote" is said to be retired exactly when it is.
 - The list of motions leaves none out. Each comes with its current title, result, counts of votes and dates, and with the moment that it ended. A motion, a version or an amendment that's opened comes with its own text, and a withdrawal with the signature that was saved.
+
+**The page and the mail**
 - Of the motions that it's given, "Recent results" picks the five that ended last, in order.
 - The check on who may be mailed about a motion allows exactly those who are in a lab, have accepted their invitation, aren't disabled and want mail.
 
 ### Where the proofs stop
 - They take on trust the store's own code, signing in and the time zone data. They say nothing of a call that panics, or of rows that another build saved.
-- They take the time from the machine. If its clock is set back, a lapsed motion can be open again, one with no vote can be revised again, and a month's plan can be changed again, after which a later plan may not keep the queue's order. A vote that's cast then can change when a motion is taken to have ended, though never its result.
+- They take the time from the machine. If its clock is set back, a lapsed motion can be open again, an open one can be back in discussion, one with no vote can be revised again, and a month's plan can be changed again, after which a later plan may not keep the queue's order. A vote that's cast then can change when a motion is taken to have ended, though never its result.
 - They're about accounts, and not people. A seated lab may have nobody in it to vote.
 
 ### Checked on every change, but not proved
@@ -81,7 +83,7 @@ A change that fails one of these checks isn't saved.
 - The server accepts what's allowed, and saves the groups and seats that were chosen, or that a retirement leaves. src/agreement.tests takes random steps over many months, and compares the server with a plain model of NOTES.md.
 - Races, lost replies and crashes don't save anything twice or in part. A late copy of a request doesn't save a vote that was sent back for its warning, a motion for its dates, or a retirement for its motions.
 - The page sends back the dates, the warning, the version or the list of motions that it showed. It draws what it's sent, and keeps a writer's text when they're refused.
-- The rest of each reply is right, such as names, comments, how each lab voted, a plan's preview and the labs that the proposal form lists.
+- The rest of each reply is right, such as names, comments, how each lab voted, the first warning that a voter is offered, a plan's preview and the labs that the proposal form lists.
 - Each mail has the right text, and goes to the right people at the right time.
 - Visitors are refused, an outsider learns nothing from any other export, and only managers see email addresses. Roles, invitations and disabled accounts work as NOTES.md says.
 - No zone's clocks turn the date back, close a new motion, or leave its first wording under 24 hours, from 2027 to 2056.
