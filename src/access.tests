@@ -118,7 +118,7 @@ fn set_up_users(name: Str) -> Customer {
   admin.send(Server.people.set_disabled(leaver_id, true))
 
   // What only works once comes last, since the others try it first with the access they have then.
-  _ = admin.send(moving_of("clerk-{name}", to: lab))
+  _ = admin.send(moving_of(admin, "clerk-{name}", to: lab))
   user.send(Server.amendments.answer(discussed, offered, :decline))
   user.send(Server.versions.revise(discussed, 1, Content { title: "Redraft", wording: "{name}'s" }))
   user.send(Server.comments.delete(number, user.send(Server.comments.on_motion(number))[0].id))

@@ -146,7 +146,7 @@ fn World.retire(edit self) {
     if person.lab != lab { continue }
     expect person.client.send(Server.account.me()).lab is none
     person.lab = lab_names.first_where(it => not @model.retired.has(it)) else panic("five are left")
-    move_person(person.name, to: person.lab)
+    move_person(@manager, person.name, to: person.lab)
   }
 }
 
@@ -233,7 +233,7 @@ fn World.vote(edit self, who: Int) {
 fn World.move_to_a_lab(edit self, who: Int) {
   lab = lab_names[@rng.below(labs_in_use + @model.retired.size)]
   edit person = @people[who]
-  is_moved = is_accepted(() => move_person(person.name, from: person.lab, to: lab))
+  is_moved = is_accepted(() => move_person(@manager, person.name, from: person.lab, to: lab))
   expect is_moved == not @model.retired.has(lab)
   if is_moved { person.lab = lab }
 }

@@ -68,6 +68,7 @@ pub fn add_lab(manager: TestClient, name: Str, research: Str = "") -> Text {
   manager.send(Server.labs.add(LabDetails { name, research }))
 }
 
+// This signs the admin in afresh. An account keeps only the 20 sessions that were last used.
 pub fn lab_id_of(name: Str) -> Text {
   all_labs = signed_in("admin").send(Server.labs.list())
   copy (all_labs.first_where(lab => lab.details.name == name) else panic("no such lab")).id
@@ -80,15 +81,20 @@ pub fn named_person_in(name: Str, lab_name: Str) -> TestClient {
   invited(name, lab_id: lab_id_of(lab_name)).0
 }
 
-// Has the admin move someone between labs, which go by their names. Leave one out for no lab.
-pub fn move_person(name: Str, from: Str? = none, to: Str? = none) {
-  _ = signed_in("admin").send(moving_of(name, from, to))
+// Moves someone between labs, which go by their names. Leave one out for no lab.
+pub fn move_person(manager: TestClient, name: Str, from: Str? = none, to: Str? = none) {
+  _ = manager.send(moving_of(manager, name, from, to))
 }
 
 // The call that does that. It's refused if they aren't in `from`.
-pub fn moving_of(name: Str, from: Str? = none, to: Str? = none) -> ExportCall<Text?> {
+pub fn moving_of(
+  manager: TestClient,
+  name: Str,
+  from: Str? = none,
+  to: Str? = none,
+) -> ExportCall<Text?> {
   change = Edit.of(from.map(lab_id_of), to.map(lab_id_of))
-  Server.people.set_lab(id_of(signed_in("admin"), name), change)
+  Server.people.set_lab(id_of(manager, name), change)
 }
 
 pub fn retire_lab(manager: TestClient, name: Str) {

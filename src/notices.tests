@@ -108,7 +108,7 @@ test "someone who is disabled can't be put back in a lab, and is mailed nothing"
     (manager, ames) = (manager_with_plan(), some(lab_id_of("Ames")))
     (_, ann_id) = invited("ann", lab_id: ames)
     manager.send(Server.people.set_disabled(ann_id, true))
-    placing = moving_of("ann", to: "Ames")
+    placing = moving_of(manager, "ann", to: "Ames")
     refusal = manager.post_call(placing)
 
     since = checkpoint()
@@ -318,7 +318,7 @@ test "an amendment's mail that's held up goes only if it still waits for the rea
       :declined => answer_as("hale", id, :decline)
       :revised => revise_to(hale, six_hours)
       :withdrawn => hale.send(Server.proposing.withdraw(1))
-      :reader_moved => move_person("hale", from: "Hale", to: "Bell")
+      :reader_moved => move_person(signed_in("admin"), "hale", from: "Hale", to: "Bell")
     }
 
     set_peer("smtp", :ok)

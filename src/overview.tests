@@ -87,10 +87,11 @@ test "a manager is told of a lab whose people haven't accepted, until one does"
   play(() => {
     _ = add_lab(manager_with_plan(), "Ito")
     for lab in "Bell Cruz Diaz Eng Fox Gray Hale".words() { _ = person_in(lab) }
-    first_code = send_invitation("ann", lab_id: lab_id_of("Ames"))
+    admin = signed_in("admin")
+    first_code = send_invitation(admin, "ann", lab_id: lab_id_of("Ames"))
     _ = (
-      send_invitation("bo", lab_id: lab_id_of("Bell")),
-      send_invitation("ivy", lab_id: lab_id_of("Ito")),
+      send_invitation(admin, "bo", lab_id: lab_id_of("Bell")),
+      send_invitation(admin, "ivy", lab_id: lab_id_of("Ito")),
     )
     warning = "Nobody can vote for this lab until someone in it accepts their invitation: Ames. A link lasts a week, and inviting them again sends a new one."
     tab = signed_in("admin").open_tab("/")
@@ -101,7 +102,7 @@ test "a manager is told of a lab whose people haven't accepted, until one does"
     expect accept_invitation(first_code) fails _
     later = signed_in("admin").open_tab("/")
     expect tasks_on(later) == [warning] and tasks_on(signed_in("bell").open_tab("/")).is_empty()
-    accept_invitation(send_invitation("ann", lab_id: lab_id_of("Ames")))
+    accept_invitation(send_invitation(admin, "ann", lab_id: lab_id_of("Ames")))
     expect becomes_true(10s, () => tasks_on(later).is_empty())
   })
 }
@@ -122,7 +123,7 @@ test "each lab in the rotation that nobody can sign in for is named or counted, 
     for (lab, accounts) in [("Ames", in_ames), ("Cruz", in_cruz), ("Ito", in_ito)] {
       for at, account in accounts {
         name = "{lab.lower_ascii()}{at}"
-        code = send_invitation(name, lab_id: lab_id_of(lab))
+        code = send_invitation(manager, name, lab_id: lab_id_of(lab))
         if account is :accepted | :disabled { accept_invitation(code) }
         if account is :disabled {
           manager.send(Server.people.set_disabled(id_of(manager, name), true))

@@ -14,14 +14,19 @@ import ./scenes { play_with_motion, play_with_people }
 
 // Returns someone who has accepted an invitation, and their account's id.
 pub fn invited(name: Str, role: Role = :member, lab_id: Text? = none) -> (TestClient, Text) {
-  accept_invitation(send_invitation(name, role, lab_id))
-  login = name.lower_ascii()
-  (signed_in(login), id_of(signed_in("admin"), login))
+  (admin, login) = (signed_in("admin"), name.lower_ascii())
+  accept_invitation(send_invitation(admin, name, role, lab_id))
+  (signed_in(login), id_of(admin, login))
 }
 
-// Has the admin invite someone, and returns the code in their mail.
-pub fn send_invitation(name: Str, role: Role = :member, lab_id: Text? = none) -> Text {
-  (admin, since) = (signed_in("admin"), checkpoint())
+// Returns the code in their mail.
+pub fn send_invitation(
+  admin: TestClient,
+  name: Str,
+  role: Role = :member,
+  lab_id: Text? = none,
+) -> Text {
+  since = checkpoint()
   admin.send(Server.people.invite(name, "{name.lower_ascii()}@example.com", lab_id, role))
   mailed_code(name, since)
 }
@@ -103,9 +108,10 @@ test "nobody puts themselves in a lab, and someone who is taken out sees nothing
     ann = named_person_in("ann", "Ames")
     expect ann.send(Server.labs.list()).map(lab => (lab.people, lab.is_mine))
       == [("ann", true), ("", false)]
-    expect ann.send(moving_of("ann", from: "Ames", to: "Zhou")) fails e and e.kind is :forbidden
+    expect ann.send(moving_of(admin, "ann", from: "Ames", to: "Zhou")) fails e
+      and e.kind is :forbidden
 
-    move_person("ann", from: "Ames")
+    move_person(admin, "ann", from: "Ames")
     expect ann.send(Server.labs.list()) fails e and e.kind is :forbidden
   })
 }
@@ -123,7 +129,7 @@ test "a second invitation replaces the first's details, and withdrawing it ends 
     with scenarios, test_tabs {
   play_with_people(() => {
     admin = signed_in("admin")
-    first_code = send_invitation("Ivy", lab_id: lab_id_of("Ames"))
+    first_code = send_invitation(admin, "Ivy", lab_id: lab_id_of("Ames"))
     wait(hour)
     since = checkpoint()
     admin.send(Server.people.invite("Ivy Ito", "ivy@example.com", lab_id_of("Bell"), :manager))
@@ -167,7 +173,7 @@ test "a member can't put her vote and her comment under a colleague's name"
   is_in_a_lab = each(true, false)
   play_with_ann((ann, ann_id) => {
     _ = named_person_in("Bob", "Ames")
-    if not is_in_a_lab { move_person("ann", from: "Ames") }
+    if not is_in_a_lab { move_person(signed_in("admin"), "ann", from: "Ames") }
 
     tab = ann.open_tab("/account")
     expect tab.texts(css("main strong")) == ["Ann"]

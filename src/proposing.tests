@@ -202,9 +202,9 @@ test "a withdrawal is shown under the name of whoever made it, even once they've
     (admin, fox) = (signed_in("admin"), person_in("Fox"))
     set_time_zone(admin, "America/Chicago")
     wait_until("03-03 03:00")
-    move_person("admin", to: "Hale")
+    move_person(admin, "admin", to: "Hale")
     admin.send(Server.proposing.withdraw(1))
-    move_person("admin", from: "Hale")
+    move_person(admin, "admin", from: "Hale")
 
     tab = fox.open_tab("/motions/1")
     expect tab.texts(css(".verdict")) == ["Admin withdrew it for Hale on March 2, 2027."]

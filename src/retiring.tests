@@ -243,7 +243,7 @@ test "a retired lab's people are in no lab, and keep their accounts, roles and i
   play_with_discussion(() => {
     (admin, fox, fox_id) = (signed_in("admin"), signed_in("fox"), lab_id_of("Fox"))
     (mo, _) = invited("mo", :manager, fox_id)
-    code = send_invitation("ivy", lab_id: fox_id)
+    code = send_invitation(admin, "ivy", lab_id: fox_id)
     wait(minute)
 
     since = checkpoint()
@@ -267,7 +267,7 @@ test "a retired lab's people are in no lab, and keep their accounts, roles and i
 
     accept_invitation(code)
     expect signed_in("ivy").send(Server.account.me()).lab is none
-    move_person("fox", to: "Gray")
+    move_person(admin, "fox", to: "Gray")
     expect admin.send(Server.motions.one(propose(fox, "New coil"))).summary.lab == "Gray"
   })
 }
@@ -285,7 +285,7 @@ test "a retired lab's motion keeps its name, and runs its course" with scenarios
     // It's the same once they've joined another lab.
     hale = signed_in("hale")
     for has_moved in [false, true] {
-      if has_moved { move_person("hale", to: "Gray") }
+      if has_moved { move_person(signed_in("admin"), "hale", to: "Gray") }
       expect revise_to(hale, six_hours) fails e and e.kind is :forbidden
       expect hale.send(Server.proposing.withdraw(1)) fails e and e.kind is :forbidden
       expect answer_as("hale", id, :accept) fails e and e.kind is :forbidden
@@ -327,7 +327,7 @@ test "only a manager retires a lab, and nothing puts it back" with scenarios {
     wait(minute)
 
     (since, refusal) = (checkpoint(), "Fox has been retired, so nobody can join it.")
-    expect move_person("fox", to: "Fox") fails e and e.message == refusal
+    expect move_person(admin, "fox", to: "Fox") fails e and e.message == refusal
     expect admin.send(Server.people.invite("ivy", "ivy@example.com", fox_id, :member)) fails e
       and e.message == refusal
     wait(minute)
@@ -391,7 +391,7 @@ test "if someone is put in a lab as it's retired, just one of those is saved" wi
     _ = joined("ned")
     rivals = [
       signed_in("admin").new_call(retiring_of("Fox")),
-      invited("mo", :manager).0.new_call(moving_of("ned", to: "Fox")),
+      invited("mo", :manager).0.new_call(moving_of(signed_in("admin"), "ned", to: "Fox")),
     ]
 
     simulate(only: [], () => {
@@ -437,7 +437,7 @@ fn retired_rows(tab: BrowserTab) -> List<Text> { tab.texts(css(".retired-labs tb
 test "a manager reads who is in a lab, backs out, and then retires it" with scenarios, test_tabs {
   play_with_discussion(() => {
     _ = invited("mo", :manager, lab_id_of("Fox"))
-    _ = send_invitation("ivy", lab_id: lab_id_of("Fox"))
+    _ = send_invitation(signed_in("admin"), "ivy", lab_id: lab_id_of("Fox"))
     wait_until("03-10 12:00")
     (tab, member) = (signed_in("admin").open_tab("/labs"), signed_in("fox").open_tab("/labs"))
     expect not member.screen().contains("Retire")

@@ -50,7 +50,7 @@ test "nobody votes for a lab that they aren't in, or for two labs" with scenario
     expect ames.send(first_vote("Bell", :yes)) fails e and e.code == "changed_elsewhere"
 
     vote(ames, 1, :yes)
-    move_person("ames", from: "Ames", to: "Bell")
+    move_person(admin, "ames", from: "Ames", to: "Bell")
     expect ames.send(first_vote("Bell", :yes)) fails e and e.message.contains("for another lab")
     expect first_motion().tally == Tally { yes: 1, no: 0, abstain: 0, silent: 3, needed: 3 }
   })
@@ -62,7 +62,7 @@ test "nobody votes for a second lab once a colleague has replaced their vote for
     ames = person_in("Ames")
     vote(ames, 1, :no)
     vote(named_person_in("amy", "Ames"), 1, :yes)
-    move_person("ames", from: "Ames", to: "Bell")
+    move_person(signed_in("admin"), "ames", from: "Ames", to: "Bell")
     expect ames.send(first_vote("Bell", :no)) fails e and e.message.contains("for another lab")
   })
 }
